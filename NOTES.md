@@ -1,0 +1,13 @@
+# Notes
+
+## Open questions about the spec
+- **Does an exclusion survive when masks are combined?** The spec says that an exclusion beats an inclusion, and doesn't say whether that holds across masks. Here it does: combining `*, -host.email` with `host` still hides the e-mail address. The other reading, "whatever either mask would keep", would let any caller undo an exclusion.
+- **Which record format?** The spec names none, so the package defines its own, and has a writer and a reader for it.
+
+## Rules that must always hold
+1. Every field that I selected reads exactly as it did in the original, at the same path.
+2. No byte of a field that I excluded, or didn't ask for, is in the result.
+3. An exclusion beats an inclusion, in whatever order they come, and after masks are combined or intersected.
+4. Applying two masks in turn gives the same bytes as applying their intersection.
+5. A valid listing is trimmed to a valid listing, of exactly the size that was calculated, and never larger than the original.
+6. A damaged listing or a bad path never crashes my program, and a misspelled path is never ignored.
