@@ -1,0 +1,101 @@
+// The record format.
+//
+// A value is a tag byte and then its contents. Its size comes from the table that holds it. Records
+// and lists are both tables, and a listing is one record:
+//
+//   1 byte     the tag 0
+//   4 * (n+1)  offsets from the tag, little-endian. Slot i runs from offset i to offset i + 1
+//   the rest   the values of the n slots, in order, with no gaps
+//
+// The first offset is also the size of the header, so it gives n, and the last is the size of the
+// table. An empty slot is an absent field. The last slot is never empty, which leaves each table
+// with only one encoding.
+//
+// No offset points outside its own table, so a subtree can be moved as a block.
+
+// The cases' positions are the tag bytes, so new ones go at the end.
+pub type Tag = table | bool | int | float | text | bytes
+
+// Offsets have 32 bits.
+pub const max_size = 0xffff_ffff
+
+// A field's position in its record, or an item's in its list.
+pub type Slot = Int where 0 <= it <= max_size
+
+pub type Damage = wrong_type | bad_offsets | bad_contents | unknown_field
+
+// `at` is where the faulty value starts in the listing.
+pub data Damaged { at: Size, damage: Damage }
+
+Damaged is Shown {
+  fn text(self) -> Text {
+    what = match @damage {
+      :wrong_type => "has the wrong type"
+      :bad_offsets => "has offsets that don't fit its contents"
+      :bad_contents => "has contents that its type doesn't allow"
+      :unknown_field => "has a field that isn't in the schema"
+    }
+
+    "the value at byte {@at} of the listing {what}"
+  }
+}
+
+// The bytes of one value, and where they are in the listing. They're empty if it's absent.
+pub data Encoded { bytes: [u8], at: Size = 0 }
+
+pub fn Encoded.has_tag(self, tag: Tag) -> Bool { @bytes.size > 0 and @bytes[0] == Int(tag) }
+
+pub fn Encoded.damaged(self, damage: Damage) -> Damaged { Damaged { at: @at, damage } }
+
+// Where a table keeps the offset of a slot.
+pub fn offset_position(slot: Slot) -> Size { 1 + 4 * slot }
+
+// The size of a table's tag and offsets.
+pub fn header_size(slot_count: Slot) -> Size { offset_position(slot_count) + 4 }
+
+// A table whose own offsets have been checked. The values in it haven't been.
+pub type Table { encoded: Encoded, pub readonly slot_count: Slot }
+
+pub fn Table.open(encoded: Encoded) -> Table fails Damaged {
+  if not encoded.has_tag(:table) { fail encoded.damaged(:wrong_type) }
+
+  bytes = encoded.bytes
+  first = Int(bytes.le32(offset_position(0)) else fail encoded.damaged(:bad_offsets))
+  if first < header_size(0) or first > bytes.size or first % 4 != 1 {
+    fail encoded.damaged(:bad_offsets)
+  }
+
+  // Every offset is tested, even if only one slot is wanted. If two slots could overlap, a field
+  // that's kept could hold the bytes of one that's excluded.
+  slot_count = (first - header_size(0)) / 4
+  var start = 0, end = first
+  for slot in 0..slot_count {
+    start = end
+    end = Int(bytes.load_le32(offset_position(slot + 1)))
+    if end < start { fail encoded.damaged(:bad_offsets) }
+  }
+
+  if end != bytes.size or start == end { fail encoded.damaged(:bad_offsets) }
+  Table { encoded, slot_count }
+}
+
+pub fn Table.offset(self, slot: Slot) -> u32 {
+  require slot <= @slot_count
+
+  @encoded.bytes.load_le32(offset_position(slot))
+}
+
+// The values of the slots from `start` up to `end`, as one block.
+pub fn Table.block(self, start: Slot, end: Slot) -> [u8] {
+  require start <= end <= @slot_count
+
+  @encoded.bytes[@offset(start)..@offset(end)]
+}
+
+// Returns none if the slot is empty, or past the end.
+pub fn Table.get(self, slot: Slot) -> Encoded? {
+  if slot >= @slot_count { return none }
+  bytes = @block(slot, slot + 1)
+  if bytes.is_empty() { return none }
+  Encoded { bytes, at: @encoded.at + @offset(slot) }
+}
