@@ -3,6 +3,32 @@
 pub module
 
 import ./src/format
+import ./src/shape
+import ./src/value
+import ./src/writer
 
+pub type Shape = shape.Shape
+pub type Fields = shape.Fields
+pub type Value = value.Value
+
+pub type BadSchema = shape.BadSchema
+pub type BadValue = writer.BadValue
 pub type Damaged = format.Damaged
 pub type Damage = format.Damage
+
+// The names and types of a listing's fields. Copies share their memory.
+pub type Schema { root: Frozen<Shape> }
+
+// Fields are stored by position, so add new ones only at the end of their record.
+pub fn Schema.new(take fields: Fields) -> Schema fails BadSchema {
+  root = Shape.record(fields)
+  root.check_names()
+  Schema { root: Frozen.of(root) }
+}
+
+// Encodes a `:record`, whose fields may come in any order.
+pub fn Schema.encode(self, listing: Value) -> List<u8> fails BadValue {
+  var output = List<u8>()
+  writer.write(@root.value, listing, "", edit output)
+  output
+}
