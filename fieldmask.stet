@@ -2,7 +2,8 @@
 
 pub module
 
-import ./src/format
+import ./src/format { Encoded }
+import ./src/reader
 import ./src/shape
 import ./src/value
 import ./src/writer
@@ -31,4 +32,14 @@ pub fn Schema.encode(self, listing: Value) -> List<u8> fails BadValue {
   var output = List<u8>()
   writer.write(@root.value, listing, "", edit output)
   output
+}
+
+// Checks all of a listing. Call it once, where listings come in from outside.
+pub fn Schema.check(self, listing: [u8]) fails Damaged {
+  reader.check(@root.value, Encoded { bytes: listing })
+}
+
+// Returns a `:record` of the fields that are present, in the schema's order.
+pub fn Schema.decode(self, listing: [u8]) -> Value fails Damaged {
+  reader.decode(@root.value, Encoded { bytes: listing })
 }

@@ -1,4 +1,4 @@
-import fieldmask { Schema }
+import fieldmask { Damaged, Schema, Value }
 
 fn schema() -> Schema {
   Schema.new([
@@ -50,4 +50,82 @@ test "a schema's fields need names that a path can tell apart" {
   name = each("", "*", "a.b", "-a", "2nd", "a b")
   expect Schema.new([("a", :list(:record([(name, :int)])))]) fails :bad_name(_)
   expect Schema.new([("a", :int), ("a", :text)]) fails :repeated_name("a")
+}
+
+fn sample() -> Value {
+  :record([
+    ("id", :int(-2)),
+    ("name", :text("Café")),
+    ("open", :bool(false)),
+    ("scores", :list([none, :float(4.5)])),
+    ("logo", :bytes([0xff, 0])),
+  ])
+}
+
+test "a value prints for people to read" {
+  expect "{sample()}" == `{id: -2, name: "Café", open: false, scores: [_, 4.5], logo: <2 bytes>}`
+}
+
+test "decoding undoes encoding" (
+  id: Int,
+  name: Text,
+  open: Bool,
+  scores: List<F64>,
+  logo: List<u8>,
+) {
+  listing = Value.record([
+    ("id", :int(id)),
+    ("name", :text(name)),
+    ("open", :bool(open)),
+    ("scores", :list(scores.map(score => some(Value.float(score))))),
+    ("logo", :bytes(logo)),
+  ])
+
+  encoded = schema().encode(listing)
+  expect schema().check(encoded) succeeds
+  expect "{schema().decode(encoded)}" == "{listing}"
+  expect schema().encode(schema().decode(encoded)) == encoded
+}
+
+test "a listing that's cut short anywhere, or has bytes after it, is refused" {
+  encoded = schema().encode(sample())
+  for size in 0..encoded.size {
+    expect schema().check(encoded[..size]) fails Damaged { at: 0, .. }
+  }
+
+  expect schema().check(encoded + [0]) fails Damaged { at: 0, damage: :bad_offsets }
+}
+
+fn sample_with_byte(at: Size, byte: u8) -> List<u8> {
+  var encoded = schema().encode(sample())
+  encoded[at] = byte
+  encoded
+}
+
+test "a failure says which value is damaged, and how" {
+  // The id is at byte 25, the name at 34, the flag at 40 and the list at 42.
+  expect schema().check(sample_with_byte(25, 3)) fails Damaged { at: 25, damage: :wrong_type }
+  expect schema().check(sample_with_byte(35, 0xff)) fails Damaged { at: 34, damage: :bad_contents }
+  expect schema().check(sample_with_byte(41, 2)) fails Damaged { at: 40, damage: :bad_contents }
+  expect schema().check(sample_with_byte(47, 0)) fails Damaged { at: 42, damage: :bad_offsets }
+  expect schema().check(sample_with_byte(5, 33)) fails Damaged { at: 25, damage: :bad_contents }
+  expect Schema.new([("id", :int)]).check(schema().encode(sample())) fails Damaged {
+    at: 0,
+    damage: :unknown_field,
+  }
+}
+
+test "check and decode accept the same listings, and each has only one encoding" {
+  for at in 0..schema().encode(sample()).size {
+    for byte in [u8(0), 1, 2, 5, 13, 34, 42, 0xff] {
+      changed = sample_with_byte(at, byte)
+      decoded = schema().decode(changed) catch Damaged(refusal) {
+        expect schema().check(changed) fails Damaged(same) and same == refusal
+        continue
+      }
+
+      expect schema().check(changed) succeeds
+      expect schema().encode(decoded) == changed
+    }
+  }
 }
