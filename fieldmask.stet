@@ -4,9 +4,12 @@ pub module
 
 import ./src/format { Encoded, Table }
 import ./src/hotel
-import ./src/path as paths
+import ./src/path as path_syntax { locate, resolve }
+import ./src/plan { Plan }
 import ./src/reader
+import ./src/selection { Selection }
 import ./src/shape
+import ./src/trim as trimming
 import ./src/value
 import ./src/writer
 
@@ -15,10 +18,11 @@ pub type Fields = shape.Fields
 pub type Value = value.Value
 
 pub type BadSchema = shape.BadSchema
-pub type BadPath = paths.BadPath
+pub type BadPath = path_syntax.BadPath
 pub type BadValue = writer.BadValue
 pub type Damaged = format.Damaged
 pub type Damage = format.Damage
+pub type NoRoom = trimming.NoRoom
 
 // The names and types of a listing's fields. Copies share their memory.
 pub type Schema { root: Frozen<Shape> }
@@ -53,8 +57,47 @@ pub fn Schema.decode(self, listing: [u8]) -> Value fails Damaged {
 // Decodes one field, such as "rooms.0.name", or returns none if it's absent. It reads only the
 // field and the tables that lead to it.
 pub fn Schema.get(self, listing: [u8], path: Str) -> Value? fails BadPath | Damaged {
-  (slots, field_shape) = paths.locate(@root.value, path)
+  (slots, field_shape) = locate(@root.value, path)
   var encoded = Encoded { bytes: listing }
   for slot in slots { encoded = try Table.open(encoded).get(slot) }
   reader.decode(field_shape, encoded)
+}
+
+// Which fields to keep. Compile one once, and use it for any number of listings.
+pub type Mask { plan: Plan }
+
+// Compiles paths such as "price", "rooms.*.name", "photos.0" and "-**.email". A field is kept if
+// some path includes it and none excludes it, so their order doesn't matter.
+pub fn Schema.mask(self, paths: [Str]) -> Mask fails BadPath {
+  var inclusions = List<Selection>(), exclusions = List<Selection>()
+  for path in paths {
+    found = resolve(@root.value, path)
+    if found.is_exclusion {
+      exclusions.push(found.selection)
+    } else {
+      inclusions.push(found.selection)
+    }
+  }
+
+  allowed = selection.all_except(selection.union_of(exclusions))
+  Mask { plan: Plan.new(selection.intersection(selection.union_of(inclusions), allowed)) }
+}
+
+// Returns a listing that has only the mask's fields. It checks the tables that it rebuilds, but not
+// the subtrees that it moves whole, so damage inside one of those is copied.
+pub fn Mask.trim(self, listing: [u8]) -> List<u8> fails Damaged {
+  var output = List.filled(@trimmed_size(listing), u8(0))
+  _ = @trim_into(listing, edit output) catch NoRoom(_) { panic("the output was measured") }
+  output
+}
+
+// The exact size of what `trim` returns. It's never more than the listing's own.
+pub fn Mask.trimmed_size(self, listing: [u8]) -> Size fails Damaged {
+  trimming.measure(@plan, Encoded { bytes: listing })
+}
+
+// Writes what `trim` returns at the start of `output`, and returns its size. It takes one pass, so
+// if it fails, `output` may hold some of the kept fields.
+pub fn Mask.trim_into(self, listing: [u8], edit output: [u8]) -> Size fails Damaged | NoRoom {
+  trimming.write(@plan, Encoded { bytes: listing }, edit output)
 }
