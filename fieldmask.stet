@@ -7,7 +7,7 @@ import ./src/hotel
 import ./src/path as path_syntax { locate, resolve }
 import ./src/plan { Plan }
 import ./src/reader
-import ./src/selection { Selection }
+import ./src/selection { Selection, all_except, intersection, union, union_of }
 import ./src/shape
 import ./src/trim as trimming
 import ./src/value
@@ -64,7 +64,24 @@ pub fn Schema.get(self, listing: [u8], path: Str) -> Value? fails BadPath | Dama
 }
 
 // Which fields to keep. Compile one once, and use it for any number of listings.
-pub type Mask { plan: Plan }
+pub type Mask {
+  schema: Schema,
+  included: Selection,
+  // What no exclusion removes. It's kept apart so that `combine` can't undo one.
+  allowed: Selection,
+  plan: Plan,
+}
+
+pub data DifferentSchemas {}
+
+DifferentSchemas is Shown {
+  fn text(self) -> Text { "the masks were compiled for different schemas" }
+}
+
+fn Mask.new(take schema: Schema, take included: Selection, take allowed: Selection) -> Mask {
+  plan = Plan.new(intersection(included, allowed))
+  Mask { schema, included, allowed, plan }
+}
 
 // Compiles paths such as "price", "rooms.*.name", "photos.0" and "-**.email". A field is kept if
 // some path includes it and none excludes it, so their order doesn't matter.
@@ -79,8 +96,20 @@ pub fn Schema.mask(self, paths: [Str]) -> Mask fails BadPath {
     }
   }
 
-  allowed = selection.all_except(selection.union_of(exclusions))
-  Mask { plan: Plan.new(selection.intersection(selection.union_of(inclusions), allowed)) }
+  Mask.new(self, union_of(inclusions), all_except(union_of(exclusions)))
+}
+
+// Keeps what either mask includes, unless either excludes it. It's the mask that both lists of
+// paths would make together.
+pub fn Mask.combine(self, other: Mask) -> Mask fails DifferentSchemas {
+  if @schema != other.schema { fail DifferentSchemas {} }
+  Mask.new(@schema, union(@included, other.included), intersection(@allowed, other.allowed))
+}
+
+// Keeps what both masks keep. Trimming by it gives the same bytes as trimming by each in turn.
+pub fn Mask.intersect(self, other: Mask) -> Mask fails DifferentSchemas {
+  if @schema != other.schema { fail DifferentSchemas {} }
+  Mask.new(@schema, intersection(@included, other.included), intersection(@allowed, other.allowed))
 }
 
 // Returns a listing that has only the mask's fields. It checks the tables that it rebuilds, but not

@@ -1,0 +1,39 @@
+import fieldmask { DifferentSchemas, Mask, Schema }
+import ../demo/sample
+
+fn listing() -> List<u8> { Schema.hotel().encode(sample.hotel(7)) }
+
+fn mask(paths: Str) -> Mask { Schema.hotel().mask(paths.words().list()) }
+
+fn trimmed(by: Mask) -> Text { "{Schema.hotel().decode(by.trim(listing()))}" }
+
+test "a combined mask has the fields of both" {
+  expect trimmed(mask("id price.amount").combine(mask("price.currency stars")))
+    == `{id: 7, price: {amount: 12900, currency: "EUR"}, stars: 4}`
+}
+
+test "an intersection has the fields that both keep" {
+  common = mask("id price rooms.1").intersect(mask("price.amount stars rooms.*.sleeps"))
+  expect trimmed(common) == `{price: {amount: 12900}, rooms: [_, {sleeps: 3}]}`
+}
+
+test "another mask can't bring back an excluded field" {
+  policy = mask("-**.email")
+  request = mask("supplier supplier.email")
+  expected = `{supplier: {name: "Tejo Beds"}}`
+  expect trimmed(policy.combine(request)) == expected
+  expect trimmed(request.combine(policy)) == expected
+  expect trimmed(policy.intersect(request).combine(request)) == expected
+}
+
+test "masks that share a table but no field in it leave it empty, in turn or at once" {
+  (first, second) = (mask("position.latitude"), mask("position.longitude"))
+  expect second.trim(first.trim(listing())) == first.intersect(second).trim(listing())
+  expect trimmed(first.intersect(second)) == `{position: {}}`
+}
+
+test "masks for different schemas don't mix" {
+  other = Schema.new([("price", :int), ("id", :int)]).mask(["id"])
+  expect mask("id").combine(other) fails DifferentSchemas {}
+  expect mask("id").intersect(other) fails DifferentSchemas {}
+}
