@@ -1,0 +1,86 @@
+// A slow and obvious version of trimming, written from the spec. It works on decoded values and the
+// words of paths, and shares no code with the package.
+
+import fieldmask { Shape, Value }
+
+// Decides whether the field at a path stays.
+pub type Rule = paths(List<Text>) | combined(Rule, Rule) | intersected(Rule, Rule)
+
+pub fn trim(rule: Rule, shape: Shape, value: Value, place: List<Text> = []) -> Value {
+  match value {
+    :record(fields) => :record(fields.filter_map(((name, field)) => {
+      kept = try trim_field(rule, field_shape(shape, name), field, place + [name])
+      (name, kept)
+    }))
+    :list(items) => {
+      var kept = List<Value?>()
+      for position, item in items {
+        kept.push(
+          if item is some(present) {
+            trim_field(rule, field_shape(shape, "0"), present, place + ["{position}"])
+          } else {
+            none
+          }
+        )
+      }
+
+      while kept.size > 0 and kept[kept.size - 1] is none { kept.pop() }
+      :list(kept)
+    }
+    else => value
+  }
+}
+
+fn trim_field(rule: Rule, shape: Shape, value: Value, place: List<Text>) -> Value? {
+  if is_excluded(rule, place) or not is_included(rule, shape, place) { return none }
+  trim(rule, shape, value, place)
+}
+
+pub fn is_excluded(rule: Rule, place: [Text]) -> Bool {
+  match rule {
+    :paths(paths) => paths.any(path => path.starts_with("-") and covers(words(path[1..]), place))
+    :combined(a, b) | :intersected(a, b) => is_excluded(a, place) or is_excluded(b, place)
+  }
+}
+
+// Whether an inclusion names the place, something around it or something that could be in it.
+pub fn is_included(rule: Rule, shape: Shape, place: List<Text>) -> Bool {
+  match rule {
+    :paths(paths) =>
+      paths.any(path => not path.starts_with("-") and reaches(words(path), shape, place))
+    :combined(a, b) => is_included(a, shape, place) or is_included(b, shape, place)
+    :intersected(a, b) => is_included(a, shape, place) and is_included(b, shape, place)
+  }
+}
+
+pub fn words(path: Str) -> List<Str> { path.split('.').list() }
+
+pub fn reaches(pattern: [Str], shape: Shape, place: List<Text>) -> Bool {
+  if covers(pattern, place) { return true }
+  match shape {
+    :record(fields) => fields.any(((name, inner)) => reaches(pattern, inner, place + [name]))
+    :list(item) => {
+      positions = pattern.filter(word => word.to_int() is not none) + ["0"]
+      positions.any(position => reaches(pattern, item, place + [position]))
+    }
+    else => false
+  }
+}
+
+// Whether the pattern matches the place, or a place that holds it.
+fn covers(pattern: [Str], place: [Text]) -> Bool {
+  [word, ..] = pattern else return true
+  if word == "**" {
+    return covers(pattern[1..], place) or (place.size > 0 and covers(pattern, place[1..]))
+  }
+
+  place.size > 0 and (word == "*" or word == place[0]) and covers(pattern[1..], place[1..])
+}
+
+fn field_shape(shape: Shape, word: Str) -> Shape {
+  match shape {
+    :record(fields) => (fields.first_where(field => field.0 == word) else panic("it was encoded")).1
+    :list(item) => item
+    else => panic("only a table has fields")
+  }
+}
