@@ -2,9 +2,9 @@
 
 pub module
 
-import ./src/format { Encoded, Table }
+import ./src/format { Encoded, Slot, Table }
 import ./src/hotel
-import ./src/path as path_syntax { locate, resolve }
+import ./src/path as path_syntax { Match, locate, resolve }
 import ./src/plan { Plan }
 import ./src/reader
 import ./src/selection { Selection, all_except, intersection, union, union_of }
@@ -71,6 +71,15 @@ pub type Mask {
   allowed: Selection,
   plan: Plan,
 }
+  // The moves that trim a listing keep just what's included and not excluded.
+  claim every place: [Slot] {
+    place.size == 0 or @plan.keeps(place) == (@included.has(place) and @allowed.has(place))
+  }
+
+// A place is the slots that lead to a field.
+spec fn Mask.keeps(self, place: [Slot]) -> Bool { place.size > 0 and @plan.keeps(place) }
+
+spec fn Mask.excludes(self, place: [Slot]) -> Bool { not @allowed.has(place) }
 
 pub data DifferentSchemas {}
 
@@ -86,28 +95,53 @@ fn Mask.new(take schema: Schema, take included: Selection, take allowed: Selecti
 // Compiles paths such as "price", "rooms.*.name", "photos.0" and "-**.email". A field is kept if
 // some path includes it and none excludes it, so their order doesn't matter.
 pub fn Schema.mask(self, paths: [Str]) -> Mask fails BadPath {
-  var inclusions = List<Selection>(), exclusions = List<Selection>()
-  for path in paths {
-    found = resolve(@root.value, path)
-    if found.is_exclusion {
-      exclusions.push(found.selection)
-    } else {
-      inclusions.push(found.selection)
-    }
+  Mask.of_matches(self, paths.map(path => resolve(@root.value, path)))
+}
+
+fn Mask.of_matches(take schema: Schema, matches: [Match]) -> Mask {
+  claim every place: [Slot] {
+    result.excludes(place)
+      == any found in matches { found.is_exclusion and found.selection.has_whole(place) }
   }
 
-  Mask.new(self, union_of(inclusions), all_except(union_of(exclusions)))
+  claim every place: [Slot] {
+    result.keeps(place)
+      == (place.size > 0
+        and not result.excludes(place)
+        and any found in matches { not found.is_exclusion and found.selection.has(place) })
+  }
+
+  inclusions = matches.filter(found => not found.is_exclusion).map(found => found.selection)
+  exclusions = matches.filter(found => found.is_exclusion).map(found => found.selection)
+  Mask.new(schema, union_of(inclusions), all_except(union_of(exclusions)))
 }
 
 // Keeps what either mask includes, unless either excludes it. It's the mask that both lists of
 // paths would make together.
 pub fn Mask.combine(self, other: Mask) -> Mask fails DifferentSchemas {
+  claim fails == (@schema != other.schema)
+  claim if succeeds {
+    every place: [Slot] {
+      result.excludes(place) == (@excludes(place) or other.excludes(place))
+        and result.keeps(place)
+          == ((@keeps(place) or other.keeps(place)) and not result.excludes(place))
+    }
+  }
+
   if @schema != other.schema { fail DifferentSchemas {} }
   Mask.new(@schema, union(@included, other.included), intersection(@allowed, other.allowed))
 }
 
 // Keeps what both masks keep. Trimming by it gives the same bytes as trimming by each in turn.
 pub fn Mask.intersect(self, other: Mask) -> Mask fails DifferentSchemas {
+  claim fails == (@schema != other.schema)
+  claim if succeeds {
+    every place: [Slot] {
+      result.excludes(place) == (@excludes(place) or other.excludes(place))
+        and result.keeps(place) == (@keeps(place) and other.keeps(place))
+    }
+  }
+
   if @schema != other.schema { fail DifferentSchemas {} }
   Mask.new(@schema, intersection(@included, other.included), intersection(@allowed, other.allowed))
 }
