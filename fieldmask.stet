@@ -2,6 +2,10 @@
 
 pub module
 
+// Listings and paths come from outside, so every index and sum in the package has to be proved
+// safe.
+must only panic explicitly
+
 import ./src/format { Encoded, Slot, Table }
 import ./src/hotel
 import ./src/path as path_syntax { Match, locate, resolve }
@@ -150,17 +154,25 @@ pub fn Mask.intersect(self, other: Mask) -> Mask fails DifferentSchemas {
 // the subtrees that it moves whole, so damage inside one of those is copied.
 pub fn Mask.trim(self, listing: [u8]) -> List<u8> fails Damaged {
   var output = List.filled(@trimmed_size(listing), u8(0))
-  _ = @trim_into(listing, edit output) catch NoRoom(_) { panic("the output was measured") }
+  written = @trim_into(listing, edit output) catch NoRoom(_) { panic("the output was measured") }
+  if written != output.size { panic("the output was measured") }
   output
 }
 
 // The exact size of what `trim` returns. It's never more than the listing's own.
 pub fn Mask.trimmed_size(self, listing: [u8]) -> Size fails Damaged {
+  claim if succeeds { result <= listing.size }
+  claim never allocates
+
   trimming.measure(@plan, Encoded { bytes: listing })
 }
 
 // Writes what `trim` returns at the start of `output`, and returns its size. It takes one pass, so
 // if it fails, `output` may hold some of the kept fields.
 pub fn Mask.trim_into(self, listing: [u8], edit output: [u8]) -> Size fails Damaged | NoRoom {
+  claim if succeeds { result <= listing.size and result <= output.size }
+  claim if output.size >= listing.size { never fails NoRoom }
+  claim never allocates
+
   trimming.write(@plan, Encoded { bytes: listing }, edit output)
 }

@@ -41,7 +41,7 @@ Damaged is Shown {
 }
 
 // The bytes of one value, and where they are in the listing. They're empty if it's absent.
-pub data Encoded { bytes: [u8], at: Size = 0 }
+pub data Encoded { bytes: [u8], at: Size = 0 } where at + bytes.size <= 1 << 56
 
 pub fn Encoded.has_tag(self, tag: Tag) -> Bool { @bytes.size > 0 and @bytes[0] == Int(tag) }
 
@@ -54,7 +54,19 @@ pub fn offset_position(slot: Slot) -> Size { 1 + 4 * slot }
 pub fn header_size(slot_count: Slot) -> Size { offset_position(slot_count) + 4 }
 
 // A table whose own offsets have been checked. The values in it haven't been.
-pub type Table { encoded: Encoded, pub readonly slot_count: Slot }
+pub type Table { pub readonly encoded: Encoded, pub readonly slot_count: Slot }
+  claim header_size(@slot_count) <= @encoded.bytes.size
+  claim stored_offset(@encoded.bytes, 0) == header_size(@slot_count)
+  claim stored_offset(@encoded.bytes, @slot_count) == @encoded.bytes.size
+  claim offsets_rise(@encoded.bytes, @slot_count)
+
+spec fn stored_offset(bytes: [u8], slot: Int) -> Int { Int(bytes.le32(1 + 4 * slot) else 0) }
+
+spec fn offsets_rise(bytes: [u8], last: Int) -> Bool {
+  every j in 0..last + 1 {
+    every i in 0..j + 1 { stored_offset(bytes, i) <= stored_offset(bytes, j) }
+  }
+}
 
 pub fn Table.open(encoded: Encoded) -> Table fails Damaged {
   if not encoded.has_tag(:table) { fail encoded.damaged(:wrong_type) }
@@ -70,6 +82,8 @@ pub fn Table.open(encoded: Encoded) -> Table fails Damaged {
   slot_count = (first - header_size(0)) / 4
   var start = 0, end = first
   for slot in 0..slot_count {
+    invariant end == stored_offset(bytes, slot) and offsets_rise(bytes, slot)
+
     start = end
     end = Int(bytes.load_le32(offset_position(slot + 1)))
     if end < start { fail encoded.damaged(:bad_offsets) }
@@ -80,20 +94,20 @@ pub fn Table.open(encoded: Encoded) -> Table fails Damaged {
 }
 
 pub fn Table.offset(self, slot: Slot) -> u32 {
-  require slot <= @slot_count
+  proved require slot <= @slot_count
 
   @encoded.bytes.load_le32(offset_position(slot))
 }
 
 // The values of the slots from `start` up to `end`, as one block.
 pub fn Table.block(self, start: Slot, end: Slot) -> [u8] {
-  require start <= end <= @slot_count
+  proved require start <= end <= @slot_count
 
   @encoded.bytes[@offset(start)..@offset(end)]
 }
 
 // Returns none if the slot is empty, or past the end.
-pub fn Table.get(self, slot: Slot) -> Encoded? {
+pub fn Table.get(self, slot: Size) -> Encoded? {
   if slot >= @slot_count { return none }
   bytes = @block(slot, slot + 1)
   if bytes.is_empty() { return none }
