@@ -1,0 +1,38 @@
+// Trims the largest listing that the format allows. It needs 8 GiB of memory, so it is run by hand.
+
+import fieldmask { Schema, Value }
+
+const largest = 0xffff_ffff
+
+// The table's header, the two texts, and the tag of the bytes.
+const overhead = 17 + 7 + 5 + 1
+
+fn confirm(holds: Bool, what: Str) {
+  if not holds { panic("it's not true that {what}") }
+}
+
+fn listing_of_size(size: Size) -> Value {
+  var fields: List<(Text, Value)> = [("first", :text("secret")), ("last", :text("tail"))]
+  fields.push(("video", :bytes(List.filled(size - overhead, u8(7)))))
+  :record(fields)
+}
+
+fn is_too_large(schema: Schema, size: Size) -> Bool {
+  _ = schema.encode(listing_of_size(size)) catch :too_large { return true }
+  false
+}
+
+fn main() {
+  schema = Schema.new([("first", :text), ("video", :bytes), ("last", :text)])
+  confirm(is_too_large(schema, largest + 1), "one byte more is refused")
+
+  listing = schema.encode(listing_of_size(largest))
+  confirm(listing.size == largest, "the listing is as large as can be")
+  confirm(schema.mask(["*"]).trim(listing) == listing, "all of it can be kept")
+
+  trimmed = schema.mask(["*", "-first"]).trim(listing)
+  schema.check(trimmed)
+  confirm(trimmed.size == largest - 7, "only the first field is gone")
+  confirm(schema.get(trimmed, "last") == :text("tail"), "the last field reads as it did")
+  confirm(schema.mask(["last"]).trim(listing).size == 17 + 5, "the video can be dropped")
+}

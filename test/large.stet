@@ -1,0 +1,29 @@
+// Trims a listing with 100,000 reviews, by a few paths and by thousands.
+
+import fieldmask { Schema }
+import ../demo/sample
+
+const reviews = 100_000
+
+fn confirm(holds: Bool, what: Str) {
+  if not holds { panic("it's not true that {what}") }
+}
+
+fn main() {
+  schema = Schema.hotel()
+  listing = schema.encode(sample.hotel(1, rooms: 1_000, photos: 1_000, reviews: reviews))
+  public = schema.mask(["*", "-**.email"])
+  trimmed = public.trim(listing)
+  schema.check(trimmed)
+  confirm(not trimmed.contains(".example"), "the addresses are gone")
+  last_author = "reviews.{reviews - 1}.author"
+  confirm(schema.get(trimmed, last_author) == :text("Guest {reviews - 1}"), "the last review stays")
+
+  paths = List.filled_by(reviews / 10, number => "reviews.{10 * number}")
+  sampled = schema.mask(paths.map(path => path[..]))
+  both = public.intersect(sampled).trim(listing)
+  schema.check(both)
+  confirm(both == sampled.trim(trimmed), "two masks in turn match their intersection")
+  confirm(schema.get(both, "reviews.99990.score") == :int(8), "a named review stays")
+  confirm(schema.get(both, "reviews.99989") is none, "the others are gone")
+}
