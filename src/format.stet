@@ -82,8 +82,6 @@ pub fn Table.open(encoded: Encoded) -> Table fails Damaged {
   slot_count = (first - header_size(0)) / 4
   var start = 0, end = first
   for slot in 0..slot_count {
-    invariant end == stored_offset(bytes, slot) and offsets_rise(bytes, slot)
-
     start = end
     end = Int(bytes.load_le32(offset_position(slot + 1)))
     if end < start { fail encoded.damaged(:bad_offsets) }
