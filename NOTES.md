@@ -11,3 +11,12 @@
 4. Applying two masks in turn gives the same bytes as applying their intersection.
 5. A valid listing is trimmed to a valid listing, of exactly the size that was calculated, and never larger than the original.
 6. A damaged listing or a bad path never crashes my program, and a misspelled path is never ignored.
+
+## Other rules
+- An intersection remembers both masks' exclusions, so combining it with a third mask can't undo them.
+- Masks for different schemas can't be combined or intersected. Schemas with the same fields count as the same.
+- A mask that keeps nothing gives an empty listing of 5 bytes.
+- `-supplier` removes the record, and `-supplier.*` leaves it empty.
+- A list ends at its last item that's present, so trimming or encoding can shorten it.
+- A field's name is ASCII letters, digits and underscores, and doesn't begin with a digit. A wildcard is a whole step of a path, so `pri*` is refused, as is a path with spaces.
+- If `trim_into` fails, the buffer may hold some of the kept fields.

@@ -41,8 +41,8 @@ pub fn Plan.new(selection: Selection) -> Plan {
 
   var plan = Plan { runs: [] }
   :part(named, others) = selection else {
-    // allow(may-not-terminate): `add` calls back only with a part of this selection, and a selection
-    // is no deeper than its schema.
+    // allow(may-not-terminate): `add` calls back only with a part of this selection, and a
+    // selection is no deeper than its schema.
     plan.add(0, no_end, selection)
     return plan
   }
