@@ -1,0 +1,229 @@
+// Compares the package with its original version, on every result and every failure. Tables and
+// texts come in many sizes here, since the tuned code treats small and large ones differently.
+
+import fieldmask { BadPath, Damaged, Fields, Mask, NoRoom, Schema, Shape, Value }
+import random { Rng }
+import ../bench/listings
+import ../src/hotel
+import ./original/mask as original
+
+// Mostly a small number, and sometimes up to `most`.
+fn uneven(edit rng: Rng, most: Int) -> Int {
+  rng.below(1 + if rng.below(4) == 0 { most } else { most / 8 })
+}
+
+fn random_fields(edit rng: Rng, depth: Int) -> Fields {
+  List.filled_by(1 + uneven(edit rng, 36), slot => ("f{slot}", random_shape(edit rng, depth)))
+}
+
+fn random_shape(edit rng: Rng, depth: Int) -> Shape {
+  match rng.below(if depth > 0 { 10 } else { 5 }) {
+    0 => :bool
+    1 => :int
+    2 => :float
+    3 => :text
+    4 => :bytes
+    5..=6 => :list(random_shape(edit rng, depth - 1))
+    else => :record(random_fields(edit rng, depth - 1))
+  }
+}
+
+fn random_value(edit rng: Rng, shape: Shape) -> Value {
+  absence = rng.choice([0.0, 0.1, 0.1, 0.7]) else never
+  match shape {
+    :bool => :bool(rng.chance(0.5))
+    :int => :int(Int.wrap(rng.next()))
+    :float => :float(rng.float())
+    :text => {
+      letters = ["a", "b", " ", "c", "d", "é", "€", "😀"][..rng.between(5, 8)]
+      :text(List.filled_by(uneven(edit rng, 80), _ => letters[rng.below(letters.size)]).join(""))
+    }
+    :bytes => :bytes(rng.bytes(uneven(edit rng, 300)))
+    :record(fields) => :record(fields.filter_map(((name, inner)) => {
+      if rng.chance(absence) { return none }
+      (name, random_value(edit rng, inner))
+    }))
+    :list(item) => :list(List.filled_by(uneven(edit rng, 40), _ => {
+      if rng.chance(absence) { return none }
+      some(random_value(edit rng, item))
+    }))
+  }
+}
+
+// Walks down the schema, so that the path always matches something.
+fn random_path(edit rng: Rng, root: Shape) -> Text {
+  var words = List<Text>(), shape: read Shape = root
+  while words.is_empty() or rng.below(6) > 0 {
+    if shape is :record(fields) {
+      slot = rng.below(fields.size)
+      words.push(if rng.below(8) == 0 { "*" } else { fields[slot].0 })
+      shape = fields[slot].1
+    } else if shape is :list(item) {
+      words.push(if rng.chance(0.5) { "*" } else { "{uneven(edit rng, 40)}" })
+      shape = item
+    } else {
+      break
+    }
+
+    if rng.below(12) == 0 { words[words.size - 1] = "**" }
+  }
+
+  words.join(".")
+}
+
+data Masks { tuned: Mask, first: original.Mask }
+
+fn compile(schema: Schema, root: Shape, paths: [Str]) -> Masks {
+  Masks { tuned: schema.mask(paths), first: original.Mask.of_paths(root, paths) }
+}
+
+fn Masks.combine(self, other: Masks) -> Masks {
+  Masks { tuned: @tuned.combine(other.tuned), first: @first.combine(other.first) }
+}
+
+fn Masks.intersect(self, other: Masks) -> Masks {
+  Masks { tuned: @tuned.intersect(other.tuned), first: @first.intersect(other.first) }
+}
+
+fn random_masks(edit rng: Rng, schema: Schema, root: Shape, depth: Int = 2) -> Masks {
+  if depth > 0 and rng.below(3) == 0 {
+    a = random_masks(edit rng, schema, root, depth - 1)
+    b = random_masks(edit rng, schema, root, depth - 1)
+    return if rng.chance(0.5) { a.combine(b) } else { a.intersect(b) }
+  }
+
+  var paths = List.filled_by(rng.below(7), _ => random_path(edit rng, root))
+  if rng.below(4) == 0 { paths.push("*") }
+  for _ in 0..rng.below(3) { paths.push("-{random_path(edit rng, root)}") }
+  rng.shuffle(edit paths)
+  compile(schema, root, paths.map(path => path[..]))
+}
+
+type Outcome = written(List<u8>) | damaged(Damaged) | no_room
+
+// A result comes with the rest of its buffer, which has to be left alone.
+fn outcome(room: Size, trim_into: fn(edit [u8]) -> Size fails Damaged | NoRoom) -> (Outcome, Size) {
+  var buffer = List.filled(room, u8(0xaa))
+  size = trim_into(edit buffer) catch failure {
+    return match failure {
+      Damaged(damage) => (:damaged(damage), 0)
+      NoRoom(_) => (:no_room, 0)
+    }
+  }
+
+  (:written(buffer), size)
+}
+
+fn Masks.compare_with_room(self, listing: [u8], room: Size) -> (Outcome, Size) {
+  expected = outcome(room, (edit buffer) => @first.trim_into(listing, edit buffer))
+  expect outcome(room, (edit buffer) => @tuned.trim_into(listing, edit buffer)) == expected
+  expected
+}
+
+fn Masks.compare(self, listing: [u8], edit rng: Rng) {
+  (expected, size) = @compare_with_room(listing, listing.size + 64)
+  match expected {
+    :written(buffer) => {
+      expect @tuned.trim(listing) == buffer[..size]
+      expect @tuned.trimmed_size(listing) == @first.trimmed_size(listing)
+      for room in [size, size - 1, rng.below(size)] { _ = @compare_with_room(listing, room) }
+    }
+    :damaged(damage) => {
+      expect @tuned.trim(listing) fails Damaged(same) and same == damage
+      expect @tuned.trimmed_size(listing) fails Damaged(again) and again == damage
+      _ = @compare_with_room(listing, rng.below(listing.size + 1))
+    }
+    :no_room => panic("the buffer was larger than the listing")
+  }
+}
+
+// Changes a byte or a few. Half of the time it's at or just before a zero, as most offsets are.
+fn damage(listing: [u8], edit rng: Rng) -> List<u8> {
+  var damaged = listing.list()
+  for _ in 0..=rng.below(3) / 2 {
+    var at = rng.below(damaged.size)
+    if rng.chance(0.5) {
+      at = max(0, at + (damaged[at..].find(0) else 0) - rng.below(2))
+    }
+
+    damaged[at] =
+      u8.wrap(if rng.chance(0.7) { damaged[at] + rng.between(-4, 4) } else { rng.below(256) })
+  }
+
+  if rng.below(20) == 0 { damaged.truncate(rng.below(damaged.size)) }
+  damaged
+}
+
+// `decode` is the plain version of `check`.
+fn compare_checks(schema: Schema, listing: [u8]) {
+  _ = schema.decode(listing) catch Damaged(refusal) {
+    expect schema.check(listing) fails Damaged(same) and same == refusal
+    return
+  }
+
+  expect schema.check(listing) succeeds
+}
+
+test "random listings are trimmed and checked as they were, whole or damaged" (seed: u64) {
+  var rng = random.new(seed)
+  fields = random_fields(edit rng, 2)
+  (root, schema) = (Shape.record(fields), Schema.new(fields))
+  listing = schema.encode(random_value(edit rng, root))
+  expect schema.check(listing) succeeds
+  for _ in 0..4 {
+    masks = random_masks(edit rng, schema, root)
+    masks.compare(listing, edit rng)
+    for _ in 0..4 {
+      damaged = damage(listing, edit rng)
+      masks.compare(damaged, edit rng)
+      compare_checks(schema, damaged)
+    }
+  }
+}
+
+test "the travel site's listings are trimmed and checked as they were" {
+  var rng = random.new(each(0..6))
+  (root, schema) = (Shape.record(hotel.fields), Schema.hotel())
+  listing = schema.encode(listings.hotel(edit rng, 1))
+  private = compile(schema, root, ["-supplier", "-**.supplier_cost", "-**.email"])
+  partner = compile(schema, root, ["*", "-reviews.*.text"])
+  pages = [
+    "id price position",
+    "id name price stars address.city photos.0.url rooms.*.rates.0.price reviews.*.score",
+    "* -**.preview -reviews.*.author",
+  ]
+
+  expect schema.check(listing) succeeds
+  for page in pages {
+    request = compile(schema, root, page.words().list()).combine(private)
+    for masks in [request, request.intersect(partner), random_masks(edit rng, schema, root)] {
+      masks.compare(listing, edit rng)
+      damaged = damage(listing, edit rng)
+      masks.compare(damaged, edit rng)
+      compare_checks(schema, damaged)
+    }
+  }
+}
+
+test "the same paths are refused, and the first bad one is reported" (seed: u64) {
+  var rng = random.new(seed)
+  (root, schema) = (Shape.record(hotel.fields), Schema.hotel())
+  words =
+    "* * ** ** ** rooms photos rates price name url 0 01 4294967295 4294967296 1a a* é -".words()
+        .list()
+      + [""]
+  for _ in 0..20 {
+    texts = List.filled_by(1 + rng.below(2), _ => {
+      path = List.filled_by(1 + rng.below(4), _ => words[rng.below(words.size)]).join(".")
+      if rng.chance(0.3) { "-{path}" } else { path }
+    })
+
+    paths = texts.map(path => path[..])
+    _ = original.Mask.of_paths(root, paths) catch BadPath(refusal) {
+      expect schema.mask(paths) fails BadPath(same) and same == refusal
+      continue
+    }
+
+    expect schema.mask(paths) succeeds
+  }
+}
