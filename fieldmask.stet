@@ -8,10 +8,9 @@ must only panic explicitly
 
 import ./src/format { Encoded, Slot, Table }
 import ./src/hotel
-import ./src/path as path_syntax { Match, locate, resolve }
-import ./src/plan { Plan }
+import ./src/path as path_syntax { locate, parse }
 import ./src/reader
-import ./src/selection { Selection, all_except, intersection, union, union_of }
+import ./src/selection { Selection, intersection, intersection_of, select, union, union_of }
 import ./src/shape
 import ./src/trim as trimming
 import ./src/value
@@ -73,15 +72,15 @@ pub type Mask {
   included: Selection,
   // What no exclusion removes. It's kept apart so that `combine` can't undo one.
   allowed: Selection,
-  plan: Plan,
+  plan: Selection,
 }
   // The moves that trim a listing keep just what's included and not excluded.
-  claim every place: [Slot] {
-    place.size == 0 or @plan.keeps(place) == (@included.has(place) and @allowed.has(place))
+  tested claim every place: [Slot] {
+    @plan.has(place) == (@included.has(place) and @allowed.has(place))
   }
 
 // A place is the slots that lead to a field.
-spec fn Mask.keeps(self, place: [Slot]) -> Bool { place.size > 0 and @plan.keeps(place) }
+spec fn Mask.keeps(self, place: [Slot]) -> Bool { place.size > 0 and @plan.has(place) }
 
 spec fn Mask.excludes(self, place: [Slot]) -> Bool { not @allowed.has(place) }
 
@@ -92,39 +91,30 @@ DifferentSchemas is Shown {
 }
 
 fn Mask.new(take schema: Schema, take included: Selection, take allowed: Selection) -> Mask {
-  plan = Plan.new(intersection(included, allowed))
+  plan = intersection(included, allowed)
   Mask { schema, included, allowed, plan }
 }
 
 // Compiles paths such as "price", "rooms.*.name", "photos.0" and "-**.email". A field is kept if
 // some path includes it and none excludes it, so their order doesn't matter.
 pub fn Schema.mask(self, paths: [Str]) -> Mask fails BadPath {
-  Mask.of_matches(self, paths.map(path => resolve(@root.value, path)))
-}
+  var inclusions = List<Selection>(), exclusions = List<Selection>()
+  for path in paths {
+    pattern = parse(path)
 
-fn Mask.of_matches(take schema: Schema, matches: [Match]) -> Mask {
-  claim every place: [Slot] {
-    result.excludes(place)
-      == any found in matches { found.is_exclusion and found.selection.has_whole(place) }
+    // If this were allowed, a misspelled exclusion would quietly leave its field in the result.
+    selected = select(@root.value, pattern) else fail BadPath.matches_nothing(path)
+    if pattern.is_exclusion { exclusions.push(selected) } else { inclusions.push(selected) }
   }
 
-  claim every place: [Slot] {
-    result.keeps(place)
-      == (place.size > 0
-        and not result.excludes(place)
-        and any found in matches { not found.is_exclusion and found.selection.has(place) })
-  }
-
-  inclusions = matches.filter(found => not found.is_exclusion).map(found => found.selection)
-  exclusions = matches.filter(found => found.is_exclusion).map(found => found.selection)
-  Mask.new(schema, union_of(inclusions), all_except(union_of(exclusions)))
+  Mask.new(self, union_of(edit inclusions), intersection_of(edit exclusions))
 }
 
 // Keeps what either mask includes, unless either excludes it. It's the mask that both lists of
 // paths would make together.
 pub fn Mask.combine(self, other: Mask) -> Mask fails DifferentSchemas {
   claim fails == (@schema != other.schema)
-  claim if succeeds {
+  tested claim if succeeds {
     every place: [Slot] {
       result.excludes(place) == (@excludes(place) or other.excludes(place))
         and result.keeps(place)
@@ -139,7 +129,7 @@ pub fn Mask.combine(self, other: Mask) -> Mask fails DifferentSchemas {
 // Keeps what both masks keep. Trimming by it gives the same bytes as trimming by each in turn.
 pub fn Mask.intersect(self, other: Mask) -> Mask fails DifferentSchemas {
   claim fails == (@schema != other.schema)
-  claim if succeeds {
+  tested claim if succeeds {
     every place: [Slot] {
       result.excludes(place) == (@excludes(place) or other.excludes(place))
         and result.keeps(place) == (@keeps(place) and other.keeps(place))
@@ -161,18 +151,18 @@ pub fn Mask.trim(self, listing: [u8]) -> List<u8> fails Damaged {
 
 // The exact size of what `trim` returns. It's never more than the listing's own.
 pub fn Mask.trimmed_size(self, listing: [u8]) -> Size fails Damaged {
-  claim if succeeds { result <= listing.size }
+  tested claim if succeeds { result <= listing.size }
   claim never allocates
 
-  trimming.measure(@plan, Encoded { bytes: listing })
+  trimming.measure(@plan, listing)
 }
 
 // Writes what `trim` returns at the start of `output`, and returns its size. It takes one pass, so
 // if it fails, `output` may hold some of the kept fields.
 pub fn Mask.trim_into(self, listing: [u8], edit output: [u8]) -> Size fails Damaged | NoRoom {
-  claim if succeeds { result <= listing.size and result <= output.size }
-  claim if output.size >= listing.size { never fails NoRoom }
+  tested claim if succeeds { result <= listing.size and result <= output.size }
+  tested claim if output.size >= listing.size { never fails NoRoom }
   claim never allocates
 
-  trimming.write(@plan, Encoded { bytes: listing }, edit output)
+  trimming.write(@plan, listing, edit output)
 }

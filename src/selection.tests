@@ -1,29 +1,81 @@
-fn only(slot: Slot, inner: Selection = :everything) -> Selection {
-  :part(Map.of_pairs([(slot, inner)]), :nothing)
+import ./path { parse }
+
+fn hotel() -> Shape {
+  room = Shape.record([("beds", :int), ("name", :text)])
+  :record([("name", :text), ("rooms", :list(room)), ("host", :record([("name", :text)]))])
 }
 
-fn in_every_slot(inner: Selection) -> Selection { :part(Map(), inner) }
+// Prints runs as their slots, with the inner runs of those that aren't whole.
+fn outline(runs: [Run]) -> Text {
+  var parts = List<Text>(), rest = runs
+  while rest is [run, ..] {
+    end = if run.end == run.start + 1 {
+      ""
+    } else if run.end == no_end {
+      ".."
+    } else {
+      "..{run.end}"
+    }
+
+    inner = if run.is_whole { "" } else { "({outline(inner_runs(rest))})" }
+    parts.push("{run.start}{end}{inner}")
+    rest = later_runs(rest)
+  }
+
+  parts.join(" ")
+}
+
+fn selected(text: Str) -> Text {
+  select(hotel(), parse(text)).map(found => outline(found.runs)) else "no match"
+}
+
+test selected {
+  "name"             => "0"
+  "host.name"        => "2(0)"
+  "rooms.*.name"     => "1(0..(1))"
+  "rooms.7.beds"     => "1(7(0))"
+  "rooms.4294967295" => "1(4294967295)"
+  "*"                => "0.."
+  "*.name"           => "2(0)"
+  "**"               => "0.."
+  "host.**"          => "2"
+  "host.*"           => "2"
+  "**.name"          => "0 1(0..(1)) 2(0)"
+  "**.**.name"       => "0 1(0..(1)) 2(0)"
+  "**.*.name"        => "1(0..(1)) 2(0)"
+  "**.0"             => "1(0)"
+  "-rooms"           => "0 2.."
+  "-rooms.*"         => "0 1() 2.."
+  "-rooms.7.beds"    => "0 1(0..7 7(1..) 8..) 2.."
+  "-**.name"         => "1(0..(0 2..)) 2(1..) 3.."
+  "-**"              => ""
+}
+
+test "a path that matches nothing is refused" {
+  path = each("nmae", "-host.nmae", "rooms.name", "name.*", "host.0", "*.beds", "**.nmae", "0")
+  expect selected(path) == "no match"
+}
+
+test "a very long path is no trouble" {
+  expect selected("**.".repeat(10_000) + "beds") == "1(0..(0))"
+  expect selected("**.*.".repeat(10_000) + "beds") == "no match"
+}
+
+fn of(text: Str) -> Selection { select(hotel(), parse(text)) else panic("it matches") }
+
+test "neighbors that are wholly selected move together" {
+  var parts = [4, 1, 0, 2].map(position => of("rooms.{position}"))
+  expect outline(union_of(edit parts).runs) == "1(0..3 4)"
+}
 
 test "a named slot in a union also gets what the wildcard selects" {
-  both = union(only(2, only(0)), in_every_slot(only(1)))
-  expect both.inside(2).inside(0) is :everything and both.inside(2).inside(1) is :everything
-  expect both.inside(3).inside(0) is :nothing and both.inside(3).inside(1) is :everything
+  expect outline(union(of("rooms.2.beds"), of("rooms.*.name")).runs) == "1(0..2(1) 2(0..2) 3..(1))"
 }
 
 test "an intersection keeps a table that both sides go into" {
-  common = intersection(only(2, only(0)), in_every_slot(only(1)))
-  expect common.inside(2) is :part(_, _) and common.inside(3) is :nothing
-  expect common.inside(2).inside(0) is :nothing and common.inside(2).inside(1) is :nothing
+  expect outline(intersection(of("rooms.2.beds"), of("rooms.*.name")).runs) == "1(2())"
 }
 
-test "removing a subtree leaves the tables around it" {
-  rest = all_except(only(2, only(0)))
-  expect rest.inside(2).inside(0) is :nothing
-  expect rest.inside(2).inside(1) is :everything and rest.inside(3) is :everything
-}
-
-test "a union of many has each of them" {
-  count = each(0..6)
-  all = union_of(List.filled_by(count, slot => only(slot)))
-  for slot in 0..7 { expect (all.inside(slot) is :everything) == (slot < count) }
+test "only a table that loses something is opened" {
+  expect outline(union(of("-rooms.2.beds"), of("rooms.*.beds")).runs) == "0.."
 }

@@ -1,4 +1,4 @@
-import ./format { Slot }
+import ../../src/format { Slot }
 
 fn part(named: List<(Slot, Selection)>, others: Selection = :nothing) -> Selection {
   :part(Map.of_pairs(named), others)
