@@ -4,6 +4,7 @@
 import hint
 import ./block
 import ./format { Damaged, Slot, header_size, offset_position }
+import ./prefetch { lookahead }
 import ./scan { Header, few, open, row, slot_start }
 import ./selection { Outline, Run, Selection, inner_runs, later_runs }
 
@@ -15,6 +16,7 @@ NoRoom is Shown {
 
 // The number of bytes that `write` needs.
 pub fn measure(plan: Selection, listing: [u8]) -> Size fails Damaged {
+  prefetch.tables(plan.runs, listing)
   measure_table(plan.runs, plan.outline.slots, listing, 0, listing.size)
 }
 
@@ -26,11 +28,13 @@ pub inline fn write(plan: Selection, listing: [u8], edit output: [u8]) -> Size
     if size > 0 { return size }
   }
 
+  prefetch.tables(plan.runs, listing)
   write_table(plan.runs, plan.outline.slots, listing, 0, listing.size, edit output)
 }
 
 // Returns 0 if the listing is left to the general code.
 simd fn write_top_block(outline: Outline, listing: [u8], edit output: [u8]) -> Size {
+  prefetch.lines(listing, 0, 1, 3)
   block.write<few>(outline, listing, 0, listing.size, edit output) else 0
 }
 
@@ -45,6 +49,10 @@ simd fn measure_table(runs: [Run], kept: u32, listing: [u8], at: Size, end: Size
     } else {
       inner = inner_runs(rest)
       for slot in run.start..last {
+        if slot + lookahead < last {
+          prefetch.item(listing, slot_start(listing, at, slot + lookahead))
+        }
+
         (from, to) = (slot_start(listing, at, slot), slot_start(listing, at, slot + 1))
         if from < to {
           size += measure_table(inner, run.inner.slots, listing, from, to)
@@ -69,83 +77,55 @@ simd fn write_table(
   slot_count = trimmed_slot_count(runs, kept, listing, at, open(listing, at, end))
   var size = header_size(slot_count)
   if size > output.size { fail NoRoom {} }
+  head = listing[at..at + size]
 
   output[0] = 0
-  var next_slot = 0, rest = runs
-  while rest is [run, ..] and run.start < slot_count {
-    last = min(run.end, slot_count)
+  var next_slot: Slot = 0, rest = runs
+  while next_slot < slot_count {
+    run = rest[0]
+    (first, last) = (min(run.start, slot_count), min(run.end, slot_count))
 
     // The dropped slots before this run are empty.
-    for slot in next_slot..run.start { output.store_le32(offset_position(slot), u32(size)) }
+    for slot in next_slot..first { output.store_le32(offset_position(slot), u32(size)) }
     next_slot = last
 
     if run.is_whole {
-      (from, to) = (slot_start(listing, at, run.start), slot_start(listing, at, last))
-      if to - from > output.size - size { fail NoRoom {} }
-      output[size..size + to - from].copy_from(listing[from..to])
+      (from, to) = (offset(head, first), offset(head, last))
+      block = listing[at + from..at + to]
+      if block.size > output.size - size { fail NoRoom {} }
 
       // Every value in the block moves toward the front by the same distance.
-      for slot in run.start..last {
-        output.store_le32(offset_position(slot), u32(slot_start(listing, at, slot) - from + size))
+      distance = from -% u32(size)
+      for slot in first..last {
+        output.store_le32(offset_position(slot), offset(head, slot) -% distance)
       }
 
-      size += to - from
+      output[size..size + block.size].copy_from(block)
+      size += block.size
+      rest = rest[1..]
     } else {
       inner = inner_runs(rest)
-      if run.inner.block_end > 0 {
-        var slot = run.start
-        while slot < last {
-          (slot, size) = write_blocks(run.inner, listing, at, slot, last, edit output, size)
-          if slot < last {
-            (from, to) = (slot_start(listing, at, slot), slot_start(listing, at, slot + 1))
-            if from < to {
-              size += write_table(inner, run.inner.slots, listing, from, to, edit output[size..])
-            }
+      outline = run.inner
+      for slot in first..last {
+        output.store_le32(offset_position(slot), u32(size))
+        if slot + lookahead < last { prefetch.item(listing, at + offset(head, slot + lookahead)) }
 
-            slot += 1
-          }
-        }
-      } else {
-        for slot in run.start..last {
-          output.store_le32(offset_position(slot), u32(size))
-          (from, to) = (slot_start(listing, at, slot), slot_start(listing, at, slot + 1))
-          if from < to {
-            size += write_table(inner, run.inner.slots, listing, from, to, edit output[size..])
-          }
+        (from, to) = (at + offset(head, slot), at + offset(head, slot + 1))
+        if outline.block_end > 0
+            and block.write<row>(outline, listing, from, to, edit output[size..]) is some(written) {
+          size += written
+          if written > 64 { prefetch.stream(listing, from) }
+        } else if from < to {
+          size += write_table(inner, outline.slots, listing, from, to, edit output[size..])
         }
       }
-    }
 
-    rest = later_runs(rest)
+      rest = later_runs(rest)
+    }
   }
 
   output.store_le32(offset_position(slot_count), u32(size))
   size
-}
-
-// Trims the slots from `start` up to `end` for as long as `block.write` can. Returns the slot that
-// it stopped at, whose offset is written, and the size so far.
-simd fn write_blocks(
-  outline: Outline,
-  listing: [u8],
-  at: Size,
-  start: Slot,
-  end: Slot,
-  edit output: [u8],
-  written: Size,
-) -> (Slot, Size) {
-  hint.no_inline()
-
-  source = listing[at..]
-  var size = written
-  for slot in start..end {
-    output.store_le32(offset_position(slot), u32(size))
-    (from, to) = (slot_start(source, 0, slot), slot_start(source, 0, slot + 1))
-    size += block.write<row>(outline, source, from, to, edit output[size..])
-      else return (slot, size)
-  }
-
-  (end, size)
 }
 
 // A table ends at its last slot that isn't empty, so this finds the last one that's both present
@@ -176,3 +156,5 @@ fn last_kept(runs: [Run], listing: [u8], at: Size, slot_count: Slot) -> Slot {
 
   count
 }
+
+inline fn offset(head: [u8], slot: Slot) -> u32 { head.load_le32(offset_position(slot)) }

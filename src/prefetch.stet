@@ -1,0 +1,79 @@
+// Asks for the parts of a listing that trimming will read, before it gets to them.
+//
+// A listing is usually in main memory, and each table has to arrive before the ones inside it can
+// be found. Trimming goes depth first, so it would wait for them one at a time. This goes a level
+// at a time, and waits about once for each. The offsets that it follows aren't checked yet, so
+// nothing may depend on what it reads.
+
+import ./format { header_size, offset_position }
+import ./selection { Run, inner_runs, later_runs }
+
+// How many of a list's items are asked for at once. Trimming then keeps this far ahead of itself.
+pub const lookahead = 16
+
+// Going deeper cost more than it saved.
+const levels = 3
+
+const cache_line = 64
+
+pub fn tables(runs: [Run], listing: [u8]) {
+  if listing.size <= 8 * cache_line { return }
+
+  lines(listing, 0, 1, 4)
+  for depth in 0..levels {
+    if not tables_below(runs, listing, depth) { return }
+  }
+}
+
+// The offsets and first fields of a list's item.
+pub inline fn item(listing: [u8], at: Size) {
+  listing.prefetch(at)
+  listing.prefetch(at + 44)
+}
+
+// What comes a little after `at`, for when most of a listing is being copied.
+pub inline fn stream(listing: [u8], at: Size) { lines(listing, at, 32, 37) }
+
+// The cache lines from `first` up to `end`, counted from the one that has `at`.
+pub inline fn lines(listing: [u8], at: Size, first: Int, end: Int) {
+  for line in first..end { listing.prefetch(at + line * cache_line) }
+}
+
+// Asks for what's kept in the tables that are `depth` below this one. Returns whether any of that
+// has tables to open. `table` runs on to the end of the listing.
+fn tables_below(runs: [Run], table: [u8], depth: Int) -> Bool {
+  slot_count = (Int(table.le32(offset_position(0)) else 0) - header_size(0)) >> 2
+  if slot_count <= 0 or header_size(slot_count) > table.size { return false }
+
+  var rest = runs, goes_deeper = false
+  while rest is [run, ..] and run.start < slot_count {
+    end = min(min(run.end, slot_count), run.start + lookahead)
+    has_tables = run.inner_size > 0 and run.inner.block_end == 0
+    if depth > 0 {
+      if has_tables {
+        for slot in run.start..end {
+          inner = table.slice(offset(table, slot), table.size) else break
+          if tables_below(inner_runs(rest), inner, depth - 1) { goes_deeper = true }
+        }
+      }
+    } else if run.is_whole {
+      item(table, offset(table, run.start))
+    } else if run.end > run.start + 1 {
+      for slot in run.start..end { item(table, offset(table, slot)) }
+    } else {
+      at = offset(table, run.start)
+      lines(table, at, 0, 2)
+      table.prefetch(at + 96)
+
+      // If all of its slots are kept, it's probably a list, with a long header.
+      if has_tables and run.inner.slots >> 31 == 1 { lines(table, at, 2, 7) }
+    }
+
+    if depth == 0 and has_tables { goes_deeper = true }
+    rest = later_runs(rest)
+  }
+
+  goes_deeper
+}
+
+inline fn offset(table: [u8], slot: Size) -> Size { Int(table.load_le32(offset_position(slot))) }
