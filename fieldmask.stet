@@ -142,12 +142,7 @@ pub fn Mask.intersect(self, other: Mask) -> Mask fails DifferentSchemas {
 
 // Returns a listing that has only the mask's fields. It checks the tables that it rebuilds, but not
 // the subtrees that it moves whole, so damage inside one of those is copied.
-pub fn Mask.trim(self, listing: [u8]) -> List<u8> fails Damaged {
-  var output = List.filled(@trimmed_size(listing), u8(0))
-  written = @trim_into(listing, edit output) catch NoRoom(_) { panic("the output was measured") }
-  if written != output.size { panic("the output was measured") }
-  output
-}
+pub fn Mask.trim(self, listing: [u8]) -> List<u8> fails Damaged { trimming.to_list(@plan, listing) }
 
 // The exact size of what `trim` returns. It's never more than the listing's own.
 pub fn Mask.trimmed_size(self, listing: [u8]) -> Size fails Damaged {

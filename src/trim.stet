@@ -29,6 +29,52 @@ pub inline fn write(plan: Selection, listing: [u8], edit output: [u8]) -> Size
   }
 
   prefetch.tables(plan.runs, listing)
+  write_top(plan, listing, edit output)
+}
+
+// `to_list` guesses at the room that it needs, since measuring takes nearly as long as writing.
+// These sizes only decide how it gets that room.
+const short_result = 128
+const stack_result = 4096
+const long_listing = 256 * 1024
+
+// Returns what `write` writes.
+pub inline fn to_list(plan: Selection, listing: [u8]) -> List<u8> fails Damaged {
+  if plan.outline.block_end > 0 {
+    // A fixed size lets this go ahead while the listing is still on its way from memory.
+    var output = List.filled(short_result, u8(0))
+    size = write_top_block(plan.outline, listing, edit output)
+    if size > 0 {
+      output.truncate(size)
+      return output
+    }
+  }
+
+  to_list_of_any_size(plan, listing)
+}
+
+fn to_list_of_any_size(plan: Selection, listing: [u8]) -> List<u8> fails Damaged {
+  hint.no_inline()
+
+  prefetch.tables(plan.runs, listing)
+
+  // A mask that keeps whatever it doesn't name seldom has a small result.
+  if plan.outline.slots >> 31 == 0 {
+    var scratch = [u8(0); stack_result]
+    size = write_top(plan, listing, edit scratch) catch NoRoom(_) { 0 }
+    if size > 0 { return scratch[..size].list() }
+  }
+
+  room = if listing.size < long_listing { listing.size } else { measure(plan, listing) }
+  var output = List.filled(room, u8(0))
+  size = write_top(plan, listing, edit output) catch NoRoom(_) { panic("a result fits its room") }
+  output.truncate(size)
+  output.shrink_to_fit()
+  output
+}
+
+inline fn write_top(plan: Selection, listing: [u8], edit output: [u8]) -> Size
+    fails Damaged | NoRoom {
   write_table(plan.runs, plan.outline.slots, listing, 0, listing.size, edit output)
 }
 

@@ -205,6 +205,23 @@ test "the travel site's listings are trimmed and checked as they were" {
   }
 }
 
+test "results of every size are returned whole, from short listings and long ones" {
+  fields: Fields = [("id", :int), ("logo", :bytes), ("video", :bytes)]
+  (root, schema) = (Shape.record(fields), Schema.new(fields))
+  var rng = random.new(1)
+  masks = compile(schema, root, each(["id", "logo"], ["*", "-video"]).list())
+  video = Value.bytes(List.filled(each(0, 300_000), u8(1)))
+
+  // The result is 23 bytes more than the logo.
+  for size in [0, 104, 105, 106, 4_072, 4_073, 4_074] {
+    logo = Value.bytes(rng.bytes(size))
+    masks.compare(
+      schema.encode(:record([("id", :int(1)), ("logo", logo), ("video", video)])),
+      edit rng,
+    )
+  }
+}
+
 test "the same paths are refused, and the first bad one is reported" (seed: u64) {
   var rng = random.new(seed)
   (root, schema) = (Shape.record(hotel.fields), Schema.hotel())
