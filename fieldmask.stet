@@ -6,6 +6,7 @@ pub module
 // safe.
 must only panic explicitly
 
+import ./src/check { check_listing }
 import ./src/format { Encoded, Slot, Table }
 import ./src/hotel
 import ./src/path as path_syntax { locate, parse }
@@ -48,9 +49,7 @@ pub fn Schema.encode(self, listing: Value) -> List<u8> fails BadValue {
 }
 
 // Checks all of a listing. Call it once, where listings come in from outside.
-pub fn Schema.check(self, listing: [u8]) fails Damaged {
-  reader.check(@root.value, Encoded { bytes: listing })
-}
+pub fn Schema.check(self, listing: [u8]) fails Damaged { check_listing(@root.value, listing) }
 
 // Returns a `:record` of the fields that are present, in the schema's order.
 pub fn Schema.decode(self, listing: [u8]) -> Value fails Damaged {

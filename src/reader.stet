@@ -1,32 +1,9 @@
-// Checks and decodes encoded values. The recursion follows the schema, so no listing can make it
+// Decodes encoded values. The recursion follows the schema, so no listing can make it
 // deeper than that.
 
 import ./format { Damaged, Encoded, Table, Tag }
 import ./shape { Fields, Shape }
 import ./value { Value }
-
-// Accepts the same values as `decode`, without building them.
-pub fn check(shape: Shape, encoded: Encoded) fails Damaged {
-  match shape {
-    :bool => _ = read_bool(encoded)
-    :int => _ = read_word(encoded, :int)
-    :float => _ = read_word(encoded, :float)
-    :text => _ = read_text(encoded)
-    :bytes => _ = contents(encoded, :bytes)
-    :record(fields) => {
-      record = open_record(fields, encoded)
-      for slot in 0..record.slot_count {
-        if record.get(slot) is some(field) { check(fields[slot].1, field) }
-      }
-    }
-    :list(item_shape) => {
-      list = Table.open(encoded)
-      for slot in 0..list.slot_count {
-        if list.get(slot) is some(item) { check(item_shape, item) }
-      }
-    }
-  }
-}
 
 pub fn decode(shape: Shape, encoded: Encoded) -> Value fails Damaged {
   match shape {

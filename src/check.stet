@@ -1,0 +1,68 @@
+// Checks a listing against its schema. It accepts the same listings as `reader.decode`, and gives
+// the same failures.
+
+import ./format { Damaged, Tag }
+import ./prefetch
+import ./scan { open, slot_start }
+import ./shape { Shape }
+
+pub fn check_listing(root: Shape, listing: [u8]) fails Damaged {
+  prefetch.lines(listing, 0, 1, min(32, listing.size / 64))
+  check_value(root, listing, 0, listing.size)
+}
+
+inline fn check_value(shape: Shape, listing: [u8], at: Size, end: Size) fails Damaged {
+  value = listing[at..end]
+  match shape {
+    :bool => check_scalar(value, at, :bool, value.size == 2 and value[1] <= 1)
+    :int => check_scalar(value, at, :int, value.size == 9)
+    :float => check_scalar(value, at, :float, value.size == 9)
+    :text => check_scalar(value, at, :text, is_text(listing, at, end))
+    :bytes => check_scalar(value, at, :bytes, true)
+    :record(_) | :list(_) => check_table(shape, listing, at, end)
+  }
+}
+
+inline fn check_scalar(value: [u8], at: Size, tag: Tag, has_valid_contents: Bool) fails Damaged {
+  if value.is_empty() or value[0] != Int(tag) { fail Damaged { at, damage: :wrong_type } }
+  if not has_valid_contents { fail Damaged { at, damage: :bad_contents } }
+}
+
+simd fn check_table(shape: Shape, listing: [u8], at: Size, end: Size) fails Damaged {
+  prefetch.stream(listing, at)
+
+  slot_count = open(listing, at, end).slot_count
+  if shape is :record(fields) {
+    if slot_count > fields.size { fail Damaged { at, damage: :unknown_field } }
+    for slot in 0..slot_count {
+      (from, to) = (slot_start(listing, at, slot), slot_start(listing, at, slot + 1))
+      if from < to { check_value(fields[slot].1, listing, from, to) }
+    }
+  } else if shape is :list(item) {
+    for slot in 0..slot_count {
+      (from, to) = (slot_start(listing, at, slot), slot_start(listing, at, slot + 1))
+      if from < to { check_value(item, listing, from, to) }
+    }
+  }
+}
+
+// A text's tag is ASCII, so it can be tested along with the contents. Most texts are short and all
+// ASCII, and a branch on their size would often be guessed wrong.
+inline fn is_text(listing: [u8], at: Size, end: Size) -> Bool {
+  if end - at <= 64 and at + 64 <= listing.size {
+    window = listing[at..at + 64]
+    var high: u64 = 0
+    for half in 0..2 {
+      var bits: u32 = 0
+      for k in 0..32 {
+        bits |= if window[32 * half + k] >= 0x80 { u32(1) << k } else { 0 }
+      }
+
+      high |= u64(bits) << (32 * half)
+    }
+
+    if high.trailing_zeros() >= end - at { return true }
+  }
+
+  listing[at..end].utf8() is not none
+}
