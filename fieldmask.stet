@@ -44,7 +44,10 @@ pub fn Schema.hotel() -> Schema { Schema { root: Frozen.of(Shape.record(hotel.fi
 // Encodes a `:record`, whose fields may come in any order.
 pub fn Schema.encode(self, listing: Value) -> List<u8> fails BadValue {
   var output = List<u8>()
-  writer.write(@root.value, listing, "", edit output)
+  writer.write(@root.value, listing, edit output)
+
+  // Listings are kept for a long time, and growing can leave nearly as much room again.
+  output.shrink_to_fit()
   output
 }
 

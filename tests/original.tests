@@ -1,11 +1,12 @@
 // Compares the package with its original version, on every result and every failure. Tables and
 // texts come in many sizes here, since the tuned code treats small and large ones differently.
 
-import fieldmask { BadPath, Damaged, Fields, Mask, NoRoom, Schema, Shape, Value }
+import fieldmask { BadPath, BadValue, Damaged, Fields, Mask, NoRoom, Schema, Shape, Value }
 import random { Rng }
 import ../bench/listings
 import ../src/hotel
 import ./original/mask as original
+import ./original/writer
 
 // Mostly a small number, and sometimes up to `most`.
 fn uneven(edit rng: Rng, most: Int) -> Int {
@@ -242,5 +243,40 @@ test "the same paths are refused, and the first bad one is reported" (seed: u64)
     }
 
     expect schema.mask(paths) succeeds
+  }
+}
+
+// Shuffles some records' fields, and now and then repeats one, renames one or changes a type.
+fn disorder(value: Value, edit rng: Rng) -> Value {
+  if rng.below(200) == 0 { return :bool(true) }
+  match value {
+    :record(fields) => {
+      var changed = fields.map(((name, field)) => (name, disorder(field, edit rng)))
+      if rng.below(40) == 0 and rng.choice(fields) is some(field) { changed.push(field) }
+      if rng.below(40) == 0 {
+        changed.push((if rng.chance(0.5) { "" } else { "f30" }, :int(1)))
+      }
+
+      if rng.chance(0.5) { rng.shuffle(edit changed) }
+      :record(changed)
+    }
+    :list(items) => :list(items.map(item => item.map(present => disorder(present, edit rng))))
+    else => value
+  }
+}
+
+test "values are encoded or refused as they were" (seed: u64) {
+  var rng = random.new(seed)
+  fields = random_fields(edit rng, 2)
+  (root, schema) = (Shape.record(fields), Schema.new(fields))
+  for _ in 0..4 {
+    value = disorder(random_value(edit rng, root), edit rng)
+    var expected = List<u8>()
+    writer.write(root, value, "", edit expected) catch BadValue(refusal) {
+      expect schema.encode(value) fails BadValue(same) and same == refusal
+      continue
+    }
+
+    expect schema.encode(value) == expected
   }
 }
