@@ -148,7 +148,7 @@ pub fn Mask.trim(self, listing: [u8]) -> List<u8> fails Damaged { trimming.to_li
 
 // The exact size of what `trim` returns. It's never more than the listing's own.
 pub fn Mask.trimmed_size(self, listing: [u8]) -> Size fails Damaged {
-  tested claim if succeeds { result <= listing.size }
+  claim if succeeds { result <= listing.size }
   claim never allocates
 
   trimming.measure(@plan, listing)
@@ -157,7 +157,8 @@ pub fn Mask.trimmed_size(self, listing: [u8]) -> Size fails Damaged {
 // Writes what `trim` returns at the start of `output`, and returns its size. It takes one pass, so
 // if it fails, `output` may hold some of the kept fields.
 pub fn Mask.trim_into(self, listing: [u8], edit output: [u8]) -> Size fails Damaged | NoRoom {
-  tested claim if succeeds { result <= listing.size and result <= output.size }
+  claim if succeeds { result <= output.size }
+  tested claim if succeeds { result <= listing.size }
   tested claim if output.size >= listing.size { never fails NoRoom }
   claim never allocates
 

@@ -3,7 +3,7 @@
 // instructions, and leaves the rest to the general code, including every failure.
 
 import ./format { Slot, header_size, offset_position }
-import ./scan { falls_in_row, row, short_slot_count }
+import ./scan { between, falls_in_row, few, row, short_slot_count }
 import ./selection { Outline }
 
 // The block of the table from `at` up to `end` is from `from` up to `to`, counted from its tag.
@@ -33,13 +33,15 @@ pub inline fn write<most>(
   end: Size,
   edit output: [u8],
 ) -> Size? {
+  proved require most == row or most == few
+
   if at > listing.size - header_size(most) { return none }
   head = listing[at..at + header_size(most)]
   Block { from, to } = try find<most>(outline, head, end - at)
 
   slot_count = Int(outline.block_end)
   header = header_size(slot_count)
-  block = listing[at + Int(from)..at + Int(to)]
+  block = between(listing, at, from, to)
   size = header + block.size
   if size > output.size or size < header_size(3) { return none }
 

@@ -3,7 +3,7 @@
 
 import ./format { Damaged, Tag }
 import ./prefetch
-import ./scan { open, slot_start }
+import ./scan { open, slot_range }
 import ./shape { Shape }
 
 pub fn check_listing(root: Shape, listing: [u8]) fails Damaged {
@@ -29,18 +29,20 @@ inline fn check_scalar(value: [u8], at: Size, tag: Tag, has_valid_contents: Bool
 }
 
 simd fn check_table(shape: Shape, listing: [u8], at: Size, end: Size) fails Damaged {
+  proved require at <= end <= listing.size
+
   prefetch.stream(listing, at)
 
   slot_count = open(listing, at, end).slot_count
   if shape is :record(fields) {
     if slot_count > fields.size { fail Damaged { at, damage: :unknown_field } }
     for slot in 0..slot_count {
-      (from, to) = (slot_start(listing, at, slot), slot_start(listing, at, slot + 1))
+      (from, to) = slot_range(listing, at, slot)
       if from < to { check_value(fields[slot].1, listing, from, to) }
     }
   } else if shape is :list(item) {
     for slot in 0..slot_count {
-      (from, to) = (slot_start(listing, at, slot), slot_start(listing, at, slot + 1))
+      (from, to) = slot_range(listing, at, slot)
       if from < to { check_value(item, listing, from, to) }
     }
   }

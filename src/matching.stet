@@ -29,11 +29,13 @@ pub fn select(root: Shape, pattern: Pattern) -> Selection? {
 
 // Adds the runs of a table whose states are those from `from` on.
 fn Matcher.add_table(edit self, shape: Shape, from: Size) {
-  var done: Bound = 0
+  proved require from <= @states.size
+  claim @states.size == old @states.size
+
+  var done: Size = 0
   match shape {
     :record(fields) => {
-      if @states[from..] is [state]
-          and @links[state] is Link { step: :name(name), is_deep: false } {
+      if @states[from..] is [state] and @link(state) is Link { step: :name(name), is_deep: false } {
         // Only one field can match, so the others needn't be tried.
         slot = find_field(fields, name) else return @add_unmatched(0, no_end)
         @add_unmatched(0, slot)
@@ -62,11 +64,17 @@ fn Matcher.add_table(edit self, shape: Shape, from: Size) {
   }
 }
 
+inline fn Matcher.link(self, state: Size) -> read Link {
+  @links.get(state) else panic("a state that has finished the path isn't kept")
+}
+
 // The first position from `lowest` on that one of the states names.
-fn Matcher.next_position(self, from: Size, lowest: Bound) -> Slot? {
+fn Matcher.next_position(self, from: Size, lowest: Size) -> Slot? {
+  proved require from <= @states.size
+
   var found: Slot? = none
   for state in @states[from..] {
-    if @links[state].step is :position(slot) and lowest <= slot < (found else no_end) {
+    if @link(state).step is :position(slot) and lowest <= slot < (found else no_end) {
       found = slot
     }
   }
@@ -77,8 +85,8 @@ fn Matcher.next_position(self, from: Size, lowest: Bound) -> Slot? {
 // Adds slots that the path treats alike. `:any_one` stands for slots that it doesn't name.
 inline fn Matcher.add_slots(
   edit self,
-  start: Bound,
-  end: Bound,
+  start: Size,
+  end: Size,
   shape: Shape,
   slot: Step,
   from: Size,
@@ -87,7 +95,7 @@ inline fn Matcher.add_slots(
 
   // The states rise, so the last is the only one that can finish the path.
   inner = @states.size
-  if @states.last() is some(last) and last + 1 == @links.size and accepts(@links[last], slot) {
+  if @states.last() is some(last) and last + 1 == @links.size and accepts(@link(last), slot) {
     @has_matched = true
     if not @is_exclusion { @builder.add_whole(start, end) }
     return
@@ -96,7 +104,7 @@ inline fn Matcher.add_slots(
   if shape is :record(_) | :list(_) {
     for index in from..inner {
       state = @states[index]
-      link = @links[state]
+      link = @link(state)
       if link.is_deep and (@states.size == inner or @states.last() != state) { @states.push(state) }
       if accepts(link, slot) { @states.push(state + 1) }
     }
@@ -110,7 +118,7 @@ inline fn Matcher.add_slots(
   @states.truncate(inner)
 }
 
-inline fn Matcher.add_unmatched(edit self, start: Bound, end: Bound) {
+inline fn Matcher.add_unmatched(edit self, start: Size, end: Size) {
   if @is_exclusion { @builder.add_whole(start, end) }
 }
 

@@ -2,7 +2,7 @@
 // where it is in the whole listing, so that a row of offsets can be loaded past its end.
 
 import hint
-import ./format { Damaged, Encoded, Slot, Table, header_size, offset_position }
+import ./format { Damaged, Encoded, Slot, Table, header_size, max_size, offset_position }
 
 // How many offsets a vector holds.
 pub const row = 8
@@ -11,11 +11,15 @@ pub const row = 8
 pub const few = 2 * row
 
 // `present` has a bit for each slot that isn't empty, but only if there are `few` slots or fewer.
-pub data Header { slot_count: Slot, present: u32 }
+pub type Header { pub readonly slot_count: Slot, pub readonly present: u32 }
+  claim if @slot_count <= few { @present < 1 << @slot_count }
 
 // Opens the table from `at` up to `end`. Every offset is tested, even if only one slot is wanted.
 // If two slots could overlap, a field that's kept could hold the bytes of one that's excluded.
 pub inline fn open(listing: [u8], at: Size, end: Size) -> Header fails Damaged {
+  proved require at <= end <= listing.size
+  claim if succeeds { at + header_size(result.slot_count) <= listing.size }
+
   if at + header_size(few) <= listing.size {
     head = listing[at..at + header_size(few)]
     if short_slot_count(head, few, end - at) is some(slot_count) {
@@ -37,6 +41,8 @@ pub inline fn open(listing: [u8], at: Size, end: Size) -> Header fails Damaged {
 // The slot count of a table of `size` bytes, if it's from 1 to `most` and the table's tag, first
 // offset and last slot are right. That leaves only the order of the offsets to test.
 pub inline fn short_slot_count(head: [u8], most: Slot, size: Int) -> Slot? {
+  proved require head.size >= header_size(most) and most > 0
+
   // The rotation turns a wrong tag, or a header that isn't a whole number of offsets, into a huge
   // count.
   tag_and_first = head.load_le64(0) & 0xff_ffff_ffff
@@ -50,6 +56,9 @@ pub inline fn short_slot_count(head: [u8], most: Slot, size: Int) -> Slot? {
 }
 
 simd fn open_long(listing: [u8], at: Size, end: Size) -> Header fails Damaged {
+  proved require at <= end <= listing.size
+  claim if succeeds { at + header_size(result.slot_count) <= end }
+
   hint.no_inline()
 
   table = listing[at..end]
@@ -73,6 +82,8 @@ simd fn open_long(listing: [u8], at: Size, end: Size) -> Header fails Damaged {
 
 // What's left is a table that's empty, damaged, of 2 GiB or more, or at the end of the listing.
 fn open_plainly(encoded: Encoded) -> Header fails Damaged {
+  claim if succeeds { header_size(result.slot_count) <= encoded.bytes.size }
+
   hint.no_inline()
 
   table = Table.open(encoded)
@@ -87,6 +98,8 @@ fn open_plainly(encoded: Encoded) -> Header fails Damaged {
 // A bit for each slot from `first` on that ends before it starts. Vectors compare signed numbers
 // faster, so an offset of 2 GiB or more also counts as a fall, and is left to the plain code.
 pub inline fn falls_in_row(head: [u8], first: Size) -> u32 {
+  proved require 4 * (first + row) + header_size(0) <= head.size
+
   compare_row(head, first, (start, end) => start > end)
 }
 
@@ -109,6 +122,22 @@ inline fn compare_row(head: [u8], first: Size, holds: fn(i32, i32) -> Bool) -> u
 }
 
 // Where a slot of the table at `at` starts in the listing.
-pub inline fn slot_start(listing: [u8], at: Size, slot: Slot) -> Size {
+pub inline fn slot_start(listing: [u8], at: Size, slot: Slot) -> Int {
+  proved require at + header_size(slot) <= listing.size
+
   at + Int(listing.load_le32(at + offset_position(slot)))
+}
+
+// Where a slot starts and ends, in a table that has been opened.
+pub inline fn slot_range(listing: [u8], at: Size, slot: Slot) -> (Size, Size) {
+  proved require at + header_size(slot) + 4 <= listing.size and slot < max_size
+
+  (from, to) = (slot_start(listing, at, slot), slot_start(listing, at, slot + 1))
+  if from > to or to > listing.size { panic("the table's offsets were tested") }
+  (from, to)
+}
+
+// The bytes between two offsets of a table that has been opened.
+pub inline fn between(listing: [u8], at: Size, from: u32, to: u32) -> [u8] {
+  listing.slice(at + from, at + to) else panic("the table's offsets were tested")
 }

@@ -14,12 +14,10 @@ import ./shape { Shape, find_field }
 // One more than any slot.
 pub const no_end = 1 << 32
 
-pub type Bound = Int where 0 <= it <= no_end
-
 // The slots from `start` up to `end`.
 pub data Run {
-  start: Bound,
-  end: Bound,
+  start: Size,
+  end: Size,
   // How many tables are above this one.
   depth: Size,
   // If this is false, each slot is a table that's trimmed by the inner runs. It stays even if there
@@ -59,11 +57,17 @@ spec fn are_in_order(runs: [Run], depth: Int, done: Int) -> Bool {
 
 // The runs inside the first of `runs`.
 pub inline fn inner_runs(runs: [Run]) -> [Run] {
+  proved require runs.size > 0
+
   runs.slice(1, 1 + runs[0].inner_size) else panic("a run is followed by its inner runs")
 }
 
 // The runs of the same table that come after the first of `runs`.
-pub inline fn later_runs(runs: [Run]) -> [Run] { runs[1 + inner_runs(runs).size..] }
+pub inline fn later_runs(runs: [Run]) -> [Run] {
+  proved require runs.size > 0
+
+  runs[1 + inner_runs(runs).size..]
+}
 
 fn Outline.of(runs: [Run]) -> Outline {
   var bits: u64 = 0, rest = runs
@@ -108,7 +112,7 @@ inline fn Builder.new(room: Size) -> Builder {
   builder
 }
 
-inline fn Builder.add_whole(edit self, start: Bound, end: Bound) {
+inline fn Builder.add_whole(edit self, start: Size, end: Size) {
   if start >= end { return }
 
   if edit @runs.last() is some(last)
@@ -122,7 +126,7 @@ inline fn Builder.add_whole(edit self, start: Bound, end: Bound) {
 }
 
 // Begins a run that goes into its slots. Pass the result to `close`, after adding the inner runs.
-inline fn Builder.open(edit self, start: Bound, end: Bound) -> Size {
+inline fn Builder.open(edit self, start: Size, end: Size) -> Size {
   @runs.push(Run { start, end, depth: @depth, is_whole: false })
   @depth = Size.of(@depth + 1) else panic("each open table has a run")
   @runs.size - 1
@@ -147,7 +151,9 @@ inline fn Builder.close(edit self, opened: Size, keeps_empty: Bool) {
 }
 
 // Adds what the first of `runs` selects, for the slots from `start` up to `end`.
-inline fn Builder.add_copy(edit self, runs: [Run], start: Bound, end: Bound) {
+inline fn Builder.add_copy(edit self, runs: [Run], start: Size, end: Size) {
+  proved require runs.size > 0
+
   if runs[0].is_whole {
     @add_whole(start, end)
   } else {
@@ -212,7 +218,7 @@ pub fn intersection_of(edit selections: [Selection]) -> Selection {
 
 // Each pass adds the slots from `start` to the next place where a run begins or ends.
 fn Builder.add_union(edit self, first: [Run], second: [Run]) {
-  var a = first, b = second, done: Bound = 0
+  var a = first, b = second, done: Size = 0
   while not a.is_empty() and not b.is_empty() {
     (a_start, b_start) = (max(a[0].start, done), max(b[0].start, done))
     if a_start < b_start {

@@ -3,9 +3,9 @@
 
 import hint
 import ./block
-import ./format { Damaged, Slot, header_size, offset_position }
+import ./format { Damaged, Slot, header_size, max_size, offset_position }
 import ./prefetch { lookahead }
-import ./scan { Header, few, open, row, slot_start }
+import ./scan { Header, between, few, open, row, slot_range, slot_start }
 import ./selection { Outline, Run, Selection, inner_runs, later_runs }
 
 pub data NoRoom {}
@@ -75,7 +75,15 @@ fn to_list_of_any_size(plan: Selection, listing: [u8]) -> List<u8> fails Damaged
 
 inline fn write_top(plan: Selection, listing: [u8], edit output: [u8]) -> Size
     fails Damaged | NoRoom {
-  write_table(plan.runs, plan.outline.slots, listing, 0, listing.size, edit output)
+  // No listing is larger than `max_size`, and so every offset in the result fits.
+  write_table(
+    plan.runs,
+    plan.outline.slots,
+    listing,
+    0,
+    listing.size,
+    edit output.first_items(max_size),
+  )
 }
 
 // Returns 0 if the listing is left to the general code.
@@ -86,22 +94,30 @@ simd fn write_top_block(outline: Outline, listing: [u8], edit output: [u8]) -> S
 
 simd fn measure_table(runs: [Run], kept: u32, listing: [u8], at: Size, end: Size) -> Size
     fails Damaged {
+  proved require at <= end <= listing.size
+  claim if succeeds { result <= end - at }
+
   slot_count = trimmed_slot_count(runs, kept, listing, at, open(listing, at, end))
-  var size = header_size(slot_count), rest = runs
+  var size: Size = grown(0, header_size(slot_count), end - at), rest = runs
   while rest is [run, ..] and run.start < slot_count {
+    invariant size <= end - at
+
     last = min(run.end, slot_count)
     if run.is_whole {
-      size += slot_start(listing, at, last) - slot_start(listing, at, run.start)
+      block_size = slot_start(listing, at, last) - slot_start(listing, at, run.start)
+      size = grown(size, block_size, end - at)
     } else {
       inner = inner_runs(rest)
       for slot in run.start..last {
+        invariant size <= end - at
+
         if slot + lookahead < last {
           prefetch.item(listing, slot_start(listing, at, slot + lookahead))
         }
 
-        (from, to) = (slot_start(listing, at, slot), slot_start(listing, at, slot + 1))
+        (from, to) = slot_range(listing, at, slot)
         if from < to {
-          size += measure_table(inner, run.inner.slots, listing, from, to)
+          size = grown(size, measure_table(inner, run.inner.slots, listing, from, to), end - at)
         }
       }
     }
@@ -112,6 +128,11 @@ simd fn measure_table(runs: [Run], kept: u32, listing: [u8], at: Size, end: Size
   size
 }
 
+inline fn grown(size: Size, more: Int, source_size: Size) -> Size {
+  if more < 0 or more > source_size - size { panic("a table only loses bytes") }
+  size + more
+}
+
 simd fn write_table(
   runs: [Run],
   kept: u32,
@@ -120,6 +141,9 @@ simd fn write_table(
   end: Size,
   edit output: [u8],
 ) -> Size fails Damaged | NoRoom {
+  proved require at <= end <= listing.size and output.size <= max_size
+  claim if succeeds { result <= output.size }
+
   slot_count = trimmed_slot_count(runs, kept, listing, at, open(listing, at, end))
   var size = header_size(slot_count)
   if size > output.size { fail NoRoom {} }
@@ -128,7 +152,9 @@ simd fn write_table(
   output[0] = 0
   var next_slot: Slot = 0, rest = runs
   while next_slot < slot_count {
-    run = rest[0]
+    invariant header_size(slot_count) <= size <= output.size
+
+    [run, ..] = rest else panic("the last slot is in a run")
     (first, last) = (min(run.start, slot_count), min(run.end, slot_count))
 
     // The dropped slots before this run are empty.
@@ -137,7 +163,7 @@ simd fn write_table(
 
     if run.is_whole {
       (from, to) = (offset(head, first), offset(head, last))
-      block = listing[at + from..at + to]
+      block = between(listing, at, from, to)
       if block.size > output.size - size { fail NoRoom {} }
 
       // Every value in the block moves toward the front by the same distance.
@@ -153,10 +179,12 @@ simd fn write_table(
       inner = inner_runs(rest)
       outline = run.inner
       for slot in first..last {
+        invariant header_size(slot_count) <= size <= output.size
+
         output.store_le32(offset_position(slot), u32(size))
         if slot + lookahead < last { prefetch.item(listing, at + offset(head, slot + lookahead)) }
 
-        (from, to) = (at + offset(head, slot), at + offset(head, slot + 1))
+        (from, to) = slot_range(listing, at, slot)
         if outline.block_end > 0
             and block.write<row>(outline, listing, from, to, edit output[size..]) is some(written) {
           size += written
@@ -188,7 +216,11 @@ inline fn trimmed_slot_count(
 }
 
 fn last_kept(runs: [Run], listing: [u8], at: Size, slot_count: Slot) -> Slot {
+  proved require at + header_size(slot_count) <= listing.size
+  claim result <= slot_count
+
   hint.no_inline()
+
   var count: Slot = 0, rest = runs
   while rest is [run, ..] and run.start < slot_count {
     for slot in reverse run.start..min(run.end, slot_count) {
