@@ -24,6 +24,13 @@ inline fn find<most>(outline: Outline, head: [u8], size: Int) -> Block? {
   Block { from: head.load_le32(offset_position(Int(outline.block_start))), to }
 }
 
+// The size that `write` would give the table from `at` up to `end`.
+pub inline fn measure(outline: Outline, listing: [u8], at: Size, end: Size) -> Int? {
+  if outline.block_end == 0 or at > listing.size - header_size(row) { return none }
+  Block { from, to } = try find<row>(outline, listing[at..at + header_size(row)], end - at)
+  header_size(Int(outline.block_end)) + Int(to) - Int(from)
+}
+
 // Trims the table from `at` up to `end`, and returns its new size. If it returns none, it has
 // written nothing.
 pub inline fn write<most>(

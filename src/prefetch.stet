@@ -16,8 +16,8 @@ const levels = 3
 
 const cache_line = 64
 
-pub fn tables(runs: [Run], listing: [u8]) {
-  if listing.size <= 8 * cache_line { return }
+pub inline fn tables(runs: [Run], listing: [u8]) {
+  if listing.size <= 16 * cache_line { return }
 
   lines(listing, 0, 1, 4)
   for depth in 0..levels {

@@ -81,10 +81,8 @@ simd fn open_long(listing: [u8], at: Size, end: Size) -> Header fails Damaged {
 }
 
 // What's left is a table that's empty, damaged, of 2 GiB or more, or at the end of the listing.
-fn open_plainly(encoded: Encoded) -> Header fails Damaged {
+inline fn open_plainly(encoded: Encoded) -> Header fails Damaged {
   claim if succeeds { header_size(result.slot_count) <= encoded.bytes.size }
-
-  hint.no_inline()
 
   table = Table.open(encoded)
   var present: u32 = 0

@@ -17,7 +17,7 @@ NoRoom is Shown {
 // The number of bytes that `write` needs.
 pub fn measure(plan: Selection, listing: [u8]) -> Size fails Damaged {
   prefetch.tables(plan.runs, listing)
-  measure_table(plan.runs, plan.outline.slots, listing, 0, listing.size)
+  measure_top(plan, listing)
 }
 
 // Writes the trimmed listing at the start of `output`, and returns its size.
@@ -40,7 +40,7 @@ const long_listing = 256 * 1024
 
 // Returns what `write` writes.
 pub inline fn to_list(plan: Selection, listing: [u8]) -> List<u8> fails Damaged {
-  if plan.outline.block_end > 0 {
+  if plan.outline.block_end > 0 and listing.size > short_result {
     // A fixed size lets this go ahead while the listing is still on its way from memory.
     var output = List.filled(short_result, u8(0))
     size = write_top_block(plan.outline, listing, edit output)
@@ -58,19 +58,26 @@ fn to_list_of_any_size(plan: Selection, listing: [u8]) -> List<u8> fails Damaged
 
   prefetch.tables(plan.runs, listing)
 
-  // A mask that keeps whatever it doesn't name seldom has a small result.
-  if plan.outline.slots >> 31 == 0 {
+  // Measuring is quick if only the top table is opened. A mask that keeps whatever it doesn't name
+  // seldom has a small result.
+  is_flat = plan.runs.all(run => run.is_whole)
+  if not is_flat and listing.size > stack_result and plan.outline.slots >> 31 == 0 {
     var scratch = [u8(0); stack_result]
     size = write_top(plan, listing, edit scratch) catch NoRoom(_) { 0 }
     if size > 0 { return scratch[..size].list() }
   }
 
-  room = if listing.size < long_listing { listing.size } else { measure(plan, listing) }
+  is_measured = listing.size > if is_flat { short_result } else { long_listing }
+  room = if is_measured { measure_top(plan, listing) } else { listing.size }
   var output = List.filled(room, u8(0))
   size = write_top(plan, listing, edit output) catch NoRoom(_) { panic("a result fits its room") }
   output.truncate(size)
-  output.shrink_to_fit()
+  if not is_measured and room > short_result { output.shrink_to_fit() }
   output
+}
+
+inline fn measure_top(plan: Selection, listing: [u8]) -> Size fails Damaged {
+  measure_table(plan.runs, plan.outline.slots, listing, 0, listing.size)
 }
 
 inline fn write_top(plan: Selection, listing: [u8], edit output: [u8]) -> Size
@@ -116,7 +123,9 @@ simd fn measure_table(runs: [Run], kept: u32, listing: [u8], at: Size, end: Size
         }
 
         (from, to) = slot_range(listing, at, slot)
-        if from < to {
+        if block.measure(run.inner, listing, from, to) is some(measured) {
+          size = grown(size, measured, end - at)
+        } else if from < to {
           size = grown(size, measure_table(inner, run.inner.slots, listing, from, to), end - at)
         }
       }

@@ -207,20 +207,52 @@ test "the travel site's listings are trimmed and checked as they were" {
 }
 
 test "results of every size are returned whole, from short listings and long ones" {
-  fields: Fields = [("id", :int), ("logo", :bytes), ("video", :bytes)]
+  fields: Fields = [("id", :int), ("logo", :bytes), ("videos", :list(:bytes))]
   (root, schema) = (Shape.record(fields), Schema.new(fields))
   var rng = random.new(1)
-  masks = compile(schema, root, each(["id", "logo"], ["*", "-video"]).list())
-  video = Value.bytes(List.filled(each(0, 300_000), u8(1)))
+  masks = compile(schema, root, each("id logo", "id logo videos.1", "* -videos.0").words().list())
+  videos = Value.list([:bytes(List.filled(each(0, 5_000, 300_000), u8(1)))])
 
-  // The result is 23 bytes more than the logo.
-  for size in [0, 104, 105, 106, 4_072, 4_073, 4_074] {
+  // The result is 23 bytes more than the logo, or 32 with an empty list of videos.
+  for size in [0, 104, 105, 106, 4_063, 4_064, 4_065] {
     logo = Value.bytes(rng.bytes(size))
-    masks.compare(
-      schema.encode(:record([("id", :int(1)), ("logo", logo), ("video", video)])),
-      edit rng,
-    )
+    listing = schema.encode(:record([("id", :int(1)), ("logo", logo), ("videos", videos)]))
+    masks.compare(listing, edit rng)
   }
+}
+
+// Moves each offset of a table whose values all have 9 bytes.
+fn damage_each_offset(schema: Schema, masks: Masks, listing: [u8], table_at: Size, count: Size) {
+  var rng = random.new(1)
+  masks.compare(listing, edit rng)
+  for slot in 0..=count {
+    at = table_at + 1 + 4 * slot
+    for change in [-10, -9, -4, 1, 4, 9, 10, 1 << 31] {
+      var damaged = listing.list()
+      damaged.store_le32(at, u32.wrap(listing.load_le32(at) + change))
+      masks.compare(damaged, edit rng)
+      compare_checks(schema, damaged)
+    }
+  }
+}
+
+test "every offset of a list is tested, whether or not there are bytes after it" {
+  fields: Fields = [("ids", :list(:int)), ("tail", :bytes)]
+  (root, schema) = (Shape.record(fields), Schema.new(fields))
+  count = each(1, 2, 7, 8, 9, 15, 16, 17, 24, 25)
+  ids = Value.list(List.filled(count, some(Value.int(7))))
+  tail = Value.bytes(List.filled(each(0, 80), u8(1)))
+  listing = schema.encode(:record([("ids", ids), ("tail", tail)]))
+  damage_each_offset(schema, compile(schema, root, [each("ids.0", "ids.1")]), listing, 13, count)
+}
+
+test "every offset of the top table is tested" {
+  fields: Fields = List.filled_by(17, slot => ("f{slot}", Shape.int))
+  (root, schema) = (Shape.record(fields), Schema.new(fields))
+  count = each(6, 7, 8, 9, 16, 17)
+  listing = schema.encode(:record(List.filled_by(count, slot => ("f{slot}", Value.int(slot)))))
+  masks = compile(schema, root, each("f1", "f1 f2 f3 f4 f5 f6", "* -f6 -f7").words().list())
+  damage_each_offset(schema, masks, listing, 0, count)
 }
 
 test "the same paths are refused, and the first bad one is reported" (seed: u64) {
