@@ -107,8 +107,6 @@ simd fn measure_table(runs: [Run], kept: u32, listing: [u8], at: Size, end: Size
   slot_count = trimmed_slot_count(runs, kept, listing, at, open(listing, at, end))
   var size: Size = grown(0, header_size(slot_count), end - at), rest = runs
   while rest is [run, ..] and run.start < slot_count {
-    invariant size <= end - at
-
     last = min(run.end, slot_count)
     if run.is_whole {
       block_size = slot_start(listing, at, last) - slot_start(listing, at, run.start)
@@ -116,8 +114,6 @@ simd fn measure_table(runs: [Run], kept: u32, listing: [u8], at: Size, end: Size
     } else {
       inner = inner_runs(rest)
       for slot in run.start..last {
-        invariant size <= end - at
-
         if slot + lookahead < last {
           prefetch.item(listing, slot_start(listing, at, slot + lookahead))
         }

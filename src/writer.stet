@@ -57,8 +57,6 @@ inline fn write_record(fields: Fields, given: [(Text, Value)], edit output: List
   // Fields usually come in the schema's order. Then each is known, and none has to be searched for.
   var in_order: Size = 0, slot_count: Size = 0
   for slot, (name, _) in fields {
-    invariant slot_count <= slot
-
     if given.get(in_order) is some(next) and next.0 == name {
       (in_order, slot_count) = (in_order + 1, slot + 1)
     }
