@@ -46,8 +46,9 @@ pub fn Schema.encode(self, listing: Value) -> List<u8> fails BadValue {
   var output = List<u8>()
   writer.write(@root.value, listing, edit output)
 
-  // Listings are kept for a long time, and growing can leave nearly as much room again.
-  output.shrink_to_fit()
+  // Listings are kept for a long time, and growing can leave nearly as much room again. A huge
+  // one is left alone, since shrinking may copy it, and its unused pages take no memory.
+  if output.size < 1 << 20 { output.shrink_to_fit() }
   output
 }
 
