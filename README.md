@@ -59,7 +59,7 @@ demo/main.stet trims a hotel for a map and for a detail page. To try paths of yo
 
 Where input comes from outside:
 - **Check a listing once, as it comes in.** Trimming checks only the tables that it rebuilds, so damage inside a block is copied. So is a field from a later version of the schema, if its record is selected whole or by a final `*`, and `-**.email` can't see into one. `check` refuses both. There's no checksum.
-- **Limit how many paths a stranger may send.** Paths that name positions in nested lists multiply. In the worst case that was tried, 100 took 3 ms to compile, and 4,000 took 4 s and 4 GB.
+- **Limit how many paths a stranger may send.** Paths that name positions in nested lists multiply. In the worst case that was tried, 100 took under 1 ms to compile, and 4,000 took 1 s and 0.8 GB.
 
 ## The format
 A value is a tag byte and its contents. Numbers are little-endian, and a listing is one record of less than 4 GiB.
@@ -74,24 +74,30 @@ A value is a tag byte and its contents. Numbers are little-endian, and a listing
 A field's slot is its position in the schema. An empty slot is an absent field, and the last slot is never empty.
 
 ## Speed
-bench/main.stet trims 10,000 listings of 19 KB in turn. These are its times for each listing, on one x86-64 core. Decoding one and encoding it again takes 55 µs.
+bench/traffic.stet checks 10,000 listings of about 30 KB, and then serves 100,000 requests that each compile a mask and trim listings picked at random. On one core of a busy x86-64 server that takes 3.1 s, and 327 MB of memory, of which 313 MB is the listings.
 
-| Mask | `trim` | `trim_into` |
-|-|-|-|
-| A map's id, price and position | 90 ns | 50 ns |
-| A search result, with each room's first price | 2.6 µs | 1.9 µs |
-| Everything but the private fields | 5.8 µs | 3.7 µs |
+| For each request | Compiling and combining | `trim`, for each listing | `trim_into` |
+|-|-|-|-|
+| A map's id, price and position | 0.8 µs | 100 ns | 90 ns |
+| A search result, with each room's first price and each review's score | 2.6 µs | 2.4 µs | 2.2 µs |
+| A detail page, with nearly everything | 2.2 µs | 8 µs | 6 µs |
+
+Checking a listing takes 10 µs. bench/main.stet times single calls, on listings of one size.
+
+Much of that time is spent waiting for memory. A call asks ahead for the parts of its own listing, but can't know which listing is next. If you have many to trim, first call `listing.prefetch(0)` and `listing.prefetch(64)` on each. That made the map's trims over twice as fast.
 
 ## What's proved
-- No listing or path, however damaged, makes the package index out of range or overflow.
-- A result is never larger than its listing, so a buffer of the listing's size always has room. `trimmed_size` and `trim_into` never allocate.
-- Given what each path matches, a mask's list of moves keeps exactly the fields that some inclusion reaches and no exclusion covers.
-- The moves of an intersection keep exactly the fields that both masks keep. Those of a combination keep the fields that either keeps and neither excludes. Both remember every exclusion.
+- No listing or path, however damaged, makes the package index out of range or overflow. In a few places that holds because a bound is checked on every call, and would panic if it were wrong: that a table's offsets are in order once they've been tested, and that a mask's list of moves is well formed.
+- `trim_into` never returns more than its buffer holds, and neither it nor `trimmed_size` allocates.
+- `trimmed_size` is never more than the listing's size. That's checked on every call too.
 
 ## What's only tested
-Matching a path against the schema, and carrying out the moves on bytes, aren't proved. So these rules are tested, on random schemas, listings and paths, and against a plain version that works on decoded values:
+These rules are tested on random schemas, listings and paths, against a plain version that works on decoded values:
+- A mask keeps exactly the fields that some inclusion reaches and no exclusion covers, also after `combine` and `intersect`.
 - Every selected field reads as it did, and no other field's bytes are left.
 - Two masks in turn give the same bytes as their intersection.
-- A valid listing is trimmed to a valid one, of the calculated size. `trim` also checks that size on every call, and would panic if it were wrong.
+- A valid listing is trimmed to a valid one, of the calculated size. It's never larger than the listing, so a buffer of the listing's size always has room.
 
-Encoding, decoding and checking are only tested too. test/large.stet trims a listing with 100,000 reviews, and slow/largest.stet one of 4 GiB. Recursion goes as deep as your schema does, and isn't proved to fit the stack.
+tests/original/ has the masks and the encoder as they were before they were tuned. The package is tested to give the same bytes and the same failures as those, on whole and damaged listings. The claims that are proved in that folder are about the original code, and not about what a caller runs.
+
+Encoding, decoding and checking are only tested too. test/large.stet trims a listing with 100,000 reviews, and slow/largest.stet one of 4 GiB. Recursion goes as deep as your schema does, and isn't proved to fit the stack. Some loops aren't proved to end.
