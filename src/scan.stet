@@ -1,7 +1,6 @@
 // Opens tables as `format.Table.open` does, but tests eight offsets at a time. A table is given by
 // where it is in the whole listing, so that a row of offsets can be loaded past its end.
 
-import hint
 import ./format { Damaged, Encoded, Slot, Table, header_size, max_size, offset_position }
 
 // How many offsets a vector holds.
@@ -58,8 +57,6 @@ pub inline fn short_slot_count(head: [u8], most: Slot, size: Int) -> Slot? {
 simd fn open_long(listing: [u8], at: Size, end: Size) -> Header fails Damaged {
   proved require at <= end <= listing.size
   claim if succeeds { at + header_size(result.slot_count) <= end }
-
-  hint.no_inline()
 
   table = listing[at..end]
   first = Int(table.le32(offset_position(0)) else 0)

@@ -1,7 +1,6 @@
 // Applies a selection to a listing. Only the tables that it goes into are read. Whatever is wholly
 // selected is moved without being looked at.
 
-import hint
 import ./block
 import ./format { Damaged, Slot, header_size, max_size, offset_position }
 import ./prefetch { lookahead }
@@ -54,8 +53,6 @@ pub inline fn to_list(plan: Selection, listing: [u8]) -> List<u8> fails Damaged 
 }
 
 fn to_list_of_any_size(plan: Selection, listing: [u8]) -> List<u8> fails Damaged {
-  hint.no_inline()
-
   prefetch.tables(plan.runs, listing)
 
   // Measuring is quick if only the top table is opened. A mask that keeps whatever it doesn't name
@@ -223,8 +220,6 @@ inline fn trimmed_slot_count(
 fn last_kept(runs: [Run], listing: [u8], at: Size, slot_count: Slot) -> Slot {
   proved require at + header_size(slot_count) <= listing.size
   claim result <= slot_count
-
-  hint.no_inline()
 
   var count: Slot = 0, rest = runs
   while rest is [run, ..] and run.start < slot_count {
