@@ -7,7 +7,7 @@ pub module
 must only panic explicitly
 
 import ./src/check { check_listing }
-import ./src/format { Encoded, Slot, Table }
+import ./src/format { Encoded, Place, Table }
 import ./src/hotel
 import ./src/path as path_syntax { locate, parse }
 import ./src/reader
@@ -78,14 +78,14 @@ pub type Mask {
   plan: Selection,
 }
   // The moves that trim a listing keep just what's included and not excluded.
-  tested claim every place: [Slot] {
+  claim every place: Place {
     @plan.has(place) == (@included.has(place) and @allowed.has(place))
   }
 
 // A place is the slots that lead to a field.
-spec fn Mask.keeps(self, place: [Slot]) -> Bool { place.size > 0 and @plan.has(place) }
+spec fn Mask.keeps(self, place: Place) -> Bool { place is not :here and @plan.has(place) }
 
-spec fn Mask.excludes(self, place: [Slot]) -> Bool { not @allowed.has(place) }
+spec fn Mask.excludes(self, place: Place) -> Bool { not @allowed.has(place) }
 
 pub data DifferentSchemas {}
 
@@ -117,8 +117,8 @@ pub fn Schema.mask(self, paths: [Str]) -> Mask fails BadPath {
 // paths would make together.
 pub fn Mask.combine(self, other: Mask) -> Mask fails DifferentSchemas {
   claim fails == (@schema != other.schema)
-  tested claim if succeeds {
-    every place: [Slot] {
+  claim if succeeds {
+    every place: Place {
       result.excludes(place) == (@excludes(place) or other.excludes(place))
         and result.keeps(place)
           == ((@keeps(place) or other.keeps(place)) and not result.excludes(place))
@@ -132,8 +132,8 @@ pub fn Mask.combine(self, other: Mask) -> Mask fails DifferentSchemas {
 // Keeps what both masks keep. Trimming by it gives the same bytes as trimming by each in turn.
 pub fn Mask.intersect(self, other: Mask) -> Mask fails DifferentSchemas {
   claim fails == (@schema != other.schema)
-  tested claim if succeeds {
-    every place: [Slot] {
+  claim if succeeds {
+    every place: Place {
       result.excludes(place) == (@excludes(place) or other.excludes(place))
         and result.keeps(place) == (@keeps(place) and other.keeps(place))
     }

@@ -22,6 +22,10 @@ pub const max_size = 0xffff_ffff
 // A field's position in its record, or an item's in its list.
 pub type Slot = Int where 0 <= it <= max_size
 
+// For claims, the slots that lead from a value to one inside it. Unlike a list, it has no limit on
+// its length.
+pub spec type Place = here | inside(Slot, Place)
+
 pub type Damage = wrong_type | bad_offsets | bad_contents | unknown_field
 
 // `at` is where the faulty value starts in the listing.

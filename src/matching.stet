@@ -24,7 +24,7 @@ pub fn select(root: Shape, pattern: Pattern) -> Selection? {
   var matcher = Matcher { links, is_exclusion, builder: Builder.new(8), states: [0] }
   matcher.add_table(root, 0)
   if not matcher.has_matched { return none }
-  Selection { outline: Outline.of(matcher.builder.runs), runs: take matcher.builder.runs }
+  (take matcher.builder).finish()
 }
 
 // Adds the runs of a table whose states are those from `from` on.
@@ -112,9 +112,10 @@ inline fn Matcher.add_slots(
 
   if @states.size == inner { return @add_unmatched(start, end) }
 
+  spec before = @builder
   opened = @builder.open(start, end)
   @add_table(shape, inner)
-  @builder.close(opened, keeps_empty: @is_exclusion)
+  @builder.close(opened, keeps_empty: @is_exclusion, before: proof_only(before))
   @states.truncate(inner)
 }
 

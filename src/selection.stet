@@ -5,9 +5,9 @@
 // block. A table's runs are in order and don't overlap, and a slot that's in none of them is
 // dropped. A run that goes into its slots is followed at once by its inner runs.
 
-part matching
+part matching, proofs/runs
 
-import ./format { Slot }
+import ./format { Place, Slot }
 import ./path { Link, Pattern, Step }
 import ./shape { Shape, find_field }
 
@@ -42,40 +42,135 @@ pub data Outline {
 pub type BlockBound = u8 where it <= 7
 
 pub type Selection { pub readonly runs: List<Run>, pub readonly outline: Outline }
-  tested claim are_in_order(@runs, depth: 0, done: 0)
+  claim are_in_order(@runs, depth: 0, from: 0, to: no_end)
+  claim @outline.describes(@runs)
 
-spec fn are_in_order(runs: [Run], depth: Int, done: Int) -> Bool {
+// Whether these are one table's runs, with their inner runs, for slots from `from` up to `to`.
+pub spec fn are_in_order(runs: [Run], depth: Int, from: Int, to: Int) -> Bool {
   decreases runs.size
+  claim if result { from <= to }
 
-  [run, ..] = runs else return true
-  done <= run.start < run.end
+  if runs.size == 0 { return from <= to }
+  run = runs[0]
+  from <= run.start < run.end
     and run.depth == depth
     and run.inner_size < (if run.is_whole { 1 } else { runs.size })
-    and are_in_order(runs[1..1 + run.inner_size], depth + 1, 0)
-    and are_in_order(runs[1 + run.inner_size..], depth, run.end)
+    and (run.is_whole or run.inner.describes(runs[1..1 + run.inner_size]))
+    and are_in_order(runs[1..1 + run.inner_size], depth + 1, 0, no_end)
+    and are_in_order(runs[1 + run.inner_size..], depth, run.end, to)
+}
+
+pub spec fn Outline.describes(self, runs: [Run]) -> Bool {
+  opaque
+
+  (every slot in 0..32 {
+    has_bit32(@slots, slot) == (kept_of(runs, slot) is not :nothing)
+  })
+    and (@block_end == 0
+      or (@block_start < @block_end and every slot in 0..Int(@block_limit) {
+        kept_of(runs, slot)
+          == if @block_start <= slot < @block_end { Kept.everything } else { Kept.nothing }
+      }))
+}
+
+// What runs mean: how much of a value they keep. With `part`, it's a table that's trimmed by these
+// runs.
+pub spec type Kept = nothing | everything | part(List<Run>)
+
+// What a table's runs keep of one slot.
+pub spec fn kept_of(runs: [Run], slot: Int) -> Kept {
+  decreases runs.size
+
+  if runs.size == 0 or runs[0].inner_size >= runs.size { return :nothing }
+  if runs[0].start <= slot < runs[0].end { return kept_by_first(runs) }
+  kept_of(runs[1 + runs[0].inner_size..], slot)
+}
+
+pub spec fn kept_by_first(runs: [Run]) -> Kept {
+  if runs.size == 0 or runs[0].inner_size >= runs.size { return :nothing }
+  if runs[0].is_whole { :everything } else { :part(runs[1..1 + runs[0].inner_size]) }
+}
+
+pub spec fn Kept.of_slot(self, slot: Int) -> Kept {
+  if self is :part(runs) { kept_of(runs, slot) } else { self }
+}
+
+pub spec fn Kept.at(self, place: Place) -> Kept {
+  if self is :part(runs) and place is :inside(slot, rest) {
+    kept_of(runs, slot).at(rest)
+  } else {
+    self
+  }
+}
+
+// Whether the place is kept, even if not everything in it is.
+pub spec fn Kept.has(self, place: Place) -> Bool { @at(place) is not :nothing }
+
+// Whether the value at the place is read as a table, and rebuilt.
+pub spec fn Kept.opens(self, place: Place) -> Bool { @at(place) is :part(_) }
+
+pub spec fn Selection.kept(self) -> Kept { :part(@runs) }
+
+pub spec fn Selection.has(self, place: Place) -> Bool { @kept().has(place) }
+
+pub spec fn Selection.opens(self, place: Place) -> Bool { @kept().opens(place) }
+
+pub spec type Merge = union | intersection
+
+// Whether `merged` has the places that either has, or that both have. It opens no new ones.
+pub spec fn is_merged(merge: Merge, merged: Kept, a: Kept, b: Kept) -> Bool {
+  opaque
+
+  every place: Place {
+    merged.has(place)
+        == (if merge is :union {
+          a.has(place) or b.has(place)
+        } else {
+          a.has(place) and b.has(place)
+        })
+      and (not merged.opens(place) or a.opens(place) or b.opens(place))
+  }
 }
 
 // The runs inside the first of `runs`.
 pub inline fn inner_runs(runs: [Run]) -> [Run] {
-  proved require runs.size > 0
+  proved require runs.size > 0 and runs[0].inner_size < runs.size
 
   runs.slice(1, 1 + runs[0].inner_size) else panic("a run is followed by its inner runs")
 }
 
 // The runs of the same table that come after the first of `runs`.
 pub inline fn later_runs(runs: [Run]) -> [Run] {
-  proved require runs.size > 0
+  proved require runs.size > 0 and runs[0].inner_size < runs.size
 
   runs[1 + inner_runs(runs).size..]
 }
 
-fn Outline.of(runs: [Run]) -> Outline {
+fn Outline.of(runs: [Run], depth: ProofOnly<Size>) -> Outline {
+  proved require are_in_order(runs, depth, 0, no_end)
+  claim result.describes(runs)
+
   var bits: u64 = 0, rest = runs
+  spec var done = 0
   while rest is [run, ..] and run.start < 32 {
+    invariant are_left(rest, runs, depth, done)
+    invariant every slot in 0..32 {
+      has_bit(bits, slot) == (slot < done and kept_of(runs, slot) is not :nothing)
+    }
+
+    decreases rest.size
+
+    proof first_run(rest, runs, depth, done)
+    proof sets_bits(bits, run.start, min(run.end, 32))
+    spec done = run.end
     bits |= (u64(1) << min(run.end, 32)) -% (u64(1) << run.start)
     rest = later_runs(rest)
   }
 
+  proof first_run(rest, runs, depth, done)
+  proof low_bits(bits)
+  proof first_run(runs, runs, depth, 0)
+  proof if runs.size > 0 and runs[0].is_whole { first_run(runs[1..], runs, depth, runs[0].end) }
   slots = u32.wrap(bits)
   if runs is [first, ..] and first.is_whole and first.start < first.end <= 7 {
     block_limit = u8(min(runs.get(1)?.start else no_end, 255))
@@ -85,58 +180,112 @@ fn Outline.of(runs: [Run]) -> Outline {
   }
 }
 
-// Whether the place is selected, even if not everything in it is. The top table always is.
-pub spec fn Selection.has(self, place: [Slot]) -> Bool { runs_have(@runs, place) }
+// Writes a selection in order. It joins neighbors that are wholly selected, and doesn't go into a
+// table that loses nothing, so each block is as large as it can be.
+type Builder {
+  runs: List<Run> = [],
+  depth: Size = 0,
+  // The runs are those of the table that's being written, after those of the tables around it.
+  outer: ProofOnly<List<Run>> = proof_only([]),
+  table: ProofOnly<List<Run>> = proof_only([]),
+  // The table has no runs from this slot on.
+  done: ProofOnly<Size> = proof_only(0),
+}
+  claim @runs == @outer + @table
+  claim @depth <= @outer.size and (@outer.size == 0 or not @outer[@outer.size - 1].is_whole)
+  claim @done <= no_end and are_in_order(@table, @depth, 0, @done)
 
-spec fn runs_have(runs: [Run], place: [Slot]) -> Bool {
-  decreases runs.size
+// Whether this is still the table that `before` was writing.
+spec fn Builder.continues(self, before: Builder) -> Bool {
+  @outer == before.outer and @depth == before.depth
+}
 
-  if place.size == 0 { return true }
-  if runs.size == 0 or runs[0].inner_size >= runs.size { return false }
-  after = 1 + runs[0].inner_size
-  if runs[0].start <= place[0] < runs[0].end {
-    runs[0].is_whole or runs_have(runs[1..after], place[1..])
-  } else {
-    runs_have(runs[after..], place)
+// Whether the only change since `before` is to keep this much of the slots from `start` up to
+// `end`.
+spec fn Builder.has_added(self, before: Builder, start: Int, end: Int, kept: Kept) -> Bool {
+  @continues(before) and @done <= end and every slot in 0..no_end {
+    kept_of(@table, slot) == if start <= slot < end { kept } else { kept_of(before.table, slot) }
   }
 }
 
-// Writes a selection in order. It joins neighbors that are wholly selected, and doesn't go into a
-// table that loses nothing, so each block is as large as it can be.
-type Builder { runs: List<Run> = [], depth: Size = 0 }
-
 // `room` is a guess at the number of runs.
 inline fn Builder.new(room: Size) -> Builder {
+  claim result.runs.size == 0 and result.depth == 0 and result.done == 0
+
   var builder = Builder {}
   builder.runs.reserve(room)
   builder
 }
 
 inline fn Builder.add_whole(edit self, start: Size, end: Size) {
+  proved require @done <= start <= end <= no_end
+  claim @has_added(old self, start, end, :everything)
+
   if start >= end { return }
 
+  proof widens(@table, @depth, 0, @done, 0, start)
+  proof last_run(@table, @depth, 0, start)
   if edit @runs.last() is some(last)
       and last.end == start
       and last.depth == @depth
       and last.is_whole {
     last.end = end
+    proof lengthens(@table, @depth, 0, start, end)
+    @table = proof_only(lengthened(@table, end))
   } else {
-    @runs.push(Run { start, end, depth: @depth, is_whole: true })
+    run = Run { start, end, depth: @depth, is_whole: true }
+    @runs.push(run)
+    proof appends(@table, run, [], 0)
+    @table = proof_only(@table + ([run] + []))
   }
+
+  @done = proof_only(end)
 }
 
 // Begins a run that goes into its slots. Pass the result to `close`, after adding the inner runs.
 inline fn Builder.open(edit self, start: Size, end: Size) -> Size {
+  claim result == old @runs.size and @is_inside(old self, start, end)
+  claim @table.size == 0 and @done == 0
+
   @runs.push(Run { start, end, depth: @depth, is_whole: false })
   @depth = Size.of(@depth + 1) else panic("each open table has a run")
+  (@outer, @table, @done) = (proof_only(@runs), proof_only([]), proof_only(0))
   @runs.size - 1
 }
 
+// Whether this is writing the inner runs of a run that was opened in `before`.
+spec fn Builder.is_inside(self, before: Builder, start: Int, end: Int) -> Bool {
+  @depth == before.depth + 1
+    and @outer.size == before.runs.size + 1
+    and @outer[..before.runs.size] == before.runs
+    and @outer[before.runs.size] is Run { is_whole: false, .. }
+    and @outer[before.runs.size].start == start
+    and @outer[before.runs.size].end == end
+    and @outer[before.runs.size].depth == before.depth
+}
+
 // Ends a run. If it has no inner runs, `keeps_empty` says whether its tables stay.
-inline fn Builder.close(edit self, opened: Size, keeps_empty: Bool) {
+inline fn Builder.close(edit self, opened: Size, keeps_empty: Bool, before: ProofOnly<Builder>) {
+  proved require opened == before.runs.size and opened < @outer.size
+  proved require @is_inside(before, @outer[opened].start, @outer[opened].end)
+  proved require before.done <= @outer[opened].start < @outer[opened].end <= no_end
+  claim @has_added(
+    before,
+    (old @outer)[opened].start,
+    (old @outer)[opened].end,
+    closed(old @table, keeps_empty),
+  )
+
   if @depth == 0 or opened >= @runs.size { panic("a run is opened before it's closed") }
 
+  spec run = @outer[opened]
+  spec table = @table
+  prove @runs[opened + 1..] == table and @runs[..opened] == before.runs and @runs[opened] == run
+  proof widens(table, @depth, 0, @done, 0, no_end)
+  proof widens(before.table, before.depth, 0, before.done, 0, run.start)
   @depth -= 1
+  (@outer, @table, @done) =
+    (proof_only(before.outer), proof_only(before.table), proof_only(before.done))
   inner = @runs[opened + 1..]
   if inner is [only] and only.is_whole and only.start == 0 and only.end == no_end {
     (start, end) = (@runs[opened].start, @runs[opened].end)
@@ -144,57 +293,103 @@ inline fn Builder.close(edit self, opened: Size, keeps_empty: Bool) {
     @add_whole(start, end)
   } else if inner.is_empty() and not keeps_empty {
     @runs.truncate(opened)
+    proof keeps_within(@table, @depth, 0, @done)
   } else {
-    (inner_size, outline) = (inner.size, Outline.of(inner))
+    (inner_size, outline) = (inner.size, Outline.of(inner, proof_only(old @depth)))
     @runs[opened] = Run { ..@runs[opened], inner_size, inner: outline }
+    proof appends(@table, @runs[opened], table, 0)
+    (@table, @done) = (proof_only(@table + ([@runs[opened]] + table)), proof_only(run.end))
   }
+}
+
+// What's kept of a slot whose inner runs are these.
+spec fn closed(inner: [Run], keeps_empty: Bool) -> Kept {
+  if inner.size == 1 and inner[0].is_whole and inner[0].start == 0 and inner[0].end == no_end {
+    return :everything
+  }
+
+  if inner.size == 0 and not keeps_empty { :nothing } else { :part(inner) }
 }
 
 // Adds what the first of `runs` selects, for the slots from `start` up to `end`.
 inline fn Builder.add_copy(edit self, runs: [Run], start: Size, end: Size) {
-  proved require runs.size > 0
+  proved require runs.size > 0 and are_in_order(runs, @depth, runs[0].start, no_end)
+  proved require @done <= start < end <= no_end
+  claim @has_added(old self, start, end, kept_by_first(runs))
 
   if runs[0].is_whole {
     @add_whole(start, end)
   } else {
-    @runs.push(Run { ..runs[0], start, end })
-    @runs.extend(inner_runs(runs))
+    (run, inner) = (Run { ..runs[0], start, end }, inner_runs(runs))
+    @runs.push(run)
+    @runs.extend(inner)
+    proof widens(@table, @depth, 0, @done, 0, start)
+    proof appends(@table, run, inner, 0)
+    (@table, @done) = (proof_only(@table + ([run] + inner)), proof_only(end))
   }
 }
 
-fn nothing() -> Selection { Selection { runs: [], outline: Outline {} } }
+inline fn Builder.finish(take self) -> Selection {
+  proved require @depth == 0 and @outer.size == 0
+  claim result.runs == @table
+
+  proof widens(@table, 0, 0, @done, 0, no_end)
+  prove @runs == @table
+  Selection { outline: Outline.of(@runs, proof_only(0)), runs: take @runs }
+}
+
+fn nothing() -> Selection {
+  claim every place: Place { result.has(place) == (place is :here) }
+
+  prove every slot in 0..32 { not has_bit32(0, slot) } by bits
+  proof unfold Outline {}.describes([])
+  Selection { runs: [], outline: Outline {} }
+}
 
 fn everything() -> Selection {
-  Selection {
-    runs: [Run { start: 0, end: no_end, depth: 0, is_whole: true }],
-    outline: Outline { slots: 0xffff_ffff },
+  claim every place: Place {
+    result.has(place) and result.opens(place) == (place is :here)
   }
+
+  runs: List<Run> = [Run { start: 0, end: no_end, depth: 0, is_whole: true }]
+  outline = Outline { slots: 0xffff_ffff }
+  prove every slot in 0..32 { has_bit32(0xffff_ffff, slot) } by bits
+  prove every slot in 0..no_end { kept_of(runs, slot) is :everything }
+  proof unfold outline.describes(runs)
+  Selection { runs, outline }
 }
 
 pub fn union(a: Selection, b: Selection) -> Selection {
-  tested claim every place: [Slot] { result.has(place) == (a.has(place) or b.has(place)) }
+  claim is_merged(:union, result.kept(), a.kept(), b.kept())
+
+  proof merges_with_empty(a.runs, b.runs)
 
   if a.runs.is_empty() { return b }
   if b.runs.is_empty() { return a }
 
   var builder = Builder.new(a.runs.size + b.runs.size)
   builder.add_union(a.runs, b.runs)
-  Selection { outline: Outline.of(builder.runs), runs: take builder.runs }
+  builder.finish()
 }
 
 pub fn intersection(a: Selection, b: Selection) -> Selection {
-  tested claim every place: [Slot] { result.has(place) == (a.has(place) and b.has(place)) }
+  claim is_merged(:intersection, result.kept(), a.kept(), b.kept())
 
   var builder = Builder.new(a.runs.size + b.runs.size)
   builder.add_intersection(a.runs, b.runs)
-  Selection { outline: Outline.of(builder.runs), runs: take builder.runs }
+  builder.finish()
 }
 
 // These use up their selections. They merge by halves, so that a long list doesn't copy the growing
 // result once for each item.
 pub fn union_of(edit selections: [Selection]) -> Selection {
-  tested claim every place: [Slot] {
-    place.size == 0 or result.has(place) == any each in old selections { each.has(place) }
+  decreases selections.size
+  claim every place: Place {
+    place is :here or result.has(place) == any each in old selections { each.has(place) }
+  }
+
+  claim every place: Place {
+    place is :here or not result.opens(place) or any each in old selections { each.opens(place) }
   }
 
   if selections.is_empty() { return nothing() }
@@ -205,8 +400,13 @@ pub fn union_of(edit selections: [Selection]) -> Selection {
 }
 
 pub fn intersection_of(edit selections: [Selection]) -> Selection {
-  tested claim every place: [Slot] {
+  decreases selections.size
+  claim every place: Place {
     result.has(place) == every each in old selections { each.has(place) }
+  }
+
+  claim every place: Place {
+    place is :here or not result.opens(place) or any each in old selections { each.opens(place) }
   }
 
   if selections.is_empty() { return everything() }
@@ -218,53 +418,223 @@ pub fn intersection_of(edit selections: [Selection]) -> Selection {
 
 // Each pass adds the slots from `start` to the next place where a run begins or ends.
 fn Builder.add_union(edit self, first: [Run], second: [Run]) {
+  proved require are_in_order(first, @depth, 0, no_end) and are_in_order(second, @depth, 0, no_end)
+  proved require @done == 0
+  decreases first.size
+  claim @continues(old self) and is_merged(:union, :part(@table), :part(first), :part(second))
+
   var a = first, b = second, done: Size = 0
+  spec var a_from = 0
+  spec var b_from = 0
   while not a.is_empty() and not b.is_empty() {
+    invariant @continues(old self) and @has_merged(:union, first, second, done)
+    invariant are_left(a, first, @depth, a_from)
+      and a_from <= done
+      and (a.size == 0 or done < a[0].end)
+    invariant are_left(b, second, @depth, b_from)
+      and b_from <= done
+      and (b.size == 0 or done < b[0].end)
+    decreases no_end - done
+
+    proof first_run(a, first, @depth, a_from)
+    proof first_run(b, second, @depth, b_from)
+    spec before = self
+    spec was_done = done
     (a_start, b_start) = (max(a[0].start, done), max(b[0].start, done))
     if a_start < b_start {
       done = min(a[0].end, b_start)
       @add_copy(a, a_start, done)
+      proof merges_more(
+        :union,
+        first,
+        second,
+        before,
+        self,
+        was_done,
+        a_start,
+        done,
+        kept_by_first(a),
+      )
     } else if b_start < a_start {
       done = min(b[0].end, a_start)
       @add_copy(b, b_start, done)
+      proof merges_more(
+        :union,
+        first,
+        second,
+        before,
+        self,
+        was_done,
+        b_start,
+        done,
+        kept_by_first(b),
+      )
     } else {
       done = min(a[0].end, b[0].end)
       if a[0].is_whole or b[0].is_whole {
         @add_whole(a_start, done)
+        proof merges_more(:union, first, second, before, self, was_done, a_start, done, :everything)
       } else {
         opened = @open(a_start, done)
+
+        // allow(deep-input): runs are no deeper than their schema.
         @add_union(inner_runs(a), inner_runs(b))
-        @close(opened, keeps_empty: true)
+        spec inner = @table
+        proof closes_merged(:union, inner, kept_by_first(a), kept_by_first(b))
+        @close(opened, keeps_empty: true, before: proof_only(before))
+        proof merges_more(
+          :union,
+          first,
+          second,
+          before,
+          self,
+          was_done,
+          a_start,
+          done,
+          closed(inner, true),
+        )
       }
     }
 
-    if a[0].end <= done { a = later_runs(a) }
-    if b[0].end <= done { b = later_runs(b) }
+    prove @continues(old self) and @has_merged(:union, first, second, done)
+    if a[0].end <= done {
+      spec a_from = a[0].end
+      a = later_runs(a)
+    }
+
+    if b[0].end <= done {
+      spec b_from = b[0].end
+      b = later_runs(b)
+    }
+  }
+
+  proof first_run(a, first, @depth, a_from)
+  proof first_run(b, second, @depth, b_from)
+  spec longer = if a.size == 0 { second } else { first }
+  spec var from = if a.size == 0 { b_from } else { a_from }
+  prove every slot in done..no_end {
+    is_simply_merged(:union, kept_of(longer, slot), kept_of(first, slot), kept_of(second, slot))
   }
 
   var rest = if a.is_empty() { b } else { a }
   while not rest.is_empty() {
-    @add_copy(rest, max(rest[0].start, done), rest[0].end)
+    invariant @continues(old self) and @has_merged(:union, first, second, max(from, done))
+    invariant are_left(rest, longer, @depth, from) and (rest.size == 0 or done < rest[0].end)
+    decreases rest.size
+
+    proof first_run(rest, longer, @depth, from)
+    spec before = self
+    start = max(rest[0].start, done)
+    @add_copy(rest, start, rest[0].end)
+    proof merges_more(
+      :union,
+      first,
+      second,
+      before,
+      self,
+      max(from, done),
+      start,
+      rest[0].end,
+      kept_by_first(rest),
+    )
+    spec from = rest[0].end
     rest = later_runs(rest)
   }
+
+  proof first_run(rest, longer, @depth, from)
+  proof merges_all(:union, first, second, self, max(from, done))
 }
 
 fn Builder.add_intersection(edit self, first: [Run], second: [Run]) {
+  proved require are_in_order(first, @depth, 0, no_end) and are_in_order(second, @depth, 0, no_end)
+  proved require @done == 0
+  decreases first.size
+  claim @continues(old self)
+    and is_merged(:intersection, :part(@table), :part(first), :part(second))
+
   var a = first, b = second
+  spec var a_from = 0
+  spec var b_from = 0
+  spec var done = 0
   while not a.is_empty() and not b.is_empty() {
+    invariant @continues(old self) and @has_merged(:intersection, first, second, done)
+    invariant are_left(a, first, @depth, a_from) and are_left(b, second, @depth, b_from)
+    invariant done <= max(a_from, b_from) and every slot in done..max(a_from, b_from) {
+      kept_of(first, slot) is :nothing or kept_of(second, slot) is :nothing
+    }
+
+    decreases a.size + b.size
+
+    proof first_run(a, first, @depth, a_from)
+    proof first_run(b, second, @depth, b_from)
+    spec before = self
     (start, end) = (max(a[0].start, b[0].start), min(a[0].end, b[0].end))
+    prove every slot in done..start {
+      kept_of(first, slot) is :nothing or kept_of(second, slot) is :nothing
+    }
+
     if start < end {
       if a[0].is_whole {
         @add_copy(b, start, end)
+        proof merges_more(
+          :intersection,
+          first,
+          second,
+          before,
+          self,
+          done,
+          start,
+          end,
+          kept_by_first(b),
+        )
       } else if b[0].is_whole {
         @add_copy(a, start, end)
+        proof merges_more(
+          :intersection,
+          first,
+          second,
+          before,
+          self,
+          done,
+          start,
+          end,
+          kept_by_first(a),
+        )
       } else {
         opened = @open(start, end)
+
+        // allow(deep-input): runs are no deeper than their schema.
         @add_intersection(inner_runs(a), inner_runs(b))
-        @close(opened, keeps_empty: true)
+        spec inner = @table
+        proof closes_merged(:intersection, inner, kept_by_first(a), kept_by_first(b))
+        @close(opened, keeps_empty: true, before: proof_only(before))
+        proof merges_more(
+          :intersection,
+          first,
+          second,
+          before,
+          self,
+          done,
+          start,
+          end,
+          closed(inner, true),
+        )
       }
+
+      spec done = end
     }
 
-    if a[0].end <= b[0].end { a = later_runs(a) } else { b = later_runs(b) }
+    prove @continues(old self) and @has_merged(:intersection, first, second, done)
+    if a[0].end <= b[0].end {
+      spec a_from = a[0].end
+      a = later_runs(a)
+    } else {
+      spec b_from = b[0].end
+      b = later_runs(b)
+    }
   }
+
+  proof first_run(a, first, @depth, a_from)
+  proof first_run(b, second, @depth, b_from)
+  proof merges_all(:intersection, first, second, self, done)
 }

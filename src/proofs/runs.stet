@@ -1,0 +1,246 @@
+// Lemmas about lists of runs.
+
+part of selection
+
+// Whether a walk through `runs` has dealt with the slots before `done`, and has `rest` left.
+pub spec fn are_left(rest: [Run], runs: [Run], depth: Int, done: Int) -> Bool {
+  0 <= done
+    and rest.size <= runs.size
+    and are_in_order(rest, depth, done, no_end)
+    and every slot in done..no_end { kept_of(runs, slot) == kept_of(rest, slot) }
+}
+
+// One step of a walk.
+pub proof fn first_run(rest: [Run], runs: [Run], depth: Int, done: Int) {
+  require are_left(rest, runs, depth, done)
+  claim every slot in done..(if rest.size == 0 { no_end } else { rest[0].start }) {
+    kept_of(runs, slot) is :nothing
+  }
+
+  claim if rest.size > 0 {
+    done <= rest[0].start < rest[0].end <= no_end
+      and rest[0].inner_size < (if rest[0].is_whole { 1 } else { rest.size })
+      and are_in_order(rest, depth, rest[0].start, no_end)
+      and are_in_order(rest[1..1 + rest[0].inner_size], depth + 1, 0, no_end)
+      and (rest[0].is_whole or rest[0].inner.describes(rest[1..1 + rest[0].inner_size]))
+      and are_left(rest[1 + rest[0].inner_size..], runs, depth, rest[0].end)
+      and every slot in rest[0].start..rest[0].end { kept_of(runs, slot) == kept_by_first(rest) }
+  }
+
+  if rest.size > 0 { keeps_within(rest, depth, rest[0].start, no_end) }
+}
+
+proof fn keeps_within(runs: [Run], depth: Int, from: Int, to: Int) {
+  require are_in_order(runs, depth, from, to)
+  decreases runs.size
+  claim every slot in 0..no_end { from <= slot < to or kept_of(runs, slot) is :nothing }
+
+  if runs.size > 0 {
+    keeps_within(runs[1 + runs[0].inner_size..], depth, runs[0].end, to)
+  }
+}
+
+proof fn widens(runs: [Run], depth: Int, from: Int, to: Int, earlier: Int, later: Int) {
+  require are_in_order(runs, depth, from, to), earlier <= from, to <= later
+  decreases runs.size
+  claim are_in_order(runs, depth, earlier, later)
+
+  if runs.size > 0 {
+    widens(runs[1 + runs[0].inner_size..], depth, runs[0].end, to, runs[0].end, later)
+  }
+}
+
+// Adding a run, with its inner runs, after a table's others.
+proof fn appends(runs: [Run], run: Run, inner: [Run], from: Int) {
+  require are_in_order(runs, run.depth, from, run.start), run.start < run.end
+  require run.inner_size == inner.size, are_in_order(inner, run.depth + 1, 0, no_end)
+  require if run.is_whole { inner.size == 0 } else { run.inner.describes(inner) }
+  decreases runs.size
+
+  spec longer = runs + ([run] + inner)
+  claim are_in_order(longer, run.depth, from, run.end)
+  claim every slot in 0..no_end {
+    kept_of(longer, slot)
+      == if not (run.start <= slot < run.end) {
+        kept_of(runs, slot)
+      } else if run.is_whole {
+        Kept.everything
+      } else {
+        Kept.part(inner)
+      }
+  }
+
+  if runs.size == 0 {
+    prove longer[1..1 + inner.size] == inner
+  } else {
+    after = 1 + runs[0].inner_size
+    appends(runs[after..], run, inner, runs[0].end)
+    prove longer[1..after] == runs[1..after]
+    prove longer[after..] == runs[after..] + ([run] + inner)
+  }
+}
+
+// The last of a list's runs may be an inner one.
+proof fn last_run(runs: [Run], depth: Int, from: Int, to: Int) {
+  require are_in_order(runs, depth, from, to)
+  decreases runs.size
+  claim runs.size == 0 or runs[runs.size - 1].depth >= depth
+
+  if runs.size > 0 {
+    last_run(runs[1..1 + runs[0].inner_size], depth + 1, 0, no_end)
+    last_run(runs[1 + runs[0].inner_size..], depth, runs[0].end, to)
+  }
+}
+
+spec fn lengthened(runs: [Run], end: Size) -> [Run] {
+  require runs.size > 0
+
+  runs.with_item_at(runs.size - 1, Run { ..runs[runs.size - 1], end })
+}
+
+// Joining some slots to the last run.
+proof fn lengthens(runs: [Run], depth: Int, from: Int, start: Int, end: Size) {
+  require are_in_order(runs, depth, from, start), start < end, runs.size > 0
+  require runs[runs.size - 1].end == start,
+    runs[runs.size - 1].depth == depth,
+    runs[runs.size - 1].is_whole
+  decreases runs.size
+
+  spec longer = lengthened(runs, end)
+  claim are_in_order(longer, depth, from, end)
+  claim every slot in 0..no_end {
+    kept_of(longer, slot) == if start <= slot < end { Kept.everything } else { kept_of(runs, slot) }
+  }
+
+  after = 1 + runs[0].inner_size
+  last_run(runs[1..after], depth + 1, 0, no_end)
+  if after < runs.size {
+    lengthens(runs[after..], depth, runs[0].end, start, end)
+    prove longer[1..after] == runs[1..after]
+    prove longer[after..] == lengthened(runs[after..], end)
+  } else {
+    prove runs.size == 1
+  }
+}
+
+// Closing a run keeps the places that its inner runs do, and opens no others.
+proof fn closing(inner: [Run], keeps_empty: Bool) {
+  require inner.size != 1 or inner[0].inner_size == 0
+  claim every place: Place {
+    closed(inner, keeps_empty).has(place)
+        == (Kept.part(inner).has(place) and (keeps_empty or inner.size > 0))
+      and (not closed(inner, keeps_empty).opens(place) or Kept.part(inner).opens(place))
+  }
+}
+
+proof fn closes_merged(merge: Merge, inner: [Run], a: Kept, b: Kept) {
+  require is_merged(merge, :part(inner), a, b), inner.size != 1 or inner[0].inner_size == 0
+  claim is_merged(merge, closed(inner, true), a, b)
+
+  closing(inner, true)
+  unfold is_merged(merge, :part(inner), a, b)
+  unfold is_merged(merge, closed(inner, true), a, b)
+}
+
+// The merges in which one side decides.
+spec fn is_simply_merged(merge: Merge, merged: Kept, a: Kept, b: Kept) -> Bool {
+  if merge is :union {
+    (merged == a and (a is :everything or b is :nothing))
+      or (merged == b and (b is :everything or a is :nothing))
+  } else {
+    (merged == a and (a is :nothing or b is :everything))
+      or (merged == b and (b is :nothing or a is :everything))
+  }
+}
+
+proof fn merges_simply(merge: Merge, merged: Kept, a: Kept, b: Kept) {
+  claim if is_simply_merged(merge, merged, a, b) { is_merged(merge, merged, a, b) }
+
+  unfold is_merged(merge, merged, a, b)
+}
+
+proof fn merges_with_empty(a: [Run], b: [Run]) {
+  claim if a.size == 0 { is_merged(:union, :part(b), :part(a), :part(b)) }
+  claim if b.size == 0 { is_merged(:union, :part(a), :part(a), :part(b)) }
+
+  prove every place: Place {
+    a.size > 0 or place is :here or Kept.part(a).at(place) is :nothing
+  }
+
+  prove every place: Place {
+    b.size > 0 or place is :here or Kept.part(b).at(place) is :nothing
+  }
+
+  unfold is_merged(:union, :part(b), :part(a), :part(b))
+  unfold is_merged(:union, :part(a), :part(a), :part(b))
+}
+
+// Whether the table is finished for the slots before `end`, and has nothing for the rest.
+spec fn Builder.has_merged(self, merge: Merge, a: [Run], b: [Run], end: Int) -> Bool {
+  @done <= end <= no_end and every slot in 0..end {
+    is_merged(merge, kept_of(@table, slot), kept_of(a, slot), kept_of(b, slot))
+  }
+}
+
+// Skips the slots from `done` up to `start`, and keeps this much of those from there up to `end`.
+proof fn merges_more(
+  merge: Merge,
+  a: [Run],
+  b: [Run],
+  before: Builder,
+  after: Builder,
+  done: Int,
+  start: Int,
+  end: Int,
+  kept: Kept,
+) {
+  require before.has_merged(merge, a, b, done), done <= start <= end <= no_end
+  require after.has_added(before, start, end, kept)
+  require every slot in done..start {
+    is_simply_merged(merge, :nothing, kept_of(a, slot), kept_of(b, slot))
+  }
+
+  require every slot in start..end {
+    is_simply_merged(merge, kept, kept_of(a, slot), kept_of(b, slot))
+      or is_merged(merge, kept, kept_of(a, slot), kept_of(b, slot))
+  }
+
+  claim after.has_merged(merge, a, b, end)
+
+  keeps_within(before.table, before.depth, 0, before.done)
+  prove every slot in 0..end {
+    is_merged(merge, kept_of(after.table, slot), kept_of(a, slot), kept_of(b, slot))
+  } by {
+    merges_simply(merge, kept_of(after.table, slot), kept_of(a, slot), kept_of(b, slot))
+  }
+}
+
+proof fn merges_all(merge: Merge, a: [Run], b: [Run], builder: Builder, done: Int) {
+  require builder.has_merged(merge, a, b, done)
+  require every slot in done..no_end {
+    is_simply_merged(merge, :nothing, kept_of(a, slot), kept_of(b, slot))
+  }
+
+  claim is_merged(merge, :part(builder.table), :part(a), :part(b))
+
+  keeps_within(builder.table, builder.depth, 0, builder.done)
+  prove every slot in 0..no_end {
+    is_merged(merge, kept_of(builder.table, slot), kept_of(a, slot), kept_of(b, slot))
+  } by {
+    merges_simply(merge, kept_of(builder.table, slot), kept_of(a, slot), kept_of(b, slot))
+  }
+
+  unfold is_merged(merge, :part(builder.table), :part(a), :part(b))
+}
+
+proof fn sets_bits(bits: u64, start: Int, end: Int) {
+  require 0 <= start <= end <= 32
+  claim every k in 0..32 {
+    has_bit(bits | ((u64(1) <<% end) -% (u64(1) <<% start)), k)
+      == (has_bit(bits, k) or start <= k < end)
+  } by bits
+}
+
+proof fn low_bits(bits: u64) {
+  claim every k in 0..32 { has_bit32(u32.wrap(bits), k) == has_bit(bits, k) } by bits
+}
