@@ -9,7 +9,7 @@ must only panic explicitly
 import ./src/check { check_listing }
 import ./src/format { Encoded, Place, Table }
 import ./src/hotel
-import ./src/path as path_syntax { locate, parse }
+import ./src/path as path_syntax { covers, excludes, is_well_formed, locate, parse, reaches }
 import ./src/reader
 import ./src/selection { Selection, intersection, intersection_of, select, union, union_of }
 import ./src/shape
@@ -30,6 +30,7 @@ pub type NoRoom = trimming.NoRoom
 
 // The names and types of a listing's fields. Copies share their memory.
 pub type Schema { root: Frozen<Shape> }
+  claim @root.value is :record(_) and @root.value.is_well_named()
 
 // Fields are stored by position, so add new ones only at the end of their record.
 pub fn Schema.new(take fields: Fields) -> Schema fails BadSchema {
@@ -81,6 +82,9 @@ pub type Mask {
   claim every place: Place {
     @plan.has(place) == (@included.has(place) and @allowed.has(place))
   }
+  claim @included.fits(@schema.root.value)
+    and @allowed.fits(@schema.root.value)
+    and @plan.fits(@schema.root.value)
 
 // A place is the slots that lead to a field.
 spec fn Mask.keeps(self, place: Place) -> Bool { place is not :here and @plan.has(place) }
@@ -94,6 +98,8 @@ DifferentSchemas is Shown {
 }
 
 fn Mask.new(take schema: Schema, take included: Selection, take allowed: Selection) -> Mask {
+  proved require included.fits(schema.root.value) and allowed.fits(schema.root.value)
+
   plan = intersection(included, allowed)
   Mask { schema, included, allowed, plan }
 }
@@ -101,16 +107,68 @@ fn Mask.new(take schema: Schema, take included: Selection, take allowed: Selecti
 // Compiles paths such as "price", "rooms.*.name", "photos.0" and "-**.email". A field is kept if
 // some path includes it and none excludes it, so their order doesn't matter.
 pub fn Schema.mask(self, paths: [Str]) -> Mask fails BadPath {
-  var inclusions = List<Selection>(), exclusions = List<Selection>()
-  for path in paths {
-    pattern = parse(path)
+  spec root = @root.value
 
-    // If this were allowed, a misspelled exclusion would quietly leave its field in the result.
-    selected = select(@root.value, pattern) else fail BadPath.matches_nothing(path)
-    if pattern.is_exclusion { exclusions.push(selected) } else { inclusions.push(selected) }
+  // A path that's misspelled is never ignored, and any other is accepted.
+  claim succeeds == every path in paths { is_well_formed(path) and reaches(path, root, :here) }
+
+  // An exclusion beats an inclusion, wherever they come in the list.
+  claim if succeeds {
+    result.schema == self and every place: Place {
+      place is :here
+        or (result.excludes(place) == is_excluded(paths, root, place)
+          and result.keeps(place)
+            == (is_included(paths, root, place) and not is_excluded(paths, root, place)))
+    }
+  }
+
+  var inclusions = List<Selection>(), exclusions = List<Selection>()
+  for index, path in paths {
+    invariant every done in paths[..index] { is_well_formed(done) and reaches(done, root, :here) }
+    invariant every each in inclusions { each.fits(root) }
+    invariant every each in exclusions { each.fits(root) }
+    invariant every place: Place {
+      place is :here
+        or is_included(paths[..index], root, place) == any each in inclusions { each.has(place) }
+    }
+
+    invariant every place: Place {
+      place is :here
+        or is_excluded(paths[..index], root, place)
+          == any each in exclusions { not each.has(place) }
+    }
+
+    selected = select_path(@root.value, path)
+    if path.starts_with("-") { exclusions.push(selected) } else { inclusions.push(selected) }
   }
 
   Mask.new(self, union_of(edit inclusions), intersection_of(edit exclusions))
+}
+
+spec fn is_included(paths: [Str], root: Shape, place: Place) -> Bool {
+  any path in paths { not excludes(path) and reaches(path, root, place) }
+}
+
+spec fn is_excluded(paths: [Str], root: Shape, place: Place) -> Bool {
+  any path in paths { excludes(path) and covers(path, root, place) }
+}
+
+inline fn select_path(root: Shape, path: Str) -> Selection fails BadPath {
+  proved require root.is_table() and root.is_well_named()
+  claim succeeds == (is_well_formed(path) and reaches(path, root, :here))
+  claim if succeeds {
+    result.fits(root) and every place: Place {
+      place is :here
+        or result.has(place)
+          == if excludes(path) { not covers(path, root, place) } else { reaches(path, root, place) }
+    }
+  }
+
+  pattern = parse(path)
+  proof path_syntax.parsing_keeps_meaning(path, pattern.links, root)
+
+  // If this were allowed, a misspelled exclusion would quietly leave its field in the result.
+  select(root, pattern) else fail BadPath.matches_nothing(path)
 }
 
 // Keeps what either mask includes, unless either excludes it. It's the mask that both lists of

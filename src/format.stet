@@ -26,6 +26,17 @@ pub type Slot = Int where 0 <= it <= max_size
 // its length.
 pub spec type Place = here | inside(Slot, Place)
 
+pub spec fn Place.depth(self) -> Int {
+  claim result >= 0
+
+  if self is :inside(_, rest) { 1 + rest.depth() } else { 0 }
+}
+
+// The place that's reached by going on from this one.
+pub spec fn Place.then(self, further: Place) -> Place {
+  if self is :inside(slot, rest) { :inside(slot, rest.then(further)) } else { further }
+}
+
 pub type Damage = wrong_type | bad_offsets | bad_contents | unknown_field
 
 // `at` is where the faulty value starts in the listing.

@@ -16,51 +16,70 @@ type Matcher {
 // An inclusion selects what it matches, and an exclusion selects everything else. Returns none if
 // the pattern matches nothing.
 pub fn select(root: Shape, pattern: Pattern) -> Selection? {
+  proved require root.is_table() and root.is_well_named()
+  spec search = Search { links: pattern.links, states: [0], shape: root }
+  claim (result is not none) == search.reaches(:here)
+  claim if result is some(found) { search.is_answered(found.kept(), pattern.is_exclusion) }
+
   Pattern { links, is_exclusion } = pattern
   if links.is_empty() {
     return if is_exclusion { nothing() } else { everything() }
   }
 
   var matcher = Matcher { links, is_exclusion, builder: Builder.new(8), states: [0] }
+  spec before = matcher
   matcher.add_table(root, 0)
+  proof answers_table(search, before, matcher)
   if not matcher.has_matched { return none }
   (take matcher.builder).finish()
 }
 
 // Adds the runs of a table whose states are those from `from` on.
 fn Matcher.add_table(edit self, shape: Shape, from: Size) {
-  proved require from <= @states.size
-  claim @states.size == old @states.size
+  spec search = (old self).search(shape, from)
+  proved require from <= @states.size and search.is_under_way() and @builder.done == 0
+  claim @has_answered(old self, search, 0, no_end)
 
   var done: Size = 0
   match shape {
     :record(fields) => {
       if @states[from..] is [state] and @link(state) is Link { step: :name(name), is_deep: false } {
         // Only one field can match, so the others needn't be tried.
-        slot = find_field(fields, name) else return @add_unmatched(0, no_end)
-        @add_unmatched(0, slot)
-        @add_slots(slot, slot + 1, fields[slot].1, :name(name), from)
-        return @add_unmatched(slot + 1, no_end)
+        slot = find_field(fields, name) else {
+          proof misses(search, 0, no_end)
+          return @add_unmatched(0, no_end, proof_only(search))
+        }
+
+        proof misses(search, 0, slot)
+        proof misses(search, slot + 1, no_end)
+        @add_unmatched(0, slot, proof_only(search))
+        @add_slots(slot, slot + 1, fields[slot].1, :name(name), from, proof_only(search))
+        return @add_unmatched(slot + 1, no_end, proof_only(search))
       }
 
       for slot, (name, field_shape) in fields {
-        @add_slots(slot, slot + 1, field_shape, :name(name), from)
+        invariant @has_answered(old self, search, 0, slot)
+
+        @add_slots(slot, slot + 1, field_shape, :name(name), from, proof_only(search))
       }
 
       // A field from a later version of the schema has no known name or contents. Only a wildcard
       // at the end of the path can match it.
-      @add_slots(fields.size, no_end, :bytes, :any_one, from)
+      @add_slots(fields.size, no_end, :bytes, :any_one, from, proof_only(search))
     }
     :list(item_shape) => {
       while @next_position(from, done) is some(slot) {
-        @add_slots(done, slot, item_shape, :any_one, from)
-        @add_slots(slot, slot + 1, item_shape, :position(slot), from)
+        invariant done <= no_end and @has_answered(old self, search, 0, done)
+        decreases no_end - done
+
+        @add_slots(done, slot, item_shape, :any_one, from, proof_only(search))
+        @add_slots(slot, slot + 1, item_shape, :position(slot), from, proof_only(search))
         done = slot + 1
       }
 
-      @add_slots(done, no_end, item_shape, :any_one, from)
+      @add_slots(done, no_end, item_shape, :any_one, from, proof_only(search))
     }
-    :bool | :int | :float | :text | :bytes => @add_unmatched(0, no_end)
+    :bool | :int | :float | :text | :bytes => panic("only a table is gone into")
   }
 }
 
@@ -70,7 +89,11 @@ inline fn Matcher.link(self, state: Size) -> read Link {
 
 // The first position from `lowest` on that one of the states names.
 fn Matcher.next_position(self, from: Size, lowest: Size) -> Slot? {
-  proved require from <= @states.size
+  proved require from <= @states.size and every state in @states[from..] { state < @links.size }
+  claim if result is some(slot) { lowest <= slot }
+  claim every state in @states[from..] {
+    not (@links[state].step is :position(slot) and lowest <= slot < (result else no_end))
+  }
 
   var found: Slot? = none
   for state in @states[from..] {
@@ -90,19 +113,34 @@ inline fn Matcher.add_slots(
   shape: Shape,
   slot: Step,
   from: Size,
+  search: ProofOnly<Search>,
 ) {
+  proved require from <= @states.size
+    and search == @search(search.shape, from)
+    and search.is_under_way()
+  proved require @builder.done <= start <= end <= no_end
+    and search.treats_alike(start, end, shape, slot)
+  claim @has_answered(old self, search, start, end)
+
   if start >= end { return }
 
   // The states rise, so the last is the only one that can finish the path.
   inner = @states.size
   if @states.last() is some(last) and last + 1 == @links.size and accepts(@link(last), slot) {
+    proof finishes(search, start, end, shape, slot)
     @has_matched = true
     if not @is_exclusion { @builder.add_whole(start, end) }
+    proof keeps_within(old @builder.table, @builder.depth, 0, old @builder.done)
     return
   }
 
+  proof goes_on(search, start, end, shape, slot)
   if shape is :record(_) | :list(_) {
     for index in from..inner {
+      invariant identical(self, Matcher { ..old self, states: @states })
+      invariant @states == old @states + next_states(@links, search.states[..index - from], slot)
+
+      prove search.states[..index - from + 1][..index - from] == search.states[..index - from]
       state = @states[index]
       link = @link(state)
       if link.is_deep and (@states.size == inner or @states.last() != state) { @states.push(state) }
@@ -110,16 +148,27 @@ inline fn Matcher.add_slots(
     }
   }
 
-  if @states.size == inner { return @add_unmatched(start, end) }
+  spec next = search.next(shape, slot)
+  prove search.states[..inner - from] == search.states
+  prove @states[inner..] == next.states and @states[..inner] == old @states
+  if @states.size == inner { return @add_unmatched(start, end, search) }
 
   spec before = @builder
   opened = @builder.open(start, end)
+  spec entered = self
   @add_table(shape, inner)
+  proof answers_table(next, entered, self)
+  proof answers_slots(search, next, start, end, @builder.table, @is_exclusion)
   @builder.close(opened, keeps_empty: @is_exclusion, before: proof_only(before))
   @states.truncate(inner)
 }
 
-inline fn Matcher.add_unmatched(edit self, start: Size, end: Size) {
+inline fn Matcher.add_unmatched(edit self, start: Size, end: Size, search: ProofOnly<Search>) {
+  proved require @builder.done <= start <= end <= no_end and search.misses(start, end)
+  claim @has_answered(old self, search, start, end)
+
+  proof keeps_within(@builder.table, @builder.depth, 0, @builder.done)
+  proof answers_misses(search, start, end)
   if @is_exclusion { @builder.add_whole(start, end) }
 }
 

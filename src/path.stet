@@ -1,7 +1,7 @@
 // Parses paths such as `rooms.*.rates.0.price`.
 
-import ./format { Slot }
-import ./shape { Shape, find_field, is_name }
+import ./format { Place, Slot, max_size }
+import ./shape { Shape, find_field, is_name, spells_name }
 
 // Each case has the path as it was given.
 pub type BadPath = malformed(Text) | matches_nothing(Text) | has_wildcard(Text)
@@ -16,13 +16,89 @@ BadPath is Shown {
   }
 }
 
+// What a path means. The claims of `Schema.mask` are in these terms.
+
+pub spec fn excludes(path: Str) -> Bool { path.starts_with("-") }
+
+spec fn words_of(path: Str) -> [[u8]] { path.trim_prefix("-").parts('.') }
+
+pub spec fn is_well_formed(path: Str) -> Bool {
+  every word in words_of(path) { is_word(word) }
+}
+
+spec fn is_word(word: [u8]) -> Bool {
+  word == "*" or word == "**" or spells_name(word) or position_in(word) is not none
+}
+
+spec fn position_in(word: [u8]) -> Int? {
+  if word.size <= 1 << 48 and word.parse_digits(10) is some(position) and position <= max_size {
+    position
+  } else {
+    none
+  }
+}
+
+// Whether the path matches the place, or a place that holds it.
+pub spec fn covers(path: Str, root: Shape, place: Place) -> Bool {
+  words_cover(words_of(path), is_deep: false, root, place)
+}
+
+// Whether the path covers the place, or one that the schema has inside it.
+pub spec fn reaches(path: Str, root: Shape, place: Place) -> Bool {
+  any further: Place { covers(path, root, place.then(further)) }
+}
+
+// `is_deep` says that `**` came just before the words, so that they may begin at any depth.
+spec fn words_cover(words: [[u8]], is_deep: Bool, shape: Shape, place: Place) -> Bool {
+  decreases (words.size, place.depth())
+
+  if words.size == 0 { return true }
+  if words[0] == "**" { return words_cover(words[1..], true, shape, place) }
+  :inside(slot, rest) = place else return false
+  inner = shape.of_slot(slot)
+  shape.is_table()
+    and ((names(words[0], shape, slot) and words_cover(words[1..], false, inner, rest))
+      or (is_deep and words_cover(words, true, inner, rest)))
+}
+
+spec fn names(word: [u8], table: Shape, slot: Int) -> Bool {
+  word == "*"
+    or if table is :record(fields) {
+      0 <= slot < fields.size and fields[slot].0 == word
+    } else {
+      position_in(word) == slot
+    }
+}
+
 pub type Step = name(Str) | position(Slot) | any_one | any_depth
 
 fn parse_step(word: Str) -> Step? {
+  claim (result is not none) == is_word(word)
+  claim if result is some(step) { step.is_spelled(word) }
+
   if word == "*" { return :any_one }
   if word == "**" { return :any_depth }
   if is_name(word) { return :name(word) }
   :position(try Slot.of(try word.parse_digits(10)))
+}
+
+spec fn Step.is_spelled(self, word: [u8]) -> Bool {
+  match self {
+    :any_one => word == "*"
+    :any_depth => word == "**"
+    :name(name) => word == name and spells_name(word) and position_in(word) is none
+    :position(slot) =>
+      position_in(word) == slot and not spells_name(word) and word != "*" and word != "**"
+  }
+}
+
+pub spec fn Step.names(self, table: Shape, slot: Int) -> Bool {
+  match self {
+    :any_one => true
+    :any_depth => false
+    :name(name) => table is :record(fields) and 0 <= slot < fields.size and fields[slot].0 == name
+    :position(position) => table is :list(_) and position == slot
+  }
 }
 
 // Returns the slots that lead to one field, and its shape.
@@ -58,12 +134,76 @@ pub data Link { step: Step, is_deep: Bool }
 pub data Pattern { links: List<Link>, is_exclusion: Bool }
 
 pub fn parse(path: Str) -> Pattern fails BadPath {
+  claim succeeds == is_well_formed(path)
+  claim if succeeds {
+    result.is_exclusion == excludes(path) and spell(words_of(path), false, result.links, 0)
+  }
+
   var links = List<Link>(), is_deep = false
   for word in path.trim_prefix("-").split('.') {
+    invariant is_well_formed(path) == every left in _rest.remaining() { is_word(left) }
+    invariant every all: List<Link> {
+      if links.is_prefix_of(all) and spell(_rest.remaining(), is_deep, all, links.size) {
+        spell(words_of(path), false, all, 0)
+      }
+    }
+
     step = parse_step(word) else fail :malformed(path)
     if step is not :any_depth { links.push(Link { step, is_deep }) }
     is_deep = step is :any_depth
   }
 
   Pattern { links, is_exclusion: path.starts_with("-") }
+}
+
+// Whether the words are those of the links from `first` on.
+spec fn spell(words: [[u8]], is_deep: Bool, links: [Link], first: Int) -> Bool {
+  decreases words.size
+
+  if words.size == 0 { return first == links.size }
+  if words[0] == "**" { return spell(words[1..], true, links, first) }
+  0 <= first < links.size
+    and links[first].is_deep == is_deep
+    and links[first].step.is_spelled(words[0])
+    and spell(words[1..], false, links, first + 1)
+}
+
+// `covers`, for the links from `first` on.
+pub spec fn links_cover(links: [Link], first: Int, shape: Shape, place: Place) -> Bool {
+  if not (0 <= first < links.size) { return true }
+  :inside(slot, rest) = place else return false
+  inner = shape.of_slot(slot)
+  shape.is_table()
+    and ((links[first].step.names(shape, slot) and links_cover(links, first + 1, inner, rest))
+      or (links[first].is_deep and links_cover(links, first, inner, rest)))
+}
+
+pub proof fn parsing_keeps_meaning(path: Str, links: [Link], root: Shape) {
+  require spell(words_of(path), false, links, 0), root.is_well_named()
+  claim every place: Place {
+    links_cover(links, 0, root, place) == covers(path, root, place)
+  } by {
+    links_match_words(words_of(path), false, links, 0, root, place)
+  }
+}
+
+proof fn links_match_words(
+  words: [[u8]],
+  is_deep: Bool,
+  links: [Link],
+  first: Int,
+  shape: Shape,
+  place: Place,
+) {
+  require spell(words, is_deep, links, first), shape.is_well_named()
+  decreases (words.size, place.depth())
+  claim links_cover(links, first, shape, place) == words_cover(words, is_deep, shape, place)
+
+  if words.size == 0 { return }
+  if words[0] == "**" {
+    links_match_words(words[1..], true, links, first, shape, place)
+  } else if place is :inside(slot, rest) {
+    links_match_words(words[1..], false, links, first + 1, shape.of_slot(slot), rest)
+    links_match_words(words, is_deep, links, first, shape.of_slot(slot), rest)
+  }
 }

@@ -5,11 +5,11 @@
 // block. A table's runs are in order and don't overlap, and a slot that's in none of them is
 // dropped. A run that goes into its slots is followed at once by its inner runs.
 
-part matching, proofs/runs
+part matching, proofs/matching, proofs/runs
 
 import ./format { Place, Slot }
-import ./path { Link, Pattern, Step }
-import ./shape { Shape, find_field }
+import ./path { Link, Pattern, Step, links_cover }
+import ./shape { Shape, find_field, shape_at }
 
 // One more than any slot.
 pub const no_end = 1 << 32
@@ -115,6 +115,13 @@ pub spec fn Selection.has(self, place: Place) -> Bool { @kept().has(place) }
 
 pub spec fn Selection.opens(self, place: Place) -> Bool { @kept().opens(place) }
 
+// Whether only places that the schema has tables at are opened.
+pub spec fn Kept.fits(self, shape: Shape) -> Bool {
+  every place: Place { not @opens(place) or shape_at(shape, place).is_table() }
+}
+
+pub spec fn Selection.fits(self, root: Shape) -> Bool { @kept().fits(root) }
+
 pub spec type Merge = union | intersection
 
 // Whether `merged` has the places that either has, or that both have. It opens no new ones.
@@ -134,14 +141,14 @@ pub spec fn is_merged(merge: Merge, merged: Kept, a: Kept, b: Kept) -> Bool {
 
 // The runs inside the first of `runs`.
 pub inline fn inner_runs(runs: [Run]) -> [Run] {
-  proved require runs.size > 0 and runs[0].inner_size < runs.size
+  proved require runs.size > 0
 
   runs.slice(1, 1 + runs[0].inner_size) else panic("a run is followed by its inner runs")
 }
 
 // The runs of the same table that come after the first of `runs`.
 pub inline fn later_runs(runs: [Run]) -> [Run] {
-  proved require runs.size > 0 and runs[0].inner_size < runs.size
+  proved require runs.size > 0
 
   runs[1 + inner_runs(runs).size..]
 }

@@ -1,6 +1,8 @@
 // What a listing may hold. The bytes have no field names, so a field is known by its position in
 // its record. Any field may be absent.
 
+import ./format { Place, max_size }
+
 pub type Shape = bool | int | float | text | bytes | record(Fields) | list(Shape)
 pub type Fields = List<(Text, Shape)>
 
@@ -17,20 +19,33 @@ BadSchema is Shown {
 
 // A name can't be mistaken for anything else in a path, such as a position or a wildcard.
 pub fn is_name(word: Str) -> Bool {
+  claim result == spells_name(word)
+
   first = word.get(0) else return false
   not first.is_digit() and word.bytes.all(c => c.is_letter() or c.is_digit() or c == '_')
 }
 
+pub spec fn spells_name(word: [u8]) -> Bool {
+  word.size > 0
+    and not word[0].is_digit()
+    and every c in word { c.is_letter() or c.is_digit() or c == '_' }
+}
+
 pub fn find_field(fields: Fields, name: Str) -> Size? {
+  claim if result is some(slot) { slot < fields.size and fields[slot].0 == name }
+  claim every slot in 0..(result else fields.size) { fields[slot].0 != name }
+
   fields.find_where(((candidate, _)) => candidate == name)
 }
 
 // Checks that each field can be named by a path.
 pub fn Shape.check_names(self) fails BadSchema {
+  claim succeeds == @is_well_named()
+
   match self {
     :record(fields) => {
       for slot, (name, shape) in fields {
-        if not is_name(name) { fail :bad_name(name) }
+        if not is_name(name) or slot >= max_size { fail :bad_name(name) }
         if find_field(fields, name) != slot { fail :repeated_name(name) }
         shape.check_names()
       }
@@ -38,4 +53,32 @@ pub fn Shape.check_names(self) fails BadSchema {
     :list(item) => item.check_names()
     :bool | :int | :float | :text | :bytes => {}
   }
+}
+
+// Whether each field has a slot, and a name of its own.
+pub spec fn Shape.is_well_named(self) -> Bool {
+  match self {
+    :record(fields) => fields.size <= max_size and every slot in 0..fields.size {
+      spells_name(fields[slot].0)
+        and fields[slot].1.is_well_named()
+        and every earlier in 0..slot { fields[earlier].0 != fields[slot].0 }
+    }
+    :list(item) => item.is_well_named()
+    :bool | :int | :float | :text | :bytes => true
+  }
+}
+
+pub spec fn Shape.is_table(self) -> Bool { self is :record(_) | :list(_) }
+
+// Nothing is known of what's in a field from a later version of the schema, so it counts as bytes.
+pub spec fn Shape.of_slot(self, slot: Int) -> Shape {
+  match self {
+    :record(fields) if 0 <= slot < fields.size => fields[slot].1
+    :list(item) => item
+    else => :bytes
+  }
+}
+
+pub spec fn shape_at(shape: Shape, place: Place) -> Shape {
+  if place is :inside(slot, rest) { shape_at(shape.of_slot(slot), rest) } else { shape }
 }
