@@ -68,22 +68,58 @@ pub fn offset_position(slot: Slot) -> Size { 1 + 4 * slot }
 // The size of a table's tag and offsets.
 pub fn header_size(slot_count: Slot) -> Size { offset_position(slot_count) + 4 }
 
-// A table whose own offsets have been checked. The values in it haven't been.
-pub type Table { pub readonly encoded: Encoded, pub readonly slot_count: Slot }
-  claim header_size(@slot_count) <= @encoded.bytes.size
-  claim stored_offset(@encoded.bytes, 0) == header_size(@slot_count)
-  claim stored_offset(@encoded.bytes, @slot_count) == @encoded.bytes.size
-  claim offsets_rise(@encoded.bytes, @slot_count)
+// The format again, as claims see it.
 
-spec fn stored_offset(bytes: [u8], slot: Int) -> Int { Int(bytes.le32(1 + 4 * slot) else 0) }
+pub spec fn stored_offset(table: [u8], slot: Int) -> Int {
+  claim 0 <= result <= max_size
 
-spec fn offsets_rise(bytes: [u8], last: Int) -> Bool {
+  at = 1 + 4 * slot
+  if not (0 <= at <= table.size - 4) { return 0 }
+  Int(table[at])
+    + (Int(table[at + 1]) << 8)
+    + (Int(table[at + 2]) << 16)
+    + (Int(table[at + 3]) << 24)
+}
+
+pub spec fn count_slots(table: [u8]) -> Int { (stored_offset(table, 0) - 5) / 4 }
+
+pub spec fn offsets_rise(table: [u8], last: Int) -> Bool {
   every j in 0..last + 1 {
-    every i in 0..j + 1 { stored_offset(bytes, i) <= stored_offset(bytes, j) }
+    every i in 0..j + 1 { stored_offset(table, i) <= stored_offset(table, j) }
   }
 }
 
+// Whether a value's tag and offsets are those of a table. This says nothing of the values in it.
+pub spec fn is_table(value: [u8]) -> Bool {
+  count = count_slots(value)
+  5 <= stored_offset(value, 0) <= value.size
+    and value[0] == 0
+    and stored_offset(value, 0) == 5 + 4 * count
+    and stored_offset(value, count) == value.size
+    and (count == 0 or stored_offset(value, count - 1) < value.size)
+    and offsets_rise(value, count)
+}
+
+// The bytes of the value in a slot, which are empty if it's absent.
+pub spec fn field(table: [u8], slot: Int) -> [u8] {
+  claim result.size == 0 or result.size < table.size
+
+  if not (is_table(table) and 0 <= slot < count_slots(table)) { return [] }
+  table[stored_offset(table, slot)..stored_offset(table, slot + 1)]
+}
+
+pub spec fn value_at(value: [u8], place: Place) -> [u8] {
+  if place is :inside(slot, rest) { value_at(field(value, slot), rest) } else { value }
+}
+
+// A table whose own offsets have been checked. The values in it haven't been.
+pub type Table { pub readonly encoded: Encoded, pub readonly slot_count: Slot }
+  claim is_table(@encoded.bytes) and @slot_count == count_slots(@encoded.bytes)
+
 pub fn Table.open(encoded: Encoded) -> Table fails Damaged {
+  claim succeeds == is_table(encoded.bytes)
+  claim if succeeds { result.encoded == encoded }
+
   if not encoded.has_tag(:table) { fail encoded.damaged(:wrong_type) }
 
   bytes = encoded.bytes
@@ -97,6 +133,9 @@ pub fn Table.open(encoded: Encoded) -> Table fails Damaged {
   slot_count = (first - header_size(0)) / 4
   var start = 0, end = first
   for slot in 0..slot_count {
+    invariant end == stored_offset(bytes, slot) and offsets_rise(bytes, slot)
+    invariant start == if slot == 0 { 0 } else { stored_offset(bytes, slot - 1) }
+
     start = end
     end = Int(bytes.load_le32(offset_position(slot + 1)))
     if end < start { fail encoded.damaged(:bad_offsets) }
@@ -108,6 +147,7 @@ pub fn Table.open(encoded: Encoded) -> Table fails Damaged {
 
 pub fn Table.offset(self, slot: Slot) -> u32 {
   proved require slot <= @slot_count
+  claim result == stored_offset(@encoded.bytes, slot)
 
   @encoded.bytes.load_le32(offset_position(slot))
 }
@@ -121,6 +161,9 @@ pub fn Table.block(self, start: Slot, end: Slot) -> [u8] {
 
 // Returns none if the slot is empty, or past the end.
 pub fn Table.get(self, slot: Size) -> Encoded? {
+  claim if result is some(found) { found.bytes == field(@encoded.bytes, slot) }
+  claim (result is none) == (field(@encoded.bytes, slot).size == 0)
+
   if slot >= @slot_count { return none }
   bytes = @block(slot, slot + 1)
   if bytes.is_empty() { return none }
