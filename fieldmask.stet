@@ -6,7 +6,7 @@ pub module
 // safe.
 must only panic explicitly
 
-import ./src/check { check_listing }
+import ./src/check { check_listing, is_valid }
 import ./src/format { Encoded, Place, Table }
 import ./src/hotel
 import ./src/path as path_syntax { covers, excludes, is_well_formed, locate, parse, reaches }
@@ -54,7 +54,11 @@ pub fn Schema.encode(self, listing: Value) -> List<u8> fails BadValue {
 }
 
 // Checks all of a listing. Call it once, where listings come in from outside.
-pub fn Schema.check(self, listing: [u8]) fails Damaged { check_listing(@root.value, listing) }
+pub fn Schema.check(self, listing: [u8]) fails Damaged {
+  claim succeeds == is_valid(@root.value, listing)
+
+  check_listing(@root.value, listing)
+}
 
 // Returns a `:record` of the fields that are present, in the schema's order.
 pub fn Schema.decode(self, listing: [u8]) -> Value fails Damaged {

@@ -211,9 +211,20 @@ pub inline fn slot_start(listing: [u8], at: Size, slot: Slot) -> Int {
 }
 
 // Where a slot starts and ends, in a table that has been opened.
-pub inline fn slot_range(listing: [u8], at: Size, slot: Slot) -> (Size, Size) {
-  proved require at + header_size(slot) + 4 <= listing.size and slot < max_size
+pub inline fn slot_range(
+  listing: [u8],
+  at: Size,
+  end: ProofOnly<Size>,
+  slot: Slot,
+) -> (Size, Size) {
+  proved require at <= end <= listing.size and is_table(listing[at..end])
+  proved require slot < count_slots(listing[at..end])
+  claim result.0 == at + stored_offset(listing[at..end], slot)
+    and result.1 == at + stored_offset(listing[at..end], slot + 1)
+  claim at < result.0 <= result.1 <= end
+    and listing[result.0..result.1] == field(listing[at..end], slot)
 
+  prove stored_offset(listing[at..end], 0) <= stored_offset(listing[at..end], slot)
   (from, to) = (slot_start(listing, at, slot), slot_start(listing, at, slot + 1))
   if from > to or to > listing.size { panic("the table's offsets were tested") }
   (from, to)

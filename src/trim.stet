@@ -115,7 +115,7 @@ simd fn measure_table(runs: [Run], kept: u32, listing: [u8], at: Size, end: Size
           prefetch.item(listing, slot_start(listing, at, slot + lookahead))
         }
 
-        (from, to) = slot_range(listing, at, slot)
+        (from, to) = slot_range(listing, at, proof_only(end), slot)
         if block.measure(run.inner, listing, from, to) is some(measured) {
           size = grown(size, measured, end - at)
         } else if from < to {
@@ -186,7 +186,7 @@ simd fn write_table(
         output.store_le32(offset_position(slot), u32(size))
         if slot + lookahead < last { prefetch.item(listing, at + offset(head, slot + lookahead)) }
 
-        (from, to) = slot_range(listing, at, slot)
+        (from, to) = slot_range(listing, at, proof_only(end), slot)
         if outline.block_end > 0
             and block.write<row>(outline, listing, from, to, edit output[size..]) is some(written) {
           size += written
