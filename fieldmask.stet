@@ -9,6 +9,7 @@ must only panic explicitly
 import ./src/check { check_listing, is_valid }
 import ./src/format { Encoded, Place, Table }
 import ./src/hotel
+import ./src/model { can_trim, trimmed }
 import ./src/path as path_syntax { covers, excludes, is_well_formed, locate, parse, reaches }
 import ./src/reader
 import ./src/selection { Selection, intersection, intersection_of, select, union, union_of }
@@ -94,6 +95,11 @@ pub type Mask {
 spec fn Mask.keeps(self, place: Place) -> Bool { place is not :here and @plan.has(place) }
 
 spec fn Mask.excludes(self, place: Place) -> Bool { not @allowed.has(place) }
+
+// Whether the tables that the mask goes into are undamaged.
+spec fn Mask.accepts(self, listing: [u8]) -> Bool { can_trim(@plan.runs, listing) }
+
+spec fn Mask.trimmed(self, listing: [u8]) -> [u8] { trimmed(@plan.kept(), listing) }
 
 pub data DifferentSchemas {}
 
@@ -207,23 +213,37 @@ pub fn Mask.intersect(self, other: Mask) -> Mask fails DifferentSchemas {
 
 // Returns a listing that has only the mask's fields. It checks the tables that it rebuilds, but not
 // the subtrees that it moves whole, so damage inside one of those is copied.
-pub fn Mask.trim(self, listing: [u8]) -> List<u8> fails Damaged { trimming.to_list(@plan, listing) }
+pub fn Mask.trim(self, listing: [u8]) -> List<u8> fails Damaged {
+  claim succeeds == @accepts(listing)
+  claim if succeeds { result == @trimmed(listing) and result.size <= listing.size }
+
+  proof model.never_grows(@plan.kept(), listing)
+  trimming.to_list(@plan, listing)
+}
 
 // The exact size of what `trim` returns. It's never more than the listing's own.
 pub fn Mask.trimmed_size(self, listing: [u8]) -> Size fails Damaged {
-  claim if succeeds { result <= listing.size }
+  claim succeeds == @accepts(listing)
+  claim if succeeds { result == @trimmed(listing).size and result <= listing.size }
   claim never allocates
 
+  proof model.never_grows(@plan.kept(), listing)
   trimming.measure(@plan, listing)
 }
 
 // Writes what `trim` returns at the start of `output`, and returns its size. It takes one pass, so
 // if it fails, `output` may hold some of the kept fields.
 pub fn Mask.trim_into(self, listing: [u8], edit output: [u8]) -> Size fails Damaged | NoRoom {
-  claim if succeeds { result <= output.size }
-  tested claim if succeeds { result <= listing.size }
-  tested claim if output.size >= listing.size { never fails NoRoom }
+  claim succeeds == (@accepts(listing) and @trimmed(listing).size <= output.size)
+  claim if succeeds { result <= output.size and result <= listing.size }
+  claim if succeeds {
+    output[..result] == @trimmed(listing) and output[result..] == (old output)[result..]
+  }
+
+  claim if fails Damaged(_) { not @accepts(listing) }
+  claim if output.size >= listing.size { never fails NoRoom }
   claim never allocates
 
+  proof model.never_grows(@plan.kept(), listing)
   trimming.write(@plan, listing, edit output)
 }

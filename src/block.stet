@@ -2,15 +2,30 @@
 // review's score, or a photo without its preview. This handles the usual case in a few dozen
 // instructions, and leaves the rest to the general code, including every failure.
 
-import ./format { Slot, header_size, offset_position }
-import ./scan { between, falls_in_row, few, row, short_slot_count }
-import ./selection { Outline }
+import ./format { Slot, count_slots, header_size, is_table, offset_position, stored_offset }
+import ./model { Trim, agree_in, agree_outside, can_trim }
+import ./scan { between, falls_at, falls_in_row, few, row, short_slot_count }
+import ./selection { Outline, kept_of }
 
 // The block of the table from `at` up to `end` is from `from` up to `to`, counted from its tag.
 data Block { from: u32, to: u32 }
 
 // Finds the block in a valid table of at most `most` slots, if the block's last slot is present.
-inline fn find<most>(outline: Outline, head: [u8], size: Int) -> Block? {
+inline fn find<most>(outline: Outline, head: [u8], size: Int, table: ProofOnly<[u8]>) -> Block? {
+  proved require outline.block_end == 0 or outline.block_start < outline.block_end
+  proved require (most == row or most == few)
+    and head.size == header_size(most)
+    and size == table.size
+  proved require every at in 0..min(head.size, table.size) { head[at] == table[at] }
+  claim if result is some(block) {
+    has_block(outline, table)
+      and block.from == stored_offset(table, outline.block_start)
+      and block.to == stored_offset(table, outline.block_end)
+      and every slot in 0..count_slots(table) + 1 {
+        stored_offset(head, slot) == stored_offset(table, slot)
+      }
+  }
+
   slot_count = try short_slot_count(head, most, size)
   block_end = Int(outline.block_end)
   if slot_count < block_end or slot_count > outline.block_limit or block_end == 0 { return none }
@@ -19,15 +34,36 @@ inline fn find<most>(outline: Outline, head: [u8], size: Int) -> Block? {
   if most > row { falls |= falls_in_row(head, row) <<% row }
   if falls.trailing_zeros() < slot_count { return none }
 
+  proof if most > row {
+    scan.joins_rows(falls_in_row(head, 0), falls_in_row(head, row))
+  }
+
+  proof scan.low_bits_are_clear(falls, slot_count)
+  prove every slot in 0..slot_count { has_bit32(falls, slot) == falls_at(head, slot) }
+  proof scan.is_short_table(head, table, slot_count)
   to = head.load_le32(offset_position(block_end))
   if head.load_le32(offset_position(block_end - 1)) == to { return none }
   Block { from: head.load_le32(offset_position(Int(outline.block_start))), to }
 }
 
 // The size that `write` would give the table from `at` up to `end`.
-pub inline fn measure(outline: Outline, listing: [u8], at: Size, end: Size) -> Int? {
+pub inline fn measure(
+  outline: Outline,
+  listing: [u8],
+  at: Size,
+  end: Size,
+  job: ProofOnly<Trim>,
+) -> Int? {
+  proved require at <= end <= listing.size
+    and job.table == listing[at..end]
+    and outline.describes(job.runs)
+  claim if result is some(size) { can_trim(job.runs, job.table) and size == job.bytes().size }
+
   if outline.block_end == 0 or at > listing.size - header_size(row) { return none }
-  Block { from, to } = try find<row>(outline, listing[at..at + header_size(row)], end - at)
+  proof unfold outline.describes(job.runs)
+  Block { from, to } =
+    try find<row>(outline, listing[at..at + header_size(row)], end - at, proof_only(job.table))
+  proof keeps_block(outline, job)
   header_size(Int(outline.block_end)) + Int(to) - Int(from)
 }
 
@@ -39,12 +75,26 @@ pub inline fn write<most>(
   at: Size,
   end: Size,
   edit output: [u8],
+  job: ProofOnly<Trim>,
 ) -> Size? {
   proved require most == row or most == few
+  proved require at <= end <= listing.size
+    and job.table == listing[at..end]
+    and outline.describes(job.runs)
+  claim if result is some(size) {
+    0 < size <= output.size and can_trim(job.runs, job.table) and output[..size] == job.bytes()
+  }
+
+  claim agree_in(old output, output, result else 0, output.size)
 
   if at > listing.size - header_size(most) { return none }
   head = listing[at..at + header_size(most)]
-  Block { from, to } = try find<most>(outline, head, end - at)
+  prove outline.block_end == 0 or outline.block_start < outline.block_end by {
+    unfold outline.describes(job.runs)
+  }
+
+  Block { from, to } = try find<most>(outline, head, end - at, proof_only(job.table))
+  proof keeps_block(outline, job)
 
   slot_count = Int(outline.block_end)
   header = header_size(slot_count)
@@ -56,24 +106,31 @@ pub inline fn write<most>(
   output[0] = 0
   write_four_offsets(head, 0, from, u32(header), edit output)
   if slot_count > 3 {
+    spec first_four = output
     write_four_offsets(head, slot_count - 3, from, u32(header), edit output)
+    proof model.same_offsets(first_four, output, slot_count - 3)
   }
 
-  edit target = output[header..size]
-  if most > row and 32 <= block.size <= 96 {
-    move_in_three(block, edit target)
-  } else if 8 <= block.size <= 16 {
-    target.store_le64(0, block.load_le64(0))
-    target.store_le64(block.size - 8, block.load_le64(block.size - 8))
-  } else {
-    target.copy_from(block)
+  spec with_offsets = output
+  prove every slot in 0..slot_count + 1 {
+    stored_offset(output, slot) == max(stored_offset(job.table, slot), from) - from + header
   }
 
+  move<most>(block, edit output[header..size])
+  proof model.same_offsets(with_offsets, output, slot_count + 1)
+  prove output[header..size] == job.table[from..to]
+  proof writes_block(outline, job, output)
   size
 }
 
 // The slots before the block are empty, and those in it move from `from` to the end of the header.
 inline fn write_four_offsets(head: [u8], first: Slot, from: u32, header: u32, edit output: [u8]) {
+  proved require header_size(first) + 12 <= min(head.size, output.size) and header <= from
+  claim agree_outside(old output, output, offset_position(first), offset_position(first) + 16)
+  claim every slot in first..first + 4 {
+    stored_offset(output, slot) == max(stored_offset(head, slot), from) - from + header
+  }
+
   at = offset_position(first)
   source = head[at..at + 16]
   edit target = output[at..at + 16]
@@ -85,6 +142,20 @@ inline fn write_four_offsets(head: [u8], first: Slot, from: u32, header: u32, ed
   for k in 0..4 { target.store_le32(4 * k, offsets[k]) }
 }
 
+inline fn move<most>(block: [u8], edit target: [u8]) {
+  proved require target.size == block.size
+  claim target == block
+
+  if most > row and 32 <= block.size <= 96 {
+    move_in_three(block, edit target)
+  } else if 8 <= block.size <= 16 {
+    target.store_le64(0, block.load_le64(0))
+    target.store_le64(block.size - 8, block.load_le64(block.size - 8))
+  } else {
+    target.copy_from(block)
+  }
+}
+
 // Has no branch on the size. One that was guessed wrong would wait for the listing to come from
 // memory, and keep the processor from starting on the caller's next one.
 inline fn move_in_three(block: [u8], edit target: [u8]) {
@@ -93,4 +164,65 @@ inline fn move_in_three(block: [u8], edit target: [u8]) {
   target[..32].copy_from(block[..32])
   target[middle..middle + 32].copy_from(block[middle..middle + 32])
   target[last..last + 32].copy_from(block[last..last + 32])
+}
+
+// Whether the table keeps only the outline's block, whose last slot is present.
+spec fn has_block(outline: Outline, table: [u8]) -> Bool {
+  is_table(table)
+    and 0 < outline.block_end <= count_slots(table) <= outline.block_limit
+    and stored_offset(table, outline.block_end - 1) < stored_offset(table, outline.block_end)
+}
+
+proof fn keeps_block(outline: Outline, job: Trim) {
+  require outline.describes(job.runs), has_block(outline, job.table)
+
+  spec first = Int(outline.block_start)
+  spec count = Int(outline.block_end)
+  spec from = stored_offset(job.table, first)
+  spec to = stored_offset(job.table, count)
+  claim first < count and 5 + 4 * count <= from <= to <= job.table.size
+  claim can_trim(job.runs, job.table) and job.bytes().size == 5 + 4 * count + to - from
+  claim job.count() == count
+    and job.has_reached(0, 5 + 4 * count)
+    and job.has_reached(count, job.bytes().size)
+  claim job.adds(0, count, job.table[from..to])
+  claim every slot in 0..count {
+    job.start(slot) == max(stored_offset(job.table, slot), from) - from + 5 + 4 * count
+  }
+
+  unfold outline.describes(job.runs)
+  prove job.ends_at(count)
+  model.begins(job, count)
+  model.skips(job, 0, first, 5 + 4 * count)
+  model.moves(job, first, count, 5 + 4 * count)
+  model.ends(job, 5 + 4 * count + to - from)
+}
+
+proof fn writes_block(outline: Outline, job: Trim, output: [u8]) {
+  spec count = Int(outline.block_end)
+  spec from = stored_offset(job.table, outline.block_start)
+
+  require outline.describes(job.runs),
+    has_block(outline, job.table),
+    0 < job.bytes().size <= output.size,
+    output[0] == 0
+  require from <= stored_offset(job.table, count) <= job.table.size
+  require appears_at(output, job.table[from..stored_offset(job.table, count)], 5 + 4 * count)
+  require every slot in 0..count + 1 {
+    stored_offset(output, slot) == max(stored_offset(job.table, slot), from) - from + 5 + 4 * count
+  }
+
+  claim output[..job.bytes().size] == job.bytes()
+
+  keeps_block(outline, job)
+  model.writes_tag(job, output)
+  model.writes_slots(
+    job,
+    output,
+    output,
+    0,
+    count,
+    job.table[from..stored_offset(job.table, count)],
+  )
+  model.writes_last_offset(job, output, output, job.bytes().size)
 }

@@ -30,6 +30,58 @@ pub proof fn first_run(rest: [Run], runs: [Run], depth: Int, done: Int) {
   if rest.size > 0 { keeps_within(rest, depth, rest[0].start, no_end) }
 }
 
+// For code that walks through runs, and has no use for their depth.
+
+pub spec fn are_runs(runs: [Run]) -> Bool { is_walk(runs, runs, 0) }
+
+pub spec fn is_walk(rest: [Run], runs: [Run], done: Int) -> Bool {
+  opaque
+
+  are_left(rest, runs, if rest.size == 0 { 0 } else { rest[0].depth }, done)
+}
+
+pub spec fn marks_kept(slots: u32, runs: [Run]) -> Bool {
+  every slot in 0..32 {
+    has_bit32(slots, slot) == (kept_of(runs, slot) is not :nothing)
+  }
+}
+
+pub proof fn starts_walk(selection: Selection) {
+  claim are_runs(selection.runs) and marks_kept(selection.outline.slots, selection.runs)
+
+  unfold is_walk(selection.runs, selection.runs, 0)
+  unfold selection.outline.describes(selection.runs)
+}
+
+pub proof fn next_run(rest: [Run], runs: [Run], done: Int) {
+  require is_walk(rest, runs, done)
+  claim 0 <= done and rest.size <= runs.size
+  claim every slot in done..(if rest.size == 0 { no_end } else { rest[0].start }) {
+    kept_of(runs, slot) is :nothing
+  }
+
+  claim if rest.size > 0 {
+    run = rest[0]
+    done <= run.start < run.end <= no_end
+      and run.inner_size < (if run.is_whole { 1 } else { rest.size })
+      and are_runs(rest[1..1 + run.inner_size])
+      and (run.is_whole
+        or (run.inner.describes(rest[1..1 + run.inner_size])
+          and marks_kept(run.inner.slots, rest[1..1 + run.inner_size])))
+      and is_walk(rest[1 + run.inner_size..], runs, run.end)
+      and every slot in run.start..run.end { kept_of(runs, slot) == kept_by_first(rest) }
+  }
+
+  unfold is_walk(rest, runs, done)
+  first_run(rest, runs, if rest.size == 0 { 0 } else { rest[0].depth }, done)
+  if rest.size > 0 {
+    inner = rest[1..1 + rest[0].inner_size]
+    unfold is_walk(inner, inner, 0)
+    unfold is_walk(rest[1 + rest[0].inner_size..], runs, rest[0].end)
+    unfold rest[0].inner.describes(inner)
+  }
+}
+
 proof fn keeps_within(runs: [Run], depth: Int, from: Int, to: Int) {
   require are_in_order(runs, depth, from, to)
   decreases runs.size
