@@ -35,16 +35,27 @@ pub type Schema { root: Frozen<Shape> }
 
 // Fields are stored by position, so add new ones only at the end of their record.
 pub fn Schema.new(take fields: Fields) -> Schema fails BadSchema {
+  claim never panics except ["deep recursion"]
+  claim terminates
+
   root = Shape.record(fields)
   root.check_names()
   Schema { root: Frozen.of(root) }
 }
 
 // The schema of a hotel listing, whose fields are in src/hotel.stet.
-pub fn Schema.hotel() -> Schema { Schema { root: Frozen.of(Shape.record(hotel.fields)) } }
+pub fn Schema.hotel() -> Schema {
+  claim never panics
+  claim terminates
+
+  Schema { root: Frozen.of(Shape.record(hotel.fields)) }
+}
 
 // Encodes a `:record`, whose fields may come in any order.
 pub fn Schema.encode(self, listing: Value) -> List<u8> fails BadValue {
+  claim never panics except ["deep recursion"]
+  claim terminates
+
   var output = List<u8>()
   writer.write(@root.value, listing, edit output)
 
@@ -56,6 +67,8 @@ pub fn Schema.encode(self, listing: Value) -> List<u8> fails BadValue {
 
 // Checks all of a listing. Call it once, where listings come in from outside.
 pub fn Schema.check(self, listing: [u8]) fails Damaged {
+  claim never panics except ["deep recursion"]
+  claim terminates
   claim succeeds == is_valid(@root.value, listing)
 
   check_listing(@root.value, listing)
@@ -63,12 +76,18 @@ pub fn Schema.check(self, listing: [u8]) fails Damaged {
 
 // Returns a `:record` of the fields that are present, in the schema's order.
 pub fn Schema.decode(self, listing: [u8]) -> Value fails Damaged {
+  claim never panics except ["deep recursion"]
+  claim terminates
+
   reader.decode(@root.value, Encoded { bytes: listing })
 }
 
 // Decodes one field, such as "rooms.0.name", or returns none if it's absent. It reads only the
 // field and the tables that lead to it.
 pub fn Schema.get(self, listing: [u8], path: Str) -> Value? fails BadPath | Damaged {
+  claim never panics except ["deep recursion"]
+  claim terminates
+
   (slots, field_shape) = locate(@root.value, path)
   var encoded = Encoded { bytes: listing }
   for slot in slots { encoded = try Table.open(encoded).get(slot) }
@@ -117,6 +136,8 @@ fn Mask.new(take schema: Schema, take included: Selection, take allowed: Selecti
 // Compiles paths such as "price", "rooms.*.name", "photos.0" and "-**.email". A field is kept if
 // some path includes it and none excludes it, so their order doesn't matter.
 pub fn Schema.mask(self, paths: [Str]) -> Mask fails BadPath {
+  claim never panics except ["deep recursion"]
+  claim terminates
   spec root = @root.value
 
   // A path that's misspelled is never ignored, and any other is accepted.
@@ -184,6 +205,8 @@ inline fn select_path(root: Shape, path: Str) -> Selection fails BadPath {
 // Keeps what either mask includes, unless either excludes it. It's the mask that both lists of
 // paths would make together.
 pub fn Mask.combine(self, other: Mask) -> Mask fails DifferentSchemas {
+  claim never panics except ["deep recursion", "deep values"]
+  claim terminates
   claim fails == (@schema != other.schema)
   claim if succeeds {
     every place: Place {
@@ -199,6 +222,8 @@ pub fn Mask.combine(self, other: Mask) -> Mask fails DifferentSchemas {
 
 // Keeps what both masks keep. Trimming by it gives the same bytes as trimming by each in turn.
 pub fn Mask.intersect(self, other: Mask) -> Mask fails DifferentSchemas {
+  claim never panics except ["deep recursion", "deep values"]
+  claim terminates
   claim fails == (@schema != other.schema)
   claim if succeeds {
     every place: Place {
@@ -214,6 +239,8 @@ pub fn Mask.intersect(self, other: Mask) -> Mask fails DifferentSchemas {
 // Returns a listing that has only the mask's fields. It checks the tables that it rebuilds, but not
 // the subtrees that it moves whole, so damage inside one of those is copied.
 pub fn Mask.trim(self, listing: [u8]) -> List<u8> fails Damaged {
+  claim never panics except ["deep recursion"]
+  claim terminates
   claim succeeds == @accepts(listing)
   claim if succeeds { result == @trimmed(listing) and result.size <= listing.size }
 
@@ -223,6 +250,8 @@ pub fn Mask.trim(self, listing: [u8]) -> List<u8> fails Damaged {
 
 // The exact size of what `trim` returns. It's never more than the listing's own.
 pub fn Mask.trimmed_size(self, listing: [u8]) -> Size fails Damaged {
+  claim never panics except ["deep recursion"]
+  claim terminates
   claim succeeds == @accepts(listing)
   claim if succeeds { result == @trimmed(listing).size and result <= listing.size }
   claim never allocates
@@ -234,6 +263,8 @@ pub fn Mask.trimmed_size(self, listing: [u8]) -> Size fails Damaged {
 // Writes what `trim` returns at the start of `output`, and returns its size. It takes one pass, so
 // if it fails, `output` may hold some of the kept fields.
 pub fn Mask.trim_into(self, listing: [u8], edit output: [u8]) -> Size fails Damaged | NoRoom {
+  claim never panics except ["deep recursion"]
+  claim terminates
   claim succeeds == (@accepts(listing) and @trimmed(listing).size <= output.size)
   claim if succeeds { result <= output.size and result <= listing.size }
   claim if succeeds {

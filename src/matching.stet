@@ -38,8 +38,10 @@ pub fn select(root: Shape, pattern: Pattern) -> Selection? {
 fn Matcher.add_table(edit self, shape: Shape, from: Size) {
   spec search = (old self).search(shape, from)
   proved require from <= @states.size and search.is_under_way() and @builder.done == 0
+  decreases (count_tables(shape), 0)
   claim @has_answered(old self, search, 0, no_end)
 
+  proof slots_are_smaller(shape)
   var done: Size = 0
   match shape {
     :record(fields) => {
@@ -120,6 +122,7 @@ inline fn Matcher.add_slots(
     and search.is_under_way()
   proved require @builder.done <= start <= end <= no_end
     and search.treats_alike(start, end, shape, slot)
+  decreases (count_tables(shape), 1)
   claim @has_answered(old self, search, start, end)
 
   if start >= end { return }

@@ -6,7 +6,7 @@
 // nothing may depend on what it reads.
 
 import ./format { header_size, offset_position }
-import ./selection { Run, inner_runs, later_runs }
+import ./selection { Run, are_runs, inner_runs, is_walk, later_runs, next_run }
 
 // How many of a list's items are asked for at once. Trimming then keeps this far ahead of itself.
 pub const lookahead = 16
@@ -17,6 +17,8 @@ const levels = 3
 const cache_line = 64
 
 pub inline fn tables(runs: [Run], listing: [u8]) {
+  proved require are_runs(runs)
+
   if listing.size <= 16 * cache_line { return }
 
   lines(listing, 0, 1, 4)
@@ -36,23 +38,35 @@ pub inline fn stream(listing: [u8], at: Size) { lines(listing, at, 32, 37) }
 
 // The cache lines from `first` up to `end`, counted from the one that has `at`.
 pub inline fn lines(listing: [u8], at: Size, first: Int, end: Int) {
+  require 0 <= first and end <= 64
+
   for line in first..end { listing.prefetch(at + line * cache_line) }
 }
 
 // Asks for what's kept in the tables that are `depth` below this one. Returns whether any of that
 // has tables to open. `table` runs on to the end of the listing.
 fn tables_below(runs: [Run], table: [u8], depth: Int) -> Bool {
+  proved require are_runs(runs)
+  decreases max(depth, 0)
+
   slot_count = (Int(table.le32(offset_position(0)) else 0) - header_size(0)) >> 2
   if slot_count <= 0 or header_size(slot_count) > table.size { return false }
 
   var rest = runs, goes_deeper = false
+  spec var done = 0
   while rest is [run, ..] and run.start < slot_count {
+    invariant is_walk(rest, runs, done)
+    decreases rest.size
+
+    proof next_run(rest, runs, done)
     end = min(min(run.end, slot_count), run.start + lookahead)
     has_tables = run.inner_size > 0 and run.inner.block_end == 0
     if depth > 0 {
       if has_tables {
         for slot in run.start..end {
           inner = table.slice(offset(table, slot), table.size) else break
+
+          // allow(deep-input): `depth` starts below `levels`.
           if tables_below(inner_runs(rest), inner, depth - 1) { goes_deeper = true }
         }
       }
@@ -70,6 +84,7 @@ fn tables_below(runs: [Run], table: [u8], depth: Int) -> Bool {
     }
 
     if depth == 0 and has_tables { goes_deeper = true }
+    spec done = run.end
     rest = later_runs(rest)
   }
 

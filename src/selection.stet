@@ -9,7 +9,7 @@ part matching, proofs/matching, proofs/runs
 
 import ./format { Place, Slot }
 import ./path { Link, Pattern, Step, links_cover }
-import ./shape { Shape, find_field, shape_at }
+import ./shape { Shape, count_tables, find_field, shape_at, slots_are_smaller }
 
 // One more than any slot.
 pub const no_end = 1 << 32
@@ -141,14 +141,14 @@ pub spec fn is_merged(merge: Merge, merged: Kept, a: Kept, b: Kept) -> Bool {
 
 // The runs inside the first of `runs`.
 pub inline fn inner_runs(runs: [Run]) -> [Run] {
-  proved require runs.size > 0
+  proved require runs.size > 0 and runs[0].inner_size < runs.size
 
   runs.slice(1, 1 + runs[0].inner_size) else panic("a run is followed by its inner runs")
 }
 
 // The runs of the same table that come after the first of `runs`.
 pub inline fn later_runs(runs: [Run]) -> [Run] {
-  proved require runs.size > 0
+  proved require runs.size > 0 and runs[0].inner_size < runs.size
 
   runs[1 + inner_runs(runs).size..]
 }

@@ -82,3 +82,20 @@ pub spec fn Shape.of_slot(self, slot: Int) -> Shape {
 pub spec fn shape_at(shape: Shape, place: Place) -> Shape {
   if place is :inside(slot, rest) { shape_at(shape.of_slot(slot), rest) } else { shape }
 }
+
+// This gets smaller on the way down a schema, which shows that a recursion ends.
+pub spec fn count_tables(shape: Shape) -> Int {
+  claim result >= 0
+
+  match shape {
+    :record(fields) => 1 + fields.sum(field => count_tables(field.1))
+    :list(item) => 1 + count_tables(item)
+    :bool | :int | :float | :text | :bytes => 0
+  }
+}
+
+pub proof fn slots_are_smaller(shape: Shape) {
+  claim if shape is :record(fields) {
+    every slot in 0..fields.size { count_tables(fields[slot].1) < count_tables(shape) }
+  }
+}

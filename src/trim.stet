@@ -24,6 +24,7 @@ pub fn measure(plan: Selection, listing: [u8]) -> Size fails Damaged {
   claim succeeds == can_trim(plan.runs, listing)
   claim if succeeds { result == trimmed(plan.kept(), listing).size }
 
+  proof starts_walk(plan)
   prefetch.tables(plan.runs, listing)
   measure_top(plan, listing)
 }
@@ -49,6 +50,7 @@ pub inline fn write(plan: Selection, listing: [u8], edit output: [u8]) -> Size
     if size > 0 { return size }
   }
 
+  proof starts_walk(plan)
   prefetch.tables(plan.runs, listing)
   write_top(plan, listing, edit output)
 }
@@ -82,6 +84,7 @@ fn to_list_of_any_size(plan: Selection, listing: [u8]) -> List<u8> fails Damaged
   claim if succeeds { result == trimmed(plan.kept(), listing) }
 
   proof model.never_grows(plan.kept(), listing)
+  proof starts_walk(plan)
   prefetch.tables(plan.runs, listing)
 
   // Measuring is quick if only the top table is opened. A mask that keeps whatever it doesn't name
