@@ -6,9 +6,12 @@ pub module
 // safe.
 must only panic explicitly
 
+part src/promises
+
 import ./src/check { check_listing, is_valid }
-import ./src/format { Encoded, Place, Table }
+import ./src/format { Encoded, Place, Table, value_at }
 import ./src/hotel
+import ./src/laws
 import ./src/model { can_trim, trimmed }
 import ./src/path as path_syntax { covers, excludes, is_well_formed, locate, parse, reaches }
 import ./src/reader
@@ -208,6 +211,7 @@ pub fn Mask.combine(self, other: Mask) -> Mask fails DifferentSchemas {
   claim never panics except ["deep recursion", "deep values"]
   claim terminates
   claim fails == (@schema != other.schema)
+  claim if succeeds { result.schema == @schema }
   claim if succeeds {
     every place: Place {
       result.excludes(place) == (@excludes(place) or other.excludes(place))
@@ -225,6 +229,7 @@ pub fn Mask.intersect(self, other: Mask) -> Mask fails DifferentSchemas {
   claim never panics except ["deep recursion", "deep values"]
   claim terminates
   claim fails == (@schema != other.schema)
+  claim if succeeds { result.schema == @schema }
   claim if succeeds {
     every place: Place {
       result.excludes(place) == (@excludes(place) or other.excludes(place))

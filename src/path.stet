@@ -207,3 +207,32 @@ proof fn links_match_words(
     links_match_words(words, is_deep, links, first, shape.of_slot(slot), rest)
   }
 }
+
+// A path that covers a place covers everything in it.
+pub proof fn covers_inside(path: Str, root: Shape, place: Place, further: Place) {
+  claim if covers(path, root, place) { reaches(path, root, place.then(further)) }
+
+  words_cover_inside(words_of(path), false, root, place, further)
+  words_cover_inside(words_of(path), false, root, place.then(further), :here)
+}
+
+proof fn words_cover_inside(
+  words: [[u8]],
+  is_deep: Bool,
+  shape: Shape,
+  place: Place,
+  further: Place,
+) {
+  decreases (words.size, place.depth())
+  claim if words_cover(words, is_deep, shape, place) {
+    words_cover(words, is_deep, shape, place.then(further))
+  }
+
+  if words.size == 0 { return }
+  if words[0] == "**" {
+    words_cover_inside(words[1..], true, shape, place, further)
+  } else if place is :inside(slot, rest) {
+    words_cover_inside(words[1..], false, shape.of_slot(slot), rest, further)
+    words_cover_inside(words, true, shape.of_slot(slot), rest, further)
+  }
+}

@@ -1,0 +1,158 @@
+// The spec's promises, proved of the calls that a program makes. Each relates two calls, so none
+// can be a claim of one. `value_at` gives a field's bytes, which are empty if it's absent.
+
+part of fieldmask
+
+// Whether the mask keeps a field with everything in it.
+spec fn Mask.keeps_all_of(self, place: Place) -> Bool { laws.keeps_all_of(@plan.kept(), place) }
+
+// A valid listing is never refused, and is trimmed to a valid one.
+pub proof fn valid_listings_stay_valid(mask: Mask, listing: [u8]) {
+  require mask.schema.check(listing) succeeds
+  claim mask.trim(listing) succeeds and mask.schema.check(mask.trim(listing)) succeeds
+
+  laws.stays_valid(mask.plan.kept(), mask.schema.root.value, listing)
+}
+
+// The calculated size is the size that's written, and both calls refuse the same listings.
+pub proof fn the_size_is_exact(mask: Mask, listing: [u8]) {
+  claim (mask.trimmed_size(listing) succeeds) == (mask.trim(listing) succeeds)
+  claim if mask.trim(listing) returns bytes { mask.trimmed_size(listing) == bytes.size }
+}
+
+// A field that's selected has the same bytes as it did, at the same place.
+pub proof fn selected_fields_are_unchanged(mask: Mask, listing: [u8]) {
+  claim if mask.trim(listing) returns bytes {
+    every place: Place {
+      not mask.keeps_all_of(place) or value_at(bytes, place) == value_at(listing, place)
+    }
+  }
+
+  prove every place: Place {
+    if mask.keeps_all_of(place) {
+      value_at(mask.trimmed(listing), place) == value_at(listing, place)
+    }
+  } by {
+    laws.leaves_alone(mask.plan.kept(), listing, place)
+  }
+}
+
+// A field is in the result just if it was in the listing and the mask keeps it.
+pub proof fn only_kept_fields_are_present(mask: Mask, listing: [u8]) {
+  claim if mask.trim(listing) returns bytes {
+    every place: Place {
+      place is :here
+        or (value_at(bytes, place).size > 0)
+          == (mask.keeps(place) and value_at(listing, place).size > 0)
+    }
+  }
+
+  prove every place: Place {
+    (value_at(mask.trimmed(listing), place).size > 0)
+      == (mask.plan.has(place) and value_at(listing, place).size > 0)
+  } by {
+    laws.keeps_or_removes(mask.plan.kept(), listing, place)
+  }
+}
+
+// Nothing of a field that isn't kept shows in the result: not its bytes, its size or whether it was
+// there. So two listings that differ only in such fields are trimmed to the same bytes.
+pub proof fn other_fields_leave_no_trace(mask: Mask, a: [u8], b: [u8]) {
+  require every place: Place {
+    not mask.keeps(place) or (value_at(a, place).size == 0) == (value_at(b, place).size == 0)
+  }
+
+  require every place: Place {
+    not mask.keeps_all_of(place) or value_at(a, place) == value_at(b, place)
+  }
+
+  claim if mask.trim(a) returns from_a and mask.trim(b) returns from_b { from_a == from_b }
+
+  if mask.accepts(a) and mask.accepts(b) {
+    prove every place: Place { laws.agree_at(mask.plan.kept(), a, b, place) } by {
+      laws.is_kept_whole(mask.plan.kept(), place)
+    }
+
+    laws.ignores_the_rest(mask.plan.runs, a, b)
+  }
+}
+
+// Two masks in turn give the same bytes as their intersection. On a valid listing, none of the
+// three calls fails.
+pub proof fn masks_in_turn_match_their_intersection(a: Mask, b: Mask, listing: [u8]) {
+  claim if a.intersect(b) returns both {
+    if a.trim(listing) returns first
+        and b.trim(first) returns in_turn
+        and both.trim(listing) returns at_once {
+      in_turn == at_once
+    }
+  }
+
+  claim if a.intersect(b) returns both and a.schema.check(listing) succeeds {
+    b.trim(a.trim(listing)) == both.trim(listing)
+  }
+
+  if a.intersect(b) returns both {
+    prove every place: Place {
+      both.plan.has(place) == (a.plan.has(place) and b.plan.has(place))
+    } by {
+      prove both.keeps(place) == (a.keeps(place) and b.keeps(place))
+    }
+
+    laws.trims_in_turn(both.plan.kept(), a.plan.kept(), b.plan.kept(), listing)
+    root = a.schema.root.value
+    if is_valid(root, listing) {
+      laws.stays_valid(a.plan.kept(), root, listing)
+      laws.stays_valid(b.plan.kept(), root, a.trimmed(listing))
+      laws.stays_valid(both.plan.kept(), root, listing)
+    }
+  }
+}
+
+// From the paths to the bytes: whatever an exclusion covers is gone, whatever else was asked for.
+pub proof fn excluded_paths_are_gone(schema: Schema, paths: [Str], listing: [u8]) {
+  claim if schema.mask(paths) returns mask and mask.trim(listing) returns bytes {
+    every place: Place {
+      place is :here
+        or not is_excluded(paths, schema.root.value, place)
+        or value_at(bytes, place).size == 0
+    }
+  }
+
+  if schema.mask(paths) returns mask { only_kept_fields_are_present(mask, listing) }
+}
+
+// And whatever an inclusion covers is unchanged, unless an exclusion reaches into it.
+pub proof fn included_paths_are_unchanged(schema: Schema, paths: [Str], listing: [u8]) {
+  spec root = schema.root.value
+  claim if schema.mask(paths) returns mask and mask.trim(listing) returns bytes {
+    every place: Place {
+      not is_selected(paths, root, place) or value_at(bytes, place) == value_at(listing, place)
+    }
+  }
+
+  if schema.mask(paths) returns mask {
+    prove every place: Place {
+      if is_selected(paths, root, place) { mask.keeps_all_of(place) }
+    } by {
+      prove every further: Place { mask.plan.has(place.then(further)) } by {
+        prove every path in paths {
+          not covers(path, root, place) or reaches(path, root, place.then(further))
+        } by {
+          path_syntax.covers_inside(path, root, place, further)
+        }
+
+        prove not is_excluded(paths, root, place.then(further))
+          and is_included(paths, root, place.then(further))
+        prove place.then(further) is :here or mask.keeps(place.then(further))
+      }
+    }
+
+    selected_fields_are_unchanged(mask, listing)
+  }
+}
+
+spec fn is_selected(paths: [Str], root: Shape, place: Place) -> Bool {
+  (any path in paths { not excludes(path) and covers(path, root, place) })
+    and not any path in paths { excludes(path) and reaches(path, root, place) }
+}
