@@ -9,7 +9,7 @@ must only panic explicitly
 part src/promises
 
 import ./src/check { check_listing, is_valid }
-import ./src/format { Encoded, Place, Table, value_at }
+import ./src/format { Encoded, Place, place_of, value_at }
 import ./src/hotel
 import ./src/laws
 import ./src/model { can_trim, trimmed }
@@ -81,6 +81,8 @@ pub fn Schema.check(self, listing: [u8]) fails Damaged {
 pub fn Schema.decode(self, listing: [u8]) -> Value fails Damaged {
   claim never panics except ["deep recursion"]
   claim terminates
+  claim succeeds == is_valid(@root.value, listing)
+  claim if succeeds { reader.reads_as(@root.value, listing, result) }
 
   reader.decode(@root.value, Encoded { bytes: listing })
 }
@@ -90,11 +92,13 @@ pub fn Schema.decode(self, listing: [u8]) -> Value fails Damaged {
 pub fn Schema.get(self, listing: [u8], path: Str) -> Value? fails BadPath | Damaged {
   claim never panics except ["deep recursion"]
   claim terminates
+  claim if succeeds and locate(@root.value, path) returns found {
+    bytes = value_at(listing, place_of(found.0))
+    if result is some(got) { reader.reads_as(found.1, bytes, got) } else { bytes.size == 0 }
+  }
 
   (slots, field_shape) = locate(@root.value, path)
-  var encoded = Encoded { bytes: listing }
-  for slot in slots { encoded = try Table.open(encoded).get(slot) }
-  reader.decode(field_shape, encoded)
+  reader.decode(field_shape, try format.find(listing, slots))
 }
 
 // Which fields to keep. Compile one once, and use it for any number of listings.

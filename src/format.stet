@@ -32,6 +32,12 @@ pub spec fn Place.depth(self) -> Int {
   if self is :inside(_, rest) { 1 + rest.depth() } else { 0 }
 }
 
+pub spec fn place_of(slots: [Slot]) -> Place {
+  decreases slots.size
+
+  if slots.size == 0 { :here } else { :inside(slots[0], place_of(slots[1..])) }
+}
+
 // The place that's reached by going on from this one.
 pub spec fn Place.then(self, further: Place) -> Place {
   if self is :inside(slot, rest) { :inside(slot, rest.then(further)) } else { further }
@@ -168,4 +174,36 @@ pub fn Table.get(self, slot: Size) -> Encoded? {
   bytes = @block(slot, slot + 1)
   if bytes.is_empty() { return none }
   Encoded { bytes, at: @encoded.at + @offset(slot) }
+}
+
+// The value that these slots lead to, or none if it's absent.
+pub fn find(listing: [u8], slots: [Slot]) -> Encoded? fails Damaged {
+  proved require slots.size > 0
+  claim if succeeds {
+    if result is some(found) {
+      found.bytes == value_at(listing, place_of(slots)) and found.bytes.size > 0
+    } else {
+      value_at(listing, place_of(slots)).size == 0
+    }
+  }
+
+  var encoded = Encoded { bytes: listing }
+  for index, slot in slots {
+    invariant value_at(listing, place_of(slots))
+      == value_at(encoded.bytes, place_of(slots[index..]))
+    invariant index == 0 or encoded.bytes.size > 0
+
+    prove place_of(slots[index..]) == :inside(slot, place_of(slots[index + 1..]))
+    proof holds_nothing(field(encoded.bytes, slot), place_of(slots[index + 1..]))
+    encoded = try Table.open(encoded).get(slot)
+  }
+
+  encoded
+}
+
+proof fn holds_nothing(value: [u8], place: Place) {
+  decreases place.depth()
+  claim value.size > 0 or value_at(value, place).size == 0
+
+  if place is :inside(slot, rest) { holds_nothing(field(value, slot), rest) }
 }

@@ -102,11 +102,15 @@ pub spec fn Step.names(self, table: Shape, slot: Int) -> Bool {
 }
 
 // Returns the slots that lead to one field, and its shape.
-pub fn locate(root: Shape, path: Str) -> (List<Size>, read Shape) fails BadPath {
+pub fn locate(root: Shape, path: Str) -> (List<Slot>, read Shape) fails BadPath {
   from root
+  proved require root.is_well_named()
+  claim if succeeds { result.0.size > 0 }
 
-  var slots = List<Size>(), shape: read Shape = root
+  var slots = List<Slot>(), shape: read Shape = root
   for word in path.split('.') {
+    invariant shape.is_well_named() and (slots.size > 0 or _rest.remaining().size > 0)
+
     step = parse_step(word) else fail :malformed(path)
     match step {
       :any_one | :any_depth => fail :has_wildcard(path)

@@ -37,6 +37,28 @@ pub proof fn selected_fields_are_unchanged(mask: Mask, listing: [u8]) {
   }
 }
 
+// So `get` gives the same value for it, or none if it was absent.
+pub proof fn selected_fields_read_as_they_did(mask: Mask, listing: [u8], path: Str) {
+  spec schema = mask.schema
+  claim if locate(schema.root.value, path) returns found
+      and mask.keeps_all_of(place_of(found.0))
+      and mask.trim(listing) returns bytes {
+    if schema.get(listing, path) returns before and schema.get(bytes, path) returns after {
+      identical(before, after)
+    }
+  }
+
+  if locate(schema.root.value, path) returns found
+      and mask.keeps_all_of(place_of(found.0))
+      and mask.trim(listing) returns bytes {
+    laws.leaves_alone(mask.plan.kept(), listing, place_of(found.0))
+    if schema.get(listing, path) returns some(before)
+        and schema.get(bytes, path) returns some(after) {
+      reader.reads_one_way(found.1, value_at(listing, place_of(found.0)), before, after)
+    }
+  }
+}
+
 // A field is in the result just if it was in the listing and the mask keeps it.
 pub proof fn only_kept_fields_are_present(mask: Mask, listing: [u8]) {
   claim if mask.trim(listing) returns bytes {

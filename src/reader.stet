@@ -1,11 +1,15 @@
 // Decodes encoded values. The recursion follows the schema, so no listing can make it
 // deeper than that.
 
-import ./format { Damaged, Encoded, Table, Tag }
+import ./check { is_valid }
+import ./format { Damaged, Encoded, Table, Tag, count_slots, field }
 import ./shape { Fields, Shape }
 import ./value { Value }
 
 pub fn decode(shape: Shape, encoded: Encoded) -> Value fails Damaged {
+  claim succeeds == is_valid(shape, encoded.bytes)
+  claim if succeeds { reads_as(shape, encoded.bytes, result) }
+
   match shape {
     :bool => :bool(read_bool(encoded))
     :int => :int(Int.wrap(read_word(encoded, :int)))
@@ -16,8 +20,16 @@ pub fn decode(shape: Shape, encoded: Encoded) -> Value fails Damaged {
       record = open_record(fields, encoded)
       var present = List<(Text, Value)>()
       for slot in 0..record.slot_count {
+        invariant fields_read_as(fields, encoded.bytes, slot, present)
+        invariant every done in 0..slot {
+          field(encoded.bytes, done).size == 0
+            or is_valid(fields[done].1, field(encoded.bytes, done))
+        }
+
+        spec before = present
         (name, field_shape) = fields[slot]
-        if record.get(slot) is some(field) { present.push((name, decode(field_shape, field))) }
+        if record.get(slot) is some(found) { present.push((name, decode(field_shape, found))) }
+        prove identical(present[..before.size], before)
       }
 
       :record(present)
@@ -31,6 +43,83 @@ pub fn decode(shape: Shape, encoded: Encoded) -> Value fails Damaged {
         )
       )
     }
+  }
+}
+
+// Whether these valid bytes stand for the value. Where they are in a listing doesn't matter.
+pub spec fn reads_as(shape: Shape, bytes: [u8], value: Value) -> Bool {
+  decreases (bytes.size, 1, 0)
+
+  if bytes.size == 0 { return false }
+  match shape {
+    :bool => value is :bool(flag) and bytes.size == 2 and flag == (bytes[1] == 1)
+    :int =>
+      value is :int(number) and bytes.size == 9 and number == Int.wrap(bytes[1..].load_le64(0))
+    :float => value is :float(number)
+      and bytes.size == 9
+      and identical(number, F64.from_bits(bytes[1..].load_le64(0)))
+    :text => value is :text(text) and text == bytes[1..]
+    :bytes => value is :bytes(contents) and contents == bytes[1..]
+    :record(fields) =>
+      value is :record(present) and fields_read_as(fields, bytes, count_slots(bytes), present)
+    :list(item_shape) => value is :list(items)
+      and items.size == count_slots(bytes)
+      and every slot in 0..items.size {
+        if items[slot] is some(item) {
+          reads_as(item_shape, field(bytes, slot), item)
+        } else {
+          field(bytes, slot).size == 0
+        }
+      }
+  }
+}
+
+// The same, for the fields that are present in a record's first `end` slots.
+spec fn fields_read_as(fields: Fields, table: [u8], end: Int, present: [(Text, Value)]) -> Bool {
+  decreases (table.size, 0, max(end, 0))
+
+  if not (0 < end <= fields.size) { return end == 0 and present.size == 0 }
+  if field(table, end - 1).size == 0 { return fields_read_as(fields, table, end - 1, present) }
+  last = present.size - 1
+  last >= 0
+    and present[last].0 == fields[end - 1].0
+    and reads_as(fields[end - 1].1, field(table, end - 1), present[last].1)
+    and fields_read_as(fields, table, end - 1, present[..last])
+}
+
+pub proof fn reads_one_way(shape: Shape, bytes: [u8], a: Value, b: Value) {
+  require reads_as(shape, bytes, a), reads_as(shape, bytes, b)
+  decreases (bytes.size, 1, 0)
+  claim identical(a, b)
+
+  if shape is :record(fields) and a is :record(in_a) and b is :record(in_b) {
+    fields_read_one_way(fields, bytes, count_slots(bytes), in_a, in_b)
+  } else if shape is :list(item) and a is :list(in_a) and b is :list(in_b) {
+    prove every slot in 0..in_a.size { identical(in_a[slot], in_b[slot]) } by {
+      if in_a[slot] is some(x) and in_b[slot] is some(y) {
+        reads_one_way(item, field(bytes, slot), x, y)
+      }
+    }
+  }
+}
+
+proof fn fields_read_one_way(
+  fields: Fields,
+  table: [u8],
+  end: Int,
+  a: [(Text, Value)],
+  b: [(Text, Value)],
+) {
+  require fields_read_as(fields, table, end, a), fields_read_as(fields, table, end, b)
+  decreases (table.size, 0, max(end, 0))
+  claim identical(a, b)
+
+  if end == 0 { return }
+  if field(table, end - 1).size == 0 {
+    fields_read_one_way(fields, table, end - 1, a, b)
+  } else {
+    reads_one_way(fields[end - 1].1, field(table, end - 1), a[a.size - 1].1, b[b.size - 1].1)
+    fields_read_one_way(fields, table, end - 1, a[..a.size - 1], b[..b.size - 1])
   }
 }
 
