@@ -1,50 +1,86 @@
-// The rules in NOTES.md, on random schemas, listings and paths. With only three names and three
-// positions, the paths overlap often.
+// The rules in NOTES.md, on random schemas, listings and paths.
 
 import fieldmask { Fields, Mask, Schema, Shape, Value }
 import random { Rng }
 import ./plain { Rule }
 
-const names: List<Text> = ["a", "b", "c"]
-const rounds = 10
-
-fn random_fields(edit rng: Rng, depth: Int) -> Fields {
-  var order = copy names
-  rng.shuffle(edit order)
-  order[..1 + rng.below(3)].map(name => (name, random_shape(edit rng, depth)))
+// In a small world there are only three names and three positions, so the paths overlap often. A
+// wide one has tables on both sides of the sizes at which the tuned code changes its route, which
+// are 8, 16 and 32 slots.
+table Scale | depth: Int | most_fields: Int | most_items: Int | rounds: Int {
+  small     | 3          | 3                | 4               | 10
+  wide      | 2          | 36               | 40              | 1
 }
 
-fn random_shape(edit rng: Rng, depth: Int) -> Shape {
-  match rng.below(if depth > 0 { 7 } else { 2 }) {
-    0 => :int
-    1 => :text
-    2..=3 => :list(random_shape(edit rng, depth - 1))
-    else => :record(random_fields(edit rng, depth - 1))
+// A number from 0 to `most`. If that's large, it's usually much less, so that listings stay small.
+fn up_to(edit rng: Rng, most: Int) -> Int {
+  rng.below(1 + if most > 8 and rng.below(3) > 0 { most / 6 } else { most })
+}
+
+fn field_name(number: Int) -> Text {
+  if number < 3 { ["a", "b", "c"][number] } else { "f{number}" }
+}
+
+fn random_fields(edit rng: Rng, scale: Scale, depth: Int) -> Fields {
+  count = 1 + up_to(edit rng, scale.most_fields - 1)
+  var names = List.filled_by(max(count, 3), field_name)
+  rng.shuffle(edit names)
+  names[..count].map(name => (name, random_shape(edit rng, scale, depth)))
+}
+
+fn random_shape(edit rng: Rng, scale: Scale, depth: Int) -> Shape {
+  scalars = [Shape.int, :text, :text, :bytes, :float, :bool]
+  if depth == 0 or rng.below(7) < (if scale is :small { 2 } else { 4 }) {
+    return scalars[rng.below(scalars.size)]
+  }
+
+  if rng.below(5) < 2 {
+    :list(random_shape(edit rng, scale, depth - 1))
+  } else {
+    :record(random_fields(edit rng, scale, depth - 1))
   }
 }
 
-// Each text spells out its own place, so it can be searched for in the bytes.
-fn random_value(edit rng: Rng, shape: Shape, place: List<Text>) -> Value {
+// Texts and bytes spell out their own place, and numbers have 64 random bits, so each can be
+// searched for in the result.
+fn random_value(edit rng: Rng, scale: Scale, shape: Shape, place: List<Text>) -> Value {
   match shape {
     :record(fields) => :record(fields.filter_map(((name, inner)) => {
       if rng.below(5) == 0 { return none }
-      (name, random_value(edit rng, inner, place + [name]))
+      (name, random_value(edit rng, scale, inner, place + [name]))
     }))
     :list(item) => {
-      count = rng.below(5)
+      count = up_to(edit rng, scale.most_items)
       :list(List.filled_by(count, position => {
         if position + 1 < count and rng.below(5) == 0 { return none }
-        some(random_value(edit rng, item, place + ["{position}"]))
+        some(random_value(edit rng, scale, item, place + ["{position}"]))
       }))
     }
-    :text => :text("<{place.join(".")}>")
-    else => :int(rng.below(1000))
+    :text => :text(
+      "<{place.join(".")}>"
+        + (if rng.below(8) == 0 { "é" } else { "x" }).repeat(up_to(edit rng, 100))
+    )
+    :bytes => :bytes(concat(["<{place.join(".")}>", rng.bytes(up_to(edit rng, 150))]))
+    :int => :int(Int.wrap(rng.next()))
+    :float => :float(rng.float())
+    :bool => :bool(rng.chance(0.5))
+  }
+}
+
+// Bytes that are in no other field. A bool is too short to have any.
+fn marker(leaf: Value) -> List<u8>? {
+  match leaf {
+    :text(text) => copy text.bytes
+    :bytes(bytes) => bytes
+    :int(number) => u64.wrap(number).le_bytes().list()
+    :float(number) => number.bits().le_bytes().list()
+    else => none
   }
 }
 
 // Walks down the schema, so that the path always matches something.
-fn random_path(edit rng: Rng, root: Shape) -> Text {
-  var words = List<Text>(), shape: read Shape = root
+fn random_path(edit rng: Rng, world: World) -> Text {
+  var words = List<Text>(), shape: read Shape = world.root
   while words.is_empty() or rng.below(5) > 0 {
     var word = ""
     if shape is :record(fields) {
@@ -52,7 +88,7 @@ fn random_path(edit rng: Rng, root: Shape) -> Text {
       word = fields[slot].0
       shape = fields[slot].1
     } else if shape is :list(item) {
-      word = "{rng.below(3)}"
+      word = "{up_to(edit rng, world.scale.most_items - 2)}"
       shape = item
     } else {
       break
@@ -68,28 +104,28 @@ fn random_path(edit rng: Rng, root: Shape) -> Text {
   words.join(".")
 }
 
-data World { root: Shape, schema: Schema, value: Value, listing: List<u8> }
+data World { scale: Scale, root: Shape, schema: Schema, value: Value, listing: List<u8> }
 
-fn random_world(edit rng: Rng) -> World {
-  fields = random_fields(edit rng, 3)
+fn random_world(edit rng: Rng, scale: Scale) -> World {
+  fields = random_fields(edit rng, scale, scale.depth)
   root = Shape.record(fields)
   schema = Schema.new(fields)
-  value = random_value(edit rng, root, [])
-  World { root, schema, value, listing: schema.encode(value) }
+  value = random_value(edit rng, scale, root, [])
+  World { scale, root, schema, value, listing: schema.encode(value) }
 }
 
-fn random_rule(edit rng: Rng, root: Shape, depth: Int = 2) -> Rule {
+fn random_rule(edit rng: Rng, world: World, depth: Int = 2) -> Rule {
   choice = if depth > 0 { rng.below(6) } else { 2 }
   if choice >= 2 {
-    inclusions = List.filled_by(1 + rng.below(4), _ => random_path(edit rng, root))
+    inclusions = List.filled_by(1 + rng.below(4), _ => random_path(edit rng, world))
     var paths = inclusions
-      + List.filled_by(rng.below(3) / 2 + rng.below(2), _ => "-{random_path(edit rng, root)}")
+      + List.filled_by(rng.below(3) / 2 + rng.below(2), _ => "-{random_path(edit rng, world)}")
     rng.shuffle(edit paths)
     return :paths(paths)
   }
 
-  a = random_rule(edit rng, root, depth - 1)
-  b = random_rule(edit rng, root, depth - 1)
+  a = random_rule(edit rng, world, depth - 1)
+  b = random_rule(edit rng, world, depth - 1)
   if choice == 0 { :combined(a, b) } else { :intersected(a, b) }
 }
 
@@ -101,7 +137,7 @@ fn compile(schema: Schema, rule: Rule) -> Mask {
   }
 }
 
-// The numbers and texts in a value, each with its place.
+// The values in a value that aren't tables, each with its place.
 fn leaves(value: Value, place: List<Text> = []) -> List<(List<Text>, Value)> {
   match value {
     :record(fields) => fields.flat_map(((name, field)) => leaves(field, place + [name]))
@@ -121,9 +157,10 @@ test "trimming gives the plain version's listing, which is valid and of the calc
   seed: u64,
 ) {
   var rng = random.new(seed)
-  for _ in 0..rounds {
-    world = random_world(edit rng)
-    rule = random_rule(edit rng, world.root)
+  scale = each(Scale.all)
+  for _ in 0..scale.rounds {
+    world = random_world(edit rng, scale)
+    rule = random_rule(edit rng, world)
     mask = compile(world.schema, rule)
     trimmed = mask.trim(world.listing)
     expect trimmed == world.schema.encode(plain.trim(rule, world.root, world.value))
@@ -139,9 +176,10 @@ test "trimming gives the plain version's listing, which is valid and of the calc
 
 test "a selected field reads as it did, and no other field's bytes are left" (seed: u64) {
   var rng = random.new(seed)
-  for _ in 0..rounds {
-    world = random_world(edit rng)
-    rule = random_rule(edit rng, world.root)
+  scale = each(Scale.all)
+  for _ in 0..scale.rounds {
+    world = random_world(edit rng, scale)
+    rule = random_rule(edit rng, world)
     trimmed = compile(world.schema, rule).trim(world.listing)
     for (place, leaf) in leaves(world.value) {
       found = world.schema.get(trimmed, place.join("."))
@@ -149,7 +187,7 @@ test "a selected field reads as it did, and no other field's bytes are left" (se
         expect found == leaf
       } else {
         expect found is none
-        if leaf is :text(text) { expect not trimmed.contains(text) }
+        if marker(leaf) is some(bytes) { expect not trimmed.contains(bytes) }
       }
     }
   }
@@ -157,10 +195,11 @@ test "a selected field reads as it did, and no other field's bytes are left" (se
 
 test "two masks in turn give the same bytes as their intersection" (seed: u64) {
   var rng = random.new(seed)
-  for _ in 0..rounds {
-    world = random_world(edit rng)
-    a = compile(world.schema, random_rule(edit rng, world.root))
-    b = compile(world.schema, random_rule(edit rng, world.root))
+  scale = each(Scale.all)
+  for _ in 0..scale.rounds {
+    world = random_world(edit rng, scale)
+    a = compile(world.schema, random_rule(edit rng, world))
+    b = compile(world.schema, random_rule(edit rng, world))
     at_once = a.intersect(b).trim(world.listing)
     expect b.trim(a.trim(world.listing)) == at_once
     expect a.trim(b.trim(world.listing)) == at_once
@@ -169,9 +208,10 @@ test "two masks in turn give the same bytes as their intersection" (seed: u64) {
 
 test "a path is refused exactly when it matches nothing in the schema" (seed: u64) {
   var rng = random.new(seed)
+  scale = each(Scale.all)
   words = ["a", "b", "c", "0", "*", "**"]
-  for _ in 0..rounds {
-    world = random_world(edit rng)
+  for _ in 0..scale.rounds {
+    world = random_world(edit rng, scale)
     path = List.filled_by(1 + rng.below(4), _ => Text(words[rng.below(words.size)])).join(".")
     if plain.reaches(plain.words(path), world.root, []) {
       expect world.schema.mask([path]) succeeds
@@ -185,10 +225,11 @@ test "a damaged listing is refused or trimmed, and one that's still valid is tri
   seed: u64,
 ) {
   var rng = random.new(seed)
-  world = random_world(edit rng)
-  rule = random_rule(edit rng, world.root)
+  scale = each(Scale.all)
+  world = random_world(edit rng, scale)
+  rule = random_rule(edit rng, world)
   mask = compile(world.schema, rule)
-  for _ in 0..5 * rounds {
+  for _ in 0..5 * scale.rounds {
     var damaged = copy world.listing
     at = rng.below(damaged.size)
     damaged[at] = u8.wrap(damaged[at] + rng.below(9) - 4)
