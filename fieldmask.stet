@@ -40,6 +40,8 @@ pub type Schema { root: Frozen<Shape> }
 pub fn Schema.new(take fields: Fields) -> Schema fails BadSchema {
   claim never panics except ["deep recursion"]
   claim terminates
+  claim succeeds == Shape.record(fields).is_well_named()
+  claim if succeeds { result.root.value == :record(fields) }
 
   root = Shape.record(fields)
   root.check_names()
