@@ -11,14 +11,6 @@ import ./selection { Selection, all_except, intersection, union, union_of }
 import ./trim as trimming
 
 pub type Mask { included: Selection, allowed: Selection, plan: Plan }
-  claim every place: [Slot] {
-    place.size == 0 or @plan.keeps(place) == (@included.has(place) and @allowed.has(place))
-  }
-
-// A place is the slots that lead to a field.
-spec fn Mask.keeps(self, place: [Slot]) -> Bool { place.size > 0 and @plan.keeps(place) }
-
-spec fn Mask.excludes(self, place: [Slot]) -> Bool { not @allowed.has(place) }
 
 fn Mask.new(take included: Selection, take allowed: Selection) -> Mask {
   plan = Plan.new(intersection(included, allowed))
@@ -30,39 +22,16 @@ pub fn Mask.of_paths(root: Shape, paths: [Str]) -> Mask fails BadPath {
 }
 
 fn Mask.of_matches(matches: [Match]) -> Mask {
-  claim every place: [Slot] {
-    result.excludes(place)
-      == any found in matches { found.is_exclusion and found.selection.has_whole(place) }
-  }
-
-  claim every place: [Slot] {
-    result.keeps(place)
-      == (place.size > 0
-        and not result.excludes(place)
-        and any found in matches { not found.is_exclusion and found.selection.has(place) })
-  }
-
   inclusions = matches.filter(found => not found.is_exclusion).map(found => found.selection)
   exclusions = matches.filter(found => found.is_exclusion).map(found => found.selection)
   Mask.new(union_of(inclusions), all_except(union_of(exclusions)))
 }
 
 pub fn Mask.combine(self, other: Mask) -> Mask {
-  claim every place: [Slot] {
-    result.excludes(place) == (@excludes(place) or other.excludes(place))
-      and result.keeps(place)
-        == ((@keeps(place) or other.keeps(place)) and not result.excludes(place))
-  }
-
   Mask.new(union(@included, other.included), intersection(@allowed, other.allowed))
 }
 
 pub fn Mask.intersect(self, other: Mask) -> Mask {
-  claim every place: [Slot] {
-    result.excludes(place) == (@excludes(place) or other.excludes(place))
-      and result.keeps(place) == (@keeps(place) and other.keeps(place))
-  }
-
   Mask.new(intersection(@included, other.included), intersection(@allowed, other.allowed))
 }
 

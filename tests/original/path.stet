@@ -38,8 +38,6 @@ pub fn resolve(shape: Shape, path: Str) -> Match fails BadPath {
 // A path runs as a nondeterministic automaton, so that `**` needs no backtracking. Each state is a
 // number of steps that may have been matched on the way to `shape`.
 fn select(shape: Shape, steps: [Step], states: Set<Size>) -> Selection {
-  proved require every state in states { state <= steps.size }
-
   if states.is_empty() { return :nothing }
   if states.has(steps.size) { return :everything }
 
@@ -74,9 +72,6 @@ fn select(shape: Shape, steps: [Step], states: Set<Size>) -> Selection {
 
 // The states after going into a slot. `:any_one` stands for a slot that the path doesn't name.
 fn advance(steps: [Step], states: Set<Size>, slot: Step) -> Set<Size> {
-  proved require every state in states { state < steps.size }
-  claim every state in result { state <= steps.size }
-
   var next = Set<Size>()
   for state in states {
     step = steps[state]

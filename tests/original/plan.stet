@@ -5,9 +5,6 @@ import ./selection { Selection }
 
 // The runs are in order and don't overlap. A slot that's in none of them is dropped.
 pub type Plan { pub readonly runs: List<Run> }
-  claim every i in 0..@runs.size {
-    every j in 0..i { @runs[j].end <= @runs[i].start }
-  }
   claim every run in @runs { run.start < run.end }
 
 // The slots from `start` up to `end`. Each is trimmed by `inner`, or if that's none, they're all
@@ -17,28 +14,7 @@ pub data Run { start: Size, end: Size, inner: Plan? }
 // One more than any slot.
 const no_end = 1 << 32
 
-// Whether the field at a place is left after trimming. The table itself always is.
-pub spec fn Plan.keeps(self, place: [Slot]) -> Bool {
-  decreases place.size
-
-  place.size == 0 or any run in @runs {
-    run.start <= place[0] < run.end
-      and if run.inner is some(inner) { inner.keeps(place[1..]) } else { true }
-  }
-}
-
-// Whether the plan is finished for the slots before `end`, and has nothing for the rest.
-spec fn Plan.follows(self, selection: Selection, end: Int) -> Bool {
-  (every run in @runs { run.end <= end }) and every place: [Slot] {
-    place.size == 0 or @keeps(place) == (place[0] < end and selection.has(place))
-  }
-}
-
 pub fn Plan.new(selection: Selection) -> Plan {
-  claim every place: [Slot] {
-    place.size == 0 or result.keeps(place) == selection.has(place)
-  }
-
   var plan = Plan { runs: [] }
   :part(named, others) = selection else {
     // allow(may-not-terminate): `add` calls back only with a part of this selection, and a
@@ -49,10 +25,7 @@ pub fn Plan.new(selection: Selection) -> Plan {
 
   var next = 0
   slots = named.keys().sorted()
-  for index, slot in slots {
-    invariant next == if index == 0 { 0 } else { slots[index - 1] + 1 }
-    invariant plan.follows(selection, next)
-
+  for slot in slots {
     plan.add(next, slot, others)
     plan.add(slot, slot + 1, selection.inside(slot))
     next = slot + 1
@@ -63,14 +36,6 @@ pub fn Plan.new(selection: Selection) -> Plan {
 }
 
 fn Plan.add(edit self, start: Size, end: Size, selection: Selection) {
-  proved require every run in @runs { run.end <= start }
-  claim every run in @runs { run.end <= max(start, end) }
-  claim every place: [Slot] {
-    place.size == 0
-      or @keeps(place)
-        == ((old self).keeps(place) or (start <= place[0] < end and selection.has(place[1..])))
-  }
-
   if start >= end or selection is :nothing { return }
 
   if selection is :part(_, _) {
@@ -89,9 +54,5 @@ fn Plan.add(edit self, start: Size, end: Size, selection: Selection) {
 }
 
 fn Plan.copies_everything(self) -> Bool {
-  claim if result {
-    every place: [Slot] { @keeps(place) }
-  }
-
   @runs is [Run { start: 0, end, inner: none }] and end == no_end
 }

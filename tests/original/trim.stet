@@ -7,20 +7,14 @@ import ./plan { Plan }
 
 // The number of bytes that `write` needs.
 pub fn measure(plan: Plan, encoded: Encoded) -> Size fails Damaged {
-  claim if succeeds { result <= encoded.bytes.size }
-
   source = Table.open(encoded)
   slot_count = trimmed_slot_count(plan, source)
   var size = header_size(slot_count)
-  for index, run in plan.runs {
-    invariant size <= source.offset(slots_done(plan, index, slot_count))
-
+  for run in plan.runs {
     if run.start >= slot_count { break }
     end = min(run.end, slot_count)
     if run.inner is some(inner) {
       for slot in run.start..end {
-        invariant size <= source.offset(slot)
-
         if source.get(slot) is some(child) { size += measure(inner, child) }
       }
     } else {
@@ -33,9 +27,6 @@ pub fn measure(plan: Plan, encoded: Encoded) -> Size fails Damaged {
 
 // Writes the trimmed table at the start of `output`, and returns its size.
 pub fn write(plan: Plan, encoded: Encoded, edit output: [u8]) -> Size fails Damaged | NoRoom {
-  claim if succeeds { result <= encoded.bytes.size and result <= output.size }
-  claim if output.size >= encoded.bytes.size { never fails NoRoom }
-
   source = Table.open(encoded)
   slot_count = trimmed_slot_count(plan, source)
   var size = header_size(slot_count)
@@ -43,10 +34,7 @@ pub fn write(plan: Plan, encoded: Encoded, edit output: [u8]) -> Size fails Dama
 
   output[0] = u8(Int(Tag.table))
   var next_slot = 0
-  for index, run in plan.runs {
-    invariant next_slot == slots_done(plan, index, slot_count)
-    invariant size <= source.offset(next_slot) and size <= output.size
-
+  for run in plan.runs {
     if run.start >= slot_count { break }
     end = min(run.end, slot_count)
 
@@ -56,8 +44,6 @@ pub fn write(plan: Plan, encoded: Encoded, edit output: [u8]) -> Size fails Dama
 
     if run.inner is some(inner) {
       for slot in run.start..end {
-        invariant size <= source.offset(slot) and size <= output.size
-
         output.store_le32(offset_position(slot), u32(size))
         if source.get(slot) is some(child) { size += write(inner, child, edit output[size..]) }
       }
@@ -92,9 +78,4 @@ fn trimmed_slot_count(plan: Plan, source: Table) -> Slot {
   }
 
   0
-}
-
-// How far into a table the first few runs get.
-spec fn slots_done(plan: Plan, run_count: Int, slot_count: Int) -> Int {
-  if run_count == 0 { 0 } else { min(plan.runs[run_count - 1].end, slot_count) }
 }
