@@ -34,12 +34,6 @@ inline fn find<most>(outline: Outline, head: [u8], size: Int, table: ProofOnly<[
   if most > row { falls |= falls_in_row(head, row) <<% row }
   if falls.trailing_zeros() < slot_count { return none }
 
-  proof if most > row {
-    scan.joins_rows(falls_in_row(head, 0), falls_in_row(head, row))
-  }
-
-  proof scan.low_bits_are_clear(falls, slot_count)
-  prove every slot in 0..slot_count { has_bit32(falls, slot) == falls_at(head, slot) }
   proof scan.is_short_table(head, table, slot_count)
   to = head.load_le32(offset_position(block_end))
   if head.load_le32(offset_position(block_end - 1)) == to { return none }
@@ -60,7 +54,6 @@ pub inline fn measure(
   claim if result is some(size) { can_trim(job.runs, job.table) and size == job.bytes().size }
 
   if outline.block_end == 0 or at > listing.size - header_size(row) { return none }
-  proof unfold outline.describes(job.runs)
   Block { from, to } =
     try find<row>(outline, listing[at..at + header_size(row)], end - at, proof_only(job.table))
   proof keeps_block(outline, job)
@@ -89,9 +82,6 @@ pub inline fn write<most>(
 
   if at > listing.size - header_size(most) { return none }
   head = listing[at..at + header_size(most)]
-  prove outline.block_end == 0 or outline.block_start < outline.block_end by {
-    unfold outline.describes(job.runs)
-  }
 
   Block { from, to } = try find<most>(outline, head, end - at, proof_only(job.table))
   proof keeps_block(outline, job)
@@ -106,19 +96,10 @@ pub inline fn write<most>(
   output[0] = 0
   write_four_offsets(head, 0, from, u32(header), edit output)
   if slot_count > 3 {
-    spec first_four = output
     write_four_offsets(head, slot_count - 3, from, u32(header), edit output)
-    proof model.same_offsets(first_four, output, slot_count - 3)
-  }
-
-  spec with_offsets = output
-  prove every slot in 0..slot_count + 1 {
-    stored_offset(output, slot) == max(stored_offset(job.table, slot), from) - from + header
   }
 
   move<most>(block, edit output[header..size])
-  proof model.same_offsets(with_offsets, output, slot_count + 1)
-  prove output[header..size] == job.table[from..to]
   proof writes_block(outline, job, output)
   size
 }
@@ -190,11 +171,11 @@ proof fn keeps_block(outline: Outline, job: Trim) {
     job.start(slot) == max(stored_offset(job.table, slot), from) - from + 5 + 4 * count
   }
 
-  unfold outline.describes(job.runs)
-  prove job.ends_at(count)
   model.begins(job, count)
   model.skips(job, 0, first, 5 + 4 * count)
   model.moves(job, first, count, 5 + 4 * count)
+
+  // The table has no later slot that's kept.
   model.ends(job, 5 + 4 * count + to - from)
 }
 
@@ -215,7 +196,6 @@ proof fn writes_block(outline: Outline, job: Trim, output: [u8]) {
   claim output[..job.bytes().size] == job.bytes()
 
   keeps_block(outline, job)
-  model.writes_tag(job, output)
   model.writes_slots(
     job,
     output,

@@ -95,11 +95,7 @@ inline fn is_text(listing: [u8], at: Size, end: Size) -> Bool {
 
   if end - at <= 64 and at + 64 <= listing.size {
     window = listing[at..at + 64]
-    if high_bytes(window).trailing_zeros() >= end - at {
-      proof first_bits_are_clear(high_bytes(window), end - at)
-      prove every k in 0..end - at { listing[at + k] < 0x80 } by { prove window[k] < 0x80 }
-      return true
-    }
+    if high_bytes(window).trailing_zeros() >= end - at { return true }
   }
 
   listing[at..end].utf8() is not none
@@ -112,34 +108,17 @@ inline fn high_bytes(window: [u8]) -> u64 {
 
   var high: u64 = 0
   for half in 0..2 {
-    invariant every k in 0..64 { has_bit(high, k) == (k < 32 * half and window[k] >= 0x80) }
-
     var bits: u32 = 0
     for k in 0..32 {
       invariant every j in 0..32 {
         has_bit32(bits, j) == (j < k and window[32 * half + j] >= 0x80)
       }
 
-      proof set_bit_if32(bits, k, window[32 * half + k] >= 0x80)
       bits |= if window[32 * half + k] >= 0x80 { u32(1) << k } else { 0 }
     }
 
-    proof joins_halves(high, bits, half)
     high |= u64(bits) << (32 * half)
   }
 
   high
-}
-
-proof fn joins_halves(high: u64, bits: u32, half: Int) {
-  require 0 <= half < 2
-  claim every k in 0..64 {
-    has_bit(high | (u64(bits) <<% (32 * half)), k)
-      == (has_bit(high, k) or has_bit32(bits, k - 32 * half))
-  } by bits
-}
-
-proof fn first_bits_are_clear(bits: u64, count: Int) {
-  require 0 <= count <= bits.trailing_zeros()
-  claim every k in 0..64 { k >= count or not has_bit(bits, k) } by bits
 }

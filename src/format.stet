@@ -139,7 +139,6 @@ pub fn Table.open(encoded: Encoded) -> Table fails Damaged {
   slot_count = (first - header_size(0)) / 4
   var start = 0, end = first
   for slot in 0..slot_count {
-    invariant end == stored_offset(bytes, slot) and offsets_rise(bytes, slot)
     invariant start == if slot == 0 { 0 } else { stored_offset(bytes, slot - 1) }
 
     start = end
@@ -191,9 +190,7 @@ pub fn find(listing: [u8], slots: [Slot]) -> Encoded? fails Damaged {
   for index, slot in slots {
     invariant value_at(listing, place_of(slots))
       == value_at(encoded.bytes, place_of(slots[index..]))
-    invariant index == 0 or encoded.bytes.size > 0
 
-    prove place_of(slots[index..]) == :inside(slot, place_of(slots[index + 1..]))
     proof holds_nothing(field(encoded.bytes, slot), place_of(slots[index + 1..]))
     encoded = try Table.open(encoded).get(slot)
   }

@@ -28,9 +28,6 @@ pub proof fn trims_in_turn(both: Kept, a: Kept, b: Kept, value: [u8]) {
 
   prove both.has(:here) == (a.has(:here) and b.has(:here))
 
-  trims_simply(a, value)
-  trims_simply(b, trimmed(a, value))
-  trims_simply(both, value)
   if both is not :nothing and is_table(value) {
     trims_inside(a, value)
     trims_inside(b, trimmed(a, value))
@@ -76,7 +73,6 @@ pub proof fn leaves_alone(kept: Kept, value: [u8], place: Place) {
 
   trims_at(kept, value, place)
   trims_in_turn(kept.at(place), :everything, :everything, value_at(value, place))
-  trims_simply(:everything, value_at(value, place))
 }
 
 pub proof fn keeps_or_removes(kept: Kept, value: [u8], place: Place) {
@@ -84,7 +80,6 @@ pub proof fn keeps_or_removes(kept: Kept, value: [u8], place: Place) {
     == (kept.has(place) and value_at(value, place).size > 0)
 
   trims_at(kept, value, place)
-  trims_simply(kept.at(place), value_at(value, place))
 }
 
 // Whether the same kept places are present in both, with the same bytes in those that are kept
@@ -100,10 +95,6 @@ pub spec fn agree_at(kept: Kept, a: [u8], b: [u8], place: Place) -> Bool {
 
 pub proof fn is_kept_whole(kept: Kept, place: Place) {
   claim if kept.at(place) is :everything { keeps_all_of(kept, place) }
-
-  prove every further: Place { kept.at(place.then(further)) == kept.at(place).at(further) } by {
-    goes_further(kept, place, further)
-  }
 }
 
 pub proof fn ignores_the_rest(runs: [Run], a: [u8], b: [u8]) {
@@ -164,14 +155,6 @@ pub proof fn stays_valid(kept: Kept, shape: Shape, value: [u8]) {
       if field(after, slot).size > 0 {
         stays_valid(kept_of(runs, slot), shape.of_slot(slot), field(value, slot))
       }
-    }
-
-    prove count_slots(after) == 0 or field(after, count_slots(after) - 1).size > 0
-    prove count_slots(after) <= count_slots(value)
-    prove every slot in 0..count_slots(value) {
-      kept_of(runs, slot) is :nothing or field(value, slot).size == 0 or field(after, slot).size > 0
-    } by {
-      trims_simply(kept_of(runs, slot), field(value, slot))
     }
   }
 }

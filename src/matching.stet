@@ -41,19 +41,13 @@ fn Matcher.add_table(edit self, shape: Shape, from: Size) {
   decreases (count_tables(shape), 0)
   claim @has_answered(old self, search, 0, no_end)
 
-  proof slots_are_smaller(shape)
   var done: Size = 0
   match shape {
     :record(fields) => {
       if @states[from..] is [state] and @link(state) is Link { step: :name(name), is_deep: false } {
         // Only one field can match, so the others needn't be tried.
-        slot = find_field(fields, name) else {
-          proof misses(search, 0, no_end)
-          return @add_unmatched(0, no_end, proof_only(search))
-        }
+        slot = find_field(fields, name) else return @add_unmatched(0, no_end, proof_only(search))
 
-        proof misses(search, 0, slot)
-        proof misses(search, slot + 1, no_end)
         @add_unmatched(0, slot, proof_only(search))
         @add_slots(slot, slot + 1, fields[slot].1, :name(name), from, proof_only(search))
         return @add_unmatched(slot + 1, no_end, proof_only(search))
@@ -140,10 +134,8 @@ inline fn Matcher.add_slots(
   proof goes_on(search, start, end, shape, slot)
   if shape is :record(_) | :list(_) {
     for index in from..inner {
-      invariant identical(self, Matcher { ..old self, states: @states })
       invariant @states == old @states + next_states(@links, search.states[..index - from], slot)
 
-      prove search.states[..index - from + 1][..index - from] == search.states[..index - from]
       state = @states[index]
       link = @link(state)
       if link.is_deep and (@states.size == inner or @states.last() != state) { @states.push(state) }
@@ -153,7 +145,6 @@ inline fn Matcher.add_slots(
 
   spec next = search.next(shape, slot)
   prove search.states[..inner - from] == search.states
-  prove @states[inner..] == next.states and @states[..inner] == old @states
   if @states.size == inner { return @add_unmatched(start, end, search) }
 
   spec before = @builder
@@ -171,7 +162,6 @@ inline fn Matcher.add_unmatched(edit self, start: Size, end: Size, search: Proof
   claim @has_answered(old self, search, start, end)
 
   proof keeps_within(@builder.table, @builder.depth, 0, @builder.done)
-  proof answers_misses(search, start, end)
   if @is_exclusion { @builder.add_whole(start, end) }
 }
 

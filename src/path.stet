@@ -217,7 +217,6 @@ pub proof fn covers_inside(path: Str, root: Shape, place: Place, further: Place)
   claim if covers(path, root, place) { reaches(path, root, place.then(further)) }
 
   words_cover_inside(words_of(path), false, root, place, further)
-  words_cover_inside(words_of(path), false, root, place.then(further), :here)
 }
 
 proof fn words_cover_inside(

@@ -58,7 +58,6 @@ fn tables_below(runs: [Run], table: [u8], depth: Int) -> Bool {
     invariant is_walk(rest, runs, done)
     decreases rest.size
 
-    proof next_run(rest, runs, done)
     end = min(min(run.end, slot_count), run.start + lookahead)
     has_tables = run.inner_size > 0 and run.inner.block_end == 0
     if depth > 0 {

@@ -115,12 +115,6 @@ pub proof fn masks_in_turn_match_their_intersection(a: Mask, b: Mask, listing: [
   }
 
   if a.intersect(b) returns both {
-    prove every place: Place {
-      both.plan.has(place) == (a.plan.has(place) and b.plan.has(place))
-    } by {
-      prove both.keeps(place) == (a.keeps(place) and b.keeps(place))
-    }
-
     laws.trims_in_turn(both.plan.kept(), a.plan.kept(), b.plan.kept(), listing)
     root = a.schema.root.value
     if is_valid(root, listing) {
@@ -163,10 +157,6 @@ pub proof fn included_paths_are_unchanged(schema: Schema, paths: [Str], listing:
         } by {
           path_syntax.covers_inside(path, root, place, further)
         }
-
-        prove not is_excluded(paths, root, place.then(further))
-          and is_included(paths, root, place.then(further))
-        prove place.then(further) is :here or mask.keeps(place.then(further))
       }
     }
 

@@ -45,15 +45,10 @@ pub inline fn open(listing: [u8], at: Size, end: Size) -> Header fails Damaged {
       prove every slot in 0..slot_count {
         has_bit32(falls, slot) == falls_at(head, slot)
           and has_bit32(rises, slot) == rises_at(head, slot)
-      } by {
-        joins_rows(falls_in_row(head, 0), falls_in_row(head, row))
-        joins_rows(rises_in_row(head, 0), rises_in_row(head, row))
       }
 
       if falls.trailing_zeros() >= slot_count {
-        proof low_bits_are_clear(falls, slot_count)
         proof is_short_table(head, listing[at..end], slot_count)
-        proof keeps_low_bits(rises, slot_count)
         return Header { slot_count, present: rises & ((u32(1) << slot_count) - 1) }
       }
     }
@@ -84,7 +79,6 @@ pub inline fn short_slot_count(head: [u8], most: Slot, size: Int) -> Slot? {
   rotated = (tag_and_first -% u64(header_size(1) << 8)).rotate_right(10)
   if rotated >= most { return none }
 
-  proof rotation_tests_tag(head, rotated)
   last = Int(rotated)
 
   end = head.load_le32(offset_position(last + 1))
@@ -138,7 +132,6 @@ inline fn open_plainly(encoded: Encoded) -> Header fails Damaged {
     }
 
     is_present = table.offset(slot) < table.offset(slot + 1)
-    proof set_bit_if32(present, slot, is_present)
     present |= if is_present { u32(1) << slot } else { 0 }
   }
 
@@ -224,7 +217,6 @@ pub inline fn slot_range(
   claim at < result.0 <= result.1 <= end
     and listing[result.0..result.1] == field(listing[at..end], slot)
 
-  prove stored_offset(listing[at..end], 0) <= stored_offset(listing[at..end], slot)
   (from, to) = (slot_start(listing, at, slot), slot_start(listing, at, slot + 1))
   if from > to or to > listing.size { panic("the table's offsets were tested") }
   (from, to)

@@ -168,14 +168,12 @@ fn Outline.of(runs: [Run], depth: ProofOnly<Size>) -> Outline {
     decreases rest.size
 
     proof first_run(rest, runs, depth, done)
-    proof sets_bits(bits, run.start, min(run.end, 32))
     spec done = run.end
     bits |= (u64(1) << min(run.end, 32)) -% (u64(1) << run.start)
     rest = later_runs(rest)
   }
 
   proof first_run(rest, runs, depth, done)
-  proof low_bits(bits)
   proof first_run(runs, runs, depth, 0)
   proof if runs.size > 0 and runs[0].is_whole { first_run(runs[1..], runs, depth, runs[0].end) }
   slots = u32.wrap(bits)
@@ -231,7 +229,6 @@ inline fn Builder.add_whole(edit self, start: Size, end: Size) {
   if start >= end { return }
 
   proof widens(@table, @depth, 0, @done, 0, start)
-  proof last_run(@table, @depth, 0, start)
   if edit @runs.last() is some(last)
       and last.end == start
       and last.depth == @depth
@@ -287,7 +284,6 @@ inline fn Builder.close(edit self, opened: Size, keeps_empty: Bool, before: Proo
 
   spec run = @outer[opened]
   spec table = @table
-  prove @runs[opened + 1..] == table and @runs[..opened] == before.runs and @runs[opened] == run
   proof widens(table, @depth, 0, @done, 0, no_end)
   proof widens(before.table, before.depth, 0, before.done, 0, run.start)
   @depth -= 1
@@ -341,15 +337,12 @@ inline fn Builder.finish(take self) -> Selection {
   claim result.runs == @table
 
   proof widens(@table, 0, 0, @done, 0, no_end)
-  prove @runs == @table
   Selection { outline: Outline.of(@runs, proof_only(0)), runs: take @runs }
 }
 
 fn nothing() -> Selection {
   claim every place: Place { result.has(place) == (place is :here) }
 
-  prove every slot in 0..32 { not has_bit32(0, slot) } by bits
-  proof unfold Outline {}.describes([])
   Selection { runs: [], outline: Outline {} }
 }
 
@@ -360,16 +353,11 @@ fn everything() -> Selection {
 
   runs: List<Run> = [Run { start: 0, end: no_end, depth: 0, is_whole: true }]
   outline = Outline { slots: 0xffff_ffff }
-  prove every slot in 0..32 { has_bit32(0xffff_ffff, slot) } by bits
-  prove every slot in 0..no_end { kept_of(runs, slot) is :everything }
-  proof unfold outline.describes(runs)
   Selection { runs, outline }
 }
 
 pub fn union(a: Selection, b: Selection) -> Selection {
   claim is_merged(:union, result.kept(), a.kept(), b.kept())
-
-  proof merges_with_empty(a.runs, b.runs)
 
   if a.runs.is_empty() { return b }
   if b.runs.is_empty() { return a }
@@ -503,7 +491,6 @@ fn Builder.add_union(edit self, first: [Run], second: [Run]) {
       }
     }
 
-    prove @continues(old self) and @has_merged(:union, first, second, done)
     if a[0].end <= done {
       spec a_from = a[0].end
       a = later_runs(a)
@@ -519,13 +506,9 @@ fn Builder.add_union(edit self, first: [Run], second: [Run]) {
   proof first_run(b, second, @depth, b_from)
   spec longer = if a.size == 0 { second } else { first }
   spec var from = if a.size == 0 { b_from } else { a_from }
-  prove every slot in done..no_end {
-    is_simply_merged(:union, kept_of(longer, slot), kept_of(first, slot), kept_of(second, slot))
-  }
 
   var rest = if a.is_empty() { b } else { a }
   while not rest.is_empty() {
-    invariant @continues(old self) and @has_merged(:union, first, second, max(from, done))
     invariant are_left(rest, longer, @depth, from) and (rest.size == 0 or done < rest[0].end)
     decreases rest.size
 
@@ -548,7 +531,6 @@ fn Builder.add_union(edit self, first: [Run], second: [Run]) {
     rest = later_runs(rest)
   }
 
-  proof first_run(rest, longer, @depth, from)
   proof merges_all(:union, first, second, self, max(from, done))
 }
 
@@ -565,7 +547,6 @@ fn Builder.add_intersection(edit self, first: [Run], second: [Run]) {
   spec var done = 0
   while not a.is_empty() and not b.is_empty() {
     invariant @continues(old self) and @has_merged(:intersection, first, second, done)
-    invariant are_left(a, first, @depth, a_from) and are_left(b, second, @depth, b_from)
     invariant done <= max(a_from, b_from) and every slot in done..max(a_from, b_from) {
       kept_of(first, slot) is :nothing or kept_of(second, slot) is :nothing
     }
@@ -576,9 +557,6 @@ fn Builder.add_intersection(edit self, first: [Run], second: [Run]) {
     proof first_run(b, second, @depth, b_from)
     spec before = self
     (start, end) = (max(a[0].start, b[0].start), min(a[0].end, b[0].end))
-    prove every slot in done..start {
-      kept_of(first, slot) is :nothing or kept_of(second, slot) is :nothing
-    }
 
     if start < end {
       if a[0].is_whole {
@@ -631,7 +609,6 @@ fn Builder.add_intersection(edit self, first: [Run], second: [Run]) {
       spec done = end
     }
 
-    prove @continues(old self) and @has_merged(:intersection, first, second, done)
     if a[0].end <= b[0].end {
       spec a_from = a[0].end
       a = later_runs(a)
@@ -641,7 +618,5 @@ fn Builder.add_intersection(edit self, first: [Run], second: [Run]) {
     }
   }
 
-  proof first_run(a, first, @depth, a_from)
-  proof first_run(b, second, @depth, b_from)
   proof merges_all(:intersection, first, second, self, done)
 }

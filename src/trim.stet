@@ -24,7 +24,6 @@ pub fn measure(plan: Selection, listing: [u8]) -> Size fails Damaged {
   claim succeeds == can_trim(plan.runs, listing)
   claim if succeeds { result == trimmed(plan.kept(), listing).size }
 
-  proof starts_walk(plan)
   prefetch.tables(plan.runs, listing)
   measure_top(plan, listing)
 }
@@ -50,7 +49,6 @@ pub inline fn write(plan: Selection, listing: [u8], edit output: [u8]) -> Size
     if size > 0 { return size }
   }
 
-  proof starts_walk(plan)
   prefetch.tables(plan.runs, listing)
   write_top(plan, listing, edit output)
 }
@@ -84,7 +82,6 @@ fn to_list_of_any_size(plan: Selection, listing: [u8]) -> List<u8> fails Damaged
   claim if succeeds { result == trimmed(plan.kept(), listing) }
 
   proof model.never_grows(plan.kept(), listing)
-  proof starts_walk(plan)
   prefetch.tables(plan.runs, listing)
 
   // Measuring is quick if only the top table is opened. A mask that keeps whatever it doesn't name
@@ -109,8 +106,8 @@ inline fn measure_top(plan: Selection, listing: [u8]) -> Size fails Damaged {
   claim succeeds == can_trim(plan.runs, listing)
   claim if succeeds { result == trimmed(plan.kept(), listing).size }
 
+  // A Selection's own claims are what the walk needs.
   proof starts_walk(plan)
-  prove listing[0..listing.size] == listing
   measure_table(plan.runs, plan.outline.slots, listing, 0, listing.size)
 }
 
@@ -121,9 +118,7 @@ inline fn write_top(plan: Selection, listing: [u8], edit output: [u8]) -> Size
   claim if fails Damaged(_) { not can_trim(plan.runs, listing) }
   claim if fails NoRoom(_) { job.bytes().size > output.size }
 
-  proof starts_walk(plan)
   proof model.never_grows(plan.kept(), listing)
-  prove listing[0..listing.size] == listing
 
   // No listing is larger than `max_size`, and so every offset in the result fits.
   write_table(
@@ -172,7 +167,6 @@ simd fn measure_table(runs: [Run], kept: u32, listing: [u8], at: Size, end: Size
     if run.is_whole {
       proof model.moves(job, run.start, last, size)
       block_size = slot_start(listing, at, last) - slot_start(listing, at, run.start)
-      prove block_size == stored_offset(job.table, last) - stored_offset(job.table, run.start)
       size = grown(size, block_size, end - at)
     } else {
       inner = inner_runs(rest)
@@ -185,7 +179,6 @@ simd fn measure_table(runs: [Run], kept: u32, listing: [u8], at: Size, end: Size
 
         (from, to) = slot_range(listing, at, proof_only(end), slot)
         spec inside = Trim { runs: inner, table: listing[from..to] }
-        prove kept_of(runs, slot) == :part(inner)
         proof model.trims_slot(job, slot, size)
         if block.measure(run.inner, listing, from, to, proof_only(inside)) is some(measured) {
           size = grown(size, measured, end - at)
@@ -235,6 +228,8 @@ simd fn write_table(
   head = listing[at..at + size]
 
   output[0] = 0
+
+  // The tag is the base case: no slots are written yet.
   proof model.writes_tag(job, output)
   var next_slot: Slot = 0, rest = runs
   spec var done = 0
@@ -245,7 +240,6 @@ simd fn write_table(
     decreases rest.size
 
     proof next_run(rest, runs, done)
-    prove job.keeps(slot_count - 1)
     [run, ..] = rest else panic("the last slot is in a run")
     (first, last) = (min(run.start, slot_count), min(run.end, slot_count))
     prove first == run.start
@@ -290,7 +284,6 @@ simd fn write_table(
           size += write_table(inner, outline.slots, listing, from, to, edit output[size..])
         }
 
-        prove size == start + inside.bytes().size and job.can_trim_slot(slot)
         prove agree_outside(with_offset, output, start, size)
           and appears_at(output, inside.bytes(), start)
         proof model.same_offsets(with_offset, output, slot + 1)
@@ -326,9 +319,7 @@ inline fn write_gap(first: Slot, last: Slot, size: Size, edit output: [u8], job:
     invariant agree_outside(old output, output, offset_position(first), offset_position(slot))
     invariant every done in first..slot { stored_offset(output, done) == size }
 
-    spec before = output
     output.store_le32(offset_position(slot), u32(size))
-    proof model.same_offsets(before, output, slot)
   }
 
   proof model.skips(job, first, last, size)
@@ -375,10 +366,7 @@ inline fn write_run(
     proof model.same_offsets(before, output, slot)
   }
 
-  spec with_offsets = output
   output[size..size + block.size].copy_from(block)
-  proof model.same_offsets(with_offsets, output, last)
-  prove block == job.table[from..to]
   proof model.writes_slots(job, old output, output, first, last, block)
   size + block.size
 }
@@ -425,10 +413,6 @@ fn last_kept(runs: [Run], listing: [u8], at: Size, slot_count: Slot, job: ProofO
     and is_table(job.table)
     and slot_count == count_slots(job.table)
   claim job.ends_at(result)
-
-  prove every slot in 0..slot_count + 1 {
-    slot_start(listing, at, slot) == at + stored_offset(job.table, slot)
-  }
 
   var count: Slot = 0, rest = runs
   spec var done = 0

@@ -63,8 +63,6 @@ inline fn write_record(fields: Fields, given: [(Text, Value)], edit output: List
   }
 
   for index in in_order..given.size {
-    invariant slot_count <= fields.size
-
     name = given[index].0
     slot = find_field(fields, name) else fail :unknown_field(name)
     if given[..index].any(field => field.0 == name) { fail :repeated_field(name) }

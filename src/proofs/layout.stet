@@ -39,21 +39,14 @@ proof fn finished_has_fields(bytes: [u8], fields: [[u8]]) {
   claim has_fields(bytes, fields)
 
   count = used_slots(fields, fields.size)
-  prove every slot in 0..count + 1 { stored_offset(bytes, slot) == start_of(fields, slot) }
   prove every j in 0..count + 1 {
     every i in 0..j + 1 { stored_offset(bytes, i) <= stored_offset(bytes, j) }
   } by {
     joined_grows(fields, i, j)
   }
 
-  prove stored_offset(bytes, 0) == 5 + 4 * count
-  prove count == 0 or start_of(fields, count - 1) < start_of(fields, count)
-  prove is_table(bytes) and count_slots(bytes) == count
   prove every slot in 0..count { field(bytes, slot) == fields[slot] } by {
     joined_grows(fields, slot + 1, count)
-    prove joined(fields, slot + 1) == joined(fields, slot) + fields[slot]
-    prove joined(fields, count)[joined(fields, slot).size..joined(fields, slot + 1).size]
-      == fields[slot]
   }
 }
 
@@ -65,22 +58,8 @@ proof fn offsets_read_back(fields: [[u8]], end: Int, slot: Int) {
   if slot < end - 1 { offsets_read_back(fields, end - 1, slot) }
 }
 
-proof fn word_reads_back(bytes: [u8], slot: Int, n: Int) {
-  require 0 <= slot, 5 + 4 * slot <= bytes.size, 0 <= n <= max_size
-  require bytes[1 + 4 * slot..5 + 4 * slot] == four_bytes(n)
-  claim stored_offset(bytes, slot) == n
-
-  word = four_bytes(n)
-  prove bytes[1 + 4 * slot] == word[0]
-    and bytes[2 + 4 * slot] == word[1]
-    and bytes[3 + 4 * slot] == word[2]
-    and bytes[4 + 4 * slot] == word[3]
-}
-
 pub proof fn table_size(fields: [[u8]]) {
   claim table_of(fields).size == start_of(fields, used_slots(fields, fields.size))
-
-  unfold table_of(fields)
 }
 
 pub proof fn table_has_fields(fields: [[u8]]) {
@@ -89,13 +68,9 @@ pub proof fn table_has_fields(fields: [[u8]]) {
 
   count = used_slots(fields, fields.size)
   table = table_of(fields)
-  unfold table_of(fields)
   prove every slot in 0..count + 1 { stored_offset(table, slot) == start_of(fields, slot) } by {
     joined_grows(fields, slot, count)
     offsets_read_back(fields, count + 1, slot)
-    prove table[1 + 4 * slot..5 + 4 * slot]
-      == offsets_before(fields, count + 1)[4 * slot..4 * slot + 4]
-    word_reads_back(table, slot, start_of(fields, slot))
   }
 
   finished_has_fields(table, fields)
@@ -108,15 +83,7 @@ proof fn same_values(a: [u8], b: [u8], end: Int) {
   claim every slot in 0..end + 1 { stored_offset(a, slot) == stored_offset(b, slot) }
   claim every at in stored_offset(a, 0)..stored_offset(a, end) { a[at] == b[at] }
 
-  if end > 0 {
-    same_values(a, b, end - 1)
-    start = stored_offset(a, end - 1)
-    prove field(a, end - 1) == field(b, end - 1)
-    prove stored_offset(a, end) == stored_offset(b, end)
-    prove every at in start..stored_offset(a, end) { a[at] == b[at] } by {
-      prove field(a, end - 1)[at - start] == field(b, end - 1)[at - start]
-    }
-  }
+  if end > 0 { same_values(a, b, end - 1) }
 }
 
 proof fn same_offset(a: [u8], b: [u8], slot: Int) {
@@ -124,11 +91,6 @@ proof fn same_offset(a: [u8], b: [u8], slot: Int) {
     5 + 4 * slot <= min(a.size, b.size),
     stored_offset(a, slot) == stored_offset(b, slot)
   claim every at in 1 + 4 * slot..5 + 4 * slot { a[at] == b[at] }
-
-  at = 1 + 4 * slot
-  prove a[at] == b[at]
-  prove a[at + 1] == b[at + 1]
-  prove a[at + 2] == b[at + 2] and a[at + 3] == b[at + 3]
 }
 
 // A table has only one encoding.
@@ -137,10 +99,6 @@ pub proof fn same_tables(a: [u8], b: [u8]) {
     is_table(b),
     every slot in 0..max_size + 1 { field(a, slot) == field(b, slot) }
   claim a == b
-
-  prove count_slots(a) == 0 or field(a, count_slots(a) - 1).size > 0
-  prove count_slots(b) == 0 or field(b, count_slots(b) - 1).size > 0
-  prove count_slots(a) == count_slots(b)
 
   same_values(a, b, count_slots(a))
   prove every at in 1..stored_offset(a, 0) { a[at] == b[at] } by { same_offset(a, b, (at - 1) / 4) }
@@ -151,7 +109,6 @@ pub proof fn finished_is_table_of(bytes: [u8], fields: [[u8]]) {
   claim bytes == table_of(fields)
 
   finished_has_fields(bytes, fields)
-  table_size(fields)
   table_has_fields(fields)
   same_tables(bytes, table_of(fields))
 }
@@ -162,10 +119,7 @@ proof fn joined_is_no_larger(fields: [[u8]], table: [u8], end: Int) {
   decreases end
   claim joined(fields, end).size <= stored_offset(table, end) - stored_offset(table, 0)
 
-  if end > 0 {
-    joined_is_no_larger(fields, table, end - 1)
-    prove fields[end - 1].size <= field(table, end - 1).size
-  }
+  if end > 0 { joined_is_no_larger(fields, table, end - 1) }
 }
 
 proof fn trims_first_fields(runs: [Run], table: [u8], end: Int) {
@@ -191,7 +145,6 @@ pub proof fn trims_each_field(runs: [Run], table: [u8]) {
   }
 
   trims_first_fields(runs, table, count_slots(table))
-  unfold trimmed(:part(runs), table)
 }
 
 pub proof fn trims_simply(kept: Kept, value: [u8]) {
@@ -202,16 +155,12 @@ pub proof fn trims_simply(kept: Kept, value: [u8]) {
   } else {
     trimmed(kept, value).size > 0
   }
-
-  unfold trimmed(kept, value)
-  if kept is :part(runs) { table_size(trimmed_fields(runs, value)) }
 }
 
 pub proof fn never_grows(kept: Kept, value: [u8]) {
   decreases value.size
   claim trimmed(kept, value).size <= value.size
 
-  trims_simply(kept, value)
   if kept is :part(runs) and is_table(value) {
     fields = trimmed_fields(runs, value)
     trims_each_field(runs, value)
@@ -220,7 +169,6 @@ pub proof fn never_grows(kept: Kept, value: [u8]) {
     }
 
     joined_is_no_larger(fields, value, used_slots(fields, fields.size))
-    table_size(fields)
   }
 }
 
@@ -231,16 +179,9 @@ pub proof fn trims_inside(kept: Kept, value: [u8]) {
     field(trimmed(kept, value), slot) == trimmed(kept.of_slot(slot), field(value, slot))
   }
 
-  trims_simply(kept, value)
   if kept is :part(runs) and is_table(value) {
     never_grows(kept, value)
     trims_each_field(runs, value)
     table_has_fields(trimmed_fields(runs, value))
-  }
-
-  prove every slot in 0..max_size + 1 {
-    field(trimmed(kept, value), slot) == trimmed(kept.of_slot(slot), field(value, slot))
-  } by {
-    trims_simply(kept.of_slot(slot), field(value, slot))
   }
 }

@@ -108,33 +108,6 @@ spec fn Matcher.has_answered(self, before: Matcher, search: Search, start: Int, 
     }
 }
 
-// No state names these slots, or can skip them.
-proof fn misses(search: Search, start: Int, end: Int) {
-  require 0 <= start, end <= no_end
-  require every state in search.states {
-    0 <= state < search.links.size
-      and not search.links[state].is_deep
-      and every slot in start..end { not search.links[state].step.names(search.shape, slot) }
-  }
-
-  claim search.misses(start, end)
-
-  prove every slot in start..end { not search.matches_in(slot) } by {
-    unfold search.matches_in(slot)
-  }
-}
-
-proof fn answers_misses(search: Search, start: Int, end: Int) {
-  require 0 <= start, end <= no_end, search.misses(start, end)
-  claim every slot in start..end {
-    search.is_answered_in(slot, :nothing, false) and search.is_answered_in(slot, :everything, true)
-  } by {
-    unfold search.matches_in(slot)
-    unfold search.is_answered_in(slot, :nothing, false)
-    unfold search.is_answered_in(slot, :everything, true)
-  }
-}
-
 // The last state's link is the path's last, and it accepts these slots.
 proof fn finishes(search: Search, start: Int, end: Int, shape: Shape, step: Step) {
   require 0 <= start < end <= no_end,
@@ -152,23 +125,9 @@ proof fn finishes(search: Search, start: Int, end: Int, shape: Shape, step: Step
       and search.is_answered_in(slot, :everything, false)
       and search.is_answered_in(slot, :nothing, true)
   } by {
-    prove every place: Place { search.covers(:inside(slot, place)) } by {
-      prove links_cover(
-        search.links,
-        search.states[search.states.size - 1],
-        search.shape,
-        :inside(slot, place),
-      )
-    }
-
     prove search.covers(:inside(slot, :here))
-    prove every place: Place { search.reaches(:inside(slot, place)) } by {
-      prove search.covers(Place.inside(slot, place).then(:here))
-    }
 
-    unfold search.matches_in(slot)
     unfold search.is_answered_in(slot, :everything, false)
-    unfold search.is_answered_in(slot, :nothing, true)
   }
 }
 
@@ -216,16 +175,10 @@ proof fn goes_on(search: Search, start: Int, end: Int, shape: Shape, step: Step)
   claim every slot in start..end { search.leads_to(next, slot) }
 
   next_states_rise(search.links, search.states, step)
-  prove search.shape.of_slot(start) == shape
   prove every slot in start..end { search.leads_to(next, slot) } by {
     prove every place: Place { search.covers(:inside(slot, place)) == next.covers(place) } by {
       next_states_cover(search.links, search.states, step, shape, place)
-      cases shape.is_table()
     }
-  }
-
-  prove every slot in start..end { next.states.size > 0 or not search.matches_in(slot) } by {
-    unfold search.matches_in(slot)
   }
 }
 
@@ -238,33 +191,20 @@ proof fn answers_table(search: Search, before: Matcher, after: Matcher) {
   claim search.reaches(:here) == not search.misses(0, no_end)
   claim after.is_exclusion or search.reaches(:here) == (table.size > 0)
 
-  prove not search.covers(:here)
   prove every place: Place {
     place is :here
       or (Kept.part(table).has(place) == search.selects(place, after.is_exclusion)
         and (not Kept.part(table).opens(place) or shape_at(search.shape, place).is_table()))
-  } by {
-    if place is :inside(slot, rest) {
-      unfold search.is_answered_in(slot, kept_of(table, slot), after.is_exclusion)
-      prove kept_of(table, slot).has(rest) == search.selects(place, after.is_exclusion)
-    }
   }
 
   prove every slot in 0..no_end {
     (not search.matches_in(slot) or search.reaches(:here))
       and (after.is_exclusion or search.matches_in(slot) == (kept_of(table, slot) is not :nothing))
   } by {
-    unfold search.matches_in(slot)
     reaches_slot(search, slot)
-    prove Kept.part(table).has(:inside(slot, :here)) == (kept_of(table, slot) is not :nothing)
   }
 
-  prove every place: Place { not search.covers(place) or not search.misses(0, no_end) } by {
-    if place is :inside(slot, _) {
-      unfold search.matches_in(slot)
-      prove search.matches_in(slot)
-    }
-  }
+  prove every place: Place { not search.covers(place) or not search.misses(0, no_end) }
 
   if table.size > 0 { prove kept_of(table, table[0].start) is not :nothing }
 }
@@ -272,33 +212,11 @@ proof fn answers_table(search: Search, before: Matcher, after: Matcher) {
 proof fn reaches_slot(search: Search, slot: Slot) {
   claim search.reaches(:inside(slot, :here)) == search.matches_in(slot)
   claim if search.matches_in(slot) { search.reaches(:here) }
-
-  prove every place: Place {
-    not search.covers(:inside(slot, place))
-      or (search.reaches(:inside(slot, :here)) and search.reaches(:here))
-  } by {
-    prove Place.inside(slot, :here).then(place) == :inside(slot, place)
-    prove Place.here.then(:inside(slot, place)) == :inside(slot, place)
-  }
-
-  unfold search.matches_in(slot)
 }
 
 proof fn reaches_inside(search: Search, next: Search, slot: Slot, place: Place) {
   require search.leads_to(next, slot)
   claim search.reaches(:inside(slot, place)) == next.reaches(place)
-
-  prove every further: Place {
-    not next.covers(place.then(further)) or search.reaches(:inside(slot, place))
-  } by {
-    prove search.covers(Place.inside(slot, place).then(further))
-  }
-
-  prove every further: Place {
-    not search.covers(Place.inside(slot, place).then(further)) or next.reaches(place)
-  } by {
-    prove next.covers(place.then(further))
-  }
 }
 
 // The answer inside some slots gives the answer for them.
@@ -320,13 +238,8 @@ proof fn answers_slots(
   }
 
   closing(inner, is_exclusion)
-  prove not next.covers(:here)
-  prove every slot in start..end { search.matches_in(slot) == next.reaches(:here) } by {
-    reaches_slot(search, slot)
-    reaches_inside(search, next, slot, :here)
-  }
+  prove every slot in start..end { search.matches_in(slot) == next.reaches(:here) }
 
-  prove search.matches_in(start) == next.reaches(:here)
   prove every slot in start..end {
     search.is_answered_in(slot, closed(inner, is_exclusion), is_exclusion)
   } by {
@@ -334,9 +247,6 @@ proof fn answers_slots(
       closed(inner, is_exclusion).has(place) == search.selects(:inside(slot, place), is_exclusion)
     } by {
       reaches_inside(search, next, slot, place)
-      cases place is :here
     }
-
-    unfold search.is_answered_in(slot, closed(inner, is_exclusion), is_exclusion)
   }
 }

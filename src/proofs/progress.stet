@@ -64,10 +64,7 @@ proof fn stays_within(job: Trim, slot: Int) {
     and job.start(slot) <= job.bytes().size <= job.table.size
   claim slot < job.count() or job.start(slot) == job.bytes().size
 
-  unfold job.count()
-  unfold job.start(slot)
   trims_each_field(job.runs, job.table)
-  table_size(job.fields())
   never_grows(:part(job.runs), job.table)
   joined_grows(job.fields(), slot, job.count())
 }
@@ -77,28 +74,14 @@ pub proof fn begins(job: Trim, count: Int) {
   claim count == job.count() and job.has_reached(0, 5 + 4 * count)
 
   trims_each_field(job.runs, job.table)
-  prove every slot in 0..count_slots(job.table) {
-    job.keeps(slot) == (job.fields()[slot].size > 0)
-  } by {
-    trims_simply(kept_of(job.runs, slot), field(job.table, slot))
-  }
+  prove every slot in 0..count_slots(job.table) { job.keeps(slot) == (job.fields()[slot].size > 0) }
 
-  unfold job.count()
-  prove job.count() == 0 or job.keeps(job.count() - 1)
-  prove count == 0 or job.fields()[count - 1].size > 0
   stays_within(job, 0)
-  unfold job.can_trim_before(0)
 }
 
 pub proof fn ends(job: Trim, size: Int) {
   require job.has_reached(job.count(), size), job.ends_at(job.count())
   claim can_trim(job.runs, job.table) and size == job.bytes().size
-
-  stays_within(job, job.count())
-  unfold job.can_trim_before(job.count())
-  prove every slot in 0..count_slots(job.table) { job.can_trim_slot(slot) } by {
-    prove slot < job.count() or not job.keeps(slot)
-  }
 }
 
 // The slots from `first` up to `end` are dropped.
@@ -111,7 +94,6 @@ pub proof fn skips(job: Trim, first: Int, end: Int, size: Int) {
 
   if first < end {
     skips(job, first, end - 1, size)
-    trims_simply(:nothing, field(job.table, end - 1))
     trims_slot(job, end - 1, size)
   }
 }
@@ -134,9 +116,7 @@ pub proof fn moves(job: Trim, first: Int, end: Int, size: Int) {
   if first < end {
     middle = stored_offset(job.table, end - 1)
     moves(job, first, end - 1, size)
-    trims_simply(:everything, field(job.table, end - 1))
     trims_slot(job, end - 1, size + middle - from)
-    prove job.table[from..middle] + field(job.table, end - 1) == job.table[from..to]
   }
 }
 
@@ -153,12 +133,8 @@ pub proof fn trims_slot(job: Trim, slot: Int, size: Int) {
 
   claim field(job.table, slot).size > 0 or value.size == 0
 
-  stays_within(job, slot)
   stays_within(job, slot + 1)
   trims_each_field(job.runs, job.table)
-  never_grows(kept_of(job.runs, slot), field(job.table, slot))
-  unfold job.can_trim_before(slot)
-  unfold job.can_trim_before(slot + 1)
 }
 
 // Whether these are the result's values from slot `first` up to `end`.
@@ -191,9 +167,6 @@ pub proof fn writes_tag(job: Trim, output: [u8]) {
     5 + 4 * job.count() <= output.size,
     output[0] == 0
   claim job.is_written(output, 0)
-
-  stays_within(job, 0)
-  unfold job.is_written(output, 0)
 }
 
 // The offsets and values of the slots from `first` up to `end` have been added.
@@ -211,19 +184,6 @@ pub proof fn writes_slots(
   require every slot in first..end { stored_offset(after, slot) == job.start(slot) }
   require job.adds(first, end, values), appears_at(after, values, job.start(first))
   claim job.is_written(after, end)
-
-  stays_within(job, first)
-  stays_within(job, end)
-  unfold job.is_written(before, first)
-  header = 5 + 4 * job.count()
-  prove every slot in 0..end { stored_offset(after, slot) == start_of(job.fields(), slot) } by {
-    stays_within(job, slot)
-    prove slot >= first or stored_offset(after, slot) == stored_offset(before, slot)
-  }
-
-  prove after[header..job.start(first)] == before[header..job.start(first)]
-  prove after[header..job.start(end)] == after[header..job.start(first)] + values
-  unfold job.is_written(after, end)
 }
 
 pub proof fn writes_last_offset(job: Trim, before: [u8], after: [u8], size: Int) {
@@ -234,15 +194,5 @@ pub proof fn writes_last_offset(job: Trim, before: [u8], after: [u8], size: Int)
   require stored_offset(after, job.count()) == size
   claim after[..size] == job.bytes()
 
-  count = job.count()
-  writes_slots(job, before, after, count, count, [])
-  stays_within(job, count)
-  unfold job.is_written(after, count)
-  prove every slot in 0..count + 1 {
-    stored_offset(after[..size], slot) == stored_offset(after, slot)
-  }
-
-  prove after[..size][5 + 4 * count..size] == after[5 + 4 * count..size]
   finished_is_table_of(after[..size], job.fields())
-  trims_each_field(job.runs, job.table)
 }

@@ -48,9 +48,6 @@ pub spec fn marks_kept(slots: u32, runs: [Run]) -> Bool {
 
 pub proof fn starts_walk(selection: Selection) {
   claim are_runs(selection.runs) and marks_kept(selection.outline.slots, selection.runs)
-
-  unfold is_walk(selection.runs, selection.runs, 0)
-  unfold selection.outline.describes(selection.runs)
 }
 
 pub proof fn next_run(rest: [Run], runs: [Run], done: Int) {
@@ -72,14 +69,7 @@ pub proof fn next_run(rest: [Run], runs: [Run], done: Int) {
       and every slot in run.start..run.end { kept_of(runs, slot) == kept_by_first(rest) }
   }
 
-  unfold is_walk(rest, runs, done)
   first_run(rest, runs, if rest.size == 0 { 0 } else { rest[0].depth }, done)
-  if rest.size > 0 {
-    inner = rest[1..1 + rest[0].inner_size]
-    unfold is_walk(inner, inner, 0)
-    unfold is_walk(rest[1 + rest[0].inner_size..], runs, rest[0].end)
-    unfold rest[0].inner.describes(inner)
-  }
 }
 
 proof fn keeps_within(runs: [Run], depth: Int, from: Int, to: Int) {
@@ -122,13 +112,9 @@ proof fn appends(runs: [Run], run: Run, inner: [Run], from: Int) {
       }
   }
 
-  if runs.size == 0 {
-    prove longer[1..1 + inner.size] == inner
-  } else {
+  if runs.size == 0 {} else {
     after = 1 + runs[0].inner_size
     appends(runs[after..], run, inner, runs[0].end)
-    prove longer[1..after] == runs[1..after]
-    prove longer[after..] == runs[after..] + ([run] + inner)
   }
 }
 
@@ -166,13 +152,7 @@ proof fn lengthens(runs: [Run], depth: Int, from: Int, start: Int, end: Size) {
 
   after = 1 + runs[0].inner_size
   last_run(runs[1..after], depth + 1, 0, no_end)
-  if after < runs.size {
-    lengthens(runs[after..], depth, runs[0].end, start, end)
-    prove longer[1..after] == runs[1..after]
-    prove longer[after..] == lengthened(runs[after..], end)
-  } else {
-    prove runs.size == 1
-  }
+  if after < runs.size { lengthens(runs[after..], depth, runs[0].end, start, end) }
 }
 
 // Closing a run keeps the places that its inner runs do, and opens no others.
@@ -188,10 +168,6 @@ proof fn closing(inner: [Run], keeps_empty: Bool) {
 proof fn closes_merged(merge: Merge, inner: [Run], a: Kept, b: Kept) {
   require is_merged(merge, :part(inner), a, b), inner.size != 1 or inner[0].inner_size == 0
   claim is_merged(merge, closed(inner, true), a, b)
-
-  closing(inner, true)
-  unfold is_merged(merge, :part(inner), a, b)
-  unfold is_merged(merge, closed(inner, true), a, b)
 }
 
 // The merges in which one side decides.
@@ -203,28 +179,6 @@ spec fn is_simply_merged(merge: Merge, merged: Kept, a: Kept, b: Kept) -> Bool {
     (merged == a and (a is :nothing or b is :everything))
       or (merged == b and (b is :nothing or a is :everything))
   }
-}
-
-proof fn merges_simply(merge: Merge, merged: Kept, a: Kept, b: Kept) {
-  claim if is_simply_merged(merge, merged, a, b) { is_merged(merge, merged, a, b) }
-
-  unfold is_merged(merge, merged, a, b)
-}
-
-proof fn merges_with_empty(a: [Run], b: [Run]) {
-  claim if a.size == 0 { is_merged(:union, :part(b), :part(a), :part(b)) }
-  claim if b.size == 0 { is_merged(:union, :part(a), :part(a), :part(b)) }
-
-  prove every place: Place {
-    a.size > 0 or place is :here or Kept.part(a).at(place) is :nothing
-  }
-
-  prove every place: Place {
-    b.size > 0 or place is :here or Kept.part(b).at(place) is :nothing
-  }
-
-  unfold is_merged(:union, :part(b), :part(a), :part(b))
-  unfold is_merged(:union, :part(a), :part(a), :part(b))
 }
 
 // Whether the table is finished for the slots before `end`, and has nothing for the rest.
@@ -260,11 +214,6 @@ proof fn merges_more(
   claim after.has_merged(merge, a, b, end)
 
   keeps_within(before.table, before.depth, 0, before.done)
-  prove every slot in 0..end {
-    is_merged(merge, kept_of(after.table, slot), kept_of(a, slot), kept_of(b, slot))
-  } by {
-    merges_simply(merge, kept_of(after.table, slot), kept_of(a, slot), kept_of(b, slot))
-  }
 }
 
 proof fn merges_all(merge: Merge, a: [Run], b: [Run], builder: Builder, done: Int) {
@@ -276,23 +225,4 @@ proof fn merges_all(merge: Merge, a: [Run], b: [Run], builder: Builder, done: In
   claim is_merged(merge, :part(builder.table), :part(a), :part(b))
 
   keeps_within(builder.table, builder.depth, 0, builder.done)
-  prove every slot in 0..no_end {
-    is_merged(merge, kept_of(builder.table, slot), kept_of(a, slot), kept_of(b, slot))
-  } by {
-    merges_simply(merge, kept_of(builder.table, slot), kept_of(a, slot), kept_of(b, slot))
-  }
-
-  unfold is_merged(merge, :part(builder.table), :part(a), :part(b))
-}
-
-proof fn sets_bits(bits: u64, start: Int, end: Int) {
-  require 0 <= start <= end <= 32
-  claim every k in 0..32 {
-    has_bit(bits | ((u64(1) <<% end) -% (u64(1) <<% start)), k)
-      == (has_bit(bits, k) or start <= k < end)
-  } by bits
-}
-
-proof fn low_bits(bits: u64) {
-  claim every k in 0..32 { has_bit32(u32.wrap(bits), k) == has_bit(bits, k) } by bits
 }
