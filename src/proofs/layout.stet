@@ -58,10 +58,6 @@ proof fn offsets_read_back(fields: [[u8]], end: Int, slot: Int) {
   if slot < end - 1 { offsets_read_back(fields, end - 1, slot) }
 }
 
-pub proof fn table_size(fields: [[u8]]) {
-  claim table_of(fields).size == start_of(fields, used_slots(fields, fields.size))
-}
-
 pub proof fn table_has_fields(fields: [[u8]]) {
   require table_of(fields).size <= max_size
   claim has_fields(table_of(fields), fields)
