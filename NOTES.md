@@ -19,4 +19,5 @@
 - `-supplier` removes the record, and `-supplier.*` leaves it empty.
 - A list ends at its last item that's present, so trimming or encoding can shorten it.
 - A field's name is ASCII letters, digits and underscores, and doesn't begin with a digit. A wildcard is a whole step of a path, so `pri*` is refused, as is a path with spaces.
+- A record has fewer than 2^32 fields. `Schema.new` refuses a further one as a bad name.
 - If `trim_into` fails, the buffer may hold some of the kept fields.

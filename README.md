@@ -87,17 +87,34 @@ Checking a listing takes 10 µs. bench/main.stet times single calls, on listings
 Much of that time is spent waiting for memory. A call asks ahead for the parts of its own listing, but can't know which listing is next. If you have many to trim, first call `listing.prefetch(0)` and `listing.prefetch(64)` on each. That made the map's trims over twice as fast.
 
 ## What's proved
-- No listing or path, however damaged, makes the package index out of range or overflow. In a few places that holds because a bound is checked on every call, and would panic if it were wrong: that a table's offsets are in order once they've been tested, and that a mask's list of moves is well formed.
-- `trim_into` never returns more than its buffer holds, and neither it nor `trimmed_size` allocates.
-- `trimmed_size` is never more than the listing's size. That's checked on every call too.
+These hold for every schema, path and listing, of the tuned code that a caller runs. The claims are in fieldmask.stet and src/promises.stet.
+
+**Masks**
+- A mask keeps exactly the fields that some inclusion reaches and no exclusion covers, in whatever order the paths come. That starts from the paths' text, with `*` and `**` as in the table above.
+- A list of paths is refused exactly when one of them is malformed or matches nothing.
+- `combine` keeps what either mask keeps unless either excludes it, and `intersect` keeps what both keep. Both remember every exclusion, and both fail only if the schemas differ.
+
+**Bytes,** whenever `trim` returns, even from a damaged listing
+- A field that's selected with everything in it has the same bytes at the same place. If `get` returns for it on both listings, it gives the same value.
+- A field is present in the result exactly when it was present and the mask keeps it.
+- No other field leaves a trace. Two listings that differ only in fields that aren't kept are trimmed to the same bytes. A field is what the offsets say it is, so this doesn't cover bytes that damage has moved into a kept field.
+- Two masks in turn give the same bytes as their intersection.
+- `trimmed_size` is the size of what `trim` returns, and is never more than the listing's.
+- `trim_into` writes those same bytes, and leaves the rest of the buffer alone. It succeeds whenever `trim` would and the result fits, so a buffer of the listing's size always has room. Neither it nor `trimmed_size` allocates.
+
+**Valid and damaged listings**
+- `check` and `decode` accept exactly the listings that follow the format and the schema.
+- A listing that `check` accepts is never refused by a mask of that schema, and is trimmed to one that `check` accepts. Trimming refuses a listing only if a value that the mask goes into isn't a sound table.
+- Every call of a Schema or a Mask ends, and none panics. The `panic` lines in the source are proved to be out of reach. That leaves out running out of memory, or out of stack: recursion goes as deep as your schema does, and isn't proved to fit.
+
+The proofs rest on definitions that a reviewer has to read: `covers` in src/path.stet for a path, `is_table` and `value_at` in src/format.stet and `is_valid` in src/check.stet for the format, and `reads_as` in src/reader.stet for a decoded value. The trimmer is proved to give the bytes of a plain model in src/model.stet, and src/laws.stet proves the promises of that model. Nothing above depends on a check at run time.
 
 ## What's only tested
-These rules are tested on random schemas, listings and paths, against a plain version that works on decoded values:
-- A mask keeps exactly the fields that some inclusion reaches and no exclusion covers, also after `combine` and `intersect`.
-- Every selected field reads as it did, and no other field's bytes are left.
-- Two masks in turn give the same bytes as their intersection.
-- A valid listing is trimmed to a valid one, of the calculated size. It's never larger than the listing, so a buffer of the listing's size always has room.
+- That `encode` writes a valid listing that decodes to your value, and which values it refuses.
+- That `get` finds the right slots for its path, and doesn't fail on a valid listing.
+- What a failure says: which path, which byte and which kind of damage.
+- That a subtree that's wholly selected moves as one block. The bytes would be the same if it didn't.
 
-tests/original/ has the masks and the encoder as they were before they were tuned. The package is tested to give the same bytes and the same failures as those, on whole and damaged listings. The claims that are proved in that folder are about the original code, and not about what a caller runs.
+Nothing checks what a buffer holds after `trim_into` fails, so don't send it.
 
-Encoding, decoding and checking are only tested too. test/large.stet trims a listing with 100,000 reviews, and slow/largest.stet one of 4 GiB. Recursion goes as deep as your schema does, and isn't proved to fit the stack. Some loops aren't proved to end.
+tests/rules.tests also tries the proved rules against a plain version that works on decoded values, and shares none of those definitions. It draws every type, records of up to 36 fields and lists of up to 40 items. tests/routes.tests steps across the sizes of table and block at which the tuned code changes its route. tests/original/ has the masks and the encoder as they were before they were tuned, and the package is tested to give the same bytes and the same failures, on whole and damaged listings. test/large.stet trims a listing with 100,000 reviews, and slow/largest.stet one of 4 GiB.
