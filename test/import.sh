@@ -1,5 +1,5 @@
 #!/bin/sh
-# Releases a program that imports the package, as a user would. Its release proves again the claims
+# Releases programs that import the package, as a user would. A release proves again the claims
 # that it relies on, and takes less for granted than the package's own `stet prove` does.
 set -eu
 
@@ -10,6 +10,11 @@ trap 'rm -rf "$scratch"' EXIT
 stet new "$scratch/app" tool empty
 cd "$scratch/app"
 stet add "$package" travel/fieldmask
+
+# Every call and every promise.
+sed 's|^import fieldmask|import travel/fieldmask|' "$package/tests/importer.stet" > src/main.stet
+stet release
+test "$(out/main)" = '7 5'
 
 # The README's example.
 sed -n '/^```stet$/,/^```$/p' "$package/README.md" | grep -v '^```' > src/main.stet

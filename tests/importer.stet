@@ -1,0 +1,45 @@
+// A program that makes every call and relies on every promise. test/import.sh releases it from a
+// project of its own, so add each new `pub` function here.
+
+must only panic explicitly
+
+import fieldmask { Fields, Mask, Schema, Value }
+
+fn make_every_call(take fields: Fields, value: Value, paths: [Str], path: Str) -> Value? {
+  claim never panics except ["deep recursion", "deep values"]
+  claim terminates
+
+  schema = Schema.new(fields)
+  listing = schema.encode(value)
+  schema.check(listing)
+  mask = schema.mask(paths).combine(schema.mask([])).intersect(schema.mask(["*"]))
+  var buffer = List.filled(mask.trimmed_size(listing), u8(0))
+  _ = mask.trim_into(listing, edit buffer)
+  _ = schema.decode(buffer)
+  schema.get(mask.trim(listing), path)
+}
+
+fn rely_on_every_promise(paths: [Str], other: Mask, listing: [u8], path: Str) -> List<u8> {
+  schema = Schema.hotel()
+  schema.check(listing)
+  mask = schema.mask(paths)
+
+  proof fieldmask.valid_listings_stay_valid(mask, listing)
+  proof fieldmask.the_size_is_exact(mask, listing)
+  proof fieldmask.selected_fields_are_unchanged(mask, listing)
+  proof fieldmask.selected_fields_read_as_they_did(mask, listing, path)
+  proof fieldmask.only_kept_fields_are_present(mask, listing)
+  proof fieldmask.other_fields_leave_no_trace(mask, listing, listing)
+  proof fieldmask.masks_in_turn_match_their_intersection(mask, other, listing)
+  proof fieldmask.excluded_paths_are_gone(schema, paths, listing)
+  proof fieldmask.included_paths_are_unchanged(schema, paths, listing)
+  trimmed = mask.trim(listing)
+  prove schema.check(trimmed) succeeds
+  trimmed
+}
+
+fn main() {
+  id = make_every_call([("id", :int)], :record([("id", :int(7))]), ["id"], "id")
+  trimmed = rely_on_every_promise(["id"], Schema.hotel().mask(["*"]), [0, 5, 0, 0, 0], "id")
+  Console.print("{id else panic("the id was selected")} {trimmed.size}")
+}
