@@ -22,7 +22,10 @@ BadPath is Shown {
 
 pub spec fn excludes(path: Str) -> Bool { path.starts_with("-") }
 
-spec fn words_of(path: Str) -> [[u8]] { path.trim_prefix("-").parts('.') }
+// `trim_prefix` is ordinary code, which an importer's proof can't apply to a path of any size.
+spec fn words_of(path: Str) -> [[u8]] {
+  (if excludes(path) { path.bytes[1..] } else { path.bytes }).parts('.')
+}
 
 pub spec fn is_well_formed(path: Str) -> Bool {
   every word in words_of(path) { is_word(word) }

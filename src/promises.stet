@@ -6,6 +6,13 @@ part of fieldmask
 // Whether the mask keeps a field with everything in it.
 spec fn Mask.keeps_all_of(self, place: Place) -> Bool { laws.keeps_all_of(@plan.kept(), place) }
 
+// This is true of any values that a program has. A proof's own have no limit on their size, so a
+// promise that passes paths to code has to require it, or an importer couldn't rely on the promise.
+spec fn can_be_held(listing: [u8], paths: [Str]) -> Bool {
+  most = Size.max_items()
+  listing.size <= most and paths.size <= most and every path in paths { path.size <= most }
+}
+
 // A valid listing is never refused, and is trimmed to a valid one.
 pub proof fn valid_listings_stay_valid(mask: Mask, listing: [u8]) {
   require mask.schema.check(listing) succeeds
@@ -39,6 +46,8 @@ pub proof fn selected_fields_are_unchanged(mask: Mask, listing: [u8]) {
 
 // So `get` gives the same value for it, or none if it was absent.
 pub proof fn selected_fields_read_as_they_did(mask: Mask, listing: [u8], path: Str) {
+  require can_be_held(listing, [path])
+
   spec schema = mask.schema
   claim if locate(schema.root.value, path) returns found
       and mask.keeps_all_of(place_of(found.0))
@@ -127,6 +136,7 @@ pub proof fn masks_in_turn_match_their_intersection(a: Mask, b: Mask, listing: [
 
 // From the paths to the bytes: whatever an exclusion covers is gone, whatever else was asked for.
 pub proof fn excluded_paths_are_gone(schema: Schema, paths: [Str], listing: [u8]) {
+  require can_be_held(listing, paths)
   claim if schema.mask(paths) returns mask and mask.trim(listing) returns bytes {
     every place: Place {
       place is :here
@@ -140,6 +150,8 @@ pub proof fn excluded_paths_are_gone(schema: Schema, paths: [Str], listing: [u8]
 
 // And whatever an inclusion covers is unchanged, unless an exclusion reaches into it.
 pub proof fn included_paths_are_unchanged(schema: Schema, paths: [Str], listing: [u8]) {
+  require can_be_held(listing, paths)
+
   spec root = schema.root.value
   claim if schema.mask(paths) returns mask and mask.trim(listing) returns bytes {
     every place: Place {

@@ -20,6 +20,8 @@ fn make_every_call(take fields: Fields, value: Value, paths: [Str], path: Str) -
 }
 
 fn rely_on_every_promise(paths: [Str], other: Mask, listing: [u8], path: Str) -> List<u8> {
+  claim if succeeds { result.size <= listing.size }
+
   schema = Schema.hotel()
   schema.check(listing)
   mask = schema.mask(paths)
@@ -33,9 +35,7 @@ fn rely_on_every_promise(paths: [Str], other: Mask, listing: [u8], path: Str) ->
   proof fieldmask.masks_in_turn_match_their_intersection(mask, other, listing)
   proof fieldmask.excluded_paths_are_gone(schema, paths, listing)
   proof fieldmask.included_paths_are_unchanged(schema, paths, listing)
-  trimmed = mask.trim(listing)
-  prove schema.check(trimmed) succeeds
-  trimmed
+  mask.trim(listing)
 }
 
 fn main() {
