@@ -13,7 +13,9 @@ import ./src/format { Encoded, Place, place_of, value_at }
 import ./src/hotel
 import ./src/laws
 import ./src/model { can_trim, trimmed }
-import ./src/path as path_syntax { covers, excludes, is_well_formed, locate, parse, reaches }
+import ./src/path as path_syntax {
+  covers, excludes, is_well_formed, leads_to, locate, parse, reaches,
+}
 import ./src/reader
 import ./src/selection { Selection, intersection, intersection_of, select, union, union_of }
 import ./src/shape
@@ -94,6 +96,7 @@ pub fn Schema.decode(self, listing: [u8]) -> Value fails Damaged {
 pub fn Schema.get(self, listing: [u8], path: Str) -> Value? fails BadPath | Damaged {
   claim never panics except ["deep recursion"]
   claim terminates
+  claim (fails BadPath(_)) == not any place: Place { leads_to(path, @root.value, place) }
   claim if succeeds and locate(@root.value, path) returns found {
     bytes = value_at(listing, place_of(found.0))
     if result is some(got) { reader.reads_as(found.1, bytes, got) } else { bytes.size == 0 }

@@ -43,6 +43,22 @@ pub spec fn Place.then(self, further: Place) -> Place {
   if self is :inside(slot, rest) { :inside(slot, rest.then(further)) } else { further }
 }
 
+pub proof fn stays(place: Place) {
+  decreases place.depth()
+  claim place.then(:here) == place
+
+  if place is :inside(_, rest) { stays(rest) }
+}
+
+pub proof fn goes_into(slots: [Slot], slot: Slot) {
+  decreases slots.size
+  claim every rest: Place {
+    place_of(slots + [slot]).then(rest) == place_of(slots).then(:inside(slot, rest))
+  }
+
+  if slots.size > 0 { goes_into(slots[1..], slot) }
+}
+
 pub type Damage = wrong_type | bad_offsets | bad_contents | unknown_field
 
 // `at` is where the faulty value starts in the listing.

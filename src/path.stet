@@ -2,8 +2,8 @@
 
 part proofs/paths
 
-import ./format { Place, Slot, max_size }
-import ./shape { Shape, find_field, is_name, spells_name }
+import ./format { Place, Slot, max_size, place_of }
+import ./shape { Shape, find_field, is_name, shape_at, spells_name }
 
 // Each case has the path as it was given.
 pub type BadPath = malformed(Text) | matches_nothing(Text) | has_wildcard(Text)
@@ -75,6 +75,20 @@ spec fn names(word: [u8], table: Shape, slot: Int) -> Bool {
     }
 }
 
+// Whether the path names just this place, with a word for each slot and no wildcard.
+pub spec fn leads_to(path: Str, root: Shape, place: Place) -> Bool {
+  words_lead_to(path.bytes.parts('.'), root, place)
+}
+
+spec fn words_lead_to(words: [[u8]], shape: Shape, place: Place) -> Bool {
+  :inside(slot, rest) = place else return words.size == 0
+  words.size > 0
+    and words[0] != "*"
+    and shape.is_table()
+    and names(words[0], shape, slot)
+    and words_lead_to(words[1..], shape.of_slot(slot), rest)
+}
+
 pub type Step = name(Str) | position(Slot) | any_one | any_depth
 
 fn parse_step(word: Str) -> Step? {
@@ -110,11 +124,26 @@ pub spec fn Step.names(self, table: Shape, slot: Int) -> Bool {
 pub fn locate(root: Shape, path: Str) -> (List<Slot>, read Shape) fails BadPath {
   from root
   proved require root.is_well_named()
-  claim if succeeds { result.0.size > 0 }
+  claim succeeds == any place: Place { leads_to(path, root, place) }
+  claim if succeeds {
+    result.0.size > 0
+      and leads_to(path, root, place_of(result.0))
+      and result.1 == shape_at(root, place_of(result.0))
+  }
 
   var slots = List<Slot>(), shape: read Shape = root
   for word in path.split('.') {
     invariant shape.is_well_named() and (slots.size > 0 or _rest.remaining().size > 0)
+    invariant every rest: Place {
+      shape_at(root, place_of(slots).then(rest)) == shape_at(shape, rest)
+        and leads_to(path, root, place_of(slots).then(rest))
+          == words_lead_to(_rest.remaining(), shape, rest)
+    }
+
+    invariant every place: Place {
+      not leads_to(path, root, place)
+        or any rest: Place { words_lead_to(_rest.remaining(), shape, rest) }
+    }
 
     step = parse_step(word) else fail :malformed(path)
     match step {
@@ -122,17 +151,20 @@ pub fn locate(root: Shape, path: Str) -> (List<Slot>, read Shape) fails BadPath 
       :name(name) => {
         :record(fields) = shape else fail :matches_nothing(path)
         slot = find_field(fields, name) else fail :matches_nothing(path)
+        proof format.goes_into(slots, slot)
         slots.push(slot)
         shape = fields[slot].1
       }
       :position(slot) => {
         :list(item_shape) = shape else fail :matches_nothing(path)
+        proof format.goes_into(slots, slot)
         slots.push(slot)
         shape = item_shape
       }
     }
   }
 
+  proof format.stays(place_of(slots))
   (slots, shape)
 }
 
