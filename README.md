@@ -105,14 +105,13 @@ These hold for every schema, path and listing, of the tuned code that a caller r
 
 **Valid and damaged listings**
 - `check` and `decode` accept exactly the listings that follow the format and the schema.
-- A listing that `check` accepts is never refused by a mask of that schema, and is trimmed to one that `check` accepts. Trimming refuses a listing only if a value that the mask goes into isn't a sound table.
+- A listing that `check` accepts is never refused by `get` or by a mask of that schema, and is trimmed to one that `check` accepts. Trimming refuses a listing only if a value that the mask goes into isn't a sound table.
 - Every call of a Schema or a Mask ends, and none panics. The `panic` lines in the source are proved to be out of reach. That leaves out running out of memory, or out of stack: recursion goes as deep as your schema does, and isn't proved to fit.
 
 The proofs rest on definitions that a reviewer has to read: `covers` and `leads_to` in src/path.stet for a path, `is_table` and `value_at` in src/format.stet and `is_valid` in src/check.stet for the format, and `reads_as` in src/reader.stet for a decoded value. The trimmer is proved to give the bytes of a plain model in src/model.stet, and src/laws.stet proves the promises of that model. Nothing above depends on a check at run time.
 
 ## What's only tested
 - That `encode` writes a valid listing that decodes to your value, and which values it refuses.
-- That `get` doesn't fail on a valid listing.
 - What a failure says: which path, which byte and which kind of damage.
 - That a subtree that's wholly selected moves as one block. The bytes would be the same if it didn't.
 

@@ -97,12 +97,14 @@ pub fn Schema.get(self, listing: [u8], path: Str) -> Value? fails BadPath | Dama
   claim never panics except ["deep recursion"]
   claim terminates
   claim (fails BadPath(_)) == not any place: Place { leads_to(path, @root.value, place) }
+  claim if fails Damaged(_) { not is_valid(@root.value, listing) }
   claim if succeeds and locate(@root.value, path) returns found {
     bytes = value_at(listing, place_of(found.0))
     if result is some(got) { reader.reads_as(found.1, bytes, got) } else { bytes.size == 0 }
   }
 
   (slots, field_shape) = locate(@root.value, path)
+  proof path_syntax.leads_to_valid(path, @root.value, listing, place_of(slots))
   reader.decode(field_shape, try format.find(listing, slots))
 }
 

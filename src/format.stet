@@ -134,6 +134,12 @@ pub spec fn value_at(value: [u8], place: Place) -> [u8] {
   if place is :inside(slot, rest) { value_at(field(value, slot), rest) } else { value }
 }
 
+// Whether each value on the way to a place is a table, as far as they're present.
+pub spec fn is_way_open(value: [u8], place: Place) -> Bool {
+  :inside(slot, rest) = place else return true
+  is_table(value) and (field(value, slot).size == 0 or is_way_open(field(value, slot), rest))
+}
+
 // A table whose own offsets have been checked. The values in it haven't been.
 pub type Table { pub readonly encoded: Encoded, pub readonly slot_count: Slot }
   claim is_table(@encoded.bytes) and @slot_count == count_slots(@encoded.bytes)
@@ -194,6 +200,7 @@ pub fn Table.get(self, slot: Size) -> Encoded? {
 // The value that these slots lead to, or none if it's absent.
 pub fn find(listing: [u8], slots: [Slot]) -> Encoded? fails Damaged {
   proved require slots.size > 0
+  claim succeeds == is_way_open(listing, place_of(slots))
   claim if succeeds {
     if result is some(found) {
       found.bytes == value_at(listing, place_of(slots)) and found.bytes.size > 0
@@ -206,6 +213,8 @@ pub fn find(listing: [u8], slots: [Slot]) -> Encoded? fails Damaged {
   for index, slot in slots {
     invariant value_at(listing, place_of(slots))
       == value_at(encoded.bytes, place_of(slots[index..]))
+    invariant is_way_open(listing, place_of(slots))
+      == is_way_open(encoded.bytes, place_of(slots[index..]))
 
     proof holds_nothing(field(encoded.bytes, slot), place_of(slots[index + 1..]))
     encoded = try Table.open(encoded).get(slot)
@@ -214,7 +223,7 @@ pub fn find(listing: [u8], slots: [Slot]) -> Encoded? fails Damaged {
   encoded
 }
 
-proof fn holds_nothing(value: [u8], place: Place) {
+pub proof fn holds_nothing(value: [u8], place: Place) {
   decreases place.depth()
   claim value.size > 0 or value_at(value, place).size == 0
 

@@ -2,7 +2,8 @@
 
 part proofs/paths
 
-import ./format { Place, Slot, max_size, place_of }
+import ./check { is_valid }
+import ./format { Place, Slot, field, is_way_open, max_size, place_of, value_at }
 import ./shape { Shape, find_field, is_name, shape_at, spells_name }
 
 // Each case has the path as it was given.

@@ -44,7 +44,8 @@ pub proof fn selected_fields_are_unchanged(mask: Mask, listing: [u8]) {
   }
 }
 
-// So `get` gives the same value for it, or none if it was absent.
+// So `get` gives the same value for it, or none if it was absent. On a valid listing, neither call
+// fails.
 pub proof fn selected_fields_read_as_they_did(mask: Mask, listing: [u8], path: Str) {
   require can_be_held(listing, [path])
 
@@ -57,6 +58,11 @@ pub proof fn selected_fields_read_as_they_did(mask: Mask, listing: [u8], path: S
     }
   }
 
+  claim if locate(schema.root.value, path) succeeds and schema.check(listing) succeeds {
+    schema.get(listing, path) succeeds and schema.get(mask.trim(listing), path) succeeds
+  }
+
+  if schema.check(listing) succeeds { valid_listings_stay_valid(mask, listing) }
   if locate(schema.root.value, path) returns found
       and mask.keeps_all_of(place_of(found.0))
       and mask.trim(listing) returns bytes {

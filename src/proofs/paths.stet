@@ -54,6 +54,32 @@ proof fn links_match_words(
   }
 }
 
+// In a valid listing, the field that a path names can be reached, and is valid unless it's absent.
+pub proof fn leads_to_valid(path: Str, root: Shape, listing: [u8], place: Place) {
+  claim if leads_to(path, root, place) and is_valid(root, listing) {
+    is_readable(root, listing, place)
+  }
+
+  words_lead_to_valid(path.bytes.parts('.'), root, listing, place)
+}
+
+spec fn is_readable(shape: Shape, value: [u8], place: Place) -> Bool {
+  found = value_at(value, place)
+  is_way_open(value, place) and (found.size == 0 or is_valid(shape_at(shape, place), found))
+}
+
+proof fn words_lead_to_valid(words: [[u8]], shape: Shape, value: [u8], place: Place) {
+  decreases place.depth()
+  claim if words_lead_to(words, shape, place) and is_valid(shape, value) {
+    is_readable(shape, value, place)
+  }
+
+  if words.size > 0 and place is :inside(slot, rest) {
+    format.holds_nothing(field(value, slot), rest)
+    words_lead_to_valid(words[1..], shape.of_slot(slot), field(value, slot), rest)
+  }
+}
+
 // A path that covers a place covers everything in it.
 pub proof fn covers_inside(path: Str, root: Shape, place: Place, further: Place) {
   claim if covers(path, root, place) { reaches(path, root, place.then(further)) }
