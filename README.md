@@ -113,7 +113,7 @@ The proofs rest on definitions that a reviewer has to read: `covers` and `leads_
 ## What's only tested
 - That `encode` writes a valid listing that decodes to your value, and which values it refuses.
 - What a failure says: which path, which byte and which kind of damage.
-- That a subtree that's wholly selected moves as one block. The bytes would be the same if it didn't.
+- That a subtree that's wholly selected moves as one block. The bytes would be the same if it didn't. A record whose fields are all named one by one doesn't count, so its table is rebuilt.
 
 Nothing checks what a buffer holds after `trim_into` fails, so don't send it.
 

@@ -53,6 +53,29 @@ pub fn is_included(rule: Rule, shape: Shape, place: List<Text>) -> Bool {
   }
 }
 
+// Whether one inclusion takes all that's in the table at a place, and no exclusion can touch it.
+pub fn is_wholly_selected(rule: Rule, shape: Shape, place: List<Text>) -> Bool {
+  // Only a wildcard matches this name.
+  includes_all(rule, place + ["?"]) and not excludes_any(rule, shape, place)
+}
+
+fn includes_all(rule: Rule, place: [Text]) -> Bool {
+  match rule {
+    :paths(paths) => paths.any(path => not path.starts_with("-") and covers(words(path), place))
+    :combined(a, b) => includes_all(a, place) or includes_all(b, place)
+    :intersected(a, b) => includes_all(a, place) and includes_all(b, place)
+  }
+}
+
+fn excludes_any(rule: Rule, shape: Shape, place: List<Text>) -> Bool {
+  match rule {
+    :paths(paths) =>
+      paths.any(path => path.starts_with("-") and reaches(words(path[1..]), shape, place))
+    :combined(a, b) | :intersected(a, b) =>
+      excludes_any(a, shape, place) or excludes_any(b, shape, place)
+  }
+}
+
 pub fn words(path: Str) -> List<Str> { path.split('.').list() }
 
 pub fn reaches(pattern: [Str], shape: Shape, place: List<Text>) -> Bool {

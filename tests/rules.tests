@@ -2,6 +2,8 @@
 
 import fieldmask { Fields, Mask, Schema, Shape, Value }
 import random { Rng }
+import ../src/format
+import ../src/path as path_syntax
 import ./plain { Rule }
 
 // In a small world there are only three names and three positions, so the paths overlap often. A
@@ -190,6 +192,30 @@ test "a selected field reads as it did, and no other field's bytes are left" (se
         if marker(leaf) is some(bytes) { expect not trimmed.contains(bytes) }
       }
     }
+  }
+}
+
+test "a subtree that's wholly selected is moved without being opened" (seed: u64) {
+  var rng = random.new(seed)
+  scale = each(Scale.all)
+  for _ in 0..scale.rounds {
+    world = random_world(edit rng, scale)
+    rule = random_rule(edit rng, world)
+    mask = compile(world.schema, rule)
+
+    // Any table that's filled with this byte would be refused if it were opened.
+    var spoiled = copy world.listing
+    for (place, _) in leaves(world.value) {
+      for depth in 1..place.size {
+        (slots, shape) = path_syntax.locate(world.root, place[..depth].join("."))
+        if not plain.is_wholly_selected(rule, shape, place[..depth]) { continue }
+        table = format.find(world.listing, slots) else panic("it holds a leaf")
+        spoiled[table.at..table.at + table.bytes.size].fill(0xff)
+      }
+    }
+
+    size = mask.trim(world.listing).size
+    expect mask.trim(spoiled).size == size and mask.trimmed_size(spoiled) == size
   }
 }
 
