@@ -116,6 +116,13 @@ fn random_world(edit rng: Rng, scale: Scale) -> World {
   World { scale, root, schema, value, listing: schema.encode(value) }
 }
 
+// The shape of a field that's present, and where it starts and ends in the listing.
+fn World.find(self, place: [Text]) -> (Shape, Size, Size) {
+  (slots, shape) = path_syntax.locate(@root, place.join("."))
+  found = format.find(@listing, slots) else panic("the field is present")
+  (shape, found.at, found.at + found.bytes.size)
+}
+
 fn random_rule(edit rng: Rng, world: World, depth: Int = 2) -> Rule {
   choice = if depth > 0 { rng.below(6) } else { 2 }
   if choice >= 2 {
@@ -207,15 +214,49 @@ test "a subtree that's wholly selected is moved without being opened" (seed: u64
     var spoiled = copy world.listing
     for (place, _) in leaves(world.value) {
       for depth in 1..place.size {
-        (slots, shape) = path_syntax.locate(world.root, place[..depth].join("."))
-        if not plain.is_wholly_selected(rule, shape, place[..depth]) { continue }
-        table = format.find(world.listing, slots) else panic("it holds a leaf")
-        spoiled[table.at..table.at + table.bytes.size].fill(0xff)
+        (shape, start, end) = world.find(place[..depth])
+        if plain.is_wholly_selected(rule, shape, place[..depth]) { spoiled[start..end].fill(0xff) }
       }
     }
 
     size = mask.trim(world.listing).size
     expect mask.trim(spoiled).size == size and mask.trimmed_size(spoiled) == size
+  }
+}
+
+fn buffer_after_failure(mask: Mask, listing: [u8], room: Size) -> List<u8> {
+  var buffer = List.filled(room, u8(0xaa))
+  expect mask.trim_into(listing, edit buffer) fails
+  buffer
+}
+
+test "a trim that fails leaves nothing in the buffer of a field that isn't kept" (seed: u64) {
+  var rng = random.new(seed)
+  scale = each(Scale.all)
+  for _ in 0..scale.rounds {
+    world = random_world(edit rng, scale)
+    rule = random_rule(edit rng, world)
+    mask = compile(world.schema, rule)
+
+    // These differ in every byte of each value that isn't kept.
+    var listing = copy world.listing, other = copy world.listing, tables: List<Size> = [0]
+    for (place, _) in leaves(world.value) {
+      if place.size > 1 { tables.push(world.find(place[..place.size - 1]).1) }
+      if plain.is_included(rule, :int, place) and not plain.is_excluded(rule, place) { continue }
+      (_, start, end) = world.find(place)
+      for edit byte in other[start..end] { byte = ~byte }
+    }
+
+    size = mask.trimmed_size(listing)
+    for room in [size - 1, rng.below(size)] {
+      expect buffer_after_failure(mask, listing, room) == buffer_after_failure(mask, other, room)
+    }
+
+    tag_at = tables[rng.below(tables.size)]
+    (listing[tag_at], other[tag_at]) = (0xff, 0xff)
+    _ = mask.trim(listing) catch _ {
+      expect buffer_after_failure(mask, listing, size) == buffer_after_failure(mask, other, size)
+    }
   }
 }
 
