@@ -162,6 +162,12 @@ fn leaves(value: Value, place: List<Text> = []) -> List<(List<Text>, Value)> {
   }
 }
 
+test "a value of any shape decodes to itself" (seed: u64) {
+  var rng = random.new(seed)
+  world = random_world(edit rng, each(Scale.all))
+  expect world.schema.decode(world.listing) == world.value
+}
+
 test "trimming gives the plain version's listing, which is valid and of the calculated size" (
   seed: u64,
 ) {
