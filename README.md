@@ -117,3 +117,5 @@ The proofs rest on definitions that a reviewer has to read: `covers` and `leads_
 - That when `trim_into` fails, it has written nothing of a field that isn't kept. The buffer isn't a listing then, so don't send it.
 
 tests/rules.tests also tries the proved rules against a plain version that works on decoded values, and shares none of those definitions. It draws every type, records of up to 36 fields and lists of up to 40 items. tests/routes.tests steps across the sizes of table and block at which the tuned code changes its route. tests/original/ has the masks and the encoder as they were before they were tuned, and the package is tested to give the same bytes and the same failures, on whole and damaged listings. test/large.stet trims a listing with 100,000 reviews, and slow/largest.stet one of 4 GiB.
+
+A program that imports the package proves again the claims that it relies on, under stricter rules. So test/import.sh releases the example above from a project of its own, and slow/importer.sh releases a program that makes every call and relies on every promise. Run that one after you change a claim.

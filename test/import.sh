@@ -1,6 +1,6 @@
 #!/bin/sh
-# Releases programs that import the package, as a user would. A release proves again the claims
-# that it relies on, and takes less for granted than the package's own `stet prove` does.
+# Releases the README's example from a project of its own, as a user would. That proves again the
+# claims that it relies on, and takes less for granted than the package's own `stet prove` does.
 set -eu
 
 package=$PWD
@@ -11,12 +11,6 @@ stet new "$scratch/app" tool empty
 cd "$scratch/app"
 stet add "$package" travel/fieldmask
 
-# Every call and every promise.
-sed 's|^import fieldmask|import travel/fieldmask|' "$package/tests/importer.stet" > src/main.stet
-stet release
-test "$(out/main)" = '7 5'
-
-# The README's example.
 sed -n '/^```stet$/,/^```$/p' "$package/README.md" | grep -v '^```' > src/main.stet
 stet release
 test "$(out/main)" = '{price: {amount: 12900}, reviews: [{score: 9}]}'

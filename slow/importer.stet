@@ -1,4 +1,4 @@
-// A program that makes every call and relies on every promise. test/import.sh releases it from a
+// A program that makes every call and relies on every promise. importer.sh releases it from a
 // project of its own, so add each new `pub` function here.
 
 must only panic explicitly
