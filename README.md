@@ -54,12 +54,14 @@ demo/main.stet trims a hotel for a map and for a detail page. To try paths of yo
 | `a.combine(b)` | A mask of what either includes, unless either excludes it |
 | `a.intersect(b)` | A mask of what both keep |
 | `schema.encode(value)`, `schema.decode(listing)` | Convert between a `Value` tree and bytes |
-| `schema.get(listing, "rooms.0.name")` | Reads one field, or returns none if it's absent |
+| `schema.get(listing, "rooms.0.name")` | Reads one field, or returns none if it's absent. It checks every offset of each table on the way, so get a long list once, and not item by item |
 | `schema.check(listing)` | Checks a whole listing against the schema |
 
 Where input comes from outside:
-- **Check a listing once, as it comes in.** Trimming checks only the tables that it rebuilds, so damage inside a block is copied. So is a field from a later version of the schema, if its record is selected whole or by a final `*`, and `-**.email` can't see into one. `check` refuses both. There's no checksum.
-- **Limit how many paths a stranger may send.** Paths that name positions in nested lists multiply. In the worst case that was tried, 100 took under 1 ms to compile, and 4,000 took 1 s and 0.8 GB.
+- **Check a listing once, as it comes in.** Trimming checks only the tables that it rebuilds, so damage inside a block is copied. So is a field from a later version of the schema, if its record is selected whole or by a final `*`, and `-**.email` doesn't remove one, even if it's named `email`. `check` refuses such fields, and damage that breaks the format. There's no checksum, so it can't see other damage, such as a changed offset that moves an excluded text into the kept one before it.
+- **Limit the paths that a stranger may send, or they can use up your memory.** The package sets no limit, and positions multiply with each level of nested lists. Paths without positions don't.
+  - The hotel schema has two levels, so the cost grows as the square of the number of paths. Of the form `**.7.**.amount`, 100 took 10 ms and 17 MB to compile, 1,000 took 0.6 s and 1.4 GB, and 2,000 took 5.6 GB.
+  - With many levels, one path is enough. On replies that are nested 14 deep, `**.1.text` took 0.8 GB, and each further level triples that. For such a schema, refuse positions.
 
 ## The format
 A value is a tag byte and its contents. Numbers are little-endian, and a listing is one record of less than 4 GiB.
@@ -92,11 +94,11 @@ These hold for every schema, path and listing, of the tuned code that a caller r
 **Masks**
 - A mask keeps exactly the fields that some inclusion reaches and no exclusion covers, in whatever order the paths come. That starts from the paths' text, with `*` and `**` as in the table above.
 - A list of paths is refused exactly when one of them is malformed or matches nothing.
-- `get` reads the field that its path names in a mask, and refuses a path that doesn't name one field.
 - `combine` keeps what either mask keeps unless either excludes it, and `intersect` keeps what both keep. Both remember every exclusion, and both fail only if the schemas differ.
+- `get` reads the field that a mask would find at the same path. It refuses a path exactly when that doesn't name one field.
 
 **Bytes,** whenever `trim` returns, even from a damaged listing
-- A field that's selected with everything in it has the same bytes at the same place. If `get` returns for it on both listings, it gives the same value.
+- A field that's selected with everything in it has the same bytes at the same place. `get` gives the same value for it on both listings, and can only fail if the original isn't valid.
 - A field is present in the result exactly when it was present and the mask keeps it.
 - No other field leaves a trace. Two listings that differ only in fields that aren't kept are trimmed to the same bytes. A field is what the offsets say it is, so this doesn't cover bytes that damage has moved into a kept field.
 - Two masks in turn give the same bytes as their intersection.
@@ -106,7 +108,7 @@ These hold for every schema, path and listing, of the tuned code that a caller r
 **Valid and damaged listings**
 - `check` and `decode` accept exactly the listings that follow the format and the schema.
 - A listing that `check` accepts is never refused by `get` or by a mask of that schema, and is trimmed to one that `check` accepts. Trimming refuses a listing only if a value that the mask goes into isn't a sound table.
-- Every call of a Schema or a Mask ends, and none panics. The `panic` lines in the source are proved to be out of reach. That leaves out running out of memory, or out of stack: recursion goes as deep as your schema does, and isn't proved to fit.
+- Every call of a Schema or a Mask ends, and none panics. The `panic` lines in the source are proved to be out of reach. That leaves out running out of memory, or out of stack: recursion goes as deep as your schema does, and isn't proved to fit. In a program, 200,000 levels did, and 400,000 didn't.
 
 The proofs rest on definitions that a reviewer has to read: `covers` and `leads_to` in src/path.stet for a path, `is_table` and `value_at` in src/format.stet and `is_valid` in src/check.stet for the format, and `reads_as` in src/reader.stet for a decoded value. The trimmer is proved to give the bytes of a plain model in src/model.stet, and src/laws.stet proves the promises of that model. Nothing above depends on a check at run time.
 
