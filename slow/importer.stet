@@ -26,6 +26,7 @@ fn rely_on_every_promise(paths: [Str], other: Mask, listing: [u8], path: Str) ->
   schema.check(listing)
   mask = schema.mask(paths)
 
+  // Citing a promise makes a release prove it. Put these back if `stet prove --prune` removes them.
   proof fieldmask.valid_listings_stay_valid(mask, listing)
   proof fieldmask.the_size_is_exact(mask, listing)
   proof fieldmask.selected_fields_are_unchanged(mask, listing)
