@@ -17,7 +17,9 @@ import ./src/path as path_syntax {
   covers, excludes, is_well_formed, leads_to, locate, parse, reaches,
 }
 import ./src/reader
-import ./src/selection { Selection, intersection, intersection_of, select, union, union_of }
+import ./src/selection {
+  Selection, intersection, intersection_of, max_runs, select, union, union_of,
+}
 import ./src/shape
 import ./src/trim as trimming
 import ./src/value
@@ -123,6 +125,9 @@ pub type Mask {
   claim @included.fits(@schema.root.value)
     and @allowed.fits(@schema.root.value)
     and @plan.fits(@schema.root.value)
+
+  // No mask can fill a program's memory, however it was made.
+  claim @included.runs.size + @allowed.runs.size + @plan.runs.size <= max_runs
 
 // A place is the slots that lead to a field.
 spec fn Mask.keeps(self, place: Place) -> Bool { place is not :here and @plan.has(place) }

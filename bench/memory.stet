@@ -1,7 +1,12 @@
-// Makes requests that would take gigabytes, and measures what the built package really uses. They
-// all run in one process, so memory that an earlier call left with the allocator counts too.
+// Makes requests that could take gigabytes, and fails if the built package uses more than 100 MB or
+// 2 seconds for one. With a seed, it makes random ones. A process's peak can't be reset, so each
+// seed needs a run of its own.
+//
+//   memory [SEED]
 
 import fieldmask { Fields, Mask, Schema, Shape }
+import random { Rng }
+import runtime
 import tasks
 import unix { Process }
 
@@ -15,14 +20,19 @@ fn usage() -> Usage {
   Usage { time: 1us * (user + system), peak_bytes }
 }
 
+fn bytes_in_use() -> Int {
+  _ = tasks.sleep(15ms)  // The runtime's figure is a sample, which may be 10 ms old.
+  runtime.read(:memory) else panic("a native program knows its memory")
+}
+
 // Returns the call's mask, or none if it was refused.
 fn within_limit<E>(what: Str, call: fn() -> Mask fails E) -> Mask? {
-  before = usage()
+  (given, before) = (bytes_in_use(), usage())
   mask = some(call()) catch _ { none }
   after = usage()
-  time = after.time - before.time
-  if after.peak_bytes > most_bytes or time > most_time {
-    Log.line("{what} took {after.peak_bytes / 1_000_000} MB and {time}")
+  (bytes, time) = (after.peak_bytes - given, after.time - before.time)
+  Console.print("{what}: {time}, and a peak of {bytes / 1_000_000} MB more than was in use")
+  if (after.peak_bytes > before.peak_bytes and bytes > most_bytes) or time > most_time {
     panic("a call went over the limit")
   }
 
@@ -60,8 +70,50 @@ fn try_known_requests() {
   _ = within_limit("intersecting", () => prices.intersect(amounts))
 }
 
+// A schema, with forms of path that match in it. Each N and M stands for a position.
+data World { schema: Schema, patterns: List<Str> }
+
+fn random_world(edit rng: Rng) -> World {
+  if rng.chance(0.5) {
+    patterns = "**.N.**.amount **.N.**.currency **.N.name **.N.* rooms.N.name rooms.N.rates.M.name"
+    return World { schema: Schema.hotel(), patterns: patterns.words().list() }
+  }
+
+  patterns = "**.N.text **.N.**.M.text replies.N.**.text *.*.*.N.text replies.N.replies.M"
+  World { schema: replies(rng.between(2, 12)), patterns: patterns.words().list() }
+}
+
+// From one path to thousands, with each order of magnitude as likely.
+fn random_paths(edit rng: Rng, world: World) -> List<Text> {
+  patterns = List.filled_by(1 + rng.below(3), _ => {
+    pattern = rng.choice(world.patterns) else panic("a world has patterns")
+    if rng.chance(0.4) { "-{pattern}" } else { Text(pattern) }
+  })
+
+  count = Size(1 + rng.below(1 << rng.below(15)))
+  paths = List.filled_by(count, number => {
+    pattern = patterns[rng.below(patterns.size)]
+    pattern.replace("N", "{rng.below(3 * count)}").replace("M", "{number}")
+  })
+
+  if rng.chance(0.3) { paths + ["*"] } else { paths }
+}
+
+fn try_random_requests(seed: u64) {
+  var rng = random.new(seed)
+  world = random_world(edit rng)
+  (first, second) = (random_paths(edit rng, world), random_paths(edit rng, world))
+  a = within_limit("seed {seed}, first paths", () => compile(world.schema, first)) else return
+  b = within_limit("seed {seed}, second paths", () => compile(world.schema, second)) else return
+  _ = within_limit("seed {seed}, combining", () => a.combine(b))
+  _ = within_limit("seed {seed}, intersecting", () => a.intersect(b))
+}
+
 fn main() {
+  seed = Env.args().first()?.to_u64()
+
   // If the package's limit breaks, this stops the test before it hurts the machine.
-  tasks.set_process_memory_limit(2_000_000_000)
-  try_known_requests()
+  tasks.isolated(limits: tasks.Limits { cpu: :total(60s), memory: 600_000_000 }, () => {
+    if seed is some(given) { try_random_requests(given) } else { try_known_requests() }
+  })
 }

@@ -14,6 +14,9 @@ import ./shape { Shape, count_tables, find_field, shape_at, slots_are_smaller }
 // One more than any slot.
 pub const no_end = 1 << 32
 
+// A run takes 48 bytes, so this many take 72 MB.
+pub const max_runs = 1_500_000
+
 // The slots from `start` up to `end`.
 pub data Run {
   start: Size,
