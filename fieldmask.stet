@@ -8,6 +8,7 @@ must only panic explicitly
 
 part src/promises
 
+import ./src/budget as limits { Budget, max_runs }
 import ./src/check { check_listing, is_valid }
 import ./src/format { Encoded, Place, place_of, value_at }
 import ./src/hotel
@@ -18,7 +19,7 @@ import ./src/path as path_syntax {
 }
 import ./src/reader
 import ./src/selection {
-  Selection, intersection, intersection_of, max_runs, select, union, union_of,
+  Selection, count_runs, intersection, intersection_of, select, union, union_of,
 }
 import ./src/shape
 import ./src/trim as trimming
@@ -35,6 +36,7 @@ pub type BadValue = writer.BadValue
 pub type Damaged = format.Damaged
 pub type Damage = format.Damage
 pub type NoRoom = trimming.NoRoom
+pub type TooLarge = limits.TooLarge
 
 // The names and types of a listing's fields. Copies share their memory.
 pub type Schema { root: Frozen<Shape> }
@@ -145,22 +147,30 @@ DifferentSchemas is Shown {
   fn text(self) -> Text { "the masks were compiled for different schemas" }
 }
 
-fn Mask.new(take schema: Schema, take included: Selection, take allowed: Selection) -> Mask {
+fn Mask.new(
+  take schema: Schema,
+  take included: Selection,
+  take allowed: Selection,
+  edit budget: Budget,
+) -> Mask fails TooLarge {
   proved require included.fits(schema.root.value) and allowed.fits(schema.root.value)
+  proved require included.runs.size + allowed.runs.size + budget.room <= max_runs
 
-  plan = intersection(included, allowed)
+  plan = intersection(included, allowed, edit budget)
   Mask { schema, included, allowed, plan }
 }
 
 // Compiles paths such as "price", "rooms.*.name", "photos.0" and "-**.email". A field is kept if
 // some path includes it and none excludes it, so their order doesn't matter.
-pub fn Schema.mask(self, paths: [Str]) -> Mask fails BadPath {
+pub fn Schema.mask(self, paths: [Str]) -> Mask fails BadPath | TooLarge {
   claim never panics except ["deep recursion"]
   claim terminates
   spec root = @root.value
 
-  // A path that's misspelled is never ignored, and any other is accepted.
-  claim succeeds == every path in paths { is_well_formed(path) and reaches(path, root, :here) }
+  // A path that's misspelled is never ignored, and no other is called bad.
+  spec are_good = every path in paths { is_well_formed(path) and reaches(path, root, :here) }
+  claim if succeeds { are_good }
+  claim if fails BadPath(_) { not are_good }
 
   // An exclusion beats an inclusion, wherever they come in the list.
   claim if succeeds {
@@ -172,11 +182,12 @@ pub fn Schema.mask(self, paths: [Str]) -> Mask fails BadPath {
     }
   }
 
-  var inclusions = List<Selection>(), exclusions = List<Selection>()
+  var inclusions = List<Selection>(), exclusions = List<Selection>(), budget = Budget {}
   for index, path in paths {
     invariant every done in paths[..index] { is_well_formed(done) and reaches(done, root, :here) }
     invariant every each in inclusions { each.fits(root) }
     invariant every each in exclusions { each.fits(root) }
+    invariant count_runs(inclusions) + count_runs(exclusions) + budget.room <= max_runs
     invariant every place: Place {
       place is :here
         or is_included(paths[..index], root, place) == any each in inclusions { each.has(place) }
@@ -188,11 +199,15 @@ pub fn Schema.mask(self, paths: [Str]) -> Mask fails BadPath {
           == any each in exclusions { not each.has(place) }
     }
 
-    selected = select_path(@root.value, path)
+    // This pays for the path's place in these lists, even if it has no runs.
+    budget.hold(4)
+    selected = select_path(@root.value, path, edit budget)
     if path.starts_with("-") { exclusions.push(selected) } else { inclusions.push(selected) }
   }
 
-  Mask.new(self, union_of(edit inclusions), intersection_of(edit exclusions))
+  included = union_of(edit inclusions, edit budget)
+  allowed = intersection_of(edit exclusions, edit budget)
+  Mask.new(self, included, allowed, edit budget)
 }
 
 spec fn is_included(paths: [Str], root: Shape, place: Place) -> Bool {
@@ -203,9 +218,12 @@ spec fn is_excluded(paths: [Str], root: Shape, place: Place) -> Bool {
   any path in paths { excludes(path) and covers(path, root, place) }
 }
 
-inline fn select_path(root: Shape, path: Str) -> Selection fails BadPath {
+inline fn select_path(root: Shape, path: Str, edit budget: Budget) -> Selection
+    fails BadPath | TooLarge {
   proved require root.is_table() and root.is_well_named()
-  claim succeeds == (is_well_formed(path) and reaches(path, root, :here))
+  spec is_good = is_well_formed(path) and reaches(path, root, :here)
+  claim if succeeds { is_good and result.is_paid_for(old budget, budget) }
+  claim if fails BadPath(_) { not is_good }
   claim if succeeds {
     result.fits(root) and every place: Place {
       place is :here
@@ -218,15 +236,15 @@ inline fn select_path(root: Shape, path: Str) -> Selection fails BadPath {
   proof path_syntax.parsing_keeps_meaning(path, pattern.links, root)
 
   // If this were allowed, a misspelled exclusion would quietly leave its field in the result.
-  select(root, pattern) else fail BadPath.matches_nothing(path)
+  select(root, pattern, edit budget) else fail BadPath.matches_nothing(path)
 }
 
 // Keeps what either mask includes, unless either excludes it. It's the mask that both lists of
 // paths would make together.
-pub fn Mask.combine(self, other: Mask) -> Mask fails DifferentSchemas {
+pub fn Mask.combine(self, other: Mask) -> Mask fails DifferentSchemas | TooLarge {
   claim never panics except ["deep recursion", "deep values"]
   claim terminates
-  claim fails == (@schema != other.schema)
+  claim (fails DifferentSchemas(_)) == (@schema != other.schema)
   claim if succeeds { result.schema == @schema }
   claim if succeeds {
     every place: Place {
@@ -237,14 +255,17 @@ pub fn Mask.combine(self, other: Mask) -> Mask fails DifferentSchemas {
   }
 
   if @schema != other.schema { fail DifferentSchemas {} }
-  Mask.new(@schema, union(@included, other.included), intersection(@allowed, other.allowed))
+  var budget = Budget {}
+  included = union(@included, other.included, edit budget)
+  allowed = intersection(@allowed, other.allowed, edit budget)
+  Mask.new(@schema, included, allowed, edit budget)
 }
 
 // Keeps what both masks keep. Trimming by it gives the same bytes as trimming by each in turn.
-pub fn Mask.intersect(self, other: Mask) -> Mask fails DifferentSchemas {
+pub fn Mask.intersect(self, other: Mask) -> Mask fails DifferentSchemas | TooLarge {
   claim never panics except ["deep recursion", "deep values"]
   claim terminates
-  claim fails == (@schema != other.schema)
+  claim (fails DifferentSchemas(_)) == (@schema != other.schema)
   claim if succeeds { result.schema == @schema }
   claim if succeeds {
     every place: Place {
@@ -254,7 +275,10 @@ pub fn Mask.intersect(self, other: Mask) -> Mask fails DifferentSchemas {
   }
 
   if @schema != other.schema { fail DifferentSchemas {} }
-  Mask.new(@schema, intersection(@included, other.included), intersection(@allowed, other.allowed))
+  var budget = Budget {}
+  included = intersection(@included, other.included, edit budget)
+  allowed = intersection(@allowed, other.allowed, edit budget)
+  Mask.new(@schema, included, allowed, edit budget)
 }
 
 // Returns a listing that has only the mask's fields. It checks the tables that it rebuilds, but not

@@ -4,11 +4,12 @@
 //
 //   memory [SEED]
 
-import fieldmask { Fields, Mask, Schema, Shape }
+import fieldmask { BadPath, DifferentSchemas, Mask, Schema, TooLarge }
 import random { Rng }
 import runtime
 import tasks
 import unix { Process }
+import ./requests { compile, numbered, replies }
 
 const most_bytes = 100_000_000
 const most_time = 2s
@@ -25,10 +26,13 @@ fn bytes_in_use() -> Int {
   runtime.read(:memory) else panic("a native program knows its memory")
 }
 
-// Returns the call's mask, or none if it was refused.
-fn within_limit<E>(what: Str, call: fn() -> Mask fails E) -> Mask? {
+// Returns the call's mask, or none if it's too large.
+fn within_limit(
+  what: Str,
+  call: fn() -> Mask fails BadPath | DifferentSchemas | TooLarge,
+) -> Mask? {
   (given, before) = (bytes_in_use(), usage())
-  mask = some(call()) catch _ { none }
+  mask = some(call()) catch TooLarge(_) { none }
   after = usage()
   (bytes, time) = (after.peak_bytes - given, after.time - before.time)
   Console.print("{what}: {time}, and a peak of {bytes / 1_000_000} MB more than was in use")
@@ -39,29 +43,14 @@ fn within_limit<E>(what: Str, call: fn() -> Mask fails E) -> Mask? {
   mask
 }
 
-// The paths that put each number below `count` in place of the N.
-fn numbered(pattern: Str, count: Size) -> List<Text> {
-  List.filled_by(count, number => pattern.replace("N", "{number}"))
-}
-
-fn compile(schema: Schema, paths: [Text]) -> Mask { schema.mask(paths.map(path => path[..])) }
-
-fn replies(depth: Size) -> Schema {
-  var fields: Fields = [("text", :text)]
-  for _ in 0..depth {
-    fields = [("text", :text), ("replies", :list(Shape.record(fields)))]
-  }
-
-  Schema.new(fields)
-}
-
 fn try_known_requests() {
   hotel = Schema.hotel()
   _ = within_limit("1,000 paths", () => compile(hotel, numbered("**.N.**.amount", 1_000)))
   _ = within_limit("2,000 paths", () => compile(hotel, numbered("**.N.**.amount", 2_000)))
   exclusions = numbered("-**.N.**.amount", 1_000) + ["*"]
   _ = within_limit("1,000 exclusions", () => compile(hotel, exclusions))
-  _ = within_limit("one path into replies", () => replies(14).mask(["**.1.text"]))
+  deep = replies(14)
+  _ = within_limit("one path into replies", () => deep.mask(["**.1.text"]))
 
   names = compile(hotel, numbered("rooms.N.name", 3_000))
   amounts = compile(hotel, numbered("rooms.*.rates.N.price.amount", 3_000))

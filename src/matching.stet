@@ -15,31 +15,33 @@ type Matcher {
 
 // An inclusion selects what it matches, and an exclusion selects everything else. Returns none if
 // the pattern matches nothing.
-pub fn select(root: Shape, pattern: Pattern) -> Selection? {
+pub fn select(root: Shape, pattern: Pattern, edit budget: Budget) -> Selection? fails TooLarge {
   proved require root.is_table() and root.is_well_named()
   spec search = Search { links: pattern.links, states: [0], shape: root }
-  claim (result is not none) == search.reaches(:here)
-  claim if result is some(found) { search.is_answered(found.kept(), pattern.is_exclusion) }
+  claim if succeeds { (result is not none) == search.reaches(:here) }
+  claim if succeeds and result is some(found) {
+    search.is_answered(found.kept(), pattern.is_exclusion) and found.is_paid_for(old budget, budget)
+  }
 
   Pattern { links, is_exclusion } = pattern
   if links.is_empty() {
-    return if is_exclusion { nothing() } else { everything() }
+    return if is_exclusion { nothing() } else { everything(edit budget) }
   }
 
-  var matcher = Matcher { links, is_exclusion, builder: Builder.new(8), states: [0] }
+  var matcher = Matcher { links, is_exclusion, builder: Builder.new(8, budget), states: [0] }
   spec before = matcher
   matcher.add_table(root, 0)
   proof answers_table(search, before, matcher)
   if not matcher.has_matched { return none }
-  (take matcher.builder).finish()
+  (take matcher.builder).finish(edit budget)
 }
 
 // Adds the runs of a table whose states are those from `from` on.
-fn Matcher.add_table(edit self, shape: Shape, from: Size) {
+fn Matcher.add_table(edit self, shape: Shape, from: Size) fails TooLarge {
   spec search = (old self).search(shape, from)
   proved require from <= @states.size and search.is_under_way() and @builder.done == 0
   decreases (count_tables(shape), 0)
-  claim @has_answered(old self, search, 0, no_end)
+  claim if succeeds { @has_answered(old self, search, 0, no_end) }
 
   var done: Size = 0
   match shape {
@@ -110,14 +112,14 @@ inline fn Matcher.add_slots(
   slot: Step,
   from: Size,
   search: ProofOnly<Search>,
-) {
+) fails TooLarge {
   proved require from <= @states.size
     and search == @search(search.shape, from)
     and search.is_under_way()
   proved require @builder.done <= start <= end <= no_end
     and search.treats_alike(start, end, shape, slot)
   decreases (count_tables(shape), 1)
-  claim @has_answered(old self, search, start, end)
+  claim if succeeds { @has_answered(old self, search, start, end) }
 
   if start >= end { return }
 
@@ -157,9 +159,10 @@ inline fn Matcher.add_slots(
   @states.truncate(inner)
 }
 
-inline fn Matcher.add_unmatched(edit self, start: Size, end: Size, search: ProofOnly<Search>) {
+inline fn Matcher.add_unmatched(edit self, start: Size, end: Size, search: ProofOnly<Search>)
+    fails TooLarge {
   proved require @builder.done <= start <= end <= no_end and search.misses(start, end)
-  claim @has_answered(old self, search, start, end)
+  claim if succeeds { @has_answered(old self, search, start, end) }
 
   proof keeps_within(@builder.table, @builder.depth, 0, @builder.done)
   if @is_exclusion { @builder.add_whole(start, end) }

@@ -7,15 +7,13 @@
 
 part matching, proofs/matching, proofs/runs
 
+import ./budget { Budget, Room, TooLarge }
 import ./format { Place, Slot }
 import ./path { Link, Pattern, Step, links_cover }
 import ./shape { Shape, count_tables, find_field, shape_at, slots_are_smaller }
 
 // One more than any slot.
 pub const no_end = 1 << 32
-
-// A run takes 48 bytes, so this many take 72 MB.
-pub const max_runs = 1_500_000
 
 // The slots from `start` up to `end`.
 pub data Run {
@@ -125,6 +123,12 @@ pub spec fn Kept.fits(self, shape: Shape) -> Bool {
 
 pub spec fn Selection.fits(self, root: Shape) -> Bool { @kept().fits(root) }
 
+pub spec fn Selection.is_paid_for(self, before: Budget, after: Budget) -> Bool {
+  @runs.size <= before.room - after.room
+}
+
+pub spec fn count_runs(selections: [Selection]) -> Int { selections.sum(each => each.runs.size) }
+
 pub spec type Merge = union | intersection
 
 // Whether `merged` has the places that either has, or that both have. It opens no new ones.
@@ -192,6 +196,9 @@ fn Outline.of(runs: [Run], depth: ProofOnly<Size>) -> Outline {
 // table that loses nothing, so each block is as large as it can be.
 type Builder {
   runs: List<Run> = [],
+  // How many runs there's memory for, and what's left of the budget after paying for them.
+  capacity: Size = 0,
+  budget: Budget,
   depth: Size = 0,
   // The runs are those of the table that's being written, after those of the tables around it.
   outer: ProofOnly<List<Run>> = proof_only([]),
@@ -199,13 +206,15 @@ type Builder {
   // The table has no runs from this slot on.
   done: ProofOnly<Size> = proof_only(0),
 }
-  claim @runs == @outer + @table
+  claim @runs == @outer + @table and @runs.size <= @capacity
   claim @depth <= @outer.size and (@outer.size == 0 or not @outer[@outer.size - 1].is_whole)
   claim @done <= no_end and are_in_order(@table, @depth, 0, @done)
 
+spec fn Builder.room(self) -> Int { @capacity + @budget.room }
+
 // Whether this is still the table that `before` was writing.
 spec fn Builder.continues(self, before: Builder) -> Bool {
-  @outer == before.outer and @depth == before.depth
+  @outer == before.outer and @depth == before.depth and @room() == before.room()
 }
 
 // Whether the only change since `before` is to keep this much of the slots from `start` up to
@@ -216,18 +225,45 @@ spec fn Builder.has_added(self, before: Builder, start: Int, end: Int, kept: Kep
   }
 }
 
-// `room` is a guess at the number of runs.
-inline fn Builder.new(room: Size) -> Builder {
-  claim result.runs.size == 0 and result.depth == 0 and result.done == 0
+// `guess` is at the number of runs. A large one is cut down, since what's unused is paid for too.
+inline fn Builder.new(guess: Size, budget: Budget) -> Builder fails TooLarge {
+  claim if succeeds {
+    result.runs.size == 0
+      and result.depth == 0
+      and result.done == 0
+      and result.room() == budget.room
+  }
 
-  var builder = Builder {}
-  builder.runs.reserve(room)
+  var builder = Builder { budget }
+  builder.grow_to(min(guess, 256))
   builder
 }
 
-inline fn Builder.add_whole(edit self, start: Size, end: Size) {
+// Call this before adding runs. It grows by a quarter, where a list would double, for the same
+// reason.
+inline fn Builder.make_room(edit self, count: Size) fails TooLarge {
+  claim @has_grown(old self) and (fails or @runs.size + count <= @capacity)
+
+  needed = @runs.size + count
+  if needed > @capacity { @grow_to(needed + @runs.size / 4 + 8) }
+}
+
+inline fn Builder.grow_to(edit self, capacity: Int) fails TooLarge {
+  proved require capacity >= @capacity
+  claim @has_grown(old self) and (fails or @capacity == capacity)
+
+  @budget.hold(capacity - @capacity)
+  @capacity = capacity
+  @runs.reserve_exact(capacity - @runs.size)
+}
+
+spec fn Builder.has_grown(self, before: Builder) -> Bool {
+  @continues(before) and @runs == before.runs and @table == before.table and @done == before.done
+}
+
+inline fn Builder.add_whole(edit self, start: Size, end: Size) fails TooLarge {
   proved require @done <= start <= end <= no_end
-  claim @has_added(old self, start, end, :everything)
+  claim if succeeds { @has_added(old self, start, end, :everything) }
 
   if start >= end { return }
 
@@ -241,6 +277,7 @@ inline fn Builder.add_whole(edit self, start: Size, end: Size) {
     @table = proof_only(lengthened(@table, end))
   } else {
     run = Run { start, end, depth: @depth, is_whole: true }
+    @make_room(1)
     @runs.push(run)
     proof appends(@table, run, [], 0)
     @table = proof_only(@table + ([run] + []))
@@ -250,10 +287,14 @@ inline fn Builder.add_whole(edit self, start: Size, end: Size) {
 }
 
 // Begins a run that goes into its slots. Pass the result to `close`, after adding the inner runs.
-inline fn Builder.open(edit self, start: Size, end: Size) -> Size {
-  claim result == old @runs.size and @is_inside(old self, start, end)
-  claim @table.size == 0 and @done == 0
+inline fn Builder.open(edit self, start: Size, end: Size) -> Size fails TooLarge {
+  claim if succeeds {
+    result == old @runs.size and @is_inside(old self, start, end)
+  }
 
+  claim if succeeds { @table.size == 0 and @done == 0 }
+
+  @make_room(1)
   @runs.push(Run { start, end, depth: @depth, is_whole: false })
   @depth = Size.of(@depth + 1) else panic("each open table has a run")
   (@outer, @table, @done) = (proof_only(@runs), proof_only([]), proof_only(0))
@@ -263,6 +304,7 @@ inline fn Builder.open(edit self, start: Size, end: Size) -> Size {
 // Whether this is writing the inner runs of a run that was opened in `before`.
 spec fn Builder.is_inside(self, before: Builder, start: Int, end: Int) -> Bool {
   @depth == before.depth + 1
+    and @room() == before.room()
     and @outer.size == before.runs.size + 1
     and @outer[..before.runs.size] == before.runs
     and @outer[before.runs.size] is Run { is_whole: false, .. }
@@ -272,16 +314,19 @@ spec fn Builder.is_inside(self, before: Builder, start: Int, end: Int) -> Bool {
 }
 
 // Ends a run. If it has no inner runs, `keeps_empty` says whether its tables stay.
-inline fn Builder.close(edit self, opened: Size, keeps_empty: Bool, before: ProofOnly<Builder>) {
+inline fn Builder.close(edit self, opened: Size, keeps_empty: Bool, before: ProofOnly<Builder>)
+    fails TooLarge {
   proved require opened == before.runs.size and opened < @outer.size
   proved require @is_inside(before, @outer[opened].start, @outer[opened].end)
   proved require before.done <= @outer[opened].start < @outer[opened].end <= no_end
-  claim @has_added(
-    before,
-    (old @outer)[opened].start,
-    (old @outer)[opened].end,
-    closed(old @table, keeps_empty),
-  )
+  claim if succeeds {
+    @has_added(
+      before,
+      (old @outer)[opened].start,
+      (old @outer)[opened].end,
+      closed(old @table, keeps_empty),
+    )
+  }
 
   if @depth == 0 or opened >= @runs.size { panic("a run is opened before it's closed") }
 
@@ -318,15 +363,16 @@ spec fn closed(inner: [Run], keeps_empty: Bool) -> Kept {
 }
 
 // Adds what the first of `runs` selects, for the slots from `start` up to `end`.
-inline fn Builder.add_copy(edit self, runs: [Run], start: Size, end: Size) {
+inline fn Builder.add_copy(edit self, runs: [Run], start: Size, end: Size) fails TooLarge {
   proved require runs.size > 0 and are_in_order(runs, @depth, runs[0].start, no_end)
   proved require @done <= start < end <= no_end
-  claim @has_added(old self, start, end, kept_by_first(runs))
+  claim if succeeds { @has_added(old self, start, end, kept_by_first(runs)) }
 
   if runs[0].is_whole {
     @add_whole(start, end)
   } else {
     (run, inner) = (Run { ..runs[0], start, end }, inner_runs(runs))
+    @make_room(1 + inner.size)
     @runs.push(run)
     @runs.extend(inner)
     proof widens(@table, @depth, 0, @done, 0, start)
@@ -335,91 +381,133 @@ inline fn Builder.add_copy(edit self, runs: [Run], start: Size, end: Size) {
   }
 }
 
-inline fn Builder.finish(take self) -> Selection {
+inline fn Builder.finish(take self, edit budget: Budget) -> Selection {
   proved require @depth == 0 and @outer.size == 0
-  claim result.runs == @table
+  claim result.runs == @table and result.runs.size + budget.room <= @room()
 
+  budget = @budget
   proof widens(@table, 0, 0, @done, 0, no_end)
   Selection { outline: Outline.of(@runs, proof_only(0)), runs: take @runs }
 }
 
 fn nothing() -> Selection {
-  claim every place: Place { result.has(place) == (place is :here) }
+  claim result.runs.size == 0 and every place: Place { result.has(place) == (place is :here) }
 
   Selection { runs: [], outline: Outline {} }
 }
 
-fn everything() -> Selection {
-  claim every place: Place {
-    result.has(place) and result.opens(place) == (place is :here)
+fn everything(edit budget: Budget) -> Selection fails TooLarge {
+  claim if succeeds {
+    result.is_paid_for(old budget, budget) and every place: Place {
+      result.has(place) and result.opens(place) == (place is :here)
+    }
   }
 
+  budget.hold(1)
   runs: List<Run> = [Run { start: 0, end: no_end, depth: 0, is_whole: true }]
   outline = Outline { slots: 0xffff_ffff }
   Selection { runs, outline }
 }
 
-pub fn union(a: Selection, b: Selection) -> Selection {
-  claim is_merged(:union, result.kept(), a.kept(), b.kept())
+// A merge writes the same runs, at the same cost, whichever selection comes first.
+pub fn union(a: Selection, b: Selection, edit budget: Budget) -> Selection fails TooLarge {
+  claim if succeeds { is_merged(:union, result.kept(), a.kept(), b.kept()) }
+  claim if succeeds { result.is_paid_for(old budget, budget) }
 
-  if a.runs.is_empty() { return b }
-  if b.runs.is_empty() { return a }
+  if a.runs.is_empty() or b.runs.is_empty() {
+    budget.hold(a.runs.size + b.runs.size)
+    return if a.runs.is_empty() { b } else { a }
+  }
 
-  var builder = Builder.new(a.runs.size + b.runs.size)
+  var builder = Builder.new(a.runs.size + b.runs.size, budget)
   builder.add_union(a.runs, b.runs)
-  builder.finish()
+  builder.finish(edit budget)
 }
 
-pub fn intersection(a: Selection, b: Selection) -> Selection {
-  claim is_merged(:intersection, result.kept(), a.kept(), b.kept())
+pub fn intersection(a: Selection, b: Selection, edit budget: Budget) -> Selection fails TooLarge {
+  claim if succeeds { is_merged(:intersection, result.kept(), a.kept(), b.kept()) }
+  claim if succeeds { result.is_paid_for(old budget, budget) }
 
-  var builder = Builder.new(a.runs.size + b.runs.size)
+  var builder = Builder.new(a.runs.size + b.runs.size, budget)
   builder.add_intersection(a.runs, b.runs)
-  builder.finish()
+  builder.finish(edit budget)
 }
 
 // These use up their selections. They merge by halves, so that a long list doesn't copy the growing
-// result once for each item.
-pub fn union_of(edit selections: [Selection]) -> Selection {
+// result once for each item. Once two halves are merged, their room is free again.
+pub fn union_of(edit selections: [Selection], edit budget: Budget) -> Selection fails TooLarge {
   decreases selections.size
-  claim every place: Place {
-    place is :here or result.has(place) == any each in old selections { each.has(place) }
+  claim if succeeds {
+    every place: Place {
+      place is :here or result.has(place) == any each in old selections { each.has(place) }
+    }
   }
 
-  claim every place: Place {
-    place is :here or not result.opens(place) or any each in old selections { each.opens(place) }
+  claim if succeeds {
+    every place: Place {
+      place is :here or not result.opens(place) or any each in old selections { each.opens(place) }
+    }
   }
+
+  claim if succeeds { result.is_made_from(old selections, old budget, budget) }
 
   if selections.is_empty() { return nothing() }
   if selections.size == 1 { return replace(edit selections[0], nothing()) }
-  half = selections.size / 2
-  first = union_of(edit selections[..half])
-  union(first, union_of(edit selections[half..]))
+  (half, room) = (selections.size / 2, budget.room)
+  first = union_of(edit selections[..half], edit budget)
+  second = union_of(edit selections[half..], edit budget)
+  halves = room - budget.room
+  merged = union(first, second, edit budget)
+  budget.room += halves
+  merged
 }
 
-pub fn intersection_of(edit selections: [Selection]) -> Selection {
+pub fn intersection_of(edit selections: [Selection], edit budget: Budget) -> Selection
+    fails TooLarge {
   decreases selections.size
-  claim every place: Place {
-    result.has(place) == every each in old selections { each.has(place) }
+  claim if succeeds {
+    every place: Place {
+      result.has(place) == every each in old selections { each.has(place) }
+    }
   }
 
-  claim every place: Place {
-    place is :here or not result.opens(place) or any each in old selections { each.opens(place) }
+  claim if succeeds {
+    every place: Place {
+      place is :here or not result.opens(place) or any each in old selections { each.opens(place) }
+    }
   }
 
-  if selections.is_empty() { return everything() }
+  claim if succeeds { result.is_made_from(old selections, old budget, budget) }
+
+  if selections.is_empty() { return everything(edit budget) }
   if selections.size == 1 { return replace(edit selections[0], nothing()) }
-  half = selections.size / 2
-  first = intersection_of(edit selections[..half])
-  intersection(first, intersection_of(edit selections[half..]))
+  (half, room) = (selections.size / 2, budget.room)
+  first = intersection_of(edit selections[..half], edit budget)
+  second = intersection_of(edit selections[half..], edit budget)
+  halves = room - budget.room
+  merged = intersection(first, second, edit budget)
+  budget.room += halves
+  merged
+}
+
+// Whether this is paid for, or else takes the place of selections that were.
+pub spec fn Selection.is_made_from(
+  self,
+  parts: [Selection],
+  before: Budget,
+  after: Budget,
+) -> Bool {
+  after.room <= before.room and @runs.size <= count_runs(parts) + before.room - after.room
 }
 
 // Each pass adds the slots from `start` to the next place where a run begins or ends.
-fn Builder.add_union(edit self, first: [Run], second: [Run]) {
+fn Builder.add_union(edit self, first: [Run], second: [Run]) fails TooLarge {
   proved require are_in_order(first, @depth, 0, no_end) and are_in_order(second, @depth, 0, no_end)
   proved require @done == 0
   decreases first.size
-  claim @continues(old self) and is_merged(:union, :part(@table), :part(first), :part(second))
+  claim if succeeds {
+    @continues(old self) and is_merged(:union, :part(@table), :part(first), :part(second))
+  }
 
   var a = first, b = second, done: Size = 0
   spec var a_from = 0
@@ -537,12 +625,13 @@ fn Builder.add_union(edit self, first: [Run], second: [Run]) {
   proof merges_all(:union, first, second, self, max(from, done))
 }
 
-fn Builder.add_intersection(edit self, first: [Run], second: [Run]) {
+fn Builder.add_intersection(edit self, first: [Run], second: [Run]) fails TooLarge {
   proved require are_in_order(first, @depth, 0, no_end) and are_in_order(second, @depth, 0, no_end)
   proved require @done == 0
   decreases first.size
-  claim @continues(old self)
-    and is_merged(:intersection, :part(@table), :part(first), :part(second))
+  claim if succeeds {
+    @continues(old self) and is_merged(:intersection, :part(@table), :part(first), :part(second))
+  }
 
   var a = first, b = second
   spec var a_from = 0

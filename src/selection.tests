@@ -26,7 +26,8 @@ fn outline(runs: [Run]) -> Text {
 }
 
 fn selected(text: Str) -> Text {
-  select(hotel(), parse(text)).map(found => outline(found.runs)) else "no match"
+  var budget = Budget {}
+  select(hotel(), parse(text), edit budget).map(found => outline(found.runs)) else "no match"
 }
 
 test selected {
@@ -61,21 +62,28 @@ test "a very long path is no trouble" {
   expect selected("**.*.".repeat(10_000) + "beds") == "no match"
 }
 
-fn of(text: Str) -> Selection { select(hotel(), parse(text)) else panic("it matches") }
+fn of(text: Str) -> Selection {
+  var budget = Budget {}
+  select(hotel(), parse(text), edit budget) else panic("it matches")
+}
 
 test "neighbors that are wholly selected move together" {
-  var parts = [4, 1, 0, 2].map(position => of("rooms.{position}"))
-  expect outline(union_of(edit parts).runs) == "1(0..3 4)"
+  var parts = [4, 1, 0, 2].map(position => of("rooms.{position}")), budget = Budget {}
+  expect outline(union_of(edit parts, edit budget).runs) == "1(0..3 4)"
 }
 
 test "a named slot in a union also gets what the wildcard selects" {
-  expect outline(union(of("rooms.2.beds"), of("rooms.*.name")).runs) == "1(0..2(1) 2(0..2) 3..(1))"
+  var budget = Budget {}
+  expect outline(union(of("rooms.2.beds"), of("rooms.*.name"), edit budget).runs)
+    == "1(0..2(1) 2(0..2) 3..(1))"
 }
 
 test "an intersection keeps a table that both sides go into" {
-  expect outline(intersection(of("rooms.2.beds"), of("rooms.*.name")).runs) == "1(2())"
+  var budget = Budget {}
+  expect outline(intersection(of("rooms.2.beds"), of("rooms.*.name"), edit budget).runs) == "1(2())"
 }
 
 test "only a table that loses something is opened" {
-  expect outline(union(of("-rooms.2.beds"), of("rooms.*.beds")).runs) == "0.."
+  var budget = Budget {}
+  expect outline(union(of("-rooms.2.beds"), of("rooms.*.beds"), edit budget).runs) == "0.."
 }

@@ -1,5 +1,6 @@
 import fieldmask { Schema }
 import ../demo/sample
+import ./budget { Budget }
 import ./hotel
 import ./path { parse }
 import ./selection { select }
@@ -8,7 +9,8 @@ import ./selection { select }
 test "an ordinary listing's price is trimmed by the route for one block" {
   schema = Schema.hotel()
   listing = schema.encode(sample.hotel(7))
-  plan = select(:record(hotel.fields), parse("price")) else panic("it matches")
+  var budget = Budget {}
+  plan = select(:record(hotel.fields), parse("price"), edit budget) else panic("it matches")
   var buffer = List.filled(listing.size, u8(0))
   size = write_top_block(plan.outline, listing, edit buffer, proof_only(plan.runs))
   expect buffer[..size] == schema.mask(["price"]).trim(listing)

@@ -1,4 +1,4 @@
-import fieldmask { DifferentSchemas, Mask, Schema }
+import fieldmask { DifferentSchemas, Mask, Schema, Value }
 import ../demo/sample
 
 fn listing() -> List<u8> { Schema.hotel().encode(sample.hotel(7)) }
@@ -24,6 +24,13 @@ test "another mask can't bring back an excluded field" {
   expect trimmed(policy.combine(request)) == expected
   expect trimmed(request.combine(policy)) == expected
   expect trimmed(policy.intersect(request).combine(request)) == expected
+}
+
+test "an exclusion survives when its mask is combined with the record that holds the field" {
+  supplier = Value.record([("name", :text("Beds")), ("email", :text("b@mail.example"))])
+  source = Schema.hotel().encode(:record([("id", :int(7)), ("supplier", supplier)]))
+  left = mask("* -supplier.email").combine(mask("supplier")).trim(source)
+  expect "{Schema.hotel().decode(left)}" == `{id: 7, supplier: {name: "Beds"}}`
 }
 
 test "masks that share a table but no field in it leave it empty, in turn or at once" {

@@ -1,0 +1,27 @@
+// What one call may spend on making a mask. It's counted and not measured, so that the same
+// requests are refused on every machine.
+
+pub data TooLarge {}
+
+TooLarge is Shown {
+  fn text(self) -> Text { "the mask is too large" }
+}
+
+// A run takes 48 bytes, so this many take 72 MB. That leaves the rest of 100 MB for a path's own
+// parts, the stack and what the allocator wastes.
+pub const max_runs = 1_500_000
+
+pub type Room = Int where 0 <= it <= max_runs
+
+// `room` is how many more runs the call may allocate.
+pub data Budget { room: Room = max_runs }
+
+// Call this before allocating.
+pub inline fn Budget.hold(edit self, runs: Int) fails TooLarge {
+  proved require runs >= 0
+  claim succeeds == (runs <= old @room)
+  claim if succeeds { @room == old @room - runs }
+
+  if runs > @room { fail TooLarge {} }
+  @room -= runs
+}

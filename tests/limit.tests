@@ -1,0 +1,92 @@
+// Which masks are too large. test/memory.sh measures what the calls really use.
+
+import fieldmask { Mask, Schema, TooLarge, Value }
+import ../bench/requests { compile, numbered, replies }
+
+fn mask(paths: [Text]) -> Mask { compile(Schema.hotel(), paths) }
+
+fn trimmed(by: Mask, value: Value) -> Text {
+  "{Schema.hotel().decode(by.trim(Schema.hotel().encode(value)))}"
+}
+
+fn twin_room() -> Value {
+  price = Value.record([("amount", :int(9_900)), ("currency", :text("EUR"))])
+  rate = Value.record([("name", :text("Flex")), ("price", price)])
+  :record([
+    ("id", :int(7)),
+    ("price", :record([("amount", :int(12_900))])),
+    ("rooms", :list([:record([("name", :text("Twin")), ("rates", :list([rate]))])])),
+  ])
+}
+
+test "positions that multiply in nested lists are refused, unless they're few" {
+  expect mask(numbered("**.N.**.amount", 2_000)) fails TooLarge {}
+  expect mask(numbered("-**.N.**.amount", 1_000) + ["*"]) fails TooLarge {}
+  expect trimmed(mask(numbered("**.N.**.amount", 100)), twin_room())
+    == `{rooms: [{rates: [{price: {amount: 9900}}]}]}`
+  expect trimmed(mask(numbered("-**.N.**.amount", 100) + ["*"]), twin_room())
+    == `{id: 7, price: {amount: 12900}, rooms: [{name: "Twin", rates: [{name: "Flex", price: {currency: "EUR"}}]}]}`
+}
+
+test "cheap masks may be too large to merge, and are left as they were" {
+  names = mask(numbered("rooms.N.name", 3_000))
+  amounts = mask(numbered("rooms.*.rates.N.price.amount", 3_000))
+  prices = mask(numbered("rooms.N.rates.*.price", 3_000))
+  expect names.combine(amounts) fails TooLarge {}
+  expect amounts.combine(names) fails TooLarge {}
+  expect prices.intersect(amounts) fails TooLarge {}
+  expect amounts.intersect(prices) fails TooLarge {}
+  expect trimmed(names, twin_room()) == `{rooms: [{name: "Twin"}]}`
+}
+
+test "on a deep schema, one position is too many" {
+  expect replies(14).mask(["**.1.text"]) fails TooLarge {}
+  expect replies(14).mask(["**.text"]) succeeds
+}
+
+test "10,000 positions in one list are accepted" {
+  reviews = [(9, "a"), (8, "b"), (7, "c")].map(((score, text)) => {
+    some(Value.record([("score", :int(score)), ("text", :text(text))]))
+  })
+
+  even = mask(List.filled_by(10_000, number => "reviews.{2 * number}.text"))
+  expect trimmed(even, :record([("reviews", :list(reviews))]))
+    == `{reviews: [{text: "a"}, _, {text: "c"}]}`
+}
+
+test "20 rates in each of 100 rooms are accepted, and a misspelling among them is named" {
+  paths = List.filled_by(2_000, number => "rooms.{number / 20}.rates.{number % 20}.price")
+  expect trimmed(mask(paths), twin_room())
+    == `{rooms: [{rates: [{price: {amount: 9900, currency: "EUR"}}]}]}`
+  expect mask(paths + ["-suplier"]) fails :matches_nothing("-suplier")
+}
+
+// These split the rooms and their rates at every position, and leave each rate in many pieces.
+fn costliest_hundred() -> List<Text> {
+  positions = List.filled_by(96, number => "-**.{2 * number + 1}.**.name")
+  positions + ["-**.currency", "-**.caption", "-**.height", "*"]
+}
+
+test "any 100 paths are accepted, in one list or spread over masks" {
+  paths = costliest_hundred()
+  expected = `{id: 7, price: {amount: 12900}, rooms: [{name: "Twin", rates: [{name: "Flex", price: {amount: 9900}}]}]}`
+  expect trimmed(mask(paths), twin_room()) == expected
+
+  cut = each(1, 50, 96)
+  (first, second) = (mask(paths[..cut]), mask(paths[cut..]))
+  expect trimmed(first.combine(second), twin_room()) == expected
+  expect trimmed(first.intersect(second).combine(mask(["*"])), twin_room()) == expected
+}
+
+test "10,000 paths into one list are accepted, however much of each item they describe" {
+  form = each("-**.rooms.N.**.currency", "**.rooms.N.**.name", "**.N.text")
+  positions = List.filled_by(9_995, number => form.replace("N", "{2 * number + 1}"))
+  others: List<Text> = [
+    "-**.currency",
+    "-**.caption",
+    "-**.height",
+    "-**.sleeps",
+    each("*", "**.amount"),
+  ]
+  expect mask(positions + others) succeeds
+}
