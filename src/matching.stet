@@ -157,6 +157,10 @@ inline fn Matcher.add_slots(
   proof answers_slots(search, next, start, end, @builder.table, @is_exclusion)
   @builder.close(opened, keeps_empty: @is_exclusion, before: proof_only(before))
   @states.truncate(inner)
+
+  // `**.7.price` tries item 7 of every list on its way. If that left each of them split, many such
+  // paths would multiply, though their positions only matter in one list.
+  @builder.join_alike(opened)
 }
 
 inline fn Matcher.add_unmatched(edit self, start: Size, end: Size, search: ProofOnly<Search>)

@@ -362,6 +362,25 @@ spec fn closed(inner: [Run], keeps_empty: Bool) -> Kept {
   if inner.size == 0 and not keeps_empty { :nothing } else { :part(inner) }
 }
 
+// If the run at `last` ends the table, and differs from its neighbor only in its slots, this makes
+// one run of the two.
+inline fn Builder.join_alike(edit self, last: Size) {
+  claim @continues(old self) and @done == old @done
+  claim every slot in 0..no_end { kept_of(@table, slot) == kept_of(old @table, slot) }
+
+  earlier = last - (@runs.size - last)
+  if not (0 <= earlier < last) { return }
+  (run, end) = (@runs[earlier], @runs[last].end)
+  if run.depth == @depth
+      and earlier + 1 + run.inner_size == last
+      and @runs[last] == Run { ..run, start: run.end, end }
+      and @runs[earlier + 1..last] == @runs[last + 1..] {
+    @runs[earlier].end = end
+    @runs.truncate(last)
+    @table = proof_only(@runs[@outer.size..])
+  }
+}
+
 // Adds what the first of `runs` selects, for the slots from `start` up to `end`.
 inline fn Builder.add_copy(edit self, runs: [Run], start: Size, end: Size) fails TooLarge {
   proved require runs.size > 0 and are_in_order(runs, @depth, runs[0].start, no_end)

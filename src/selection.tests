@@ -72,6 +72,13 @@ test "neighbors that are wholly selected move together" {
   expect outline(union_of(edit parts, edit budget).runs) == "1(0..3 4)"
 }
 
+test "a position doesn't split a list in which it makes no difference" {
+  room = Shape.record([("rates", :list(:record([("price", :int)])))])
+  var budget = Budget {}
+  found = select(:record([("rooms", :list(room))]), parse("**.7.price"), edit budget)
+  expect found.map(selection => outline(selection.runs)) == "0(0..(0(7(0))))"
+}
+
 test "a named slot in a union also gets what the wildcard selects" {
   var budget = Budget {}
   expect outline(union(of("rooms.2.beds"), of("rooms.*.name"), edit budget).runs)

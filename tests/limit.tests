@@ -79,7 +79,13 @@ test "any 100 paths are accepted, in one list or spread over masks" {
 }
 
 test "10,000 paths into one list are accepted, however much of each item they describe" {
-  form = each("-**.rooms.N.**.currency", "**.rooms.N.**.name", "**.N.text")
+  form = each(
+    "-**.rooms.N.**.currency",
+    "**.rooms.N.**.name",
+    "-**.N.*.currency",
+    "**.N.price",
+    "**.N.text",
+  )
   positions = List.filled_by(9_995, number => form.replace("N", "{2 * number + 1}"))
   others: List<Text> = [
     "-**.currency",
