@@ -205,6 +205,9 @@ pub fn Schema.mask(self, paths: [Str]) -> Mask fails BadPath | TooLarge {
     if path.starts_with("-") { exclusions.push(selected) } else { inclusions.push(selected) }
   }
 
+  // What the merges cost depends on their order, and the outcome mustn't depend on the caller's.
+  inclusions.sort_with((a, b) => a.runs < b.runs)
+  exclusions.sort_with((a, b) => a.runs < b.runs)
   included = union_of(edit inclusions, edit budget)
   allowed = intersection_of(edit exclusions, edit budget)
   Mask.new(self, included, allowed, edit budget)

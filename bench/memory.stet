@@ -1,6 +1,6 @@
 // Makes requests that could take gigabytes, and fails if the built package uses more than 100 MB or
 // 2 seconds for one. With a seed, it makes random ones. A process's peak can't be reset, so each
-// seed needs a run of its own.
+// seed needs a run of its own. A random list that's too large is also tried in other orders.
 //
 //   memory [SEED]
 
@@ -92,10 +92,31 @@ fn try_random_requests(seed: u64) {
   var rng = random.new(seed)
   world = random_world(edit rng)
   (first, second) = (random_paths(edit rng, world), random_paths(edit rng, world))
-  a = within_limit("seed {seed}, first paths", () => compile(world.schema, first)) else return
+  a = within_limit("seed {seed}, first paths", () => compile(world.schema, first))
+    else return try_orders_at_the_limit(world, first, edit rng)
   b = within_limit("seed {seed}, second paths", () => compile(world.schema, second)) else return
   _ = within_limit("seed {seed}, combining", () => a.combine(b))
   _ = within_limit("seed {seed}, intersecting", () => a.intersect(b))
+}
+
+fn is_accepted(world: World, paths: [Text]) -> Bool {
+  _ = compile(world.schema, paths) catch TooLarge(_) { return false }
+  true
+}
+
+// Finds a list that's accepted but wouldn't be with one more path, and tries both in other orders.
+fn try_orders_at_the_limit(world: World, paths: [Text], edit rng: Rng) {
+  var accepted: Size = 0, refused = paths.size
+  while accepted + 1 < refused {
+    middle = (accepted + refused) / 2
+    if is_accepted(world, paths[..middle]) { accepted = middle } else { refused = middle }
+  }
+
+  for count in [accepted, refused] {
+    var shuffled = copy paths[..count]
+    rng.shuffle(edit shuffled)
+    if is_accepted(world, shuffled) != (count == accepted) { panic("the order of paths mattered") }
+  }
 }
 
 fn main() {

@@ -40,6 +40,10 @@ pub data Outline {
   block_limit: u8 = 0,
 }
 
+// The order means nothing. It lets selections be sorted.
+pub Run is Ordered
+pub Outline is Ordered
+
 pub type BlockBound = u8 where it <= 7
 
 pub type Selection { pub readonly runs: List<Run>, pub readonly outline: Outline }

@@ -90,6 +90,42 @@ test "an intersection keeps a table that both sides go into" {
   expect outline(intersection(of("rooms.2.beds"), of("rooms.*.name"), edit budget).runs) == "1(2())"
 }
 
+type Choice = Int where 0 <= it < 8
+type Choices = List<Choice> where it.size <= 8
+type FewRuns = Int where 0 <= it <= 60
+
+fn sample(choices: Choices) -> Selection {
+  paths =
+    "name rooms.1 rooms.2.beds rooms.4.name rooms.*.name rooms.*.beds host.name -**.name".words()
+      .list()
+  var parts = choices.map(choice => of(paths[choice])), budget = Budget {}
+  union_of(edit parts, edit budget)
+}
+
+// The runs of a merge and what it leaves of the budget, or none if it's too large.
+fn merged(a: Selection, b: Selection, is_union: Bool, given: Budget) -> (List<Run>, Budget)? {
+  var budget = given
+  found = (if is_union {
+    union(a, b, edit budget)
+  } else {
+    intersection(a, b, edit budget)
+  }) catch _ {
+    return none
+  }
+
+  (found.runs, budget)
+}
+
+test "a merge has the same outcome and cost whichever selection comes first" (
+  first: Choices,
+  second: Choices,
+  is_union: Bool,
+  room: FewRuns,
+) {
+  (a, b, budget) = (sample(first), sample(second), Budget { room })
+  expect merged(a, b, is_union, budget) == merged(b, a, is_union, budget)
+}
+
 test "only a table that loses something is opened" {
   var budget = Budget {}
   expect outline(union(of("-rooms.2.beds"), of("rooms.*.beds"), edit budget).runs) == "0.."

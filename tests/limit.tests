@@ -1,6 +1,7 @@
 // Which masks are too large. test/memory.sh measures what the calls really use.
 
 import fieldmask { Mask, Schema, TooLarge, Value }
+import random
 import ../bench/requests { compile, numbered, replies }
 
 fn mask(paths: [Text]) -> Mask { compile(Schema.hotel(), paths) }
@@ -26,6 +27,21 @@ test "positions that multiply in nested lists are refused, unless they're few" {
     == `{rooms: [{rates: [{price: {amount: 9900}}]}]}`
   expect trimmed(mask(numbered("-**.N.**.amount", 100) + ["*"]), twin_room())
     == `{id: 7, price: {amount: 12900}, rooms: [{name: "Twin", rates: [{name: "Flex", price: {currency: "EUR"}}]}]}`
+}
+
+fn is_accepted(paths: [Text]) -> Bool {
+  _ = mask(paths) catch TooLarge(_) { return false }
+  true
+}
+
+test "the order of paths doesn't decide whether they're too large" {
+  // Each costly path would cost nothing if it were first merged with its cheap neighbor.
+  (costly, cheap) = each(("**.N.**.amount", "*"), ("-**.N.**.amount", "-rooms"))
+  paths = numbered(costly, 1_024).flat_map(path => [path, Text(cheap)])
+  var shuffled = copy paths, rng = random.new(1)
+  rng.shuffle(edit shuffled)
+  outcomes = [paths, paths.reversed(), paths.sorted(), shuffled].map(order => is_accepted(order))
+  expect outcomes.all(outcome => outcome == outcomes[0])
 }
 
 test "cheap masks may be too large to merge, and are left as they were" {
