@@ -59,6 +59,18 @@ fn try_known_requests() {
   _ = within_limit("intersecting", () => prices.intersect(amounts))
 }
 
+// These hold little memory, but could work for minutes or years.
+fn try_slow_requests() {
+  (hotel, deep) = (Schema.hotel(), replies(40))
+  _ = within_limit("a search that finds nothing", () => deep.mask(["**.1.txet"]) catch BadPath(_) {
+    deep.mask([])
+  })
+
+  rates = compile(hotel, List.filled_by(60_000, number => "rooms.*.rates.{2 * number}"))
+  rooms = compile(hotel, numbered("rooms.N.rates.999999", 60_000))
+  _ = within_limit("an intersection that keeps little", () => rates.intersect(rooms))
+}
+
 // A schema, with forms of path that match in it. Each N and M stands for a position.
 data World { schema: Schema, patterns: List<Str> }
 
@@ -123,7 +135,12 @@ fn main() {
   seed = Env.args().first()?.to_u64()
 
   // If the package's limit breaks, this stops the test before it hurts the machine.
-  tasks.isolated(limits: tasks.Limits { cpu: :total(60s), memory: 600_000_000 }, () => {
-    if seed is some(given) { try_random_requests(given) } else { try_known_requests() }
+  tasks.isolated(limits: tasks.Limits { cpu: :total(30s), memory: 600_000_000 }, () => {
+    if seed is some(given) {
+      try_random_requests(given)
+    } else {
+      try_known_requests()
+      try_slow_requests()
+    }
   })
 }
