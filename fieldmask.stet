@@ -235,6 +235,7 @@ inline fn select_path(root: Shape, path: Str, edit budget: Budget) -> Selection
     }
   }
 
+  budget.work(path.size)
   pattern = parse(path)
   proof path_syntax.parsing_keeps_meaning(path, pattern.links, root)
 

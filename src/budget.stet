@@ -13,8 +13,11 @@ pub const max_runs = 1_500_000
 
 pub type Room = Int where 0 <= it <= max_runs
 
-// `room` is how many more runs the call may allocate.
-pub data Budget { room: Room = max_runs }
+// A search or a merge can work for years and keep almost nothing. This takes about 0.4 s.
+const max_steps = 50_000_000
+
+// How many more runs the call may allocate, and how many more steps it may take.
+pub data Budget { room: Room = max_runs, steps: Size = max_steps }
 
 // Call this before allocating.
 pub inline fn Budget.hold(edit self, runs: Int) fails TooLarge {
@@ -24,4 +27,13 @@ pub inline fn Budget.hold(edit self, runs: Int) fails TooLarge {
 
   if runs > @room { fail TooLarge {} }
   @room -= runs
+}
+
+// A step is to read a byte of a path, to try one of its states on a slot, or to merge or copy a
+// run.
+pub inline fn Budget.work(edit self, steps: Size) fails TooLarge {
+  claim @room == old @room
+
+  if steps > @steps { fail TooLarge {} }
+  @steps -= steps
 }

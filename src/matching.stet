@@ -122,6 +122,7 @@ inline fn Matcher.add_slots(
   claim if succeeds { @has_answered(old self, search, start, end) }
 
   if start >= end { return }
+  @builder.budget.work(@states.size - from)
 
   // The states rise, so the last is the only one that can finish the path.
   inner = @states.size

@@ -395,6 +395,7 @@ inline fn Builder.add_copy(edit self, runs: [Run], start: Size, end: Size) fails
     @add_whole(start, end)
   } else {
     (run, inner) = (Run { ..runs[0], start, end }, inner_runs(runs))
+    @budget.work(inner.size)
     @make_room(1 + inner.size)
     @runs.push(run)
     @runs.extend(inner)
@@ -438,6 +439,7 @@ pub fn union(a: Selection, b: Selection, edit budget: Budget) -> Selection fails
   claim if succeeds { result.is_paid_for(old budget, budget) }
 
   if a.runs.is_empty() or b.runs.is_empty() {
+    budget.work(a.runs.size + b.runs.size)
     budget.hold(a.runs.size + b.runs.size)
     return if a.runs.is_empty() { b } else { a }
   }
@@ -545,6 +547,7 @@ fn Builder.add_union(edit self, first: [Run], second: [Run]) fails TooLarge {
       and (b.size == 0 or done < b[0].end)
     decreases no_end - done
 
+    @budget.work(1)
     proof first_run(a, first, @depth, a_from)
     proof first_run(b, second, @depth, b_from)
     spec before = self
@@ -626,6 +629,7 @@ fn Builder.add_union(edit self, first: [Run], second: [Run]) fails TooLarge {
     invariant are_left(rest, longer, @depth, from) and (rest.size == 0 or done < rest[0].end)
     decreases rest.size
 
+    @budget.work(1)
     proof first_run(rest, longer, @depth, from)
     spec before = self
     start = max(rest[0].start, done)
@@ -668,6 +672,7 @@ fn Builder.add_intersection(edit self, first: [Run], second: [Run]) fails TooLar
 
     decreases a.size + b.size
 
+    @budget.work(1)
     proof first_run(a, first, @depth, a_from)
     proof first_run(b, second, @depth, b_from)
     spec before = self
@@ -724,10 +729,12 @@ fn Builder.add_intersection(edit self, first: [Run], second: [Run]) fails TooLar
       spec done = end
     }
 
-    if a[0].end <= b[0].end {
+    if a[0].end == end {
       spec a_from = a[0].end
       a = later_runs(a)
-    } else {
+    }
+
+    if b[0].end == end {
       spec b_from = b[0].end
       b = later_runs(b)
     }

@@ -92,7 +92,7 @@ test "an intersection keeps a table that both sides go into" {
 
 type Choice = Int where 0 <= it < 8
 type Choices = List<Choice> where it.size <= 8
-type FewRuns = Int where 0 <= it <= 60
+type Few = Int where 0 <= it <= 60
 
 fn sample(choices: Choices) -> Selection {
   paths =
@@ -120,9 +120,10 @@ test "a merge has the same outcome and cost whichever selection comes first" (
   first: Choices,
   second: Choices,
   is_union: Bool,
-  room: FewRuns,
+  room: Few,
+  steps: Few,
 ) {
-  (a, b, budget) = (sample(first), sample(second), Budget { room })
+  (a, b, budget) = (sample(first), sample(second), Budget { room, steps })
   expect merged(a, b, is_union, budget) == merged(b, a, is_union, budget)
 }
 
