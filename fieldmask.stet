@@ -8,7 +8,7 @@ must only panic explicitly
 
 part src/promises
 
-import ./src/budget as limits { Budget, max_runs }
+import ./src/budget as limits { Budget, max_path_size, max_runs }
 import ./src/check { check_listing, is_valid }
 import ./src/format { Encoded, Place, place_of, value_at }
 import ./src/hotel
@@ -235,6 +235,7 @@ inline fn select_path(root: Shape, path: Str, edit budget: Budget) -> Selection
     }
   }
 
+  if path.size > max_path_size { fail TooLarge {} }
   budget.work(path.size)
   pattern = parse(path)
   proof path_syntax.parsing_keeps_meaning(path, pattern.links, root)

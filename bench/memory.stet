@@ -4,7 +4,7 @@
 //
 //   memory [SEED]
 
-import fieldmask { BadPath, DifferentSchemas, Mask, Schema, TooLarge }
+import fieldmask { BadPath, DifferentSchemas, Mask, Schema, Shape, TooLarge }
 import random { Rng }
 import runtime
 import tasks
@@ -69,6 +69,29 @@ fn try_slow_requests() {
   rates = compile(hotel, List.filled_by(60_000, number => "rooms.*.rates.{2 * number}"))
   rooms = compile(hotel, numbered("rooms.N.rates.999999", 60_000))
   _ = within_limit("an intersection that keeps little", () => rates.intersect(rooms))
+}
+
+fn nested_lists(depth: Size) -> Schema {
+  var shape = Shape.record([("text", :text)])
+  for _ in 0..depth { shape = :list(shape) }
+
+  Schema.new([("lists", shape)])
+}
+
+// In these it isn't the mask that's large, but what's needed on the way to it.
+fn try_long_requests() {
+  (hotel, deep) = (Schema.hotel(), nested_lists(100_000))
+  _ = within_limit("a path with many states", () => deep.mask(["**.*.".repeat(10_000) + "text"]))
+  _ = within_limit("a path that goes deep", () => deep.mask(["**.text"]))
+
+  many = List.filled(5_000_000, "-**")
+  _ = within_limit("5,000,000 paths", () => hotel.mask(many))
+
+  // The second is malformed, and a BadPath would hold a copy of it.
+  for word in ["*.", "??"] {
+    long = word.repeat(60_000_000) + "id"
+    _ = within_limit("a path of 120 MB", () => hotel.mask([long]))
+  }
 }
 
 // A schema, with forms of path that match in it. Each N and M stands for a position.
@@ -141,6 +164,7 @@ fn main() {
     } else {
       try_known_requests()
       try_slow_requests()
+      try_long_requests()
     }
   })
 }

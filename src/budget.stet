@@ -11,6 +11,12 @@ TooLarge is Shown {
 // parts, the stack and what the allocator wastes.
 pub const max_runs = 1_500_000
 
+// A parsed path takes up to 16 times its size, and a BadPath holds a copy of it.
+pub const max_path_size = 100_000
+
+// A search keeps at least one state for each table that it's inside, so this limits the stack too.
+pub const max_states = 20_000
+
 pub type Room = Int where 0 <= it <= max_runs
 
 // A search or a merge can work for years and keep almost nothing. This takes about 0.4 s.

@@ -150,6 +150,8 @@ inline fn Matcher.add_slots(
   prove search.states[..inner - from] == search.states
   if @states.size == inner { return @add_unmatched(start, end, search) }
 
+  if @states.size > max_states { fail TooLarge {} }
+
   spec before = @builder
   opened = @builder.open(start, end)
   spec entered = self

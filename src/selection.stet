@@ -7,7 +7,7 @@
 
 part matching, proofs/matching, proofs/runs
 
-import ./budget { Budget, Room, TooLarge }
+import ./budget { Budget, TooLarge, max_states }
 import ./format { Place, Slot }
 import ./path { Link, Pattern, Step, links_cover }
 import ./shape { Shape, count_tables, find_field, shape_at, slots_are_smaller }

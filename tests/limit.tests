@@ -60,6 +60,11 @@ test "on a deep schema, one position is too many" {
   expect replies(14).mask(["**.text"]) succeeds
 }
 
+test "a path may have 100,000 bytes" {
+  expect mask(["**.".repeat(33_332) + "name"]) succeeds
+  expect mask(["**.".repeat(33_332) + "price"]) fails TooLarge {}
+}
+
 test "10,000 positions in one list are accepted" {
   reviews = [(9, "a"), (8, "b"), (7, "c")].map(((score, text)) => {
     some(Value.record([("score", :int(score)), ("text", :text(text))]))
