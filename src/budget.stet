@@ -7,7 +7,7 @@ TooLarge is Shown {
   fn text(self) -> Text { "the mask is too large" }
 }
 
-// A run takes 48 bytes, so this many take 72 MB. That leaves the rest of 100 MB for a path's own
+// A run takes 40 bytes, so this many take 60 MB. That leaves the rest of 100 MB for a path's own
 // parts, the stack and what the allocator wastes.
 pub const max_runs = 1_500_000
 

@@ -20,7 +20,7 @@ pub data Run {
   start: Size,
   end: Size,
   // How many tables are above this one.
-  depth: Size,
+  depth: u32,
   // If this is false, each slot is a table that's trimmed by the inner runs. It stays even if there
   // are none. Applying two masks in turn leaves such tables, so their intersection has to as well.
   is_whole: Bool,
@@ -280,7 +280,7 @@ inline fn Builder.add_whole(edit self, start: Size, end: Size) fails TooLarge {
     proof lengthens(@table, @depth, 0, start, end)
     @table = proof_only(lengthened(@table, end))
   } else {
-    run = Run { start, end, depth: @depth, is_whole: true }
+    run = Run { start, end, depth: u32(@depth), is_whole: true }
     @make_room(1)
     @runs.push(run)
     proof appends(@table, run, [], 0)
@@ -299,7 +299,7 @@ inline fn Builder.open(edit self, start: Size, end: Size) -> Size fails TooLarge
   claim if succeeds { @table.size == 0 and @done == 0 }
 
   @make_room(1)
-  @runs.push(Run { start, end, depth: @depth, is_whole: false })
+  @runs.push(Run { start, end, depth: u32(@depth), is_whole: false })
   @depth = Size.of(@depth + 1) else panic("each open table has a run")
   (@outer, @table, @done) = (proof_only(@runs), proof_only([]), proof_only(0))
   @runs.size - 1
