@@ -7,7 +7,7 @@
 
 part matching, proofs/matching, proofs/runs
 
-import ./budget { Budget, TooLarge, max_states }
+import ./budget { Budget, TooLarge, max_runs, max_states }
 import ./format { Place, Slot }
 import ./path { Link, Pattern, Step, links_cover }
 import ./shape { Shape, count_tables, find_field, shape_at, slots_are_smaller }
@@ -210,8 +210,11 @@ type Builder {
   // The table has no runs from this slot on.
   done: ProofOnly<Size> = proof_only(0),
 }
-  claim @runs == @outer + @table and @runs.size <= @capacity
+  claim @runs == @outer + @table
+    and @runs.size <= @capacity
+    and @capacity + @budget.room <= max_runs
   claim @depth <= @outer.size and (@outer.size == 0 or not @outer[@outer.size - 1].is_whole)
+  claim @outer.size == 0 or @outer[@outer.size - 1].depth < @depth
   claim @done <= no_end and are_in_order(@table, @depth, 0, @done)
 
 spec fn Builder.room(self) -> Int { @capacity + @budget.room }
@@ -369,6 +372,7 @@ spec fn closed(inner: [Run], keeps_empty: Bool) -> Kept {
 // If the run at `last` ends the table, and differs from its neighbor only in its slots, this makes
 // one run of the two.
 inline fn Builder.join_alike(edit self, last: Size) {
+  proved require @outer.size <= last
   claim @continues(old self) and @done == old @done
   claim every slot in 0..no_end { kept_of(@table, slot) == kept_of(old @table, slot) }
 
@@ -379,9 +383,18 @@ inline fn Builder.join_alike(edit self, last: Size) {
       and earlier + 1 + run.inner_size == last
       and @runs[last] == Run { ..run, start: run.end, end }
       and @runs[earlier + 1..last] == @runs[last + 1..] {
+    proof stay_below(@table, @depth, 0, @done)
+    prove @outer.size <= earlier by {
+      if earlier + 1 < @outer.size {
+        prove @runs[@outer.size - 1] == @runs[last + 1..][@outer.size - 2 - earlier]
+      }
+    }
+
+    proof joins(@table, @depth, 0, @done, earlier - @outer.size, last - @outer.size)
+    spec table = joined(@table, earlier - @outer.size, last - @outer.size)
     @runs[earlier].end = end
     @runs.truncate(last)
-    @table = proof_only(@runs[@outer.size..])
+    @table = proof_only(table)
   }
 }
 

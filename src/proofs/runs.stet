@@ -155,6 +155,49 @@ proof fn lengthens(runs: [Run], depth: Int, from: Int, start: Int, end: Size) {
   if after < runs.size { lengthens(runs[after..], depth, runs[0].end, start, end) }
 }
 
+// No run is above its table.
+proof fn stay_below(runs: [Run], depth: Int, from: Int, to: Int) {
+  require are_in_order(runs, depth, from, to)
+  decreases runs.size
+  claim every at in 0..runs.size { runs[at].depth >= depth }
+
+  if runs.size > 0 {
+    stay_below(runs[1..1 + runs[0].inner_size], depth + 1, 0, no_end)
+    stay_below(runs[1 + runs[0].inner_size..], depth, runs[0].end, to)
+  }
+}
+
+spec fn joined(runs: [Run], earlier: Int, last: Int) -> [Run] {
+  require 0 <= earlier < last < runs.size
+
+  runs[..last].with_item_at(earlier, Run { ..runs[earlier], end: runs[last].end })
+}
+
+// Joining a table's last two runs, which differ only in their slots.
+proof fn joins(runs: [Run], depth: Int, from: Int, to: Int, earlier: Int, last: Int) {
+  require are_in_order(runs, depth, from, to), 0 <= earlier < last < runs.size
+  require runs[earlier].depth == depth, earlier + 1 + runs[earlier].inner_size == last
+  require runs[last] == Run { ..runs[earlier], start: runs[earlier].end, end: runs[last].end }
+  require runs[earlier + 1..last] == runs[last + 1..]
+  decreases runs.size
+
+  spec shorter = joined(runs, earlier, last)
+  claim are_in_order(shorter, depth, from, to)
+  claim every slot in 0..no_end { kept_of(shorter, slot) == kept_of(runs, slot) }
+
+  after = 1 + runs[0].inner_size
+  stay_below(runs[1..after], depth + 1, 0, no_end)
+  if earlier > 0 {
+    prove after <= earlier by {
+      if earlier < after { prove runs[1..after][earlier - 1].depth > depth }
+    }
+
+    joins(runs[after..], depth, runs[0].end, to, earlier - after, last - after)
+    prove shorter[after..] == joined(runs[after..], earlier - after, last - after)
+    prove shorter[1..after] == runs[1..after]
+  }
+}
+
 // Closing a run keeps the places that its inner runs do, and opens no others.
 proof fn closing(inner: [Run], keeps_empty: Bool) {
   require inner.size != 1 or inner[0].inner_size == 0
