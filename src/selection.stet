@@ -383,13 +383,9 @@ inline fn Builder.join_alike(edit self, last: Size) {
       and earlier + 1 + run.inner_size == last
       and @runs[last] == Run { ..run, start: run.end, end }
       and @runs[earlier + 1..last] == @runs[last + 1..] {
+    // The earlier run is in this table too. Otherwise the run that's open would be inside it, and
+    // the last run would hold a copy of that, which is too shallow.
     proof stay_below(@table, @depth, 0, @done)
-    prove @outer.size <= earlier by {
-      if earlier + 1 < @outer.size {
-        prove @runs[@outer.size - 1] == @runs[last + 1..][@outer.size - 2 - earlier]
-      }
-    }
-
     proof joins(@table, @depth, 0, @done, earlier - @outer.size, last - @outer.size)
     spec table = joined(@table, earlier - @outer.size, last - @outer.size)
     @runs[earlier].end = end

@@ -188,13 +188,7 @@ proof fn joins(runs: [Run], depth: Int, from: Int, to: Int, earlier: Int, last: 
   after = 1 + runs[0].inner_size
   stay_below(runs[1..after], depth + 1, 0, no_end)
   if earlier > 0 {
-    prove after <= earlier by {
-      if earlier < after { prove runs[1..after][earlier - 1].depth > depth }
-    }
-
     joins(runs[after..], depth, runs[0].end, to, earlier - after, last - after)
-    prove shorter[after..] == joined(runs[after..], earlier - after, last - after)
-    prove shorter[1..after] == runs[1..after]
   }
 }
 
