@@ -164,6 +164,11 @@ pub inline fn later_runs(runs: [Run]) -> [Run] {
   runs[1 + inner_runs(runs).size..]
 }
 
+// Whether a table's runs keep all of it.
+inline fn has_every_slot(runs: [Run]) -> Bool {
+  runs is [only] and only.is_whole and only.start == 0 and only.end == no_end
+}
+
 fn Outline.of(runs: [Run], depth: ProofOnly<Size>) -> Outline {
   proved require are_in_order(runs, depth, 0, no_end)
   claim result.describes(runs)
@@ -241,8 +246,9 @@ inline fn Builder.new(guess: Size, budget: Budget) -> Builder fails TooLarge {
       and result.room() == budget.room
   }
 
-  var builder = Builder { budget }
-  builder.grow_to(min(guess, 256))
+  var builder = Builder { capacity: min(guess, 256), budget }
+  builder.budget.hold(builder.capacity)
+  builder.runs.reserve(builder.capacity)
   builder
 }
 
@@ -255,7 +261,7 @@ inline fn Builder.make_room(edit self, count: Size) fails TooLarge {
   if needed > @capacity { @grow_to(needed + @runs.size / 4 + 8) }
 }
 
-inline fn Builder.grow_to(edit self, capacity: Int) fails TooLarge {
+fn Builder.grow_to(edit self, capacity: Int) fails TooLarge {
   proved require capacity >= @capacity
   claim @has_grown(old self) and (fails or @capacity == capacity)
 
@@ -345,7 +351,7 @@ inline fn Builder.close(edit self, opened: Size, keeps_empty: Bool, before: Proo
   (@outer, @table, @done) =
     (proof_only(before.outer), proof_only(before.table), proof_only(before.done))
   inner = @runs[opened + 1..]
-  if inner is [only] and only.is_whole and only.start == 0 and only.end == no_end {
+  if has_every_slot(inner) {
     (start, end) = (@runs[opened].start, @runs[opened].end)
     @runs.truncate(opened)
     @add_whole(start, end)
@@ -442,16 +448,19 @@ fn everything(edit budget: Budget) -> Selection fails TooLarge {
   Selection { runs, outline }
 }
 
+inline fn copy_of(selection: Selection, edit budget: Budget) -> Selection fails TooLarge {
+  budget.work(selection.runs.size)
+  budget.hold(selection.runs.size)
+  selection
+}
+
 // A merge writes the same runs, at the same cost, whichever selection comes first.
 pub fn union(a: Selection, b: Selection, edit budget: Budget) -> Selection fails TooLarge {
   claim if succeeds { is_merged(:union, result.kept(), a.kept(), b.kept()) }
   claim if succeeds { result.is_paid_for(old budget, budget) }
 
-  if a.runs.is_empty() or b.runs.is_empty() {
-    budget.work(a.runs.size + b.runs.size)
-    budget.hold(a.runs.size + b.runs.size)
-    return if a.runs.is_empty() { b } else { a }
-  }
+  if a.runs.is_empty() { return copy_of(b, edit budget) }
+  if b.runs.is_empty() { return copy_of(a, edit budget) }
 
   var builder = Builder.new(a.runs.size + b.runs.size, budget)
   builder.add_union(a.runs, b.runs)
@@ -461,6 +470,9 @@ pub fn union(a: Selection, b: Selection, edit budget: Budget) -> Selection fails
 pub fn intersection(a: Selection, b: Selection, edit budget: Budget) -> Selection fails TooLarge {
   claim if succeeds { is_merged(:intersection, result.kept(), a.kept(), b.kept()) }
   claim if succeeds { result.is_paid_for(old budget, budget) }
+
+  if has_every_slot(a.runs) { return copy_of(b, edit budget) }
+  if has_every_slot(b.runs) { return copy_of(a, edit budget) }
 
   var builder = Builder.new(a.runs.size + b.runs.size, budget)
   builder.add_intersection(a.runs, b.runs)

@@ -90,13 +90,13 @@ test "an intersection keeps a table that both sides go into" {
   expect outline(intersection(of("rooms.2.beds"), of("rooms.*.name"), edit budget).runs) == "1(2())"
 }
 
-type Choice = Int where 0 <= it < 8
+type Choice = Int where 0 <= it < 9
 type Choices = List<Choice> where it.size <= 8
 type Few = Int where 0 <= it <= 60
 
 fn sample(choices: Choices) -> Selection {
   paths =
-    "name rooms.1 rooms.2.beds rooms.4.name rooms.*.name rooms.*.beds host.name -**.name".words()
+    "name rooms.1 rooms.2.beds rooms.4.name rooms.*.name rooms.*.beds host.name -**.name *".words()
       .list()
   var parts = choices.map(choice => of(paths[choice])), budget = Budget {}
   union_of(edit parts, edit budget)
