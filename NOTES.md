@@ -1,10 +1,7 @@
 # Notes
 
 ## Open questions about the spec
-- **Should compiling a mask have a limit?** It has none, so valid paths can use up a program's memory: 17 KB of them took 1.4 GB on the hotel schema (see README.md). For now the caller has to limit them. A limit on a mask's size would make that safe by default, but `mask`, `combine` and `intersect` would then refuse some valid requests.
-- **Should `-**.email` remove fields that the mask's schema doesn't know?** Here it doesn't. If a later version adds `email` to a room, an older program's `*, -**.email` passes it on, unless that program calls `check`, which refuses the listing. Dropping unknown fields would close that, but every record under a `**` exclusion would have to be opened, and couldn't move as a block.
-- **Does an exclusion survive when masks are combined?** The spec says that an exclusion beats an inclusion, and doesn't say whether that holds across masks. Here it does: combining `*, -host.email` with `host` still hides the e-mail address. The other reading, "whatever either mask would keep", would let any caller undo an exclusion.
-- **Which record format?** The spec names none, so the package defines its own, and has a writer and a reader for it.
+None.
 
 ## Rules that must always hold
 1. Every field that I selected reads exactly as it did in the original, at the same path.
@@ -13,10 +10,17 @@
 4. Applying two masks in turn gives the same bytes as applying their intersection.
 5. A valid listing is trimmed to a valid listing, of exactly the size that was calculated, and never larger than the original.
 6. A damaged listing or a bad path never crashes my program, and a misspelled path is never ignored.
+7. No list of paths, and no pair of masks, can use up my program's memory. Compiling, combining or intersecting uses at most 100 MB beyond what it was given, or refuses the mask as too large.
+8. If I get a mask, it keeps exactly what I asked for, and obeys every exclusion. Nothing is left out to make it fit.
+9. Whether a request is refused doesn't depend on the order of its paths, on which of two masks comes first, or on the machine.
 
 ## Other rules
+- An exclusion survives when masks are combined: `*, -supplier.email` combined with `supplier` still hides the e-mail address.
+- The record format is the package's own.
+- A mask's promises cover the fields that its schema knows. A later schema's field may pass through inside a block, and `check` refuses such a listing. README.md has to say so.
+- Too much work counts as too large, even if the mask would be small. So on a very deep schema, a misspelled path such as `**.1.txet` may be refused as too large, and not as a bad path. So is a malformed path of over 100,000 bytes.
 - An intersection remembers both masks' exclusions, so combining it with a third mask can't undo them.
-- Masks for different schemas can't be combined or intersected. Schemas with the same fields count as the same.
+- Masks for different schemas can't be combined or intersected, and are refused for that however large they are. Schemas with the same fields count as the same.
 - A mask that keeps nothing gives an empty listing of 5 bytes.
 - `-supplier` removes the record, and `-supplier.*` leaves it empty.
 - A list ends at its last item that's present, so trimming or encoding can shorten it.

@@ -47,7 +47,7 @@ demo/main.stet trims a hotel for a map and for a detail page. To try paths of yo
 | Call | What it does |
 |-|-|
 | `Schema.hotel()`, `Schema.new(fields)` | The schema in src/hotel.stet, or one of your own, written in the same way |
-| `schema.mask(paths)` | Compiles a mask |
+| `schema.mask(paths)` | Compiles a mask, unless a path is bad or the mask is too large |
 | `mask.trim(listing)` | Returns the trimmed listing |
 | `mask.trimmed_size(listing)` | Returns its exact size |
 | `mask.trim_into(listing, edit buffer)` | Writes it to your buffer in one pass, and returns its size |
@@ -59,9 +59,28 @@ demo/main.stet trims a hotel for a map and for a detail page. To try paths of yo
 
 Where input comes from outside:
 - **Check a listing once, as it comes in.** Trimming checks only the tables that it rebuilds, so damage inside a block is copied. So is a field from a later version of the schema, if its record is selected whole or by a final `*`, and `-**.email` doesn't remove one, even if it's named `email`. `check` refuses such fields, and damage that breaks the format. There's no checksum, so it can't see other damage, such as a changed offset that moves an excluded text into the kept one before it.
-- **Limit the paths that a stranger may send, or they can use up your memory.** The package sets no limit, and positions multiply with each level of nested lists. Paths without positions don't.
-  - The hotel schema has two levels, so the cost grows as the square of the number of paths. Of the form `**.7.**.amount`, 100 took 10 ms and 17 MB to compile, 1,000 took 0.6 s and 1.4 GB, and 2,000 took 5.6 GB.
-  - With many levels, one path is enough. On replies that are nested 14 deep, `**.1.text` took 0.8 GB, and each further level triples that. For such a schema, refuse positions.
+- **Handle `TooLarge` if a stranger sends the paths.** They can't use up your memory, but their mask may be refused.
+
+## How large a mask may be
+`mask`, `combine` and `intersect` each return the right mask or fail with `TooLarge`, which is a different type from `BadPath` and `DifferentSchemas`. Either way, a call uses at most 100 MB beyond what you gave it. Nothing is left out of a mask to make it fit, and a refusal leaves your masks as they were.
+
+A mask is made of *runs*, each a range of neighboring fields or items that are treated alike. A call is refused if it needs more than:
+
+| Limit | What counts |
+|-|-|
+| Room for 1,500,000 runs at once, which is 60 MB | The mask, the parts that it's being made from, and up to a quarter more to grow into. A path takes about 12, or more if it matches in many places |
+| 50,000,000 steps, which is about 0.4 s | Reading a byte of a path, trying it on a field, and merging or copying a run |
+| 100,000 bytes in one path | |
+| 20,000 open matches of one path | One for each level of the schema that it has gone into, and more if `**` lets it match in several ways |
+
+These are counted and not measured, so the outcome doesn't depend on the machine. Nor does it depend on the order of the paths, or on which of two masks comes first. A list that's too large and also has a bad path may be refused for either reason. The limit is for one call, so how many masks you keep, or make at once, is up to you.
+
+On the hotel schema these are never refused:
+- Up to 100 paths of up to 200 bytes each, in one list or spread over masks that are then combined or intersected.
+- Up to 10,000 paths such as `reviews.N.text`, whose positions are all in the same list.
+- The 2,000 paths that name each of 20 rates in each of 100 rooms.
+
+What reaches the limit is positions in nested lists, since they multiply. `**.N.**.amount` names both a room and a rate, and 350 such paths are accepted where 400 aren't. On replies that are nested 12 deep, the one path `**.1.text` is refused.
 
 ## The format
 A value is a tag byte and its contents. Numbers are little-endian, and a listing is one record of less than 4 GiB.
@@ -93,8 +112,9 @@ These hold for every schema, path and listing, of the tuned code that a caller r
 
 **Masks**
 - A mask keeps exactly the fields that some inclusion reaches and no exclusion covers, in whatever order the paths come. That starts from the paths' text, with `*` and `**` as in the table above.
-- A list of paths is refused exactly when one of them is malformed or matches nothing.
-- `combine` keeps what either mask keeps unless either excludes it, and `intersect` keeps what both keep. Both remember every exclusion, and both fail only if the schemas differ.
+- A list with a path that's malformed or matches nothing is always refused, and no other list is refused as having a bad path.
+- `combine` keeps what either mask keeps unless either excludes it, and `intersect` keeps what both keep. Both remember every exclusion, and both fail with `DifferentSchemas` exactly when the schemas differ.
+- No mask has more than 1,500,000 runs. Which requests are refused as too large is only tested.
 - `get` reads the field that a mask would find at the same path. It refuses a path exactly when that doesn't name one field.
 
 **Bytes,** whenever `trim` returns, even from a damaged listing
@@ -108,11 +128,13 @@ These hold for every schema, path and listing, of the tuned code that a caller r
 **Valid and damaged listings**
 - `check` and `decode` accept exactly the listings that follow the format and the schema.
 - A listing that `check` accepts is never refused by `get` or by a mask of that schema, and is trimmed to one that `check` accepts. Trimming refuses a listing only if a value that the mask goes into isn't a sound table.
-- Every call of a Schema or a Mask ends, and none panics. The `panic` lines in the source are proved to be out of reach. That leaves out running out of memory, or out of stack: recursion goes as deep as your schema does, and isn't proved to fit. In a program, 200,000 levels did, and 400,000 didn't.
+- Every call of a Schema or a Mask ends, and none panics. The `panic` lines in the source are proved to be out of reach. That leaves out running out of memory, or out of stack: recursion goes as deep as your schema does, and isn't proved to fit. In a program, 200,000 levels did, and 400,000 didn't. A path that goes more than 20,000 levels down is refused as too large.
 
 The proofs rest on definitions that a reviewer has to read: `covers` and `leads_to` in src/path.stet for a path, `is_table` and `value_at` in src/format.stet and `is_valid` in src/check.stet for the format, and `reads_as` in src/reader.stet for a decoded value. The trimmer is proved to give the bytes of a plain model in src/model.stet, and src/laws.stet proves the promises of that model. Nothing above depends on a check at run time.
 
 ## What's only tested
+- That making a mask stays within 100 MB and 2 seconds. test/memory.sh measures the built package on known and random requests, and the most seen in 3,000 more was 78 MB.
+- That the requests listed above are never too large, and that order doesn't affect a refusal. tests/limit.tests tries the costliest forms that are known, and test/memory.sh shuffles lists that are just at the limit.
 - That `encode` writes a valid listing that decodes to your value, and which values it refuses.
 - What a failure says: which path, which byte and which kind of damage.
 - That a subtree that's wholly selected moves as one block. The bytes would be the same if it didn't. A record whose fields are all named one by one doesn't count, so its table is rebuilt.

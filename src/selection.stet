@@ -237,7 +237,7 @@ spec fn Builder.has_added(self, before: Builder, start: Int, end: Int, kept: Kep
   }
 }
 
-// `guess` is at the number of runs. A large one is cut down, since what's unused is paid for too.
+// `guess` is the likely number of runs. A large one is cut down, since unused room is paid for too.
 inline fn Builder.new(guess: Size, budget: Budget) -> Builder fails TooLarge {
   claim if succeeds {
     result.runs.size == 0
