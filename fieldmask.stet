@@ -184,6 +184,7 @@ pub fn Schema.mask(self, paths: [Str]) -> Mask fails BadPath | TooLarge {
   }
 
   var inclusions = List<Selection>(), exclusions = List<Selection>(), budget = Budget {}
+  inclusions.reserve(min(paths.size, 64))  // More than that waits until it has been paid for.
   for index, path in paths {
     invariant every done in paths[..index] { is_well_formed(done) and reaches(done, root, :here) }
     invariant every each in inclusions { each.fits(root) }

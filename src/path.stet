@@ -182,6 +182,7 @@ pub fn parse(path: Str) -> Pattern fails BadPath {
   }
 
   var links = List<Link>(), is_deep = false
+  links.reserve(8)
   for word in path.trim_prefix("-").split('.') {
     invariant is_well_formed(path) == every left in _rest.remaining() { is_word(left) }
     invariant every all: List<Link> {
