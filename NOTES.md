@@ -13,6 +13,9 @@ None.
 7. No list of paths, and no pair of masks, can use up my program's memory. Compiling, combining or intersecting uses at most 100 MB beyond what it was given, or refuses the mask as too large.
 8. If I get a mask, it keeps exactly what I asked for, and obeys every exclusion. Nothing is left out to make it fit.
 9. Whether a request is refused doesn't depend on the order of its paths, on which of two masks comes first, or on the machine.
+10. An update never changes, adds or removes a field that the mask excludes or doesn't keep, and no byte of such a field in the changes reaches the result.
+11. After an update, every field that the mask keeps whole reads exactly as it does in the changes.
+12. No changes, however damaged, crash my program or turn a valid listing into an invalid one, and an updated listing has exactly the size that was calculated.
 
 ## Other rules
 - An exclusion survives when masks are combined: `*, -supplier.email` combined with `supplier` still hides the e-mail address.
@@ -28,3 +31,9 @@ None.
 - A record has fewer than 2^32 fields. `Schema.new` refuses a further one as a bad name.
 - If `trim_into` fails, the buffer may hold some of the kept fields, but nothing of the others.
 - Every NaN is decoded and encoded as the same NaN. Trimming keeps its bytes.
+- In an update, a field that trimming would keep is taken from the changes, or removed if it's absent there. Whatever the changes hold for another field is ignored, and isn't an error.
+- A record or list that the mask keeps in part is in the result if the changes have it, or if it holds a stored field that the mask doesn't keep, at any depth. The listing itself always stays.
+- An update matches list items by position, and never moves one. README.md has to warn that reordering items leaves their excluded fields behind.
+- The changes are checked in full, and the stored listing as far as trimming checks one. A failure for damage says which has it, and names the changes if both do.
+- An update whose result would be 4 GiB or more is refused with a failure of its own, and so is a request for its size. Any other fits in a buffer as large as both inputs together.
+- After an update fails, the buffer holds nothing of either input that isn't part of the result.
