@@ -23,6 +23,7 @@ import ./src/selection {
 }
 import ./src/shape
 import ./src/trim as trimming
+import ./src/update as updating
 import ./src/value
 import ./src/writer
 
@@ -37,6 +38,8 @@ pub type Damaged = format.Damaged
 pub type Damage = format.Damage
 pub type NoRoom = trimming.NoRoom
 pub type TooLarge = limits.TooLarge
+pub type DamagedInput = updating.DamagedInput
+pub type ResultTooLarge = updating.ResultTooLarge
 
 // The names and types of a listing's fields. Copies share their memory.
 pub type Schema { root: Frozen<Shape> }
@@ -329,4 +332,10 @@ pub fn Mask.trim_into(self, listing: [u8], edit output: [u8]) -> Size fails Dama
 
   proof model.never_grows(@plan.kept(), listing)
   trimming.write(@plan, listing, edit output)
+}
+
+// The exact size of a stored listing once it's updated from the changes.
+pub fn Mask.updated_size(self, stored: [u8], changes: [u8]) -> Size
+    fails DamagedInput | ResultTooLarge {
+  updating.measure(@plan, @schema.root.value, stored, changes)
 }
