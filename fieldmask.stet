@@ -1,4 +1,4 @@
-// Trims nested binary listings down to the fields that a caller asks for.
+// Trims nested binary listings down to the fields that a caller asks for, and puts fields back.
 
 pub module
 
@@ -334,8 +334,28 @@ pub fn Mask.trim_into(self, listing: [u8], edit output: [u8]) -> Size fails Dama
   trimming.write(@plan, listing, edit output)
 }
 
-// The exact size of a stored listing once it's updated from the changes.
+// Returns the stored listing with the mask's fields taken from the changes, or removed if they're
+// absent there. The changes are checked in full, and the stored listing as far as `trim` checks
+// one.
+pub fn Mask.update(self, stored: [u8], changes: [u8]) -> List<u8>
+    fails DamagedInput | ResultTooLarge {
+  var output = List.filled(@updated_size(stored, changes), u8(0))
+  updating.write(@plan, stored, changes, edit output)
+  output
+}
+
+// The exact size of what `update` returns. It's never more than both inputs together.
 pub fn Mask.updated_size(self, stored: [u8], changes: [u8]) -> Size
     fails DamagedInput | ResultTooLarge {
   updating.measure(@plan, @schema.root.value, stored, changes)
+}
+
+// Writes what `update` returns at the start of `output`, and returns its size. It measures first,
+// so if it fails, it has written nothing.
+pub fn Mask.update_into(self, stored: [u8], changes: [u8], edit output: [u8]) -> Size
+    fails DamagedInput | ResultTooLarge | NoRoom {
+  size = @updated_size(stored, changes)
+  if size > output.size { fail NoRoom {} }
+  updating.write(@plan, stored, changes, edit output[..size])
+  size
 }

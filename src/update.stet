@@ -73,6 +73,93 @@ fn measure_table(runs: [Run], stored: Encoded, changes: [u8]) -> Size fails Dama
   if slot_count == 0 and changes.is_empty() { 0 } else { header_size(slot_count) + values }
 }
 
+// Writes the updated listing, into exactly the room that `measure` asked for.
+pub fn write(plan: Selection, stored: [u8], changes: [u8], edit output: [u8]) {
+  _ = write_table(plan.runs, stored, changes, edit output)
+}
+
+// Writes a table that's kept in part at the start of `output`, and returns its size.
+fn write_table(runs: [Run], stored: [u8], changes: [u8], edit output: [u8]) -> Size {
+  slot_count = updated_slot_count(runs, stored, changes)
+  if slot_count == 0 and changes.is_empty() { return 0 }
+
+  (in_stored, in_changes) = (Source.of(stored), Source.of(changes))
+  output[0] = 0
+  var rest = runs, done: Slot = 0, size = header_size(slot_count)
+  while done < slot_count {
+    span = first_span(rest, done, slot_count)
+    if span.origin is :both {
+      for slot in done..span.end {
+        output.store_le32(offset_position(slot), u32(size))
+
+        // allow(deep-input): runs are no deeper than their schema.
+        size += write_table(
+          span.inner,
+          in_stored.field(slot),
+          in_changes.field(slot),
+          edit output[size..],
+        )
+      }
+    } else {
+      source = if span.origin is :changes { in_changes } else { in_stored }
+      size = write_block(source, done, span.end, size, edit output)
+    }
+
+    (done, rest) = (span.end, span.later)
+  }
+
+  output.store_le32(offset_position(slot_count), u32(size))
+  size
+}
+
+// Moves the slots from `first` up to `end` as one block, to `size`. Returns where they end.
+inline fn write_block(
+  source: Source,
+  first: Slot,
+  end: Slot,
+  size: Size,
+  edit output: [u8],
+) -> Size {
+  from = source.offset(first)
+  for slot in first..end {
+    output.store_le32(offset_position(slot), u32(size + source.offset(slot) - from))
+  }
+
+  block = source.block(first, end)
+  output[size..size + block.size].copy_from(block)
+  size + block.size
+}
+
+// A table's values come after its offsets, so its last slot has to be found before they're written.
+fn updated_slot_count(runs: [Run], stored: [u8], changes: [u8]) -> Slot {
+  (in_stored, in_changes) = (Source.of(stored), Source.of(changes))
+  width = max(in_stored.slot_count, in_changes.slot_count)
+  var rest = runs, done: Slot = 0, slot_count: Slot = 0
+  while done < width {
+    span = first_span(rest, done, width)
+    if span.origin is :both {
+      for slot in reverse done..span.end {
+        // A table that the changes lack stays only for the stored fields that are left in it.
+        // allow(deep-input): runs are no deeper than their schema.
+        if in_changes.field(slot).is_empty()
+            and updated_slot_count(span.inner, in_stored.field(slot), []) == 0 {
+          continue
+        }
+
+        slot_count = slot + 1
+        break
+      }
+    } else {
+      source = if span.origin is :changes { in_changes } else { in_stored }
+      slot_count = source.end_of_present(done, span.end) else slot_count
+    }
+
+    (done, rest) = (span.end, span.later)
+  }
+
+  slot_count
+}
+
 // Which input a slot's value comes from.
 type Origin = stored | changes | both
 

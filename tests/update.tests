@@ -1,4 +1,5 @@
-import fieldmask { Damaged, DamagedInput, Mask, Schema, Value }
+import fieldmask { Damaged, DamagedInput, Mask, NoRoom, Schema, Value }
+import ../demo/sample
 
 fn mask(paths: Str) -> Mask { Schema.hotel().mask(paths.words().list()) }
 
@@ -21,14 +22,127 @@ const name_at = 56
 
 fn without_last_byte(bytes: [u8]) -> List<u8> { copy bytes[..bytes.size - 1] }
 
-fn expect_refusal(by: Mask, stored: [u8], changes: [u8], failure: DamagedInput) {
-  expect by.updated_size(stored, changes) fails DamagedInput(found) and found == failure
+fn review(score: Int? = none, text: Text? = none, email: Text? = none) -> Value {
+  var fields = List<(Text, Value)>()
+  if score is some(points) { fields.push(("score", :int(points))) }
+  if text is some(words) { fields.push(("text", :text(words))) }
+  if email is some(address) { fields.push(("email", :text(address))) }
+  :record(fields)
 }
 
-test "an update's size is known in advance" {
+fn amenities(names: Str) -> List<u8> {
+  listing([("amenities", :list(names.words().map(name => some(Value.text(name)))))])
+}
+
+// The result as text, once all three calls have agreed on it.
+fn updated(by: Mask, stored: [u8], changes: [u8]) -> Text {
+  result = by.update(stored, changes)
+  expect by.updated_size(stored, changes) == result.size
+
+  var buffer = List.filled(result.size + 40, u8(0xaa))
+  expect by.update_into(stored, changes, edit buffer) == result.size
+  expect buffer == result + List.filled(40, u8(0xaa))
+  "{Schema.hotel().decode(result)}"
+}
+
+fn expect_refusal(by: Mask, stored: [u8], changes: [u8], failure: DamagedInput) {
+  expect by.updated_size(stored, changes) fails DamagedInput(found) and found == failure
+  expect by.update(stored, changes) fails DamagedInput(found) and found == failure
+
+  var buffer = List.filled(200, u8(0xaa))
+  expect by.update_into(stored, changes, edit buffer) fails DamagedInput(found) and found == failure
+  expect buffer.all(byte => byte == 0xaa)
+}
+
+test "the mask's fields come from the changes, and the others stay as stored" {
   changes = listing([("id", :int(8)), price(9_900, "USD"), ("stars", :int(4))])
-  expect mask("price.amount stars").updated_size(tejo(), changes) == 74
+  by = mask("price.amount stars")
+  expect updated(by, tejo(), changes)
+    == `{id: 7, price: {amount: 9900, currency: "EUR"}, name: "Tejo", stars: 4}`
+  expect by.updated_size(tejo(), changes) == 74
+
+  var buffer = List.filled(74, u8(0))
+  expect by.update_into(tejo(), changes, edit buffer) == 74
+  expect by.update_into(tejo(), changes, edit buffer[..each(0..74)]) fails NoRoom {}
+}
+
+test "a field that's absent from the changes is removed" {
+  expect updated(mask("price"), tejo(), listing([price(9_900)]))
+    == `{id: 7, price: {amount: 9900}, name: "Tejo"}`
+  expect updated(mask("price.amount"), tejo(), listing([]))
+    == `{id: 7, price: {currency: "EUR"}, name: "Tejo"}`
+  expect updated(mask(each("price", "price.amount price.currency")), tejo(), listing([]))
+    == `{id: 7, name: "Tejo"}`
+}
+
+test "the listing itself stays, even if it's left empty" {
   expect mask("*").updated_size(tejo(), listing([])) == 5
+  expect updated(mask("*"), tejo(), listing([])) == `{}`
+}
+
+test "a record that's kept in part is there if the changes have it" {
+  changes = listing([price(currency: "USD")])
+  expect updated(mask("price.amount"), listing([("id", :int(7))]), changes) == `{id: 7, price: {}}`
+  expect updated(mask("price.amount"), listing([price()]), listing([])) == `{}`
+  expect mask("-price").update(tejo(), changes) == tejo()
+}
+
+test "an excluded field stays at its position, and holds its item and its list in place" {
+  by = mask("reviews").combine(mask("-**.email"))
+  stored = listing([
+    (
+      "reviews",
+      :list([
+        review(9, email: "a@mail.example"),
+        review(8),
+        review(7, email: "c@mail.example"),
+        review(6),
+      ]),
+    ),
+  ])
+  changes = listing([("reviews", :list([review(1, email: "x@mail.example")]))])
+  expect updated(by, stored, changes)
+    == `{reviews: [{score: 1, email: "a@mail.example"}, _, {email: "c@mail.example"}]}`
+  expect by.updated_size(stored, changes) == 147
+  expect updated(by, stored, listing([]))
+    == `{reviews: [{email: "a@mail.example"}, _, {email: "c@mail.example"}]}`
+}
+
+test "a list grows with absent items in the gap, and ends at its last present item" {
+  (stored, changes) = (amenities("pool"), amenities("a b c spa"))
+  by = mask("amenities.3")
+  expect updated(by, stored, changes) == `{amenities: ["pool", _, _, "spa"]}`
+  expect by.update(by.update(stored, changes), listing([])) == stored
+  expect mask("amenities.4000000000").update(stored, changes) == stored
+}
+
+test "a detail page adds its fields to those that the map fetched" {
+  whole = listing([
+    ("id", :int(7)),
+    price(12_900),
+    ("name", :text("Tejo")),
+    ("reviews", :list([review(9, "a"), review(text: "b")])),
+  ])
+  (map, detail) = (mask("id price"), mask("name reviews.*.score"))
+  expect updated(detail, map.trim(whole), detail.trim(whole))
+    == `{id: 7, price: {amount: 12900}, name: "Tejo", reviews: [{score: 9}, {}]}`
+  expect detail.update(map.trim(whole), detail.trim(whole)) == map.combine(detail).trim(whole)
+}
+
+test "a manager can't overwrite the commission" {
+  editable = mask("*").intersect(mask("* -supplier.commission"))
+  stored = listing([("supplier", :record([("commission", :float(0.25))]))])
+  changes = listing([("supplier", :record([("name", :text("Us")), ("commission", :float(0.0))]))])
+  expect updated(editable, stored, changes) == `{supplier: {name: "Us", commission: 0.25}}`
+  expect updated(editable, listing([]), changes) == `{supplier: {name: "Us"}}`
+  expect editable.update(stored, listing([])) == stored
+}
+
+test "a trimmed copy can be put back, or stored in an empty listing" {
+  whole = Schema.hotel().encode(sample.hotel(7))
+  by = mask(each("*", "-id", "price", "rooms.1.rates.*.price.amount", "* -supplier -**.email"))
+  expect by.update(whole, by.trim(whole)) == whole
+  expect by.update(listing([]), whole) == by.trim(whole)
 }
 
 test "the changes are checked in full, even where the mask doesn't look" {
@@ -64,4 +178,20 @@ test "a stored table that has to be rebuilt is checked, whether or not the chang
   damaged = Damaged { at: price_at, damage: :bad_offsets }
   expect_refusal(mask("price.amount"), stored, each(tejo(), listing([])), :stored(damaged))
   expect mask(each("price", "name")).updated_size(stored, tejo()) == stored.size
+}
+
+test "damage inside a stored block is copied" {
+  var stored = tejo(), expected = listing([("id", :int(7)), price(9_900), ("name", :text("Tejo"))])
+  stored[name_at + 1] = 255
+  expected[expected.size - 4] = 255
+  expect mask("price").update(stored, listing([price(9_900)])) == expected
+}
+
+test "a stored field from a later schema stays, unless trimming would keep it" {
+  older = Schema.new([("a", :int), ("b", :int)])
+  newer = Schema.new([("a", :int), ("b", :int), ("c", :int)])
+  stored = newer.encode(:record([("a", :int(1)), ("b", :int(2)), ("c", :int(3))]))
+  changes = older.encode(:record([("a", :int(4))]))
+  expect "{newer.decode(older.mask(["a", "b"]).update(stored, changes))}" == `{a: 4, c: 3}`
+  expect "{newer.decode(older.mask(["*", "-b"]).update(stored, changes))}" == `{a: 4, b: 2}`
 }
