@@ -1,5 +1,5 @@
-// A slow and obvious version of trimming, written from the spec. It works on decoded values and the
-// words of paths, and shares no code with the package.
+// Slow and obvious versions of trimming and updating, written from the spec. They work on decoded
+// values and the words of paths, and share no code with the package.
 
 import fieldmask { Shape, Value }
 
@@ -34,6 +34,71 @@ pub fn trim(rule: Rule, shape: Shape, value: Value, place: List<Text> = []) -> V
 fn trim_field(rule: Rule, shape: Shape, value: Value, place: List<Text>) -> Value? {
   if is_excluded(rule, place) or not is_included(rule, shape, place) { return none }
   trim(rule, shape, value, place)
+}
+
+// The value at a place after an update. Any of the three may be absent.
+pub fn update(
+  rule: Rule,
+  shape: Shape,
+  stored: Value?,
+  changes: Value?,
+  place: List<Text> = [],
+) -> Value? {
+  if not place.is_empty() and not is_kept(rule, shape, place) { return stored }
+  if shape is not (:record(_) | :list(_)) { return changes }
+  if changes is none and not holds_other_field(rule, shape, stored, place) { return none }
+
+  if shape is :record(fields) {
+    return :record(fields.filter_map(((name, inner)) => {
+      (name, try update(rule, inner, child(stored, name), child(changes, name), place + [name]))
+    }))
+  }
+
+  var items = List.filled_by(max(count_items(stored), count_items(changes)), position => {
+    word = "{position}"
+    update(
+      rule,
+      field_shape(shape, word),
+      child(stored, word),
+      child(changes, word),
+      place + [word],
+    )
+  })
+
+  while items.size > 0 and items[items.size - 1] is none { items.pop() }
+  :list(items)
+}
+
+// Whether a value holds a field that the rule doesn't keep, at any depth.
+fn holds_other_field(rule: Rule, shape: Shape, value: Value?, place: List<Text>) -> Bool {
+  names = if shape is :record(fields) {
+    fields.map(field => field.0)
+  } else {
+    List.filled_by(count_items(value), position => "{position}")
+  }
+
+  names.any(name => {
+    (inner, found) = (field_shape(shape, name), child(value, name))
+    found is not none
+      and (not is_kept(rule, inner, place + [name])
+        or holds_other_field(rule, inner, found, place + [name]))
+  })
+}
+
+fn child(table: Value?, word: Str) -> Value? {
+  match try table {
+    :record(fields) => (try fields.first_where(field => field.0 == word)).1
+    :list(items) => try items.get(try word.to_int())
+    else => none
+  }
+}
+
+fn count_items(value: Value?) -> Size {
+  if value is some(:list(items)) { items.size } else { 0 }
+}
+
+pub fn is_kept(rule: Rule, shape: Shape, place: List<Text>) -> Bool {
+  is_included(rule, shape, place) and not is_excluded(rule, place)
 }
 
 pub fn is_excluded(rule: Rule, place: [Text]) -> Bool {

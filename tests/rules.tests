@@ -1,6 +1,6 @@
 // The rules in NOTES.md, on random schemas, listings and paths.
 
-import fieldmask { Fields, Mask, Schema, Shape, Value }
+import fieldmask { DamagedInput, Fields, Mask, Schema, Shape, Value }
 import random { Rng }
 import ../src/format
 import ../src/path as path_syntax
@@ -314,5 +314,142 @@ test "a damaged listing is refused or trimmed, and one that's still valid is tri
     expect trimmed.size <= damaged.size
     value = world.schema.decode(damaged) catch _ { continue }
     expect trimmed == world.schema.encode(plain.trim(rule, world.root, value))
+  }
+}
+
+// Another listing of the same schema, whose texts and bytes are in no stored one.
+fn random_changes(edit rng: Rng, world: World) -> World {
+  value = random_value(edit rng, world.scale, world.root, ["changed"])
+  World { ..world, value, listing: world.schema.encode(value) }
+}
+
+fn plain_update(rule: Rule, stored: World, changes: Value) -> List<u8> {
+  value = plain.update(rule, stored.root, stored.value, changes) else panic("the listing stays")
+  stored.schema.encode(value)
+}
+
+test "an update gives the plain version's listing, of the calculated size" (seed: u64) {
+  var rng = random.new(seed)
+  scale = each(Scale.all)
+  for _ in 0..scale.rounds {
+    stored = random_world(edit rng, scale)
+    rule = random_rule(edit rng, stored)
+    mask = compile(stored.schema, rule)
+    for value in [random_changes(edit rng, stored).value, :record([])] {
+      changes = stored.schema.encode(value)
+      updated = mask.update(stored.listing, changes)
+      expect updated == plain_update(rule, stored, value)
+      expect mask.updated_size(stored.listing, changes) == updated.size
+
+      var buffer = List.filled(stored.listing.size + changes.size, u8(0xaa))
+      expect mask.update_into(stored.listing, changes, edit buffer[..updated.size - 1]) fails
+      expect buffer.all(byte => byte == 0xaa)
+      size = mask.update_into(stored.listing, changes, edit buffer)
+      expect buffer[..size] == updated and buffer[size..].all(byte => byte == 0xaa)
+    }
+  }
+}
+
+test "after an update, a kept field reads as in the changes, and any other as stored" (seed: u64) {
+  var rng = random.new(seed)
+  scale = each(Scale.all)
+  for _ in 0..scale.rounds {
+    stored = random_world(edit rng, scale)
+    changes = random_changes(edit rng, stored)
+    rule = random_rule(edit rng, stored)
+    updated = compile(stored.schema, rule).update(stored.listing, changes.listing)
+    for (place, _) in leaves(stored.value) + leaves(changes.value) {
+      source = if plain.is_kept(rule, :int, place) { changes.listing } else { stored.listing }
+      path = place.join(".")
+      expect stored.schema.get(updated, path) == stored.schema.get(source, path)
+    }
+
+    for (place, leaf) in leaves(changes.value) {
+      if plain.is_kept(rule, :int, place) { continue }
+      if marker(leaf) is some(bytes) { expect not updated.contains(bytes) }
+    }
+  }
+}
+
+test "an update puts a trimmed copy back, and trims the changes into an empty listing" (seed: u64) {
+  var rng = random.new(seed)
+  scale = each(Scale.all)
+  for _ in 0..scale.rounds {
+    world = random_world(edit rng, scale)
+    mask = compile(world.schema, random_rule(edit rng, world))
+    trimmed = mask.trim(world.listing)
+    expect mask.update(world.listing, trimmed) == world.listing
+    expect mask.update(world.schema.encode(:record([])), world.listing) == trimmed
+  }
+}
+
+test "an update doesn't open a stored subtree that's wholly selected, or not at all" (seed: u64) {
+  var rng = random.new(seed)
+  scale = each(Scale.all)
+  for _ in 0..scale.rounds {
+    stored = random_world(edit rng, scale)
+    changes = random_changes(edit rng, stored).listing
+    rule = random_rule(edit rng, stored)
+    mask = compile(stored.schema, rule)
+
+    var spoiled = copy stored.listing
+    for (place, _) in leaves(stored.value) {
+      for depth in 1..place.size {
+        (shape, start, end) = stored.find(place[..depth])
+        if plain.is_wholly_selected(rule, shape, place[..depth])
+            or not plain.is_kept(rule, shape, place[..depth]) {
+          spoiled[start..end].fill(0xff)
+        }
+      }
+    }
+
+    expect mask.update(spoiled, changes).size == mask.update(stored.listing, changes).size
+  }
+}
+
+fn with_damage(edit rng: Rng, listing: [u8]) -> List<u8> {
+  var damaged = copy listing
+  at = rng.below(damaged.size)
+  damaged[at] = u8.wrap(damaged[at] + rng.below(9) - 4)
+  damaged
+}
+
+test "changes are refused just as `check` refuses them, and any others are applied" (seed: u64) {
+  var rng = random.new(seed)
+  scale = each(Scale.all)
+  stored = random_world(edit rng, scale)
+  changes = random_changes(edit rng, stored).listing
+  rule = random_rule(edit rng, stored)
+  mask = compile(stored.schema, rule)
+  for _ in 0..3 * scale.rounds {
+    damaged = with_damage(edit rng, changes)
+    stored.schema.check(damaged) catch expected {
+      for listing in [stored.listing, with_damage(edit rng, stored.listing)] {
+        expect mask.update(listing, damaged) fails DamagedInput(found)
+          and found == :changes(expected)
+      }
+
+      continue
+    }
+
+    updated = mask.update(stored.listing, damaged)
+    expect updated == plain_update(rule, stored, stored.schema.decode(damaged))
+  }
+}
+
+test "a stored listing is refused just as trimming refuses it" (seed: u64) {
+  var rng = random.new(seed)
+  scale = each(Scale.all)
+  stored = random_world(edit rng, scale)
+  changes = random_changes(edit rng, stored).listing
+  mask = compile(stored.schema, random_rule(edit rng, stored))
+  for _ in 0..5 * scale.rounds {
+    damaged = with_damage(edit rng, stored.listing)
+    _ = mask.trim(damaged) catch expected {
+      expect mask.update(damaged, changes) fails DamagedInput(found) and found == :stored(expected)
+      continue
+    }
+
+    expect mask.update(damaged, changes).size == mask.updated_size(damaged, changes)
   }
 }
