@@ -1,6 +1,7 @@
-// Trims the largest listing that the format allows. It needs 8 GiB of memory, so it is run by hand.
+// Trims and updates the largest listing that the format allows. It needs 8 GiB of memory, so it is
+// run by hand.
 
-import fieldmask { Schema, Value }
+import fieldmask { Mask, ResultTooLarge, Schema, Value }
 
 const largest = 0xffff_ffff
 
@@ -22,6 +23,27 @@ fn is_too_large(schema: Schema, size: Size) -> Bool {
   false
 }
 
+fn count_refusals(mask: Mask, stored: [u8], changes: [u8]) -> Int {
+  var refusals = 0, buffer = List.filled(100, u8(0))
+  _ = mask.updated_size(stored, changes) catch ResultTooLarge(_) { refusals += 1 }
+  _ = mask.update(stored, changes) catch ResultTooLarge(_) { refusals += 1 }
+  _ = mask.update_into(stored, changes, edit buffer) catch ResultTooLarge(_) { refusals += 1 }
+  refusals
+}
+
+fn update_largest(schema: Schema, listing: [u8]) {
+  first = schema.mask(["first"])
+  longer = schema.encode(:record([("first", :text("secrets"))]))
+  confirm(count_refusals(first, listing, longer) == 3, "an update to one byte more is refused")
+  confirm(count_refusals(schema.mask(["*", "-first"]), longer, listing) == 3, "from either input")
+
+  updated = first.update(listing, schema.encode(:record([("first", :text("public"))])))
+  schema.check(updated)
+  confirm(updated.size == largest, "an update can be as large as can be")
+  confirm(schema.get(updated, "first") == :text("public"), "the first field is changed")
+  confirm(schema.get(updated, "last") == :text("tail"), "the last field stays")
+}
+
 fn main() {
   schema = Schema.new([("first", :text), ("video", :bytes), ("last", :text)])
   confirm(is_too_large(schema, largest + 1), "one byte more is refused")
@@ -29,6 +51,7 @@ fn main() {
   listing = schema.encode(listing_of_size(largest))
   confirm(listing.size == largest, "the listing is as large as can be")
   confirm(schema.mask(["*"]).trim(listing) == listing, "all of it can be kept")
+  update_largest(schema, listing)
 
   trimmed = schema.mask(["*", "-first"]).trim(listing)
   schema.check(trimmed)

@@ -1,4 +1,4 @@
-// Trims a listing with 100,000 reviews, by a few paths and by thousands.
+// Trims and updates a listing with 100,000 reviews, by a few paths and by thousands.
 
 import fieldmask { Schema }
 import ../demo/sample
@@ -26,4 +26,11 @@ fn main() {
   confirm(both == sampled.trim(trimmed), "two masks in turn match their intersection")
   confirm(schema.get(both, "reviews.99990.score") == :int(8), "a named review stays")
   confirm(schema.get(both, "reviews.99989") is none, "the others are gone")
+
+  confirm(public.update(listing, trimmed) == listing, "the trimmed copy can be put back")
+  emptied = public.intersect(sampled).update(listing, schema.encode(:record([])))
+  schema.check(emptied)
+  confirm(schema.get(emptied, "reviews.99990.score") is none, "a named review's score is removed")
+  confirm(schema.get(emptied, "reviews.99990.email") is not none, "its address stays")
+  confirm(public.intersect(sampled).update(emptied, both) == listing, "the rest can be put back")
 }
