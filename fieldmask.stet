@@ -10,7 +10,7 @@ part src/promises
 
 import ./src/budget as limits { Budget, max_path_size, max_runs }
 import ./src/check { check_listing, is_valid }
-import ./src/format { Encoded, Place, place_of, value_at }
+import ./src/format { Encoded, Place, max_size, place_of, value_at }
 import ./src/hotel
 import ./src/laws
 import ./src/model { can_trim, trimmed }
@@ -24,6 +24,7 @@ import ./src/selection {
 import ./src/shape
 import ./src/trim as trimming
 import ./src/update as updating
+import ./src/update_model { updated }
 import ./src/value
 import ./src/writer
 
@@ -143,6 +144,19 @@ spec fn Mask.excludes(self, place: Place) -> Bool { not @allowed.has(place) }
 spec fn Mask.accepts(self, listing: [u8]) -> Bool { can_trim(@plan.runs, listing) }
 
 spec fn Mask.trimmed(self, listing: [u8]) -> [u8] { trimmed(@plan.kept(), listing) }
+
+spec fn Mask.updated(self, stored: [u8], changes: [u8]) -> [u8] {
+  updated(@plan.kept(), stored, changes)
+}
+
+// Whether an update finds no damage in either input.
+spec fn Mask.accepts_both(self, stored: [u8], changes: [u8]) -> Bool {
+  @accepts(stored) and is_valid(@schema.root.value, changes)
+}
+
+spec fn Mask.can_update(self, stored: [u8], changes: [u8]) -> Bool {
+  @accepts_both(stored, changes) and @updated(stored, changes).size <= max_size
+}
 
 pub data DifferentSchemas {}
 
@@ -339,6 +353,13 @@ pub fn Mask.trim_into(self, listing: [u8], edit output: [u8]) -> Size fails Dama
 // one.
 pub fn Mask.update(self, stored: [u8], changes: [u8]) -> List<u8>
     fails DamagedInput | ResultTooLarge {
+  claim never panics except ["deep recursion"]
+  claim terminates
+  claim succeeds == @can_update(stored, changes)
+  claim if succeeds { result == @updated(stored, changes) }
+  claim (fails DamagedInput(_)) == not @accepts_both(stored, changes)
+  claim (fails DamagedInput.changes(_)) == not is_valid(@schema.root.value, changes)
+
   var output = List.filled(@updated_size(stored, changes), u8(0))
   updating.write(@plan, stored, changes, edit output)
   output
@@ -347,6 +368,17 @@ pub fn Mask.update(self, stored: [u8], changes: [u8]) -> List<u8>
 // The exact size of what `update` returns. It's never more than both inputs together.
 pub fn Mask.updated_size(self, stored: [u8], changes: [u8]) -> Size
     fails DamagedInput | ResultTooLarge {
+  claim never panics except ["deep recursion"]
+  claim terminates
+  claim succeeds == @can_update(stored, changes)
+  claim if succeeds {
+    result == @updated(stored, changes).size and result <= stored.size + changes.size
+  }
+
+  claim (fails DamagedInput(_)) == not @accepts_both(stored, changes)
+  claim (fails DamagedInput.changes(_)) == not is_valid(@schema.root.value, changes)
+  claim never allocates
+
   updating.measure(@plan, @schema.root.value, stored, changes)
 }
 
@@ -354,6 +386,23 @@ pub fn Mask.updated_size(self, stored: [u8], changes: [u8]) -> Size
 // so if it fails, it has written nothing.
 pub fn Mask.update_into(self, stored: [u8], changes: [u8], edit output: [u8]) -> Size
     fails DamagedInput | ResultTooLarge | NoRoom {
+  claim never panics except ["deep recursion"]
+  claim terminates
+  spec bytes = @updated(stored, changes)
+  claim succeeds == (@can_update(stored, changes) and bytes.size <= output.size)
+  claim if succeeds {
+    result <= output.size
+      and output[..result] == bytes
+      and output[result..] == (old output)[result..]
+  }
+
+  claim if fails { output == old output }
+  claim (fails DamagedInput(_)) == not @accepts_both(stored, changes)
+  claim (fails DamagedInput.changes(_)) == not is_valid(@schema.root.value, changes)
+  claim (fails NoRoom(_)) == (@can_update(stored, changes) and bytes.size > output.size)
+  claim if output.size >= stored.size + changes.size { never fails NoRoom }
+  claim never allocates
+
   size = @updated_size(stored, changes)
   if size > output.size { fail NoRoom {} }
   updating.write(@plan, stored, changes, edit output[..size])

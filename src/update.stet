@@ -2,10 +2,21 @@
 // are read. Everything else is moved in blocks, from the changes if it's selected and from the
 // stored listing if it isn't.
 
-import ./check { check_listing }
-import ./format { Damaged, Encoded, Slot, Table, header_size, max_size, offset_position }
-import ./selection { Run, Selection, inner_runs, later_runs, no_end }
+import ./check { check_listing, is_valid }
+import ./format {
+  Damaged, Encoded, Slot, Table, field, header_size, max_size, offset_position, stored_offset,
+}
+import ./laws
+import ./model { agree_in, agree_outside, can_trim, joined }
+import ./selection {
+  Kept, Run, Selection, are_runs, inner_runs, is_walk, kept_of, later_runs, next_run, no_end,
+  skips_gap,
+}
 import ./shape { Shape }
+import ./update_model {
+  Update, adds_block, adds_slot, boundary, can_enter, has_size, is_source, picks_source, slots_in,
+  stays_within, updated,
+}
 
 // Says which input of an update has the damage.
 pub type DamagedInput = changes(Damaged) | stored(Damaged)
@@ -28,7 +39,20 @@ ResultTooLarge is Shown {
 // The size of the updated listing. This does all of an update's checking.
 pub fn measure(plan: Selection, root: Shape, stored: [u8], changes: [u8]) -> Size
     fails DamagedInput | ResultTooLarge {
+  proved require plan.fits(root)
+  spec bytes = updated(plan.kept(), stored, changes)
+  spec is_sound = is_valid(root, changes) and can_trim(plan.runs, stored)
+  claim (fails DamagedInput.changes(_)) == not is_valid(root, changes)
+  claim (fails DamagedInput(_)) == not is_sound
+  claim succeeds == (is_sound and bytes.size <= max_size)
+  claim if succeeds {
+    result == bytes.size and result <= stored.size + changes.size
+  }
+
+  claim if succeeds { can_trim(plan.runs, changes) }
+
   check_listing(root, changes) catch Damaged(damaged) { fail DamagedInput.changes(damaged) }
+  proof laws.stays_valid(plan.kept(), root, changes)
 
   // Further down, a table with no bytes is absent, but a listing has to be there.
   if stored.is_empty() {
@@ -45,15 +69,30 @@ pub fn measure(plan: Selection, root: Shape, stored: [u8], changes: [u8]) -> Siz
 
 // The size of a table that's kept in part, which is 0 if the update removes it.
 fn measure_table(runs: [Run], stored: Encoded, changes: [u8]) -> Size fails Damaged {
+  proved require are_runs(runs) and can_enter(runs, changes)
+  decreases runs.size
+  spec job = Update { runs, stored: stored.bytes, changes }
+  claim succeeds == can_enter(runs, stored.bytes)
+  claim if succeeds {
+    result == job.bytes().size and result <= stored.bytes.size + changes.size
+  }
+
   if not stored.bytes.is_empty() { _ = Table.open(stored) }
 
   (in_stored, in_changes) = (Source.of(stored.bytes), Source.of(changes))
   width = max(in_stored.slot_count, in_changes.slot_count)
   var rest = runs, done: Slot = 0, slot_count: Slot = 0, values: Size = 0
   while done < width {
-    span = first_span(rest, done, width)
+    invariant done <= width and (done == width or is_walk(rest, runs, done))
+    invariant job.has_measured(done, slot_count, values)
+    decreases width - done
+
+    span = first_span(rest, done, width, proof_only(runs))
     if span.origin is :both {
       for slot in done..span.end {
+        invariant job.has_measured(slot, slot_count, values)
+
+        proof adds_slot(job, slot)
         inside = Encoded { bytes: in_stored.field(slot), at: stored.at + in_stored.offset(slot) }
 
         // allow(deep-input): runs are no deeper than their schema.
@@ -63,34 +102,63 @@ fn measure_table(runs: [Run], stored: Encoded, changes: [u8]) -> Size fails Dama
       }
     } else {
       source = if span.origin is :changes { in_changes } else { in_stored }
+      proof picks_source(job, span.kept(), done, span.end)
+      proof adds_block(job, source.bytes, done, span.end)
       values += source.block(done, span.end).size
-      slot_count = source.end_of_present(done, span.end) else slot_count
+      slot_count = source.end_of_present(done, span.end, proof_only(job)) else slot_count
     }
 
     (done, rest) = (span.end, span.later)
   }
 
+  proof has_size(job)
   if slot_count == 0 and changes.is_empty() { 0 } else { header_size(slot_count) + values }
 }
 
 // Writes the updated listing, into exactly the room that `measure` asked for.
 pub fn write(plan: Selection, stored: [u8], changes: [u8], edit output: [u8]) {
+  spec bytes = updated(plan.kept(), stored, changes)
+  proved require can_trim(plan.runs, stored) and can_trim(plan.runs, changes)
+  proved require output.size == bytes.size and output.size <= max_size
+  claim output == bytes
+
   _ = write_table(plan.runs, stored, changes, edit output)
 }
 
 // Writes a table that's kept in part at the start of `output`, and returns its size.
 fn write_table(runs: [Run], stored: [u8], changes: [u8], edit output: [u8]) -> Size {
+  spec job = Update { runs, stored, changes }
+  proved require job.can_go_ahead() and job.bytes().size <= output.size <= max_size
+  decreases runs.size
+  claim result <= output.size and output[..result] == job.bytes()
+  claim agree_in(old output, output, result, output.size)
+
+  proof has_size(job)
   slot_count = updated_slot_count(runs, stored, changes)
   if slot_count == 0 and changes.is_empty() { return 0 }
 
   (in_stored, in_changes) = (Source.of(stored), Source.of(changes))
   output[0] = 0
+  proof update_model.writes_tag(job, output)
   var rest = runs, done: Slot = 0, size = header_size(slot_count)
   while done < slot_count {
-    span = first_span(rest, done, slot_count)
+    invariant done <= slot_count and (done == slot_count or is_walk(rest, runs, done))
+    invariant job.is_under_way(old output, output, done, size)
+    decreases slot_count - done
+
+    span = first_span(rest, done, slot_count, proof_only(runs))
     if span.origin is :both {
       for slot in done..span.end {
+        invariant job.is_under_way(old output, output, slot, size)
+
+        proof adds_slot(job, slot)
+        proof stays_within(job, slot + 1)
+        spec before = output
+        spec start = size
         output.store_le32(offset_position(slot), u32(size))
+        spec with_offset = output
+        prove stored_offset(output, slot) == size
+        prove kept_of(runs, slot) == :part(span.inner)
 
         // allow(deep-input): runs are no deeper than their schema.
         size += write_table(
@@ -99,16 +167,24 @@ fn write_table(runs: [Run], stored: [u8], changes: [u8], edit output: [u8]) -> S
           in_changes.field(slot),
           edit output[size..],
         )
+
+        prove agree_outside(with_offset, output, start, size)
+          and appears_at(output, job.value(slot), start)
+        proof model.same_offsets(with_offset, output, slot + 1)
+        proof update_model.writes_slots(job, before, output, slot, slot + 1, job.value(slot))
       }
     } else {
       source = if span.origin is :changes { in_changes } else { in_stored }
-      size = write_block(source, done, span.end, size, edit output)
+      proof picks_source(job, span.kept(), done, span.end)
+      size = write_block(source, done, span.end, size, edit output, proof_only(job))
     }
 
     (done, rest) = (span.end, span.later)
   }
 
+  spec before = output
   output.store_le32(offset_position(slot_count), u32(size))
+  proof update_model.writes_last_offset(job, before, output, size)
   size
 }
 
@@ -119,26 +195,59 @@ inline fn write_block(
   end: Slot,
   size: Size,
   edit output: [u8],
+  job: ProofOnly<Update>,
 ) -> Size {
+  proved require job.takes(source.bytes, first, end) and first < end <= job.count()
+  proved require job.is_under_way(output, output, first, size)
+  claim job.is_under_way(old output, output, end, result) and result >= size
+
+  proof adds_block(job, source.bytes, first, end)
+  proof stays_within(job, end)
   from = source.offset(first)
   for slot in first..end {
+    invariant agree_outside(old output, output, offset_position(first), offset_position(slot))
+    invariant every done in first..slot { stored_offset(output, done) == job.start(done) }
+
+    spec before = output
+    proof stays_within(job, slot)
     output.store_le32(offset_position(slot), u32(size + source.offset(slot) - from))
+    proof model.same_offsets(before, output, slot)
   }
 
   block = source.block(first, end)
   output[size..size + block.size].copy_from(block)
+  proof update_model.writes_slots(job, old output, output, first, end, block)
   size + block.size
 }
 
 // A table's values come after its offsets, so its last slot has to be found before they're written.
 fn updated_slot_count(runs: [Run], stored: [u8], changes: [u8]) -> Slot {
+  spec job = Update { runs, stored, changes }
+  proved require job.can_go_ahead()
+  decreases runs.size
+  claim result == job.count()
+
+  proof update_model.updates_each_field(job)
   (in_stored, in_changes) = (Source.of(stored), Source.of(changes))
   width = max(in_stored.slot_count, in_changes.slot_count)
   var rest = runs, done: Slot = 0, slot_count: Slot = 0
   while done < width {
-    span = first_span(rest, done, width)
+    invariant done <= width and (done == width or is_walk(rest, runs, done))
+    invariant slot_count == job.used(done)
+    decreases width - done
+
+    span = first_span(rest, done, width, proof_only(runs))
     if span.origin is :both {
       for slot in reverse done..span.end {
+        invariant slot_count == job.used(done) and job.used(span.end) == job.used(slot)
+
+        proof adds_slot(job, slot)
+        proof has_size(Update {
+          runs: span.inner,
+          stored: field(stored, slot),
+          changes: field(changes, slot),
+        })
+
         // A table that the changes lack stays only for the stored fields that are left in it.
         // allow(deep-input): runs are no deeper than their schema.
         if in_changes.field(slot).is_empty()
@@ -151,7 +260,8 @@ fn updated_slot_count(runs: [Run], stored: [u8], changes: [u8]) -> Slot {
       }
     } else {
       source = if span.origin is :changes { in_changes } else { in_stored }
-      slot_count = source.end_of_present(done, span.end) else slot_count
+      proof picks_source(job, span.kept(), done, span.end)
+      slot_count = source.end_of_present(done, span.end, proof_only(job)) else slot_count
     }
 
     (done, rest) = (span.end, span.later)
@@ -167,8 +277,24 @@ type Origin = stored | changes | both
 // updated by the `inner` runs. `later` has the runs of the slots after it.
 data Span { end: Slot, origin: Origin, inner: [Run], later: [Run] }
 
+spec fn Span.kept(self) -> Kept {
+  match @origin {
+    :stored => :nothing
+    :changes => :everything
+    :both => :part(@inner)
+  }
+}
+
 // The span that starts at `done`, which is the first of the runs or the gap before it.
-inline fn first_span(rest: [Run], done: Slot, width: Slot) -> Span {
+inline fn first_span(rest: [Run], done: Slot, width: Slot, runs: ProofOnly<[Run]>) -> Span {
+  proved require is_walk(rest, runs, done) and done < width
+  claim done < result.end <= width
+    and (result.end == width or is_walk(result.later, runs, result.end))
+  claim every slot in done..result.end { kept_of(runs, slot) == result.kept() }
+  claim if result.origin is :both { are_runs(result.inner) and result.inner.size < runs.size }
+
+  proof next_run(rest, runs, done)
+  proof skips_gap(rest, runs, done)
   start = rest.first()?.start else no_end
   if done < start {
     return Span { end: min(start, width), origin: :stored, inner: [], later: rest }
@@ -185,26 +311,47 @@ inline fn first_span(rest: [Run], done: Slot, width: Slot) -> Span {
 // A table in one of the inputs, whose offsets have been checked. One that's absent has no bytes.
 // Either input's table may be the shorter, so the slots past its end can be read, and are empty.
 type Source { bytes: [u8], slot_count: Slot }
+  claim is_source(@bytes) and @slot_count == slots_in(@bytes)
 
 inline fn Source.of(bytes: [u8]) -> Source {
+  proved require is_source(bytes)
+  claim result.bytes == bytes
+
   if bytes.is_empty() { return Source { bytes, slot_count: 0 } }
   Source { bytes, slot_count: (Int(bytes.load_le32(offset_position(0))) - header_size(0)) / 4 }
 }
 
 inline fn Source.offset(self, slot: Slot) -> Size {
+  claim result == boundary(@bytes, slot)
+
   if slot < @slot_count { Int(@bytes.load_le32(offset_position(slot))) } else { @bytes.size }
 }
 
 // The values of the slots from `first` up to `end`.
 inline fn Source.block(self, first: Slot, end: Slot) -> [u8] {
+  proved require first <= end
+
+  proof update_model.lies_between(@bytes, first, end)
   @bytes[@offset(first)..@offset(end)]
 }
 
-inline fn Source.field(self, slot: Slot) -> [u8] { @block(slot, slot + 1) }
+inline fn Source.field(self, slot: Slot) -> [u8] {
+  proved require slot < max_size
+  claim result == field(@bytes, slot)
+
+  @block(slot, slot + 1)
+}
 
 // One more than the last slot from `first` up to `end` that's present, if any is.
-inline fn Source.end_of_present(self, first: Slot, end: Slot) -> Slot? {
+inline fn Source.end_of_present(self, first: Slot, end: Slot, job: ProofOnly<Update>) -> Slot? {
+  proved require job.takes(@bytes, first, end)
+  claim job.used(end) == (result else job.used(first))
+
   for slot in reverse first..end {
+    invariant job.used(end) == job.used(slot)
+
+    proof adds_slot(job, slot)
+    proof update_model.lies_between(@bytes, slot, slot + 1)
     if @offset(slot) < @offset(slot + 1) { return slot + 1 }
   }
 

@@ -1,0 +1,44 @@
+// What an update means, byte for byte. None of this is built: the code in update.stet is proved to
+// give these bytes.
+
+part proofs/updating
+
+import ./format { count_slots, field, is_table, max_size, stored_offset }
+import ./model {
+  agree_in, agree_outside, can_trim, is_laid_out, joined, start_of, table_of, used_slots,
+}
+import ./selection { Kept, Run, are_runs, kept_of }
+
+// A value after an update. Like either input's, it's empty if it's absent.
+pub spec fn updated(kept: Kept, stored: [u8], changes: [u8]) -> [u8] {
+  opaque
+
+  decreases (stored.size + changes.size, 1, 0)
+
+  match kept {
+    :nothing => stored
+    :everything => changes
+    :part(runs) => {
+      fields = updated_before(runs, stored, changes, max(slots_in(stored), slots_in(changes)))
+      if changes.size == 0 and used_slots(fields, fields.size) == 0 { [] } else { table_of(fields) }
+    }
+  }
+}
+
+// The first `end` slots after an update.
+spec fn updated_before(runs: [Run], stored: [u8], changes: [u8], end: Int) -> [[u8]] {
+  decreases (stored.size + changes.size, 0, max(end, 0))
+
+  if end <= 0 or stored.size + changes.size == 0 { return [] }
+  updated_before(runs, stored, changes, end - 1)
+    + [updated(kept_of(runs, end - 1), field(stored, end - 1), field(changes, end - 1))]
+}
+
+pub spec fn slots_in(value: [u8]) -> Int {
+  claim 0 <= result < max_size
+
+  if is_table(value) { count_slots(value) } else { 0 }
+}
+
+// Whether a value is absent, or has tables wherever the runs go.
+pub spec fn can_enter(runs: [Run], value: [u8]) -> Bool { value.size == 0 or can_trim(runs, value) }
