@@ -24,6 +24,7 @@ import ./src/selection {
 import ./src/shape
 import ./src/trim as trimming
 import ./src/update as updating
+import ./src/update_laws
 import ./src/update_model { updated }
 import ./src/value
 import ./src/writer

@@ -49,7 +49,7 @@ pub proof fn trims_in_turn(both: Kept, a: Kept, b: Kept, value: [u8]) {
   }
 }
 
-proof fn goes_further(kept: Kept, place: Place, further: Place) {
+pub proof fn goes_further(kept: Kept, place: Place, further: Place) {
   decreases place.depth()
   claim kept.at(place.then(further)) == kept.at(place).at(further)
 

@@ -186,3 +186,73 @@ spec fn is_selected(paths: [Str], root: Shape, place: Place) -> Bool {
   (any path in paths { not excludes(path) and covers(path, root, place) })
     and not any path in paths { excludes(path) and reaches(path, root, place) }
 }
+
+// An update leaves every field that the mask doesn't keep as it was stored, present or absent.
+pub proof fn other_fields_stay_as_stored(mask: Mask, stored: [u8], changes: [u8]) {
+  claim if mask.update(stored, changes) returns bytes {
+    every place: Place {
+      place is :here
+        or (mask.keeps(place) and not mask.excludes(place))
+        or value_at(bytes, place) == value_at(stored, place)
+    }
+  }
+
+  if mask.can_update(stored, changes) {
+    prove every place: Place {
+      if not mask.plan.has(place) {
+        value_at(mask.updated(stored, changes), place) == value_at(stored, place)
+      }
+    } by {
+      update_laws.leaves_as_stored(mask.plan.kept(), stored, changes, place)
+    }
+  }
+}
+
+// A field that's selected has the bytes that it has in the changes, or is absent if it is there.
+pub proof fn selected_fields_come_from_the_changes(mask: Mask, stored: [u8], changes: [u8]) {
+  claim if mask.update(stored, changes) returns bytes {
+    every place: Place {
+      not mask.keeps_all_of(place) or value_at(bytes, place) == value_at(changes, place)
+    }
+  }
+
+  if mask.can_update(stored, changes) {
+    laws.stays_valid(mask.plan.kept(), mask.schema.root.value, changes)
+    prove every place: Place {
+      if mask.keeps_all_of(place) {
+        value_at(mask.updated(stored, changes), place) == value_at(changes, place)
+      }
+    } by {
+      update_laws.takes_from_changes(mask.plan.runs, stored, changes, place)
+    }
+  }
+}
+
+// Two listings of changes that are trimmed alike give the same update. So with
+// `other_fields_leave_no_trace`, nothing of a field that isn't kept can reach the result.
+pub proof fn other_changes_leave_no_trace(mask: Mask, stored: [u8], a: [u8], b: [u8]) {
+  claim if mask.update(stored, a) returns from_a and mask.update(stored, b) returns from_b {
+    mask.trim(a) != mask.trim(b) or from_a == from_b
+  }
+
+  if mask.can_update(stored, a) and mask.can_update(stored, b) {
+    laws.stays_valid(mask.plan.kept(), mask.schema.root.value, a)
+    laws.stays_valid(mask.plan.kept(), mask.schema.root.value, b)
+    update_laws.ignores_other_changes(mask.plan.kept(), stored, a)
+    update_laws.ignores_other_changes(mask.plan.kept(), stored, b)
+  }
+}
+
+// No changes make a valid listing invalid, and valid ones are only refused for the result's size.
+pub proof fn updated_listings_stay_valid(mask: Mask, stored: [u8], changes: [u8]) {
+  require mask.schema.check(stored) succeeds
+  claim if mask.update(stored, changes) returns bytes { mask.schema.check(bytes) succeeds }
+  claim if mask.schema.check(changes) succeeds {
+    mask.update(stored, changes) succeeds or mask.update(stored, changes) fails ResultTooLarge(_)
+  }
+
+  laws.stays_valid(mask.plan.kept(), mask.schema.root.value, stored)
+  if mask.can_update(stored, changes) {
+    update_laws.stays_valid(mask.plan.kept(), mask.schema.root.value, stored, changes)
+  }
+}

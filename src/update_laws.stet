@@ -1,0 +1,200 @@
+// The promises about updates, proved of the model.
+
+import ./check { is_valid }
+import ./format { Place, count_slots, field, holds_nothing, is_table, max_size, value_at }
+import ./laws { goes_further, keeps_all_of }
+import ./model { same_tables, trimmed, trims_inside, trims_simply }
+import ./selection { Kept, Run, kept_of }
+import ./shape { Shape, shape_at }
+import ./update_model {
+  Update, adds_block, can_enter, has_size, is_source, slots_in, updated, updates_each_field,
+}
+
+// Whether a value is absent, or has tables wherever it's kept in part.
+spec fn can_follow(kept: Kept, value: [u8]) -> Bool {
+  if kept is :part(runs) { can_enter(runs, value) } else { true }
+}
+
+proof fn updates_simply(kept: Kept, stored: [u8], changes: [u8]) {
+  claim if kept is :nothing { updated(kept, stored, changes) == stored }
+  claim if kept is :everything { updated(kept, stored, changes) == changes }
+  claim if stored.size == 0 and changes.size == 0 { updated(kept, stored, changes).size == 0 }
+}
+
+// Whether this is the table that an update leaves, or no bytes if it leaves none.
+spec fn is_result(result: [u8], runs: [Run], stored: [u8], changes: [u8]) -> Bool {
+  is_source(result)
+    and (result.size == 0) == (changes.size == 0 and slots_in(result) == 0)
+    and every slot in 0..max_size + 1 {
+      field(result, slot) == updated(kept_of(runs, slot), field(stored, slot), field(changes, slot))
+    }
+}
+
+// Updating a table updates each of its values.
+proof fn updates_inside(runs: [Run], stored: [u8], changes: [u8]) {
+  require updated(:part(runs), stored, changes).size <= max_size
+  claim is_result(updated(:part(runs), stored, changes), runs, stored, changes)
+
+  job = Update { runs, stored, changes }
+  has_size(job)
+  updates_each_field(job)
+  if job.bytes().size > 0 { model.table_has_fields(job.fields()) }
+  prove every slot in 0..max_size + 1 { field(job.bytes(), slot) == job.value(slot) } by {
+    updates_simply(kept_of(runs, slot), field(stored, slot), field(changes, slot))
+  }
+}
+
+proof fn has_one_result(result: [u8], runs: [Run], stored: [u8], changes: [u8]) {
+  require is_result(result, runs, stored, changes)
+  claim updated(:part(runs), stored, changes) == result
+
+  job = Update { runs, stored, changes }
+  last = slots_in(result) - 1
+  has_size(job)
+  updates_each_field(job)
+  updates_simply(kept_of(runs, last), field(stored, last), field(changes, last))
+  prove last < 0 or field(result, last).size > 0
+  prove job.count() == slots_in(result)
+  adds_block(job, result, 0, job.count())
+  prove job.bytes().size == result.size
+  updates_inside(runs, stored, changes)
+  if result.size > 0 { same_tables(job.bytes(), result) }
+}
+
+// What's at a place in the result is what was there, updated by what's kept of it.
+pub proof fn updates_at(kept: Kept, stored: [u8], changes: [u8], place: Place) {
+  require updated(kept, stored, changes).size <= max_size
+  decreases place.depth()
+
+  spec value = value_at(updated(kept, stored, changes), place)
+  claim value == updated(kept.at(place), value_at(stored, place), value_at(changes, place))
+  claim value.size <= max_size
+
+  if place is :inside(slot, rest) {
+    updates_simply(kept, stored, changes)
+    updates_simply(kept.of_slot(slot), field(stored, slot), field(changes, slot))
+    if kept is :part(runs) { updates_inside(runs, stored, changes) }
+    updates_at(kept.of_slot(slot), field(stored, slot), field(changes, slot), rest)
+  }
+}
+
+pub proof fn leaves_as_stored(kept: Kept, stored: [u8], changes: [u8], place: Place) {
+  require updated(kept, stored, changes).size <= max_size, not kept.has(place)
+  claim value_at(updated(kept, stored, changes), place) == value_at(stored, place)
+
+  updates_at(kept, stored, changes, place)
+}
+
+proof fn follows_to(kept: Kept, value: [u8], place: Place) {
+  require can_follow(kept, value)
+  decreases place.depth()
+  claim can_follow(kept.at(place), value_at(value, place))
+
+  if kept is :part(runs) and place is :inside(slot, rest) {
+    follows_to(kept_of(runs, slot), field(value, slot), rest)
+  }
+}
+
+// A table that's rebuilt from all of the changes is the same as one that's moved.
+proof fn replaces(kept: Kept, stored: [u8], changes: [u8]) {
+  require can_follow(kept, changes), every place: Place { kept.has(place) }
+  decreases stored.size + changes.size
+  claim updated(kept, stored, changes) == changes
+
+  prove kept.has(:here)
+
+  updates_simply(kept, stored, changes)
+  if kept is :part(runs) and stored.size + changes.size > 0 {
+    prove every slot in 0..max_size + 1 {
+      field(changes, slot)
+        == updated(kept_of(runs, slot), field(stored, slot), field(changes, slot))
+    } by {
+      prove every place: Place { kept_of(runs, slot).has(place) } by {
+        prove kept.has(:inside(slot, place))
+      }
+
+      replaces(kept_of(runs, slot), field(stored, slot), field(changes, slot))
+    }
+
+    has_one_result(changes, runs, stored, changes)
+  }
+}
+
+pub proof fn takes_from_changes(runs: [Run], stored: [u8], changes: [u8], place: Place) {
+  spec kept = Kept.part(runs)
+
+  require updated(kept, stored, changes).size <= max_size,
+    can_enter(runs, changes),
+    keeps_all_of(kept, place)
+
+  claim value_at(updated(kept, stored, changes), place) == value_at(changes, place)
+
+  prove every further: Place { kept.at(place).has(further) } by {
+    goes_further(kept, place, further)
+  }
+
+  updates_at(kept, stored, changes, place)
+  follows_to(kept, changes, place)
+  replaces(kept.at(place), value_at(stored, place), value_at(changes, place))
+}
+
+// Only what trimming keeps of the changes makes any difference.
+pub proof fn ignores_other_changes(kept: Kept, stored: [u8], changes: [u8]) {
+  require updated(kept, stored, changes).size <= max_size
+  decreases changes.size
+  claim updated(kept, stored, trimmed(kept, changes)) == updated(kept, stored, changes)
+
+  trims_simply(kept, changes)
+  if kept is :part(runs) and is_table(changes) {
+    result = updated(kept, stored, changes)
+    trims_inside(kept, changes)
+    updates_inside(runs, stored, changes)
+    prove every slot in 0..max_size + 1 {
+      field(result, slot)
+        == updated(kept_of(runs, slot), field(stored, slot), field(trimmed(kept, changes), slot))
+    } by {
+      ignores_other_changes(kept_of(runs, slot), field(stored, slot), field(changes, slot))
+    }
+
+    has_one_result(result, runs, stored, trimmed(kept, changes))
+  }
+}
+
+pub proof fn stays_valid(kept: Kept, shape: Shape, stored: [u8], changes: [u8]) {
+  spec after = updated(kept, stored, changes)
+
+  require kept.fits(shape), after.size <= max_size
+  require stored.size == 0 or is_valid(shape, stored), changes.size == 0 or is_valid(shape, changes)
+  decreases stored.size + changes.size
+
+  claim after.size == 0 or is_valid(shape, after)
+  claim if kept is :part(_) and changes.size > 0 { after.size > 0 }
+
+  updates_simply(kept, stored, changes)
+  if kept is :part(runs) and stored.size + changes.size > 0 {
+    prove kept.opens(:here) and shape_at(shape, :here).is_table()
+    updates_inside(runs, stored, changes)
+    prove every slot in 0..max_size + 1 {
+      field(after, slot).size == 0
+        or (slot < max(slots_in(stored), slots_in(changes))
+          and is_valid(shape.of_slot(slot), field(after, slot)))
+    } by {
+      prove every place: Place {
+        not kept_of(runs, slot).opens(place) or shape_at(shape.of_slot(slot), place).is_table()
+      } by {
+        prove not kept.opens(:inside(slot, place))
+          or shape_at(shape, :inside(slot, place)).is_table()
+      }
+
+      updates_simply(kept_of(runs, slot), field(stored, slot), field(changes, slot))
+      stays_valid(
+        kept_of(runs, slot),
+        shape.of_slot(slot),
+        field(stored, slot),
+        field(changes, slot),
+      )
+    }
+
+    prove slots_in(after) == 0 or field(after, slots_in(after) - 1).size > 0
+  }
+}
