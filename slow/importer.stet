@@ -16,7 +16,9 @@ fn make_every_call(take fields: Fields, value: Value, paths: [Str], path: Str) -
   var buffer = List.filled(mask.trimmed_size(listing), u8(0))
   _ = mask.trim_into(listing, edit buffer)
   _ = schema.decode(buffer)
-  schema.get(mask.trim(listing), path)
+  var updated = List.filled(mask.updated_size(listing, buffer), u8(0))
+  _ = mask.update_into(listing, buffer, edit updated)
+  schema.get(mask.update(updated, mask.trim(listing)), path)
 }
 
 fn rely_on_every_promise(paths: [Str], other: Mask, listing: [u8], path: Str) -> List<u8> {
@@ -36,6 +38,13 @@ fn rely_on_every_promise(paths: [Str], other: Mask, listing: [u8], path: Str) ->
   proof fieldmask.masks_in_turn_match_their_intersection(mask, other, listing)
   proof fieldmask.excluded_paths_are_gone(schema, paths, listing)
   proof fieldmask.included_paths_are_unchanged(schema, paths, listing)
+  proof fieldmask.other_fields_stay_as_stored(mask, listing, listing)
+  proof fieldmask.selected_fields_come_from_the_changes(mask, listing, listing)
+  proof fieldmask.other_changes_leave_no_trace(mask, listing, listing, listing)
+  proof fieldmask.updated_listings_stay_valid(mask, listing, listing)
+  proof fieldmask.kept_fields_stay_only_if_needed(mask, listing, listing)
+  proof fieldmask.updates_undo_trimming(mask, listing, [0, 5, 0, 0, 0])
+  proof fieldmask.excluded_paths_stay_as_stored(schema, paths, listing, listing)
   mask.trim(listing)
 }
 

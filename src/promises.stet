@@ -256,3 +256,59 @@ pub proof fn updated_listings_stay_valid(mask: Mask, stored: [u8], changes: [u8]
     update_laws.stays_valid(mask.plan.kept(), mask.schema.root.value, stored, changes)
   }
 }
+
+// A field that the mask keeps, even in part, is in the result just if the changes have it or it
+// holds a stored field that the mask doesn't keep.
+pub proof fn kept_fields_stay_only_if_needed(mask: Mask, stored: [u8], changes: [u8]) {
+  spec kept = mask.plan.kept()
+  claim if mask.update(stored, changes) returns bytes {
+    every place: Place {
+      not mask.keeps(place)
+        or (value_at(bytes, place).size > 0)
+          == (value_at(changes, place).size > 0
+            or update_laws.holds_other_field(kept.at(place), value_at(stored, place)))
+    }
+  }
+
+  if mask.can_update(stored, changes) {
+    prove every place: Place {
+      if mask.keeps(place) {
+        (value_at(mask.updated(stored, changes), place).size > 0)
+          == (value_at(changes, place).size > 0
+            or update_laws.holds_other_field(kept.at(place), value_at(stored, place)))
+      }
+    } by {
+      update_laws.keeps_or_removes(kept, stored, changes, place)
+    }
+  }
+}
+
+// A valid listing's trimmed copy changes nothing, and updating an empty listing is trimming.
+pub proof fn updates_undo_trimming(mask: Mask, listing: [u8], empty: [u8]) {
+  require mask.schema.check(listing) succeeds, empty == [0, 5, 0, 0, 0]
+  claim mask.update(listing, mask.trim(listing)) == listing
+  claim mask.update(empty, listing) == mask.trim(listing)
+
+  laws.stays_valid(mask.plan.kept(), mask.schema.root.value, listing)
+  update_laws.undoes_trimming(mask.plan.kept(), listing)
+  update_laws.fills_empty_table(mask.plan.runs, empty, listing)
+}
+
+// From the paths to the bytes: whatever an exclusion covers is as it was stored.
+pub proof fn excluded_paths_stay_as_stored(
+  schema: Schema,
+  paths: [Str],
+  stored: [u8],
+  changes: [u8],
+) {
+  require can_be_held(stored, paths), can_be_held(changes, paths)
+  claim if schema.mask(paths) returns mask and mask.update(stored, changes) returns bytes {
+    every place: Place {
+      place is :here
+        or not is_excluded(paths, schema.root.value, place)
+        or value_at(bytes, place) == value_at(stored, place)
+    }
+  }
+
+  if schema.mask(paths) returns mask { other_fields_stay_as_stored(mask, stored, changes) }
+}

@@ -11,7 +11,7 @@ import ./update_model {
 }
 
 // Whether a value is absent, or has tables wherever it's kept in part.
-spec fn can_follow(kept: Kept, value: [u8]) -> Bool {
+pub spec fn can_follow(kept: Kept, value: [u8]) -> Bool {
   if kept is :part(runs) { can_enter(runs, value) } else { true }
 }
 
@@ -196,5 +196,86 @@ pub proof fn stays_valid(kept: Kept, shape: Shape, stored: [u8], changes: [u8]) 
     }
 
     prove slots_in(after) == 0 or field(after, slots_in(after) - 1).size > 0
+  }
+}
+
+pub proof fn undoes_trimming(kept: Kept, value: [u8]) {
+  require can_follow(kept, value)
+  decreases value.size
+  claim updated(kept, value, trimmed(kept, value)) == value
+  claim updated(kept, [], value) == trimmed(kept, value)
+
+  copied = trimmed(kept, value)
+  trims_simply(kept, value)
+  updates_simply(kept, value, copied)
+  updates_simply(kept, [], value)
+  if kept is :part(runs) and value.size > 0 {
+    trims_inside(kept, value)
+    prove every slot in 0..max_size + 1 {
+      field(value, slot) == updated(kept_of(runs, slot), field(value, slot), field(copied, slot))
+        and field(copied, slot) == updated(kept_of(runs, slot), [], field(value, slot))
+    } by {
+      undoes_trimming(kept_of(runs, slot), field(value, slot))
+    }
+
+    has_one_result(value, runs, value, copied)
+    has_one_result(copied, runs, [], value)
+  }
+}
+
+// An empty table is updated as an absent one is.
+pub proof fn fills_empty_table(runs: [Run], empty: [u8], changes: [u8]) {
+  require empty == [0, 5, 0, 0, 0], changes.size > 0, can_enter(runs, changes)
+  claim can_enter(runs, empty)
+    and updated(:part(runs), empty, changes) == trimmed(:part(runs), changes)
+
+  undoes_trimming(:part(runs), changes)
+  model.never_grows(:part(runs), changes)
+  updates_inside(runs, [], changes)
+  has_one_result(trimmed(:part(runs), changes), runs, empty, changes)
+}
+
+// Whether a value is, or holds at any depth, a field that isn't kept.
+pub spec fn holds_other_field(kept: Kept, value: [u8]) -> Bool {
+  any place: Place { not kept.has(place) and value_at(value, place).size > 0 }
+}
+
+proof fn stays_for_other_fields(kept: Kept, stored: [u8]) {
+  spec after = updated(kept, stored, [])
+
+  require after.size <= max_size
+  decreases stored.size
+
+  claim (after.size > 0) == holds_other_field(kept, stored)
+
+  updates_simply(kept, stored, [])
+  if after.size == 0 {
+    prove every place: Place { kept.has(place) or value_at(stored, place).size == 0 } by {
+      leaves_as_stored(kept, stored, [], place)
+      holds_nothing(after, place)
+    }
+  } else if kept is :part(runs) {
+    updates_inside(runs, stored, [])
+    last = slots_in(after) - 1
+    prove field(after, last).size > 0
+    stays_for_other_fields(kept_of(runs, last), field(stored, last))
+    prove every place: Place {
+      kept.has(:inside(last, place)) == kept_of(runs, last).has(place)
+        and value_at(stored, :inside(last, place)) == value_at(field(stored, last), place)
+    }
+  } else {
+    prove not kept.has(:here) and value_at(stored, :here).size > 0
+  }
+}
+
+pub proof fn keeps_or_removes(kept: Kept, stored: [u8], changes: [u8], place: Place) {
+  require updated(kept, stored, changes).size <= max_size, kept.has(place)
+  claim (value_at(updated(kept, stored, changes), place).size > 0)
+    == (value_at(changes, place).size > 0
+      or holds_other_field(kept.at(place), value_at(stored, place)))
+
+  updates_at(kept, stored, changes, place)
+  if value_at(changes, place).size == 0 {
+    stays_for_other_fields(kept.at(place), value_at(stored, place))
   }
 }
