@@ -10,7 +10,6 @@ import ./laws
 import ./model { agree_in, agree_outside, can_trim, joined }
 import ./selection {
   Kept, Run, Selection, are_runs, inner_runs, is_walk, kept_of, later_runs, next_run, no_end,
-  skips_gap,
 }
 import ./shape { Shape }
 import ./update_model {
@@ -208,10 +207,7 @@ inline fn write_block(
     invariant agree_outside(old output, output, offset_position(first), offset_position(slot))
     invariant every done in first..slot { stored_offset(output, done) == job.start(done) }
 
-    spec before = output
-    proof stays_within(job, slot)
     output.store_le32(offset_position(slot), u32(size + source.offset(slot) - from))
-    proof model.same_offsets(before, output, slot)
   }
 
   block = source.block(first, end)
@@ -227,7 +223,6 @@ fn updated_slot_count(runs: [Run], stored: [u8], changes: [u8]) -> Slot {
   decreases runs.size
   claim result == job.count()
 
-  proof update_model.updates_each_field(job)
   (in_stored, in_changes) = (Source.of(stored), Source.of(changes))
   width = max(in_stored.slot_count, in_changes.slot_count)
   var rest = runs, done: Slot = 0, slot_count: Slot = 0
@@ -294,7 +289,6 @@ inline fn first_span(rest: [Run], done: Slot, width: Slot, runs: ProofOnly<[Run]
   claim if result.origin is :both { are_runs(result.inner) and result.inner.size < runs.size }
 
   proof next_run(rest, runs, done)
-  proof skips_gap(rest, runs, done)
   start = rest.first()?.start else no_end
   if done < start {
     return Span { end: min(start, width), origin: :stored, inner: [], later: rest }
@@ -331,7 +325,6 @@ inline fn Source.offset(self, slot: Slot) -> Size {
 inline fn Source.block(self, first: Slot, end: Slot) -> [u8] {
   proved require first <= end
 
-  proof update_model.lies_between(@bytes, first, end)
   @bytes[@offset(first)..@offset(end)]
 }
 
@@ -351,7 +344,6 @@ inline fn Source.end_of_present(self, first: Slot, end: Slot, job: ProofOnly<Upd
     invariant job.used(end) == job.used(slot)
 
     proof adds_slot(job, slot)
-    proof update_model.lies_between(@bytes, slot, slot + 1)
     if @offset(slot) < @offset(slot + 1) { return slot + 1 }
   }
 

@@ -36,12 +36,8 @@ proof fn updates_inside(runs: [Run], stored: [u8], changes: [u8]) {
   claim is_result(updated(:part(runs), stored, changes), runs, stored, changes)
 
   job = Update { runs, stored, changes }
-  has_size(job)
   updates_each_field(job)
   if job.bytes().size > 0 { model.table_has_fields(job.fields()) }
-  prove every slot in 0..max_size + 1 { field(job.bytes(), slot) == job.value(slot) } by {
-    updates_simply(kept_of(runs, slot), field(stored, slot), field(changes, slot))
-  }
 }
 
 proof fn has_one_result(result: [u8], runs: [Run], stored: [u8], changes: [u8]) {
@@ -50,13 +46,11 @@ proof fn has_one_result(result: [u8], runs: [Run], stored: [u8], changes: [u8]) 
 
   job = Update { runs, stored, changes }
   last = slots_in(result) - 1
-  has_size(job)
   updates_each_field(job)
   updates_simply(kept_of(runs, last), field(stored, last), field(changes, last))
   prove last < 0 or field(result, last).size > 0
   prove job.count() == slots_in(result)
   adds_block(job, result, 0, job.count())
-  prove job.bytes().size == result.size
   updates_inside(runs, stored, changes)
   if result.size > 0 { same_tables(job.bytes(), result) }
 }
@@ -71,8 +65,6 @@ pub proof fn updates_at(kept: Kept, stored: [u8], changes: [u8], place: Place) {
   claim value.size <= max_size
 
   if place is :inside(slot, rest) {
-    updates_simply(kept, stored, changes)
-    updates_simply(kept.of_slot(slot), field(stored, slot), field(changes, slot))
     if kept is :part(runs) { updates_inside(runs, stored, changes) }
     updates_at(kept.of_slot(slot), field(stored, slot), field(changes, slot), rest)
   }
@@ -103,7 +95,6 @@ proof fn replaces(kept: Kept, stored: [u8], changes: [u8]) {
 
   prove kept.has(:here)
 
-  updates_simply(kept, stored, changes)
   if kept is :part(runs) and stored.size + changes.size > 0 {
     prove every slot in 0..max_size + 1 {
       field(changes, slot)
@@ -144,7 +135,6 @@ pub proof fn ignores_other_changes(kept: Kept, stored: [u8], changes: [u8]) {
   decreases changes.size
   claim updated(kept, stored, trimmed(kept, changes)) == updated(kept, stored, changes)
 
-  trims_simply(kept, changes)
   if kept is :part(runs) and is_table(changes) {
     result = updated(kept, stored, changes)
     trims_inside(kept, changes)
@@ -170,7 +160,6 @@ pub proof fn stays_valid(kept: Kept, shape: Shape, stored: [u8], changes: [u8]) 
   claim after.size == 0 or is_valid(shape, after)
   claim if kept is :part(_) and changes.size > 0 { after.size > 0 }
 
-  updates_simply(kept, stored, changes)
   if kept is :part(runs) and stored.size + changes.size > 0 {
     prove kept.opens(:here) and shape_at(shape, :here).is_table()
     updates_inside(runs, stored, changes)
@@ -194,8 +183,6 @@ pub proof fn stays_valid(kept: Kept, shape: Shape, stored: [u8], changes: [u8]) 
         field(changes, slot),
       )
     }
-
-    prove slots_in(after) == 0 or field(after, slots_in(after) - 1).size > 0
   }
 }
 
@@ -206,9 +193,6 @@ pub proof fn undoes_trimming(kept: Kept, value: [u8]) {
   claim updated(kept, [], value) == trimmed(kept, value)
 
   copied = trimmed(kept, value)
-  trims_simply(kept, value)
-  updates_simply(kept, value, copied)
-  updates_simply(kept, [], value)
   if kept is :part(runs) and value.size > 0 {
     trims_inside(kept, value)
     prove every slot in 0..max_size + 1 {
@@ -248,7 +232,6 @@ proof fn stays_for_other_fields(kept: Kept, stored: [u8]) {
 
   claim (after.size > 0) == holds_other_field(kept, stored)
 
-  updates_simply(kept, stored, [])
   if after.size == 0 {
     prove every place: Place { kept.has(place) or value_at(stored, place).size == 0 } by {
       leaves_as_stored(kept, stored, [], place)
@@ -257,7 +240,6 @@ proof fn stays_for_other_fields(kept: Kept, stored: [u8]) {
   } else if kept is :part(runs) {
     updates_inside(runs, stored, [])
     last = slots_in(after) - 1
-    prove field(after, last).size > 0
     stays_for_other_fields(kept_of(runs, last), field(stored, last))
     prove every place: Place {
       kept.has(:inside(last, place)) == kept_of(runs, last).has(place)

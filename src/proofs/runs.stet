@@ -72,13 +72,6 @@ pub proof fn next_run(rest: [Run], runs: [Run], done: Int) {
   first_run(rest, runs, if rest.size == 0 { 0 } else { rest[0].depth }, done)
 }
 
-pub proof fn skips_gap(rest: [Run], runs: [Run], done: Int) {
-  require is_walk(rest, runs, done)
-  claim if rest.size > 0 { is_walk(rest, runs, rest[0].start) }
-
-  first_run(rest, runs, if rest.size == 0 { 0 } else { rest[0].depth }, done)
-}
-
 proof fn keeps_within(runs: [Run], depth: Int, from: Int, to: Int) {
   require are_in_order(runs, depth, from, to)
   decreases runs.size

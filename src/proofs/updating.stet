@@ -61,12 +61,6 @@ pub spec fn boundary(value: [u8], slot: Int) -> Int {
 
 pub spec fn is_source(value: [u8]) -> Bool { value.size == 0 or is_table(value) }
 
-pub proof fn lies_between(source: [u8], first: Int, end: Int) {
-  require is_source(source), 0 <= first <= end
-  claim boundary(source, first) <= boundary(source, end)
-  claim field(source, first) == source[boundary(source, first)..boundary(source, first + 1)]
-}
-
 proof fn updates_first_fields(job: Update, end: Int) {
   require 0 <= end <= job.width()
   decreases end
@@ -149,7 +143,6 @@ pub proof fn adds_block(job: Update, source: [u8], first: Int, end: Int) {
   if first < end {
     adds_block(job, source, first, end - 1)
     adds_slot(job, end - 1)
-    lies_between(source, end - 1, end)
   }
 }
 
