@@ -217,6 +217,8 @@ inline fn write_block(
 }
 
 // A table's values come after its offsets, so its last slot has to be found before they're written.
+// This goes into the tables that the changes lack, so one of those may be read once for each table
+// above it. There's nowhere to keep the answers without allocating.
 fn updated_slot_count(runs: [Run], stored: [u8], changes: [u8]) -> Slot {
   spec job = Update { runs, stored, changes }
   proved require job.can_go_ahead()

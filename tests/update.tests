@@ -1,4 +1,5 @@
 import fieldmask { Damaged, DamagedInput, Mask, NoRoom, Schema, Value }
+import ../bench/requests
 import ../demo/sample
 
 fn mask(paths: Str) -> Mask { Schema.hotel().mask(paths.words().list()) }
@@ -194,4 +195,18 @@ test "a stored field from a later schema stays, unless trimming would keep it" {
   changes = older.encode(:record([("a", :int(4))]))
   expect "{newer.decode(older.mask(["a", "b"]).update(stored, changes))}" == `{a: 4, c: 3}`
   expect "{newer.decode(older.mask(["*", "-b"]).update(stored, changes))}" == `{a: 4, b: 2}`
+}
+
+// Each level has to look below itself to learn whether it stays, and that mustn't multiply.
+test "one stored field holds a deep thread of replies in place" {
+  depth = 40
+  schema = requests.replies(depth)
+  var thread = Value.record([("text", :text("last"))]), left = thread
+  for _ in 0..depth {
+    thread = :record([("text", :text("a")), ("replies", :list([thread, :record([])]))])
+    left = :record([("replies", :list([left]))])
+  }
+
+  by = schema.mask(["**.text", "-{"replies.0.".repeat(depth)}text"])
+  expect by.update(schema.encode(thread), listing([])) == schema.encode(left)
 }
