@@ -4,8 +4,8 @@
 None.
 
 ## Rules that must always hold
-1. Every field that I selected reads exactly as it did in the original, at the same path.
-2. No byte of a field that I excluded, or didn't ask for, is in the result.
+1. After a trim, every field that I selected reads exactly as it did in the original, at the same path.
+2. No byte of a field that I excluded, or didn't ask for, is in a trimmed listing.
 3. An exclusion beats an inclusion, in whatever order they come, and after masks are combined or intersected.
 4. Applying two masks in turn gives the same bytes as applying their intersection.
 5. A valid listing is trimmed to a valid listing, of exactly the size that was calculated, and never larger than the original.
@@ -36,4 +36,4 @@ None.
 - An update matches list items by position, and never moves one. README.md has to warn that reordering items leaves their excluded fields behind.
 - The changes are checked in full, and the stored listing as far as trimming checks one. A failure for damage says which has it, and names the changes if both do.
 - An update whose result would be 4 GiB or more is refused with a failure of its own, and so is a request for its size. Any other fits in a buffer as large as both inputs together.
-- After an update fails, the buffer holds nothing of either input that isn't part of the result.
+- If `update_into` fails, it has written nothing. A buffer that's too small gets trimming's `NoRoom`, whose message still speaks of "the trimmed listing".

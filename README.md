@@ -1,5 +1,5 @@
 # fieldmask
-Copies just the fields that you ask for out of a nested binary hotel listing, into a smaller listing in the same format. Nothing is decoded. Subtrees that are wholly selected move as blocks, and only the offset tables above them are rebuilt.
+Copies just the fields that you ask for out of a nested binary hotel listing, into a smaller listing in the same format. Nothing is decoded. Subtrees that are wholly selected move as blocks, and only the offset tables above them are rebuilt. The same masks put fields back, to update a stored listing.
 
 Add it to a Stet project with `stet add PATH_TO_THIS_FOLDER travel/fieldmask`.
 
@@ -51,6 +51,9 @@ demo/main.stet trims a hotel for a map and for a detail page. To try paths of yo
 | `mask.trim(listing)` | Returns the trimmed listing |
 | `mask.trimmed_size(listing)` | Returns its exact size |
 | `mask.trim_into(listing, edit buffer)` | Writes it to your buffer in one pass, and returns its size |
+| `mask.update(stored, changes)` | Returns the stored listing, with the mask's fields taken from the changes |
+| `mask.updated_size(stored, changes)` | Returns its exact size |
+| `mask.update_into(stored, changes, edit buffer)` | Writes it to your buffer, and returns its size |
 | `a.combine(b)` | A mask of what either includes, unless either excludes it |
 | `a.intersect(b)` | A mask of what both keep |
 | `schema.encode(value)`, `schema.decode(listing)` | Convert between a `Value` tree and bytes |
@@ -60,6 +63,33 @@ demo/main.stet trims a hotel for a map and for a detail page. To try paths of yo
 Where input comes from outside:
 - **Check a listing once, as it comes in.** Trimming checks only the tables that it rebuilds, so damage inside a block is copied. So is a field from a later version of the schema, if its record is selected whole or by a final `*`, and `-**.email` doesn't remove one, even if it's named `email`. `check` refuses such fields, and damage that breaks the format. There's no checksum, so it can't see other damage, such as a changed offset that moves an excluded text into the kept one before it.
 - **Handle `TooLarge` if a stranger sends the paths.** They can't use up your memory, but their mask may be refused.
+
+## Updating a listing
+```stet
+// Whatever a manager sends, the commission and the guests' addresses stay as they were.
+pub fn save_edit(stored: [u8], changes: [u8]) -> List<u8> {
+  editable = Schema.hotel().mask(["*", "-supplier.commission", "-**.email"])
+  editable.update(stored, changes)
+}
+```
+
+- A field that trimming would keep is taken from the changes. **If it's absent there, it's removed,** so changes that hold only a price need a mask of only the price.
+- Every other field stays as stored, whatever the changes hold for it. So the result still has the excluded fields. Trim it before you send it out.
+- A record or list that's kept in part is updated field by field. It stays if the changes have it, or if it holds a stored field that the mask doesn't keep, at any depth. The listing itself always stays.
+- Items are matched by position, and never move. A list may grow, with absent items in any gap, and ends at its last present item.
+
+**Reordering items in the changes leaves their excluded fields behind at the old positions.** If a manager swaps two reviews, each ends up with the other guest's e-mail address. Taking an item out does the same to those after it, so make it absent instead.
+
+| Failure | When |
+|-|-|
+| `DamagedInput.changes(damaged)` | `check` would refuse the changes, even where the mask doesn't look |
+| `DamagedInput.stored(damaged)` | `trim` would refuse the stored listing. Damage inside a block is copied |
+| `ResultTooLarge` | The result would be 4 GiB or more |
+| `NoRoom` | It doesn't fit in your buffer. One as large as both inputs together always has room |
+
+If several apply, you get the first of them. A call that fails writes nothing to your buffer.
+
+A later schema's field is refused in the changes. One in the stored listing is removed if trimming would keep it, as it does in a record that's selected whole or by a final `*`, and otherwise stays. So update with the newest schema that your stored listings have.
 
 ## How large a mask may be
 `mask`, `combine` and `intersect` each return the right mask or fail with `TooLarge`, which is a different type from `BadPath` and `DifferentSchemas`. Either way, a call uses at most 100 MB beyond what you gave it. Nothing is left out of a mask to make it fit, and a refusal leaves your masks as they were.
@@ -107,6 +137,15 @@ Checking a listing takes 10 µs. bench/main.stet times single calls, on listings
 
 Much of that time is spent waiting for memory. A call asks ahead for the parts of its own listing, but can't know which listing is next. If you have many to trim, first call `listing.prefetch(0)` and `listing.prefetch(64)` on each. That made the map's trims over twice as fast.
 
+bench/main.stet also times updates, on 10,000 listings of 19 KB. These are its best rounds, in which copying a listing to a buffer takes 1.7 µs, and decoding and encoding it takes 23 µs.
+
+| Changes | `update` | `update_into` |
+|-|-|-|
+| A new price | 2.4 µs | 1.8 µs |
+| A manager's copy of nearly everything | 7.2 µs | 6.7 µs |
+
+A stored table that's kept in part, and that the changes lack, may be read once for each table above it. That only shows on a very deep schema. Removing `**.text` from replies takes under 0.1 ms if they're 40 deep, 85 ms at 1,000, and 7 s at 9,000.
+
 ## What's proved
 These hold for every schema, path and listing, of the tuned code that a caller runs. The claims are in fieldmask.stet and src/promises.stet.
 
@@ -125,21 +164,31 @@ These hold for every schema, path and listing, of the tuned code that a caller r
 - `trimmed_size` is the size of what `trim` returns, and is never more than the listing's.
 - `trim_into` writes those same bytes, and leaves the rest of the buffer alone. It succeeds whenever `trim` would and the result fits, so a buffer of the listing's size always has room. Neither it nor `trimmed_size` allocates.
 
+**Updates,** whenever `update` returns, even from a damaged stored listing
+- A field that the mask excludes or doesn't keep has the same bytes as it did in the stored listing, at the same place, or is still absent.
+- A field that's selected with everything in it has the same bytes as it does in the changes, or is absent if it's absent there.
+- A record or list that's kept in part is present exactly when the changes have it, or it holds a stored field that isn't kept.
+- No other field of the changes leaves a trace. Two listings of changes that are trimmed to the same bytes give the same result.
+- If `check` accepts the stored listing, it accepts the result.
+- `updated_size` is the size of what `update` returns, and is never more than both inputs together. `update_into` writes those same bytes, and leaves the rest of the buffer alone, or all of it if it fails. Neither allocates.
+- All three calls fail exactly when the table of failures above says, and name the input that it says.
+- Updating a valid listing with its own trimmed copy gives back the same bytes. Updating an empty listing with valid changes gives the same bytes as trimming them.
+
 **Valid and damaged listings**
 - `check` and `decode` accept exactly the listings that follow the format and the schema.
 - A listing that `check` accepts is never refused by `get` or by a mask of that schema, and is trimmed to one that `check` accepts. Trimming refuses a listing only if a value that the mask goes into isn't a sound table.
 - Every call of a Schema or a Mask ends, and none panics. The `panic` lines in the source are proved to be out of reach. That leaves out running out of memory, or out of stack: recursion goes as deep as your schema does, and isn't proved to fit. In a program, 200,000 levels did, and 400,000 didn't. A path that goes more than 20,000 levels down is refused as too large.
 
-The proofs rest on definitions that a reviewer has to read: `covers` and `leads_to` in src/path.stet for a path, `is_table` and `value_at` in src/format.stet and `is_valid` in src/check.stet for the format, and `reads_as` in src/reader.stet for a decoded value. The trimmer is proved to give the bytes of a plain model in src/model.stet, and src/laws.stet proves the promises of that model. Nothing above depends on a check at run time.
+The proofs rest on definitions that a reviewer has to read: `covers` and `leads_to` in src/path.stet for a path, `is_table` and `value_at` in src/format.stet and `is_valid` in src/check.stet for the format, and `reads_as` in src/reader.stet for a decoded value. The trimmer is proved to give the bytes of a plain model in src/model.stet, and src/laws.stet proves the promises of that model. src/update_model.stet and src/update_laws.stet do the same for updates. Nothing above depends on a check at run time.
 
 ## What's only tested
 - That making a mask stays within 100 MB and 2 seconds. test/memory.sh measures the built package on known and random requests, and the most seen in 3,000 more was 78 MB.
 - That the requests listed above are never too large, and that order doesn't affect a refusal. tests/limit.tests tries the costliest forms that are known, and test/memory.sh shuffles lists that are just at the limit.
 - That `encode` writes a valid listing that decodes to your value, and which values it refuses.
 - What a failure says: which path, which byte and which kind of damage.
-- That a subtree that's wholly selected moves as one block. The bytes would be the same if it didn't. A record whose fields are all named one by one doesn't count, so its table is rebuilt.
+- That a subtree that's wholly selected moves as one block. The bytes would be the same if it didn't. A record whose fields are all named one by one doesn't count, so its table is rebuilt. The same goes for a subtree that an update takes wholly from one input.
 - That when `trim_into` fails, it has written nothing of a field that isn't kept. The buffer isn't a listing then, so don't send it.
 
-tests/rules.tests also tries the proved rules against a plain version that works on decoded values, and shares none of those definitions. It draws every type, records of up to 36 fields and lists of up to 40 items. tests/routes.tests steps across the sizes of table and block at which the tuned code changes its route. tests/original/ has the masks and the encoder as they were before they were tuned, and the package is tested to give the same bytes and the same failures, on whole and damaged listings. test/large.stet trims a listing with 100,000 reviews, and slow/largest.stet one of 4 GiB.
+tests/rules.tests also tries the proved rules against a plain version that works on decoded values, and shares none of those definitions. It draws every type, records of up to 36 fields and lists of up to 40 items. tests/routes.tests steps across the sizes of table and block at which the tuned code changes its route. tests/original/ has the masks and the encoder as they were before they were tuned, and the package is tested to give the same bytes and the same failures, on whole and damaged listings. test/large.stet trims and updates a listing with 100,000 reviews, and slow/largest.stet one of 4 GiB.
 
 A program that imports the package proves again the claims that it relies on, under stricter rules. So test/import.sh releases the example above from a project of its own, and slow/importer.sh releases a program that makes every call and relies on every promise. Run that one after you change a claim.
