@@ -1,21 +1,23 @@
 # Notes
 
 ## Open questions about the spec
-None.
+- **Should the rest of a mask hold what that mask excludes?** The ticket says that a field that the mask leaves out is kept whole by the rest, and none of its cases has an exclusion. Taken literally, the rest of `id, price, -supplier, -**.email` would send a guest the supplier and every e-mail address, and an update by it could overwrite them. That breaks rules 2, 3, 8 and 10, so the rest keeps the mask's exclusions. If you want those fields, take the rest of a mask that has no exclusions.
 
 ## Rules that must always hold
 1. After a trim, every field that I selected reads exactly as it did in the original, at the same path.
 2. No byte of a field that I excluded, or didn't ask for, is in a trimmed listing.
-3. An exclusion beats an inclusion, in whatever order they come, and after masks are combined or intersected.
+3. An exclusion beats an inclusion, in whatever order they come, and after masks are combined or intersected, or a mask's rest is taken.
 4. Applying two masks in turn gives the same bytes as applying their intersection.
 5. A valid listing is trimmed to a valid listing, of exactly the size that was calculated, and never larger than the original.
 6. A damaged listing or a bad path never crashes my program, and a misspelled path is never ignored.
-7. No list of paths, and no pair of masks, can use up my program's memory. Compiling, combining or intersecting uses at most 100 MB beyond what it was given, or refuses the mask as too large.
+7. No list of paths, and no pair of masks, can use up my program's memory. Compiling, combining, intersecting or taking a rest uses at most 100 MB beyond what it was given, or refuses the mask as too large.
 8. If I get a mask, it keeps exactly what I asked for, and obeys every exclusion. Nothing is left out to make it fit.
 9. Whether a request is refused doesn't depend on the order of its paths, on which of two masks comes first, or on the machine.
 10. An update never changes, adds or removes a field that the mask excludes or doesn't keep, and no byte of such a field in the changes reaches the result.
 11. After an update, every field that the mask keeps whole reads exactly as it does in the changes.
 12. No changes, however damaged, crash my program or turn a valid listing into an invalid one, and an updated listing has exactly the size that was calculated.
+13. No text, number or other single value is in both a listing's trim by a mask and its trim by the rest.
+14. An update by the rest never changes a field that the first mask keeps whole.
 
 ## Other rules
 - An exclusion survives when masks are combined: `*, -supplier.email` combined with `supplier` still hides the e-mail address.
@@ -37,3 +39,6 @@ None.
 - The changes are checked in full, and the stored listing as far as trimming checks one. A failure for damage says which has it, and names the changes if both do.
 - An update whose result would be 4 GiB or more is refused with a failure of its own, and so is a request for its size. Any other fits in a buffer as large as both inputs together.
 - If `update_into` fails, it has written nothing. A buffer that's too small gets trimming's `NoRoom`, whose message still speaks of "the trimmed listing".
+- The rest of a mask keeps each field that the mask doesn't keep whole, unless the mask excludes it. So a record or list that the mask keeps in part stays in the rest, even if it's empty there, and even if only an exclusion made it partial.
+- The rest has the mask's exclusions and no others, so combining can bring back what the mask keeps.
+- A record or list is whole if nothing that could be in it is left out, not even a later schema's field, however the mask was made. `price.*` is whole, and `price.amount, price.currency` isn't. If a mask keeps a record only as `{}` and excludes nothing in it, the rest keeps it whole, so the rest of the rest drops it.
