@@ -19,7 +19,8 @@ import ./src/path as path_syntax {
 }
 import ./src/reader
 import ./src/selection {
-  Selection, count_runs, intersection, intersection_of, select, union, union_of,
+  Selection, complement, copy_of, count_runs, intersection, intersection_of, select, union,
+  union_of,
 }
 import ./src/shape
 import ./src/trim as trimming
@@ -303,6 +304,15 @@ pub fn Mask.intersect(self, other: Mask) -> Mask fails DifferentSchemas | TooLar
   var budget = Budget {}
   included = intersection(@included, other.included, edit budget)
   allowed = intersection(@allowed, other.allowed, edit budget)
+  Mask.new(@schema, included, allowed, edit budget)
+}
+
+// Keeps what this mask leaves out, apart from what it excludes. The exclusions carry over, or the
+// rest of a mask that hides a field would give that field away.
+pub fn Mask.rest(self) -> Mask fails TooLarge {
+  var budget = Budget {}
+  included = complement(@plan, edit budget)
+  allowed = copy_of(@allowed, edit budget)
   Mask.new(@schema, included, allowed, edit budget)
 }
 

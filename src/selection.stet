@@ -448,7 +448,7 @@ fn everything(edit budget: Budget) -> Selection fails TooLarge {
   Selection { runs, outline }
 }
 
-inline fn copy_of(selection: Selection, edit budget: Budget) -> Selection fails TooLarge {
+pub inline fn copy_of(selection: Selection, edit budget: Budget) -> Selection fails TooLarge {
   budget.work(selection.runs.size)
   budget.hold(selection.runs.size)
   selection
@@ -476,6 +476,13 @@ pub fn intersection(a: Selection, b: Selection, edit budget: Budget) -> Selectio
 
   var builder = Builder.new(a.runs.size + b.runs.size, budget)
   builder.add_intersection(a.runs, b.runs)
+  builder.finish(edit budget)
+}
+
+// The places that a selection doesn't keep whole. A table that it keeps in part is in both.
+pub fn complement(selection: Selection, edit budget: Budget) -> Selection fails TooLarge {
+  var builder = Builder.new(2 * selection.runs.size + 1, budget)
+  builder.add_complement(selection.runs)
   builder.finish(edit budget)
 }
 
@@ -762,4 +769,26 @@ fn Builder.add_intersection(edit self, first: [Run], second: [Run]) fails TooLar
   }
 
   proof merges_all(:intersection, first, second, self, done)
+}
+
+// Adds the gaps between a table's runs, and goes into the runs that aren't whole.
+fn Builder.add_complement(edit self, runs: [Run]) fails TooLarge {
+  var rest = runs, done: Size = 0
+  while rest is [run, ..] {
+    @budget.work(1)
+    @add_whole(done, run.start)
+    if not run.is_whole {
+      spec before = self
+      opened = @open(run.start, run.end)
+
+      // allow(deep-input): runs are no deeper than their schema.
+      @add_complement(inner_runs(rest))
+      @close(opened, keeps_empty: false, before: proof_only(before))
+    }
+
+    done = run.end
+    rest = later_runs(rest)
+  }
+
+  @add_whole(done, no_end)
 }
