@@ -4,7 +4,7 @@
 import fieldmask { Shape, Value }
 
 // Decides whether the field at a path stays.
-pub type Rule = paths(List<Text>) | combined(Rule, Rule) | intersected(Rule, Rule)
+pub type Rule = paths(List<Text>) | combined(Rule, Rule) | intersected(Rule, Rule) | rest(Rule)
 
 pub fn trim(rule: Rule, shape: Shape, value: Value, place: List<Text> = []) -> Value {
   match value {
@@ -105,6 +105,7 @@ pub fn is_excluded(rule: Rule, place: [Text]) -> Bool {
   match rule {
     :paths(paths) => paths.any(path => path.starts_with("-") and covers(words(path[1..]), place))
     :combined(a, b) | :intersected(a, b) => is_excluded(a, place) or is_excluded(b, place)
+    :rest(first) => is_excluded(first, place)
   }
 }
 
@@ -115,20 +116,44 @@ pub fn is_included(rule: Rule, shape: Shape, place: List<Text>) -> Bool {
       paths.any(path => not path.starts_with("-") and reaches(words(path), shape, place))
     :combined(a, b) => is_included(a, shape, place) or is_included(b, shape, place)
     :intersected(a, b) => is_included(a, shape, place) and is_included(b, shape, place)
+    :rest(first) => not is_kept_whole(first, shape, place)
+  }
+}
+
+// Whether the place is kept, with all that could be in it. Only a wildcard matches "?", so it
+// stands for a later schema's fields, and for the positions that no path names.
+fn is_kept_whole(rule: Rule, shape: Shape, place: List<Text>) -> Bool {
+  is_kept(rule, shape, place) and match shape {
+    :record(fields) => is_kept(rule, :bytes, place + ["?"])
+      and fields.all(((name, inner)) => is_kept_whole(rule, inner, place + [name]))
+    :list(item) => is_kept_whole(rule, item, place + ["?"])
+      and named_positions(rule).all(position => is_kept_whole(rule, item, place + [position]))
+    else => true
+  }
+}
+
+fn named_positions(rule: Rule) -> List<Text> {
+  match rule {
+    :paths(paths) => paths.flat_map(path => {
+      words(path.trim_prefix("-")).filter_map(word => "{try word.to_int()}")
+    })
+    :combined(a, b) | :intersected(a, b) => named_positions(a) + named_positions(b)
+    :rest(first) => named_positions(first)
   }
 }
 
 // Whether one inclusion takes all that's in the table at a place, and no exclusion can touch it.
 pub fn is_wholly_selected(rule: Rule, shape: Shape, place: List<Text>) -> Bool {
-  // Only a wildcard matches this name.
-  includes_all(rule, place + ["?"]) and not excludes_any(rule, shape, place)
+  includes_all(rule, shape, place) and not excludes_any(rule, shape, place)
 }
 
-fn includes_all(rule: Rule, place: [Text]) -> Bool {
+fn includes_all(rule: Rule, shape: Shape, place: List<Text>) -> Bool {
   match rule {
-    :paths(paths) => paths.any(path => not path.starts_with("-") and covers(words(path), place))
-    :combined(a, b) => includes_all(a, place) or includes_all(b, place)
-    :intersected(a, b) => includes_all(a, place) and includes_all(b, place)
+    :paths(paths) =>
+      paths.any(path => not path.starts_with("-") and covers(words(path), place + ["?"]))
+    :combined(a, b) => includes_all(a, shape, place) or includes_all(b, shape, place)
+    :intersected(a, b) => includes_all(a, shape, place) and includes_all(b, shape, place)
+    :rest(first) => not is_kept(first, shape, place)
   }
 }
 
@@ -138,6 +163,7 @@ fn excludes_any(rule: Rule, shape: Shape, place: List<Text>) -> Bool {
       paths.any(path => path.starts_with("-") and reaches(words(path[1..]), shape, place))
     :combined(a, b) | :intersected(a, b) =>
       excludes_any(a, shape, place) or excludes_any(b, shape, place)
+    :rest(first) => excludes_any(first, shape, place)
   }
 }
 

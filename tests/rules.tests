@@ -124,8 +124,8 @@ fn World.find(self, place: [Text]) -> (Shape, Size, Size) {
 }
 
 fn random_rule(edit rng: Rng, world: World, depth: Int = 2) -> Rule {
-  choice = if depth > 0 { rng.below(6) } else { 2 }
-  if choice >= 2 {
+  choice = if depth > 0 { rng.below(7) } else { 3 }
+  if choice >= 3 {
     inclusions = List.filled_by(1 + rng.below(4), _ => random_path(edit rng, world))
     var paths = inclusions
       + List.filled_by(rng.below(3) / 2 + rng.below(2), _ => "-{random_path(edit rng, world)}")
@@ -134,6 +134,7 @@ fn random_rule(edit rng: Rng, world: World, depth: Int = 2) -> Rule {
   }
 
   a = random_rule(edit rng, world, depth - 1)
+  if choice == 2 { return :rest(a) }
   b = random_rule(edit rng, world, depth - 1)
   if choice == 0 { :combined(a, b) } else { :intersected(a, b) }
 }
@@ -143,6 +144,7 @@ fn compile(schema: Schema, rule: Rule) -> Mask {
     :paths(paths) => schema.mask(paths.map(path => path[..]))
     :combined(a, b) => compile(schema, a).combine(compile(schema, b))
     :intersected(a, b) => compile(schema, a).intersect(compile(schema, b))
+    :rest(first) => compile(schema, first).rest()
   }
 }
 
@@ -451,5 +453,43 @@ test "a stored listing is refused just as trimming refuses it" (seed: u64) {
     }
 
     expect mask.update(damaged, changes).size == mask.updated_size(damaged, changes)
+  }
+}
+
+test "each single value is in one of a mask's trim and its rest's, unless it's excluded" (
+  seed: u64,
+) {
+  var rng = random.new(seed)
+  scale = each(Scale.all)
+  for _ in 0..scale.rounds {
+    world = random_world(edit rng, scale)
+    rule = random_rule(edit rng, world)
+    mask = compile(world.schema, rule)
+    trims = [mask.trim(world.listing), mask.rest().trim(world.listing)]
+    expect trims[1] == world.schema.encode(plain.trim(:rest(rule), world.root, world.value))
+    for (place, leaf) in leaves(world.value) {
+      found = trims.filter_map(trimmed => world.schema.get(trimmed, place.join(".")))
+      expect found == if plain.is_excluded(rule, place) { [] } else { [leaf] }
+    }
+
+    // Together they have all that isn't excluded.
+    allowed = mask.combine(world.schema.mask(["*"]))
+    expect mask.rest().update(trims[0], trims[1]) == allowed.trim(world.listing)
+  }
+}
+
+test "an update by the rest changes no value that the mask keeps or excludes" (seed: u64) {
+  var rng = random.new(seed)
+  scale = each(Scale.all)
+  for _ in 0..scale.rounds {
+    stored = random_world(edit rng, scale)
+    changes = random_changes(edit rng, stored)
+    rule = random_rule(edit rng, stored)
+    updated = compile(stored.schema, rule).rest().update(stored.listing, changes.listing)
+    for (place, _) in leaves(stored.value) + leaves(changes.value) {
+      stays = plain.is_kept(rule, :int, place) or plain.is_excluded(rule, place)
+      (source, path) = (if stays { stored.listing } else { changes.listing }, place.join("."))
+      expect stored.schema.get(updated, path) == stored.schema.get(source, path)
+    }
   }
 }
