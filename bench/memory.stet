@@ -57,6 +57,12 @@ fn try_known_requests() {
   prices = compile(hotel, numbered("rooms.N.rates.*.price", 3_000))
   _ = within_limit("combining", () => names.combine(amounts))
   _ = within_limit("intersecting", () => prices.intersect(amounts))
+
+  for count in [250, 400] {
+    rates = compile(hotel, numbered("rooms.*.rates.N0.price.amount", count))
+    both = compile(hotel, numbered("rooms.N.name", count)).combine(rates)
+    _ = within_limit("the rest of {count} rates in {count} rooms", () => both.rest())
+  }
 }
 
 // These hold little memory, but could work for minutes or years.
@@ -83,6 +89,8 @@ fn try_long_requests() {
   (hotel, deep) = (Schema.hotel(), nested_lists(100_000))
   _ = within_limit("a path with many states", () => deep.mask(["**.*.".repeat(10_000) + "text"]))
   _ = within_limit("a path that goes deep", () => deep.mask(["**.text"]))
+  deepest = nested_lists(19_990).mask(["**.text"])
+  _ = within_limit("the rest of a deep mask", () => deepest.rest())
 
   many = List.filled(5_000_000, "-**")
   _ = within_limit("5,000,000 paths", () => hotel.mask(many))
@@ -129,6 +137,7 @@ fn try_random_requests(seed: u64) {
   (first, second) = (random_paths(edit rng, world), random_paths(edit rng, world))
   a = within_limit("seed {seed}, first paths", () => compile(world.schema, first))
     else return try_orders_at_the_limit(world, first, edit rng)
+  _ = within_limit("seed {seed}, the rest", () => a.rest())
   b = within_limit("seed {seed}, second paths", () => compile(world.schema, second)) else return
   _ = within_limit("seed {seed}, combining", () => a.combine(b))
   _ = within_limit("seed {seed}, intersecting", () => a.intersect(b))

@@ -52,6 +52,8 @@ fn main() {
   confirm(listing.size == largest, "the listing is as large as can be")
   confirm(schema.mask(["*"]).trim(listing) == listing, "all of it can be kept")
   update_largest(schema, listing)
+  confirm(schema.mask([]).rest().trim(listing) == listing, "all of it is the rest of nothing")
+  confirm(schema.mask(["last"]).rest().trimmed_size(listing) == largest - 9, "or of one field")
 
   trimmed = schema.mask(["*", "-first"]).trim(listing)
   schema.check(trimmed)

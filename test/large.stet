@@ -33,4 +33,9 @@ fn main() {
   confirm(schema.get(emptied, "reviews.99990.score") is none, "a named review's score is removed")
   confirm(schema.get(emptied, "reviews.99990.email") is not none, "its address stays")
   confirm(public.intersect(sampled).update(emptied, both) == listing, "the rest can be put back")
+
+  missing = sampled.rest().trim(listing)
+  confirm(schema.get(missing, "reviews.99990") is none, "a named review isn't in the mask's rest")
+  confirm(sampled.rest().update(sampled.trim(listing), missing) == listing, "the two trims join up")
+  confirm(not public.rest().trim(listing).contains(".example"), "no rest has the addresses")
 }

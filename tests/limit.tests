@@ -55,6 +55,14 @@ test "cheap masks may be too large to merge, and are left as they were" {
   expect trimmed(names, twin_room()) == `{rooms: [{name: "Twin"}]}`
 }
 
+test "a mask's rest may be too large, and the mask is left as it was" {
+  // The rest needs runs for the gaps around each rate, each price and each amount.
+  names = mask(numbered("rooms.N.name", 400))
+  both = names.combine(mask(numbered("rooms.*.rates.N0.price.amount", 400)))
+  expect both.rest() fails TooLarge {}
+  expect trimmed(both, twin_room()) == `{rooms: [{name: "Twin", rates: [{price: {amount: 9900}}]}]}`
+}
+
 test "on a deep schema, one position is too many" {
   expect replies(14).mask(["**.1.text"]) fails TooLarge {}
   expect replies(14).mask(["**.text"]) succeeds
@@ -73,6 +81,8 @@ test "10,000 positions in one list are accepted" {
   even = mask(List.filled_by(10_000, number => "reviews.{2 * number}.text"))
   expect trimmed(even, :record([("reviews", :list(reviews))]))
     == `{reviews: [{text: "a"}, _, {text: "c"}]}`
+  expect trimmed(even.rest(), :record([("reviews", :list(reviews))]))
+    == `{reviews: [{score: 9}, {score: 8, text: "b"}, {score: 7}]}`
 }
 
 test "20 rates in each of 100 rooms are accepted, and a misspelling among them is named" {
@@ -92,6 +102,7 @@ test "any 100 paths are accepted, in one list or spread over masks" {
   paths = costliest_hundred()
   expected = `{id: 7, price: {amount: 12900}, rooms: [{name: "Twin", rates: [{name: "Flex", price: {amount: 9900}}]}]}`
   expect trimmed(mask(paths), twin_room()) == expected
+  expect mask(paths).rest() succeeds
 
   cut = each(1, 50, 96)
   (first, second) = (mask(paths[..cut]), mask(paths[cut..]))
