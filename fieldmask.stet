@@ -310,6 +310,18 @@ pub fn Mask.intersect(self, other: Mask) -> Mask fails DifferentSchemas | TooLar
 // Keeps what this mask leaves out, apart from what it excludes. The exclusions carry over, or the
 // rest of a mask that hides a field would give that field away.
 pub fn Mask.rest(self) -> Mask fails TooLarge {
+  claim never panics except ["deep recursion"]
+  claim terminates
+  claim if succeeds { result.schema == @schema }
+  claim if succeeds {
+    every place: Place {
+      result.excludes(place) == @excludes(place)
+        and (place is :here
+          or result.keeps(place) == (not @keeps_all_of(place) and not @excludes(place)))
+    }
+  }
+
+  proof laws.has_all_inside(@plan.kept())
   var budget = Budget {}
   included = complement(@plan, edit budget)
   allowed = copy_of(@allowed, edit budget)

@@ -62,6 +62,14 @@ pub spec fn keeps_all_of(kept: Kept, place: Place) -> Bool {
   every further: Place { kept.has(place.then(further)) }
 }
 
+pub proof fn has_all_inside(kept: Kept) {
+  claim every place: Place { keeps_all_of(kept, place) == kept.at(place).has_all() } by {
+    prove every further: Place { kept.has(place.then(further)) == kept.at(place).has(further) } by {
+      goes_further(kept, place, further)
+    }
+  }
+}
+
 // A table that's rebuilt with nothing left out is the same as one that's moved.
 pub proof fn leaves_alone(kept: Kept, value: [u8], place: Place) {
   require keeps_all_of(kept, place)

@@ -111,6 +111,11 @@ pub spec fn Kept.at(self, place: Place) -> Kept {
 // Whether the place is kept, even if not everything in it is.
 pub spec fn Kept.has(self, place: Place) -> Bool { @at(place) is not :nothing }
 
+// Whether nothing is left out, at any depth.
+pub spec fn Kept.has_all(self) -> Bool {
+  every place: Place { @has(place) }
+}
+
 // Whether the value at the place is read as a table, and rebuilt.
 pub spec fn Kept.opens(self, place: Place) -> Bool { @at(place) is :part(_) }
 
@@ -148,6 +153,13 @@ pub spec fn is_merged(merge: Merge, merged: Kept, a: Kept, b: Kept) -> Bool {
         })
       and (not merged.opens(place) or a.opens(place) or b.opens(place))
   }
+}
+
+// Whether `others` has the place just if `kept` lacks it or something in it. It's only opened if
+// `kept` opens it.
+pub spec fn is_complement_at(others: Kept, kept: Kept, place: Place) -> Bool {
+  others.has(place) == not kept.at(place).has_all()
+    and (not others.opens(place) or kept.opens(place))
 }
 
 // The runs inside the first of `runs`.
@@ -481,8 +493,17 @@ pub fn intersection(a: Selection, b: Selection, edit budget: Budget) -> Selectio
 
 // The places that a selection doesn't keep whole. A table that it keeps in part is in both.
 pub fn complement(selection: Selection, edit budget: Budget) -> Selection fails TooLarge {
+  claim if succeeds {
+    every place: Place {
+      place is :here or is_complement_at(result.kept(), selection.kept(), place)
+    }
+  }
+
+  claim if succeeds { result.is_paid_for(old budget, budget) }
+
   var builder = Builder.new(2 * selection.runs.size + 1, budget)
   builder.add_complement(selection.runs)
+  proof complements_table(builder.table, selection.runs)
   builder.finish(edit budget)
 }
 
@@ -773,22 +794,50 @@ fn Builder.add_intersection(edit self, first: [Run], second: [Run]) fails TooLar
 
 // Adds the gaps between a table's runs, and goes into the runs that aren't whole.
 fn Builder.add_complement(edit self, runs: [Run]) fails TooLarge {
+  proved require are_in_order(runs, @depth, 0, no_end) and @done == 0
+  decreases runs.size
+  claim if succeeds { @continues(old self) and @has_complemented(runs, no_end) }
+
   var rest = runs, done: Size = 0
   while rest is [run, ..] {
+    invariant @continues(old self) and @has_complemented(runs, done)
+    invariant are_left(rest, runs, @depth, done)
+    decreases rest.size
+
     @budget.work(1)
+    proof first_run(rest, runs, @depth, done)
+    spec before_gap = self
     @add_whole(done, run.start)
+    proof complements_more(runs, before_gap, self, done, run.start, :nothing, :everything)
+    spec before = self
     if not run.is_whole {
-      spec before = self
       opened = @open(run.start, run.end)
 
       // allow(deep-input): runs are no deeper than their schema.
       @add_complement(inner_runs(rest))
+      spec inner = @table
+      proof closes_complement(inner, inner_runs(rest))
       @close(opened, keeps_empty: false, before: proof_only(before))
+      proof complements_more(
+        runs,
+        before,
+        self,
+        run.start,
+        run.end,
+        kept_by_first(rest),
+        closed(inner, false),
+      )
+    } else {
+      proof keeps_within(@table, @depth, 0, @done)
+      proof complements_more(runs, before, self, run.start, run.end, :everything, :nothing)
     }
 
     done = run.end
     rest = later_runs(rest)
   }
 
+  proof first_run(rest, runs, @depth, done)
+  spec before_gap = self
   @add_whole(done, no_end)
+  proof complements_more(runs, before_gap, self, done, no_end, :nothing, :everything)
 }
