@@ -16,6 +16,7 @@ fn make_every_call(take fields: Fields, value: Value, paths: [Str], path: Str) -
   var buffer = List.filled(mask.trimmed_size(listing), u8(0))
   _ = mask.trim_into(listing, edit buffer)
   _ = schema.decode(buffer)
+  _ = mask.rest()
   var updated = List.filled(mask.updated_size(listing, buffer), u8(0))
   _ = mask.update_into(listing, buffer, edit updated)
   schema.get(mask.update(updated, mask.trim(listing)), path)
@@ -45,6 +46,10 @@ fn rely_on_every_promise(paths: [Str], other: Mask, listing: [u8], path: Str) ->
   proof fieldmask.kept_fields_stay_only_if_needed(mask, listing, listing)
   proof fieldmask.updates_undo_trimming(mask, listing, [0, 5, 0, 0, 0])
   proof fieldmask.excluded_paths_stay_as_stored(schema, paths, listing, listing)
+  proof fieldmask.no_value_is_in_both_trims(mask, listing)
+  proof fieldmask.the_rest_has_what_is_missing(mask, listing)
+  proof fieldmask.whole_fields_stay_as_stored(mask, listing, listing)
+  proof fieldmask.the_rest_completes_a_trim(mask, listing)
   mask.trim(listing)
 }
 

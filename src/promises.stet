@@ -312,3 +312,100 @@ pub proof fn excluded_paths_stay_as_stored(
 
   if schema.mask(paths) returns mask { other_fields_stay_as_stored(mask, stored, changes) }
 }
+
+// Only a record or a list can be in both a mask's trim and its rest's.
+pub proof fn no_value_is_in_both_trims(mask: Mask, listing: [u8]) {
+  claim if mask.rest() returns rest
+      and mask.trim(listing) returns first
+      and rest.trim(listing) returns second {
+    every place: Place {
+      shape.shape_at(mask.schema.root.value, place).is_table()
+        or value_at(first, place).size == 0
+        or value_at(second, place).size == 0
+    }
+  }
+
+  if mask.rest() returns rest {
+    only_kept_fields_are_present(mask, listing)
+    only_kept_fields_are_present(rest, listing)
+    laws.has_all_inside(mask.plan.kept())
+  }
+}
+
+// A field that a mask leaves out is unchanged in its rest's trim, unless an exclusion reaches into
+// it. One that it excludes isn't there.
+pub proof fn the_rest_has_what_is_missing(mask: Mask, listing: [u8]) {
+  claim if mask.rest() returns rest and rest.trim(listing) returns bytes {
+    every place: Place { not mask.excludes(place) or value_at(bytes, place).size == 0 }
+  }
+
+  claim if mask.rest() returns rest and rest.trim(listing) returns bytes {
+    every place: Place {
+      not mask.merely_leaves_out(place) or value_at(bytes, place) == value_at(listing, place)
+    }
+  }
+
+  if mask.rest() returns rest {
+    only_kept_fields_are_present(rest, listing)
+    selected_fields_are_unchanged(rest, listing)
+    laws.has_all_inside(mask.plan.kept())
+    prove every place: Place {
+      if mask.merely_leaves_out(place) { rest.keeps_all_of(place) }
+    } by {
+      prove every further: Place { rest.plan.has(place.then(further)) } by {
+        laws.goes_further(mask.plan.kept(), place, further)
+        prove not mask.plan.kept().at(place.then(further)).has(:here)
+      }
+    }
+  }
+}
+
+// Whether the mask doesn't keep a field, but excludes nothing of it.
+spec fn Mask.merely_leaves_out(self, place: Place) -> Bool {
+  not @plan.has(place) and laws.keeps_all_of(@allowed.kept(), place)
+}
+
+// An update by the rest leaves what the first mask keeps whole, or excludes, as it was stored.
+pub proof fn whole_fields_stay_as_stored(mask: Mask, stored: [u8], changes: [u8]) {
+  claim if mask.rest() returns rest and rest.update(stored, changes) returns bytes {
+    every place: Place {
+      place is :here
+        or not (mask.keeps_all_of(place) or mask.excludes(place))
+        or value_at(bytes, place) == value_at(stored, place)
+    }
+  }
+
+  if mask.rest() returns rest { other_fields_stay_as_stored(rest, stored, changes) }
+}
+
+// An update by the rest puts the two trims together, and only the excluded fields are lost.
+pub proof fn the_rest_completes_a_trim(mask: Mask, listing: [u8]) {
+  require mask.schema.check(listing) succeeds
+  claim if mask.rest() returns rest {
+    rest.update(mask.trim(listing), rest.trim(listing)) == trimmed(mask.allowed.kept(), listing)
+  }
+
+  claim if every place: Place { not mask.excludes(place) } and mask.rest() returns rest {
+    rest.update(mask.trim(listing), rest.trim(listing)) == listing
+  }
+
+  if mask.rest() returns rest {
+    root = mask.schema.root.value
+    laws.has_all_inside(mask.plan.kept())
+    laws.stays_valid(mask.plan.kept(), root, listing)
+    laws.stays_valid(rest.plan.kept(), root, listing)
+    laws.stays_valid(rest.plan.kept(), root, mask.trimmed(listing))
+    model.never_grows(mask.allowed.kept(), listing)
+    prove every place: Place {
+      mask.allowed.has(place) == (mask.plan.has(place) or rest.plan.has(place))
+    } by {
+      format.stays(place)
+      prove not mask.keeps_all_of(place) or mask.plan.has(place.then(:here))
+    }
+
+    update_laws.joins_trims(mask.allowed.kept(), mask.plan.kept(), rest.plan.kept(), listing)
+    if every place: Place { not mask.excludes(place) } {
+      laws.leaves_alone(mask.allowed.kept(), listing, :here)
+    }
+  }
+}

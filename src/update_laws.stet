@@ -261,3 +261,51 @@ pub proof fn keeps_or_removes(kept: Kept, stored: [u8], changes: [u8], place: Pl
     stays_for_other_fields(kept.at(place), value_at(stored, place))
   }
 }
+
+spec fn keeps_either(all: Kept, first: Kept, second: Kept) -> Bool {
+  every place: Place { all.has(place) == (first.has(place) or second.has(place)) }
+}
+
+// Updating one trim with another gives the trim that has the fields of either.
+pub proof fn joins_trims(all: Kept, first: Kept, second: Kept, value: [u8]) {
+  require keeps_either(all, first, second), can_follow(second, value)
+  decreases value.size
+  claim updated(second, trimmed(first, value), trimmed(second, value)) == trimmed(all, value)
+
+  (stored, changes) = (trimmed(first, value), trimmed(second, value))
+  prove all.has(:here) == (first.has(:here) or second.has(:here))
+  updates_simply(second, stored, changes)
+  trims_simply(first, value)
+  trims_simply(second, value)
+  trims_simply(all, value)
+  match second {
+    :nothing => laws.trims_in_turn(all, first, :everything, value)
+    :everything => laws.trims_in_turn(all, :everything, :everything, value)
+    :part(runs) => if value.size > 0 {
+      trims_inside(first, value)
+      trims_inside(second, value)
+      trims_inside(all, value)
+      prove every slot in 0..max_size + 1 {
+        field(trimmed(all, value), slot)
+          == updated(kept_of(runs, slot), field(stored, slot), field(changes, slot))
+      } by {
+        prove every place: Place {
+          all.of_slot(slot).has(place)
+            == (first.of_slot(slot).has(place) or second.of_slot(slot).has(place))
+        } by {
+          prove all.has(:inside(slot, place))
+            == (first.has(:inside(slot, place)) or second.has(:inside(slot, place)))
+        }
+
+        joins_trims(
+          all.of_slot(slot),
+          first.of_slot(slot),
+          second.of_slot(slot),
+          field(value, slot),
+        )
+      }
+
+      has_one_result(trimmed(all, value), runs, stored, changes)
+    }
+  }
+}
