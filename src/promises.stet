@@ -348,13 +348,11 @@ pub proof fn the_rest_has_what_is_missing(mask: Mask, listing: [u8]) {
   if mask.rest() returns rest {
     only_kept_fields_are_present(rest, listing)
     selected_fields_are_unchanged(rest, listing)
-    laws.has_all_inside(mask.plan.kept())
     prove every place: Place {
       if mask.merely_leaves_out(place) { rest.keeps_all_of(place) }
     } by {
       prove every further: Place { rest.plan.has(place.then(further)) } by {
         laws.goes_further(mask.plan.kept(), place, further)
-        prove not mask.plan.kept().at(place.then(further)).has(:here)
       }
     }
   }
@@ -398,9 +396,6 @@ pub proof fn the_rest_completes_a_trim(mask: Mask, listing: [u8]) {
     model.never_grows(mask.allowed.kept(), listing)
     prove every place: Place {
       mask.allowed.has(place) == (mask.plan.has(place) or rest.plan.has(place))
-    } by {
-      format.stays(place)
-      prove not mask.keeps_all_of(place) or mask.plan.has(place.then(:here))
     }
 
     update_laws.joins_trims(mask.allowed.kept(), mask.plan.kept(), rest.plan.kept(), listing)

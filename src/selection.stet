@@ -503,7 +503,6 @@ pub fn complement(selection: Selection, edit budget: Budget) -> Selection fails 
 
   var builder = Builder.new(2 * selection.runs.size + 1, budget)
   builder.add_complement(selection.runs)
-  proof complements_table(builder.table, selection.runs)
   builder.finish(edit budget)
 }
 
@@ -808,7 +807,7 @@ fn Builder.add_complement(edit self, runs: [Run]) fails TooLarge {
     proof first_run(rest, runs, @depth, done)
     spec before_gap = self
     @add_whole(done, run.start)
-    proof complements_more(runs, before_gap, self, done, run.start, :nothing, :everything)
+    proof fills_gap(runs, before_gap, self, done, run.start)
     spec before = self
     if not run.is_whole {
       opened = @open(run.start, run.end)
@@ -818,26 +817,13 @@ fn Builder.add_complement(edit self, runs: [Run]) fails TooLarge {
       spec inner = @table
       proof closes_complement(inner, inner_runs(rest))
       @close(opened, keeps_empty: false, before: proof_only(before))
-      proof complements_more(
-        runs,
-        before,
-        self,
-        run.start,
-        run.end,
-        kept_by_first(rest),
-        closed(inner, false),
-      )
     } else {
       proof keeps_within(@table, @depth, 0, @done)
-      proof complements_more(runs, before, self, run.start, run.end, :everything, :nothing)
     }
 
     done = run.end
     rest = later_runs(rest)
   }
 
-  proof first_run(rest, runs, @depth, done)
-  spec before_gap = self
   @add_whole(done, no_end)
-  proof complements_more(runs, before_gap, self, done, no_end, :nothing, :everything)
 }

@@ -274,10 +274,6 @@ pub proof fn joins_trims(all: Kept, first: Kept, second: Kept, value: [u8]) {
 
   (stored, changes) = (trimmed(first, value), trimmed(second, value))
   prove all.has(:here) == (first.has(:here) or second.has(:here))
-  updates_simply(second, stored, changes)
-  trims_simply(first, value)
-  trims_simply(second, value)
-  trims_simply(all, value)
   match second {
     :nothing => laws.trims_in_turn(all, first, :everything, value)
     :everything => laws.trims_in_turn(all, :everything, :everything, value)

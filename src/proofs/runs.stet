@@ -279,26 +279,12 @@ spec fn Builder.has_complemented(self, runs: [Run], end: Int) -> Bool {
   @done <= end <= no_end and complements_slots(@table, runs, end)
 }
 
-// Keeps `others` of the slots from `start` up to `end`, of which `runs` keep `kept`.
-proof fn complements_more(
-  runs: [Run],
-  before: Builder,
-  after: Builder,
-  start: Int,
-  end: Int,
-  kept: Kept,
-  others: Kept,
-) {
+// Adds the slots from `start` up to `end` whole, since `runs` keep nothing of them.
+proof fn fills_gap(runs: [Run], before: Builder, after: Builder, start: Int, end: Int) {
   require before.has_complemented(runs, start), start <= end <= no_end
-  require after.has_added(before, start, end, others)
-  require every slot in start..end { kept_of(runs, slot) == kept }
-  require (kept is :nothing and others is :everything)
-    or (kept is :everything and others is :nothing)
-    or is_complement(others, kept)
+  require after.has_added(before, start, end, :everything)
+  require every slot in start..end { kept_of(runs, slot) is :nothing }
   claim after.has_complemented(runs, end)
-
-  prove kept.has(:here) == (kept is not :nothing)
-  prove is_complement(others, kept)
 }
 
 proof fn complements_table(others: [Run], runs: [Run]) {
@@ -309,7 +295,7 @@ proof fn complements_table(others: [Run], runs: [Run]) {
 }
 
 // A table has all just if each of its slots does.
-pub proof fn has_all_slots(kept: Kept) {
+proof fn has_all_slots(kept: Kept) {
   claim kept.has_all() == every slot in 0..no_end { kept.of_slot(slot).has_all() }
 
   prove every slot in 0..no_end {
@@ -317,8 +303,6 @@ pub proof fn has_all_slots(kept: Kept) {
       kept.has(:inside(slot, place)) == kept.of_slot(slot).has(place)
     }
   }
-
-  prove kept.of_slot(0).has(:here) or not kept.of_slot(0).has_all()
 }
 
 // The inner runs are empty just if the table loses nothing, and then it's rightly dropped.
@@ -328,15 +312,8 @@ proof fn closes_complement(others: [Run], runs: [Run]) {
     or (others[0].start < others[0].end <= no_end and others[0].inner_size < others.size)
   claim is_complement(closed(others, false), :part(runs))
 
-  closing(others, false)
   complements_table(others, runs)
   has_all_slots(:part(runs))
-  prove every slot in 0..no_end {
-    (kept_of(others, slot) is :nothing) == kept_of(runs, slot).has_all()
-  } by {
-    prove is_complement_at(kept_of(others, slot), kept_of(runs, slot), :here)
-  }
 
   if others.size > 0 { prove kept_of(others, others[0].start) is not :nothing }
-  prove (others.size == 0) == Kept.part(runs).has_all()
 }
