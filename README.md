@@ -56,12 +56,13 @@ demo/main.stet trims a hotel for a map and for a detail page. To try paths of yo
 | `mask.update_into(stored, changes, edit buffer)` | Writes it to your buffer, and returns its size |
 | `a.combine(b)` | A mask of what either includes, unless either excludes it |
 | `a.intersect(b)` | A mask of what both keep |
+| `mask.rest()` | A mask of what this one leaves out, apart from what it excludes |
 | `schema.encode(value)`, `schema.decode(listing)` | Convert between a `Value` tree and bytes |
 | `schema.get(listing, "rooms.0.name")` | Reads one field, or returns none if it's absent. It checks every offset of each table on the way, so get a long list once, and not item by item |
 | `schema.check(listing)` | Checks a whole listing against the schema |
 
 Where input comes from outside:
-- **Check a listing once, as it comes in.** Trimming checks only the tables that it rebuilds, so damage inside a block is copied. So is a field from a later version of the schema, if its record is selected whole or by a final `*`, and `-**.email` doesn't remove one, even if it's named `email`. `check` refuses such fields, and damage that breaks the format. There's no checksum, so it can't see other damage, such as a changed offset that moves an excluded text into the kept one before it.
+- **Check a listing once, as it comes in.** Trimming checks only the tables that it rebuilds, so damage inside a block is copied. So is a field from a later version of the schema, if its record is selected whole or by a final `*`, or is in a mask's rest, and `-**.email` doesn't remove one, even if it's named `email`. `check` refuses such fields, and damage that breaks the format. There's no checksum, so it can't see other damage, such as a changed offset that moves an excluded text into the kept one before it.
 - **Handle `TooLarge` if a stranger sends the paths.** They can't use up your memory, but their mask may be refused.
 
 ## Updating a listing
@@ -89,10 +90,34 @@ pub fn save_edit(stored: [u8], changes: [u8]) -> List<u8> {
 
 If several apply, you get the first of them. A call that fails writes nothing to your buffer.
 
-A later schema's field is refused in the changes. One in the stored listing is removed if trimming would keep it, as it does in a record that's selected whole or by a final `*`, and otherwise stays. So update with the newest schema that your stored listings have.
+A later schema's field is refused in the changes. One in the stored listing is removed if trimming would keep it, as it does in a record that's selected whole, by a final `*` or by a mask's rest, and otherwise stays. So update with the newest schema that your stored listings have.
+
+## Sending the rest
+When a guest clicks a hotel on the map, the page already holds what the map's mask kept. Send it the rest, and put the two together with an update.
+
+```stet
+pub fn map_and_click(listing: [u8]) -> List<u8> {
+  schema = Schema.hotel()
+  private = schema.mask(["-supplier", "-**.supplier_cost", "-**.email"])
+  map = schema.mask(["id", "price", "position"]).combine(private)
+  click = map.rest()
+
+  on_map = map.trim(listing)  // The map gets the id, the price and the position.
+  missing = click.trim(listing)  // The click gets all the other fields, except the private ones.
+  click.update(on_map, missing)  // Now the page has both.
+}
+```
+
+- A field that the mask keeps whole isn't in the rest. It's merely not asked for, so combining can bring it back.
+- A field that the mask leaves out is kept whole by the rest, apart from anything that's excluded.
+- **The mask's exclusions hold for its rest too,** and for whatever you make from that. A private field that's only left unnamed is in the rest, so exclude it.
+- A record or list that the mask keeps in part is in the rest too, field by field, and stays even if nothing is left in it. Items keep their positions.
+- `price` and `price.*` keep the price whole. `price.amount, price.currency` keeps it in part, so the rest has `price: {}`, with any field that a later schema has added to it. A record that an exclusion reaches into is kept in part too.
+
+The rest is an ordinary mask, for the same schema. You can trim, update, combine and intersect with it, and ask for its rest in turn.
 
 ## How large a mask may be
-`mask`, `combine` and `intersect` each return the right mask or fail with `TooLarge`, which is a different type from `BadPath` and `DifferentSchemas`. Either way, a call uses at most 100 MB beyond what you gave it. Nothing is left out of a mask to make it fit, and a refusal leaves your masks as they were.
+`mask`, `combine`, `intersect` and `rest` each return the right mask or fail with `TooLarge`, which is a different type from `BadPath` and `DifferentSchemas`. Either way, a call uses at most 100 MB beyond what you gave it. Nothing is left out of a mask to make it fit, and a refusal leaves your masks as they were.
 
 A mask is made of *runs*, each a range of neighboring fields or items that are treated alike. A call is refused if it needs more than:
 
@@ -111,6 +136,8 @@ On the hotel schema these are never refused:
 - The 2,000 paths that name each of 20 rates in each of 100 rooms.
 
 What reaches the limit is positions in nested lists, since they multiply. `**.N.**.amount` names both a room and a rate, and 350 such paths are accepted where 400 aren't. On replies that are nested 12 deep, the one path `**.1.text` is refused.
+
+A rest needs runs for the gaps between the mask's own, so a mask that was accepted may have a rest that's refused.
 
 ## The format
 A value is a tag byte and its contents. Numbers are little-endian, and a listing is one record of less than 4 GiB.
@@ -153,6 +180,7 @@ These hold for every schema, path and listing, of the tuned code that a caller r
 - A mask keeps exactly the fields that some inclusion reaches and no exclusion covers, in whatever order the paths come. That starts from the paths' text, with `*` and `**` as in the table above.
 - A list with a path that's malformed or matches nothing is always refused, and no other list is refused as having a bad path.
 - `combine` keeps what either mask keeps unless either excludes it, and `intersect` keeps what both keep. Both remember every exclusion, and both fail with `DifferentSchemas` exactly when the schemas differ.
+- `rest` keeps exactly the fields that the mask neither keeps whole nor excludes, and has the same schema and exclusions.
 - No mask has more than 1,500,000 runs. Which requests are refused as too large is only tested.
 - `get` reads the field that a mask would find at the same path. It refuses a path exactly when that doesn't name one field.
 
@@ -174,6 +202,12 @@ These hold for every schema, path and listing, of the tuned code that a caller r
 - All three calls fail exactly when the table of failures above says, and name the input that it says.
 - Updating a valid listing with its own trimmed copy gives back the same bytes. Updating an empty listing with valid changes gives the same bytes as trimming them.
 
+**A mask and its rest,** whenever `rest` and the trims or the update return
+- No text, number or other single value is in both a listing's trim by the mask and its trim by the rest.
+- A field that the mask leaves out has the same bytes in the rest's trim, unless an exclusion reaches it. An excluded field isn't there.
+- An update by the rest never changes, adds or removes a field that the mask keeps whole or excludes.
+- For a valid listing, updating the mask's trim by the rest, with the rest's trim as the changes, never fails. It gives the listing without its excluded fields, which is the same bytes if the mask has no exclusions.
+
 **Valid and damaged listings**
 - `check` and `decode` accept exactly the listings that follow the format and the schema.
 - A listing that `check` accepts is never refused by `get` or by a mask of that schema, and is trimmed to one that `check` accepts. Trimming refuses a listing only if a value that the mask goes into isn't a sound table.
@@ -182,7 +216,7 @@ These hold for every schema, path and listing, of the tuned code that a caller r
 The proofs rest on definitions that a reviewer has to read: `covers` and `leads_to` in src/path.stet for a path, `is_table` and `value_at` in src/format.stet and `is_valid` in src/check.stet for the format, and `reads_as` in src/reader.stet for a decoded value. The trimmer is proved to give the bytes of a plain model in src/model.stet, and src/laws.stet proves the promises of that model. src/update_model.stet and src/update_laws.stet do the same for updates. Nothing above depends on a check at run time.
 
 ## What's only tested
-- That making a mask stays within 100 MB and 2 seconds. test/memory.sh measures the built package on known and random requests, and the most seen in 3,000 more was 78 MB.
+- That making a mask stays within 100 MB and 2 seconds. test/memory.sh measures the built package on known and random requests, and the most seen in 3,000 more was 78 MB. For the rests of 1,000 random masks it was 57 MB.
 - That the requests listed above are never too large, and that order doesn't affect a refusal. tests/limit.tests tries the costliest forms that are known, and test/memory.sh shuffles lists that are just at the limit.
 - That `encode` writes a valid listing that decodes to your value, and which values it refuses.
 - What a failure says: which path, which byte and which kind of damage.
@@ -191,4 +225,4 @@ The proofs rest on definitions that a reviewer has to read: `covers` and `leads_
 
 tests/rules.tests also tries the proved rules against a plain version that works on decoded values, and shares none of those definitions. It draws every type, records of up to 36 fields and lists of up to 40 items. tests/routes.tests steps across the sizes of table and block at which the tuned code changes its route. tests/original/ has the masks and the encoder as they were before they were tuned, and the package is tested to give the same bytes and the same failures, on whole and damaged listings. test/large.stet trims and updates a listing with 100,000 reviews, and slow/largest.stet one of 4 GiB.
 
-A program that imports the package proves again the claims that it relies on, under stricter rules. So test/import.sh releases the example above from a project of its own, and slow/importer.sh releases a program that makes every call and relies on every promise. Run that one after you change a claim.
+A program that imports the package proves again the claims that it relies on, under stricter rules. So test/import.sh releases the examples above from a project of its own, and slow/importer.sh releases a program that makes every call and relies on every promise. Run that one after you change a claim.

@@ -180,8 +180,8 @@ fn Mask.new(
 }
 
 // Compiles paths such as "price", "rooms.*.name", "photos.0" and "-**.email". A field is kept if
-// some path includes it and none excludes it, so their order doesn't matter. Like `combine` and
-// `intersect`, it fails with TooLarge before it would use 100 MB.
+// some path includes it and none excludes it, so their order doesn't matter. Like `combine`,
+// `intersect` and `rest`, it fails with TooLarge before it would use 100 MB.
 pub fn Schema.mask(self, paths: [Str]) -> Mask fails BadPath | TooLarge {
   claim never panics except ["deep recursion"]
   claim terminates

@@ -110,6 +110,14 @@ test "the rest doesn't give away what the mask excludes, whatever it's combined 
   expect map.rest().update(source, with_secrets("forged")) == source
 }
 
+test "a later schema's field is in the rest, unless its record is whole in the mask" {
+  earlier = Schema.new([("price", :record([("amount", :int)]))])
+  later = Schema.new([("price", :record([("amount", :int), ("tax", :int)]))])
+  source = later.encode(:record([("price", :record([("amount", :int(5)), ("tax", :int(1))]))]))
+  expect "{later.decode(earlier.mask(["price.amount"]).rest().trim(source))}" == `{price: {tax: 1}}`
+  expect "{later.decode(earlier.mask(["price.*"]).rest().trim(source))}" == `{}`
+}
+
 test "what an exclusion cuts into is kept in part, so it stays in the rest" {
   source = with_secrets("secret")
   expect shown(mask("* -supplier").rest().trim(source)) == `{}`
