@@ -174,44 +174,49 @@ bench/main.stet also times updates, on 10,000 listings of 19 KB. These are its b
 A stored table that's kept in part, and that the changes lack, may be read once for each table above it. That only shows on a very deep schema. Removing `**.text` from replies takes under 0.1 ms if they're 40 deep, 85 ms at 1,000, and 7 s at 9,000.
 
 ## What's proved
-These hold for every schema, path and listing, of the tuned code that a caller runs. The claims are in fieldmask.stet and src/promises.stet.
+The rules below are proved of the code that a caller runs, for every schema, path and listing. The claims are in fieldmask.stet and src/promises.stet. A field is *kept whole* if the mask keeps it with everything in it.
+
+The rules share three gaps:
+- **A mask may be refused as too large.** The proofs say what a mask does once you have it. Which requests are refused is only tested.
+- **A field is known by its position and its offsets.** So no rule stops damage from moving excluded bytes into a kept field, or an update that reorders items from pairing them with each other's excluded fields.
+- **A name in a path only matches the fields that your schema has.** A later schema's field can pass through a trim, even if an exclusion has its name, and an update can remove it.
 
 **Masks**
-- A mask keeps exactly the fields that some inclusion reaches and no exclusion covers, in whatever order the paths come. That starts from the paths' text, with `*` and `**` as in the table above.
+- A mask keeps the fields that your paths include, with everything in them and the records and lists on the way to them. It leaves out all the others, and whatever is excluded, in whatever order the paths come. The proof starts from the paths' text, with `*` and `**` as in the table above.
 - A list with a path that's malformed or matches nothing is always refused, and no other list is refused as having a bad path.
 - `combine` keeps what either mask keeps unless either excludes it, and `intersect` keeps what both keep. Both remember every exclusion, and both fail with `DifferentSchemas` exactly when the schemas differ.
 - `rest` keeps exactly the fields that the mask neither keeps whole nor excludes, and has the same schema and exclusions.
-- No mask has more than 1,500,000 runs. Which requests are refused as too large is only tested.
+- No finished mask has more than 1,500,000 runs. The memory and time that it takes to make one are only tested.
 - `get` reads the field that a mask would find at the same path. It refuses a path exactly when that doesn't name one field.
 
-**Bytes,** whenever `trim` returns, even from a damaged listing
-- A field that's selected with everything in it has the same bytes at the same place. `get` gives the same value for it on both listings, and can only fail if the original isn't valid.
+**Trimming,** whenever `trim` returns, even from a damaged listing
+- A field that's kept whole has the same bytes at the same place. `get` gives the same value for it on both listings, and can only fail if the original isn't valid.
 - A field is present in the result exactly when it was present and the mask keeps it.
-- No other field leaves a trace. Two listings that differ only in fields that aren't kept are trimmed to the same bytes. A field is what the offsets say it is, so this doesn't cover bytes that damage has moved into a kept field.
+- No other field leaves a trace. Two listings that differ only in fields that aren't kept are trimmed to the same bytes.
 - Two masks in turn give the same bytes as their intersection.
 - `trimmed_size` is the size of what `trim` returns, and is never more than the listing's.
-- `trim_into` writes those same bytes, and leaves the rest of the buffer alone. It succeeds whenever `trim` would and the result fits, so a buffer of the listing's size always has room. Neither it nor `trimmed_size` allocates.
+- `trim_into` succeeds whenever `trim` would and the result fits, so a buffer of the listing's size always has room. It then writes the same bytes as `trim`, and leaves the rest of the buffer alone. Neither it nor `trimmed_size` allocates.
 
 **Updates,** whenever `update` returns, even from a damaged stored listing
 - A field that the mask excludes or doesn't keep has the same bytes as it did in the stored listing, at the same place, or is still absent.
-- A field that's selected with everything in it has the same bytes as it does in the changes, or is absent if it's absent there.
+- A field that's kept whole has the same bytes as it does in the changes, or is absent if it's absent there.
 - A record or list that's kept in part is present exactly when the changes have it, or it holds a stored field that isn't kept.
 - No other field of the changes leaves a trace. Two listings of changes that are trimmed to the same bytes give the same result.
 - If `check` accepts the stored listing, it accepts the result.
 - `updated_size` is the size of what `update` returns, and is never more than both inputs together. `update_into` writes those same bytes, and leaves the rest of the buffer alone, or all of it if it fails. Neither allocates.
-- All three calls fail exactly when the table of failures above says, and name the input that it says.
+- All three calls fail exactly as the table under "Updating a listing" says, and name the input that's damaged.
 - Updating a valid listing with its own trimmed copy gives back the same bytes. Updating an empty listing with valid changes gives the same bytes as trimming them.
 
 **A mask and its rest,** whenever `rest` and the trims or the update return
 - No text, number or other single value is in both a listing's trim by the mask and its trim by the rest.
-- A field that the mask leaves out has the same bytes in the rest's trim, unless an exclusion reaches it. An excluded field isn't there.
+- A field that the mask leaves out has the same bytes in the rest's trim, unless it or something in it is excluded. An excluded field isn't there.
 - An update by the rest never changes, adds or removes a field that the mask keeps whole or excludes.
 - For a valid listing, updating the mask's trim by the rest, with the rest's trim as the changes, never fails. It gives the listing without its excluded fields, which is the same bytes if the mask has no exclusions.
 
 **Valid and damaged listings**
 - `check` and `decode` accept exactly the listings that follow the format and the schema.
-- A listing that `check` accepts is never refused by `get` or by a mask of that schema, and is trimmed to one that `check` accepts. Trimming refuses a listing only if a value that the mask goes into isn't a sound table.
-- Every call of a Schema or a Mask ends, and none panics. The `panic` lines in the source are proved to be out of reach. That leaves out running out of memory, or out of stack: recursion goes as deep as your schema does, and isn't proved to fit. In a program, 200,000 levels did, and 400,000 didn't. A path that goes more than 20,000 levels down is refused as too large.
+- A listing that `check` accepts is never refused by `get` or by a mask of that schema, and is trimmed to one that `check` accepts. Trimming refuses a listing only if it, or a record or list that the mask goes into, has a wrong tag or bad offsets.
+- Every call of a Schema or a Mask ends, and none panics. The `panic` lines in the source are proved to be out of reach. A call can still run out of memory, or of stack, since recursion goes as deep as your schema does. When that was tried, a schema of 200,000 levels fit the stack, and one of 400,000 didn't.
 
 The proofs rest on definitions that a reviewer has to read: `covers` and `leads_to` in src/path.stet for a path, `is_table` and `value_at` in src/format.stet and `is_valid` in src/check.stet for the format, and `reads_as` in src/reader.stet for a decoded value. The trimmer is proved to give the bytes of a plain model in src/model.stet, and src/laws.stet proves the promises of that model. src/update_model.stet and src/update_laws.stet do the same for updates. Nothing above depends on a check at run time.
 
