@@ -210,3 +210,28 @@ test "one stored field holds a deep thread of replies in place" {
   by = schema.mask(["**.text", "-{"replies.0.".repeat(depth)}text"])
   expect by.update(schema.encode(thread), listing([])) == schema.encode(left)
 }
+
+fn guest(author: Text, email: Text? = none) -> Value {
+  var fields: List<(Text, Value)> = [("author", :text(author))]
+  if email is some(address) { fields.push(("email", :text(address))) }
+  :record(fields)
+}
+
+fn reviewed(take reviews: List<Value?>) -> List<u8> {
+  listing([("id", :int(7)), ("reviews", :list(reviews))])
+}
+
+fn ann_and_bob() -> List<u8> { reviewed([guest("Ann", "ann@x"), guest("Bob", "bob@x")]) }
+
+const managers_paths = "* -supplier.commission -**.email"
+
+test "a review can't be removed from under its guest's address" {
+  changes = each(
+    reviewed([guest("Ann")]),
+    reviewed([none, guest("Bob")]),
+    reviewed([guest("Bob")]),
+    listing([("id", :int(7))]),
+  )
+
+  expect mask(managers_paths).update(ann_and_bob(), changes) fails
+}
