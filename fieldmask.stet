@@ -10,7 +10,7 @@ part src/promises
 
 import ./src/budget as limits { Budget, max_path_size, max_runs }
 import ./src/check { check_listing, is_valid }
-import ./src/format { Encoded, Place, max_size, place_of, value_at }
+import ./src/format { Encoded, Place, Slot, max_size, place_of, value_at }
 import ./src/hotel
 import ./src/laws
 import ./src/model { can_trim, trimmed }
@@ -26,7 +26,7 @@ import ./src/shape
 import ./src/trim as trimming
 import ./src/update as updating
 import ./src/update_laws
-import ./src/update_model { updated }
+import ./src/update_model { is_in_missing_item, updated }
 import ./src/value
 import ./src/writer
 

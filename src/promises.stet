@@ -313,6 +313,21 @@ pub proof fn excluded_paths_stay_as_stored(
   if schema.mask(paths) returns mask { other_fields_stay_as_stored(mask, stored, changes) }
 }
 
+// Where the changes lack a list item, no record or list that the mask keeps there is left holding
+// an excluded field, which the next item in that position would get.
+pub proof fn removed_items_leave_nothing_excluded(mask: Mask, stored: [u8], changes: [u8]) {
+  claim if mask.update(stored, changes) returns bytes {
+    every table: Place {
+      if mask.keeps(table) and is_in_missing_item(mask.schema.root.value, changes, table) {
+        every slot: Slot {
+          place = table.then(:inside(slot, :here))
+          not mask.excludes(place) or value_at(bytes, place).size == 0
+        }
+      }
+    }
+  }
+}
+
 // Only a record or a list can be in both a mask's trim and its rest's.
 pub proof fn no_value_is_in_both_trims(mask: Mask, listing: [u8]) {
   claim if mask.rest() returns rest

@@ -3,11 +3,12 @@
 
 part proofs/updating
 
-import ./format { count_slots, field, is_table, max_size, stored_offset }
+import ./format { Place, count_slots, field, is_table, max_size, stored_offset }
 import ./model {
   agree_in, agree_outside, can_trim, is_laid_out, joined, start_of, table_of, used_slots,
 }
 import ./selection { Kept, Run, are_runs, kept_of }
+import ./shape { Shape }
 
 // A value after an update. Like either input's, it's empty if it's absent.
 pub spec fn updated(kept: Kept, stored: [u8], changes: [u8]) -> [u8] {
@@ -42,3 +43,10 @@ pub spec fn slots_in(value: [u8]) -> Int {
 
 // Whether a value is absent, or has tables wherever the runs go.
 pub spec fn can_enter(runs: [Run], value: [u8]) -> Bool { value.size == 0 or can_trim(runs, value) }
+
+// Whether the place is a list item that the changes lack, or is inside one.
+pub spec fn is_in_missing_item(shape: Shape, changes: [u8], place: Place) -> Bool {
+  :inside(slot, rest) = place else return false
+  (shape is :list(_) and field(changes, slot).size == 0)
+    or is_in_missing_item(shape.of_slot(slot), field(changes, slot), rest)
+}
