@@ -1,7 +1,7 @@
 # Notes
 
 ## Open questions about the spec
-- **Should the rest of a mask hold what that mask excludes?** The ticket says that a field that the mask leaves out is kept whole by the rest, and none of its cases has an exclusion. Taken literally, the rest of `id, price, -supplier, -**.email` would send a guest the supplier and every e-mail address, and an update by it could overwrite them. That breaks rules 2, 3, 8 and 10, so the rest keeps the mask's exclusions. If you want those fields, take the rest of a mask that has no exclusions.
+None.
 
 ## Rules that must always hold
 1. After a trim, every field that I selected reads exactly as it did in the original, at the same path.
@@ -18,6 +18,7 @@
 12. No changes, however damaged, crash my program or turn a valid listing into an invalid one, and an updated listing has exactly the size that was calculated.
 13. No text, number or other single value is in both a listing's trim by a mask and its trim by the rest.
 14. An update by the rest never changes a field that the first mask keeps whole.
+15. Removing a list item never leaves behind an excluded field, unless that's inside a record or list that the mask doesn't keep at all. The update is refused instead.
 
 ## Other rules
 - An exclusion survives when masks are combined: `*, -supplier.email` combined with `supplier` still hides the e-mail address.
@@ -35,7 +36,8 @@
 - Every NaN is decoded and encoded as the same NaN. Trimming keeps its bytes.
 - In an update, a field that trimming would keep is taken from the changes, or removed if it's absent there. Whatever the changes hold for another field is ignored, and isn't an error.
 - A record or list that the mask keeps in part is in the result if the changes have it, or if it holds a stored field that the mask doesn't keep, at any depth. The listing itself always stays.
-- An update matches list items by position, and never moves one. README.md has to warn that reordering items leaves their excluded fields behind.
+- An update matches list items by position, and never moves one. README.md has to warn that reordering items is accepted and leaves their excluded fields behind, and show how to remove an item.
+- An excluded item of an inner list counts as an excluded field of the item around it. `CannotRemoveItem` doesn't say which item is at fault.
 - The changes are checked in full, and the stored listing as far as trimming checks one. A failure for damage says which has it, and names the changes if both do.
 - An update whose result would be 4 GiB or more is refused with a failure of its own, and so is a request for its size. Any other fits in a buffer as large as both inputs together.
 - If `update_into` fails, it has written nothing. A buffer that's too small gets trimming's `NoRoom`, whose message still speaks of "the trimmed listing".

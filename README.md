@@ -78,13 +78,25 @@ pub fn save_edit(stored: [u8], changes: [u8]) -> List<u8> {
 - Every other field stays as stored, whatever the changes hold for it. So the result still has the excluded fields. Trim it before you send it out.
 - A record or list that's kept in part is updated field by field. It stays if the changes have it, or if it holds a stored field that the mask doesn't keep, at any depth. The listing itself always stays.
 - Items are matched by position, and never move. A list may grow, with absent items in any gap, and ends at its last present item.
+- **The changes can't drop an item that holds an excluded field,** since the next item in its position would get that field. If they lack an item that the mask keeps in part, and the stored item has an excluded field, the update is refused. That counts at any depth, but not inside a record or list that the mask doesn't keep at all.
 
-**Reordering items in the changes leaves their excluded fields behind at the old positions.** If a manager swaps two reviews, each ends up with the other guest's e-mail address. Taking an item out does the same to those after it, so make it absent instead.
+To remove such an item, update by a mask that keeps it whole, with changes that lack it:
+
+```stet
+// This mask has no exclusions, so the address goes with its review. The others don't move.
+pub fn remove_review(stored: [u8], position: Size) -> List<u8> {
+  schema = Schema.hotel()
+  schema.mask(["reviews.{position}"]).update(stored, schema.encode(:record([])))
+}
+```
+
+**Reordering items looks like editing them, so it's accepted, and their excluded fields stay at the old positions.** If a manager swaps two reviews, each ends up with the other guest's e-mail address. The same goes for a review that's replaced by another, or moved by inserting or taking out an earlier one, so long as every position that has an address still has a review.
 
 | Failure | When |
 |-|-|
 | `DamagedInput.changes(damaged)` | `check` would refuse the changes, even where the mask doesn't look |
 | `DamagedInput.stored(damaged)` | `trim` would refuse the stored listing. Damage inside a block is copied |
+| `CannotRemoveItem` | The changes lack a list item that holds an excluded field, as above |
 | `ResultTooLarge` | The result would be 4 GiB or more |
 | `NoRoom` | It doesn't fit in your buffer. One as large as both inputs together always has room |
 
@@ -201,6 +213,7 @@ The rules share three gaps:
 - A field that the mask excludes or doesn't keep has the same bytes as it did in the stored listing, at the same place, or is still absent.
 - A field that's kept whole has the same bytes as it does in the changes, or is absent if it's absent there.
 - A record or list that's kept in part is present exactly when the changes have it, or it holds a stored field that isn't kept.
+- Where the changes lack a list item, no excluded field is left in it, apart from any inside a record or list that the mask doesn't keep at all.
 - No other field of the changes leaves a trace. Two listings of changes that are trimmed to the same bytes give the same result.
 - If `check` accepts the stored listing, it accepts the result.
 - `updated_size` is the size of what `update` returns, and is never more than both inputs together. `update_into` writes those same bytes, and leaves the rest of the buffer alone, or all of it if it fails. Neither allocates.

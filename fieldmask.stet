@@ -26,7 +26,7 @@ import ./src/shape
 import ./src/trim as trimming
 import ./src/update as updating
 import ./src/update_laws
-import ./src/update_model { is_in_missing_item, updated }
+import ./src/update_model { Removal, is_in_missing_item, updated }
 import ./src/value
 import ./src/writer
 
@@ -42,6 +42,7 @@ pub type Damage = format.Damage
 pub type NoRoom = trimming.NoRoom
 pub type TooLarge = limits.TooLarge
 pub type DamagedInput = updating.DamagedInput
+pub type CannotRemoveItem = updating.CannotRemoveItem
 pub type ResultTooLarge = updating.ResultTooLarge
 
 // The names and types of a listing's fields. Copies share their memory.
@@ -156,8 +157,19 @@ spec fn Mask.accepts_both(self, stored: [u8], changes: [u8]) -> Bool {
   @accepts(stored) and is_valid(@schema.root.value, changes)
 }
 
+spec fn Mask.removal(self, stored: [u8], changes: [u8]) -> Removal {
+  Removal.of(@plan.kept(), @allowed.kept(), @schema.root.value, stored, changes)
+}
+
+// Whether the inputs are sound, but an item that the changes lack would leave an excluded field.
+spec fn Mask.cannot_remove(self, stored: [u8], changes: [u8]) -> Bool {
+  @accepts_both(stored, changes) and @removal(stored, changes).strands_field()
+}
+
 spec fn Mask.can_update(self, stored: [u8], changes: [u8]) -> Bool {
-  @accepts_both(stored, changes) and @updated(stored, changes).size <= max_size
+  @accepts_both(stored, changes)
+    and not @cannot_remove(stored, changes)
+    and @updated(stored, changes).size <= max_size
 }
 
 pub data DifferentSchemas {}
@@ -373,15 +385,16 @@ pub fn Mask.trim_into(self, listing: [u8], edit output: [u8]) -> Size fails Dama
 
 // Returns the stored listing with the mask's fields taken from the changes, or removed if they're
 // absent there. The changes are checked in full, and the stored listing as far as `trim` checks
-// one.
+// one. It won't remove a list item from under an excluded field.
 pub fn Mask.update(self, stored: [u8], changes: [u8]) -> List<u8>
-    fails DamagedInput | ResultTooLarge {
+    fails DamagedInput | CannotRemoveItem | ResultTooLarge {
   claim never panics except ["deep recursion"]
   claim terminates
   claim succeeds == @can_update(stored, changes)
   claim if succeeds { result == @updated(stored, changes) }
   claim (fails DamagedInput(_)) == not @accepts_both(stored, changes)
   claim (fails DamagedInput.changes(_)) == not is_valid(@schema.root.value, changes)
+  claim (fails CannotRemoveItem(_)) == @cannot_remove(stored, changes)
 
   var output = List.filled(@updated_size(stored, changes), u8(0))
   updating.write(@plan, stored, changes, edit output)
@@ -390,7 +403,7 @@ pub fn Mask.update(self, stored: [u8], changes: [u8]) -> List<u8>
 
 // The exact size of what `update` returns. It's never more than both inputs together.
 pub fn Mask.updated_size(self, stored: [u8], changes: [u8]) -> Size
-    fails DamagedInput | ResultTooLarge {
+    fails DamagedInput | CannotRemoveItem | ResultTooLarge {
   claim never panics except ["deep recursion"]
   claim terminates
   claim succeeds == @can_update(stored, changes)
@@ -400,15 +413,16 @@ pub fn Mask.updated_size(self, stored: [u8], changes: [u8]) -> Size
 
   claim (fails DamagedInput(_)) == not @accepts_both(stored, changes)
   claim (fails DamagedInput.changes(_)) == not is_valid(@schema.root.value, changes)
+  claim (fails CannotRemoveItem(_)) == @cannot_remove(stored, changes)
   claim never allocates
 
-  updating.measure(@plan, @schema.root.value, stored, changes)
+  updating.measure(@plan, @allowed, @schema.root.value, stored, changes)
 }
 
 // Writes what `update` returns at the start of `output`, and returns its size. It measures first,
 // so if it fails, it has written nothing.
 pub fn Mask.update_into(self, stored: [u8], changes: [u8], edit output: [u8]) -> Size
-    fails DamagedInput | ResultTooLarge | NoRoom {
+    fails DamagedInput | CannotRemoveItem | ResultTooLarge | NoRoom {
   claim never panics except ["deep recursion"]
   claim terminates
   spec bytes = @updated(stored, changes)
@@ -422,6 +436,7 @@ pub fn Mask.update_into(self, stored: [u8], changes: [u8], edit output: [u8]) ->
   claim if fails { output == old output }
   claim (fails DamagedInput(_)) == not @accepts_both(stored, changes)
   claim (fails DamagedInput.changes(_)) == not is_valid(@schema.root.value, changes)
+  claim (fails CannotRemoveItem(_)) == @cannot_remove(stored, changes)
   claim (fails NoRoom(_)) == (@can_update(stored, changes) and bytes.size > output.size)
   claim if output.size >= stored.size + changes.size { never fails NoRoom }
   claim never allocates

@@ -1,7 +1,7 @@
 // The spec's promises about bytes, proved of the model.
 
 import ./check { is_valid }
-import ./format { Place, count_slots, field, is_table, max_size, value_at }
+import ./format { Place, Slot, count_slots, field, is_table, max_size, value_at }
 import ./model { can_trim, same_tables, trimmed, trims_inside, trims_simply }
 import ./selection { Kept, Run, kept_of }
 import ./shape { Shape, shape_at }
@@ -131,6 +131,20 @@ pub proof fn ignores_the_rest(runs: [Run], a: [u8], b: [u8]) {
   same_tables(trimmed(:part(runs), a), trimmed(:part(runs), b))
 }
 
+pub proof fn fits_inside(kept: Kept, shape: Shape, slot: Slot) {
+  require kept.fits(shape)
+  claim kept.of_slot(slot).fits(shape.of_slot(slot))
+  claim kept.of_slot(slot) is not :part(_) or shape.of_slot(slot).is_table()
+
+  prove every place: Place {
+    not kept.of_slot(slot).opens(place) or shape_at(shape.of_slot(slot), place).is_table()
+  } by {
+    prove not kept.opens(:inside(slot, place)) or shape_at(shape, :inside(slot, place)).is_table()
+  }
+
+  prove not kept.of_slot(slot).opens(:here) or shape_at(shape.of_slot(slot), :here).is_table()
+}
+
 pub proof fn stays_valid(kept: Kept, shape: Shape, value: [u8]) {
   require kept is not :nothing, kept.fits(shape), is_valid(shape, value)
   decreases value.size
@@ -153,13 +167,7 @@ pub proof fn stays_valid(kept: Kept, shape: Shape, value: [u8]) {
           })
     } by {
       trims_simply(kept_of(runs, slot), field(value, slot))
-      prove every place: Place {
-        not kept_of(runs, slot).opens(place) or shape_at(shape.of_slot(slot), place).is_table()
-      } by {
-        prove not kept.opens(:inside(slot, place))
-          or shape_at(shape, :inside(slot, place)).is_table()
-      }
-
+      fits_inside(kept, shape, slot)
       if field(after, slot).size > 0 {
         stays_valid(kept_of(runs, slot), shape.of_slot(slot), field(value, slot))
       }

@@ -243,12 +243,14 @@ pub proof fn other_changes_leave_no_trace(mask: Mask, stored: [u8], a: [u8], b: 
   }
 }
 
-// No changes make a valid listing invalid, and valid ones are only refused for the result's size.
+// No changes make a valid listing invalid, and neither input is called damaged if both are valid.
 pub proof fn updated_listings_stay_valid(mask: Mask, stored: [u8], changes: [u8]) {
   require mask.schema.check(stored) succeeds
   claim if mask.update(stored, changes) returns bytes { mask.schema.check(bytes) succeeds }
   claim if mask.schema.check(changes) succeeds {
-    mask.update(stored, changes) succeeds or mask.update(stored, changes) fails ResultTooLarge(_)
+    mask.update(stored, changes) succeeds
+      or mask.update(stored, changes) fails CannotRemoveItem(_)
+      or mask.update(stored, changes) fails ResultTooLarge(_)
   }
 
   laws.stays_valid(mask.plan.kept(), mask.schema.root.value, stored)
@@ -292,6 +294,12 @@ pub proof fn updates_undo_trimming(mask: Mask, listing: [u8], empty: [u8]) {
   laws.stays_valid(mask.plan.kept(), mask.schema.root.value, listing)
   update_laws.undoes_trimming(mask.plan.kept(), listing)
   update_laws.fills_empty_table(mask.plan.runs, empty, listing)
+  update_laws.removes_no_item(mask.removal(listing, mask.trimmed(listing)))
+  prove every place: Place { place is :here or value_at(empty, place).size == 0 } by {
+    if place is :inside(slot, rest) { format.holds_nothing(format.field(empty, slot), rest) }
+  }
+
+  update_laws.has_nothing_to_strand(mask.removal(empty, listing))
 }
 
 // From the paths to the bytes: whatever an exclusion covers is as it was stored.
@@ -324,6 +332,24 @@ pub proof fn removed_items_leave_nothing_excluded(mask: Mask, stored: [u8], chan
           not mask.excludes(place) or value_at(bytes, place).size == 0
         }
       }
+    }
+  }
+
+  if mask.can_update(stored, changes) {
+    bytes = mask.updated(stored, changes)
+    other_fields_stay_as_stored(mask, stored, changes)
+    prove every table: Place {
+      every slot: Slot {
+        place = table.then(:inside(slot, :here))
+        if mask.keeps(table)
+            and is_in_missing_item(mask.schema.root.value, changes, table)
+            and mask.excludes(place) {
+          value_at(bytes, place).size == 0
+        }
+      }
+    } by {
+      update_laws.names_field(mask.allowed.kept(), stored, table, slot)
+      prove not mask.removal(stored, changes).strands_at(table, slot)
     }
   }
 }
@@ -413,6 +439,8 @@ pub proof fn the_rest_completes_a_trim(mask: Mask, listing: [u8]) {
       mask.allowed.has(place) == (mask.plan.has(place) or rest.plan.has(place))
     }
 
+    only_kept_fields_are_present(mask, listing)
+    update_laws.has_nothing_to_strand(rest.removal(mask.trimmed(listing), rest.trimmed(listing)))
     update_laws.joins_trims(mask.allowed.kept(), mask.plan.kept(), rest.plan.kept(), listing)
     if every place: Place { not mask.excludes(place) } {
       laws.leaves_alone(mask.allowed.kept(), listing, :here)

@@ -79,6 +79,17 @@ pub spec fn Shape.of_slot(self, slot: Int) -> Shape {
   }
 }
 
+// The shape of the value in a slot, if the schema has one there.
+pub inline fn Shape.inside(self, slot: Size) -> read Shape? {
+  claim if result is some(inner) { inner == @of_slot(slot) } else { @of_slot(slot) == :bytes }
+
+  match self {
+    :record(fields) if slot < fields.size => fields[slot].1
+    :list(item) => item
+    else => none
+  }
+}
+
 pub spec fn shape_at(shape: Shape, place: Place) -> Shape {
   if place is :inside(slot, rest) { shape_at(shape.of_slot(slot), rest) } else { shape }
 }

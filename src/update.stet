@@ -2,6 +2,8 @@
 // are read. Everything else is moved in blocks, from the changes if it's selected and from the
 // stored listing if it isn't.
 
+part update_checks
+
 import ./check { check_listing, is_valid }
 import ./format {
   Damaged, Encoded, Slot, Table, field, header_size, max_size, offset_position, stored_offset,
@@ -13,9 +15,10 @@ import ./selection {
 }
 import ./shape { Shape }
 import ./update_model {
-  Update, adds_block, adds_slot, boundary, can_enter, has_size, is_source, picks_source, slots_in,
-  stays_within, updated,
+  Removal, Update, adds_block, adds_slot, boundary, can_enter, has_size, is_source, picks_source,
+  slots_in, stays_within, updated,
 }
+import ./walk { Walk }
 
 // Says which input of an update has the damage.
 pub type DamagedInput = changes(Damaged) | stored(Damaged)
@@ -29,6 +32,13 @@ DamagedInput is Shown {
   }
 }
 
+// The excluded field would stay in the item's position, and become part of the next item there.
+pub data CannotRemoveItem {}
+
+CannotRemoveItem is Shown {
+  fn text(self) -> Text { "the changes lack a list item that holds an excluded field" }
+}
+
 pub data ResultTooLarge {}
 
 ResultTooLarge is Shown {
@@ -36,14 +46,21 @@ ResultTooLarge is Shown {
 }
 
 // The size of the updated listing. This does all of an update's checking.
-pub fn measure(plan: Selection, root: Shape, stored: [u8], changes: [u8]) -> Size
-    fails DamagedInput | ResultTooLarge {
-  proved require plan.fits(root)
+pub fn measure(
+  plan: Selection,
+  allowed: Selection,
+  root: Shape,
+  stored: [u8],
+  changes: [u8],
+) -> Size fails DamagedInput | CannotRemoveItem | ResultTooLarge {
+  spec removal = Removal.of(plan.kept(), allowed.kept(), root, stored, changes)
+  proved require removal.is_of_a_mask()
   spec bytes = updated(plan.kept(), stored, changes)
   spec is_sound = is_valid(root, changes) and can_trim(plan.runs, stored)
   claim (fails DamagedInput.changes(_)) == not is_valid(root, changes)
   claim (fails DamagedInput(_)) == not is_sound
-  claim succeeds == (is_sound and bytes.size <= max_size)
+  claim (fails CannotRemoveItem(_)) == (is_sound and removal.strands_field())
+  claim succeeds == (is_sound and not removal.strands_field() and bytes.size <= max_size)
   claim if succeeds {
     result == bytes.size and result <= stored.size + changes.size
   }
@@ -60,6 +77,10 @@ pub fn measure(plan: Selection, root: Shape, stored: [u8], changes: [u8]) -> Siz
 
   size = measure_table(plan.runs, Encoded { bytes: stored }, changes) catch Damaged(damaged) {
     fail DamagedInput.stored(damaged)
+  }
+
+  if strands_field(plan.runs, allowed.runs, root, stored, changes, is_missing: false) {
+    fail CannotRemoveItem {}
   }
 
   if size > max_size { fail ResultTooLarge {} }

@@ -1,13 +1,14 @@
 // The promises about updates, proved of the model.
 
 import ./check { is_valid }
-import ./format { Place, count_slots, field, holds_nothing, is_table, max_size, value_at }
+import ./format { Place, Slot, count_slots, field, holds_nothing, is_table, max_size, value_at }
 import ./laws { goes_further, keeps_all_of }
 import ./model { same_tables, trimmed, trims_inside, trims_simply }
 import ./selection { Kept, Run, kept_of }
 import ./shape { Shape, shape_at }
 import ./update_model {
-  Update, adds_block, can_enter, has_size, is_source, slots_in, updated, updates_each_field,
+  Removal, Update, adds_block, can_enter, has_size, is_in_missing_item, is_source, slots_in,
+  updated, updates_each_field,
 }
 
 // Whether a value is absent, or has tables wherever it's kept in part.
@@ -168,13 +169,7 @@ pub proof fn stays_valid(kept: Kept, shape: Shape, stored: [u8], changes: [u8]) 
         or (slot < max(slots_in(stored), slots_in(changes))
           and is_valid(shape.of_slot(slot), field(after, slot)))
     } by {
-      prove every place: Place {
-        not kept_of(runs, slot).opens(place) or shape_at(shape.of_slot(slot), place).is_table()
-      } by {
-        prove not kept.opens(:inside(slot, place))
-          or shape_at(shape, :inside(slot, place)).is_table()
-      }
-
+      laws.fits_inside(kept, shape, slot)
       updates_simply(kept_of(runs, slot), field(stored, slot), field(changes, slot))
       stays_valid(
         kept_of(runs, slot),
@@ -303,5 +298,58 @@ pub proof fn joins_trims(all: Kept, first: Kept, second: Kept, value: [u8]) {
 
       has_one_result(trimmed(all, value), runs, stored, changes)
     }
+  }
+}
+
+// The field in a slot of the table at a place, said both ways.
+pub proof fn names_field(kept: Kept, value: [u8], table: Place, slot: Slot) {
+  decreases table.depth()
+
+  spec place = table.then(:inside(slot, :here))
+  claim place is not :here and kept.at(place) == kept.at(table).of_slot(slot)
+  claim value_at(value, place) == field(value_at(value, table), slot)
+
+  if table is :inside(first, rest) {
+    names_field(kept.of_slot(first), field(value, first), rest, slot)
+  }
+}
+
+proof fn trims_no_kept_item(kept: Kept, shape: Shape, value: [u8], place: Place) {
+  require kept.has(place), value_at(value, place).size > 0
+  decreases place.depth()
+  claim not is_in_missing_item(shape, trimmed(kept, value), place)
+
+  if place is :inside(slot, rest) {
+    trims_inside(kept, value)
+    holds_nothing(field(value, slot), rest)
+    trims_simply(kept.of_slot(slot), field(value, slot))
+    trims_no_kept_item(kept.of_slot(slot), shape.of_slot(slot), field(value, slot), rest)
+  }
+}
+
+// A listing's trimmed copy has every item that's kept.
+pub proof fn removes_no_item(job: Removal) {
+  require not job.is_missing, job.changes == trimmed(job.kept, job.stored)
+  claim not job.strands_field()
+
+  prove every table: Place {
+    every slot: Slot { not job.strands_at(table, slot) }
+  } by {
+    if job.strands_at(table, slot) { trims_no_kept_item(job.kept, job.shape, job.stored, table) }
+  }
+}
+
+// An item can always be removed from a listing that has no excluded fields.
+pub proof fn has_nothing_to_strand(job: Removal) {
+  require every place: Place {
+    place is :here or job.allowed.has(place) or value_at(job.stored, place).size == 0
+  }
+
+  claim not job.strands_field()
+
+  prove every table: Place {
+    every slot: Slot { not job.strands_at(table, slot) }
+  } by {
+    names_field(job.allowed, job.stored, table, slot)
   }
 }

@@ -1,9 +1,12 @@
 // What an update means, byte for byte. None of this is built: the code in update.stet is proved to
 // give these bytes.
 
-part proofs/updating
+part proofs/removal, proofs/updating
 
-import ./format { Place, count_slots, field, is_table, max_size, stored_offset }
+import ./format {
+  Place, Slot, count_slots, field, holds_nothing, is_table, max_size, stored_offset, value_at,
+}
+import ./laws
 import ./model {
   agree_in, agree_outside, can_trim, is_laid_out, joined, start_of, table_of, used_slots,
 }
@@ -49,4 +52,39 @@ pub spec fn is_in_missing_item(shape: Shape, changes: [u8], place: Place) -> Boo
   :inside(slot, rest) = place else return false
   (shape is :list(_) and field(changes, slot).size == 0)
     or is_in_missing_item(shape.of_slot(slot), field(changes, slot), rest)
+}
+
+// What decides whether an update may remove the list items that the changes lack. `is_missing` is
+// true of a table that's such an item, or is inside one.
+pub spec data Removal {
+  kept: Kept,
+  allowed: Kept,
+  shape: Shape,
+  stored: List<u8>,
+  changes: List<u8>,
+  is_missing: Bool,
+}
+
+pub spec fn Removal.of(
+  kept: Kept,
+  allowed: Kept,
+  root: Shape,
+  stored: [u8],
+  changes: [u8],
+) -> Removal {
+  Removal { kept, allowed, shape: root, stored, changes, is_missing: false }
+}
+
+// Whether one of those items would leave an excluded field behind.
+pub spec fn Removal.strands_field(self) -> Bool {
+  any table: Place {
+    any slot: Slot { @strands_at(table, slot) }
+  }
+}
+
+pub spec fn Removal.strands_at(self, table: Place, slot: Slot) -> Bool {
+  (@is_missing or is_in_missing_item(@shape, @changes, table))
+    and @kept.has(table)
+    and @allowed.at(table).of_slot(slot) is :nothing
+    and field(value_at(@stored, table), slot).size > 0
 }

@@ -1,12 +1,17 @@
 // Trims and updates a listing with 100,000 reviews, by a few paths and by thousands.
 
-import fieldmask { Schema }
+import fieldmask { CannotRemoveItem, Mask, Schema }
 import ../demo/sample
 
 const reviews = 100_000
 
 fn confirm(holds: Bool, what: Str) {
   if not holds { panic("it's not true that {what}") }
+}
+
+fn is_refused(mask: Mask, stored: [u8], changes: [u8]) -> Bool {
+  _ = mask.update(stored, changes) catch CannotRemoveItem(_) { return true }
+  false
 }
 
 fn main() {
@@ -28,7 +33,12 @@ fn main() {
   confirm(schema.get(both, "reviews.99989") is none, "the others are gone")
 
   confirm(public.update(listing, trimmed) == listing, "the trimmed copy can be put back")
-  emptied = public.intersect(sampled).update(listing, schema.encode(:record([])))
+  empty = schema.encode(:record([]))
+  confirm(is_refused(public.intersect(sampled), listing, empty), "no review leaves its address")
+  all_but_last = schema.mask(["*", "-reviews.{reviews - 1}"]).trim(listing)
+  confirm(is_refused(public, listing, all_but_last), "nor does the last one")
+  blank_reviews = sampled.intersect(schema.mask(["reviews", "-reviews.*.*"])).trim(listing)
+  emptied = public.intersect(sampled).update(listing, blank_reviews)
   schema.check(emptied)
   confirm(schema.get(emptied, "reviews.99990.score") is none, "a named review's score is removed")
   confirm(schema.get(emptied, "reviews.99990.email") is not none, "its address stays")

@@ -1,4 +1,6 @@
-import fieldmask { BadPath, BadSchema, BadValue, Damaged, DamagedInput, ResultTooLarge, TooLarge }
+import fieldmask {
+  BadPath, BadSchema, BadValue, CannotRemoveItem, Damaged, DamagedInput, ResultTooLarge, TooLarge,
+}
 
 test "a failure's message names what's at fault" {
   expect "{BadPath.matches_nothing("-host.nmae")}" == `"-host.nmae" matches no field in the schema`
@@ -14,5 +16,6 @@ test "an update's failure says which input is at fault" {
   damaged = Damaged { at: 42, damage: :wrong_type }
   expect "{DamagedInput.changes(damaged)}" == "the changes are damaged: {damaged}"
   expect "{DamagedInput.stored(damaged)}" == "the stored listing is damaged: {damaged}"
+  expect "{CannotRemoveItem {}}" == "the changes lack a list item that holds an excluded field"
   expect "{ResultTooLarge {}}" == "the updated listing would be 4 GiB or more"
 }

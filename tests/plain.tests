@@ -71,18 +71,48 @@ pub fn update(
 
 // Whether a value holds a field that the rule doesn't keep, at any depth.
 fn holds_other_field(rule: Rule, shape: Shape, value: Value?, place: List<Text>) -> Bool {
-  names = if shape is :record(fields) {
-    fields.map(field => field.0)
-  } else {
-    List.filled_by(count_items(value), position => "{position}")
-  }
-
-  names.any(name => {
+  words_in(shape, value).any(name => {
     (inner, found) = (field_shape(shape, name), child(value, name))
     found is not none
       and (not is_kept(rule, inner, place + [name])
         or holds_other_field(rule, inner, found, place + [name]))
   })
+}
+
+// Whether the changes lack a list item that the rule keeps, and whose stored value holds an
+// excluded field.
+pub fn cannot_remove(
+  rule: Rule,
+  shape: Shape,
+  stored: Value?,
+  changes: Value?,
+  place: List<Text> = [],
+) -> Bool {
+  words_in(shape, stored).any(word => {
+    (inner, found, below) = (field_shape(shape, word), child(stored, word), place + [word])
+    if found is none or not is_kept(rule, inner, below) { return false }
+    if shape is :list(_) and child(changes, word) is none {
+      holds_excluded_field(rule, inner, found, below)
+    } else {
+      cannot_remove(rule, inner, found, child(changes, word), below)
+    }
+  })
+}
+
+// This looks at any depth, but not inside what the rule doesn't keep at all.
+fn holds_excluded_field(rule: Rule, shape: Shape, value: Value?, place: List<Text>) -> Bool {
+  words_in(shape, value).any(word => {
+    (inner, found, below) = (field_shape(shape, word), child(value, word), place + [word])
+    found is not none
+      and (is_excluded(rule, below)
+        or (is_kept(rule, inner, below) and holds_excluded_field(rule, inner, found, below)))
+  })
+}
+
+// The names of a record's fields, or the positions in a list.
+fn words_in(shape: Shape, value: Value?) -> List<Text> {
+  if shape is :record(fields) { return fields.map(field => field.0) }
+  List.filled_by(count_items(value), position => "{position}")
 }
 
 fn child(table: Value?, word: Str) -> Value? {

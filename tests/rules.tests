@@ -1,6 +1,6 @@
 // The rules in NOTES.md, on random schemas, listings and paths.
 
-import fieldmask { DamagedInput, Fields, Mask, Schema, Shape, Value }
+import fieldmask { CannotRemoveItem, DamagedInput, Fields, Mask, Schema, Shape, Value }
 import random { Rng }
 import ../src/format
 import ../src/path as path_syntax
@@ -330,6 +330,18 @@ fn plain_update(rule: Rule, stored: World, changes: Value) -> List<u8> {
   stored.schema.encode(value)
 }
 
+// Whether the plain version refuses to remove an item. If so, each of the three calls has to.
+fn is_refused(rule: Rule, mask: Mask, stored: World, changes: Value) -> Bool {
+  if not plain.cannot_remove(rule, stored.root, stored.value, changes) { return false }
+  bytes = stored.schema.encode(changes)
+  var buffer = List.filled(stored.listing.size + bytes.size, u8(0xaa))
+  expect mask.update(stored.listing, bytes) fails CannotRemoveItem {}
+  expect mask.updated_size(stored.listing, bytes) fails CannotRemoveItem {}
+  expect mask.update_into(stored.listing, bytes, edit buffer) fails CannotRemoveItem {}
+  expect buffer.all(byte => byte == 0xaa)
+  true
+}
+
 test "an update gives the plain version's listing, of the calculated size" (seed: u64) {
   var rng = random.new(seed)
   scale = each(Scale.all)
@@ -338,6 +350,7 @@ test "an update gives the plain version's listing, of the calculated size" (seed
     rule = random_rule(edit rng, stored)
     mask = compile(stored.schema, rule)
     for value in [random_changes(edit rng, stored).value, :record([])] {
+      if is_refused(rule, mask, stored, value) { continue }
       changes = stored.schema.encode(value)
       updated = mask.update(stored.listing, changes)
       expect updated == plain_update(rule, stored, value)
@@ -359,7 +372,9 @@ test "after an update, a kept field reads as in the changes, and any other as st
     stored = random_world(edit rng, scale)
     changes = random_changes(edit rng, stored)
     rule = random_rule(edit rng, stored)
-    updated = compile(stored.schema, rule).update(stored.listing, changes.listing)
+    mask = compile(stored.schema, rule)
+    if is_refused(rule, mask, stored, changes.value) { continue }
+    updated = mask.update(stored.listing, changes.listing)
     for (place, _) in leaves(stored.value) + leaves(changes.value) {
       source = if plain.is_kept(rule, :int, place) { changes.listing } else { stored.listing }
       path = place.join(".")
@@ -390,7 +405,7 @@ test "an update doesn't open a stored subtree that's wholly selected, or not at 
   scale = each(Scale.all)
   for _ in 0..scale.rounds {
     stored = random_world(edit rng, scale)
-    changes = random_changes(edit rng, stored).listing
+    changes = random_changes(edit rng, stored)
     rule = random_rule(edit rng, stored)
     mask = compile(stored.schema, rule)
 
@@ -405,7 +420,9 @@ test "an update doesn't open a stored subtree that's wholly selected, or not at 
       }
     }
 
-    expect mask.update(spoiled, changes).size == mask.update(stored.listing, changes).size
+    if is_refused(rule, mask, World { ..stored, listing: spoiled }, changes.value) { continue }
+    expect mask.update(spoiled, changes.listing).size
+      == mask.update(stored.listing, changes.listing).size
   }
 }
 
@@ -434,8 +451,9 @@ test "changes are refused just as `check` refuses them, and any others are appli
       continue
     }
 
-    updated = mask.update(stored.listing, damaged)
-    expect updated == plain_update(rule, stored, stored.schema.decode(damaged))
+    value = stored.schema.decode(damaged)
+    if is_refused(rule, mask, stored, value) { continue }
+    expect mask.update(stored.listing, damaged) == plain_update(rule, stored, value)
   }
 }
 
@@ -452,7 +470,12 @@ test "a stored listing is refused just as trimming refuses it" (seed: u64) {
       continue
     }
 
-    expect mask.update(damaged, changes).size == mask.updated_size(damaged, changes)
+    size = mask.updated_size(damaged, changes) catch CannotRemoveItem(_) {
+      expect mask.update(damaged, changes) fails CannotRemoveItem {}
+      continue
+    }
+
+    expect mask.update(damaged, changes).size == size
   }
 }
 
@@ -485,7 +508,9 @@ test "an update by the rest changes no value that the mask keeps or excludes" (s
     stored = random_world(edit rng, scale)
     changes = random_changes(edit rng, stored)
     rule = random_rule(edit rng, stored)
-    updated = compile(stored.schema, rule).rest().update(stored.listing, changes.listing)
+    rest = compile(stored.schema, rule).rest()
+    if is_refused(:rest(rule), rest, stored, changes.value) { continue }
+    updated = rest.update(stored.listing, changes.listing)
     for (place, _) in leaves(stored.value) + leaves(changes.value) {
       stays = plain.is_kept(rule, :int, place) or plain.is_excluded(rule, place)
       (source, path) = (if stays { stored.listing } else { changes.listing }, place.join("."))

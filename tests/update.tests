@@ -1,4 +1,4 @@
-import fieldmask { Damaged, DamagedInput, Mask, NoRoom, Schema, Value }
+import fieldmask { CannotRemoveItem, Damaged, DamagedInput, Mask, NoRoom, Schema, Value }
 import ../bench/requests
 import ../demo/sample
 
@@ -55,6 +55,16 @@ fn expect_refusal(by: Mask, stored: [u8], changes: [u8], failure: DamagedInput) 
   expect buffer.all(byte => byte == 0xaa)
 }
 
+fn expect_cannot_remove(by: Mask, stored: [u8], changes: [u8]) {
+  expect by.updated_size(stored, changes) fails CannotRemoveItem {}
+  expect by.update(stored, changes) fails CannotRemoveItem {}
+  for room in [1, 1_000] {
+    var buffer = List.filled(room, u8(0xaa))
+    expect by.update_into(stored, changes, edit buffer) fails CannotRemoveItem {}
+    expect buffer.all(byte => byte == 0xaa)
+  }
+}
+
 test "the mask's fields come from the changes, and the others stay as stored" {
   changes = listing([("id", :int(8)), price(9_900, "USD"), ("stars", :int(4))])
   by = mask("price.amount stars")
@@ -88,7 +98,7 @@ test "a record that's kept in part is there if the changes have it" {
   expect mask("-price").update(tejo(), changes) == tejo()
 }
 
-test "an excluded field stays at its position, and holds its item and its list in place" {
+test "an excluded field stays at its position, so its item has to stay too" {
   by = mask("reviews").combine(mask("-**.email"))
   stored = listing([
     (
@@ -102,11 +112,13 @@ test "an excluded field stays at its position, and holds its item and its list i
     ),
   ])
   changes = listing([("reviews", :list([review(1, email: "x@mail.example")]))])
-  expect updated(by, stored, changes)
+  expect_cannot_remove(by, stored, changes)
+  expect_cannot_remove(by, stored, listing([]))
+
+  both = listing([("reviews", :list([review(1, email: "x@mail.example"), none, review()]))])
+  expect updated(by, stored, both)
     == `{reviews: [{score: 1, email: "a@mail.example"}, _, {email: "c@mail.example"}]}`
-  expect by.updated_size(stored, changes) == 147
-  expect updated(by, stored, listing([]))
-    == `{reviews: [{email: "a@mail.example"}, _, {email: "c@mail.example"}]}`
+  expect by.updated_size(stored, both) == 147
 }
 
 test "a list grows with absent items in the gap, and ends at its last present item" {
@@ -207,8 +219,13 @@ test "one stored field holds a deep thread of replies in place" {
     left = :record([("replies", :list([left]))])
   }
 
-  by = schema.mask(["**.text", "-{"replies.0.".repeat(depth)}text"])
+  // This keeps each text but the deepest, and the empty reply beside that one.
+  texts = List.filled_by(depth, level => "{"replies.*.".repeat(level)}text")
+  by = requests.compile(schema, texts + ["{"replies.*.".repeat(depth - 1)}replies.1"])
   expect by.update(schema.encode(thread), listing([])) == schema.encode(left)
+
+  excluding = schema.mask(["**.text", "-{"replies.0.".repeat(depth)}text"])
+  expect_cannot_remove(excluding, schema.encode(thread), listing([]))
 }
 
 fn guest(author: Text, email: Text? = none) -> Value {
@@ -233,5 +250,55 @@ test "a review can't be removed from under its guest's address" {
     listing([("id", :int(7))]),
   )
 
-  expect mask(managers_paths).update(ann_and_bob(), changes) fails
+  expect_cannot_remove(mask(managers_paths), ann_and_bob(), changes)
+}
+
+test "damage in either input is reported before an item that can't be removed" {
+  (by, changes) = (mask(managers_paths), reviewed([guest("Ann")]))
+  cut = Damaged { at: 0, damage: :bad_offsets }
+  expect_refusal(by, ann_and_bob(), without_last_byte(changes), :changes(cut))
+
+  // The supplier is the last 5 bytes, and comes after the review that the changes lack.
+  var stored = listing([("reviews", :list([guest("Ann", "ann@x")])), ("supplier", :record([]))])
+  at = stored.size - 5
+  stored[at] = 9
+  expect_refusal(by, stored, listing([]), :stored(Damaged { at, damage: :wrong_type }))
+}
+
+test "moving a review looks like an edit, so the addresses stay at their positions" {
+  expect updated(mask(managers_paths), ann_and_bob(), reviewed([guest("Bob"), review()]))
+    == `{id: 7, reviews: [{author: "Bob", email: "ann@x"}, {email: "bob@x"}]}`
+}
+
+test "the changes may lack an item with no excluded field, or a record that isn't an item" {
+  stored = listing([
+    ("id", :int(7)),
+    ("reviews", :list([guest("Ann", "ann@x"), guest("Bob")])),
+    ("supplier", :record([("name", :text("Tejo")), ("commission", :float(0.25))])),
+  ])
+  expect updated(mask(managers_paths), stored, reviewed([guest("Ann")]))
+    == `{id: 7, reviews: [{author: "Ann", email: "ann@x"}], supplier: {commission: 0.25}}`
+}
+
+fn emptied(paths: Str) -> Text { updated(mask(paths), ann_and_bob(), listing([])) }
+
+test "only an item that's kept in part, and has an excluded field, can't be removed" {
+  (ann, bob) = (`{author: "Ann", email: "ann@x"}`, `{author: "Bob", email: "bob@x"}`)
+  expect emptied("reviews.1") == "\{id: 7, reviews: [{ann}]}"
+  expect emptied("reviews.*.email") == `{id: 7, reviews: [{author: "Ann"}, {author: "Bob"}]}`
+  expect emptied("id -**.email") == "\{reviews: [{ann}, {bob}]}"
+  expect emptied("reviews -reviews.1") == "\{id: 7, reviews: [_, {bob}]}"
+  expect_cannot_remove(mask("reviews.*.author -**.email"), ann_and_bob(), listing([]))
+}
+
+test "an excluded field counts at any depth, but not in a list that the mask doesn't keep" {
+  rate = Value.record([("supplier_cost", :record([("amount", :int(80))]))])
+  room = Value.record([("name", :text("Twin")), ("rates", :list([rate]))])
+  stored = listing([("rooms", :list([room]))])
+  for paths in ["rooms -**.supplier_cost", "rooms -rooms.0.rates.0", "rooms.*.name -**.rates"] {
+    expect_cannot_remove(mask(paths), stored, listing([]))
+  }
+
+  expect updated(mask("rooms.*.name -**.supplier_cost"), stored, listing([]))
+    == `{rooms: [{rates: [{supplier_cost: {amount: 80}}]}]}`
 }

@@ -1,0 +1,57 @@
+// What an update has to know about the stored listing before it may go ahead.
+
+part of update
+
+// Whether a list item that the changes lack holds an excluded field, in a table that's kept.
+// `is_missing` says that this table is such an item, or is inside one.
+fn strands_field(
+  kept: [Run],
+  allowed: [Run],
+  shape: Shape,
+  stored: [u8],
+  changes: [u8],
+  is_missing: Bool,
+) -> Bool {
+  spec job = Removal {
+    kept: :part(kept),
+    allowed: :part(allowed),
+    shape,
+    stored,
+    changes,
+    is_missing,
+  }
+
+  proved require Update { runs: kept, stored, changes }.can_go_ahead()
+  proved require are_runs(allowed) and job.is_of_a_mask()
+  decreases kept.size
+  claim result == job.strands_field()
+
+  proof update_model.strands_by_slot(job)
+  (in_stored, in_changes) = (Source.of(stored), Source.of(changes))
+  var in_kept = Walk.of(kept), in_allowed = Walk.of(allowed)
+  for slot in 0..in_stored.slot_count {
+    invariant in_kept.can_reach(kept, slot) and in_allowed.can_reach(allowed, slot)
+    invariant every done in 0..slot { not job.strands_in(done) }
+
+    proof update_model.strands_simply(job, slot)
+    value = in_stored.field(slot)
+    if value.is_empty() { continue }
+    match in_allowed.to(slot) {
+      :nothing => if is_missing { return true }
+      :everything => {}
+      :part(allowed_inside) => {
+        :part(kept_inside) = in_kept.to(slot) else continue
+        inner = shape.inside(slot) else panic("a mask only goes into its schema's tables")
+        changed = in_changes.field(slot)
+        is_gone = is_missing or (shape is :list(_) and changed.is_empty())
+
+        // allow(deep-input): runs are no deeper than their schema.
+        if strands_field(kept_inside, allowed_inside, inner, value, changed, is_gone) {
+          return true
+        }
+      }
+    }
+  }
+
+  false
+}
