@@ -1,6 +1,7 @@
-import fieldmask { CannotRemoveItem, Damaged, DamagedInput, Mask, NoRoom, Schema, Value }
+import fieldmask { CannotRemoveItem, Damaged, DamagedInput, Mask, NoRoom, Schema, Shape, Value }
 import ../bench/requests
 import ../demo/sample
+import ../src/hotel
 
 fn mask(paths: Str) -> Mask { Schema.hotel().mask(paths.words().list()) }
 
@@ -301,4 +302,44 @@ test "an excluded field counts at any depth, but not in a list that the mask doe
 
   expect updated(mask("rooms.*.name -**.supplier_cost"), stored, listing([]))
     == `{rooms: [{rates: [{supplier_cost: {amount: 80}}]}]}`
+}
+
+// The hotel schema, with a tax at the end of its price and a motto at the end of the listing.
+fn later_schema() -> Schema {
+  var fields = hotel.fields + [("motto", Shape.text)]
+  fields[1].1 = :record([("amount", :int), ("currency", :text), ("tax", :int)])
+  Schema.new(fields)
+}
+
+fn cheaper() -> List<u8> { listing([("id", :int(8)), price(9_900)]) }
+
+test "an update that would replace a later schema's field is refused" {
+  taxed = Value.record([("amount", :int(12_900)), ("currency", :text("EUR")), ("tax", :int(900))])
+  stored = later_schema().encode(:record([("id", :int(7)), ("price", taxed)]))
+  by = each(mask("price"), mask("price.*"), mask(managers_paths), mask("price.amount").rest())
+  expect_refusal(by, stored, cheaper(), :stored(Damaged { at: 22, damage: :unknown_field }))
+
+  expect "{later_schema().decode(mask("price.amount").update(stored, cheaper()))}"
+    == `{id: 7, price: {amount: 9900, currency: "EUR", tax: 900}}`
+  expect "{later_schema().decode(mask("id").update(stored, cheaper()))}"
+    == `{id: 8, price: {amount: 12900, currency: "EUR", tax: 900}}`
+}
+
+test "so is one that would replace a later schema's field of the listing itself" {
+  stored = later_schema().encode(:record([("id", :int(7)), price(12_900), ("motto", :text("Hi"))]))
+  unknown = Damaged { at: 0, damage: :unknown_field }
+  expect_refusal(mask(managers_paths), stored, cheaper(), :stored(unknown))
+  expect "{later_schema().decode(mask("price").update(stored, cheaper()))}"
+    == `{id: 7, price: {amount: 9900}, motto: "Hi"}`
+}
+
+test "an update doesn't overwrite damage, and copies any that it doesn't replace" {
+  var stored = listing([("id", :int(7)), ("name", :text("Tejo"))])
+  var expected = listing([("id", :int(8)), ("name", :text("Tejo"))])
+  (stored[31], expected[31]) = (255, 255)
+  changes = listing([("id", :int(8)), ("name", :text("Douro"))])
+  bad_text = Damaged { at: 30, damage: :bad_contents }
+  expect Schema.hotel().check(stored) fails Damaged(found) and found == bad_text
+  expect_refusal(mask("name"), stored, changes, :stored(bad_text))
+  expect mask("id").update(stored, changes) == expected
 }
