@@ -46,6 +46,7 @@ fn rely_on_every_promise(paths: [Str], other: Mask, listing: [u8], path: Str) ->
   proof fieldmask.kept_fields_stay_only_if_needed(mask, listing, listing)
   proof fieldmask.updates_undo_trimming(mask, listing, [0, 5, 0, 0, 0])
   proof fieldmask.excluded_paths_stay_as_stored(schema, paths, listing, listing)
+  proof fieldmask.unknown_fields_stay_as_stored(mask, listing, listing)
   proof fieldmask.removed_items_leave_nothing_excluded(mask, listing, listing)
   proof fieldmask.no_value_is_in_both_trims(mask, listing)
   proof fieldmask.the_rest_has_what_is_missing(mask, listing)

@@ -321,6 +321,16 @@ pub proof fn excluded_paths_stay_as_stored(
   if schema.mask(paths) returns mask { other_fields_stay_as_stored(mask, stored, changes) }
 }
 
+// An update never removes, changes or adds a field that the schema doesn't know.
+pub proof fn unknown_fields_stay_as_stored(mask: Mask, stored: [u8], changes: [u8]) {
+  claim if mask.update(stored, changes) returns bytes {
+    every place: Place {
+      not shape.is_unknown(mask.schema.root.value, place)
+        or value_at(bytes, place) == value_at(stored, place)
+    }
+  }
+}
+
 // Where the changes lack a list item, no record or list that the mask keeps there is left holding
 // an excluded field, which the next item in that position would get.
 pub proof fn removed_items_leave_nothing_excluded(mask: Mask, stored: [u8], changes: [u8]) {

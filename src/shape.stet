@@ -94,6 +94,12 @@ pub spec fn shape_at(shape: Shape, place: Place) -> Shape {
   if place is :inside(slot, rest) { shape_at(shape.of_slot(slot), rest) } else { shape }
 }
 
+// Whether the place is a field that the schema doesn't have, or is inside one.
+pub spec fn is_unknown(shape: Shape, place: Place) -> Bool {
+  :inside(slot, rest) = place else return false
+  (shape is :record(fields) and slot >= fields.size) or is_unknown(shape.of_slot(slot), rest)
+}
+
 // This gets smaller on the way down a schema, which shows that a recursion ends.
 pub spec fn count_tables(shape: Shape) -> Int {
   claim result >= 0
