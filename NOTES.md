@@ -19,6 +19,7 @@ None.
 13. No text, number or other single value is in both a listing's trim by a mask and its trim by the rest.
 14. An update by the rest never changes a field that the first mask keeps whole.
 15. Removing a list item never leaves behind an excluded field, unless that's inside a record or list that the mask doesn't keep at all. The update is refused instead.
+16. An update never removes a field that my schema doesn't know.
 
 ## Other rules
 - An exclusion survives when masks are combined: `*, -supplier.email` combined with `supplier` still hides the e-mail address.
@@ -38,7 +39,7 @@ None.
 - A record or list that the mask keeps in part is in the result if the changes have it, or if it holds a stored field that the mask doesn't keep, at any depth. The listing itself always stays.
 - An update matches list items by position, and never moves one. README.md has to warn that reordering items is accepted and leaves their excluded fields behind, and show how to remove an item.
 - An excluded item of an inner list counts as an excluded field of the item around it. `CannotRemoveItem` doesn't say which item is at fault.
-- The changes are checked in full, and the stored listing as far as trimming checks one. A failure for damage says which has it, and names the changes if both do.
+- The changes are checked in full, and so is what the mask keeps of the stored listing. A failure for damage says which has it, and names the changes if both do. If the stored listing has several faults, one that trimming would report comes first.
 - An update whose result would be 4 GiB or more is refused with a failure of its own, and so is a request for its size. Any other fits in a buffer as large as both inputs together.
 - If `update_into` fails, it has written nothing. A buffer that's too small gets trimming's `NoRoom`, whose message still speaks of "the trimmed listing".
 - The rest of a mask keeps each field that the mask doesn't keep whole, unless the mask excludes it. So a record or list that the mask keeps in part stays in the rest, even if it's empty there, and even if only an exclusion made it partial.

@@ -95,14 +95,14 @@ pub fn remove_review(stored: [u8], position: Size) -> List<u8> {
 | Failure | When |
 |-|-|
 | `DamagedInput.changes(damaged)` | `check` would refuse the changes, even where the mask doesn't look |
-| `DamagedInput.stored(damaged)` | `trim` would refuse the stored listing. Damage inside a block is copied |
+| `DamagedInput.stored(damaged)` | `trim` would refuse the stored listing, or `check` would refuse that trim. The byte is counted in the stored listing. Damage in what the mask doesn't keep is copied |
 | `CannotRemoveItem` | The changes lack a list item that holds an excluded field, as above |
 | `ResultTooLarge` | The result would be 4 GiB or more |
 | `NoRoom` | It doesn't fit in your buffer. One as large as both inputs together always has room |
 
 If several apply, you get the first of them. A call that fails writes nothing to your buffer.
 
-A later schema's field is refused in the changes. One in the stored listing is removed if trimming would keep it, as it does in a record that's selected whole, by a final `*` or by a mask's rest, and otherwise stays. So update with the newest schema that your stored listings have.
+A later schema's field is refused in the changes. One in the stored listing is never removed. If trimming would keep it, as it does in a record that's selected whole, by a final `*` or by a mask's rest, the update fails for damage in the stored listing, and otherwise the field stays. So use the newest schema that your stored listings have, or name each field that you change, as in `price.amount`. An update can't repair damage either, since it won't overwrite any.
 
 ## Sending the rest
 When a guest clicks a hotel on the map, the page already holds what the map's mask kept. Send it the rest, and put the two together with an update.
@@ -176,12 +176,12 @@ Checking a listing takes 10 µs. bench/main.stet times single calls, on listings
 
 Much of that time is spent waiting for memory. A call asks ahead for the parts of its own listing, but can't know which listing is next. If you have many to trim, first call `listing.prefetch(0)` and `listing.prefetch(64)` on each. That made the map's trims over twice as fast.
 
-bench/main.stet also times updates, on 10,000 listings of 19 KB. These are its best rounds, in which copying a listing to a buffer takes 1.7 µs, and decoding and encoding it takes 23 µs.
+bench/main.stet also times updates, on 10,000 listings of 19 KB. These are its best rounds, in which copying a listing to a buffer takes 1.6 µs, and decoding and encoding it takes 16 µs. An update checks the changes and the stored fields that they replace, so it costs more the more the mask keeps.
 
 | Changes | `update` | `update_into` |
 |-|-|-|
-| A new price | 2.4 µs | 1.8 µs |
-| A manager's copy of nearly everything | 7.2 µs | 6.7 µs |
+| A new price | 1.9 µs | 1.6 µs |
+| A manager's copy of nearly everything | 8.6 µs | 8.3 µs |
 
 A stored table that's kept in part, and that the changes lack, may be read once for each table above it. That only shows on a very deep schema. Removing `**.text` from replies takes under 0.1 ms if they're 40 deep, 85 ms at 1,000, and 7 s at 9,000.
 
@@ -191,7 +191,7 @@ The rules below are proved of the code that a caller runs, for every schema, pat
 The rules share three gaps:
 - **A mask may be refused as too large.** The proofs say what a mask does once you have it. Which requests are refused is only tested.
 - **A field is known by its position and its offsets.** So no rule stops damage from moving excluded bytes into a kept field, or an update that reorders items from pairing them with each other's excluded fields.
-- **A name in a path only matches the fields that your schema has.** A later schema's field can pass through a trim, even if an exclusion has its name, and an update can remove it.
+- **A name in a path only matches the fields that your schema has.** A later schema's field can pass through a trim, even if an exclusion has its name.
 
 **Masks**
 - A mask keeps the fields that your paths include, with everything in them and the records and lists on the way to them. It leaves out all the others, and whatever is excluded, in whatever order the paths come. The proof starts from the paths' text, with `*` and `**` as in the table above.
@@ -213,6 +213,7 @@ The rules share three gaps:
 - A field that the mask excludes or doesn't keep has the same bytes as it did in the stored listing, at the same place, or is still absent.
 - A field that's kept whole has the same bytes as it does in the changes, or is absent if it's absent there.
 - A record or list that's kept in part is present exactly when the changes have it, or it holds a stored field that isn't kept.
+- A field that your schema doesn't know is never removed, changed or added.
 - Where the changes lack a list item, no excluded field is left in it, apart from any inside a record or list that the mask doesn't keep at all.
 - No other field of the changes leaves a trace. Two listings of changes that are trimmed to the same bytes give the same result.
 - If `check` accepts the stored listing, it accepts the result.
@@ -238,7 +239,7 @@ The proofs rest on definitions that a reviewer has to read: `covers` and `leads_
 - That the requests listed above are never too large, and that order doesn't affect a refusal. tests/limit.tests tries the costliest forms that are known, and test/memory.sh shuffles lists that are just at the limit.
 - That `encode` writes a valid listing that decodes to your value, and which values it refuses.
 - What a failure says: which path, which byte and which kind of damage.
-- That a subtree that's wholly selected moves as one block. The bytes would be the same if it didn't. A record whose fields are all named one by one doesn't count, so its table is rebuilt. The same goes for a subtree that an update takes wholly from one input.
+- That a subtree that's wholly selected moves as one block. The bytes would be the same if it didn't. A record whose fields are all named one by one doesn't count, so its table is rebuilt. Nor does an update open a stored subtree that the mask doesn't keep.
 - That when `trim_into` fails, it has written nothing of a field that isn't kept. The buffer isn't a listing then, so don't send it.
 
 tests/rules.tests also tries the proved rules against a plain version that works on decoded values, and shares none of those definitions. It draws every type, records of up to 36 fields and lists of up to 40 items. tests/routes.tests steps across the sizes of table and block at which the tuned code changes its route. tests/original/ has the masks and the encoder as they were before they were tuned, and the package is tested to give the same bytes and the same failures, on whole and damaged listings. test/large.stet trims and updates a listing with 100,000 reviews, and slow/largest.stet one of 4 GiB.

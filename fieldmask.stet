@@ -154,7 +154,8 @@ spec fn Mask.updated(self, stored: [u8], changes: [u8]) -> [u8] {
 
 // Whether an update finds no damage in either input.
 spec fn Mask.accepts_both(self, stored: [u8], changes: [u8]) -> Bool {
-  @accepts(stored) and is_valid(@schema.root.value, changes)
+  root = @schema.root.value
+  is_valid(root, changes) and @accepts(stored) and is_valid(root, @trimmed(stored))
 }
 
 spec fn Mask.removal(self, stored: [u8], changes: [u8]) -> Removal {
@@ -384,8 +385,8 @@ pub fn Mask.trim_into(self, listing: [u8], edit output: [u8]) -> Size fails Dama
 }
 
 // Returns the stored listing with the mask's fields taken from the changes, or removed if they're
-// absent there. The changes are checked in full, and the stored listing as far as `trim` checks
-// one. It won't remove a list item from under an excluded field.
+// absent there. The changes are checked in full, and so is what the mask keeps of the stored
+// listing. It won't remove a list item from under an excluded field.
 pub fn Mask.update(self, stored: [u8], changes: [u8]) -> List<u8>
     fails DamagedInput | CannotRemoveItem | ResultTooLarge {
   claim never panics except ["deep recursion"]

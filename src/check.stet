@@ -36,7 +36,7 @@ pub fn check_listing(root: Shape, listing: [u8]) fails Damaged {
   check_value(root, listing, 0, listing.size)
 }
 
-inline fn check_value(shape: Shape, listing: [u8], at: Size, end: Size) fails Damaged {
+pub inline fn check_value(shape: Shape, listing: [u8], at: Size, end: Size) fails Damaged {
   proved require at <= end <= listing.size
   claim succeeds == is_valid(shape, listing[at..end])
 

@@ -1,10 +1,10 @@
 // The spec's promises about bytes, proved of the model.
 
-import ./check { is_valid }
-import ./format { Place, Slot, count_slots, field, is_table, max_size, value_at }
+import ./check { has_slots, is_valid }
+import ./format { Place, Slot, count_slots, field, holds_nothing, is_table, max_size, value_at }
 import ./model { can_trim, same_tables, trimmed, trims_inside, trims_simply }
 import ./selection { Kept, Run, kept_of }
-import ./shape { Shape, shape_at }
+import ./shape { Shape, is_unknown, shape_at }
 
 // What's at a place in the result is what was there, trimmed by what's kept of it.
 pub proof fn trims_at(kept: Kept, value: [u8], place: Place) {
@@ -171,6 +171,48 @@ pub proof fn stays_valid(kept: Kept, shape: Shape, value: [u8]) {
       if field(after, slot).size > 0 {
         stays_valid(kept_of(runs, slot), shape.of_slot(slot), field(value, slot))
       }
+    }
+  }
+}
+
+// Whether what's kept of a slot is absent, or is a valid value that the schema has there.
+pub spec fn keeps_soundly(runs: [Run], shape: Shape, table: [u8], slot: Int) -> Bool {
+  field(table, slot).size == 0
+    or kept_of(runs, slot) is :nothing
+    or (has_slots(shape, slot + 1)
+      and is_valid(shape.of_slot(slot), trimmed(kept_of(runs, slot), field(table, slot))))
+}
+
+pub proof fn checks_by_slot(runs: [Run], shape: Shape, table: [u8]) {
+  require is_table(table), shape.is_table()
+
+  spec after = trimmed(:part(runs), table)
+  claim is_valid(shape, after)
+    == every slot in 0..count_slots(table) { keeps_soundly(runs, shape, table, slot) }
+
+  trims_inside(:part(runs), table)
+  prove every slot in 0..max_size + 1 {
+    (field(after, slot).size == 0)
+      == (field(table, slot).size == 0 or kept_of(runs, slot) is :nothing)
+  } by {
+    trims_simply(kept_of(runs, slot), field(table, slot))
+  }
+
+  last = count_slots(after) - 1
+  prove last < 0 or field(after, last).size > 0
+  prove last < count_slots(table)
+  prove last < 0 or not keeps_soundly(runs, shape, table, last) or has_slots(shape, last + 1)
+}
+
+pub proof fn has_no_unknown_field(shape: Shape, value: [u8], place: Place) {
+  require value.size == 0 or is_valid(shape, value), is_unknown(shape, place)
+  decreases place.depth()
+  claim value_at(value, place).size == 0
+
+  if place is :inside(slot, rest) {
+    holds_nothing(field(value, slot), rest)
+    if field(value, slot).size > 0 {
+      has_no_unknown_field(shape.of_slot(slot), field(value, slot), rest)
     }
   }
 }

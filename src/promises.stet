@@ -294,6 +294,7 @@ pub proof fn updates_undo_trimming(mask: Mask, listing: [u8], empty: [u8]) {
   laws.stays_valid(mask.plan.kept(), mask.schema.root.value, listing)
   update_laws.undoes_trimming(mask.plan.kept(), listing)
   update_laws.fills_empty_table(mask.plan.runs, empty, listing)
+  laws.stays_valid(mask.plan.kept(), mask.schema.root.value, empty)
   update_laws.removes_no_item(mask.removal(listing, mask.trimmed(listing)))
   prove every place: Place { place is :here or value_at(empty, place).size == 0 } by {
     if place is :inside(slot, rest) { format.holds_nothing(format.field(empty, slot), rest) }
@@ -327,6 +328,20 @@ pub proof fn unknown_fields_stay_as_stored(mask: Mask, stored: [u8], changes: [u
     every place: Place {
       not shape.is_unknown(mask.schema.root.value, place)
         or value_at(bytes, place) == value_at(stored, place)
+    }
+  }
+
+  if mask.can_update(stored, changes) {
+    root = mask.schema.root.value
+    prove every place: Place {
+      if shape.is_unknown(root, place) {
+        value_at(mask.updated(stored, changes), place) == value_at(stored, place)
+      }
+    } by {
+      laws.has_no_unknown_field(root, changes, place)
+      laws.has_no_unknown_field(root, mask.trimmed(stored), place)
+      laws.keeps_or_removes(mask.plan.kept(), stored, place)
+      update_laws.updates_at(mask.plan.kept(), stored, changes, place)
     }
   }
 }

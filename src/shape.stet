@@ -81,7 +81,9 @@ pub spec fn Shape.of_slot(self, slot: Int) -> Shape {
 
 // The shape of the value in a slot, if the schema has one there.
 pub inline fn Shape.inside(self, slot: Size) -> read Shape? {
-  claim if result is some(inner) { inner == @of_slot(slot) } else { @of_slot(slot) == :bytes }
+  claim (result is not none)
+    == if self is :record(fields) { slot < fields.size } else { self is :list(_) }
+  claim if result is some(inner) { inner == @of_slot(slot) }
 
   match self {
     :record(fields) if slot < fields.size => fields[slot].1

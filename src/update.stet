@@ -1,15 +1,16 @@
 // Updates a stored listing from a listing of changes. Only the tables that the selection goes into
-// are read. Everything else is moved in blocks, from the changes if it's selected and from the
+// are rebuilt. Everything else is moved in blocks, from the changes if it's selected and from the
 // stored listing if it isn't.
 
 part update_checks
 
-import ./check { check_listing, is_valid }
+import ./check { check_listing, check_value, is_valid }
 import ./format {
   Damaged, Encoded, Slot, Table, field, header_size, max_size, offset_position, stored_offset,
 }
-import ./laws
-import ./model { agree_in, agree_outside, can_trim, joined }
+import ./laws { keeps_soundly }
+import ./model { agree_in, agree_outside, can_trim, joined, trimmed }
+import ./scan { slot_range }
 import ./selection {
   Kept, Run, Selection, are_runs, inner_runs, is_walk, kept_of, later_runs, next_run, no_end,
 }
@@ -56,7 +57,9 @@ pub fn measure(
   spec removal = Removal.of(plan.kept(), allowed.kept(), root, stored, changes)
   proved require removal.is_of_a_mask()
   spec bytes = updated(plan.kept(), stored, changes)
-  spec is_sound = is_valid(root, changes) and can_trim(plan.runs, stored)
+  spec is_sound = is_valid(root, changes)
+    and can_trim(plan.runs, stored)
+    and is_valid(root, trimmed(plan.kept(), stored))
   claim (fails DamagedInput.changes(_)) == not is_valid(root, changes)
   claim (fails DamagedInput(_)) == not is_sound
   claim (fails CannotRemoveItem(_)) == (is_sound and removal.strands_field())
@@ -76,6 +79,11 @@ pub fn measure(
   }
 
   size = measure_table(plan.runs, Encoded { bytes: stored }, changes) catch Damaged(damaged) {
+    fail DamagedInput.stored(damaged)
+  }
+
+  // What's kept is about to be replaced, and the changes can't hold what the schema doesn't know.
+  check_kept(plan.runs, root, stored, 0, stored.size) catch Damaged(damaged) {
     fail DamagedInput.stored(damaged)
   }
 

@@ -2,6 +2,53 @@
 
 part of update
 
+// Checks what the runs keep of the table from `at` up to `end`. It fails just as checking the
+// table's trim would, except that the failure has the byte in `stored`.
+simd fn check_kept(runs: [Run], shape: Shape, stored: [u8], at: Size, end: Size) fails Damaged {
+  proved require at <= end <= stored.size and are_runs(runs) and can_trim(runs, stored[at..end])
+  proved require shape.is_table() and Kept.part(runs).fits(shape)
+  decreases runs.size
+  spec table = stored[at..end]
+  claim succeeds == is_valid(shape, trimmed(:part(runs), table))
+
+  proof laws.checks_by_slot(runs, shape, table)
+  source = Source.of(stored[at..end])
+  known = if shape is :record(fields) {
+    min(fields.size, source.slot_count)
+  } else {
+    source.slot_count
+  }
+
+  var later = Walk.of(runs)
+  for slot in known..source.slot_count {
+    invariant later.can_reach(runs, slot)
+    invariant every done in known..slot { keeps_soundly(runs, shape, table, done) }
+
+    if not source.field(slot).is_empty() and later.to(slot) is not :nothing {
+      fail Damaged { at, damage: :unknown_field }
+    }
+  }
+
+  var in_kept = Walk.of(runs)
+  for slot in 0..known {
+    invariant in_kept.can_reach(runs, slot)
+    invariant every done in 0..slot { keeps_soundly(runs, shape, table, done) }
+
+    (from, to) = slot_range(stored, at, proof_only(end), slot)
+    if from == to { continue }
+    inner = shape.inside(slot) else panic("the schema has this slot")
+    proof laws.fits_inside(:part(runs), shape, slot)
+    proof model.trims_simply(kept_of(runs, slot), stored[from..to])
+    match in_kept.to(slot) {
+      :nothing => {}
+      :everything => check_value(inner, stored, from, to)
+
+      // allow(deep-input): runs are no deeper than their schema.
+      :part(kept_inside) => check_kept(kept_inside, inner, stored, from, to)
+    }
+  }
+}
+
 // Whether a list item that the changes lack holds an excluded field, in a table that's kept.
 // `is_missing` says that this table is such an item, or is inside one.
 fn strands_field(

@@ -1,8 +1,8 @@
 // The rules in NOTES.md, on random schemas, listings and paths.
 
-import fieldmask { CannotRemoveItem, DamagedInput, Fields, Mask, Schema, Shape, Value }
+import fieldmask { CannotRemoveItem, Damaged, DamagedInput, Fields, Mask, Schema, Shape, Value }
 import random { Rng }
-import ../src/format
+import ../src/format { Encoded, Table }
 import ../src/path as path_syntax
 import ./plain { Rule }
 
@@ -400,7 +400,7 @@ test "an update puts a trimmed copy back, and trims the changes into an empty li
   }
 }
 
-test "an update doesn't open a stored subtree that's wholly selected, or not at all" (seed: u64) {
+test "an update doesn't open a stored subtree that the mask doesn't keep" (seed: u64) {
   var rng = random.new(seed)
   scale = each(Scale.all)
   for _ in 0..scale.rounds {
@@ -413,10 +413,7 @@ test "an update doesn't open a stored subtree that's wholly selected, or not at 
     for (place, _) in leaves(stored.value) {
       for depth in 1..place.size {
         (shape, start, end) = stored.find(place[..depth])
-        if plain.is_wholly_selected(rule, shape, place[..depth])
-            or not plain.is_kept(rule, shape, place[..depth]) {
-          spoiled[start..end].fill(0xff)
-        }
+        if not plain.is_kept(rule, shape, place[..depth]) { spoiled[start..end].fill(0xff) }
       }
     }
 
@@ -457,25 +454,79 @@ test "changes are refused just as `check` refuses them, and any others are appli
   }
 }
 
-test "a stored listing is refused just as trimming refuses it" (seed: u64) {
+// Where the value that starts at `at` in a trim starts in the original.
+fn original_start(original: Encoded, trimmed: Encoded, at: Size) -> Size {
+  if at == trimmed.at { return original.at }
+  table = Table.open(trimmed)
+  for slot in 0..table.slot_count {
+    if table.get(slot) is some(inner) and at < inner.at + inner.bytes.size {
+      source = Table.open(original).get(slot) else panic("a trim adds no field")
+      return original_start(source, inner, at)
+    }
+  }
+
+  panic("a value starts there")
+}
+
+// Why `trim` refuses a listing, or else why `check` refuses its trim, with the listing's own byte.
+fn damage_in_kept(schema: Schema, mask: Mask, listing: [u8]) -> Damaged? {
+  trimmed = mask.trim(listing) catch damaged { return damaged }
+  schema.check(trimmed) catch damaged {
+    at = original_start(Encoded { bytes: listing }, Encoded { bytes: trimmed }, damaged.at)
+    return Damaged { ..damaged, at }
+  }
+
+  none
+}
+
+fn expect_kept_part_checked(schema: Schema, mask: Mask, stored: [u8], changes: [u8]) {
+  if damage_in_kept(schema, mask, stored) is some(expected) {
+    expect mask.update(stored, changes) fails DamagedInput(found) and found == :stored(expected)
+    return
+  }
+
+  expect mask.update(stored, mask.trim(stored)) == stored
+  size = mask.updated_size(stored, changes) catch CannotRemoveItem(_) {
+    expect mask.update(stored, changes) fails CannotRemoveItem {}
+    return
+  }
+
+  expect mask.update(stored, changes).size == size
+}
+
+test "a stored listing is refused just as trimming it and checking the trim would" (seed: u64) {
   var rng = random.new(seed)
   scale = each(Scale.all)
   stored = random_world(edit rng, scale)
   changes = random_changes(edit rng, stored).listing
   mask = compile(stored.schema, random_rule(edit rng, stored))
   for _ in 0..5 * scale.rounds {
-    damaged = with_damage(edit rng, stored.listing)
-    _ = mask.trim(damaged) catch expected {
-      expect mask.update(damaged, changes) fails DamagedInput(found) and found == :stored(expected)
-      continue
-    }
+    expect_kept_part_checked(stored.schema, mask, with_damage(edit rng, stored.listing), changes)
+  }
+}
 
-    size = mask.updated_size(damaged, changes) catch CannotRemoveItem(_) {
-      expect mask.update(damaged, changes) fails CannotRemoveItem {}
-      continue
+// The same shape, with a field added at the end of some of its records.
+fn extended(edit rng: Rng, shape: Shape) -> Shape {
+  match shape {
+    :record(fields) => {
+      var later = fields.map(((name, inner)) => (name, extended(edit rng, inner)))
+      if rng.below(3) == 0 { later.push(("added", random_shape(edit rng, :small, 1))) }
+      :record(later)
     }
+    :list(item) => :list(extended(edit rng, item))
+    else => shape
+  }
+}
 
-    expect mask.update(damaged, changes).size == size
+test "so is a listing that a later schema wrote" (seed: u64) {
+  var rng = random.new(seed)
+  scale = each(Scale.all)
+  for _ in 0..scale.rounds {
+    changes = random_world(edit rng, scale)
+    :record(fields) = extended(edit rng, changes.root) else panic("a listing is a record")
+    stored = Schema.new(fields).encode(random_value(edit rng, scale, :record(fields), []))
+    mask = compile(changes.schema, random_rule(edit rng, changes))
+    expect_kept_part_checked(changes.schema, mask, stored, changes.listing)
   }
 }
 

@@ -186,12 +186,13 @@ test "no bytes at all aren't an empty listing" {
   expect_refusal(mask("price"), tejo(), [], :changes(damaged))
 }
 
-test "a stored table that has to be rebuilt is checked, whether or not the changes have it" {
+test "a stored table that's kept is checked, whether or not the changes have it" {
   var stored = tejo()
   stored[price_at + 5] = 0
   damaged = Damaged { at: price_at, damage: :bad_offsets }
-  expect_refusal(mask("price.amount"), stored, each(tejo(), listing([])), :stored(damaged))
-  expect mask(each("price", "name")).updated_size(stored, tejo()) == stored.size
+  by = mask(each("price.amount", "price"))
+  expect_refusal(by, stored, each(tejo(), listing([])), :stored(damaged))
+  expect mask("name").updated_size(stored, tejo()) == stored.size
 }
 
 test "damage inside a stored block is copied" {
@@ -201,13 +202,14 @@ test "damage inside a stored block is copied" {
   expect mask("price").update(stored, listing([price(9_900)])) == expected
 }
 
-test "a stored field from a later schema stays, unless trimming would keep it" {
+test "a stored field from a later schema stays, and is refused if trimming would keep it" {
   older = Schema.new([("a", :int), ("b", :int)])
   newer = Schema.new([("a", :int), ("b", :int), ("c", :int)])
   stored = newer.encode(:record([("a", :int(1)), ("b", :int(2)), ("c", :int(3))]))
   changes = older.encode(:record([("a", :int(4))]))
   expect "{newer.decode(older.mask(["a", "b"]).update(stored, changes))}" == `{a: 4, c: 3}`
-  expect "{newer.decode(older.mask(["*", "-b"]).update(stored, changes))}" == `{a: 4, b: 2}`
+  unknown = Damaged { at: 0, damage: :unknown_field }
+  expect_refusal(older.mask(["*", "-b"]), stored, changes, :stored(unknown))
 }
 
 // Each level has to look below itself to learn whether it stays, and that mustn't multiply.
@@ -264,6 +266,8 @@ test "damage in either input is reported before an item that can't be removed" {
   at = stored.size - 5
   stored[at] = 9
   expect_refusal(by, stored, listing([]), :stored(Damaged { at, damage: :wrong_type }))
+  whole_supplier = mask("* -reviews.*.email")
+  expect_refusal(whole_supplier, stored, listing([]), :stored(Damaged { at, damage: :wrong_type }))
 }
 
 test "moving a review looks like an edit, so the addresses stay at their positions" {
