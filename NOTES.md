@@ -24,6 +24,7 @@ None.
 ## Other rules
 - An exclusion survives when masks are combined: `*, -supplier.email` combined with `supplier` still hides the e-mail address.
 - The record format is the package's own.
+- A schema may only gain fields at the end of a record. Nothing can enforce that, so README.md has to say it where it explains schemas, with what happens otherwise.
 - A mask's promises cover the fields that its schema knows. A later schema's field may pass through inside a block, and `check` refuses such a listing. README.md has to say so.
 - Too much work counts as too large, even if the mask would be small. So on a very deep schema, a misspelled path such as `**.1.txet` may be refused as too large, and not as a bad path. So is a malformed path of over 100,000 bytes.
 - An intersection remembers both masks' exclusions, so combining it with a third mask can't undo them.

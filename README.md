@@ -28,6 +28,19 @@ demo/main.stet trims a hotel for a map and for a detail page. To try paths of yo
     stet build demo/main.stet -o tmp/demo
     tmp/demo name 'rooms.*.rates.0' -rooms.1
 
+## Writing a schema
+```stet
+pub fn reviews_schema() -> Schema {
+  // A new field goes after `email`, and nowhere else.
+  review = fieldmask.Shape.record([("author", :text), ("text", :text), ("email", :text)])
+  Schema.new([("id", :int), ("reviews", :list(review))])
+}
+```
+
+**Once you have stored a listing, only add fields at the end of a record. Never remove a field, move it or give it another type.** A listing holds no names, so a field is known only by its position. Leave one that you no longer need in the schema, and stop filling it in.
+
+Otherwise an old listing's values are read as other fields, and **an excluded one can leak.** If you add `title` before `text` above, an old review's text becomes its `title` and the guest's address becomes its `text`, which `-**.email` doesn't remove. Updates go to the wrong fields in the same way. The bytes can't show this, so `check` accepts the old listing whenever the types happen to match, and refuses it as damaged when they don't.
+
 ## Paths
 | Path | Meaning |
 |-|-|
@@ -46,7 +59,7 @@ demo/main.stet trims a hotel for a map and for a detail page. To try paths of yo
 ## Calls
 | Call | What it does |
 |-|-|
-| `Schema.hotel()`, `Schema.new(fields)` | The schema in src/hotel.stet, or one of your own, written in the same way |
+| `Schema.hotel()`, `Schema.new(fields)` | The schema in src/hotel.stet, or one of your own. Its records may only grow at the end, as "Writing a schema" explains |
 | `schema.mask(paths)` | Compiles a mask, unless a path is bad or the mask is too large |
 | `mask.trim(listing)` | Returns the trimmed listing |
 | `mask.trimmed_size(listing)` | Returns its exact size |
@@ -190,7 +203,7 @@ The rules below are proved of the code that a caller runs, for every schema, pat
 
 The rules share three gaps:
 - **A mask may be refused as too large.** The proofs say what a mask does once you have it. Which requests are refused is only tested.
-- **A field is known by its position and its offsets.** So no rule stops damage from moving excluded bytes into a kept field, or an update that reorders items from pairing them with each other's excluded fields.
+- **A field is known by its position and its offsets.** So no rule stops damage or a rearranged schema from moving excluded bytes into a kept field, or an update that reorders items from pairing them with each other's excluded fields.
 - **A name in a path only matches the fields that your schema has.** A later schema's field can pass through a trim, even if an exclusion has its name.
 
 **Masks**

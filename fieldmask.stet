@@ -49,7 +49,9 @@ pub type ResultTooLarge = updating.ResultTooLarge
 pub type Schema { root: Frozen<Shape> }
   claim @root.value is :record(_) and @root.value.is_well_named()
 
-// Fields are stored by position, so add new ones only at the end of their record.
+// Fields are stored by position, so add new ones only at the end of their record, and never remove
+// one, move it or change its type. Otherwise an old listing's excluded field may be read as a kept
+// one, and `check` can't tell.
 pub fn Schema.new(take fields: Fields) -> Schema fails BadSchema {
   claim never panics except ["deep recursion"]
   claim terminates

@@ -1,5 +1,5 @@
 // The fields of a hotel listing. They're stored by position, so add new ones only at the end of
-// their record.
+// their record, and never remove one, move it or change its type.
 
 import ./shape { Fields, Shape }
 

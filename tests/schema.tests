@@ -1,4 +1,5 @@
-import fieldmask { Damaged, Schema, Value }
+import fieldmask { Damaged, Schema, Shape, Value }
+import ../src/hotel
 
 fn schema() -> Schema {
   Schema.new([
@@ -128,4 +129,81 @@ test "check and decode accept the same listings, and each has only one encoding"
       expect schema().encode(decoded) == changed
     }
   }
+}
+
+fn reviews_with(names: Str) -> Schema {
+  review = Shape.record(names.words().map(name => (Text(name), Shape.text)))
+  Schema.new([("reviews", :list(review))])
+}
+
+// A listing from before `title` was added, as a schema that has it shows it to the public.
+fn old_listing_in(later: Schema) -> Text {
+  review = Value.record([("text", :text("Nice")), ("email", :text("ann@x"))])
+  stored = reviews_with("author text email").encode(:record([("reviews", :list([review]))]))
+  later.check(stored)
+  "{later.decode(later.mask(["*", "-**.email"]).trim(stored))}"
+}
+
+test "a field can be added at the end of a record, and anywhere else leaks as the README warns" {
+  expect old_listing_in(reviews_with("author text email title")) == `{reviews: [{text: "Nice"}]}`
+  expect old_listing_in(reviews_with("author title text email"))
+    == `{reviews: [{title: "Nice", text: "ann@x"}]}`
+}
+
+// The names and types in a shape, each after the slots that lead to it.
+fn layout(shape: Shape, slots: Str = "") -> List<Text> {
+  match shape {
+    :record(fields) => List
+      .filled_by(fields.size, slot => { layout(fields[slot].1, "{slots}{slot}:{fields[slot].0} ") })
+      .flat_map(lines => lines)
+    :list(item) => layout(item, "{slots}* ")
+    else => ["{slots}{shape}"]
+  }
+}
+
+// Stored listings rely on each of these. Add a line for a new field, and change none.
+const hotel_layout = """
+  0:id int
+  1:price 0:amount int
+  1:price 1:currency text
+  2:position 0:latitude float
+  2:position 1:longitude float
+  3:name text
+  4:stars int
+  5:address 0:street text
+  5:address 1:city text
+  5:address 2:postcode text
+  5:address 3:country text
+  6:description text
+  7:amenities * text
+  8:photos * 0:url text
+  8:photos * 1:caption text
+  8:photos * 2:width int
+  8:photos * 3:height int
+  8:photos * 4:preview bytes
+  9:rooms * 0:name text
+  9:rooms * 1:sleeps int
+  9:rooms * 2:description text
+  9:rooms * 3:photos * 0:url text
+  9:rooms * 3:photos * 1:caption text
+  9:rooms * 3:photos * 2:width int
+  9:rooms * 3:photos * 3:height int
+  9:rooms * 3:photos * 4:preview bytes
+  9:rooms * 4:rates * 0:name text
+  9:rooms * 4:rates * 1:price 0:amount int
+  9:rooms * 4:rates * 1:price 1:currency text
+  9:rooms * 4:rates * 2:refundable bool
+  9:rooms * 4:rates * 3:supplier_cost 0:amount int
+  9:rooms * 4:rates * 3:supplier_cost 1:currency text
+  10:reviews * 0:author text
+  10:reviews * 1:score int
+  10:reviews * 2:text text
+  10:reviews * 3:email text
+  11:supplier 0:name text
+  11:supplier 1:email text
+  11:supplier 2:commission float
+  """
+
+test "no field of the hotel schema has been removed, moved or given another type" {
+  expect layout(:record(hotel.fields)).join("\n") == hotel_layout
 }
