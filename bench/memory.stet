@@ -9,7 +9,7 @@ import random { Rng }
 import runtime
 import tasks
 import unix { Process }
-import ./requests { compile, numbered, replies }
+import ./requests { compile, fifty_records, numbered, numbered_fields, replies }
 
 const most_bytes = 100_000_000
 const most_time = 2s
@@ -102,6 +102,13 @@ fn try_long_requests() {
   }
 }
 
+// In these the mask is tiny, and the time goes on finding names.
+fn try_wide_requests() {
+  (groups, flat) = (fifty_records(), Schema.new(numbered_fields("f", 5, 30_000, :int)))
+  _ = within_limit("a name in 50 records", () => groups.mask(List.filled(100_000, "*.g00_0001")))
+  _ = within_limit("the last of 30,000 fields", () => flat.mask(List.filled(100_000, "f29999")))
+}
+
 // A schema, with forms of path that match in it. Each N and M stands for a position.
 data World { schema: Schema, patterns: List<Str> }
 
@@ -173,6 +180,7 @@ fn main() {
     } else {
       try_known_requests()
       try_slow_requests()
+      try_wide_requests()
       try_long_requests()
     }
   })

@@ -17,3 +17,16 @@ pub fn replies(depth: Size) -> Schema {
 
   Schema.new(fields)
 }
+
+// Fields of one shape, whose names are the prefix and then a number of `digits` digits.
+pub fn numbered_fields(prefix: Str, digits: Size, count: Size, shape: Shape) -> Fields {
+  List.filled_by(count, number => ("{prefix}{number.zero_pad(digits)}", shape))
+}
+
+// The records g00 to g49, each with 2,000 ints named like g00_0000.
+pub fn fifty_records() -> Schema {
+  Schema.new(List.filled_by(50, number => {
+    name = "g{number.zero_pad(2)}"
+    (name, Shape.record(numbered_fields("{name}_", 4, 2_000, :int)))
+  }))
+}

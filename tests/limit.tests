@@ -2,7 +2,7 @@
 
 import fieldmask { Mask, Schema, TooLarge, Value }
 import random
-import ../bench/requests { compile, numbered, replies }
+import ../bench/requests { compile, fifty_records, numbered, replies }
 
 fn mask(paths: [Text]) -> Mask { compile(Schema.hotel(), paths) }
 
@@ -127,4 +127,16 @@ test "10,000 paths into one list are accepted, however much of each item they de
     each("*", "**.amount"),
   ]
   expect mask(positions + others) succeeds
+}
+
+test "on a schema of 100,000 fields, a wildcard is accepted, and so is each name in a record" {
+  schema = fifty_records()
+  listing = schema.encode(:record([
+    ("g00", :record([("g00_0000", :int(1)), ("g00_0001", :int(2))])),
+    ("g49", :record([("g49_0000", :int(3)), ("g49_1999", :int(4))])),
+  ]))
+  expect "{schema.decode(schema.mask(["*.g00_0001"]).trim(listing))}" == `{g00: {g00_0001: 2}}`
+
+  each_name = compile(schema, List.filled_by(2_000, number => "g49.g49_{number.zero_pad(4)}"))
+  expect "{schema.decode(each_name.trim(listing))}" == `{g49: {g49_0000: 3, g49_1999: 4}}`
 }
