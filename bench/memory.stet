@@ -1,8 +1,9 @@
 // Makes requests that could take gigabytes, and fails if the built package uses more than 100 MB or
 // 2 seconds for one. With a seed, it makes random ones. A process's peak can't be reset, so each
-// seed needs a run of its own. A random list that's too large is also tried in other orders.
+// seed needs a run of its own. A random list that's too large is also tried in other orders. With
+// `wide`, the schema is random too, and has many fields or long names.
 //
-//   memory [SEED]
+//   memory [SEED [wide]]
 
 import fieldmask { BadPath, DifferentSchemas, Mask, Schema, Shape, TooLarge }
 import random { Rng }
@@ -170,13 +171,39 @@ fn try_orders_at_the_limit(world: World, paths: [Text], edit rng: Rng) {
   }
 }
 
+// From 1 up to 2^bits, and often one of those two.
+fn magnitude(edit rng: Rng, bits: Int) -> Size { 1 << rng.between(-3, bits + 3).clamp(0, bits) }
+
+// Repeats a path to one field of a record of records, by any mix of names and wildcards. The names
+// differ only at the end, which makes them as slow to tell apart as they can be.
+fn try_wide_request(seed: u64) {
+  var rng = random.new(seed)
+  prefix = "n".repeat(magnitude(edit rng, 15))
+  most_fields = min(1 << 18, (1 << 25) / prefix.size)
+  inner = min(magnitude(edit rng, 15), most_fields)
+  outer = min(magnitude(edit rng, 15), most_fields / inner)
+  record = Shape.record(numbered_fields(prefix, 5, inner, :int))
+  schema = Schema.new(numbered_fields(prefix, 5, outer, record))
+
+  (first, second) = ("{prefix}{(outer - 1).zero_pad(5)}", "{prefix}{rng.below(inner).zero_pad(5)}")
+  starts: List<Text> = [first, "*", "**", "**.*", "**.{first}"]
+  is_exclusion = rng.chance(0.3)
+  path = "{if is_exclusion { "-" } else { "" }}{starts[rng.below(starts.size)]}.{second}"
+  paths = List.filled(min(magnitude(edit rng, 17), 30_000_000 / path.size), path[..])
+  what = "seed {seed}, {paths.size} paths into {outer} by {inner} names of {second.size} bytes"
+  mask = within_limit(what, () => schema.mask(paths)) else return
+
+  listing = schema.encode(:record([(first, :record([(second, :int(1))]))]))
+  if (mask.trim(listing) == listing) == is_exclusion { panic("the mask is wrong") }
+}
+
 fn main() {
-  seed = Env.args().first()?.to_u64()
+  (seed, is_wide) = (Env.args().first()?.to_u64(), Env.args().size > 1)
 
   // If the package's limit breaks, this stops the test before it hurts the machine.
   tasks.isolated(limits: tasks.Limits { cpu: :total(30s), memory: 600_000_000 }, () => {
     if seed is some(given) {
-      try_random_requests(given)
+      if is_wide { try_wide_request(given) } else { try_random_requests(given) }
     } else {
       try_known_requests()
       try_slow_requests()
