@@ -20,6 +20,7 @@ None.
 14. An update by the rest never changes a field that the first mask keeps whole.
 15. Removing a list item never leaves behind an excluded field, unless that's inside a record or list that the mask doesn't keep at all. The update is refused instead.
 16. An update never removes a field that my schema doesn't know.
+17. No list of paths, on any schema, escapes the limit on a mask's work.
 
 ## Other rules
 - An exclusion survives when masks are combined: `*, -supplier.email` combined with `supplier` still hides the e-mail address.

@@ -149,7 +149,7 @@ A mask is made of *runs*, each a range of neighboring fields or items that are t
 | Limit | What counts |
 |-|-|
 | Room for 1,500,000 runs at once, which is 60 MB | The mask, the parts that it's being made from, and up to a quarter more to grow into. A path takes about 12, or more if it matches in many places |
-| 50,000,000 steps, which is about 0.4 s | Reading a byte of a path, trying it on a field, and merging or copying a run |
+| 50,000,000 steps, which is about 0.4 s | Reading a byte of a path, trying it on a field, and merging or copying a run. A name is tried on each field of its record until it's found |
 | 100,000 bytes in one path | |
 | 20,000 open matches of one path | One for each level of the schema that it has gone into, and more if `**` lets it match in several ways |
 
@@ -161,6 +161,8 @@ On the hotel schema these are never refused:
 - The 2,000 paths that name each of 20 rates in each of 100 rooms.
 
 What reaches the limit is positions in nested lists, since they multiply. `**.N.**.amount` names both a room and a rate, and 350 such paths are accepted where 400 aren't. On replies that are nested 12 deep, the one path `**.1.text` is refused.
+
+On a wide schema, it's finding the names that reaches the limit. A try counts a step more for each 64 bytes of the name. It also counts up to a step more for each 20,000 fields and lists in the whole schema, to at most 20, since it then has to wait for memory. So one list can name each field in a record of 9,000, but not of 10,000. With 50 records of 2,000 fields, it can name each field in 10 of them. For more, use `*`, or combine several masks.
 
 A rest needs runs for the gaps between the mask's own, so a mask that was accepted may have a rest that's refused.
 
@@ -248,7 +250,7 @@ The rules share three gaps:
 The proofs rest on definitions that a reviewer has to read: `covers` and `leads_to` in src/path.stet for a path, `is_table` and `value_at` in src/format.stet and `is_valid` in src/check.stet for the format, and `reads_as` in src/reader.stet for a decoded value. The trimmer is proved to give the bytes of a plain model in src/model.stet, and src/laws.stet proves the promises of that model. src/update_model.stet and src/update_laws.stet do the same for updates. Nothing above depends on a check at run time.
 
 ## What's only tested
-- That making a mask stays within 100 MB and 2 seconds. test/memory.sh measures the built package on known and random requests, and the most seen in 3,000 more was 78 MB. For the rests of 1,000 random masks it was 57 MB.
+- That making a mask stays within 100 MB and 2 seconds. test/memory.sh measures the built package on known and random requests, with schemas of up to two million fields or with names of 32 KB, and the most seen in 3,000 more was 78 MB. For the rests of 1,000 random masks it was 57 MB.
 - That the requests listed above are never too large, and that order doesn't affect a refusal. tests/limit.tests tries the costliest forms that are known, and test/memory.sh shuffles lists that are just at the limit.
 - That `encode` writes a valid listing that decodes to your value, and which values it refuses.
 - What a failure says: which path, which byte and which kind of damage.

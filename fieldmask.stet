@@ -8,7 +8,7 @@ must only panic explicitly
 
 part src/promises
 
-import ./src/budget as limits { Budget, max_path_size, max_runs }
+import ./src/budget as limits { Budget, TryCost, max_path_size, max_runs, try_cost_in }
 import ./src/check { check_listing, is_valid }
 import ./src/format { Encoded, Place, Slot, max_size, place_of, value_at }
 import ./src/hotel
@@ -46,7 +46,7 @@ pub type CannotRemoveItem = updating.CannotRemoveItem
 pub type ResultTooLarge = updating.ResultTooLarge
 
 // The names and types of a listing's fields. Copies share their memory.
-pub type Schema { root: Frozen<Shape> }
+pub type Schema { root: Frozen<Shape>, try_cost: TryCost }
   claim @root.value is :record(_) and @root.value.is_well_named()
 
 // Fields are stored by position, so add new ones only at the end of their record, and never remove
@@ -60,15 +60,17 @@ pub fn Schema.new(take fields: Fields) -> Schema fails BadSchema {
 
   root = Shape.record(fields)
   root.check_names()
-  Schema { root: Frozen.of(root) }
+  Schema { try_cost: try_cost_in(root), root: Frozen.of(root) }
 }
+
+const hotel_try_cost = try_cost_in(:record(hotel.fields))
 
 // The schema of a hotel listing, whose fields are in src/hotel.stet.
 pub fn Schema.hotel() -> Schema {
   claim never panics
   claim terminates
 
-  Schema { root: Frozen.of(Shape.record(hotel.fields)) }
+  Schema { root: Frozen.of(Shape.record(hotel.fields)), try_cost: hotel_try_cost }
 }
 
 // Encodes a `:record`, whose fields may come in any order.
@@ -217,7 +219,8 @@ pub fn Schema.mask(self, paths: [Str]) -> Mask fails BadPath | TooLarge {
     }
   }
 
-  var inclusions = List<Selection>(), exclusions = List<Selection>(), budget = Budget {}
+  var inclusions = List<Selection>(), exclusions = List<Selection>()
+  var budget = Budget { try_cost: @try_cost }
   inclusions.reserve(min(paths.size, 64))  // More than that waits until it has been paid for.
   for index, path in paths {
     invariant every done in paths[..index] { is_well_formed(done) and reaches(done, root, :here) }
@@ -285,7 +288,7 @@ inline fn select_path(root: Shape, path: Str, edit budget: Budget) -> Selection
 pub fn Mask.combine(self, other: Mask) -> Mask fails DifferentSchemas | TooLarge {
   claim never panics except ["deep recursion", "deep values"]
   claim terminates
-  claim (fails DifferentSchemas(_)) == (@schema != other.schema)
+  claim (fails DifferentSchemas(_)) == (@schema.root != other.schema.root)
   claim if succeeds { result.schema == @schema }
   claim if succeeds {
     every place: Place {
@@ -295,7 +298,7 @@ pub fn Mask.combine(self, other: Mask) -> Mask fails DifferentSchemas | TooLarge
     }
   }
 
-  if @schema != other.schema { fail DifferentSchemas {} }
+  if @schema.root != other.schema.root { fail DifferentSchemas {} }
   var budget = Budget {}
   included = union(@included, other.included, edit budget)
   allowed = intersection(@allowed, other.allowed, edit budget)
@@ -306,7 +309,7 @@ pub fn Mask.combine(self, other: Mask) -> Mask fails DifferentSchemas | TooLarge
 pub fn Mask.intersect(self, other: Mask) -> Mask fails DifferentSchemas | TooLarge {
   claim never panics except ["deep recursion", "deep values"]
   claim terminates
-  claim (fails DifferentSchemas(_)) == (@schema != other.schema)
+  claim (fails DifferentSchemas(_)) == (@schema.root != other.schema.root)
   claim if succeeds { result.schema == @schema }
   claim if succeeds {
     every place: Place {
@@ -315,7 +318,7 @@ pub fn Mask.intersect(self, other: Mask) -> Mask fails DifferentSchemas | TooLar
     }
   }
 
-  if @schema != other.schema { fail DifferentSchemas {} }
+  if @schema.root != other.schema.root { fail DifferentSchemas {} }
   var budget = Budget {}
   included = intersection(@included, other.included, edit budget)
   allowed = intersection(@allowed, other.allowed, edit budget)

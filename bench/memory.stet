@@ -110,6 +110,22 @@ fn try_wide_requests() {
   _ = within_limit("the last of 30,000 fields", () => flat.mask(List.filled(100_000, "f29999")))
 }
 
+// Shuffling scatters the records in memory, so that each has to be waited for.
+fn try_scattered_schema() {
+  prefix = "record_".repeat(7)
+  var records = numbered_fields(prefix, 6, 1_000_000, :record([("y", :int)])), rng = random.new(1)
+  records.push(("last", :record([("x", :int)])))
+  rng.shuffle(edit records)
+  scattered = Schema.new(records)
+  paths: List<Text> = ["*.x", "-**.x", "**.{prefix}000000"]
+  for path in paths {
+    _ = within_limit(
+      "{path} in a million records",
+      () => compile(scattered, List.filled(100, path)),
+    )
+  }
+}
+
 // A schema, with forms of path that match in it. Each N and M stands for a position.
 data World { schema: Schema, patterns: List<Str> }
 
@@ -207,8 +223,11 @@ fn main() {
     } else {
       try_known_requests()
       try_slow_requests()
-      try_wide_requests()
       try_long_requests()
+      try_wide_requests()
     }
   })
+
+  // A schema that's made in an isolated task doesn't stay scattered.
+  if seed is none { try_scattered_schema() }
 }

@@ -47,8 +47,10 @@ fn Matcher.add_table(edit self, shape: Shape, from: Size) fails TooLarge {
   match shape {
     :record(fields) => {
       if @states[from..] is [state] and @link(state) is Link { step: :name(name), is_deep: false } {
-        // Only one field can match, so the others needn't be tried.
-        slot = find_field(fields, name) else return @add_unmatched(0, no_end, proof_only(search))
+        // Only one field can match, so the others needn't be gone into. Passing them is still work.
+        found = find_field(fields, name)
+        @builder.budget.pay_for_search(found else fields.size, name.size)
+        slot = found else return @add_unmatched(0, no_end, proof_only(search))
 
         @add_unmatched(0, slot, proof_only(search))
         @add_slots(slot, slot + 1, fields[slot].1, :name(name), from, proof_only(search))
@@ -122,7 +124,10 @@ inline fn Matcher.add_slots(
   claim if succeeds { @has_answered(old self, search, start, end) }
 
   if start >= end { return }
-  @builder.budget.work(@states.size - from)
+  @builder.budget.pay_for_tries(
+    @states.size - from,
+    if slot is :name(name) { name.size } else { 0 },
+  )
 
   // The states rise, so the last is the only one that can finish the path.
   inner = @states.size

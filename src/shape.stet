@@ -44,9 +44,14 @@ pub fn Shape.check_names(self) fails BadSchema {
 
   match self {
     :record(fields) => {
+      var names = Set<Str>()
       for slot, (name, shape) in fields {
+        invariant names.size == slot and every other: Str {
+          names.has(other) == any earlier in 0..slot { fields[earlier].0 == other }
+        }
+
         if not is_name(name) or slot >= max_size { fail :bad_name(name) }
-        if find_field(fields, name) != slot { fail :repeated_name(name) }
+        if not names.add(name) { fail :repeated_name(name) }
         shape.check_names()
       }
     }

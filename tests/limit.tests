@@ -2,7 +2,7 @@
 
 import fieldmask { Mask, Schema, TooLarge, Value }
 import random
-import ../bench/requests { compile, fifty_records, numbered, replies }
+import ../bench/requests { compile, fifty_records, numbered, numbered_fields, replies }
 
 fn mask(paths: [Text]) -> Mask { compile(Schema.hotel(), paths) }
 
@@ -139,4 +139,17 @@ test "on a schema of 100,000 fields, a wildcard is accepted, and so is each name
 
   each_name = compile(schema, List.filled_by(2_000, number => "g49.g49_{number.zero_pad(4)}"))
   expect "{schema.decode(each_name.trim(listing))}" == `{g49: {g49_0000: 3, g49_1999: 4}}`
+}
+
+test "the order of paths doesn't decide whether finding their names is too much work" {
+  schema = Schema.new(numbered_fields("f", 4, 5_000, :int))
+  (count, is_too_large) = each((9_000, false), (11_000, true))
+  paths = List.filled(count, Text("f4999")) + List.filled(1_000, Text("f0000"))
+  for order in [paths, paths.reversed()] {
+    if is_too_large {
+      expect compile(schema, order) fails TooLarge {}
+    } else {
+      expect compile(schema, order) succeeds
+    }
+  }
 }
