@@ -198,6 +198,8 @@ bench/main.stet also times updates, on 10,000 listings of 19 KB. These are its b
 | A new price | 1.9 µs | 1.6 µs |
 | A manager's copy of nearly everything | 8.6 µs | 8.3 µs |
 
+bench/wide.stet encodes 10,000 listings of 2,000 flags. That takes 0.2 s with the flags in the schema's order, 0.6 s in any other, and less with fewer of them.
+
 A stored table that's kept in part, and that the changes lack, may be read once for each table above it. That only shows on a very deep schema. Removing `**.text` from replies takes under 0.1 ms if they're 40 deep, 85 ms at 1,000, and 7 s at 9,000.
 
 ## What's proved
@@ -252,7 +254,7 @@ The proofs rest on definitions that a reviewer has to read: `covers` and `leads_
 ## What's only tested
 - That making a mask stays within 100 MB and 2 seconds. test/memory.sh measures the built package on known and random requests, with schemas of up to two million fields or with names of 32 KB, and the most seen in 3,000 more was 78 MB. For the rests of 1,000 random masks it was 57 MB.
 - That the requests listed above are never too large, and that order doesn't affect a refusal. tests/limit.tests tries the costliest forms that are known, and test/memory.sh shuffles lists that are just at the limit.
-- That `encode` writes a valid listing that decodes to your value, and which values it refuses.
+- That `encode` writes a valid listing that decodes to your value, and which values it refuses. test/wide.sh times it on wide records, with any choice and order of fields.
 - What a failure says: which path, which byte and which kind of damage.
 - That a subtree that's wholly selected moves as one block. The bytes would be the same if it didn't. A record whose fields are all named one by one doesn't count, so its table is rebuilt. Nor does an update open a stored subtree that the mask doesn't keep.
 - That when `trim_into` fails, it has written nothing of a field that isn't kept. The buffer isn't a listing then, so don't send it.

@@ -52,6 +52,9 @@ pub fn write(shape: Shape, value: Value, edit output: List<u8>) fails BadValue {
   }
 }
 
+// Searching for this many fields one by one is quicker than making a map of their names.
+const few_fields = 16
+
 inline fn write_record(fields: Fields, given: [(Text, Value)], edit output: List<u8>)
     fails BadValue {
   // Fields usually come in the schema's order. Then each is known, and none has to be searched for.
@@ -61,6 +64,12 @@ inline fn write_record(fields: Fields, given: [(Text, Value)], edit output: List
       (in_order, slot_count) = (in_order + 1, slot + 1)
     }
   }
+
+  if in_order == given.size {
+    return write_in_order(fields[..slot_count], given, edit output)
+  }
+
+  if given.size > few_fields { return write_by_index(fields, given, edit output) }
 
   for index in in_order..given.size {
     name = given[index].0
@@ -76,6 +85,69 @@ inline fn write_record(fields: Fields, given: [(Text, Value)], edit output: List
     write(field_shape, rest[index].1, edit table) catch BadValue(bad) { fail bad.inside(name) }
     if index == 0 { rest = rest[1..] }
   })
+}
+
+// `given` has some of these fields, in their order.
+inline fn write_in_order(fields: [(Text, Shape)], given: [(Text, Value)], edit output: List<u8>)
+    fails BadValue {
+  var rest = given
+  is_full = given.size == fields.size
+  write_table(fields.size, edit output, (slot, edit table) => {
+    (name, field_shape) = fields[slot]
+    if rest is [next, ..] and (is_full or next.0 == name) {
+      write(field_shape, next.1, edit table) catch BadValue(bad) { fail bad.inside(name) }
+      rest = rest[1..]
+    }
+  })
+}
+
+fn write_by_index(fields: Fields, given: [(Text, Value)], edit output: List<u8>) fails BadValue {
+  indexes = index_by_slot(fields, given)
+  write_table(indexes.size, edit output, (slot, edit table) => {
+    (name, value) = given[indexes[slot] else return]
+    write(fields[slot].1, value, edit table) catch BadValue(bad) { fail bad.inside(name) }
+  })
+}
+
+// For each slot up to the last that's given, where its field is in `given`.
+fn index_by_slot(fields: Fields, given: [(Text, Value)]) -> List<Size?> fails BadValue {
+  claim if succeeds { are_indexes(result, fields, given) }
+
+  // `slots` has the names of the slots in `indexes`, so no field of the schema is passed twice.
+  var slots = Map<Str, Size>(), indexes = List<Size?>()
+  for index, (name, _) in given {
+    invariant are_indexes(indexes, fields, given) and slots.size <= indexes.size
+    invariant every _, known in slots { known < indexes.size }
+
+    first = indexes.size
+    slot = slots.get(name) else find_field_from(fields, first, name) else fail :unknown_field(name)
+    for passed in first..slot + 1 {
+      invariant indexes.size == passed
+        and are_indexes(indexes, fields, given)
+        and slots.size <= indexes.size
+      invariant every _, known in slots { known < indexes.size }
+
+      slots[fields[passed].0] = passed
+      indexes.push(none)
+    }
+
+    if indexes[slot] is not none { fail :repeated_field(name) }
+    indexes[slot] = index
+  }
+
+  indexes
+}
+
+inline fn find_field_from(fields: Fields, first: Size, name: Str) -> Size? {
+  proved require first <= fields.size
+
+  first + (try fields[first..].find_where(field => field.0 == name))
+}
+
+spec fn are_indexes(indexes: [Size?], fields: Fields, given: [(Text, Value)]) -> Bool {
+  indexes.size <= fields.size and every index in indexes {
+    if index is some(at) { at < given.size }
+  }
 }
 
 inline fn write_table(

@@ -297,18 +297,41 @@ fn disorder(value: Value, edit rng: Rng) -> Value {
   }
 }
 
+fn compare_encodings(root: Shape, schema: Schema, value: Value) {
+  var expected = List<u8>()
+  writer.write(root, value, "", edit expected) catch BadValue(refusal) {
+    expect schema.encode(value) fails BadValue(same) and same == refusal
+    return
+  }
+
+  expect schema.encode(value) == expected
+}
+
 test "values are encoded or refused as they were" (seed: u64) {
   var rng = random.new(seed)
   fields = random_fields(edit rng, 2)
   (root, schema) = (Shape.record(fields), Schema.new(fields))
   for _ in 0..4 {
-    value = disorder(random_value(edit rng, root), edit rng)
-    var expected = List<u8>()
-    writer.write(root, value, "", edit expected) catch BadValue(refusal) {
-      expect schema.encode(value) fails BadValue(same) and same == refusal
-      continue
-    }
-
-    expect schema.encode(value) == expected
+    compare_encodings(root, schema, disorder(random_value(edit rng, root), edit rng))
   }
+}
+
+test "so are wide records, in any order and with several faults" (seed: u64) {
+  var rng = random.new(seed)
+  fields: Fields = List.filled_by(rng.between(15, 100), slot => ("f{slot}", Shape.int))
+  var given = List.filled_by(fields.size, slot => ("f{slot}", Value.int(slot)))
+  given.retain(_ => rng.chance(0.8))
+  if rng.chance(0.7) { rng.shuffle(edit given) }
+
+  // Each of these may be repeated, unknown or of the wrong type.
+  for _ in 0..rng.below(4) {
+    field = (
+      "f{rng.below(fields.size + 20)}",
+      if rng.chance(0.5) { Value.bool(true) } else { Value.int(0) },
+    )
+    if rng.chance(0.5) { given.retain(other => other.0 != field.0) }
+    given.insert(rng.below(given.size + 1), field)
+  }
+
+  compare_encodings(:record(fields), Schema.new(fields), :record(given))
 }

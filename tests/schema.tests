@@ -1,4 +1,5 @@
 import fieldmask { Damaged, Schema, Shape, Value }
+import ../bench/requests { numbered_fields }
 import ../src/hotel
 
 fn schema() -> Schema {
@@ -45,6 +46,24 @@ test "a value that doesn't fit the schema is refused" {
   )
   expect schema().encode(:record([("nmae", :text("a"))])) fails :unknown_field("nmae")
   expect schema().encode(:record([("id", :int(1)), ("id", :int(2))])) fails :repeated_field("id")
+}
+
+test "a wide record has the same bytes in any order, and its faults are named" {
+  wide =
+    Schema.new([("id", :int), ("amenities", :record(numbered_fields("has_", 4, 2_000, :bool)))])
+  all = List.filled_by(2_000, number => ("has_{number.zero_pad(4)}", Value.bool(number % 3 == 0)))
+  flags = each(all, all[1_999..] + all[..1_999], all.reversed())
+  encoded = wide.encode(:record([("id", :int(7)), ("amenities", :record(flags))]))
+  expect encoded.size == 12_027
+  expect wide.decode(encoded) == :record([("id", :int(7)), ("amenities", :record(all))])
+
+  (twice, unknown) = (flags + [all[5]], flags + [("has_2000", Value.bool(true))])
+  expect wide.encode(:record([("amenities", :record(twice))])) fails :repeated_field(
+    "amenities.has_0005"
+  )
+  expect wide.encode(:record([("amenities", :record(unknown))])) fails :unknown_field(
+    "amenities.has_2000"
+  )
 }
 
 test "a schema's fields need names that a path can tell apart" {
