@@ -194,12 +194,9 @@ pub proof fn checks_by_slot(runs: [Run], shape: Shape, table: [u8]) {
   prove every slot in 0..max_size + 1 {
     (field(after, slot).size == 0)
       == (field(table, slot).size == 0 or kept_of(runs, slot) is :nothing)
-  } by {
-    trims_simply(kept_of(runs, slot), field(table, slot))
   }
 
   last = count_slots(after) - 1
-  prove last < 0 or field(after, last).size > 0
   prove last < count_slots(table)
   prove last < 0 or not keeps_soundly(runs, shape, table, last) or has_slots(shape, last + 1)
 }

@@ -374,6 +374,8 @@ pub proof fn removed_items_leave_nothing_excluded(mask: Mask, stored: [u8], chan
       }
     } by {
       update_laws.names_field(mask.allowed.kept(), stored, table, slot)
+
+      // The result has what was stored there, and the update would have been refused for that.
       prove not mask.removal(stored, changes).strands_at(table, slot)
     }
   }

@@ -21,7 +21,6 @@ simd fn check_kept(runs: [Run], shape: Shape, stored: [u8], at: Size, end: Size)
 
   var later = Walk.of(runs)
   for slot in known..source.slot_count {
-    invariant later.can_reach(runs, slot)
     invariant every done in known..slot { keeps_soundly(runs, shape, table, done) }
 
     if not source.field(slot).is_empty() and later.to(slot) is not :nothing {

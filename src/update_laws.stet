@@ -322,7 +322,6 @@ proof fn trims_no_kept_item(kept: Kept, shape: Shape, value: [u8], place: Place)
   if place is :inside(slot, rest) {
     trims_inside(kept, value)
     holds_nothing(field(value, slot), rest)
-    trims_simply(kept.of_slot(slot), field(value, slot))
     trims_no_kept_item(kept.of_slot(slot), shape.of_slot(slot), field(value, slot), rest)
   }
 }

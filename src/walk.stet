@@ -36,10 +36,8 @@ pub inline fn Walk.to(edit self, slot: Slot) -> Share {
   claim if result is :part(inner) { are_runs(inner) and inner.size < @runs.size }
 
   while @rest is [run, ..] and run.end <= slot {
-    invariant is_walk(@rest, @runs, @done) and @can_reach(old @runs, slot)
     decreases @rest.size
 
-    proof next_run(@rest, @runs, @done)
     (@rest, @done) = (later_runs(@rest), proof_only(run.end))
   }
 

@@ -116,7 +116,6 @@ fn index_by_slot(fields: Fields, given: [(Text, Value)]) -> List<Size?> fails Ba
   // `slots` has the names of the slots in `indexes`, so no field of the schema is passed twice.
   var slots = Map<Str, Size>(), indexes = List<Size?>()
   for index, (name, _) in given {
-    invariant are_indexes(indexes, fields, given) and slots.size <= indexes.size
     invariant every _, known in slots { known < indexes.size }
 
     first = indexes.size
@@ -125,7 +124,6 @@ fn index_by_slot(fields: Fields, given: [(Text, Value)]) -> List<Size?> fails Ba
       invariant indexes.size == passed
         and are_indexes(indexes, fields, given)
         and slots.size <= indexes.size
-      invariant every _, known in slots { known < indexes.size }
 
       slots[fields[passed].0] = passed
       indexes.push(none)

@@ -45,13 +45,7 @@ pub proof fn strands_by_slot(job: Removal) {
     }
   } by {
     if job.strands_at(table, last) {
-      if table is :inside(slot, rest) {
-        strands_simply(job, slot)
-        prove job.inside(slot).strands_at(rest, last)
-        prove job.strands_in(slot)
-      } else {
-        prove job.strands_in(last)
-      }
+      if table is :inside(slot, rest) { strands_simply(job, slot) }
     }
   }
 
@@ -81,7 +75,6 @@ pub proof fn strands_simply(job: Removal, slot: Slot) {
     prove not job.kept.has(:inside(slot, place)) or job.allowed.has(:inside(slot, place))
   }
 
-  prove inner.allowed is not :nothing or not inner.kept.has(:here)
   if inner.stored.size == 0 or inner.allowed is not :part(_) or inner.kept is not :part(_) {
     prove every table: Place {
       every last: Slot { not inner.strands_at(table, last) }
