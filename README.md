@@ -162,7 +162,7 @@ On the hotel schema these are never refused:
 
 What reaches the limit is positions in nested lists, since they multiply. `**.N.**.amount` names both a room and a rate, and 350 such paths are accepted where 400 aren't. On replies that are nested 12 deep, the one path `**.1.text` is refused.
 
-On a wide schema, it's finding the names that reaches the limit. A try counts a step more for each 64 bytes of the name. It also counts up to a step more for each 20,000 fields and lists in the whole schema, to at most 20, since it then has to wait for memory. So one list can name each field in a record of 9,000, but not of 10,000. With 50 records of 2,000 fields, it can name each field in 10 of them. For more, use `*`, or combine several masks.
+On a wide schema, it's finding the names that reaches the limit. A try counts a step more for each 64 bytes of the name. It also counts up to a step more for each 20,000 fields and lists in the whole schema, to at most 20, since it then has to wait for memory. So one list can name each field in a record of 9,000, but not of 10,000. With 50 records of 2,000 fields, it can name each field in 10 of them. For more, use `*`, or combine several masks. `combine` and `intersect` also compare their masks' schemas, which isn't counted, and took 0.1 s for three million fields.
 
 A rest needs runs for the gaps between the mask's own, so a mask that was accepted may have a rest that's refused.
 
@@ -198,7 +198,7 @@ bench/main.stet also times updates, on 10,000 listings of 19 KB. These are its b
 | A new price | 1.9 µs | 1.6 µs |
 | A manager's copy of nearly everything | 8.6 µs | 8.3 µs |
 
-bench/wide.stet encodes 10,000 listings of 2,000 flags. That takes 0.2 s with the flags in the schema's order, 0.6 s in any other, and less with fewer of them.
+bench/wide.stet encodes 10,000 listings of 2,000 flags. That takes 0.2 s with the flags in the schema's order, under a second in any other, and less with fewer of them.
 
 A stored table that's kept in part, and that the changes lack, may be read once for each table above it. That only shows on a very deep schema. Removing `**.text` from replies takes under 0.1 ms if they're 40 deep, 85 ms at 1,000, and 7 s at 9,000.
 
@@ -249,14 +249,14 @@ The rules share three gaps:
 - A listing that `check` accepts is never refused by `get` or by a mask of that schema, and is trimmed to one that `check` accepts. Trimming refuses a listing only if it, or a record or list that the mask goes into, has a wrong tag or bad offsets.
 - Every call of a Schema or a Mask ends, and none panics. The `panic` lines in the source are proved to be out of reach. A call can still run out of memory, or of stack, since recursion goes as deep as your schema does. When that was tried, a schema of 200,000 levels fit the stack, and one of 400,000 didn't.
 
-The proofs rest on definitions that a reviewer has to read: `covers` and `leads_to` in src/path.stet for a path, `is_table` and `value_at` in src/format.stet and `is_valid` in src/check.stet for the format, and `reads_as` in src/reader.stet for a decoded value. The trimmer is proved to give the bytes of a plain model in src/model.stet, and src/laws.stet proves the promises of that model. src/update_model.stet and src/update_laws.stet do the same for updates. Nothing above depends on a check at run time.
+The proofs rest on definitions that a reviewer has to read: `covers` and `leads_to` in src/path.stet for a path, `is_table` and `value_at` in src/format.stet and `is_valid` in src/check.stet for the format, and `reads_as` in src/reader.stet for a decoded value. The trimmer is proved to give the bytes of a plain model in src/model.stet, and src/laws.stet proves the promises of that model. src/update_model.stet and src/update_laws.stet do the same for updates, and rest on `Removal.strands_field` in the first for an item that can't be removed, and on `is_unknown` in src/shape.stet for a later schema's field. Nothing above depends on a check at run time.
 
 ## What's only tested
-- That making a mask stays within 100 MB and 2 seconds. test/memory.sh measures the built package on known and random requests, with schemas of up to two million fields or with names of 32 KB, and the most seen in 3,000 more was 78 MB. For the rests of 1,000 random masks it was 57 MB.
+- That making a mask stays within 100 MB and 2 seconds. test/memory.sh measures the built package on known and random requests, and the most seen in 3,000 more was 78 MB. For the rests of 1,000 random masks it was 57 MB. The script's widest schema has two million fields, and its longest names have 32 KB.
 - That the requests listed above are never too large, and that order doesn't affect a refusal. tests/limit.tests tries the costliest forms that are known, and test/memory.sh shuffles lists that are just at the limit.
 - That `encode` writes a valid listing that decodes to your value, and which values it refuses. test/wide.sh times it on wide records, with any choice and order of fields.
 - What a failure says: which path, which byte and which kind of damage.
-- That a subtree that's wholly selected moves as one block. The bytes would be the same if it didn't. A record whose fields are all named one by one doesn't count, so its table is rebuilt. Nor does an update open a stored subtree that the mask doesn't keep.
+- That a subtree that's wholly selected moves as one block. The bytes would be the same if it didn't. A record whose fields are all named one by one doesn't count, so its table is rebuilt. It's also only tested that an update moves a stored subtree that the mask doesn't keep without opening it.
 - That when `trim_into` fails, it has written nothing of a field that isn't kept. The buffer isn't a listing then, so don't send it.
 
 tests/rules.tests also tries the proved rules against a plain version that works on decoded values, and shares none of those definitions. It draws every type, records of up to 36 fields and lists of up to 40 items. tests/routes.tests steps across the sizes of table and block at which the tuned code changes its route. tests/original/ has the masks and the encoder as they were before they were tuned, and the package is tested to give the same bytes and the same failures, on whole and damaged listings. test/large.stet trims and updates a listing with 100,000 reviews, and slow/largest.stet one of 4 GiB.
