@@ -252,7 +252,7 @@ The rules share three gaps:
 The proofs rest on definitions that a reviewer has to read: `covers` and `leads_to` in src/path.stet for a path, `is_table` and `value_at` in src/format.stet and `is_valid` in src/check.stet for the format, and `reads_as` in src/reader.stet for a decoded value. The trimmer is proved to give the bytes of a plain model in src/model.stet, and src/laws.stet proves the promises of that model. src/update_model.stet and src/update_laws.stet do the same for updates, and rest on `Removal.strands_field` in the first for an item that can't be removed, and on `is_unknown` in src/shape.stet for a later schema's field. Nothing above depends on a check at run time.
 
 ## What's only tested
-- That making a mask stays within 100 MB and 2 seconds. test/memory.sh measures the built package on known and random requests, and the most seen in 3,000 more was 78 MB. For the rests of 1,000 random masks it was 57 MB. The script's widest schema has two million fields, and its longest names have 32 KB.
+- That making a mask stays within 100 MB and 2 seconds. test/memory.sh measures the built package on known and random requests, and the most seen in 3,000 more was 78 MB. For the rests of 1,000 random masks it was 57 MB. Its widest schema has two million fields, and test/wide.sh draws other wide ones, with names of up to 32 KB.
 - That the requests listed above are never too large, and that order doesn't affect a refusal. tests/limit.tests tries the costliest forms that are known, and test/memory.sh shuffles lists that are just at the limit.
 - That `encode` writes a valid listing that decodes to your value, and which values it refuses. test/wide.sh times it on wide records, with any choice and order of fields.
 - What a failure says: which path, which byte and which kind of damage.

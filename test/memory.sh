@@ -8,4 +8,3 @@ trap 'rm -rf "$scratch"' EXIT
 stet build bench/memory.stet -o "$scratch/memory"
 "$scratch/memory"
 for seed in $(seq 100); do "$scratch/memory" "$seed"; done
-for seed in $(seq 100); do "$scratch/memory" "$seed" wide; done

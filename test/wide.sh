@@ -1,5 +1,5 @@
 #!/bin/sh
-# Runs bench/wide.stet, built as a user's program would be, since it measures time.
+# Times encoding and masks on wide schemas, in programs that are built as a user's would be.
 set -eu
 
 scratch=$(mktemp -d)
@@ -7,3 +7,6 @@ trap 'rm -rf "$scratch"' EXIT
 
 stet build bench/wide.stet -o "$scratch/wide"
 "$scratch/wide"
+
+stet build bench/memory.stet -o "$scratch/memory"
+for seed in $(seq 100); do "$scratch/memory" "$seed" wide; done
