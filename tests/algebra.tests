@@ -1,4 +1,4 @@
-import fieldmask { DifferentSchemas, Mask, Schema, Value }
+import fieldmask { DifferentSchemas, Fields, Mask, Schema, Shape, Value }
 import ../demo/sample
 
 fn listing() -> List<u8> { Schema.hotel().encode(sample.hotel(7)) }
@@ -43,4 +43,17 @@ test "masks for different schemas don't mix" {
   other = Schema.new([("price", :int), ("id", :int)]).mask(["id"])
   expect mask("id").combine(other) fails DifferentSchemas {}
   expect mask("id").intersect(other) fails DifferentSchemas {}
+}
+
+test "schemas that were made separately mix only if they have the same fields" {
+  fields: Fields = [("id", :int), ("name", :text)]
+  (first, second) = (Schema.new(fields), Schema.new(fields))
+  source = first.encode(:record([("id", :int(7)), ("name", :text("Tejo"))]))
+  (id, name) = (first.mask(["id"]), second.mask(["name"]))
+  expect id.combine(name).trim(source) == source
+  expect "{first.decode(id.intersect(name).trim(source))}" == `{}`
+
+  later_name = Schema.new(fields + [("stars", Shape.int)]).mask(["name"])
+  expect id.combine(later_name) fails DifferentSchemas {}
+  expect id.intersect(later_name) fails DifferentSchemas {}
 }

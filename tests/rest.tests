@@ -124,3 +124,10 @@ test "what an exclusion cuts into is kept in part, so it stays in the rest" {
   expect shown(mask("* -supplier.*").rest().trim(source)) == `{supplier: {}}`
   expect shown(mask("* -**.email").rest().trim(source)) == `{reviews: [{}], supplier: {}}`
 }
+
+test "trims of two versions of a listing pair an old amount with a new currency" {
+  page = listing([("price", :record([("amount", :int(12_900))]))])
+  newer = listing([("price", :record([("amount", :int(20_000)), ("currency", :text("JPY"))]))])
+  click = mask("price.amount").rest()
+  expect shown(click.update(page, click.trim(newer))) == `{price: {amount: 12900, currency: "JPY"}}`
+}

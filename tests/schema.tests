@@ -66,6 +66,19 @@ test "a wide record has the same bytes in any order, and its faults are named" {
   )
 }
 
+test "an unknown or repeated field is reported before a wrong type, whichever is given first" {
+  twenty = Schema.new(List.filled_by(20, slot => ("f{slot}", Shape.int)))
+  count = each(3, 20)
+  var given = List.filled_by(count, slot => ("f{slot}", Value.int(slot))).reversed()
+  (given[0].1, given[count - 1].1) = (:bool(true), :bool(true))
+  expect twenty.encode(:record(given)) fails :wrong_type("f0")
+
+  repeated = ("f1", Value.int(1))
+  unknown = ("f20", Value.int(20))
+  expect twenty.encode(:record(given + [repeated, unknown])) fails :repeated_field("f1")
+  expect twenty.encode(:record(given + [unknown, repeated])) fails :unknown_field("f20")
+}
+
 test "a schema's fields need names that a path can tell apart" {
   name = each("", "*", "a.b", "-a", "2nd", "a b")
   expect Schema.new([("a", :list(:record([(name, :int)])))]) fails :bad_name(_)

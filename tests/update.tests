@@ -347,3 +347,49 @@ test "an update doesn't overwrite damage, and copies any that it doesn't replace
   expect_refusal(mask("name"), stored, changes, :stored(bad_text))
   expect mask("id").update(stored, changes) == expected
 }
+
+const all_but_private = "* -id -supplier.commission -**.email"
+
+test "short changes erase all that the mask keeps, so it has to exclude the id" {
+  supplier = Value.record([("name", :text("Beds")), ("commission", :float(0.25))])
+  stored = listing([("id", :int(7)), ("name", :text("Tejo")), ("supplier", supplier)])
+  (by, changes) = (mask(all_but_private), listing([("id", :int(8)), price(1)]))
+  expect updated(by, stored, changes) == `{id: 7, price: {amount: 1}, supplier: {commission: 0.25}}`
+  expect by.updated_size(stored, changes) == 106
+}
+
+test "a review that takes the position of a removed one has no address" {
+  bob = `{author: "Bob", email: "bob@x"}`
+  expect emptied("reviews.0") == "\{id: 7, reviews: [_, {bob}]}"
+
+  without_ann = mask("reviews.0").update(ann_and_bob(), listing([]))
+  changes = listing([("reviews", :list([guest("Cy", "cy@x"), guest("Bob")]))])
+  expect updated(mask(all_but_private), without_ann, changes)
+    == "\{id: 7, reviews: [\{author: \"Cy\"}, {bob}]}"
+}
+
+test "a mask's rest removes reviews, unless the mask excludes their addresses" {
+  expect updated(mask("id").rest(), ann_and_bob(), listing([])) == `{id: 7}`
+  expect_cannot_remove(mask("id -**.email").rest(), ann_and_bob(), listing([]))
+}
+
+test "of two faults in the stored listing, the one that trimming would report comes first" {
+  var stored = listing([("name", :text("Tejo")), ("supplier", :record([("name", :text("Beds"))]))])
+  expect stored.size == 72 and stored[54] == 'T'
+  (stored[54], stored[58]) = (255, 9)
+
+  bad_supplier = Damaged { at: 58, damage: :wrong_type }
+  expect_refusal(mask("name supplier.name"), stored, listing([]), :stored(bad_supplier))
+  bad_name = Damaged { at: 53, damage: :bad_contents }
+  expect_refusal(mask("name supplier"), stored, listing([]), :stored(bad_name))
+}
+
+test "a NaN keeps its bytes through a trim and an update" {
+  var stored = listing([("id", :int(7)), ("position", :record([("latitude", :float(1.0))]))])
+  nan = u64(0xfff8_0000_0000_0123).le_bytes().list()
+  at = stored.size - 8
+  stored[at..].copy_from(nan)
+  expect Schema.hotel().check(stored) succeeds
+  expect mask("position.latitude").trim(stored).ends_with(nan)
+  expect mask("id").update(stored, listing([])).ends_with(nan)
+}
