@@ -1,6 +1,6 @@
 // Updates a stored listing from a listing of changes. Only the tables that the selection goes into
 // are rebuilt. Everything else is moved in blocks, from the changes if it's selected and from the
-// stored listing if it isn't.
+// stored listing if it isn't. A Walk's Share says which of those three a slot is.
 
 part update_checks
 
@@ -11,9 +11,7 @@ import ./format {
 import ./laws { keeps_soundly }
 import ./model { agree_in, agree_outside, can_trim, joined, trimmed }
 import ./scan { slot_range }
-import ./selection {
-  Kept, Run, Selection, are_runs, inner_runs, is_walk, kept_of, later_runs, next_run, no_end,
-}
+import ./selection { Kept, Run, Selection, are_runs, kept_of }
 import ./shape { Shape }
 import ./update_model {
   Removal, Update, adds_block, adds_slot, boundary, can_enter, has_size, is_source, picks_source,
@@ -109,34 +107,34 @@ fn measure_table(runs: [Run], stored: Encoded, changes: [u8]) -> Size fails Dama
 
   (in_stored, in_changes) = (Source.of(stored.bytes), Source.of(changes))
   width = max(in_stored.slot_count, in_changes.slot_count)
-  var rest = runs, done: Slot = 0, slot_count: Slot = 0, values: Size = 0
+  var walk = Walk.of(runs), done: Slot = 0, slot_count: Slot = 0, values: Size = 0
   while done < width {
-    invariant done <= width and (done == width or is_walk(rest, runs, done))
+    invariant done <= width and (done == width or walk.is_at(runs, done))
     invariant job.has_measured(done, slot_count, values)
     decreases width - done
 
-    span = first_span(rest, done, width, proof_only(runs))
-    if span.origin is :both {
-      for slot in done..span.end {
+    (share, end) = walk.pass_span(done, width)
+    if share is :part(inner) {
+      for slot in done..end {
         invariant job.has_measured(slot, slot_count, values)
 
         proof adds_slot(job, slot)
         inside = Encoded { bytes: in_stored.field(slot), at: stored.at + in_stored.offset(slot) }
 
         // allow(deep-input): runs are no deeper than their schema.
-        size = measure_table(span.inner, inside, in_changes.field(slot))
+        size = measure_table(inner, inside, in_changes.field(slot))
         values += size
         if size > 0 { slot_count = slot + 1 }
       }
     } else {
-      source = if span.origin is :changes { in_changes } else { in_stored }
-      proof picks_source(job, span.kept(), done, span.end)
-      proof adds_block(job, source.bytes, done, span.end)
-      values += source.block(done, span.end).size
-      slot_count = source.end_of_present(done, span.end, proof_only(job)) else slot_count
+      source = if share is :everything { in_changes } else { in_stored }
+      proof picks_source(job, share.kept(), done, end)
+      proof adds_block(job, source.bytes, done, end)
+      values += source.block(done, end).size
+      slot_count = source.end_of_present(done, end, proof_only(job)) else slot_count
     }
 
-    (done, rest) = (span.end, span.later)
+    done = end
   }
 
   proof has_size(job)
@@ -168,15 +166,15 @@ fn write_table(runs: [Run], stored: [u8], changes: [u8], edit output: [u8]) -> S
   (in_stored, in_changes) = (Source.of(stored), Source.of(changes))
   output[0] = 0
   proof update_model.writes_tag(job, output)
-  var rest = runs, done: Slot = 0, size = header_size(slot_count)
+  var walk = Walk.of(runs), done: Slot = 0, size = header_size(slot_count)
   while done < slot_count {
-    invariant done <= slot_count and (done == slot_count or is_walk(rest, runs, done))
+    invariant done <= slot_count and (done == slot_count or walk.is_at(runs, done))
     invariant job.is_under_way(old output, output, done, size)
     decreases slot_count - done
 
-    span = first_span(rest, done, slot_count, proof_only(runs))
-    if span.origin is :both {
-      for slot in done..span.end {
+    (share, end) = walk.pass_span(done, slot_count)
+    if share is :part(inner) {
+      for slot in done..end {
         invariant job.is_under_way(old output, output, slot, size)
 
         proof adds_slot(job, slot)
@@ -186,11 +184,11 @@ fn write_table(runs: [Run], stored: [u8], changes: [u8], edit output: [u8]) -> S
         output.store_le32(offset_position(slot), u32(size))
         spec with_offset = output
         prove stored_offset(output, slot) == size
-        prove kept_of(runs, slot) == :part(span.inner)
+        prove kept_of(runs, slot) == :part(inner)
 
         // allow(deep-input): runs are no deeper than their schema.
         size += write_table(
-          span.inner,
+          inner,
           in_stored.field(slot),
           in_changes.field(slot),
           edit output[size..],
@@ -202,12 +200,12 @@ fn write_table(runs: [Run], stored: [u8], changes: [u8], edit output: [u8]) -> S
         proof update_model.writes_slots(job, before, output, slot, slot + 1, job.value(slot))
       }
     } else {
-      source = if span.origin is :changes { in_changes } else { in_stored }
-      proof picks_source(job, span.kept(), done, span.end)
-      size = write_block(source, done, span.end, size, edit output, proof_only(job))
+      source = if share is :everything { in_changes } else { in_stored }
+      proof picks_source(job, share.kept(), done, end)
+      size = write_block(source, done, end, size, edit output, proof_only(job))
     }
 
-    (done, rest) = (span.end, span.later)
+    done = end
   }
 
   spec before = output
@@ -256,20 +254,20 @@ fn updated_slot_count(runs: [Run], stored: [u8], changes: [u8]) -> Slot {
 
   (in_stored, in_changes) = (Source.of(stored), Source.of(changes))
   width = max(in_stored.slot_count, in_changes.slot_count)
-  var rest = runs, done: Slot = 0, slot_count: Slot = 0
+  var walk = Walk.of(runs), done: Slot = 0, slot_count: Slot = 0
   while done < width {
-    invariant done <= width and (done == width or is_walk(rest, runs, done))
+    invariant done <= width and (done == width or walk.is_at(runs, done))
     invariant slot_count == job.used(done)
     decreases width - done
 
-    span = first_span(rest, done, width, proof_only(runs))
-    if span.origin is :both {
-      for slot in reverse done..span.end {
-        invariant slot_count == job.used(done) and job.used(span.end) == job.used(slot)
+    (share, end) = walk.pass_span(done, width)
+    if share is :part(inner) {
+      for slot in reverse done..end {
+        invariant slot_count == job.used(done) and job.used(end) == job.used(slot)
 
         proof adds_slot(job, slot)
         proof has_size(Update {
-          runs: span.inner,
+          runs: inner,
           stored: field(stored, slot),
           changes: field(changes, slot),
         })
@@ -277,7 +275,7 @@ fn updated_slot_count(runs: [Run], stored: [u8], changes: [u8]) -> Slot {
         // A table that the changes lack stays only for the stored fields that are left in it.
         // allow(deep-input): runs are no deeper than their schema.
         if in_changes.field(slot).is_empty()
-            and updated_slot_count(span.inner, in_stored.field(slot), []) == 0 {
+            and updated_slot_count(inner, in_stored.field(slot), []) == 0 {
           continue
         }
 
@@ -285,52 +283,15 @@ fn updated_slot_count(runs: [Run], stored: [u8], changes: [u8]) -> Slot {
         break
       }
     } else {
-      source = if span.origin is :changes { in_changes } else { in_stored }
-      proof picks_source(job, span.kept(), done, span.end)
-      slot_count = source.end_of_present(done, span.end, proof_only(job)) else slot_count
+      source = if share is :everything { in_changes } else { in_stored }
+      proof picks_source(job, share.kept(), done, end)
+      slot_count = source.end_of_present(done, end, proof_only(job)) else slot_count
     }
 
-    (done, rest) = (span.end, span.later)
+    done = end
   }
 
   slot_count
-}
-
-// Which input a slot's value comes from.
-type Origin = stored | changes | both
-
-// Neighboring slots that have the same origin, up to `end`. If that's both, each is a table that's
-// updated by the `inner` runs. `later` has the runs of the slots after it.
-data Span { end: Slot, origin: Origin, inner: [Run], later: [Run] }
-
-spec fn Span.kept(self) -> Kept {
-  match @origin {
-    :stored => :nothing
-    :changes => :everything
-    :both => :part(@inner)
-  }
-}
-
-// The span that starts at `done`, which is the first of the runs or the gap before it.
-inline fn first_span(rest: [Run], done: Slot, width: Slot, runs: ProofOnly<[Run]>) -> Span {
-  proved require is_walk(rest, runs, done) and done < width
-  claim done < result.end <= width
-    and (result.end == width or is_walk(result.later, runs, result.end))
-  claim every slot in done..result.end { kept_of(runs, slot) == result.kept() }
-  claim if result.origin is :both { are_runs(result.inner) and result.inner.size < runs.size }
-
-  proof next_run(rest, runs, done)
-  start = rest.first()?.start else no_end
-  if done < start {
-    return Span { end: min(start, width), origin: :stored, inner: [], later: rest }
-  }
-
-  Span {
-    end: min(rest[0].end, width),
-    origin: if rest[0].is_whole { :changes } else { :both },
-    inner: inner_runs(rest),
-    later: later_runs(rest),
-  }
 }
 
 // A table in one of the inputs, whose offsets have been checked. One that's absent has no bytes.
