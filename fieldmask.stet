@@ -26,7 +26,7 @@ import ./src/shape
 import ./src/trim as trimming
 import ./src/update as updating
 import ./src/update_laws
-import ./src/update_model { Removal, is_in_missing_item, updated }
+import ./src/update_model { Removal, are_sound, is_in_missing_item, updated }
 import ./src/value
 import ./src/writer
 
@@ -156,10 +156,8 @@ spec fn Mask.updated(self, stored: [u8], changes: [u8]) -> [u8] {
   updated(@plan.kept(), stored, changes)
 }
 
-// Whether an update finds no damage in either input.
 spec fn Mask.accepts_both(self, stored: [u8], changes: [u8]) -> Bool {
-  root = @schema.root.value
-  is_valid(root, changes) and @accepts(stored) and is_valid(root, @trimmed(stored))
+  are_sound(@plan.runs, @schema.root.value, stored, changes)
 }
 
 spec fn Mask.removal(self, stored: [u8], changes: [u8]) -> Removal {

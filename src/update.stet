@@ -10,12 +10,11 @@ import ./format {
 }
 import ./laws { keeps_soundly }
 import ./model { agree_in, agree_outside, can_trim, joined, trimmed }
-import ./scan { slot_range }
 import ./selection { Kept, Run, Selection, are_runs, kept_of }
 import ./shape { Shape }
 import ./update_model {
-  Removal, Update, adds_block, adds_slot, boundary, can_enter, has_size, is_source, picks_source,
-  slots_in, stays_within, updated,
+  Removal, Update, adds_block, adds_slot, are_sound, boundary, can_enter, has_size, is_source,
+  picks_source, slots_in, stays_within, updated,
 }
 import ./walk { Walk }
 
@@ -55,9 +54,7 @@ pub fn measure(
   spec removal = Removal.of(plan.kept(), allowed.kept(), root, stored, changes)
   proved require removal.is_of_a_mask()
   spec bytes = updated(plan.kept(), stored, changes)
-  spec is_sound = is_valid(root, changes)
-    and can_trim(plan.runs, stored)
-    and is_valid(root, trimmed(plan.kept(), stored))
+  spec is_sound = are_sound(plan.runs, root, stored, changes)
   claim (fails DamagedInput.changes(_)) == not is_valid(root, changes)
   claim (fails DamagedInput(_)) == not is_sound
   claim (fails CannotRemoveItem(_)) == (is_sound and removal.strands_field())

@@ -19,31 +19,34 @@ simd fn check_kept(runs: [Run], shape: Shape, stored: [u8], at: Size, end: Size)
     source.slot_count
   }
 
-  var later = Walk.of(runs)
+  // `check` refuses a record for an unknown field before it looks at any of its values. So the
+  // slots past the schema's last come first, or a damaged value would be reported in their place.
+  var in_unknown = Walk.of(runs)
   for slot in known..source.slot_count {
     invariant every done in known..slot { keeps_soundly(runs, shape, table, done) }
 
-    if not source.field(slot).is_empty() and later.to(slot) is not :nothing {
+    if not source.field(slot).is_empty() and in_unknown.to(slot) is not :nothing {
       fail Damaged { at, damage: :unknown_field }
     }
   }
 
-  var in_kept = Walk.of(runs)
+  var in_known = Walk.of(runs)
   for slot in 0..known {
-    invariant in_kept.can_reach(runs, slot)
+    invariant in_known.can_reach(runs, slot)
     invariant every done in 0..slot { keeps_soundly(runs, shape, table, done) }
 
-    (from, to) = slot_range(stored, at, proof_only(end), slot)
+    share = in_known.to(slot)
+    if share is :nothing { continue }
+    (from, to) = (at + source.offset(slot), at + source.offset(slot + 1))
     if from == to { continue }
     inner = shape.inside(slot) else panic("the schema has this slot")
     proof laws.fits_inside(:part(runs), shape, slot)
     proof model.trims_simply(kept_of(runs, slot), stored[from..to])
-    match in_kept.to(slot) {
-      :nothing => {}
-      :everything => check_value(inner, stored, from, to)
-
+    if share is :part(kept_inside) {
       // allow(deep-input): runs are no deeper than their schema.
-      :part(kept_inside) => check_kept(kept_inside, inner, stored, from, to)
+      check_kept(kept_inside, inner, stored, from, to)
+    } else {
+      check_value(inner, stored, from, to)
     }
   }
 }

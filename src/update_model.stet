@@ -3,12 +3,13 @@
 
 part proofs/removal, proofs/updating
 
+import ./check { is_valid }
 import ./format {
   Place, Slot, count_slots, field, holds_nothing, is_table, max_size, stored_offset, value_at,
 }
 import ./laws
 import ./model {
-  agree_in, agree_outside, can_trim, is_laid_out, joined, start_of, table_of, used_slots,
+  agree_in, agree_outside, can_trim, is_laid_out, joined, start_of, table_of, trimmed, used_slots,
 }
 import ./selection { Kept, Run, are_runs, kept_of }
 import ./shape { Shape }
@@ -46,6 +47,13 @@ pub spec fn slots_in(value: [u8]) -> Int {
 
 // Whether a value is absent, or has tables wherever the runs go.
 pub spec fn can_enter(runs: [Run], value: [u8]) -> Bool { value.size == 0 or can_trim(runs, value) }
+
+// Whether an update finds no damage in either input.
+pub spec fn are_sound(runs: [Run], root: Shape, stored: [u8], changes: [u8]) -> Bool {
+  is_valid(root, changes)
+    and can_trim(runs, stored)
+    and is_valid(root, trimmed(:part(runs), stored))
+}
 
 // Whether the place is a list item that the changes lack, or is inside one.
 pub spec fn is_in_missing_item(shape: Shape, changes: [u8], place: Place) -> Bool {
