@@ -31,7 +31,8 @@ pub spec fn spells_name(word: [u8]) -> Bool {
     and every c in word { c.is_letter() or c.is_digit() or c == '_' }
 }
 
-pub fn find_field(fields: Fields, name: Str) -> Size? {
+// The fields may be a schema's or a value's.
+pub fn find_field<T>(fields: [(Text, T)], name: Str) -> Size? {
   claim if result is some(slot) { slot < fields.size and fields[slot].0 == name }
   claim every slot in 0..(result else fields.size) { fields[slot].0 != name }
 

@@ -52,60 +52,100 @@ pub fn write(shape: Shape, value: Value, edit output: List<u8>) fails BadValue {
   }
 }
 
-// Searching for this many fields one by one is quicker than making a map of their names.
+// Searching for this many fields one by one is quicker than allocating an index of them.
 const few_fields = 16
 
+// The three routes give the same bytes and the same failures, and differ only in speed.
 inline fn write_record(fields: Fields, given: [(Text, Value)], edit output: List<u8>)
     fails BadValue {
-  // Fields usually come in the schema's order. Then each is known, and none has to be searched for.
-  var in_order: Size = 0, slot_count: Size = 0
+  placed = place_in_order(fields, given)
+  if placed.count == given.size {
+    write_in_order(fields[..placed.slot_count], given, edit output)
+  } else if given.size <= few_fields {
+    write_by_search(fields, given, placed, edit output)
+  } else {
+    write_by_index(fields, given, edit output)
+  }
+}
+
+// The first `count` of the given fields each have a slot of their own, below `slot_count`.
+data Placed { count: Size = 0, slot_count: Size = 0 }
+
+// Places the given fields for as long as they come in the schema's order, as they usually all do.
+inline fn place_in_order(fields: Fields, given: [(Text, Value)]) -> Placed {
+  var placed = Placed {}
   for slot, (name, _) in fields {
-    if given.get(in_order) is some(next) and next.0 == name {
-      (in_order, slot_count) = (in_order + 1, slot + 1)
+    if given.get(placed.count) is some(next) and next.0 == name {
+      placed = Placed { count: placed.count + 1, slot_count: slot + 1 }
     }
   }
 
-  if in_order == given.size {
-    return write_in_order(fields[..slot_count], given, edit output)
-  }
+  placed
+}
 
-  if given.size > few_fields { return write_by_index(fields, given, edit output) }
+// A given field's slot, and whether an earlier one has it too.
+data Found { slot: Size, is_taken: Bool }
 
-  for index in in_order..given.size {
+// Places the other given fields, and returns how many slots the record needs. This fails for the
+// first that's unknown or repeated, so those are reported before any fault in a field's value.
+inline fn place_others(
+  given: [(Text, Value)],
+  placed: Placed,
+  find: fn(Size, Str) -> Found?,
+) -> Size fails BadValue {
+  var slot_count = placed.slot_count
+  for index in placed.count..given.size {
     name = given[index].0
-    slot = find_field(fields, name) else fail :unknown_field(name)
-    if given[..index].any(field => field.0 == name) { fail :repeated_field(name) }
-    slot_count = max(slot_count, slot + 1)
+    found = find(index, name) else fail :unknown_field(name)
+    if found.is_taken { fail :repeated_field(name) }
+    slot_count = max(slot_count, found.slot + 1)
   }
 
-  var rest = given
-  write_table(slot_count, edit output, (slot, edit table) => {
-    (name, field_shape) = fields[slot]
-    index = rest.find_where(field => field.0 == name) else return
-    write(field_shape, rest[index].1, edit table) catch BadValue(bad) { fail bad.inside(name) }
-    if index == 0 { rest = rest[1..] }
-  })
+  slot_count
 }
 
 // `given` has some of these fields, in their order.
 inline fn write_in_order(fields: [(Text, Shape)], given: [(Text, Value)], edit output: List<u8>)
     fails BadValue {
   var rest = given
-  is_full = given.size == fields.size
+
+  // If it has them all, the next is always this slot's, so no name has to be compared again.
+  has_every_field = given.size == fields.size
   write_table(fields.size, edit output, (slot, edit table) => {
-    (name, field_shape) = fields[slot]
-    if rest is [next, ..] and (is_full or next.0 == name) {
-      write(field_shape, next.1, edit table) catch BadValue(bad) { fail bad.inside(name) }
+    field = fields[slot]
+    if rest is [next, ..] and (has_every_field or next.0 == field.0) {
+      write_field(field, next.1, edit table)
       rest = rest[1..]
     }
+  })
+}
+
+inline fn write_by_search(
+  fields: Fields,
+  given: [(Text, Value)],
+  placed: Placed,
+  edit output: List<u8>,
+) fails BadValue {
+  slot_count = place_others(given, placed, (index, name) => {
+    Found {
+      slot: try find_field(fields, name),
+      is_taken: find_field(given[..index], name) is not none,
+    }
+  })
+
+  var rest = given
+  write_table(slot_count, edit output, (slot, edit table) => {
+    field = fields[slot]
+    index = find_field(rest, field.0) else return
+    write_field(field, rest[index].1, edit table)
+    if index == 0 { rest = rest[1..] }
   })
 }
 
 fn write_by_index(fields: Fields, given: [(Text, Value)], edit output: List<u8>) fails BadValue {
   indexes = index_by_slot(fields, given)
   write_table(indexes.size, edit output, (slot, edit table) => {
-    (name, value) = given[indexes[slot] else return]
-    write(fields[slot].1, value, edit table) catch BadValue(bad) { fail bad.inside(name) }
+    if indexes[slot] is some(index) { write_field(fields[slot], given[index].1, edit table) }
   })
 }
 
@@ -114,12 +154,12 @@ fn index_by_slot(fields: Fields, given: [(Text, Value)]) -> List<Size?> fails Ba
   claim if succeeds { are_indexes(result, fields, given) }
 
   // `slots` has the names of the slots in `indexes`, so no field of the schema is passed twice.
-  var slots = Map<Str, Size>(), indexes = List<Size?>()
-  for index, (name, _) in given {
+  var indexes = List<Size?>(), slots = Map<Str, Size>()
+  _ = place_others(given, Placed {}, (index, name) => {
     invariant every _, known in slots { known < indexes.size }
 
     first = indexes.size
-    slot = slots.get(name) else find_field_from(fields, first, name) else fail :unknown_field(name)
+    slot = slots.get(name) else (first + (try find_field(fields[first..], name)))
     for passed in first..slot + 1 {
       invariant indexes.size == passed
         and are_indexes(indexes, fields, given)
@@ -129,23 +169,20 @@ fn index_by_slot(fields: Fields, given: [(Text, Value)]) -> List<Size?> fails Ba
       indexes.push(none)
     }
 
-    if indexes[slot] is not none { fail :repeated_field(name) }
-    indexes[slot] = index
-  }
+    Found { slot, is_taken: replace(edit indexes[slot], index) is not none }
+  })
 
   indexes
-}
-
-inline fn find_field_from(fields: Fields, first: Size, name: Str) -> Size? {
-  proved require first <= fields.size
-
-  first + (try fields[first..].find_where(field => field.0 == name))
 }
 
 spec fn are_indexes(indexes: [Size?], fields: Fields, given: [(Text, Value)]) -> Bool {
   indexes.size <= fields.size and every index in indexes {
     if index is some(at) { at < given.size }
   }
+}
+
+inline fn write_field(field: (Text, Shape), value: Value, edit output: List<u8>) fails BadValue {
+  write(field.1, value, edit output) catch BadValue(bad) { fail bad.inside(field.0) }
 }
 
 inline fn write_table(
