@@ -4,8 +4,12 @@
 // A selection is a flat list of runs, so that it takes one allocation and a subtree is copied as a
 // block. A table's runs are in order and don't overlap, and a slot that's in none of them is
 // dropped. A run that goes into its slots is followed at once by its inner runs.
+//
+// This file says what runs mean. Its parts make them, each by a Builder: from a path, by merging
+// selections, or as a complement.
 
-part matching, proofs/matching, proofs/runs
+part builder, complement, matching, merging
+part proofs/builder, proofs/complement, proofs/matching, proofs/merging, proofs/runs
 
 import ./budget { Budget, TooLarge, max_runs, max_states }
 import ./format { Place, Slot }
@@ -136,32 +140,6 @@ pub spec fn Selection.is_paid_for(self, before: Budget, after: Budget) -> Bool {
   @runs.size <= before.room - after.room
 }
 
-pub spec fn count_runs(selections: [Selection]) -> Int { selections.sum(each => each.runs.size) }
-
-pub spec type Merge = union | intersection
-
-// Whether `merged` has the places that either has, or that both have. It opens no new ones.
-pub spec fn is_merged(merge: Merge, merged: Kept, a: Kept, b: Kept) -> Bool {
-  opaque
-
-  every place: Place {
-    merged.has(place)
-        == (if merge is :union {
-          a.has(place) or b.has(place)
-        } else {
-          a.has(place) and b.has(place)
-        })
-      and (not merged.opens(place) or a.opens(place) or b.opens(place))
-  }
-}
-
-// Whether `others` has the place just if `kept` lacks it or something in it. It's only opened if
-// `kept` opens it.
-pub spec fn is_complement_at(others: Kept, kept: Kept, place: Place) -> Bool {
-  others.has(place) == not kept.at(place).has_all()
-    and (not others.opens(place) or kept.opens(place))
-}
-
 // The runs inside the first of `runs`.
 pub inline fn inner_runs(runs: [Run]) -> [Run] {
   proved require runs.size > 0 and runs[0].inner_size < runs.size
@@ -213,234 +191,6 @@ fn Outline.of(runs: [Run], depth: ProofOnly<Size>) -> Outline {
   }
 }
 
-// Writes a selection in order. It joins neighbors that are wholly selected, and doesn't go into a
-// table that loses nothing, so each block is as large as it can be.
-type Builder {
-  runs: List<Run> = [],
-  // How many runs there's memory for, and what's left of the budget after paying for them.
-  capacity: Size = 0,
-  budget: Budget,
-  depth: Size = 0,
-  // The runs are those of the table that's being written, after those of the tables around it.
-  outer: ProofOnly<List<Run>> = proof_only([]),
-  table: ProofOnly<List<Run>> = proof_only([]),
-  // The table has no runs from this slot on.
-  done: ProofOnly<Size> = proof_only(0),
-}
-  claim @runs == @outer + @table
-    and @runs.size <= @capacity
-    and @capacity + @budget.room <= max_runs
-  claim @depth <= @outer.size and (@outer.size == 0 or not @outer[@outer.size - 1].is_whole)
-  claim @outer.size == 0 or @outer[@outer.size - 1].depth < @depth
-  claim @done <= no_end and are_in_order(@table, @depth, 0, @done)
-
-spec fn Builder.room(self) -> Int { @capacity + @budget.room }
-
-// Whether this is still the table that `before` was writing.
-spec fn Builder.continues(self, before: Builder) -> Bool {
-  @outer == before.outer and @depth == before.depth and @room() == before.room()
-}
-
-// Whether the only change since `before` is to keep this much of the slots from `start` up to
-// `end`.
-spec fn Builder.has_added(self, before: Builder, start: Int, end: Int, kept: Kept) -> Bool {
-  @continues(before) and @done <= end and every slot in 0..no_end {
-    kept_of(@table, slot) == if start <= slot < end { kept } else { kept_of(before.table, slot) }
-  }
-}
-
-// `guess` is the likely number of runs. A large one is cut down, since unused room is paid for too.
-inline fn Builder.new(guess: Size, budget: Budget) -> Builder fails TooLarge {
-  claim if succeeds {
-    result.runs.size == 0
-      and result.depth == 0
-      and result.done == 0
-      and result.room() == budget.room
-  }
-
-  var builder = Builder { capacity: min(guess, 256), budget }
-  builder.budget.hold(builder.capacity)
-  builder.runs.reserve(builder.capacity)
-  builder
-}
-
-// Call this before adding runs. It grows by a quarter, where a list would double, for the same
-// reason.
-inline fn Builder.make_room(edit self, count: Size) fails TooLarge {
-  claim @has_grown(old self) and (fails or @runs.size + count <= @capacity)
-
-  needed = @runs.size + count
-  if needed > @capacity { @grow_to(needed + @runs.size / 4 + 8) }
-}
-
-fn Builder.grow_to(edit self, capacity: Int) fails TooLarge {
-  proved require capacity >= @capacity
-  claim @has_grown(old self) and (fails or @capacity == capacity)
-
-  @budget.hold(capacity - @capacity)
-  @capacity = capacity
-  @runs.reserve_exact(capacity - @runs.size)
-}
-
-spec fn Builder.has_grown(self, before: Builder) -> Bool {
-  @continues(before) and @runs == before.runs and @table == before.table and @done == before.done
-}
-
-inline fn Builder.add_whole(edit self, start: Size, end: Size) fails TooLarge {
-  proved require @done <= start <= end <= no_end
-  claim if succeeds { @has_added(old self, start, end, :everything) }
-
-  if start >= end { return }
-
-  proof widens(@table, @depth, 0, @done, 0, start)
-  if edit @runs.last() is some(last)
-      and last.end == start
-      and last.depth == @depth
-      and last.is_whole {
-    last.end = end
-    proof lengthens(@table, @depth, 0, start, end)
-    @table = proof_only(lengthened(@table, end))
-  } else {
-    run = Run { start, end, depth: u32(@depth), is_whole: true }
-    @make_room(1)
-    @runs.push(run)
-    proof appends(@table, run, [], 0)
-    @table = proof_only(@table + ([run] + []))
-  }
-
-  @done = proof_only(end)
-}
-
-// Begins a run that goes into its slots. Pass the result to `close`, after adding the inner runs.
-inline fn Builder.open(edit self, start: Size, end: Size) -> Size fails TooLarge {
-  claim if succeeds {
-    result == old @runs.size and @is_inside(old self, start, end)
-  }
-
-  claim if succeeds { @table.size == 0 and @done == 0 }
-
-  @make_room(1)
-  @runs.push(Run { start, end, depth: u32(@depth), is_whole: false })
-  @depth = Size.of(@depth + 1) else panic("each open table has a run")
-  (@outer, @table, @done) = (proof_only(@runs), proof_only([]), proof_only(0))
-  @runs.size - 1
-}
-
-// Whether this is writing the inner runs of a run that was opened in `before`.
-spec fn Builder.is_inside(self, before: Builder, start: Int, end: Int) -> Bool {
-  @depth == before.depth + 1
-    and @room() == before.room()
-    and @outer.size == before.runs.size + 1
-    and @outer[..before.runs.size] == before.runs
-    and @outer[before.runs.size] is Run { is_whole: false, .. }
-    and @outer[before.runs.size].start == start
-    and @outer[before.runs.size].end == end
-    and @outer[before.runs.size].depth == before.depth
-}
-
-// Ends a run. If it has no inner runs, `keeps_empty` says whether its tables stay.
-inline fn Builder.close(edit self, opened: Size, keeps_empty: Bool, before: ProofOnly<Builder>)
-    fails TooLarge {
-  proved require opened == before.runs.size and opened < @outer.size
-  proved require @is_inside(before, @outer[opened].start, @outer[opened].end)
-  proved require before.done <= @outer[opened].start < @outer[opened].end <= no_end
-  claim if succeeds {
-    @has_added(
-      before,
-      (old @outer)[opened].start,
-      (old @outer)[opened].end,
-      closed(old @table, keeps_empty),
-    )
-  }
-
-  if @depth == 0 or opened >= @runs.size { panic("a run is opened before it's closed") }
-
-  spec run = @outer[opened]
-  spec table = @table
-  proof widens(table, @depth, 0, @done, 0, no_end)
-  proof widens(before.table, before.depth, 0, before.done, 0, run.start)
-  @depth -= 1
-  (@outer, @table, @done) =
-    (proof_only(before.outer), proof_only(before.table), proof_only(before.done))
-  inner = @runs[opened + 1..]
-  if has_every_slot(inner) {
-    (start, end) = (@runs[opened].start, @runs[opened].end)
-    @runs.truncate(opened)
-    @add_whole(start, end)
-  } else if inner.is_empty() and not keeps_empty {
-    @runs.truncate(opened)
-    proof keeps_within(@table, @depth, 0, @done)
-  } else {
-    (inner_size, outline) = (inner.size, Outline.of(inner, proof_only(old @depth)))
-    @runs[opened] = Run { ..@runs[opened], inner_size, inner: outline }
-    proof appends(@table, @runs[opened], table, 0)
-    (@table, @done) = (proof_only(@table + ([@runs[opened]] + table)), proof_only(run.end))
-  }
-}
-
-// What's kept of a slot whose inner runs are these.
-spec fn closed(inner: [Run], keeps_empty: Bool) -> Kept {
-  if inner.size == 1 and inner[0].is_whole and inner[0].start == 0 and inner[0].end == no_end {
-    return :everything
-  }
-
-  if inner.size == 0 and not keeps_empty { :nothing } else { :part(inner) }
-}
-
-// If the run at `last` ends the table, and differs from its neighbor only in its slots, this makes
-// one run of the two.
-inline fn Builder.join_alike(edit self, last: Size) {
-  proved require @outer.size <= last
-  claim @continues(old self) and @done == old @done
-  claim every slot in 0..no_end { kept_of(@table, slot) == kept_of(old @table, slot) }
-
-  earlier = last - (@runs.size - last)
-  if not (0 <= earlier < last) { return }
-  (run, end) = (@runs[earlier], @runs[last].end)
-  if run.depth == @depth
-      and earlier + 1 + run.inner_size == last
-      and @runs[last] == Run { ..run, start: run.end, end }
-      and @runs[earlier + 1..last] == @runs[last + 1..] {
-    // The earlier run is in this table too. Otherwise the run that's open would be inside it, and
-    // the last run would hold a copy of that, which is too shallow.
-    proof stay_below(@table, @depth, 0, @done)
-    proof joins(@table, @depth, 0, @done, earlier - @outer.size, last - @outer.size)
-    spec table = joined(@table, earlier - @outer.size, last - @outer.size)
-    @runs[earlier].end = end
-    @runs.truncate(last)
-    @table = proof_only(table)
-  }
-}
-
-// Adds what the first of `runs` selects, for the slots from `start` up to `end`.
-inline fn Builder.add_copy(edit self, runs: [Run], start: Size, end: Size) fails TooLarge {
-  proved require runs.size > 0 and are_in_order(runs, @depth, runs[0].start, no_end)
-  proved require @done <= start < end <= no_end
-  claim if succeeds { @has_added(old self, start, end, kept_by_first(runs)) }
-
-  if runs[0].is_whole {
-    @add_whole(start, end)
-  } else {
-    (run, inner) = (Run { ..runs[0], start, end }, inner_runs(runs))
-    @budget.work(inner.size)
-    @make_room(1 + inner.size)
-    @runs.push(run)
-    @runs.extend(inner)
-    proof widens(@table, @depth, 0, @done, 0, start)
-    proof appends(@table, run, inner, 0)
-    (@table, @done) = (proof_only(@table + ([run] + inner)), proof_only(end))
-  }
-}
-
-inline fn Builder.finish(take self, edit budget: Budget) -> Selection {
-  proved require @depth == 0 and @outer.size == 0
-  claim result.runs == @table and result.runs.size + budget.room <= @room()
-
-  budget = @budget
-  proof widens(@table, 0, 0, @done, 0, no_end)
-  Selection { outline: Outline.of(@runs, proof_only(0)), runs: take @runs }
-}
-
 fn nothing() -> Selection {
   claim result.runs.size == 0 and every place: Place { result.has(place) == (place is :here) }
 
@@ -464,366 +214,4 @@ pub inline fn copy_of(selection: Selection, edit budget: Budget) -> Selection fa
   budget.work(selection.runs.size)
   budget.hold(selection.runs.size)
   selection
-}
-
-// A merge writes the same runs, at the same cost, whichever selection comes first.
-pub fn union(a: Selection, b: Selection, edit budget: Budget) -> Selection fails TooLarge {
-  claim if succeeds { is_merged(:union, result.kept(), a.kept(), b.kept()) }
-  claim if succeeds { result.is_paid_for(old budget, budget) }
-
-  if a.runs.is_empty() { return copy_of(b, edit budget) }
-  if b.runs.is_empty() { return copy_of(a, edit budget) }
-
-  var builder = Builder.new(a.runs.size + b.runs.size, budget)
-  builder.add_union(a.runs, b.runs)
-  builder.finish(edit budget)
-}
-
-pub fn intersection(a: Selection, b: Selection, edit budget: Budget) -> Selection fails TooLarge {
-  claim if succeeds { is_merged(:intersection, result.kept(), a.kept(), b.kept()) }
-  claim if succeeds { result.is_paid_for(old budget, budget) }
-
-  if has_every_slot(a.runs) { return copy_of(b, edit budget) }
-  if has_every_slot(b.runs) { return copy_of(a, edit budget) }
-
-  var builder = Builder.new(a.runs.size + b.runs.size, budget)
-  builder.add_intersection(a.runs, b.runs)
-  builder.finish(edit budget)
-}
-
-// The places that a selection doesn't keep whole. A table that it keeps in part is in both.
-pub fn complement(selection: Selection, edit budget: Budget) -> Selection fails TooLarge {
-  claim if succeeds {
-    every place: Place {
-      place is :here or is_complement_at(result.kept(), selection.kept(), place)
-    }
-  }
-
-  claim if succeeds { result.is_paid_for(old budget, budget) }
-
-  var builder = Builder.new(2 * selection.runs.size + 1, budget)
-  builder.add_complement(selection.runs)
-  builder.finish(edit budget)
-}
-
-// These use up their selections. They merge by halves, so that a long list doesn't copy the growing
-// result once for each item. Once two halves are merged, their room is free again.
-pub fn union_of(edit selections: [Selection], edit budget: Budget) -> Selection fails TooLarge {
-  decreases selections.size
-  claim if succeeds {
-    every place: Place {
-      place is :here or result.has(place) == any each in old selections { each.has(place) }
-    }
-  }
-
-  claim if succeeds {
-    every place: Place {
-      place is :here or not result.opens(place) or any each in old selections { each.opens(place) }
-    }
-  }
-
-  claim if succeeds { result.is_made_from(old selections, old budget, budget) }
-
-  if selections.is_empty() { return nothing() }
-  if selections.size == 1 { return replace(edit selections[0], nothing()) }
-  (half, room) = (selections.size / 2, budget.room)
-  first = union_of(edit selections[..half], edit budget)
-  second = union_of(edit selections[half..], edit budget)
-  halves = room - budget.room
-  merged = union(first, second, edit budget)
-  budget.room += halves
-  merged
-}
-
-pub fn intersection_of(edit selections: [Selection], edit budget: Budget) -> Selection
-    fails TooLarge {
-  decreases selections.size
-  claim if succeeds {
-    every place: Place {
-      result.has(place) == every each in old selections { each.has(place) }
-    }
-  }
-
-  claim if succeeds {
-    every place: Place {
-      place is :here or not result.opens(place) or any each in old selections { each.opens(place) }
-    }
-  }
-
-  claim if succeeds { result.is_made_from(old selections, old budget, budget) }
-
-  if selections.is_empty() { return everything(edit budget) }
-  if selections.size == 1 { return replace(edit selections[0], nothing()) }
-  (half, room) = (selections.size / 2, budget.room)
-  first = intersection_of(edit selections[..half], edit budget)
-  second = intersection_of(edit selections[half..], edit budget)
-  halves = room - budget.room
-  merged = intersection(first, second, edit budget)
-  budget.room += halves
-  merged
-}
-
-// Whether this is paid for, or else takes the place of selections that were.
-pub spec fn Selection.is_made_from(
-  self,
-  parts: [Selection],
-  before: Budget,
-  after: Budget,
-) -> Bool {
-  after.room <= before.room and @runs.size <= count_runs(parts) + before.room - after.room
-}
-
-// Each pass adds the slots from `start` to the next place where a run begins or ends.
-fn Builder.add_union(edit self, first: [Run], second: [Run]) fails TooLarge {
-  proved require are_in_order(first, @depth, 0, no_end) and are_in_order(second, @depth, 0, no_end)
-  proved require @done == 0
-  decreases first.size
-  claim if succeeds {
-    @continues(old self) and is_merged(:union, :part(@table), :part(first), :part(second))
-  }
-
-  var a = first, b = second, done: Size = 0
-  spec var a_from = 0
-  spec var b_from = 0
-  while not a.is_empty() and not b.is_empty() {
-    invariant @continues(old self) and @has_merged(:union, first, second, done)
-    invariant are_left(a, first, @depth, a_from)
-      and a_from <= done
-      and (a.size == 0 or done < a[0].end)
-    invariant are_left(b, second, @depth, b_from)
-      and b_from <= done
-      and (b.size == 0 or done < b[0].end)
-    decreases no_end - done
-
-    @budget.work(1)
-    proof first_run(a, first, @depth, a_from)
-    proof first_run(b, second, @depth, b_from)
-    spec before = self
-    spec was_done = done
-    (a_start, b_start) = (max(a[0].start, done), max(b[0].start, done))
-    if a_start < b_start {
-      done = min(a[0].end, b_start)
-      @add_copy(a, a_start, done)
-      proof merges_more(
-        :union,
-        first,
-        second,
-        before,
-        self,
-        was_done,
-        a_start,
-        done,
-        kept_by_first(a),
-      )
-    } else if b_start < a_start {
-      done = min(b[0].end, a_start)
-      @add_copy(b, b_start, done)
-      proof merges_more(
-        :union,
-        first,
-        second,
-        before,
-        self,
-        was_done,
-        b_start,
-        done,
-        kept_by_first(b),
-      )
-    } else {
-      done = min(a[0].end, b[0].end)
-      if a[0].is_whole or b[0].is_whole {
-        @add_whole(a_start, done)
-        proof merges_more(:union, first, second, before, self, was_done, a_start, done, :everything)
-      } else {
-        opened = @open(a_start, done)
-
-        // allow(deep-input): runs are no deeper than their schema.
-        @add_union(inner_runs(a), inner_runs(b))
-        spec inner = @table
-        proof closes_merged(:union, inner, kept_by_first(a), kept_by_first(b))
-        @close(opened, keeps_empty: true, before: proof_only(before))
-        proof merges_more(
-          :union,
-          first,
-          second,
-          before,
-          self,
-          was_done,
-          a_start,
-          done,
-          closed(inner, true),
-        )
-      }
-    }
-
-    if a[0].end <= done {
-      spec a_from = a[0].end
-      a = later_runs(a)
-    }
-
-    if b[0].end <= done {
-      spec b_from = b[0].end
-      b = later_runs(b)
-    }
-  }
-
-  proof first_run(a, first, @depth, a_from)
-  proof first_run(b, second, @depth, b_from)
-  spec longer = if a.size == 0 { second } else { first }
-  spec var from = if a.size == 0 { b_from } else { a_from }
-
-  var rest = if a.is_empty() { b } else { a }
-  while not rest.is_empty() {
-    invariant are_left(rest, longer, @depth, from) and (rest.size == 0 or done < rest[0].end)
-    decreases rest.size
-
-    @budget.work(1)
-    proof first_run(rest, longer, @depth, from)
-    spec before = self
-    start = max(rest[0].start, done)
-    @add_copy(rest, start, rest[0].end)
-    proof merges_more(
-      :union,
-      first,
-      second,
-      before,
-      self,
-      max(from, done),
-      start,
-      rest[0].end,
-      kept_by_first(rest),
-    )
-    spec from = rest[0].end
-    rest = later_runs(rest)
-  }
-
-  proof merges_all(:union, first, second, self, max(from, done))
-}
-
-fn Builder.add_intersection(edit self, first: [Run], second: [Run]) fails TooLarge {
-  proved require are_in_order(first, @depth, 0, no_end) and are_in_order(second, @depth, 0, no_end)
-  proved require @done == 0
-  decreases first.size
-  claim if succeeds {
-    @continues(old self) and is_merged(:intersection, :part(@table), :part(first), :part(second))
-  }
-
-  var a = first, b = second
-  spec var a_from = 0
-  spec var b_from = 0
-  spec var done = 0
-  while not a.is_empty() and not b.is_empty() {
-    invariant @continues(old self) and @has_merged(:intersection, first, second, done)
-    invariant done <= max(a_from, b_from) and every slot in done..max(a_from, b_from) {
-      kept_of(first, slot) is :nothing or kept_of(second, slot) is :nothing
-    }
-
-    decreases a.size + b.size
-
-    @budget.work(1)
-    proof first_run(a, first, @depth, a_from)
-    proof first_run(b, second, @depth, b_from)
-    spec before = self
-    (start, end) = (max(a[0].start, b[0].start), min(a[0].end, b[0].end))
-
-    if start < end {
-      if a[0].is_whole {
-        @add_copy(b, start, end)
-        proof merges_more(
-          :intersection,
-          first,
-          second,
-          before,
-          self,
-          done,
-          start,
-          end,
-          kept_by_first(b),
-        )
-      } else if b[0].is_whole {
-        @add_copy(a, start, end)
-        proof merges_more(
-          :intersection,
-          first,
-          second,
-          before,
-          self,
-          done,
-          start,
-          end,
-          kept_by_first(a),
-        )
-      } else {
-        opened = @open(start, end)
-
-        // allow(deep-input): runs are no deeper than their schema.
-        @add_intersection(inner_runs(a), inner_runs(b))
-        spec inner = @table
-        proof closes_merged(:intersection, inner, kept_by_first(a), kept_by_first(b))
-        @close(opened, keeps_empty: true, before: proof_only(before))
-        proof merges_more(
-          :intersection,
-          first,
-          second,
-          before,
-          self,
-          done,
-          start,
-          end,
-          closed(inner, true),
-        )
-      }
-
-      spec done = end
-    }
-
-    if a[0].end == end {
-      spec a_from = a[0].end
-      a = later_runs(a)
-    }
-
-    if b[0].end == end {
-      spec b_from = b[0].end
-      b = later_runs(b)
-    }
-  }
-
-  proof merges_all(:intersection, first, second, self, done)
-}
-
-// Adds the gaps between a table's runs, and goes into the runs that aren't whole.
-fn Builder.add_complement(edit self, runs: [Run]) fails TooLarge {
-  proved require are_in_order(runs, @depth, 0, no_end) and @done == 0
-  decreases runs.size
-  claim if succeeds { @continues(old self) and @has_complemented(runs, no_end) }
-
-  var rest = runs, done: Size = 0
-  while rest is [run, ..] {
-    invariant @continues(old self) and @has_complemented(runs, done)
-    invariant are_left(rest, runs, @depth, done)
-    decreases rest.size
-
-    @budget.work(1)
-    proof first_run(rest, runs, @depth, done)
-    spec before_gap = self
-    @add_whole(done, run.start)
-    proof fills_gap(runs, before_gap, self, done, run.start)
-    spec before = self
-    if not run.is_whole {
-      opened = @open(run.start, run.end)
-
-      // allow(deep-input): runs are no deeper than their schema.
-      @add_complement(inner_runs(rest))
-      spec inner = @table
-      proof closes_complement(inner, inner_runs(rest))
-      @close(opened, keeps_empty: false, before: proof_only(before))
-    } else {
-      proof keeps_within(@table, @depth, 0, @done)
-    }
-
-    done = run.end
-    rest = later_runs(rest)
-  }
-
-  @add_whole(done, no_end)
 }
