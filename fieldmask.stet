@@ -19,8 +19,7 @@ import ./src/path as path_syntax {
 }
 import ./src/reader
 import ./src/selection {
-  Selection, complement, copy_of, count_runs, intersection, intersection_of, select, union,
-  union_of,
+  Selection, complement, copy_of, count_runs, intersection, merge_all, select, union,
 }
 import ./src/shape
 import ./src/trim as trimming
@@ -245,8 +244,8 @@ pub fn Schema.mask(self, paths: [Str]) -> Mask fails BadPath | TooLarge {
   // What the merges cost depends on their order, and the outcome mustn't depend on the caller's.
   inclusions.sort_with((a, b) => a.runs < b.runs)
   exclusions.sort_with((a, b) => a.runs < b.runs)
-  included = union_of(edit inclusions, edit budget)
-  allowed = intersection_of(edit exclusions, edit budget)
+  included = merge_all(:union, edit inclusions, edit budget)
+  allowed = merge_all(:intersection, edit exclusions, edit budget)
   Mask.new(self, included, allowed, edit budget)
 }
 

@@ -65,6 +65,14 @@ pub inline fn Budget.hold(edit self, runs: Int) fails TooLarge {
   @room -= runs
 }
 
+// Gives back the room of runs that were held, and are no longer needed.
+pub inline fn Budget.release(edit self, runs: Int) {
+  proved require 0 <= runs <= max_runs - @room
+  claim @room == old @room + runs
+
+  @room += runs
+}
+
 // A step is to read a byte of a path, or to merge or copy a run.
 pub inline fn Budget.work(edit self, steps: Size) fails TooLarge {
   claim @room == old @room

@@ -2,7 +2,7 @@
 
 part of selection
 
-pub spec type Merge = union | intersection
+pub type Merge = union | intersection
 
 // Whether `merged` has the places that either has, or that both have. It opens no new ones.
 pub spec fn is_merged(merge: Merge, merged: Kept, a: Kept, b: Kept) -> Bool {
@@ -44,39 +44,18 @@ pub fn intersection(a: Selection, b: Selection, edit budget: Budget) -> Selectio
   builder.finish(edit budget)
 }
 
-// These use up their selections. They merge by halves, so that a long list doesn't copy the growing
-// result once for each item. Once two halves are merged, their room is free again.
-pub fn union_of(edit selections: [Selection], edit budget: Budget) -> Selection fails TooLarge {
+// Uses up the selections. It merges by halves, so that a long list doesn't copy the growing result
+// once for each item. Once two halves are merged, their room is free again.
+pub fn merge_all(merge: Merge, edit selections: [Selection], edit budget: Budget) -> Selection
+    fails TooLarge {
   decreases selections.size
-  claim if succeeds {
+  claim if succeeds and merge is :union {
     every place: Place {
       place is :here or result.has(place) == any each in old selections { each.has(place) }
     }
   }
 
-  claim if succeeds {
-    every place: Place {
-      place is :here or not result.opens(place) or any each in old selections { each.opens(place) }
-    }
-  }
-
-  claim if succeeds { result.is_made_from(old selections, old budget, budget) }
-
-  if selections.is_empty() { return nothing() }
-  if selections.size == 1 { return replace(edit selections[0], nothing()) }
-  (half, room) = (selections.size / 2, budget.room)
-  first = union_of(edit selections[..half], edit budget)
-  second = union_of(edit selections[half..], edit budget)
-  halves = room - budget.room
-  merged = union(first, second, edit budget)
-  budget.room += halves
-  merged
-}
-
-pub fn intersection_of(edit selections: [Selection], edit budget: Budget) -> Selection
-    fails TooLarge {
-  decreases selections.size
-  claim if succeeds {
+  claim if succeeds and merge is :intersection {
     every place: Place {
       result.has(place) == every each in old selections { each.has(place) }
     }
@@ -90,14 +69,24 @@ pub fn intersection_of(edit selections: [Selection], edit budget: Budget) -> Sel
 
   claim if succeeds { result.is_made_from(old selections, old budget, budget) }
 
-  if selections.is_empty() { return everything(edit budget) }
+  if selections.is_empty() {
+    return match merge {
+      :union => nothing()
+      :intersection => everything(edit budget)
+    }
+  }
+
   if selections.size == 1 { return replace(edit selections[0], nothing()) }
   (half, room) = (selections.size / 2, budget.room)
-  first = intersection_of(edit selections[..half], edit budget)
-  second = intersection_of(edit selections[half..], edit budget)
+  first = merge_all(merge, edit selections[..half], edit budget)
+  second = merge_all(merge, edit selections[half..], edit budget)
   halves = room - budget.room
-  merged = intersection(first, second, edit budget)
-  budget.room += halves
+  merged = match merge {
+    :union => union(first, second, edit budget)
+    :intersection => intersection(first, second, edit budget)
+  }
+
+  budget.release(halves)
   merged
 }
 

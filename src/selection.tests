@@ -69,7 +69,7 @@ fn of(text: Str) -> Selection {
 
 test "neighbors that are wholly selected move together" {
   var parts = [4, 1, 0, 2].map(position => of("rooms.{position}")), budget = Budget {}
-  expect outline(union_of(edit parts, edit budget).runs) == "1(0..3 4)"
+  expect outline(merge_all(:union, edit parts, edit budget).runs) == "1(0..3 4)"
 }
 
 test "a position doesn't split a list in which it makes no difference" {
@@ -99,7 +99,7 @@ fn sample(choices: Choices) -> Selection {
     "name rooms.1 rooms.2.beds rooms.4.name rooms.*.name rooms.*.beds host.name -**.name *".words()
       .list()
   var parts = choices.map(choice => of(paths[choice])), budget = Budget {}
-  union_of(edit parts, edit budget)
+  merge_all(:union, edit parts, edit budget)
 }
 
 // The runs of a merge and what it leaves of the budget, or none if it's too large.
