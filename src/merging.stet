@@ -102,20 +102,19 @@ pub spec fn Selection.is_made_from(
   after.room <= before.room and @runs.size <= count_runs(parts) + before.room - after.room
 }
 
-// Each pass adds the slots from `start` to the next place where a run begins or ends.
+// Each pass adds the next slots that either side has, up to where a run begins or ends.
 fn Builder.add_union(edit self, first: [Run], second: [Run]) fails TooLarge {
   proved require are_in_order(first, @depth, 0, no_end) and are_in_order(second, @depth, 0, no_end)
   proved require @done == 0
   decreases first.size
-  claim if succeeds {
-    @continues(old self) and is_merged(:union, :part(@table), :part(first), :part(second))
-  }
+  spec job = Merging { merge: :union, a: first, b: second }
+  claim if succeeds { @continues(old self) and job.gives(@table) }
 
   var a = first, b = second, done: Size = 0
   spec var a_from = 0
   spec var b_from = 0
   while not a.is_empty() and not b.is_empty() {
-    invariant @continues(old self) and @has_merged(:union, first, second, done)
+    invariant @continues(old self) and @has_merged(job, done)
     invariant are_left(a, first, @depth, a_from)
       and a_from <= done
       and (a.size == 0 or done < a[0].end)
@@ -133,36 +132,13 @@ fn Builder.add_union(edit self, first: [Run], second: [Run]) fails TooLarge {
     if a_start < b_start {
       done = min(a[0].end, b_start)
       @add_copy(a, a_start, done)
-      proof merges_more(
-        :union,
-        first,
-        second,
-        before,
-        self,
-        was_done,
-        a_start,
-        done,
-        kept_by_first(a),
-      )
     } else if b_start < a_start {
       done = min(b[0].end, a_start)
       @add_copy(b, b_start, done)
-      proof merges_more(
-        :union,
-        first,
-        second,
-        before,
-        self,
-        was_done,
-        b_start,
-        done,
-        kept_by_first(b),
-      )
     } else {
       done = min(a[0].end, b[0].end)
       if a[0].is_whole or b[0].is_whole {
         @add_whole(a_start, done)
-        proof merges_more(:union, first, second, before, self, was_done, a_start, done, :everything)
       } else {
         opened = @open(a_start, done)
 
@@ -171,20 +147,10 @@ fn Builder.add_union(edit self, first: [Run], second: [Run]) fails TooLarge {
         spec inner = @table
         proof closes_merged(:union, inner, kept_by_first(a), kept_by_first(b))
         @close(opened, keeps_empty: true, before: proof_only(before))
-        proof merges_more(
-          :union,
-          first,
-          second,
-          before,
-          self,
-          was_done,
-          a_start,
-          done,
-          closed(inner, true),
-        )
       }
     }
 
+    proof merges_more(job, before, self, was_done, min(a_start, b_start), done)
     if a[0].end <= done {
       spec a_from = a[0].end
       a = later_runs(a)
@@ -211,38 +177,28 @@ fn Builder.add_union(edit self, first: [Run], second: [Run]) fails TooLarge {
     spec before = self
     start = max(rest[0].start, done)
     @add_copy(rest, start, rest[0].end)
-    proof merges_more(
-      :union,
-      first,
-      second,
-      before,
-      self,
-      max(from, done),
-      start,
-      rest[0].end,
-      kept_by_first(rest),
-    )
+    proof merges_more(job, before, self, max(from, done), start, rest[0].end)
     spec from = rest[0].end
     rest = later_runs(rest)
   }
 
-  proof merges_all(:union, first, second, self, max(from, done))
+  proof merges_all(job, self, max(from, done))
 }
 
+// Each pass adds the slots that two runs share, and drops the run that ends first.
 fn Builder.add_intersection(edit self, first: [Run], second: [Run]) fails TooLarge {
   proved require are_in_order(first, @depth, 0, no_end) and are_in_order(second, @depth, 0, no_end)
   proved require @done == 0
   decreases first.size
-  claim if succeeds {
-    @continues(old self) and is_merged(:intersection, :part(@table), :part(first), :part(second))
-  }
+  spec job = Merging { merge: :intersection, a: first, b: second }
+  claim if succeeds { @continues(old self) and job.gives(@table) }
 
   var a = first, b = second
   spec var a_from = 0
   spec var b_from = 0
   spec var done = 0
   while not a.is_empty() and not b.is_empty() {
-    invariant @continues(old self) and @has_merged(:intersection, first, second, done)
+    invariant @continues(old self) and @has_merged(job, done)
     invariant done <= max(a_from, b_from) and every slot in done..max(a_from, b_from) {
       kept_of(first, slot) is :nothing or kept_of(second, slot) is :nothing
     }
@@ -258,30 +214,8 @@ fn Builder.add_intersection(edit self, first: [Run], second: [Run]) fails TooLar
     if start < end {
       if a[0].is_whole {
         @add_copy(b, start, end)
-        proof merges_more(
-          :intersection,
-          first,
-          second,
-          before,
-          self,
-          done,
-          start,
-          end,
-          kept_by_first(b),
-        )
       } else if b[0].is_whole {
         @add_copy(a, start, end)
-        proof merges_more(
-          :intersection,
-          first,
-          second,
-          before,
-          self,
-          done,
-          start,
-          end,
-          kept_by_first(a),
-        )
       } else {
         opened = @open(start, end)
 
@@ -290,19 +224,9 @@ fn Builder.add_intersection(edit self, first: [Run], second: [Run]) fails TooLar
         spec inner = @table
         proof closes_merged(:intersection, inner, kept_by_first(a), kept_by_first(b))
         @close(opened, keeps_empty: true, before: proof_only(before))
-        proof merges_more(
-          :intersection,
-          first,
-          second,
-          before,
-          self,
-          done,
-          start,
-          end,
-          closed(inner, true),
-        )
       }
 
+      proof merges_more(job, before, self, done, start, end)
       spec done = end
     }
 
@@ -317,5 +241,5 @@ fn Builder.add_intersection(edit self, first: [Run], second: [Run]) fails TooLar
     }
   }
 
-  proof merges_all(:intersection, first, second, self, done)
+  proof merges_all(job, self, done)
 }
