@@ -14,7 +14,25 @@ pub const lookahead = 16
 // Going deeper cost more than it saved.
 const levels = 3
 
-const cache_line = 64
+pub const cache_line = 64
+
+// The sizes below are guesses at a hotel listing's layout, and only affect speed. Time a change to
+// one with bench/traffic.stet.
+
+// An item's offsets and the start of its first fields. A photo's offsets take 25 bytes of this.
+const item_head = 44
+
+// A single table that's gone into is often a short list, whose first item follows its offsets. A
+// line and a half reaches into a third line only if the table starts late in its first.
+const table_head = cache_line + cache_line / 2
+
+// The lines of a long list's offsets, which is enough for about 100 items.
+const list_head_lines = 7
+
+// `stream` asks for what's 2 KB ahead, so that it has time to arrive. It's called once for each
+// item, so it takes about as many lines as a photo or a review has.
+const stream_distance = 32
+const stream_lines = 5
 
 pub inline fn tables(runs: [Run], listing: [u8]) {
   proved require are_runs(runs)
@@ -30,11 +48,13 @@ pub inline fn tables(runs: [Run], listing: [u8]) {
 // The offsets and first fields of a list's item.
 pub inline fn item(listing: [u8], at: Size) {
   listing.prefetch(at)
-  listing.prefetch(at + 44)
+  listing.prefetch(at + item_head)
 }
 
 // What comes a little after `at`, for when most of a listing is being copied.
-pub inline fn stream(listing: [u8], at: Size) { lines(listing, at, 32, 37) }
+pub inline fn stream(listing: [u8], at: Size) {
+  lines(listing, at, stream_distance, stream_distance + stream_lines)
+}
 
 // The cache lines from `first` up to `end`, counted from the one that has `at`.
 pub inline fn lines(listing: [u8], at: Size, first: Int, end: Int) {
@@ -76,10 +96,10 @@ fn tables_below(runs: [Run], table: [u8], depth: Int) -> Bool {
     } else {
       at = offset(table, run.start)
       lines(table, at, 0, 2)
-      table.prefetch(at + 96)
+      table.prefetch(at + table_head)
 
       // If all of its slots are kept, it's probably a list, with a long header.
-      if has_tables and run.inner.slots >> 31 == 1 { lines(table, at, 2, 7) }
+      if has_tables and run.inner.seems_open_ended() { lines(table, at, 2, list_head_lines) }
     }
 
     if depth == 0 and has_tables { goes_deeper = true }

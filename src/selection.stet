@@ -48,7 +48,15 @@ pub data Outline {
 pub Run is Ordered
 pub Outline is Ordered
 
-pub type BlockBound = u8 where it <= 7
+// `block.write` writes a table's offsets in two groups of four, and eight offsets bound seven
+// slots.
+const max_block_end = 7
+
+pub type BlockBound = u8 where it <= max_block_end
+
+// Whether the runs seem to go on to the last slot, as those of a wildcard or an exclusion do. Few
+// paths name the last slot that has a bit, so this guesses by that, and may only affect speed.
+pub inline fn Outline.seems_open_ended(self) -> Bool { @slots >> 31 == 1 }
 
 pub type Selection { pub readonly runs: List<Run>, pub readonly outline: Outline }
   claim are_in_order(@runs, depth: 0, from: 0, to: no_end)
@@ -183,7 +191,7 @@ fn Outline.of(runs: [Run], depth: ProofOnly<Size>) -> Outline {
   proof first_run(runs, runs, depth, 0)
   proof if runs.size > 0 and runs[0].is_whole { first_run(runs[1..], runs, depth, runs[0].end) }
   slots = u32.wrap(bits)
-  if runs is [first, ..] and first.is_whole and first.start < first.end <= 7 {
+  if runs is [first, ..] and first.is_whole and first.start < first.end <= max_block_end {
     block_limit = u8(min(runs.get(1)?.start else no_end, 255))
     Outline { slots, block_start: u8(first.start), block_end: u8(first.end), block_limit }
   } else {

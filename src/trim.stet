@@ -6,7 +6,7 @@ import ./format {
   Damaged, Slot, count_slots, header_size, is_table, max_size, offset_position, stored_offset,
 }
 import ./model { Trim, agree_in, agree_outside, can_trim, trimmed }
-import ./prefetch { lookahead }
+import ./prefetch { cache_line, lookahead }
 import ./scan { Header, between, few, open, row, slot_range, slot_start }
 import ./selection {
   Outline, Run, Selection, are_runs, inner_runs, is_walk, kept_of, later_runs, marks_kept, next_run,
@@ -87,7 +87,7 @@ fn to_list_of_any_size(plan: Selection, listing: [u8]) -> List<u8> fails Damaged
   // Measuring is quick if only the top table is opened. A mask that keeps whatever it doesn't name
   // seldom has a small result.
   is_flat = plan.runs.all(run => run.is_whole)
-  if not is_flat and listing.size > stack_result and plan.outline.slots >> 31 == 0 {
+  if not is_flat and listing.size > stack_result and not plan.outline.seems_open_ended() {
     var scratch = [u8(0); stack_result]
     size = write_top(plan, listing, edit scratch) catch NoRoom(_) { 0 }
     if size > 0 { return scratch[..size].list() }
@@ -278,7 +278,9 @@ simd fn write_table(
               proof_only(inside),
             ) is some(written) {
           size += written
-          if written > 64 { prefetch.stream(listing, from) }
+
+          // Where items keep this much, most of the list is being copied, and not picked from.
+          if written > cache_line { prefetch.stream(listing, from) }
         } else if from < to {
           // allow(deep-input): runs are no deeper than their schema.
           size += write_table(inner, outline.slots, listing, from, to, edit output[size..])
