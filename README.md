@@ -249,7 +249,7 @@ The rules share three gaps:
 - A listing that `check` accepts is never refused by `get` or by a mask of that schema, and is trimmed to one that `check` accepts. Trimming refuses a listing only if it, or a record or list that the mask goes into, has a wrong tag or bad offsets.
 - Every call of a Schema or a Mask ends, and none panics. The `panic` lines in the source are proved to be out of reach. A call can still run out of memory, or of stack, since recursion goes as deep as your schema does. When that was tried, a schema of 200,000 levels fit the stack, and one of 400,000 didn't.
 
-The proofs rest on definitions that a reviewer has to read: `covers` and `leads_to` in src/path.stet for a path, `is_table` and `value_at` in src/format.stet and `is_valid` in src/check.stet for the format, and `reads_as` in src/reader.stet for a decoded value. The trimmer is proved to give the bytes of a plain model in src/model.stet, and src/laws.stet proves the promises of that model. src/update_model.stet and src/update_laws.stet do the same for updates, and rest on `Removal.strands_field` in the first for an item that can't be removed, and on `is_unknown` in src/shape.stet for a later schema's field. Nothing above depends on a check at run time.
+The proofs rest on definitions that a reviewer has to read: `covers` and `leads_to` in src/path.stet for a path, `is_table` and `value_at` in src/format.stet and `is_valid` in src/check.stet for the format, and `reads_as` in src/reader.stet for a decoded value. The trimmer is proved to give the bytes of a plain model in src/trim_model.stet, and src/trim_laws.stet proves the promises of that model. src/update_model.stet and src/update_laws.stet do the same for updates, and rest on `Removal.strands_field` in the first for an item that can't be removed, and on `is_unknown` in src/shape.stet for a later schema's field. Nothing above depends on a check at run time.
 
 ## What's only tested
 - That making a mask stays within 100 MB and 2 seconds. test/memory.sh measures the built package on known and random requests, and the most seen in 3,000 more was 78 MB. For the rests of 1,000 random masks it was 57 MB. Its widest schema has two million fields, and test/wide.sh draws other wide ones, with names of up to 32 KB.

@@ -12,8 +12,6 @@ import ./src/budget as limits { Budget, TryCost, max_path_size, max_runs, try_co
 import ./src/check { check_listing, is_valid }
 import ./src/format { Encoded, Place, Slot, max_size, place_of, value_at }
 import ./src/hotel
-import ./src/laws
-import ./src/model { can_trim, trimmed }
 import ./src/path as path_syntax {
   covers, excludes, is_well_formed, leads_to, locate, parse, reaches,
 }
@@ -23,6 +21,8 @@ import ./src/selection {
 }
 import ./src/shape
 import ./src/trim as trimming
+import ./src/trim_laws
+import ./src/trim_model { can_trim, trimmed }
 import ./src/update as updating
 import ./src/update_laws
 import ./src/update_model { Removal, are_sound, is_in_missing_item, updated }
@@ -38,7 +38,7 @@ pub type BadPath = path_syntax.BadPath
 pub type BadValue = writer.BadValue
 pub type Damaged = format.Damaged
 pub type Damage = format.Damage
-pub type NoRoom = trimming.NoRoom
+pub type NoRoom = format.NoRoom
 pub type TooLarge = limits.TooLarge
 pub type DamagedInput = updating.DamagedInput
 pub type CannotRemoveItem = updating.CannotRemoveItem
@@ -336,7 +336,7 @@ pub fn Mask.rest(self) -> Mask fails TooLarge {
     }
   }
 
-  proof laws.has_all_inside(@plan.kept())
+  proof trim_laws.has_all_inside(@plan.kept())
   var budget = Budget {}
   included = complement(@plan, edit budget)
   allowed = copy_of(@allowed, edit budget)
@@ -351,7 +351,7 @@ pub fn Mask.trim(self, listing: [u8]) -> List<u8> fails Damaged {
   claim succeeds == @accepts(listing)
   claim if succeeds { result == @trimmed(listing) and result.size <= listing.size }
 
-  proof model.never_grows(@plan.kept(), listing)
+  proof trim_model.never_grows(@plan.kept(), listing)
   trimming.to_list(@plan, listing)
 }
 
@@ -363,7 +363,7 @@ pub fn Mask.trimmed_size(self, listing: [u8]) -> Size fails Damaged {
   claim if succeeds { result == @trimmed(listing).size and result <= listing.size }
   claim never allocates
 
-  proof model.never_grows(@plan.kept(), listing)
+  proof trim_model.never_grows(@plan.kept(), listing)
   trimming.measure(@plan, listing)
 }
 
@@ -382,7 +382,7 @@ pub fn Mask.trim_into(self, listing: [u8], edit output: [u8]) -> Size fails Dama
   claim if output.size >= listing.size { never fails NoRoom }
   claim never allocates
 
-  proof model.never_grows(@plan.kept(), listing)
+  proof trim_model.never_grows(@plan.kept(), listing)
   trimming.write(@plan, listing, edit output)
 }
 

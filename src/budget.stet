@@ -73,7 +73,8 @@ pub inline fn Budget.release(edit self, runs: Int) {
   @room += runs
 }
 
-// A step is to read a byte of a path, or to merge or copy a run.
+// A step is to read a byte of a path, or to merge or copy a run. Trying a path on a slot takes one
+// or more, which `pay_for_tries` and `pay_for_search` work out.
 pub inline fn Budget.work(edit self, steps: Size) fails TooLarge {
   claim @room == old @room
 

@@ -77,6 +77,13 @@ Damaged is Shown {
   }
 }
 
+// The result of a trim or an update is larger than the caller's buffer.
+pub data NoRoom {}
+
+NoRoom is Shown {
+  fn text(self) -> Text { "the trimmed listing doesn't fit in the buffer" }
+}
+
 // The bytes of one value, and where they are in the listing. They're empty if it's absent.
 pub data Encoded { bytes: [u8], at: Size = 0 } where at + bytes.size <= 1 << 56
 

@@ -1,10 +1,13 @@
-// The spec's promises, proved of the calls that a program makes. Each relates two calls, so none
-// can be a claim of one. `value_at` gives a field's bytes, which are empty if it's absent.
+// What the package promises about trims, updates and rests, proved of the calls that a program
+// makes. Each relates two calls, so none can be a claim of one. `value_at` gives a field's bytes,
+// which are empty if it's absent.
 
 part of fieldmask
 
 // Whether the mask keeps a field with everything in it.
-spec fn Mask.keeps_all_of(self, place: Place) -> Bool { laws.keeps_all_of(@plan.kept(), place) }
+spec fn Mask.keeps_all_of(self, place: Place) -> Bool {
+  trim_laws.keeps_all_of(@plan.kept(), place)
+}
 
 // This is true of any values that a program has. A proof's own have no limit on their size, so a
 // promise that passes paths to code has to require it, or an importer couldn't rely on the promise.
@@ -18,7 +21,7 @@ pub proof fn valid_listings_stay_valid(mask: Mask, listing: [u8]) {
   require mask.schema.check(listing) succeeds
   claim mask.trim(listing) succeeds and mask.schema.check(mask.trim(listing)) succeeds
 
-  laws.stays_valid(mask.plan.kept(), mask.schema.root.value, listing)
+  trim_laws.stays_valid(mask.plan.kept(), mask.schema.root.value, listing)
 }
 
 // The calculated size is the size that's written, and both calls refuse the same listings.
@@ -40,7 +43,7 @@ pub proof fn selected_fields_are_unchanged(mask: Mask, listing: [u8]) {
       value_at(mask.trimmed(listing), place) == value_at(listing, place)
     }
   } by {
-    laws.leaves_alone(mask.plan.kept(), listing, place)
+    trim_laws.leaves_alone(mask.plan.kept(), listing, place)
   }
 }
 
@@ -66,7 +69,7 @@ pub proof fn selected_fields_read_as_they_did(mask: Mask, listing: [u8], path: S
   if locate(schema.root.value, path) returns found
       and mask.keeps_all_of(place_of(found.0))
       and mask.trim(listing) returns bytes {
-    laws.leaves_alone(mask.plan.kept(), listing, place_of(found.0))
+    trim_laws.leaves_alone(mask.plan.kept(), listing, place_of(found.0))
     if schema.get(listing, path) returns some(before)
         and schema.get(bytes, path) returns some(after) {
       reader.reads_one_way(found.1, value_at(listing, place_of(found.0)), before, after)
@@ -88,7 +91,7 @@ pub proof fn only_kept_fields_are_present(mask: Mask, listing: [u8]) {
     (value_at(mask.trimmed(listing), place).size > 0)
       == (mask.plan.has(place) and value_at(listing, place).size > 0)
   } by {
-    laws.keeps_or_removes(mask.plan.kept(), listing, place)
+    trim_laws.keeps_or_removes(mask.plan.kept(), listing, place)
   }
 }
 
@@ -106,11 +109,11 @@ pub proof fn other_fields_leave_no_trace(mask: Mask, a: [u8], b: [u8]) {
   claim if mask.trim(a) returns from_a and mask.trim(b) returns from_b { from_a == from_b }
 
   if mask.accepts(a) and mask.accepts(b) {
-    prove every place: Place { laws.agree_at(mask.plan.kept(), a, b, place) } by {
-      laws.is_kept_whole(mask.plan.kept(), place)
+    prove every place: Place { trim_laws.agree_at(mask.plan.kept(), a, b, place) } by {
+      trim_laws.is_kept_whole(mask.plan.kept(), place)
     }
 
-    laws.ignores_the_rest(mask.plan.runs, a, b)
+    trim_laws.ignores_other_fields(mask.plan.runs, a, b)
   }
 }
 
@@ -130,12 +133,12 @@ pub proof fn masks_in_turn_match_their_intersection(a: Mask, b: Mask, listing: [
   }
 
   if a.intersect(b) returns both {
-    laws.trims_in_turn(both.plan.kept(), a.plan.kept(), b.plan.kept(), listing)
+    trim_laws.trims_in_turn(both.plan.kept(), a.plan.kept(), b.plan.kept(), listing)
     root = a.schema.root.value
     if is_valid(root, listing) {
-      laws.stays_valid(a.plan.kept(), root, listing)
-      laws.stays_valid(b.plan.kept(), root, a.trimmed(listing))
-      laws.stays_valid(both.plan.kept(), root, listing)
+      trim_laws.stays_valid(a.plan.kept(), root, listing)
+      trim_laws.stays_valid(b.plan.kept(), root, a.trimmed(listing))
+      trim_laws.stays_valid(both.plan.kept(), root, listing)
     }
   }
 }
@@ -217,7 +220,7 @@ pub proof fn selected_fields_come_from_the_changes(mask: Mask, stored: [u8], cha
   }
 
   if mask.can_update(stored, changes) {
-    laws.stays_valid(mask.plan.kept(), mask.schema.root.value, changes)
+    trim_laws.stays_valid(mask.plan.kept(), mask.schema.root.value, changes)
     prove every place: Place {
       if mask.keeps_all_of(place) {
         value_at(mask.updated(stored, changes), place) == value_at(changes, place)
@@ -236,8 +239,8 @@ pub proof fn other_changes_leave_no_trace(mask: Mask, stored: [u8], a: [u8], b: 
   }
 
   if mask.can_update(stored, a) and mask.can_update(stored, b) {
-    laws.stays_valid(mask.plan.kept(), mask.schema.root.value, a)
-    laws.stays_valid(mask.plan.kept(), mask.schema.root.value, b)
+    trim_laws.stays_valid(mask.plan.kept(), mask.schema.root.value, a)
+    trim_laws.stays_valid(mask.plan.kept(), mask.schema.root.value, b)
     update_laws.ignores_other_changes(mask.plan.kept(), stored, a)
     update_laws.ignores_other_changes(mask.plan.kept(), stored, b)
   }
@@ -253,7 +256,7 @@ pub proof fn updated_listings_stay_valid(mask: Mask, stored: [u8], changes: [u8]
       or mask.update(stored, changes) fails ResultTooLarge(_)
   }
 
-  laws.stays_valid(mask.plan.kept(), mask.schema.root.value, stored)
+  trim_laws.stays_valid(mask.plan.kept(), mask.schema.root.value, stored)
   if mask.can_update(stored, changes) {
     update_laws.stays_valid(mask.plan.kept(), mask.schema.root.value, stored, changes)
   }
@@ -291,10 +294,10 @@ pub proof fn updates_undo_trimming(mask: Mask, listing: [u8], empty: [u8]) {
   claim mask.update(listing, mask.trim(listing)) == listing
   claim mask.update(empty, listing) == mask.trim(listing)
 
-  laws.stays_valid(mask.plan.kept(), mask.schema.root.value, listing)
+  trim_laws.stays_valid(mask.plan.kept(), mask.schema.root.value, listing)
   update_laws.undoes_trimming(mask.plan.kept(), listing)
   update_laws.fills_empty_table(mask.plan.runs, empty, listing)
-  laws.stays_valid(mask.plan.kept(), mask.schema.root.value, empty)
+  trim_laws.stays_valid(mask.plan.kept(), mask.schema.root.value, empty)
   update_laws.removes_no_item(mask.removal(listing, mask.trimmed(listing)))
   prove every place: Place { place is :here or value_at(empty, place).size == 0 } by {
     if place is :inside(slot, rest) { format.holds_nothing(format.field(empty, slot), rest) }
@@ -338,9 +341,9 @@ pub proof fn unknown_fields_stay_as_stored(mask: Mask, stored: [u8], changes: [u
         value_at(mask.updated(stored, changes), place) == value_at(stored, place)
       }
     } by {
-      laws.has_no_unknown_field(root, changes, place)
-      laws.has_no_unknown_field(root, mask.trimmed(stored), place)
-      laws.keeps_or_removes(mask.plan.kept(), stored, place)
+      trim_laws.has_no_unknown_field(root, changes, place)
+      trim_laws.has_no_unknown_field(root, mask.trimmed(stored), place)
+      trim_laws.keeps_or_removes(mask.plan.kept(), stored, place)
       update_laws.updates_at(mask.plan.kept(), stored, changes, place)
     }
   }
@@ -396,7 +399,7 @@ pub proof fn no_value_is_in_both_trims(mask: Mask, listing: [u8]) {
   if mask.rest() returns rest {
     only_kept_fields_are_present(mask, listing)
     only_kept_fields_are_present(rest, listing)
-    laws.has_all_inside(mask.plan.kept())
+    trim_laws.has_all_inside(mask.plan.kept())
   }
 }
 
@@ -420,7 +423,7 @@ pub proof fn the_rest_has_what_is_missing(mask: Mask, listing: [u8]) {
       if mask.merely_leaves_out(place) { rest.keeps_all_of(place) }
     } by {
       prove every further: Place { rest.plan.has(place.then(further)) } by {
-        laws.goes_further(mask.plan.kept(), place, further)
+        trim_laws.goes_further(mask.plan.kept(), place, further)
       }
     }
   }
@@ -428,7 +431,7 @@ pub proof fn the_rest_has_what_is_missing(mask: Mask, listing: [u8]) {
 
 // Whether the mask doesn't keep a field, but excludes nothing of it.
 spec fn Mask.merely_leaves_out(self, place: Place) -> Bool {
-  not @plan.has(place) and laws.keeps_all_of(@allowed.kept(), place)
+  not @plan.has(place) and trim_laws.keeps_all_of(@allowed.kept(), place)
 }
 
 // An update by the rest leaves what the first mask keeps whole, or excludes, as it was stored.
@@ -457,11 +460,11 @@ pub proof fn the_rest_completes_a_trim(mask: Mask, listing: [u8]) {
 
   if mask.rest() returns rest {
     root = mask.schema.root.value
-    laws.has_all_inside(mask.plan.kept())
-    laws.stays_valid(mask.plan.kept(), root, listing)
-    laws.stays_valid(rest.plan.kept(), root, listing)
-    laws.stays_valid(rest.plan.kept(), root, mask.trimmed(listing))
-    model.never_grows(mask.allowed.kept(), listing)
+    trim_laws.has_all_inside(mask.plan.kept())
+    trim_laws.stays_valid(mask.plan.kept(), root, listing)
+    trim_laws.stays_valid(rest.plan.kept(), root, listing)
+    trim_laws.stays_valid(rest.plan.kept(), root, mask.trimmed(listing))
+    trim_model.never_grows(mask.allowed.kept(), listing)
     prove every place: Place {
       mask.allowed.has(place) == (mask.plan.has(place) or rest.plan.has(place))
     }
@@ -470,7 +473,7 @@ pub proof fn the_rest_completes_a_trim(mask: Mask, listing: [u8]) {
     update_laws.has_nothing_to_strand(rest.removal(mask.trimmed(listing), rest.trimmed(listing)))
     update_laws.joins_trims(mask.allowed.kept(), mask.plan.kept(), rest.plan.kept(), listing)
     if every place: Place { not mask.excludes(place) } {
-      laws.leaves_alone(mask.allowed.kept(), listing, :here)
+      trim_laws.leaves_alone(mask.allowed.kept(), listing, :here)
     }
   }
 }

@@ -3,21 +3,16 @@
 
 import ./block
 import ./format {
-  Damaged, Slot, count_slots, header_size, is_table, max_size, offset_position, stored_offset,
+  Damaged, NoRoom, Slot, count_slots, header_size, is_table, max_size, offset_position,
+  stored_offset,
 }
-import ./model { Trim, agree_in, agree_outside, can_trim, trimmed }
 import ./prefetch { cache_line, lookahead }
 import ./scan { Header, between, few, open, row, slot_range, slot_start }
 import ./selection {
   Outline, Run, Selection, are_runs, inner_runs, is_walk, kept_of, later_runs, marks_kept, next_run,
   starts_walk,
 }
-
-pub data NoRoom {}
-
-NoRoom is Shown {
-  fn text(self) -> Text { "the trimmed listing doesn't fit in the buffer" }
-}
+import ./trim_model { Trim, agree_in, agree_outside, can_trim, trimmed }
 
 // The number of bytes that `write` needs.
 pub fn measure(plan: Selection, listing: [u8]) -> Size fails Damaged {
@@ -81,7 +76,7 @@ fn to_list_of_any_size(plan: Selection, listing: [u8]) -> List<u8> fails Damaged
   claim succeeds == can_trim(plan.runs, listing)
   claim if succeeds { result == trimmed(plan.kept(), listing) }
 
-  proof model.never_grows(plan.kept(), listing)
+  proof trim_model.never_grows(plan.kept(), listing)
   prefetch.tables(plan.runs, listing)
 
   // Measuring is quick if only the top table is opened. A mask that keeps whatever it doesn't name
@@ -118,7 +113,7 @@ inline fn write_top(plan: Selection, listing: [u8], edit output: [u8]) -> Size
   claim if fails Damaged(_) { not can_trim(plan.runs, listing) }
   claim if fails NoRoom(_) { job.bytes().size > output.size }
 
-  proof model.never_grows(plan.kept(), listing)
+  proof trim_model.never_grows(plan.kept(), listing)
 
   // No listing is larger than `max_size`, and so every offset in the result fits.
   write_table(
@@ -162,10 +157,10 @@ simd fn measure_table(runs: [Run], kept: u32, listing: [u8], at: Size, end: Size
     decreases rest.size
 
     proof next_run(rest, runs, done)
-    proof model.skips(job, done, run.start, size)
+    proof trim_model.skips(job, done, run.start, size)
     last = min(run.end, slot_count)
     if run.is_whole {
-      proof model.moves(job, run.start, last, size)
+      proof trim_model.moves(job, run.start, last, size)
       block_size = slot_start(listing, at, last) - slot_start(listing, at, run.start)
       size = grown(size, block_size, end - at)
     } else {
@@ -179,7 +174,7 @@ simd fn measure_table(runs: [Run], kept: u32, listing: [u8], at: Size, end: Size
 
         (from, to) = slot_range(listing, at, proof_only(end), slot)
         spec inside = Trim { runs: inner, table: listing[from..to] }
-        proof model.trims_slot(job, slot, size)
+        proof trim_model.trims_slot(job, slot, size)
         if block.measure(run.inner, listing, from, to, proof_only(inside)) is some(measured) {
           size = grown(size, measured, end - at)
         } else if from < to {
@@ -194,8 +189,8 @@ simd fn measure_table(runs: [Run], kept: u32, listing: [u8], at: Size, end: Size
   }
 
   proof next_run(rest, runs, done)
-  proof model.skips(job, min(done, slot_count), slot_count, size)
-  proof model.ends(job, size)
+  proof trim_model.skips(job, min(done, slot_count), slot_count, size)
+  proof trim_model.ends(job, size)
   size
 }
 
@@ -230,7 +225,7 @@ simd fn write_table(
   output[0] = 0
 
   // The tag is the base case: no slots are written yet.
-  proof model.writes_tag(job, output)
+  proof trim_model.writes_tag(job, output)
   var next_slot: Slot = 0, rest = runs
   spec var done = 0
   while next_slot < slot_count {
@@ -267,7 +262,7 @@ simd fn write_table(
         (from, to) = slot_range(listing, at, proof_only(end), slot)
         spec inside = Trim { runs: inner, table: listing[from..to] }
         prove kept_of(runs, slot) == :part(inner)
-        proof model.trims_slot(job, slot, size)
+        proof trim_model.trims_slot(job, slot, size)
         if outline.block_end > 0
             and block.write<row>(
               outline,
@@ -288,8 +283,8 @@ simd fn write_table(
 
         prove agree_outside(with_offset, output, start, size)
           and appears_at(output, inside.bytes(), start)
-        proof model.same_offsets(with_offset, output, slot + 1)
-        proof model.writes_slots(job, before, output, slot, slot + 1, inside.bytes())
+        proof trim_model.same_offsets(with_offset, output, slot + 1)
+        proof trim_model.writes_slots(job, before, output, slot, slot + 1, inside.bytes())
       }
 
       rest = later_runs(rest)
@@ -298,8 +293,8 @@ simd fn write_table(
 
   spec before = output
   output.store_le32(offset_position(slot_count), u32(size))
-  proof model.ends(job, size)
-  proof model.writes_last_offset(job, before, output, size)
+  proof trim_model.ends(job, size)
+  proof trim_model.writes_last_offset(job, before, output, size)
   size
 }
 
@@ -324,8 +319,8 @@ inline fn write_gap(first: Slot, last: Slot, size: Size, edit output: [u8], job:
     output.store_le32(offset_position(slot), u32(size))
   }
 
-  proof model.skips(job, first, last, size)
-  proof model.writes_slots(job, old output, output, first, last, [])
+  proof trim_model.skips(job, first, last, size)
+  proof trim_model.writes_slots(job, old output, output, first, last, [])
 }
 
 // Moves the slots from `first` up to `last` as one block, to `size`. Returns where they end.
@@ -350,7 +345,7 @@ inline fn write_run(
     job.bytes().size > output.size
   }
 
-  proof model.moves(job, first, last, size)
+  proof trim_model.moves(job, first, last, size)
   prove every slot in 0..last + 1 { stored_offset(head, slot) == stored_offset(job.table, slot) }
   (from, to) = (offset(head, first), offset(head, last))
   block = between(listing, at, from, to)
@@ -365,11 +360,11 @@ inline fn write_run(
     spec before = output
     prove from <= offset(head, slot) <= to and offset(head, slot) -% distance == job.start(slot)
     output.store_le32(offset_position(slot), offset(head, slot) -% distance)
-    proof model.same_offsets(before, output, slot)
+    proof trim_model.same_offsets(before, output, slot)
   }
 
   output[size..size + block.size].copy_from(block)
-  proof model.writes_slots(job, old output, output, first, last, block)
+  proof trim_model.writes_slots(job, old output, output, first, last, block)
   size + block.size
 }
 
@@ -395,7 +390,7 @@ inline fn trimmed_slot_count(
     last_kept(runs, listing, at, source.slot_count, proof_only(job))
   }
 
-  proof model.begins(job, count)
+  proof trim_model.begins(job, count)
   count
 }
 

@@ -8,10 +8,10 @@ import ./check { check_listing, check_value, is_valid }
 import ./format {
   Damaged, Encoded, Slot, Table, field, header_size, max_size, offset_position, stored_offset,
 }
-import ./laws { keeps_soundly }
-import ./model { agree_in, agree_outside, can_trim, joined, trimmed }
 import ./selection { Kept, Run, Selection, are_runs, kept_of }
 import ./shape { Shape }
+import ./trim_laws { keeps_soundly }
+import ./trim_model { agree_in, agree_outside, can_trim, trimmed }
 import ./update_model {
   Removal, Update, adds_block, adds_slot, are_sound, boundary, can_enter, has_size, is_source,
   picks_source, slots_in, stays_within, updated,
@@ -66,7 +66,7 @@ pub fn measure(
   claim if succeeds { can_trim(plan.runs, changes) }
 
   check_listing(root, changes) catch Damaged(damaged) { fail DamagedInput.changes(damaged) }
-  proof laws.stays_valid(plan.kept(), root, changes)
+  proof trim_laws.stays_valid(plan.kept(), root, changes)
 
   // Further down, a table with no bytes is absent, but a listing has to be there.
   if stored.is_empty() {
@@ -193,7 +193,7 @@ fn write_table(runs: [Run], stored: [u8], changes: [u8], edit output: [u8]) -> S
 
         prove agree_outside(with_offset, output, start, size)
           and appears_at(output, job.value(slot), start)
-        proof model.same_offsets(with_offset, output, slot + 1)
+        proof trim_model.same_offsets(with_offset, output, slot + 1)
         proof update_model.writes_slots(job, before, output, slot, slot + 1, job.value(slot))
       }
     } else {

@@ -11,7 +11,7 @@ simd fn check_kept(runs: [Run], shape: Shape, stored: [u8], at: Size, end: Size)
   spec table = stored[at..end]
   claim succeeds == is_valid(shape, trimmed(:part(runs), table))
 
-  proof laws.checks_by_slot(runs, shape, table)
+  proof trim_laws.checks_by_slot(runs, shape, table)
   source = Source.of(stored[at..end])
   known = if shape is :record(fields) {
     min(fields.size, source.slot_count)
@@ -40,8 +40,8 @@ simd fn check_kept(runs: [Run], shape: Shape, stored: [u8], at: Size, end: Size)
     (from, to) = (at + source.offset(slot), at + source.offset(slot + 1))
     if from == to { continue }
     inner = shape.inside(slot) else panic("the schema has this slot")
-    proof laws.fits_inside(:part(runs), shape, slot)
-    proof model.trims_simply(kept_of(runs, slot), stored[from..to])
+    proof trim_laws.fits_inside(:part(runs), shape, slot)
+    proof trim_model.trims_simply(kept_of(runs, slot), stored[from..to])
     if share is :part(kept_inside) {
       // allow(deep-input): runs are no deeper than their schema.
       check_kept(kept_inside, inner, stored, from, to)

@@ -1,14 +1,14 @@
 // The promises about updates, proved of the model.
 
 import ./check { is_valid }
-import ./format { Place, Slot, count_slots, field, holds_nothing, is_table, max_size, value_at }
-import ./laws { goes_further, keeps_all_of }
-import ./model { same_tables, trimmed, trims_inside, trims_simply }
+import ./format { Place, Slot, field, holds_nothing, is_table, max_size, value_at }
 import ./selection { Kept, Run, kept_of }
 import ./shape { Shape, shape_at }
+import ./trim_laws { goes_further, keeps_all_of }
+import ./trim_model { same_tables, trimmed, trims_inside }
 import ./update_model {
-  Removal, Update, adds_block, can_enter, has_size, is_in_missing_item, is_source, slots_in,
-  updated, updates_each_field,
+  Removal, Update, adds_block, can_enter, is_in_missing_item, is_source, slots_in, updated,
+  updates_each_field,
 }
 
 // Whether a value is absent, or has tables wherever it's kept in part.
@@ -38,7 +38,7 @@ proof fn updates_inside(runs: [Run], stored: [u8], changes: [u8]) {
 
   job = Update { runs, stored, changes }
   updates_each_field(job)
-  if job.bytes().size > 0 { model.table_has_fields(job.fields()) }
+  if job.bytes().size > 0 { trim_model.table_has_fields(job.fields()) }
 }
 
 proof fn has_one_result(result: [u8], runs: [Run], stored: [u8], changes: [u8]) {
@@ -169,7 +169,7 @@ pub proof fn stays_valid(kept: Kept, shape: Shape, stored: [u8], changes: [u8]) 
         or (slot < max(slots_in(stored), slots_in(changes))
           and is_valid(shape.of_slot(slot), field(after, slot)))
     } by {
-      laws.fits_inside(kept, shape, slot)
+      trim_laws.fits_inside(kept, shape, slot)
       updates_simply(kept_of(runs, slot), field(stored, slot), field(changes, slot))
       stays_valid(
         kept_of(runs, slot),
@@ -209,7 +209,7 @@ pub proof fn fills_empty_table(runs: [Run], empty: [u8], changes: [u8]) {
     and updated(:part(runs), empty, changes) == trimmed(:part(runs), changes)
 
   undoes_trimming(:part(runs), changes)
-  model.never_grows(:part(runs), changes)
+  trim_model.never_grows(:part(runs), changes)
   updates_inside(runs, [], changes)
   has_one_result(trimmed(:part(runs), changes), runs, empty, changes)
 }
@@ -270,8 +270,8 @@ pub proof fn joins_trims(all: Kept, first: Kept, second: Kept, value: [u8]) {
   (stored, changes) = (trimmed(first, value), trimmed(second, value))
   prove all.has(:here) == (first.has(:here) or second.has(:here))
   match second {
-    :nothing => laws.trims_in_turn(all, first, :everything, value)
-    :everything => laws.trims_in_turn(all, :everything, :everything, value)
+    :nothing => trim_laws.trims_in_turn(all, first, :everything, value)
+    :everything => trim_laws.trims_in_turn(all, :everything, :everything, value)
     :part(runs) => if value.size > 0 {
       trims_inside(first, value)
       trims_inside(second, value)

@@ -7,12 +7,12 @@ import ./check { is_valid }
 import ./format {
   Place, Slot, count_slots, field, holds_nothing, is_table, max_size, stored_offset, value_at,
 }
-import ./laws
-import ./model {
-  agree_in, agree_outside, can_trim, is_laid_out, joined, start_of, table_of, trimmed, used_slots,
-}
 import ./selection { Kept, Run, are_runs, kept_of }
 import ./shape { Shape }
+import ./trim_laws
+import ./trim_model {
+  agree_in, agree_outside, can_trim, is_laid_out, joined, table_of, trimmed, used_slots,
+}
 
 // A value after an update. Like either input's, it's empty if it's absent.
 pub spec fn updated(kept: Kept, stored: [u8], changes: [u8]) -> [u8] {

@@ -26,12 +26,12 @@ proof fn keeps_block(outline: Outline, job: Trim) {
     job.start(slot) == max(stored_offset(job.table, slot), from) - from + 5 + 4 * count
   }
 
-  model.begins(job, count)
-  model.skips(job, 0, first, 5 + 4 * count)
-  model.moves(job, first, count, 5 + 4 * count)
+  trim_model.begins(job, count)
+  trim_model.skips(job, 0, first, 5 + 4 * count)
+  trim_model.moves(job, first, count, 5 + 4 * count)
 
   // The table has no later slot that's kept.
-  model.ends(job, 5 + 4 * count + to - from)
+  trim_model.ends(job, 5 + 4 * count + to - from)
 }
 
 proof fn writes_block(outline: Outline, job: Trim, output: [u8]) {
@@ -51,7 +51,7 @@ proof fn writes_block(outline: Outline, job: Trim, output: [u8]) {
   claim output[..job.bytes().size] == job.bytes()
 
   keeps_block(outline, job)
-  model.writes_slots(
+  trim_model.writes_slots(
     job,
     output,
     output,
@@ -59,5 +59,5 @@ proof fn writes_block(outline: Outline, job: Trim, output: [u8]) {
     count,
     job.table[from..stored_offset(job.table, count)],
   )
-  model.writes_last_offset(job, output, output, job.bytes().size)
+  trim_model.writes_last_offset(job, output, output, job.bytes().size)
 }

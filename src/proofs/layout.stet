@@ -1,6 +1,6 @@
 // Lemmas about how a table's values are laid out.
 
-part of model
+part of trim_model
 
 // Whether `bytes` begin as `table_of(fields)` does, in its first `done` offsets and values.
 pub spec fn is_laid_out(bytes: [u8], fields: [[u8]], done: Int) -> Bool {

@@ -1,10 +1,9 @@
 // The package's masks as they were before it was tuned. They're slower and plainer, and the tests
 // compare the two on every result and every failure. A schema is just its shape here.
 
-import ../../src/format { Damaged, Encoded, Slot }
+import ../../src/format { Damaged, Encoded, NoRoom }
 import ../../src/path { BadPath }
 import ../../src/shape { Shape }
-import ../../src/trim { NoRoom }
 import ./path as matching { Match, resolve }
 import ./plan { Plan }
 import ./selection { Selection, all_except, intersection, union, union_of }

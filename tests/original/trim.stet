@@ -1,8 +1,7 @@
 // Applies a plan to an encoded table. Only the tables that the plan goes into are read. Whatever is
 // wholly selected is moved without being looked at.
 
-import ../../src/format { Damaged, Encoded, Slot, Table, Tag, header_size, offset_position }
-import ../../src/trim { NoRoom }
+import ../../src/format { Damaged, Encoded, NoRoom, Slot, Table, Tag, header_size, offset_position }
 import ./plan { Plan }
 
 // The number of bytes that `write` needs.

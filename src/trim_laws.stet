@@ -1,10 +1,10 @@
-// The spec's promises about bytes, proved of the model.
+// The promises about trimming, proved of the model.
 
 import ./check { has_slots, is_valid }
 import ./format { Place, Slot, count_slots, field, holds_nothing, is_table, max_size, value_at }
-import ./model { can_trim, same_tables, trimmed, trims_inside, trims_simply }
 import ./selection { Kept, Run, kept_of }
 import ./shape { Shape, is_unknown, shape_at }
+import ./trim_model { can_trim, same_tables, trimmed, trims_inside, trims_simply }
 
 // What's at a place in the result is what was there, trimmed by what's kept of it.
 pub proof fn trims_at(kept: Kept, value: [u8], place: Place) {
@@ -105,7 +105,7 @@ pub proof fn is_kept_whole(kept: Kept, place: Place) {
   claim if kept.at(place) is :everything { keeps_all_of(kept, place) }
 }
 
-pub proof fn ignores_the_rest(runs: [Run], a: [u8], b: [u8]) {
+pub proof fn ignores_other_fields(runs: [Run], a: [u8], b: [u8]) {
   require can_trim(runs, a), can_trim(runs, b), agree_on_kept(:part(runs), a, b)
   decreases a.size
   claim trimmed(:part(runs), a) == trimmed(:part(runs), b)
@@ -124,7 +124,7 @@ pub proof fn ignores_the_rest(runs: [Run], a: [u8], b: [u8]) {
     trims_simply(kept, field(a, slot))
     trims_simply(kept, field(b, slot))
     if kept is :part(inner) and field(a, slot).size > 0 {
-      ignores_the_rest(inner, field(a, slot), field(b, slot))
+      ignores_other_fields(inner, field(a, slot), field(b, slot))
     }
   }
 

@@ -1,6 +1,6 @@
 // The steps by which the code works out a trimmed table, from its first slot to its last.
 
-part of model
+part of trim_model
 
 // The job of trimming one table.
 pub spec data Trim { runs: List<Run>, table: List<u8> }

@@ -1,7 +1,7 @@
 // What trimming means, byte for byte. None of this is built: the code in trim.stet is proved to
-// give these bytes, and the spec's promises are proved of them in laws.stet.
+// give these bytes, and trim_laws.stet proves the promises about them.
 
-part proofs/layout, proofs/progress
+part proofs/layout, proofs/trimming
 
 import ./format { count_slots, field, is_table, max_size, offsets_rise, stored_offset }
 import ./selection { Kept, Run, kept_of }
