@@ -336,7 +336,7 @@ pub fn Mask.rest(self) -> Mask fails TooLarge {
     }
   }
 
-  proof trim_laws.has_all_inside(@plan.kept())
+  proof selection.has_all_inside(@plan.kept())
   var budget = Budget {}
   included = complement(@plan, edit budget)
   allowed = copy_of(@allowed, edit budget)

@@ -5,9 +5,10 @@
 part proofs/block
 
 import ./format { Slot, count_slots, header_size, is_table, offset_position, stored_offset }
+import ./layout { agree_in, agree_outside }
 import ./scan { between, falls_in_row, few, row, short_slot_count }
 import ./selection { Outline }
-import ./trim_model { Trim, agree_in, agree_outside, can_trim }
+import ./trim_model { Trim, can_trim }
 
 // The block of the table from `at` up to `end` is from `from` up to `to`, counted from its tag.
 data Block { from: u32, to: u32 }

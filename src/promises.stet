@@ -6,7 +6,7 @@ part of fieldmask
 
 // Whether the mask keeps a field with everything in it.
 spec fn Mask.keeps_all_of(self, place: Place) -> Bool {
-  trim_laws.keeps_all_of(@plan.kept(), place)
+  selection.keeps_all_of(@plan.kept(), place)
 }
 
 // This is true of any values that a program has. A proof's own have no limit on their size, so a
@@ -110,7 +110,7 @@ pub proof fn other_fields_leave_no_trace(mask: Mask, a: [u8], b: [u8]) {
 
   if mask.accepts(a) and mask.accepts(b) {
     prove every place: Place { trim_laws.agree_at(mask.plan.kept(), a, b, place) } by {
-      trim_laws.is_kept_whole(mask.plan.kept(), place)
+      selection.is_kept_whole(mask.plan.kept(), place)
     }
 
     trim_laws.ignores_other_fields(mask.plan.runs, a, b)
@@ -341,8 +341,8 @@ pub proof fn unknown_fields_stay_as_stored(mask: Mask, stored: [u8], changes: [u
         value_at(mask.updated(stored, changes), place) == value_at(stored, place)
       }
     } by {
-      trim_laws.has_no_unknown_field(root, changes, place)
-      trim_laws.has_no_unknown_field(root, mask.trimmed(stored), place)
+      update_laws.has_no_unknown_field(root, changes, place)
+      update_laws.has_no_unknown_field(root, mask.trimmed(stored), place)
       trim_laws.keeps_or_removes(mask.plan.kept(), stored, place)
       update_laws.updates_at(mask.plan.kept(), stored, changes, place)
     }
@@ -399,7 +399,7 @@ pub proof fn no_value_is_in_both_trims(mask: Mask, listing: [u8]) {
   if mask.rest() returns rest {
     only_kept_fields_are_present(mask, listing)
     only_kept_fields_are_present(rest, listing)
-    trim_laws.has_all_inside(mask.plan.kept())
+    selection.has_all_inside(mask.plan.kept())
   }
 }
 
@@ -423,7 +423,7 @@ pub proof fn the_rest_has_what_is_missing(mask: Mask, listing: [u8]) {
       if mask.merely_leaves_out(place) { rest.keeps_all_of(place) }
     } by {
       prove every further: Place { rest.plan.has(place.then(further)) } by {
-        trim_laws.goes_further(mask.plan.kept(), place, further)
+        selection.goes_further(mask.plan.kept(), place, further)
       }
     }
   }
@@ -431,7 +431,7 @@ pub proof fn the_rest_has_what_is_missing(mask: Mask, listing: [u8]) {
 
 // Whether the mask doesn't keep a field, but excludes nothing of it.
 spec fn Mask.merely_leaves_out(self, place: Place) -> Bool {
-  not @plan.has(place) and trim_laws.keeps_all_of(@allowed.kept(), place)
+  not @plan.has(place) and selection.keeps_all_of(@allowed.kept(), place)
 }
 
 // An update by the rest leaves what the first mask keeps whole, or excludes, as it was stored.
@@ -460,7 +460,7 @@ pub proof fn the_rest_completes_a_trim(mask: Mask, listing: [u8]) {
 
   if mask.rest() returns rest {
     root = mask.schema.root.value
-    trim_laws.has_all_inside(mask.plan.kept())
+    selection.has_all_inside(mask.plan.kept())
     trim_laws.stays_valid(mask.plan.kept(), root, listing)
     trim_laws.stays_valid(rest.plan.kept(), root, listing)
     trim_laws.stays_valid(rest.plan.kept(), root, mask.trimmed(listing))

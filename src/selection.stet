@@ -9,7 +9,7 @@
 // selections, or as a complement.
 
 part builder, complement, matching, merging
-part proofs/builder, proofs/complement, proofs/matching, proofs/merging, proofs/runs
+part proofs/builder, proofs/complement, proofs/kept, proofs/matching, proofs/merging, proofs/runs
 
 import ./budget { Budget, TooLarge, max_runs, max_states }
 import ./format { Place, Slot }

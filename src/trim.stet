@@ -6,13 +6,14 @@ import ./format {
   Damaged, NoRoom, Slot, count_slots, header_size, is_table, max_size, offset_position,
   stored_offset,
 }
+import ./layout { agree_in, agree_outside, same_offsets }
 import ./prefetch { cache_line, lookahead }
 import ./scan { Header, between, few, open, row, slot_range, slot_start }
 import ./selection {
   Outline, Run, Selection, are_runs, inner_runs, is_walk, kept_of, later_runs, marks_kept, next_run,
   starts_walk,
 }
-import ./trim_model { Trim, agree_in, agree_outside, can_trim, trimmed }
+import ./trim_model { Trim, can_trim, trimmed }
 
 // The number of bytes that `write` needs.
 pub fn measure(plan: Selection, listing: [u8]) -> Size fails Damaged {
@@ -283,7 +284,7 @@ simd fn write_table(
 
         prove agree_outside(with_offset, output, start, size)
           and appears_at(output, inside.bytes(), start)
-        proof trim_model.same_offsets(with_offset, output, slot + 1)
+        proof same_offsets(with_offset, output, slot + 1)
         proof trim_model.writes_slots(job, before, output, slot, slot + 1, inside.bytes())
       }
 
@@ -360,7 +361,7 @@ inline fn write_run(
     spec before = output
     prove from <= offset(head, slot) <= to and offset(head, slot) -% distance == job.start(slot)
     output.store_le32(offset_position(slot), offset(head, slot) -% distance)
-    proof trim_model.same_offsets(before, output, slot)
+    proof same_offsets(before, output, slot)
   }
 
   output[size..size + block.size].copy_from(block)

@@ -1,10 +1,11 @@
 // The promises about trimming, proved of the model.
 
 import ./check { has_slots, is_valid }
-import ./format { Place, Slot, count_slots, field, holds_nothing, is_table, max_size, value_at }
-import ./selection { Kept, Run, kept_of }
-import ./shape { Shape, is_unknown, shape_at }
-import ./trim_model { can_trim, same_tables, trimmed, trims_inside, trims_simply }
+import ./format { Place, count_slots, field, is_table, max_size, value_at }
+import ./layout { same_tables }
+import ./selection { Kept, Run, fits_inside, goes_further, keeps_all_of, kept_of }
+import ./shape { Shape, shape_at }
+import ./trim_model { can_trim, trimmed, trims_inside, trims_simply }
 
 // What's at a place in the result is what was there, trimmed by what's kept of it.
 pub proof fn trims_at(kept: Kept, value: [u8], place: Place) {
@@ -49,27 +50,6 @@ pub proof fn trims_in_turn(both: Kept, a: Kept, b: Kept, value: [u8]) {
   }
 }
 
-pub proof fn goes_further(kept: Kept, place: Place, further: Place) {
-  decreases place.depth()
-  claim kept.at(place.then(further)) == kept.at(place).at(further)
-
-  if kept is :part(runs) and place is :inside(slot, rest) {
-    goes_further(kept_of(runs, slot), rest, further)
-  }
-}
-
-pub spec fn keeps_all_of(kept: Kept, place: Place) -> Bool {
-  every further: Place { kept.has(place.then(further)) }
-}
-
-pub proof fn has_all_inside(kept: Kept) {
-  claim every place: Place { keeps_all_of(kept, place) == kept.at(place).has_all() } by {
-    prove every further: Place { kept.has(place.then(further)) == kept.at(place).has(further) } by {
-      goes_further(kept, place, further)
-    }
-  }
-}
-
 // A table that's rebuilt with nothing left out is the same as one that's moved.
 pub proof fn leaves_alone(kept: Kept, value: [u8], place: Place) {
   require keeps_all_of(kept, place)
@@ -101,10 +81,6 @@ pub spec fn agree_at(kept: Kept, a: [u8], b: [u8], place: Place) -> Bool {
     and (kept.at(place) is not :everything or value_at(a, place) == value_at(b, place))
 }
 
-pub proof fn is_kept_whole(kept: Kept, place: Place) {
-  claim if kept.at(place) is :everything { keeps_all_of(kept, place) }
-}
-
 pub proof fn ignores_other_fields(runs: [Run], a: [u8], b: [u8]) {
   require can_trim(runs, a), can_trim(runs, b), agree_on_kept(:part(runs), a, b)
   decreases a.size
@@ -129,20 +105,6 @@ pub proof fn ignores_other_fields(runs: [Run], a: [u8], b: [u8]) {
   }
 
   same_tables(trimmed(:part(runs), a), trimmed(:part(runs), b))
-}
-
-pub proof fn fits_inside(kept: Kept, shape: Shape, slot: Slot) {
-  require kept.fits(shape)
-  claim kept.of_slot(slot).fits(shape.of_slot(slot))
-  claim kept.of_slot(slot) is not :part(_) or shape.of_slot(slot).is_table()
-
-  prove every place: Place {
-    not kept.of_slot(slot).opens(place) or shape_at(shape.of_slot(slot), place).is_table()
-  } by {
-    prove not kept.opens(:inside(slot, place)) or shape_at(shape, :inside(slot, place)).is_table()
-  }
-
-  prove not kept.of_slot(slot).opens(:here) or shape_at(shape.of_slot(slot), :here).is_table()
 }
 
 pub proof fn stays_valid(kept: Kept, shape: Shape, value: [u8]) {
@@ -199,17 +161,4 @@ pub proof fn checks_by_slot(runs: [Run], shape: Shape, table: [u8]) {
   last = count_slots(after) - 1
   prove last < count_slots(table)
   prove last < 0 or not keeps_soundly(runs, shape, table, last) or has_slots(shape, last + 1)
-}
-
-pub proof fn has_no_unknown_field(shape: Shape, value: [u8], place: Place) {
-  require value.size == 0 or is_valid(shape, value), is_unknown(shape, place)
-  decreases place.depth()
-  claim value_at(value, place).size == 0
-
-  if place is :inside(slot, rest) {
-    holds_nothing(field(value, slot), rest)
-    if field(value, slot).size > 0 {
-      has_no_unknown_field(shape.of_slot(slot), field(value, slot), rest)
-    }
-  }
 }

@@ -1,9 +1,13 @@
 // What trimming means, byte for byte. None of this is built: the code in trim.stet is proved to
 // give these bytes, and trim_laws.stet proves the promises about them.
 
-part proofs/layout, proofs/trimming
+part proofs/trimmed, proofs/trimming
 
-import ./format { count_slots, field, is_table, max_size, offsets_rise, stored_offset }
+import ./format { count_slots, field, is_table, max_size, stored_offset }
+import ./layout {
+  agree_in, agree_outside, finished_is_table_of, is_laid_out, joined, joined_grows,
+  joined_is_no_larger, start_of, table_has_fields, table_of, used_slots,
+}
 import ./selection { Kept, Run, kept_of }
 
 // What's left of a value. If it should be a table and isn't, the code refuses it (see `can_trim`).
@@ -40,52 +44,4 @@ pub spec fn can_trim(runs: [Run], table: [u8]) -> Bool {
       can_trim(inner, field(table, slot))
     }
   }
-}
-
-// The table that holds these values, where an empty one is absent.
-pub spec fn table_of(fields: [[u8]]) -> [u8] {
-  opaque
-
-  count = used_slots(fields, fields.size)
-  [u8(0)] + offsets_before(fields, count + 1) + joined(fields, count)
-}
-
-// How many of the first `end` slots are left, once the empty ones at the end are dropped.
-pub spec fn used_slots(fields: [[u8]], end: Int) -> Int {
-  decreases end
-  claim 0 <= result <= fields.size and (result == 0 or fields[result - 1].size > 0)
-  claim if end <= fields.size {
-    every slot in result..end { fields[slot].size == 0 }
-  }
-
-  if not (0 < end <= fields.size) { return 0 }
-  if fields[end - 1].size > 0 { end } else { used_slots(fields, end - 1) }
-}
-
-// The values of the first `end` slots.
-pub spec fn joined(fields: [[u8]], end: Int) -> [u8] {
-  decreases end
-
-  if 0 < end <= fields.size { joined(fields, end - 1) + fields[end - 1] } else { [] }
-}
-
-// Where a slot starts in `table_of(fields)`.
-pub spec fn start_of(fields: [[u8]], slot: Int) -> Int {
-  5 + 4 * used_slots(fields, fields.size) + joined(fields, slot).size
-}
-
-spec fn offsets_before(fields: [[u8]], end: Int) -> [u8] {
-  decreases end
-  claim result.size == 4 * max(end, 0)
-
-  if end <= 0 {
-    []
-  } else {
-    offsets_before(fields, end - 1) + four_bytes(start_of(fields, end - 1))
-  }
-}
-
-spec fn four_bytes(n: Int) -> [u8] {
-  if n < 0 { return [0, 0, 0, 0] }
-  [u8(n % 256), u8(n / 256 % 256), u8(n / 256 / 256 % 256), u8(n / 256 / 256 / 256 % 256)]
 }

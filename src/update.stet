@@ -8,10 +8,11 @@ import ./check { check_listing, check_value, is_valid }
 import ./format {
   Damaged, Encoded, Slot, Table, field, header_size, max_size, offset_position, stored_offset,
 }
+import ./layout { agree_in, agree_outside, same_offsets }
 import ./selection { Kept, Run, Selection, are_runs, kept_of }
 import ./shape { Shape }
 import ./trim_laws { keeps_soundly }
-import ./trim_model { agree_in, agree_outside, can_trim, trimmed }
+import ./trim_model { can_trim, trimmed }
 import ./update_model {
   Removal, Update, adds_block, adds_slot, are_sound, boundary, can_enter, has_size, is_source,
   picks_source, slots_in, stays_within, updated,
@@ -193,7 +194,7 @@ fn write_table(runs: [Run], stored: [u8], changes: [u8], edit output: [u8]) -> S
 
         prove agree_outside(with_offset, output, start, size)
           and appears_at(output, job.value(slot), start)
-        proof trim_model.same_offsets(with_offset, output, slot + 1)
+        proof same_offsets(with_offset, output, slot + 1)
         proof update_model.writes_slots(job, before, output, slot, slot + 1, job.value(slot))
       }
     } else {

@@ -40,7 +40,7 @@ simd fn check_kept(runs: [Run], shape: Shape, stored: [u8], at: Size, end: Size)
     (from, to) = (at + source.offset(slot), at + source.offset(slot + 1))
     if from == to { continue }
     inner = shape.inside(slot) else panic("the schema has this slot")
-    proof trim_laws.fits_inside(:part(runs), shape, slot)
+    proof selection.fits_inside(:part(runs), shape, slot)
     proof trim_model.trims_simply(kept_of(runs, slot), stored[from..to])
     if share is :part(kept_inside) {
       // allow(deep-input): runs are no deeper than their schema.

@@ -2,10 +2,11 @@
 
 import ./check { is_valid }
 import ./format { Place, Slot, field, holds_nothing, is_table, max_size, value_at }
-import ./selection { Kept, Run, kept_of }
-import ./shape { Shape, shape_at }
-import ./trim_laws { goes_further, keeps_all_of }
-import ./trim_model { same_tables, trimmed, trims_inside }
+import ./layout { same_tables, table_has_fields }
+import ./selection { Kept, Run, goes_further, keeps_all_of, kept_of }
+import ./shape { Shape, is_unknown, shape_at }
+import ./trim_laws
+import ./trim_model { trimmed, trims_inside }
 import ./update_model {
   Removal, Update, adds_block, can_enter, is_in_missing_item, is_source, slots_in, updated,
   updates_each_field,
@@ -38,7 +39,7 @@ proof fn updates_inside(runs: [Run], stored: [u8], changes: [u8]) {
 
   job = Update { runs, stored, changes }
   updates_each_field(job)
-  if job.bytes().size > 0 { trim_model.table_has_fields(job.fields()) }
+  if job.bytes().size > 0 { table_has_fields(job.fields()) }
 }
 
 proof fn has_one_result(result: [u8], runs: [Run], stored: [u8], changes: [u8]) {
@@ -169,7 +170,7 @@ pub proof fn stays_valid(kept: Kept, shape: Shape, stored: [u8], changes: [u8]) 
         or (slot < max(slots_in(stored), slots_in(changes))
           and is_valid(shape.of_slot(slot), field(after, slot)))
     } by {
-      trim_laws.fits_inside(kept, shape, slot)
+      selection.fits_inside(kept, shape, slot)
       updates_simply(kept_of(runs, slot), field(stored, slot), field(changes, slot))
       stays_valid(
         kept_of(runs, slot),
@@ -350,5 +351,18 @@ pub proof fn has_nothing_to_strand(job: Removal) {
     every slot: Slot { not job.strands_at(table, slot) }
   } by {
     names_field(job.allowed, job.stored, table, slot)
+  }
+}
+
+pub proof fn has_no_unknown_field(shape: Shape, value: [u8], place: Place) {
+  require value.size == 0 or is_valid(shape, value), is_unknown(shape, place)
+  decreases place.depth()
+  claim value_at(value, place).size == 0
+
+  if place is :inside(slot, rest) {
+    holds_nothing(field(value, slot), rest)
+    if field(value, slot).size > 0 {
+      has_no_unknown_field(shape.of_slot(slot), field(value, slot), rest)
+    }
   }
 }

@@ -7,12 +7,13 @@ import ./check { is_valid }
 import ./format {
   Place, Slot, count_slots, field, holds_nothing, is_table, max_size, stored_offset, value_at,
 }
+import ./layout {
+  agree_in, agree_outside, finished_is_table_of, is_laid_out, joined, joined_grows, table_of,
+  used_slots,
+}
 import ./selection { Kept, Run, are_runs, kept_of }
 import ./shape { Shape }
-import ./trim_laws
-import ./trim_model {
-  agree_in, agree_outside, can_trim, is_laid_out, joined, table_of, trimmed, used_slots,
-}
+import ./trim_model { can_trim, trimmed }
 
 // A value after an update. Like either input's, it's empty if it's absent.
 pub spec fn updated(kept: Kept, stored: [u8], changes: [u8]) -> [u8] {

@@ -70,7 +70,7 @@ pub proof fn strands_simply(job: Removal, slot: Slot) {
         inner.allowed is :part(_) and inner.kept is :part(_) and inner.strands_field()
       })
 
-  trim_laws.fits_inside(job.kept, job.shape, slot)
+  selection.fits_inside(job.kept, job.shape, slot)
   prove every place: Place { not inner.kept.has(place) or inner.allowed.has(place) } by {
     prove not job.kept.has(:inside(slot, place)) or job.allowed.has(:inside(slot, place))
   }
@@ -80,7 +80,7 @@ pub proof fn strands_simply(job: Removal, slot: Slot) {
       every last: Slot { not inner.strands_at(table, last) }
     } by {
       holds_nothing(inner.stored, table)
-      trim_laws.goes_further(inner.allowed, table, :inside(last, :here))
+      selection.goes_further(inner.allowed, table, :inside(last, :here))
       prove not inner.kept.has(table.then(:inside(last, :here)))
         or inner.allowed.has(table.then(:inside(last, :here)))
     }

@@ -149,19 +149,6 @@ pub spec fn Trim.is_written(self, output: [u8], done: Int) -> Bool {
   is_laid_out(output, @fields(), done)
 }
 
-pub spec fn agree_in(a: [u8], b: [u8], from: Int, to: Int) -> Bool {
-  a.size == b.size and every at in max(from, 0)..min(to, a.size) { a[at] == b[at] }
-}
-
-pub spec fn agree_outside(a: [u8], b: [u8], from: Int, to: Int) -> Bool {
-  agree_in(a, b, 0, from) and agree_in(a, b, to, a.size)
-}
-
-pub proof fn same_offsets(a: [u8], b: [u8], end: Int) {
-  require agree_in(a, b, 0, 1 + 4 * end)
-  claim every slot in 0..end { stored_offset(a, slot) == stored_offset(b, slot) }
-}
-
 pub proof fn writes_tag(job: Trim, output: [u8]) {
   require job.has_reached(0, 5 + 4 * job.count()),
     5 + 4 * job.count() <= output.size,

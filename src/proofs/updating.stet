@@ -103,7 +103,7 @@ pub proof fn stays_within(job: Update, slot: Int) {
   claim job.start(slot) <= job.bytes().size
 
   has_size(job)
-  trim_model.joined_grows(job.fields(), slot, job.count())
+  joined_grows(job.fields(), slot, job.count())
 }
 
 pub proof fn adds_slot(job: Update, slot: Int) {
@@ -196,5 +196,5 @@ pub proof fn writes_last_offset(job: Update, before: [u8], after: [u8], size: In
   claim after[..size] == job.bytes()
 
   has_size(job)
-  trim_model.finished_is_table_of(after[..size], job.fields())
+  finished_is_table_of(after[..size], job.fields())
 }
