@@ -1,10 +1,7 @@
 import fieldmask { Damaged, Schema, Value }
-import ../demo/sample
+import ./helpers { sample_listing }
 
-fn get(path: Str) -> Value? {
-  schema = Schema.hotel()
-  schema.get(schema.encode(sample.hotel(7)), path)
-}
+fn get(path: Str) -> Value? { Schema.hotel().get(sample_listing(), path) }
 
 test "a field is read by its path" {
   expect get("id") == :int(7)
@@ -26,7 +23,6 @@ test "a bad path is refused, even where the listing has nothing" {
 }
 
 test "a damaged table on the way is reported" {
-  schema = Schema.hotel()
-  listing = schema.encode(sample.hotel(7))
-  expect schema.get(listing[..100], "id") fails Damaged { at: 0, damage: :bad_offsets }
+  cut = copy sample_listing()[..100]
+  expect Schema.hotel().get(cut, "id") fails Damaged { at: 0, damage: :bad_offsets }
 }

@@ -74,7 +74,7 @@ fn random_path(edit rng: Rng, root: Shape) -> Text {
 
 data Masks { tuned: Mask, first: original.Mask }
 
-fn compile(schema: Schema, root: Shape, paths: [Str]) -> Masks {
+fn compile_both(schema: Schema, root: Shape, paths: [Str]) -> Masks {
   Masks { tuned: schema.mask(paths), first: original.Mask.of_paths(root, paths) }
 }
 
@@ -97,7 +97,7 @@ fn random_masks(edit rng: Rng, schema: Schema, root: Shape, depth: Int = 2) -> M
   if rng.below(4) == 0 { paths.push("*") }
   for _ in 0..rng.below(3) { paths.push("-{random_path(edit rng, root)}") }
   rng.shuffle(edit paths)
-  compile(schema, root, paths.map(path => path[..]))
+  compile_both(schema, root, paths.map(path => path[..]))
 }
 
 type Outcome = written(List<u8>) | damaged(Damaged) | no_room
@@ -186,8 +186,8 @@ test "the travel site's listings are trimmed and checked as they were" {
   var rng = random.new(each(0..6))
   (root, schema) = (Shape.record(hotel.fields), Schema.hotel())
   listing = schema.encode(listings.hotel(edit rng, 1))
-  private = compile(schema, root, ["-supplier", "-**.supplier_cost", "-**.email"])
-  partner = compile(schema, root, ["*", "-reviews.*.text"])
+  private = compile_both(schema, root, ["-supplier", "-**.supplier_cost", "-**.email"])
+  partner = compile_both(schema, root, ["*", "-reviews.*.text"])
   pages = [
     "id price position",
     "id name price stars address.city photos.0.url rooms.*.rates.0.price reviews.*.score",
@@ -196,7 +196,7 @@ test "the travel site's listings are trimmed and checked as they were" {
 
   expect schema.check(listing) succeeds
   for page in pages {
-    request = compile(schema, root, page.words().list()).combine(private)
+    request = compile_both(schema, root, page.words().list()).combine(private)
     for masks in [request, request.intersect(partner), random_masks(edit rng, schema, root)] {
       masks.compare(listing, edit rng)
       damaged = damage(listing, edit rng)
@@ -210,7 +210,8 @@ test "results of every size are returned whole, from short listings and long one
   fields: Fields = [("id", :int), ("logo", :bytes), ("videos", :list(:bytes))]
   (root, schema) = (Shape.record(fields), Schema.new(fields))
   var rng = random.new(1)
-  masks = compile(schema, root, each("id logo", "id logo videos.1", "* -videos.0").words().list())
+  masks =
+    compile_both(schema, root, each("id logo", "id logo videos.1", "* -videos.0").words().list())
   videos = Value.list([:bytes(List.filled(each(0, 5_000, 300_000), u8(1)))])
 
   // The result is 23 bytes more than the logo, or 32 with an empty list of videos.
@@ -243,7 +244,13 @@ test "every offset of a list is tested, whether or not there are bytes after it"
   ids = Value.list(List.filled(count, some(Value.int(7))))
   tail = Value.bytes(List.filled(each(0, 80), u8(1)))
   listing = schema.encode(:record([("ids", ids), ("tail", tail)]))
-  damage_each_offset(schema, compile(schema, root, [each("ids.0", "ids.1")]), listing, 13, count)
+  damage_each_offset(
+    schema,
+    compile_both(schema, root, [each("ids.0", "ids.1")]),
+    listing,
+    13,
+    count,
+  )
 }
 
 test "every offset of the top table is tested" {
@@ -251,7 +258,7 @@ test "every offset of the top table is tested" {
   (root, schema) = (Shape.record(fields), Schema.new(fields))
   count = each(6, 7, 8, 9, 16, 17)
   listing = schema.encode(:record(List.filled_by(count, slot => ("f{slot}", Value.int(slot)))))
-  masks = compile(schema, root, each("f1", "f1 f2 f3 f4 f5 f6", "* -f6 -f7").words().list())
+  masks = compile_both(schema, root, each("f1", "f1 f2 f3 f4 f5 f6", "* -f6 -f7").words().list())
   damage_each_offset(schema, masks, listing, 0, count)
 }
 
@@ -316,7 +323,9 @@ test "values are encoded or refused as they were" (seed: u64) {
   }
 }
 
-test "so are wide records, in any order and with several faults" (seed: u64) {
+test "wide records are encoded or refused as they were, in any order and with several faults" (
+  seed: u64,
+) {
   var rng = random.new(seed)
   fields: Fields = List.filled_by(rng.between(15, 100), slot => ("f{slot}", Shape.int))
   var given = List.filled_by(fields.size, slot => ("f{slot}", Value.int(slot)))

@@ -1,12 +1,7 @@
-import fieldmask { Mask, Schema, Value }
+import fieldmask { Schema, Value }
+import ./helpers { listing, mask, shown, trimmed }
 
-fn mask(paths: Str) -> Mask { Schema.hotel().mask(paths.words().list()) }
-
-fn listing(take fields: List<(Text, Value)>) -> List<u8> { Schema.hotel().encode(:record(fields)) }
-
-fn shown(bytes: [u8]) -> Text { "{Schema.hotel().decode(bytes)}" }
-
-fn tejo() -> List<u8> {
+fn full_hotel() -> List<u8> {
   first_review = Value.record([("score", :int(9)), ("text", :text("a"))])
   listing([
     ("id", :int(7)),
@@ -17,72 +12,73 @@ fn tejo() -> List<u8> {
   ])
 }
 
-fn trimmed(by: Mask) -> Text { shown(by.trim(tejo())) }
-
-// Parts of `tejo`, as they're shown.
+// Parts of `full_hotel`, as they're shown.
 const price = `price: {amount: 12900, currency: "EUR"}`
 const amenities = `amenities: ["pool", "spa", "bar"]`
 const reviews = `reviews: [{score: 9, text: "a"}, {score: 8}]`
 
 test "the rest has the fields that a mask leaves out, and the mask stays as it was" {
   map = mask("id price")
-  expect trimmed(map.rest()) == "\{name: \"Tejo\", {amenities}, {reviews}}"
-  expect map.rest().trimmed_size(tejo()) == 147
-  expect trimmed(map) == "\{id: 7, {price}}"
+  expect trimmed(map.rest(), full_hotel()) == "\{name: \"Tejo\", {amenities}, {reviews}}"
+  expect map.rest().trimmed_size(full_hotel()) == 147
+  expect trimmed(map, full_hotel()) == "\{id: 7, {price}}"
 }
 
 test "what's kept in part is in the rest too, field by field" {
-  expect trimmed(mask("price.amount reviews.*.score").rest())
+  expect trimmed(mask("price.amount reviews.*.score").rest(), full_hotel())
     == `{id: 7, price: {currency: "EUR"}, name: "Tejo", amenities: ["pool", "spa", "bar"], reviews: [{text: "a"}, {}]}`
 }
 
 test "everything and nothing are each other's rest" {
-  expect mask("*").rest().trim(tejo()) == [0, 5, 0, 0, 0]
-  expect mask("").rest().trim(tejo()) == tejo()
+  expect mask("*").rest().trim(full_hotel()) == [0, 5, 0, 0, 0]
+  expect mask("").rest().trim(full_hotel()) == full_hotel()
 }
 
 test "a final * makes a record whole, and naming all its fields doesn't" {
   others = "name: \"Tejo\", {amenities}, {reviews}"
-  expect trimmed(mask("price.*").rest()) == "\{id: 7, {others}}"
-  expect trimmed(mask("price.amount price.currency").rest()) == "\{id: 7, price: \{}, {others}}"
+  expect trimmed(mask("price.*").rest(), full_hotel()) == "\{id: 7, {others}}"
+  expect trimmed(mask("price.amount price.currency").rest(), full_hotel())
+    == "\{id: 7, price: \{}, {others}}"
 }
 
 test "items keep their positions in the rest" {
-  expect trimmed(mask("amenities.0 amenities.2").rest())
+  expect trimmed(mask("amenities.0 amenities.2").rest(), full_hotel())
     == "\{id: 7, {price}, name: \"Tejo\", amenities: [_, \"spa\"], {reviews}}"
 
   far = mask(each("amenities.4000000000", "amenities.4294967295")).rest()
-  expect far.trim(tejo()) == tejo()
-  expect far.update(listing([]), tejo()) == tejo()
+  expect far.trim(full_hotel()) == full_hotel()
+  expect far.update(listing([]), full_hotel()) == full_hotel()
 }
 
 test "a combined mask has a rest, which can be intersected" {
   rest = mask("id price").combine(mask("reviews.*.score")).rest()
-  expect trimmed(rest.intersect(mask("name price reviews")))
+  expect trimmed(rest.intersect(mask("name price reviews")), full_hotel())
     == `{name: "Tejo", reviews: [{text: "a"}, {}]}`
 }
 
 test "combining brings back what the first mask keeps, and so does a second rest" {
-  expect trimmed(mask("id price").rest().combine(mask("id")))
+  expect trimmed(mask("id price").rest().combine(mask("id")), full_hotel())
     == "\{id: 7, name: \"Tejo\", {amenities}, {reviews}}"
-  expect trimmed(mask("id price.amount").rest().rest()) == `{id: 7, price: {amount: 12900}}`
+  expect trimmed(mask("id price.amount").rest().rest(), full_hotel())
+    == `{id: 7, price: {amount: 12900}}`
 }
 
 test "a record that's kept with nothing in it is whole in the rest" {
   empty = mask("price.amount").intersect(mask("price.currency"))
-  expect trimmed(empty) == `{price: {}}`
-  expect empty.rest().trim(tejo()) == tejo()
-  expect trimmed(empty.rest().rest()) == `{}`
+  expect trimmed(empty, full_hotel()) == `{price: {}}`
+  expect empty.rest().trim(full_hotel()) == full_hotel()
+  expect trimmed(empty.rest().rest(), full_hotel()) == `{}`
 }
 
 test "an update by the rest puts the two trims together" {
   first = mask("price.amount reviews.*.score")
-  expect first.rest().update(first.trim(tejo()), first.rest().trim(tejo())) == tejo()
+  expect first.rest().update(first.trim(full_hotel()), first.rest().trim(full_hotel()))
+    == full_hotel()
 }
 
 test "an update by the rest leaves the first mask's fields alone" {
   changes = listing([("id", :int(8)), ("name", :text("Douro"))])
-  expect shown(mask("id price").rest().update(tejo(), changes))
+  expect shown(mask("id price").rest().update(full_hotel(), changes))
     == "\{id: 7, {price}, name: \"Douro\"}"
 }
 
@@ -103,10 +99,10 @@ test "the rest doesn't give away what the mask excludes, whatever it's combined 
     mask("id").intersect(mask("*").combine(private)),
   )
 
-  expect shown(map.rest().trim(source)) == `{name: "Tejo", reviews: [{score: 9}]}`
-  expect shown(map.rest().combine(mask("*")).trim(source))
+  expect trimmed(map.rest(), source) == `{name: "Tejo", reviews: [{score: 9}]}`
+  expect trimmed(map.rest().combine(mask("*")), source)
     == `{id: 7, name: "Tejo", reviews: [{score: 9}]}`
-  expect shown(map.rest().rest().trim(source)) == `{id: 7, reviews: [{}]}`
+  expect trimmed(map.rest().rest(), source) == `{id: 7, reviews: [{}]}`
   expect map.rest().update(source, with_secrets("forged")) == source
 }
 
@@ -120,9 +116,9 @@ test "a later schema's field is in the rest, unless its record is whole in the m
 
 test "what an exclusion cuts into is kept in part, so it stays in the rest" {
   source = with_secrets("secret")
-  expect shown(mask("* -supplier").rest().trim(source)) == `{}`
-  expect shown(mask("* -supplier.*").rest().trim(source)) == `{supplier: {}}`
-  expect shown(mask("* -**.email").rest().trim(source)) == `{reviews: [{}], supplier: {}}`
+  expect trimmed(mask("* -supplier").rest(), source) == `{}`
+  expect trimmed(mask("* -supplier.*").rest(), source) == `{supplier: {}}`
+  expect trimmed(mask("* -**.email").rest(), source) == `{reviews: [{}], supplier: {}}`
 }
 
 test "trims of two versions of a listing pair an old amount with a new currency" {

@@ -1,9 +1,10 @@
 // The rules in NOTES.md, on random schemas, listings and paths.
 
-import fieldmask { CannotRemoveItem, Damaged, DamagedInput, Fields, Mask, Schema, Shape, Value }
+import fieldmask { CannotRemoveItem, Damaged, Fields, Mask, Schema, Shape, Value }
 import random { Rng }
 import ../src/format { Encoded, Table }
 import ../src/path as path_syntax
+import ./helpers { expect_refusal }
 import ./plain { Rule }
 
 // In a small world there are only three names and three positions, so the paths overlap often. A
@@ -139,12 +140,12 @@ fn random_rule(edit rng: Rng, world: World, depth: Int = 2) -> Rule {
   if choice == 0 { :combined(a, b) } else { :intersected(a, b) }
 }
 
-fn compile(schema: Schema, rule: Rule) -> Mask {
+fn mask_of(schema: Schema, rule: Rule) -> Mask {
   match rule {
     :paths(paths) => schema.mask(paths.map(path => path[..]))
-    :combined(a, b) => compile(schema, a).combine(compile(schema, b))
-    :intersected(a, b) => compile(schema, a).intersect(compile(schema, b))
-    :rest(first) => compile(schema, first).rest()
+    :combined(a, b) => mask_of(schema, a).combine(mask_of(schema, b))
+    :intersected(a, b) => mask_of(schema, a).intersect(mask_of(schema, b))
+    :rest(first) => mask_of(schema, first).rest()
   }
 }
 
@@ -178,7 +179,7 @@ test "trimming gives the plain version's listing, which is valid and of the calc
   for _ in 0..scale.rounds {
     world = random_world(edit rng, scale)
     rule = random_rule(edit rng, world)
-    mask = compile(world.schema, rule)
+    mask = mask_of(world.schema, rule)
     trimmed = mask.trim(world.listing)
     expect trimmed == world.schema.encode(plain.trim(rule, world.root, world.value))
     expect world.schema.check(trimmed) succeeds
@@ -197,7 +198,7 @@ test "a selected field reads as it did, and no other field's bytes are left" (se
   for _ in 0..scale.rounds {
     world = random_world(edit rng, scale)
     rule = random_rule(edit rng, world)
-    trimmed = compile(world.schema, rule).trim(world.listing)
+    trimmed = mask_of(world.schema, rule).trim(world.listing)
     for (place, leaf) in leaves(world.value) {
       found = world.schema.get(trimmed, place.join("."))
       if plain.is_included(rule, :int, place) and not plain.is_excluded(rule, place) {
@@ -216,7 +217,7 @@ test "a subtree that's wholly selected is moved without being opened" (seed: u64
   for _ in 0..scale.rounds {
     world = random_world(edit rng, scale)
     rule = random_rule(edit rng, world)
-    mask = compile(world.schema, rule)
+    mask = mask_of(world.schema, rule)
 
     // Any table that's filled with this byte would be refused if it were opened.
     var spoiled = copy world.listing
@@ -244,7 +245,7 @@ test "a trim that fails leaves nothing in the buffer of a field that isn't kept"
   for _ in 0..scale.rounds {
     world = random_world(edit rng, scale)
     rule = random_rule(edit rng, world)
-    mask = compile(world.schema, rule)
+    mask = mask_of(world.schema, rule)
 
     // These differ in every byte of each value that isn't kept.
     var listing = copy world.listing, other = copy world.listing, tables: List<Size> = [0]
@@ -273,8 +274,8 @@ test "two masks in turn give the same bytes as their intersection" (seed: u64) {
   scale = each(Scale.all)
   for _ in 0..scale.rounds {
     world = random_world(edit rng, scale)
-    a = compile(world.schema, random_rule(edit rng, world))
-    b = compile(world.schema, random_rule(edit rng, world))
+    a = mask_of(world.schema, random_rule(edit rng, world))
+    b = mask_of(world.schema, random_rule(edit rng, world))
     at_once = a.intersect(b).trim(world.listing)
     expect b.trim(a.trim(world.listing)) == at_once
     expect a.trim(b.trim(world.listing)) == at_once
@@ -303,7 +304,7 @@ test "a damaged listing is refused or trimmed, and one that's still valid is tri
   scale = each(Scale.all)
   world = random_world(edit rng, scale)
   rule = random_rule(edit rng, world)
-  mask = compile(world.schema, rule)
+  mask = mask_of(world.schema, rule)
   for _ in 0..5 * scale.rounds {
     var damaged = copy world.listing
     at = rng.below(damaged.size)
@@ -333,12 +334,7 @@ fn plain_update(rule: Rule, stored: World, changes: Value) -> List<u8> {
 // Whether the plain version refuses to remove an item. If so, each of the three calls has to.
 fn is_refused(rule: Rule, mask: Mask, stored: World, changes: Value) -> Bool {
   if not plain.cannot_remove(rule, stored.root, stored.value, changes) { return false }
-  bytes = stored.schema.encode(changes)
-  var buffer = List.filled(stored.listing.size + bytes.size, u8(0xaa))
-  expect mask.update(stored.listing, bytes) fails CannotRemoveItem {}
-  expect mask.updated_size(stored.listing, bytes) fails CannotRemoveItem {}
-  expect mask.update_into(stored.listing, bytes, edit buffer) fails CannotRemoveItem {}
-  expect buffer.all(byte => byte == 0xaa)
+  expect_refusal(mask, stored.listing, stored.schema.encode(changes), :cannot_remove)
   true
 }
 
@@ -348,7 +344,7 @@ test "an update gives the plain version's listing, of the calculated size" (seed
   for _ in 0..scale.rounds {
     stored = random_world(edit rng, scale)
     rule = random_rule(edit rng, stored)
-    mask = compile(stored.schema, rule)
+    mask = mask_of(stored.schema, rule)
     for value in [random_changes(edit rng, stored).value, :record([])] {
       if is_refused(rule, mask, stored, value) { continue }
       changes = stored.schema.encode(value)
@@ -372,7 +368,7 @@ test "after an update, a kept field reads as in the changes, and any other as st
     stored = random_world(edit rng, scale)
     changes = random_changes(edit rng, stored)
     rule = random_rule(edit rng, stored)
-    mask = compile(stored.schema, rule)
+    mask = mask_of(stored.schema, rule)
     if is_refused(rule, mask, stored, changes.value) { continue }
     updated = mask.update(stored.listing, changes.listing)
     for (place, _) in leaves(stored.value) + leaves(changes.value) {
@@ -393,7 +389,7 @@ test "an update puts a trimmed copy back, and trims the changes into an empty li
   scale = each(Scale.all)
   for _ in 0..scale.rounds {
     world = random_world(edit rng, scale)
-    mask = compile(world.schema, random_rule(edit rng, world))
+    mask = mask_of(world.schema, random_rule(edit rng, world))
     trimmed = mask.trim(world.listing)
     expect mask.update(world.listing, trimmed) == world.listing
     expect mask.update(world.schema.encode(:record([])), world.listing) == trimmed
@@ -407,7 +403,7 @@ test "an update doesn't open a stored subtree that the mask doesn't keep" (seed:
     stored = random_world(edit rng, scale)
     changes = random_changes(edit rng, stored)
     rule = random_rule(edit rng, stored)
-    mask = compile(stored.schema, rule)
+    mask = mask_of(stored.schema, rule)
 
     var spoiled = copy stored.listing
     for (place, _) in leaves(stored.value) {
@@ -436,13 +432,12 @@ test "changes are refused just as `check` refuses them, and any others are appli
   stored = random_world(edit rng, scale)
   changes = random_changes(edit rng, stored).listing
   rule = random_rule(edit rng, stored)
-  mask = compile(stored.schema, rule)
+  mask = mask_of(stored.schema, rule)
   for _ in 0..3 * scale.rounds {
     damaged = with_damage(edit rng, changes)
     stored.schema.check(damaged) catch expected {
       for listing in [stored.listing, with_damage(edit rng, stored.listing)] {
-        expect mask.update(listing, damaged) fails DamagedInput(found)
-          and found == :changes(expected)
+        expect_refusal(mask, listing, damaged, :damaged_changes(expected))
       }
 
       continue
@@ -481,14 +476,12 @@ fn damage_in_kept(schema: Schema, mask: Mask, listing: [u8]) -> Damaged? {
 
 fn expect_kept_part_checked(schema: Schema, mask: Mask, stored: [u8], changes: [u8]) {
   if damage_in_kept(schema, mask, stored) is some(expected) {
-    expect mask.update(stored, changes) fails DamagedInput(found) and found == :stored(expected)
-    return
+    return expect_refusal(mask, stored, changes, :damaged_stored(expected))
   }
 
   expect mask.update(stored, mask.trim(stored)) == stored
   size = mask.updated_size(stored, changes) catch CannotRemoveItem(_) {
-    expect mask.update(stored, changes) fails CannotRemoveItem {}
-    return
+    return expect_refusal(mask, stored, changes, :cannot_remove)
   }
 
   expect mask.update(stored, changes).size == size
@@ -499,7 +492,7 @@ test "a stored listing is refused just as trimming it and checking the trim woul
   scale = each(Scale.all)
   stored = random_world(edit rng, scale)
   changes = random_changes(edit rng, stored).listing
-  mask = compile(stored.schema, random_rule(edit rng, stored))
+  mask = mask_of(stored.schema, random_rule(edit rng, stored))
   for _ in 0..5 * scale.rounds {
     expect_kept_part_checked(stored.schema, mask, with_damage(edit rng, stored.listing), changes)
   }
@@ -518,14 +511,16 @@ fn extended(edit rng: Rng, shape: Shape) -> Shape {
   }
 }
 
-test "so is a listing that a later schema wrote" (seed: u64) {
+test "a later schema's listing is refused just as trimming it and checking the trim would" (
+  seed: u64,
+) {
   var rng = random.new(seed)
   scale = each(Scale.all)
   for _ in 0..scale.rounds {
     changes = random_world(edit rng, scale)
     :record(fields) = extended(edit rng, changes.root) else panic("a listing is a record")
     stored = Schema.new(fields).encode(random_value(edit rng, scale, :record(fields), []))
-    mask = compile(changes.schema, random_rule(edit rng, changes))
+    mask = mask_of(changes.schema, random_rule(edit rng, changes))
     expect_kept_part_checked(changes.schema, mask, stored, changes.listing)
   }
 }
@@ -538,7 +533,7 @@ test "each single value is in one of a mask's trim and its rest's, unless it's e
   for _ in 0..scale.rounds {
     world = random_world(edit rng, scale)
     rule = random_rule(edit rng, world)
-    mask = compile(world.schema, rule)
+    mask = mask_of(world.schema, rule)
     trims = [mask.trim(world.listing), mask.rest().trim(world.listing)]
     expect trims[1] == world.schema.encode(plain.trim(:rest(rule), world.root, world.value))
     for (place, leaf) in leaves(world.value) {
@@ -559,7 +554,7 @@ test "an update by the rest changes no value that the mask keeps or excludes" (s
     stored = random_world(edit rng, scale)
     changes = random_changes(edit rng, stored)
     rule = random_rule(edit rng, stored)
-    rest = compile(stored.schema, rule).rest()
+    rest = mask_of(stored.schema, rule).rest()
     if is_refused(:rest(rule), rest, stored, changes.value) { continue }
     updated = rest.update(stored.listing, changes.listing)
     for (place, _) in leaves(stored.value) + leaves(changes.value) {

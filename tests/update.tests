@@ -1,11 +1,7 @@
-import fieldmask { CannotRemoveItem, Damaged, DamagedInput, Mask, NoRoom, Schema, Shape, Value }
+import fieldmask { Damaged, Mask, NoRoom, Schema, Shape, Value }
 import ../bench/requests
-import ../demo/sample
 import ../src/hotel
-
-fn mask(paths: Str) -> Mask { Schema.hotel().mask(paths.words().list()) }
-
-fn listing(take fields: List<(Text, Value)>) -> List<u8> { Schema.hotel().encode(:record(fields)) }
+import ./helpers { expect_refusal, listing, mask, sample_listing, shown }
 
 fn price(amount: Int? = none, currency: Text? = none) -> (Text, Value) {
   var fields = List<(Text, Value)>()
@@ -14,11 +10,11 @@ fn price(amount: Int? = none, currency: Text? = none) -> (Text, Value) {
   ("price", :record(fields))
 }
 
-fn tejo() -> List<u8> {
+fn small_hotel() -> List<u8> {
   listing([("id", :int(7)), price(12_900, "EUR"), ("name", :text("Tejo"))])
 }
 
-// Where the values of `tejo` start.
+// Where the values of `small_hotel` start.
 const price_at = 30
 const name_at = 56
 
@@ -44,59 +40,40 @@ fn updated(by: Mask, stored: [u8], changes: [u8]) -> Text {
   var buffer = List.filled(result.size + 40, u8(0xaa))
   expect by.update_into(stored, changes, edit buffer) == result.size
   expect buffer == result + List.filled(40, u8(0xaa))
-  "{Schema.hotel().decode(result)}"
-}
-
-fn expect_refusal(by: Mask, stored: [u8], changes: [u8], failure: DamagedInput) {
-  expect by.updated_size(stored, changes) fails DamagedInput(found) and found == failure
-  expect by.update(stored, changes) fails DamagedInput(found) and found == failure
-
-  var buffer = List.filled(200, u8(0xaa))
-  expect by.update_into(stored, changes, edit buffer) fails DamagedInput(found) and found == failure
-  expect buffer.all(byte => byte == 0xaa)
-}
-
-fn expect_cannot_remove(by: Mask, stored: [u8], changes: [u8]) {
-  expect by.updated_size(stored, changes) fails CannotRemoveItem {}
-  expect by.update(stored, changes) fails CannotRemoveItem {}
-  for room in [1, 1_000] {
-    var buffer = List.filled(room, u8(0xaa))
-    expect by.update_into(stored, changes, edit buffer) fails CannotRemoveItem {}
-    expect buffer.all(byte => byte == 0xaa)
-  }
+  shown(result)
 }
 
 test "the mask's fields come from the changes, and the others stay as stored" {
   changes = listing([("id", :int(8)), price(9_900, "USD"), ("stars", :int(4))])
   by = mask("price.amount stars")
-  expect updated(by, tejo(), changes)
+  expect updated(by, small_hotel(), changes)
     == `{id: 7, price: {amount: 9900, currency: "EUR"}, name: "Tejo", stars: 4}`
-  expect by.updated_size(tejo(), changes) == 74
+  expect by.updated_size(small_hotel(), changes) == 74
 
   var buffer = List.filled(74, u8(0))
-  expect by.update_into(tejo(), changes, edit buffer) == 74
-  expect by.update_into(tejo(), changes, edit buffer[..each(0..74)]) fails NoRoom {}
+  expect by.update_into(small_hotel(), changes, edit buffer) == 74
+  expect by.update_into(small_hotel(), changes, edit buffer[..each(0..74)]) fails NoRoom {}
 }
 
 test "a field that's absent from the changes is removed" {
-  expect updated(mask("price"), tejo(), listing([price(9_900)]))
+  expect updated(mask("price"), small_hotel(), listing([price(9_900)]))
     == `{id: 7, price: {amount: 9900}, name: "Tejo"}`
-  expect updated(mask("price.amount"), tejo(), listing([]))
+  expect updated(mask("price.amount"), small_hotel(), listing([]))
     == `{id: 7, price: {currency: "EUR"}, name: "Tejo"}`
-  expect updated(mask(each("price", "price.amount price.currency")), tejo(), listing([]))
+  expect updated(mask(each("price", "price.amount price.currency")), small_hotel(), listing([]))
     == `{id: 7, name: "Tejo"}`
 }
 
 test "the listing itself stays, even if it's left empty" {
-  expect mask("*").updated_size(tejo(), listing([])) == 5
-  expect updated(mask("*"), tejo(), listing([])) == `{}`
+  expect mask("*").updated_size(small_hotel(), listing([])) == 5
+  expect updated(mask("*"), small_hotel(), listing([])) == `{}`
 }
 
 test "a record that's kept in part is there if the changes have it" {
   changes = listing([price(currency: "USD")])
   expect updated(mask("price.amount"), listing([("id", :int(7))]), changes) == `{id: 7, price: {}}`
   expect updated(mask("price.amount"), listing([price()]), listing([])) == `{}`
-  expect mask("-price").update(tejo(), changes) == tejo()
+  expect mask("-price").update(small_hotel(), changes) == small_hotel()
 }
 
 test "an excluded field stays at its position, so its item has to stay too" {
@@ -113,8 +90,8 @@ test "an excluded field stays at its position, so its item has to stay too" {
     ),
   ])
   changes = listing([("reviews", :list([review(1, email: "x@mail.example")]))])
-  expect_cannot_remove(by, stored, changes)
-  expect_cannot_remove(by, stored, listing([]))
+  expect_refusal(by, stored, changes, :cannot_remove)
+  expect_refusal(by, stored, listing([]), :cannot_remove)
 
   both = listing([("reviews", :list([review(1, email: "x@mail.example"), none, review()]))])
   expect updated(by, stored, both)
@@ -153,17 +130,17 @@ test "a manager can't overwrite the commission" {
 }
 
 test "a trimmed copy can be put back, or stored in an empty listing" {
-  whole = Schema.hotel().encode(sample.hotel(7))
+  whole = sample_listing()
   by = mask(each("*", "-id", "price", "rooms.1.rates.*.price.amount", "* -supplier -**.email"))
   expect by.update(whole, by.trim(whole)) == whole
   expect by.update(listing([]), whole) == by.trim(whole)
 }
 
 test "the changes are checked in full, even where the mask doesn't look" {
-  var bad_name = tejo()
+  var bad_name = small_hotel()
   bad_name[name_at + 1] = 255
   bad_text = Damaged { at: name_at, damage: :bad_contents }
-  expect_refusal(mask("price"), tejo(), bad_name, :changes(bad_text))
+  expect_refusal(mask("price"), small_hotel(), bad_name, :damaged_changes(bad_text))
 
   later = Schema.new([
     ("id", :int),
@@ -171,32 +148,38 @@ test "the changes are checked in full, even where the mask doesn't look" {
   ])
   taxed = later.encode(:record([("price", :record([("tax", :int(6))]))]))
   unknown = Damaged { at: 13, damage: :unknown_field }
-  expect_refusal(mask(each("price", "id")), tejo(), taxed, :changes(unknown))
+  expect_refusal(mask(each("price", "id")), small_hotel(), taxed, :damaged_changes(unknown))
 }
 
 test "a failure says which input is damaged, and names the changes if both are" {
-  (cut, damaged) = (without_last_byte(tejo()), Damaged { at: 0, damage: :bad_offsets })
-  expect_refusal(mask("price"), cut, listing([price(9_900)]), :stored(damaged))
-  expect_refusal(mask("price"), cut, without_last_byte(listing([price(9_900)])), :changes(damaged))
+  (cut, damaged) = (without_last_byte(small_hotel()), Damaged { at: 0, damage: :bad_offsets })
+  expect_refusal(mask("price"), cut, listing([price(9_900)]), :damaged_stored(damaged))
+  expect_refusal(
+    mask("price"),
+    cut,
+    without_last_byte(listing([price(9_900)])),
+    :damaged_changes(damaged),
+  )
 }
 
 test "no bytes at all aren't an empty listing" {
   damaged = Damaged { at: 0, damage: :wrong_type }
-  expect_refusal(mask("price"), [], tejo(), :stored(damaged))
-  expect_refusal(mask("price"), tejo(), [], :changes(damaged))
+  expect_refusal(mask("price"), [], small_hotel(), :damaged_stored(damaged))
+  expect_refusal(mask("price"), small_hotel(), [], :damaged_changes(damaged))
 }
 
 test "a stored table that's kept is checked, whether or not the changes have it" {
-  var stored = tejo()
+  var stored = small_hotel()
   stored[price_at + 5] = 0
   damaged = Damaged { at: price_at, damage: :bad_offsets }
   by = mask(each("price.amount", "price"))
-  expect_refusal(by, stored, each(tejo(), listing([])), :stored(damaged))
-  expect mask("name").updated_size(stored, tejo()) == stored.size
+  expect_refusal(by, stored, each(small_hotel(), listing([])), :damaged_stored(damaged))
+  expect mask("name").updated_size(stored, small_hotel()) == stored.size
 }
 
 test "damage inside a stored block is copied" {
-  var stored = tejo(), expected = listing([("id", :int(7)), price(9_900), ("name", :text("Tejo"))])
+  var stored = small_hotel()
+  var expected = listing([("id", :int(7)), price(9_900), ("name", :text("Tejo"))])
   stored[name_at + 1] = 255
   expected[expected.size - 4] = 255
   expect mask("price").update(stored, listing([price(9_900)])) == expected
@@ -209,7 +192,7 @@ test "a stored field from a later schema stays, and is refused if trimming would
   changes = older.encode(:record([("a", :int(4))]))
   expect "{newer.decode(older.mask(["a", "b"]).update(stored, changes))}" == `{a: 4, c: 3}`
   unknown = Damaged { at: 0, damage: :unknown_field }
-  expect_refusal(older.mask(["*", "-b"]), stored, changes, :stored(unknown))
+  expect_refusal(older.mask(["*", "-b"]), stored, changes, :damaged_stored(unknown))
 }
 
 // Each level has to look below itself to learn whether it stays, and that mustn't multiply.
@@ -228,7 +211,7 @@ test "one stored field holds a deep thread of replies in place" {
   expect by.update(schema.encode(thread), listing([])) == schema.encode(left)
 
   excluding = schema.mask(["**.text", "-{"replies.0.".repeat(depth)}text"])
-  expect_cannot_remove(excluding, schema.encode(thread), listing([]))
+  expect_refusal(excluding, schema.encode(thread), listing([]), :cannot_remove)
 }
 
 fn guest(author: Text, email: Text? = none) -> Value {
@@ -253,21 +236,26 @@ test "a review can't be removed from under its guest's address" {
     listing([("id", :int(7))]),
   )
 
-  expect_cannot_remove(mask(managers_paths), ann_and_bob(), changes)
+  expect_refusal(mask(managers_paths), ann_and_bob(), changes, :cannot_remove)
 }
 
 test "damage in either input is reported before an item that can't be removed" {
   (by, changes) = (mask(managers_paths), reviewed([guest("Ann")]))
   cut = Damaged { at: 0, damage: :bad_offsets }
-  expect_refusal(by, ann_and_bob(), without_last_byte(changes), :changes(cut))
+  expect_refusal(by, ann_and_bob(), without_last_byte(changes), :damaged_changes(cut))
 
   // The supplier is the last 5 bytes, and comes after the review that the changes lack.
   var stored = listing([("reviews", :list([guest("Ann", "ann@x")])), ("supplier", :record([]))])
   at = stored.size - 5
   stored[at] = 9
-  expect_refusal(by, stored, listing([]), :stored(Damaged { at, damage: :wrong_type }))
+  expect_refusal(by, stored, listing([]), :damaged_stored(Damaged { at, damage: :wrong_type }))
   whole_supplier = mask("* -reviews.*.email")
-  expect_refusal(whole_supplier, stored, listing([]), :stored(Damaged { at, damage: :wrong_type }))
+  expect_refusal(
+    whole_supplier,
+    stored,
+    listing([]),
+    :damaged_stored(Damaged { at, damage: :wrong_type }),
+  )
 }
 
 test "moving a review looks like an edit, so the addresses stay at their positions" {
@@ -293,7 +281,7 @@ test "only an item that's kept in part, and has an excluded field, can't be remo
   expect emptied("reviews.*.email") == `{id: 7, reviews: [{author: "Ann"}, {author: "Bob"}]}`
   expect emptied("id -**.email") == "\{reviews: [{ann}, {bob}]}"
   expect emptied("reviews -reviews.1") == "\{id: 7, reviews: [_, {bob}]}"
-  expect_cannot_remove(mask("reviews.*.author -**.email"), ann_and_bob(), listing([]))
+  expect_refusal(mask("reviews.*.author -**.email"), ann_and_bob(), listing([]), :cannot_remove)
 }
 
 test "an excluded field counts at any depth, but not in a list that the mask doesn't keep" {
@@ -301,7 +289,7 @@ test "an excluded field counts at any depth, but not in a list that the mask doe
   room = Value.record([("name", :text("Twin")), ("rates", :list([rate]))])
   stored = listing([("rooms", :list([room]))])
   for paths in ["rooms -**.supplier_cost", "rooms -rooms.0.rates.0", "rooms.*.name -**.rates"] {
-    expect_cannot_remove(mask(paths), stored, listing([]))
+    expect_refusal(mask(paths), stored, listing([]), :cannot_remove)
   }
 
   expect updated(mask("rooms.*.name -**.supplier_cost"), stored, listing([]))
@@ -321,7 +309,7 @@ test "an update that would replace a later schema's field is refused" {
   taxed = Value.record([("amount", :int(12_900)), ("currency", :text("EUR")), ("tax", :int(900))])
   stored = later_schema().encode(:record([("id", :int(7)), ("price", taxed)]))
   by = each(mask("price"), mask("price.*"), mask(managers_paths), mask("price.amount").rest())
-  expect_refusal(by, stored, cheaper(), :stored(Damaged { at: 22, damage: :unknown_field }))
+  expect_refusal(by, stored, cheaper(), :damaged_stored(Damaged { at: 22, damage: :unknown_field }))
 
   expect "{later_schema().decode(mask("price.amount").update(stored, cheaper()))}"
     == `{id: 7, price: {amount: 9900, currency: "EUR", tax: 900}}`
@@ -329,10 +317,10 @@ test "an update that would replace a later schema's field is refused" {
     == `{id: 8, price: {amount: 12900, currency: "EUR", tax: 900}}`
 }
 
-test "so is one that would replace a later schema's field of the listing itself" {
+test "an update that would replace a later schema's field of the listing itself is refused" {
   stored = later_schema().encode(:record([("id", :int(7)), price(12_900), ("motto", :text("Hi"))]))
   unknown = Damaged { at: 0, damage: :unknown_field }
-  expect_refusal(mask(managers_paths), stored, cheaper(), :stored(unknown))
+  expect_refusal(mask(managers_paths), stored, cheaper(), :damaged_stored(unknown))
   expect "{later_schema().decode(mask("price").update(stored, cheaper()))}"
     == `{id: 7, price: {amount: 9900}, motto: "Hi"}`
 }
@@ -344,7 +332,7 @@ test "an update doesn't overwrite damage, and copies any that it doesn't replace
   changes = listing([("id", :int(8)), ("name", :text("Douro"))])
   bad_text = Damaged { at: 30, damage: :bad_contents }
   expect Schema.hotel().check(stored) fails Damaged(found) and found == bad_text
-  expect_refusal(mask("name"), stored, changes, :stored(bad_text))
+  expect_refusal(mask("name"), stored, changes, :damaged_stored(bad_text))
   expect mask("id").update(stored, changes) == expected
 }
 
@@ -370,7 +358,7 @@ test "a review that takes the position of a removed one has no address" {
 
 test "a mask's rest removes reviews, unless the mask excludes their addresses" {
   expect updated(mask("id").rest(), ann_and_bob(), listing([])) == `{id: 7}`
-  expect_cannot_remove(mask("id -**.email").rest(), ann_and_bob(), listing([]))
+  expect_refusal(mask("id -**.email").rest(), ann_and_bob(), listing([]), :cannot_remove)
 }
 
 test "of two faults in the stored listing, the one that trimming would report comes first" {
@@ -379,9 +367,9 @@ test "of two faults in the stored listing, the one that trimming would report co
   (stored[54], stored[58]) = (255, 9)
 
   bad_supplier = Damaged { at: 58, damage: :wrong_type }
-  expect_refusal(mask("name supplier.name"), stored, listing([]), :stored(bad_supplier))
+  expect_refusal(mask("name supplier.name"), stored, listing([]), :damaged_stored(bad_supplier))
   bad_name = Damaged { at: 53, damage: :bad_contents }
-  expect_refusal(mask("name supplier"), stored, listing([]), :stored(bad_name))
+  expect_refusal(mask("name supplier"), stored, listing([]), :damaged_stored(bad_name))
 }
 
 test "a NaN keeps its bytes through a trim and an update" {
