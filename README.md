@@ -198,7 +198,7 @@ bench/main.stet also times updates, on 10,000 listings of 19 KB. These are its b
 | A new price | 1.9 µs | 1.6 µs |
 | A manager's copy of nearly everything | 8.6 µs | 8.3 µs |
 
-bench/wide.stet encodes 10,000 listings of 2,000 flags. That takes 0.2 s with the flags in the schema's order, under a second in any other, and less with fewer of them.
+tests/limits/wide.stet encodes 10,000 listings of 2,000 flags. That takes 0.2 s with the flags in the schema's order, under a second in any other, and less with fewer of them.
 
 A stored table that's kept in part, and that the changes lack, may be read once for each table above it. That only shows on a very deep schema. Removing `**.text` from replies takes under 0.1 ms if they're 40 deep, 85 ms at 1,000, and 7 s at 9,000.
 

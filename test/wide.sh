@@ -5,8 +5,8 @@ set -eu
 scratch=$(mktemp -d)
 trap 'rm -rf "$scratch"' EXIT
 
-stet build bench/wide.stet -o "$scratch/wide"
+stet build tests/limits/wide.stet -o "$scratch/wide"
 "$scratch/wide"
 
-stet build bench/memory.stet -o "$scratch/memory"
+stet build tests/limits/memory.stet -o "$scratch/memory"
 for seed in $(seq 100); do "$scratch/memory" "$seed" wide; done

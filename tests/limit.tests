@@ -2,8 +2,8 @@
 
 import fieldmask { Mask, Schema, TooLarge, Value }
 import random
-import ../bench/requests { compile, fifty_records, numbered, numbered_fields, replies }
 import ./helpers { listing, trimmed }
+import ./limits/requests { compile, fifty_records, numbered, numbered_fields, replies }
 
 fn hotel_mask(paths: [Text]) -> Mask { compile(Schema.hotel(), paths) }
 

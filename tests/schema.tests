@@ -1,6 +1,6 @@
 import fieldmask { Damaged, Schema, Shape, Value }
-import ../bench/requests { numbered_fields }
 import ../src/hotel
+import ./limits/requests { numbered_fields }
 
 fn schema() -> Schema {
   Schema.new([

@@ -1,7 +1,7 @@
 import fieldmask { Damaged, Mask, NoRoom, Schema, Shape, Value }
-import ../bench/requests
 import ../src/hotel
 import ./helpers { expect_refusal, listing, mask, sample_listing, shown }
+import ./limits/requests
 
 fn price(amount: Int? = none, currency: Text? = none) -> (Text, Value) {
   var fields = List<(Text, Value)>()

@@ -20,14 +20,14 @@ fn amenities(width: Size) -> Schema {
 
 fn flag(number: Int) -> (Text, Value) { ("has_{number.zero_pad(4)}", :bool(number % 3 == 0)) }
 
-fn listing(flags: [Int]) -> Value {
+fn with_flags(flags: [Int]) -> Value {
   :record([("id", :int(7)), ("amenities", :record(flags.map(flag)))])
 }
 
 // The listing has to have the bytes that it has with its flags in order.
 fn time_encoding(what: Str, width: Size, flags: [Int], times: Size) {
   schema = amenities(width)
-  (value, expected) = (listing(flags), schema.encode(listing(flags.sorted())))
+  (value, expected) = (with_flags(flags), schema.encode(with_flags(flags.sorted())))
   (start, most_time) = (cpu_time(), 1ms * (times * width / slots_per_ms))
   for _ in 0..times {
     if schema.encode(value) != expected { panic("the order of fields changed the bytes") }
@@ -53,7 +53,7 @@ fn random_flags(edit rng: Rng, width: Size) -> List<Int> {
 
 fn main() {
   all = List.filled_by(2_000, number => number)
-  if amenities(2_000).encode(listing(all)).size != 12_027 { panic("the listing's size changed") }
+  if amenities(2_000).encode(with_flags(all)).size != 12_027 { panic("the listing's size changed") }
   time_encoding("in order", 2_000, all, 10_000)
   time_encoding("the last first", 2_000, [1_999] + all[..1_999], 10_000)
   time_encoding("in reverse", 2_000, all.reversed(), 10_000)
