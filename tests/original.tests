@@ -5,72 +5,9 @@ import fieldmask { BadPath, BadValue, Damaged, Fields, Mask, NoRoom, Schema, Sha
 import random { Rng }
 import ../bench/listings
 import ../src/hotel
+import ./draw { Scale, random_fields, random_path, random_value, with_damage }
 import ./original/mask as original
 import ./original/writer
-
-// Mostly a small number, and sometimes up to `most`.
-fn uneven(edit rng: Rng, most: Int) -> Int {
-  rng.below(1 + if rng.below(4) == 0 { most } else { most / 8 })
-}
-
-fn random_fields(edit rng: Rng, depth: Int) -> Fields {
-  List.filled_by(1 + uneven(edit rng, 36), slot => ("f{slot}", random_shape(edit rng, depth)))
-}
-
-fn random_shape(edit rng: Rng, depth: Int) -> Shape {
-  match rng.below(if depth > 0 { 10 } else { 5 }) {
-    0 => :bool
-    1 => :int
-    2 => :float
-    3 => :text
-    4 => :bytes
-    5..=6 => :list(random_shape(edit rng, depth - 1))
-    else => :record(random_fields(edit rng, depth - 1))
-  }
-}
-
-fn random_value(edit rng: Rng, shape: Shape) -> Value {
-  absence = rng.choice([0.0, 0.1, 0.1, 0.7]) else never
-  match shape {
-    :bool => :bool(rng.chance(0.5))
-    :int => :int(Int.wrap(rng.next()))
-    :float => :float(rng.float())
-    :text => {
-      letters = ["a", "b", " ", "c", "d", "é", "€", "😀"][..rng.between(5, 8)]
-      :text(List.filled_by(uneven(edit rng, 80), _ => letters[rng.below(letters.size)]).join(""))
-    }
-    :bytes => :bytes(rng.bytes(uneven(edit rng, 300)))
-    :record(fields) => :record(fields.filter_map(((name, inner)) => {
-      if rng.chance(absence) { return none }
-      (name, random_value(edit rng, inner))
-    }))
-    :list(item) => :list(List.filled_by(uneven(edit rng, 40), _ => {
-      if rng.chance(absence) { return none }
-      some(random_value(edit rng, item))
-    }))
-  }
-}
-
-// Walks down the schema, so that the path always matches something.
-fn random_path(edit rng: Rng, root: Shape) -> Text {
-  var words = List<Text>(), shape: read Shape = root
-  while words.is_empty() or rng.below(6) > 0 {
-    if shape is :record(fields) {
-      slot = rng.below(fields.size)
-      words.push(if rng.below(8) == 0 { "*" } else { fields[slot].0 })
-      shape = fields[slot].1
-    } else if shape is :list(item) {
-      words.push(if rng.chance(0.5) { "*" } else { "{uneven(edit rng, 40)}" })
-      shape = item
-    } else {
-      break
-    }
-
-    if rng.below(12) == 0 { words[words.size - 1] = "**" }
-  }
-
-  words.join(".")
-}
 
 data Masks { tuned: Mask, first: original.Mask }
 
@@ -93,9 +30,9 @@ fn random_masks(edit rng: Rng, schema: Schema, root: Shape, depth: Int = 2) -> M
     return if rng.chance(0.5) { a.combine(b) } else { a.intersect(b) }
   }
 
-  var paths = List.filled_by(rng.below(7), _ => random_path(edit rng, root))
+  var paths = List.filled_by(rng.below(7), _ => random_path(edit rng, :wide, root))
   if rng.below(4) == 0 { paths.push("*") }
-  for _ in 0..rng.below(3) { paths.push("-{random_path(edit rng, root)}") }
+  for _ in 0..rng.below(3) { paths.push("-{random_path(edit rng, :wide, root)}") }
   rng.shuffle(edit paths)
   compile_both(schema, root, paths.map(path => path[..]))
 }
@@ -138,23 +75,6 @@ fn Masks.compare(self, listing: [u8], edit rng: Rng) {
   }
 }
 
-// Changes a byte or a few. Half of the time it's at or just before a zero, as most offsets are.
-fn damage(listing: [u8], edit rng: Rng) -> List<u8> {
-  var damaged = listing.list()
-  for _ in 0..=rng.below(3) / 2 {
-    var at = rng.below(damaged.size)
-    if rng.chance(0.5) {
-      at = max(0, at + (damaged[at..].find(0) else 0) - rng.below(2))
-    }
-
-    damaged[at] =
-      u8.wrap(if rng.chance(0.7) { damaged[at] + rng.between(-4, 4) } else { rng.below(256) })
-  }
-
-  if rng.below(20) == 0 { damaged.truncate(rng.below(damaged.size)) }
-  damaged
-}
-
 // `decode` is the plain version of `check`.
 fn compare_checks(schema: Schema, listing: [u8]) {
   _ = schema.decode(listing) catch Damaged(refusal) {
@@ -167,15 +87,15 @@ fn compare_checks(schema: Schema, listing: [u8]) {
 
 test "random listings are trimmed and checked as they were, whole or damaged" (seed: u64) {
   var rng = random.new(seed)
-  fields = random_fields(edit rng, 2)
+  fields = random_fields(edit rng, :wide, Scale.wide.depth)
   (root, schema) = (Shape.record(fields), Schema.new(fields))
-  listing = schema.encode(random_value(edit rng, root))
+  listing = schema.encode(random_value(edit rng, :wide, root, label: none))
   expect schema.check(listing) succeeds
   for _ in 0..4 {
     masks = random_masks(edit rng, schema, root)
     masks.compare(listing, edit rng)
     for _ in 0..4 {
-      damaged = damage(listing, edit rng)
+      damaged = with_damage(edit rng, listing)
       masks.compare(damaged, edit rng)
       compare_checks(schema, damaged)
     }
@@ -199,7 +119,7 @@ test "the travel site's listings are trimmed and checked as they were" {
     request = compile_both(schema, root, page.words().list()).combine(private)
     for masks in [request, request.intersect(partner), random_masks(edit rng, schema, root)] {
       masks.compare(listing, edit rng)
-      damaged = damage(listing, edit rng)
+      damaged = with_damage(edit rng, listing)
       masks.compare(damaged, edit rng)
       compare_checks(schema, damaged)
     }
@@ -316,10 +236,14 @@ fn compare_encodings(root: Shape, schema: Schema, value: Value) {
 
 test "values are encoded or refused as they were" (seed: u64) {
   var rng = random.new(seed)
-  fields = random_fields(edit rng, 2)
+  fields = random_fields(edit rng, :wide, Scale.wide.depth)
   (root, schema) = (Shape.record(fields), Schema.new(fields))
   for _ in 0..4 {
-    compare_encodings(root, schema, disorder(random_value(edit rng, root), edit rng))
+    compare_encodings(
+      root,
+      schema,
+      disorder(random_value(edit rng, :wide, root, label: none), edit rng),
+    )
   }
 }
 

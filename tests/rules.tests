@@ -1,74 +1,12 @@
 // The rules in NOTES.md, on random schemas, listings and paths.
 
-import fieldmask { CannotRemoveItem, Damaged, Fields, Mask, Schema, Shape, Value }
+import fieldmask { CannotRemoveItem, Damaged, Mask, Schema, Shape, Value }
 import random { Rng }
 import ../src/format { Encoded, Table }
 import ../src/path as path_syntax
+import ./draw { Scale, random_fields, random_path, random_shape, random_value, with_changed_byte }
 import ./helpers { expect_refusal }
 import ./plain { Rule }
-
-// In a small world there are only three names and three positions, so the paths overlap often. A
-// wide one has tables on both sides of the sizes at which the tuned code changes its route, which
-// are 8, 16 and 32 slots.
-table Scale | depth: Int | most_fields: Int | most_items: Int | rounds: Int {
-  small     | 3          | 3                | 4               | 10
-  wide      | 2          | 36               | 40              | 1
-}
-
-// A number from 0 to `most`. If that's large, it's usually much less, so that listings stay small.
-fn up_to(edit rng: Rng, most: Int) -> Int {
-  rng.below(1 + if most > 8 and rng.below(3) > 0 { most / 6 } else { most })
-}
-
-fn field_name(number: Int) -> Text {
-  if number < 3 { ["a", "b", "c"][number] } else { "f{number}" }
-}
-
-fn random_fields(edit rng: Rng, scale: Scale, depth: Int) -> Fields {
-  count = 1 + up_to(edit rng, scale.most_fields - 1)
-  var names = List.filled_by(max(count, 3), field_name)
-  rng.shuffle(edit names)
-  names[..count].map(name => (name, random_shape(edit rng, scale, depth)))
-}
-
-fn random_shape(edit rng: Rng, scale: Scale, depth: Int) -> Shape {
-  scalars = [Shape.int, :text, :text, :bytes, :float, :bool]
-  if depth == 0 or rng.below(7) < (if scale is :small { 2 } else { 4 }) {
-    return scalars[rng.below(scalars.size)]
-  }
-
-  if rng.below(5) < 2 {
-    :list(random_shape(edit rng, scale, depth - 1))
-  } else {
-    :record(random_fields(edit rng, scale, depth - 1))
-  }
-}
-
-// Texts and bytes spell out their own place, and numbers have 64 random bits, so each can be
-// searched for in the result.
-fn random_value(edit rng: Rng, scale: Scale, shape: Shape, place: List<Text>) -> Value {
-  match shape {
-    :record(fields) => :record(fields.filter_map(((name, inner)) => {
-      if rng.below(5) == 0 { return none }
-      (name, random_value(edit rng, scale, inner, place + [name]))
-    }))
-    :list(item) => {
-      count = up_to(edit rng, scale.most_items)
-      :list(List.filled_by(count, position => {
-        if position + 1 < count and rng.below(5) == 0 { return none }
-        some(random_value(edit rng, scale, item, place + ["{position}"]))
-      }))
-    }
-    :text => :text(
-      "<{place.join(".")}>"
-        + (if rng.below(8) == 0 { "é" } else { "x" }).repeat(up_to(edit rng, 100))
-    )
-    :bytes => :bytes(concat(["<{place.join(".")}>", rng.bytes(up_to(edit rng, 150))]))
-    :int => :int(Int.wrap(rng.next()))
-    :float => :float(rng.float())
-    :bool => :bool(rng.chance(0.5))
-  }
-}
 
 // Bytes that are in no other field. A bool is too short to have any.
 fn marker(leaf: Value) -> List<u8>? {
@@ -81,39 +19,13 @@ fn marker(leaf: Value) -> List<u8>? {
   }
 }
 
-// Walks down the schema, so that the path always matches something.
-fn random_path(edit rng: Rng, world: World) -> Text {
-  var words = List<Text>(), shape: read Shape = world.root
-  while words.is_empty() or rng.below(5) > 0 {
-    var word = ""
-    if shape is :record(fields) {
-      slot = rng.below(fields.size)
-      word = fields[slot].0
-      shape = fields[slot].1
-    } else if shape is :list(item) {
-      word = "{up_to(edit rng, world.scale.most_items - 2)}"
-      shape = item
-    } else {
-      break
-    }
-
-    words.push(match rng.below(12) {
-      0 => "**"
-      1..=3 => "*"
-      else => word
-    })
-  }
-
-  words.join(".")
-}
-
 data World { scale: Scale, root: Shape, schema: Schema, value: Value, listing: List<u8> }
 
 fn random_world(edit rng: Rng, scale: Scale) -> World {
   fields = random_fields(edit rng, scale, scale.depth)
   root = Shape.record(fields)
   schema = Schema.new(fields)
-  value = random_value(edit rng, scale, root, [])
+  value = random_value(edit rng, scale, root, "stored")
   World { scale, root, schema, value, listing: schema.encode(value) }
 }
 
@@ -127,9 +39,12 @@ fn World.find(self, place: [Text]) -> (Shape, Size, Size) {
 fn random_rule(edit rng: Rng, world: World, depth: Int = 2) -> Rule {
   choice = if depth > 0 { rng.below(7) } else { 3 }
   if choice >= 3 {
-    inclusions = List.filled_by(1 + rng.below(4), _ => random_path(edit rng, world))
-    var paths = inclusions
-      + List.filled_by(rng.below(3) / 2 + rng.below(2), _ => "-{random_path(edit rng, world)}")
+    inclusions =
+      List.filled_by(1 + rng.below(4), _ => random_path(edit rng, world.scale, world.root))
+    var paths = inclusions + List.filled_by(
+      rng.below(3) / 2 + rng.below(2),
+      _ => "-{random_path(edit rng, world.scale, world.root)}",
+    )
     rng.shuffle(edit paths)
     return :paths(paths)
   }
@@ -305,10 +220,8 @@ test "a damaged listing is refused or trimmed, and one that's still valid is tri
   world = random_world(edit rng, scale)
   rule = random_rule(edit rng, world)
   mask = mask_of(world.schema, rule)
-  for _ in 0..5 * scale.rounds {
-    var damaged = copy world.listing
-    at = rng.below(damaged.size)
-    damaged[at] = u8.wrap(damaged[at] + rng.below(9) - 4)
+  for _ in 0..10 * scale.rounds {
+    damaged = with_changed_byte(edit rng, world.listing)
     trimmed = mask.trim(damaged) catch _ {
       expect world.schema.check(damaged) fails
       continue
@@ -322,7 +235,7 @@ test "a damaged listing is refused or trimmed, and one that's still valid is tri
 
 // Another listing of the same schema, whose texts and bytes are in no stored one.
 fn random_changes(edit rng: Rng, world: World) -> World {
-  value = random_value(edit rng, world.scale, world.root, ["changed"])
+  value = random_value(edit rng, world.scale, world.root, "changed")
   World { ..world, value, listing: world.schema.encode(value) }
 }
 
@@ -419,13 +332,6 @@ test "an update doesn't open a stored subtree that the mask doesn't keep" (seed:
   }
 }
 
-fn with_damage(edit rng: Rng, listing: [u8]) -> List<u8> {
-  var damaged = copy listing
-  at = rng.below(damaged.size)
-  damaged[at] = u8.wrap(damaged[at] + rng.below(9) - 4)
-  damaged
-}
-
 test "changes are refused just as `check` refuses them, and any others are applied" (seed: u64) {
   var rng = random.new(seed)
   scale = each(Scale.all)
@@ -433,10 +339,10 @@ test "changes are refused just as `check` refuses them, and any others are appli
   changes = random_changes(edit rng, stored).listing
   rule = random_rule(edit rng, stored)
   mask = mask_of(stored.schema, rule)
-  for _ in 0..3 * scale.rounds {
-    damaged = with_damage(edit rng, changes)
+  for _ in 0..6 * scale.rounds {
+    damaged = with_changed_byte(edit rng, changes)
     stored.schema.check(damaged) catch expected {
-      for listing in [stored.listing, with_damage(edit rng, stored.listing)] {
+      for listing in [stored.listing, with_changed_byte(edit rng, stored.listing)] {
         expect_refusal(mask, listing, damaged, :damaged_changes(expected))
       }
 
@@ -493,8 +399,13 @@ test "a stored listing is refused just as trimming it and checking the trim woul
   stored = random_world(edit rng, scale)
   changes = random_changes(edit rng, stored).listing
   mask = mask_of(stored.schema, random_rule(edit rng, stored))
-  for _ in 0..5 * scale.rounds {
-    expect_kept_part_checked(stored.schema, mask, with_damage(edit rng, stored.listing), changes)
+  for _ in 0..10 * scale.rounds {
+    expect_kept_part_checked(
+      stored.schema,
+      mask,
+      with_changed_byte(edit rng, stored.listing),
+      changes,
+    )
   }
 }
 
@@ -519,7 +430,7 @@ test "a later schema's listing is refused just as trimming it and checking the t
   for _ in 0..scale.rounds {
     changes = random_world(edit rng, scale)
     :record(fields) = extended(edit rng, changes.root) else panic("a listing is a record")
-    stored = Schema.new(fields).encode(random_value(edit rng, scale, :record(fields), []))
+    stored = Schema.new(fields).encode(random_value(edit rng, scale, :record(fields), "stored"))
     mask = mask_of(changes.schema, random_rule(edit rng, changes))
     expect_kept_part_checked(changes.schema, mask, stored, changes.listing)
   }
