@@ -71,7 +71,6 @@ pub inline fn Walk.pass_span(edit self, first: Slot, limit: Slot) -> (Share, Slo
 inline fn Walk.pass_run(edit self) {
   proved require @rest.size > 0
 
-  proof next_run(@rest, @runs, @done)
   (@rest, @done) = (later_runs(@rest), proof_only(@rest[0].end))
 }
 
